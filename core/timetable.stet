@@ -1,0 +1,49 @@
+// When one source has its turns. A pattern repeats in rounds, and each round is divided into ticks.
+// A source may have any number of turns at a tick, and several sources may share one.
+
+// Some turns in a row. `through` counts the source's turns in the round, up to the end of this run.
+type Run { tick: Size, through: Size }
+
+type Shape = runs(List<Run>) | spread
+
+pub type Timetable { pub readonly ticks: Size, pub readonly turns: Size, shape: Shape }
+
+// Spreads the turns evenly over a round: turn n is (n + 1/2) / turns of the way through it.
+pub fn Timetable.spread(turns: Size, ticks: Size) -> Timetable {
+  require turns <= ticks
+
+  Timetable { ticks, turns, shape: :spread }
+}
+
+// Has `count` turns at each `tick`. The ticks have to rise.
+pub fn Timetable.of_runs(counts: [(Size, Size)], ticks: Size) -> Timetable {
+  var runs = List<Run>(), turns: Size = 0
+  for (tick, count) in counts {
+    turns += count
+    runs.push(Run { tick, through: turns })
+  }
+
+  Timetable { ticks, turns, shape: :runs(runs) }
+}
+
+// Counts the turns of one round that come before a tick.
+pub fn Timetable.turns_before(self, tick: Size) -> Size {
+  if tick >= @ticks { return @turns }
+  match @shape {
+    :spread => Size((2 * i128(@turns) * tick + @ticks - 1) / (2 * @ticks))
+    :runs(runs) => {
+      earlier = runs.partition_point(run => run.tick < tick)
+      if earlier == 0 { 0 } else { runs[earlier - 1].through }
+    }
+  }
+}
+
+// Returns the tick at which one of a round's turns falls.
+pub fn Timetable.tick_of(self, turn: Size) -> Size {
+  require turn < @turns
+
+  match @shape {
+    :spread => Size((2 * i128(turn) + 1) * @ticks / (2 * @turns))
+    :runs(runs) => runs[runs.partition_point(run => run.through <= turn)].tick
+  }
+}
