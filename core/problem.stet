@@ -1,0 +1,21 @@
+// Why a call was refused. A refused call changes nothing.
+pub type Problem =
+  // There's no list with this number.
+  | unknown_source(Int)
+  // The pattern never gives this list a turn, so its items would be lost.
+  | left_out(Int)
+  // The pattern has a run or a share of less than 1.
+  | bad_count(Int)
+  // The pattern's runs or shares add up to more than 2^56.
+  | round_too_long
+
+Problem is Shown {
+  fn text(self) -> Text {
+    match self {
+      :unknown_source(source) => "there's no source {source}"
+      :left_out(source) => "the pattern never gives source {source} a turn"
+      :bad_count(count) => "a pattern's counts have to be at least 1, but one is {count}"
+      :round_too_long => "a pattern's counts can't add up to more than 2^56"
+    }
+  }
+}
