@@ -8,6 +8,10 @@ pub type Problem =
   | bad_count(Int)
   // The pattern's runs or shares add up to more than 2^56.
   | round_too_long
+  // `with_every` was given a period of less than 2, or more than 2^56.
+  | bad_period(Int)
+  // This list has its own places from `with_every`, and is named elsewhere in the pattern too.
+  | named_twice(Int)
 
 Problem is Shown {
   fn text(self) -> Text {
@@ -16,6 +20,8 @@ Problem is Shown {
       :left_out(source) => "the pattern never gives source {source} a turn"
       :bad_count(count) => "a pattern's counts have to be at least 1, but one is {count}"
       :round_too_long => "a pattern's counts can't add up to more than 2^56"
+      :bad_period(period) => "a period has to be from 2 to 2^56, but one is {period}"
+      :named_twice(source) => "source {source} has fixed places, so it can't have other turns too"
     }
   }
 }
