@@ -7,8 +7,11 @@ pub module
 import ./core/layout
 import ./core/pattern
 import ./core/problem
+import ./core/source
 
+pub type Extent = layout.Extent
 pub type Layout = layout.Layout
 pub type Origin = layout.Origin
 pub type Pattern = pattern.Pattern
 pub type Problem = problem.Problem
+pub type WhenExhausted = source.WhenExhausted

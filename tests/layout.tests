@@ -1,8 +1,16 @@
-import weave { Layout, Origin, Pattern }
+import weave { Extent, Layout, Origin, Pattern }
 
 const a = 0
 const b = 1
 const c = 2
+
+// Lays out lists that drop out when they're exhausted.
+fn dropping(sizes: [Size], pattern: Pattern) -> Layout {
+  Layout.new(sizes.map(size => Extent { size }), pattern)
+}
+
+fn repeating(size: Size) -> Extent { Extent { size, when_exhausted: :repeats } }
+fn ending(size: Size) -> Extent { Extent { size, when_exhausted: :ends_feed } }
 
 // Writes each item as its list's letter and its index.
 fn shown(layout: Layout, most: Size = 100) -> Text {
@@ -17,34 +25,34 @@ fn shown(layout: Layout, most: Size = 100) -> Text {
 }
 
 test "a cycle repeats its runs" {
-  layout = Layout.new([6, 2], Pattern.cycle([(a, 3), (b, 1)]))
+  layout = dropping([6, 2], Pattern.cycle([(a, 3), (b, 1)]))
   expect shown(layout) == "a0 a1 a2 b0 a3 a4 a5 b1"
   expect layout.size() == 8
 }
 
 test "a source may have several runs in a cycle" {
-  layout = Layout.new([6, 2, 2], Pattern.cycle([(a, 2), (c, 1), (a, 1), (b, 1)]))
+  layout = dropping([6, 2, 2], Pattern.cycle([(a, 2), (c, 1), (a, 1), (b, 1)]))
   expect shown(layout) == "a0 a1 c0 a2 b0 a3 a4 c1 a5 b1"
 }
 
 test "a ratio spreads the turns evenly, whatever its scale" {
   scale = each(1, 2, 1_000_000_000_000)
-  layout = Layout.new([6, 4], Pattern.ratio([(a, 3 * scale), (b, 2 * scale)]))
+  layout = dropping([6, 4], Pattern.ratio([(a, 3 * scale), (b, 2 * scale)]))
   expect shown(layout) == "a0 b0 a1 b1 a2 a3 b2 a4 b3 a5"
 }
 
 test "a list that drops out leaves the others in their pattern" {
-  layout = Layout.new([4, 1, 5], Pattern.cycle([(a, 1), (b, 2), (c, 2)]))
+  layout = dropping([4, 1, 5], Pattern.cycle([(a, 1), (b, 2), (c, 2)]))
   expect shown(layout) == "a0 b0 c0 c1 a1 c2 c3 a2 c4 a3"
 }
 
 test "a feed may be empty" {
-  expect Layout.new([], Pattern.cycle([])).size() == 0
-  expect Layout.new([0, 0], Pattern.ratio([(a, 1), (b, 1)])).locate(0) is none
+  expect dropping([], Pattern.cycle([])).size() == 0
+  expect dropping([0, 0], Pattern.ratio([(a, 1), (b, 1)])).locate(0) is none
 }
 
 test "what isn't in the feed has no translation" {
-  layout = Layout.new([2, 1], Pattern.cycle([(a, 1), (b, 1)]))
+  layout = dropping([2, 1], Pattern.cycle([(a, 1), (b, 1)]))
   outside = each(Int.min_value(), -1, 3, Int.max_value())
   expect layout.locate(outside) is none
   expect layout.position_of(Origin { source: a, index: outside }) is none
@@ -52,20 +60,20 @@ test "what isn't in the feed has no translation" {
 }
 
 test "a pattern that doesn't fit the lists is refused" {
-  expect Layout.new([1], Pattern.cycle([(a, 1), (b, 1)])) fails :unknown_source(1)
-  expect Layout.new([1], Pattern.cycle([(-1, 1)])) fails :unknown_source(-1)
-  expect Layout.new([1, 1], Pattern.ratio([(a, 1)])) fails :left_out(1)
-  expect Layout.new([1], Pattern.ratio([(a, 0)])) fails :bad_count(0)
-  expect Layout.new([1], Pattern.cycle([(a, 1), (a, Size.largest())])) fails :round_too_long
+  expect dropping([1], Pattern.cycle([(a, 1), (b, 1)])) fails :unknown_source(1)
+  expect dropping([1], Pattern.cycle([(-1, 1)])) fails :unknown_source(-1)
+  expect dropping([1, 1], Pattern.ratio([(a, 1)])) fails :left_out(1)
+  expect dropping([1], Pattern.ratio([(a, 0)])) fails :bad_count(0)
+  expect dropping([1], Pattern.cycle([(a, 1), (a, Size.largest())])) fails :round_too_long
 }
 
 test "the rest of the pattern flows around a list's fixed places" {
-  layout = Layout.new([6, 3, 3], Pattern.cycle([(a, 2), (b, 1)]).with_every(4, c))
+  layout = dropping([6, 3, 3], Pattern.cycle([(a, 2), (b, 1)]).with_every(4, c))
   expect shown(layout) == "a0 a1 b0 c0 a2 a3 b1 c1 a4 a5 b2 c2"
 }
 
 test "fixed places stay put when another list drops out" {
-  layout = Layout.new([1000, 7, 50], Pattern.cycle([(a, 3), (b, 1)]).with_every(20, c))
+  layout = dropping([1000, 7, 50], Pattern.cycle([(a, 3), (b, 1)]).with_every(20, c))
   for index in 0..50 {
     expect layout.position_of(Origin { source: c, index }) == 20 * index + 19
   }
@@ -73,20 +81,61 @@ test "fixed places stay put when another list drops out" {
 
 test "when either side of a with_every runs out, the other fills every place" {
   pattern = Pattern.cycle([(a, 1)]).with_every(3, b)
-  expect shown(Layout.new([6, 1], pattern)) == "a0 a1 b0 a2 a3 a4 a5"
-  expect shown(Layout.new([3, 4], pattern)) == "a0 a1 b0 a2 b1 b2 b3"
+  expect shown(dropping([6, 1], pattern)) == "a0 a1 b0 a2 a3 a4 a5"
+  expect shown(dropping([3, 4], pattern)) == "a0 a1 b0 a2 b1 b2 b3"
 }
 
 test "an earlier with_every counts the places that a later one leaves" {
-  layout = Layout.new([4, 4, 2], Pattern.cycle([(a, 1)]).with_every(2, b).with_every(4, c))
+  layout = dropping([4, 4, 2], Pattern.cycle([(a, 1)]).with_every(2, b).with_every(4, c))
   expect shown(layout) == "a0 b0 a1 c0 b1 a2 b2 c1 a3 b3"
 }
 
 test "a with_every that doesn't fit is refused" {
   base = Pattern.cycle([(a, 1)])
   period = each(Int.min_value(), 0, 1, Int.max_value())
-  expect Layout.new([1, 1], base.with_every(period, b)) fails :bad_period(_)
-  expect Layout.new([1, 1], base.with_every(5, c)) fails :unknown_source(2)
-  expect Layout.new([1, 1], base.with_every(5, a)) fails :named_twice(0)
-  expect Layout.new([1, 1], base.with_every(5, b).with_every(7, b)) fails :named_twice(1)
+  expect dropping([1, 1], base.with_every(period, b)) fails :bad_period(_)
+  expect dropping([1, 1], base.with_every(5, c)) fails :unknown_source(2)
+  expect dropping([1, 1], base.with_every(5, a)) fails :named_twice(0)
+  expect dropping([1, 1], base.with_every(5, b).with_every(7, b)) fails :named_twice(1)
+}
+
+test "a list that repeats starts again, and the feed has no end" {
+  layout = Layout.new([Extent { size: 3 }, repeating(2)], Pattern.cycle([(a, 1), (b, 1)]))
+  expect shown(layout, 9) == "a0 b0 a1 b1 a2 b0 b1 b0 b1"
+  expect layout.size() is none
+  expect layout.locate(7) == Origin { source: b, index: 0, occurrence: 2 }
+  expect layout.position_of(Origin { source: a, index: 0, occurrence: 1 }) is none
+}
+
+test "an empty list has nothing to repeat" {
+  layout = Layout.new([Extent { size: 2 }, repeating(0)], Pattern.cycle([(a, 1), (b, 1)]))
+  expect shown(layout) == "a0 a1"
+}
+
+test "a list ends the feed at the first turn that it can't fill" {
+  pattern = Pattern.cycle([(a, 2), (b, 1)])
+  layout = Layout.new([ending(4), Extent { size: 9 }], pattern)
+  expect shown(layout) == "a0 a1 b0 a2 a3 b1"
+  expect layout.position_of(Origin { source: b, index: 2 }) is none
+  expect shown(Layout.new([ending(9), ending(1)], pattern)) == "a0 a1 b0 a2 a3"
+  expect shown(Layout.new([ending(0), repeating(1)], pattern)) == ""
+}
+
+test "a list with fixed places can end the feed" {
+  layout = Layout.new([repeating(1), ending(1)], Pattern.cycle([(a, 1)]).with_every(3, b))
+  expect shown(layout) == "a0 a0 b0 a0 a0"
+}
+
+test "the largest sizes and counts translate up to the last position" {
+  most = Size.largest()
+  extent = each(Extent { size: most }, repeating(1), repeating(most), ending(most))
+  counts = each([(a, 1), (b, 1)], [(a, most - 1), (b, 1)], [(a, most / 2 + 1), (b, most / 2 - 1)])
+  pattern = each(Pattern.cycle(counts), Pattern.ratio(counts)).with_every(each(2, most), c)
+  layout = Layout.new([extent, extent, extent], pattern)
+  for position in [0, 1, most / 3, most - 2, most - 1] {
+    expect layout.locate(position) is some(origin) and layout.position_of(origin) == position
+  }
+
+  expect layout.size() is none and layout.locate(most) is none
+  expect layout.position_of(Origin { source: a, index: 0, occurrence: Int.max_value() }) is none
 }
