@@ -9,9 +9,10 @@ import ./timetable { Timetable }
 // One of a source's turns. They're numbered from 0.
 pub data Turn { source: Size, number: Size }
 
-// One source's part in a merge. `supply` is how many turns it can fill.
-pub data Lane { timetable: Frozen<Timetable>, supply: Size }
-  where supply == 0 or timetable.turns > 0
+// One source's part in a merge. `supply` is how many turns it can fill. A merge may start partway
+// through a round, and `missed` is how many of the source's turns in that round are already over.
+pub data Lane { timetable: Frozen<Timetable>, supply: Size, missed: Size = 0 }
+  where (supply == 0 or timetable.turns > 0) and missed <= timetable.turns
 
 pub type Merge { pub readonly lanes: List<Lane>, ticks: Size, pub readonly size: i128 }
 
@@ -47,6 +48,36 @@ pub fn Merge.turn_at(self, position: Size) -> Turn {
   }
 
   panic("the tick that was found holds the position")
+}
+
+// Counts what each source gives before a position.
+pub fn Merge.counts_before(self, position: Size) -> List<Size> {
+  require position <= @size
+
+  if position == 0 { return List.filled(@lanes.size, 0) }
+  last = @turn_at(position - 1)
+  time = @lanes[last.source].time_of(last.number)
+  List.filled_by(@lanes.size, source => {
+    if source == last.source { last.number + 1 } else { @given_ahead_of(source, last, time) }
+  })
+}
+
+// Returns each lane's `missed` for a merge that takes over at a position. It carries on straight
+// after the last turn that was filled, so a source that has been refilled may have the next one.
+pub fn Merge.missed_at(self, position: Size) -> List<Size> {
+  require position <= @size
+
+  if position == 0 { return @lanes.map(lane => lane.missed) }
+  last = @turn_at(position - 1)
+  time = @lanes[last.source].time_of(last.number)
+  List.filled_by(@lanes.size, source => {
+    lane = @lanes[source]
+    if source == last.source {
+      (lane.missed + last.number) % lane.timetable.turns + 1
+    } else {
+      lane.timetable.turns_before(time.first_tick_behind(source, last))
+    }
+  })
 }
 
 // Jumps ahead as if no more sources would run out. That never overshoots, and each jump either
@@ -100,11 +131,12 @@ fn Time.first_tick_behind(self, source: Size, turn: Turn) -> Size {
 
 fn Lane.given_before(self, round: Size, tick: Size) -> Size {
   turns = i128(round) * @timetable.turns + @timetable.turns_before(tick)
-  Size(min(turns, @supply))
+  Size((turns - @missed).clamp(0, @supply))
 }
 
 fn Lane.time_of(self, number: Size) -> Time {
   require number < @supply
 
-  Time { round: number / @timetable.turns, tick: @timetable.tick_of(number % @timetable.turns) }
+  turn = @missed + number
+  Time { round: turn / @timetable.turns, tick: @timetable.tick_of(turn % @timetable.turns) }
 }

@@ -42,3 +42,24 @@ test "a far position is found without visiting the rounds before it" {
   expect merge.turn_at(2 * trillion - 2) == Turn { source: 0, number: trillion - 1 }
   expect merge.turn_at(7 * trillion) == Turn { source: 1, number: 6 * trillion }
 }
+
+test "a merge that takes over partway gives the same turns as the first would have" {
+  timetables = [
+    Timetable.spread(5, 6),
+    Timetable.of_runs([(1, 2), (4, 1)], 6),
+    Timetable.spread(3, 6),
+  ]
+  merge = Merge.new(timetables.map(timetable => lane(timetable, each(0, 2, 9))))
+  whole = sources(merge)
+  for position in 0..=whole.size {
+    counts = merge.counts_before(position)
+    expect counts == List.filled_by(3, source => whole[..position].count(other => other == source))
+    missed = merge.missed_at(position)
+    rest = Merge.new(List.filled_by(3, source => {
+      before = merge.lanes[source]
+      Lane { ..before, supply: before.supply - counts[source], missed: missed[source] }
+    }))
+
+    expect sources(rest) == whole[position..]
+  }
+}

@@ -3,7 +3,7 @@
 import ./merge { Merge, Turn }
 import ./pin { Pin }
 
-pub type Plan { pub readonly merge: Merge, pins: List<Pin>, pub readonly size: i128 }
+pub type Plan { merge: Merge, pins: List<Pin>, pub readonly size: i128 }
 
 pub fn Plan.new(take merge: Merge) -> Plan { Plan { size: merge.size, merge, pins: [] } }
 
@@ -39,4 +39,31 @@ pub fn Plan.turn_at(self, position: Size) -> Turn {
   }
 
   @merge.turn_at(inner)
+}
+
+// Counts what each source gives before a position.
+pub fn Plan.counts_before(self, position: Size) -> List<Size> {
+  require position <= @size
+
+  var counts = @merge.counts_before(@merged_before(position)), inner = position
+  for pin in reverse @pins {
+    counts[pin.source] = pin.count_before(inner)
+    inner -= counts[pin.source]
+  }
+
+  counts
+}
+
+// Returns each lane's `missed` for a plan that takes over at a position.
+pub fn Plan.missed_at(self, position: Size) -> List<Size> {
+  require position <= @size
+
+  @merge.missed_at(@merged_before(position))
+}
+
+// Counts the items before a position that aren't pinned.
+fn Plan.merged_before(self, position: Size) -> Size {
+  var inner = position
+  for pin in reverse @pins { inner -= pin.count_before(inner) }
+  inner
 }
