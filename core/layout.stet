@@ -1,7 +1,8 @@
 // Which item goes where, worked out from the lists' sizes alone.
 
+import ./history { History }
 import ./merge { Lane, Merge, Turn }
-import ./pattern { Pattern }
+import ./pattern { Pattern, Schedule }
 import ./plan { Plan }
 import ./problem { Problem }
 import ./source { Showing, Source, WhenExhausted }
@@ -14,28 +15,22 @@ pub data Extent { size: Size, when_exhausted: WhenExhausted = :drops_out }
 pub data Origin { source: Int, index: Int, occurrence: Int = 0 }
 
 // The positions of a feed without its items, for lists that are kept elsewhere.
-pub type Layout { sources: List<Source>, plan: Plan, end: Size }
+pub type Layout {
+  sources: List<Source>,
+  pattern: Pattern,
+  schedule: Schedule,
+  history: History,
+  end: Size,
+  // The number of positions that can no longer change.
+  pub readonly frozen: Size,
+}
 
 pub fn Layout.new(extents: [Extent], pattern: Pattern) -> Layout fails Problem {
   schedule = pattern.schedule(extents.size)
   sources = extents.map(extent => Source.new(extent.size, extent.when_exhausted))
-  var lanes = List<Lane>()
-  for source, timetable in schedule.timetables {
-    supply = if timetable.turns > 0 { sources[source].supply() } else { 0 }
-    lanes.push(Lane { timetable, supply })
-  }
-
-  var plan = Plan.new(Merge.new(lanes))
-  for pin in schedule.pins {
-    plan.add_pin(
-      pin.source,
-      sources[pin.source].supply(),
-      gap: pin.period - 1,
-      lead: pin.period - 1,
-    )
-  }
-
-  Layout { end: end_of(plan, sources), sources, plan }
+  zeros = List.filled(sources.size, Size(0))
+  history = History.new(sources.size, plan_for(schedule, sources, shown: zeros, missed: zeros))
+  Layout { end: end_of(history, sources), sources, pattern, schedule, history, frozen: 0 }
 }
 
 // Returns the number of positions. That's none if the feed goes on for all 2^56 that there can be,
@@ -47,7 +42,7 @@ pub fn Layout.size(self) -> Size? {
 // Returns where a position's item comes from, or none if the feed has no such position.
 pub fn Layout.locate(self, position: Int) -> Origin? {
   if not 0 <= position < @end { return none }
-  turn = @plan.turn_at(position)
+  turn = @history.turn_at(position)
   showing = @sources[turn.source].showing_at(turn.number)
   Origin { source: turn.source, index: showing.index, occurrence: showing.occurrence }
 }
@@ -56,16 +51,75 @@ pub fn Layout.locate(self, position: Int) -> Origin? {
 pub fn Layout.position_of(self, origin: Origin) -> Size? {
   source = try @sources.get(origin.source)
   showing = Showing { index: try Size.of(origin.index), occurrence: try Size.of(origin.occurrence) }
-  position = @plan.position_of(Turn { source: origin.source, number: try source.turn_of(showing) })
+  position =
+    @history.position_of(Turn { source: origin.source, number: try source.turn_of(showing) })
   if position < @end { Size(position) } else { none }
 }
 
+// Fixes the first `count` positions for good. Those that are already frozen stay so.
+pub fn Layout.freeze(edit self, count: Int) fails Problem {
+  if not 0 <= count <= @end { fail :cannot_freeze(count) }
+  @frozen = max(@frozen, count)
+}
+
+// Records that a list has `count` more items at its end, and reweaves what isn't frozen.
+pub fn Layout.grow(edit self, source: Int, count: Size) fails Problem {
+  if not 0 <= source < @sources.size { fail :unknown_source(source) }
+  if count > Size.largest() - @sources[source].size() { fail :list_too_long(source) }
+  if count == 0 { return }
+
+  shown = @history.shown_before(@frozen)
+  missed = @history.missed_at(@frozen)
+  @sources[source].grow(count, shown[source])
+  @history.hand_over(@frozen, plan_for(@schedule, @sources, shown, missed))
+  @end = end_of(@history, @sources)
+}
+
+// Reweaves what isn't frozen by another pattern. A new cycle or ratio starts from its first turn,
+// and one that's unchanged carries on.
+pub fn Layout.set_pattern(edit self, pattern: Pattern) fails Problem {
+  schedule = pattern.schedule(@sources.size)
+  shown = @history.shown_before(@frozen)
+  missed = if pattern.has_same_round(@pattern) {
+    @history.missed_at(@frozen)
+  } else {
+    List.filled(@sources.size, Size(0))
+  }
+
+  @history.hand_over(@frozen, plan_for(schedule, @sources, shown, missed))
+  @end = end_of(@history, @sources)
+  (@pattern, @schedule) = (pattern, schedule)
+}
+
+// Plans the rest of a feed in which each source has had `shown` turns.
+fn plan_for(schedule: Schedule, sources: [Source], shown: [Size], missed: [Size]) -> Plan {
+  // A pin counts the places of the sources that flow around it from the start of the feed, so that
+  // reweaving doesn't move it.
+  var lanes = List<Lane>(), counted: i128 = 0
+  for at, timetable in schedule.timetables {
+    is_merged = timetable.turns > 0
+    supply = if is_merged { sources[at].supply() - shown[at] } else { 0 }
+    lanes.push(Lane { timetable, supply, missed: missed[at] })
+    if is_merged { counted += shown[at] }
+  }
+
+  var plan = Plan.new(Merge.new(lanes))
+  for pin in schedule.pins {
+    counted += shown[pin.source]
+    supply = sources[pin.source].supply() - shown[pin.source]
+    gap = pin.period - 1
+    plan.add_pin(pin.source, supply, gap, lead: Size(gap - counted % pin.period))
+  }
+
+  plan
+}
+
 // The feed stops at the first turn that a list which ends it can't fill.
-fn end_of(plan: Plan, sources: [Source]) -> Size {
-  var end = min(plan.size, Size.largest())
+fn end_of(history: History, sources: [Source]) -> Size {
+  var end = min(history.size(), Size.largest())
   for at, source in sources {
-    if source.when_exhausted is :ends_feed and source.size < Size.largest() {
-      end = min(end, plan.position_of(Turn { source: at, number: source.size }))
+    if source.when_exhausted is :ends_feed and source.size() < Size.largest() {
+      end = min(end, history.position_of(Turn { source: at, number: source.size() }))
     }
   }
 

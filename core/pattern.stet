@@ -58,3 +58,8 @@ internal fn Pattern.schedule(self, source_count: Size) -> Schedule fails Problem
 
   Schedule { timetables, pins: @pins }
 }
+
+// Whether two patterns differ only in their `with_every`.
+internal fn Pattern.has_same_round(self, other: Pattern) -> Bool {
+  @order == other.order and @counts == other.counts
+}

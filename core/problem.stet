@@ -12,6 +12,10 @@ pub type Problem =
   | bad_period(Int)
   // This list has its own places from `with_every`, and is named elsewhere in the pattern too.
   | named_twice(Int)
+  // This many positions can't be frozen, since the feed doesn't have them.
+  | cannot_freeze(Int)
+  // This list would have more than 2^56 items.
+  | list_too_long(Int)
 
 Problem is Shown {
   fn text(self) -> Text {
@@ -22,6 +26,8 @@ Problem is Shown {
       :round_too_long => "a pattern's counts can't add up to more than 2^56"
       :bad_period(period) => "a period has to be from 2 to 2^56, but one is {period}"
       :named_twice(source) => "source {source} has fixed places, so it can't have other turns too"
+      :cannot_freeze(count) => "the feed doesn't have {count} positions to freeze"
+      :list_too_long(source) => "source {source} can't have more than 2^56 items"
     }
   }
 }

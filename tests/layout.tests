@@ -139,3 +139,72 @@ test "the largest sizes and counts translate up to the last position" {
   expect layout.size() is none and layout.locate(most) is none
   expect layout.position_of(Origin { source: a, index: 0, occurrence: Int.max_value() }) is none
 }
+
+test "new items are woven in after what's frozen" {
+  var layout = dropping([6, 1], Pattern.cycle([(a, 1), (b, 1)]))
+  layout.freeze(5)
+  expect shown(layout) == "a0 b0 a1 a2 a3 a4 a5"
+  layout.grow(b, 2)
+  expect shown(layout) == "a0 b0 a1 a2 a3 b1 a4 b2 a5"
+}
+
+test "a run that was frozen partway through is finished" {
+  var layout = Layout.new([ending(2), repeating(1)], Pattern.cycle([(a, 3), (b, 1)]))
+  layout.freeze(2)
+  layout.grow(a, 3)
+  expect shown(layout) == "a0 a1 a2 b0 a3 a4"
+}
+
+test "a repeating list shows its new items before it starts again" {
+  var layout = Layout.new([repeating(2)], Pattern.cycle([(a, 1)]))
+  layout.freeze(each(3, 4))
+  layout.grow(a, 1)
+  expect shown(layout, 8) == "a0 a1 a0 a1 a2 a0 a1 a2"
+  expect layout.position_of(Origin { source: a, index: 2 }) == 4
+  expect layout.locate(5) == Origin { source: a, index: 0, occurrence: 2 }
+}
+
+test "a new cycle starts from its first turn, and fixed places don't move" {
+  var layout = dropping([5, 5, 3], Pattern.cycle([(a, 2), (b, 1)]).with_every(4, c))
+  layout.freeze(2)
+  layout.set_pattern(Pattern.cycle([(a, 1), (b, 2)]).with_every(4, c))
+  expect shown(layout) == "a0 a1 a2 c0 b0 b1 a3 c1 b2 b3 a4 c2 b4"
+}
+
+test "setting the same pattern again changes nothing" {
+  pattern = Pattern.cycle([(a, 3), (b, 1)])
+  var layout = dropping([6, 2], pattern)
+  for count in 0..=8 {
+    layout.freeze(count)
+    layout.set_pattern(pattern)
+    expect shown(layout) == "a0 a1 a2 b0 a3 a4 a5 b1"
+  }
+}
+
+test "nothing is ever thawed" {
+  var layout = dropping([5], Pattern.cycle([(a, 1)]))
+  layout.freeze(4)
+  layout.freeze(2)
+  expect layout.frozen == 4
+}
+
+test "a change that's refused leaves the feed as it was" {
+  var layout = dropping([2, 1], Pattern.cycle([(a, 1), (b, 1)]))
+  expect layout.freeze(4) fails :cannot_freeze(4)
+  expect layout.freeze(-1) fails :cannot_freeze(-1)
+  expect layout.grow(c, 1) fails :unknown_source(2)
+  expect layout.grow(a, Size.largest()) fails :list_too_long(0)
+  expect layout.set_pattern(Pattern.cycle([(b, 1)])) fails :left_out(0)
+  expect shown(layout) == "a0 b0 a1" and layout.frozen == 0
+}
+
+test "an endless feed can be frozen far along, or to its last position" {
+  count = each(1_000_000_000_000_001, Size.largest())
+  var layout = Layout.new([repeating(3), repeating(2)], Pattern.ratio([(a, 7), (b, 2)]))
+  last = layout.locate(count - 1)
+  layout.freeze(count)
+  layout.grow(a, 5)
+  layout.set_pattern(Pattern.cycle([(b, 1)]).with_every(2, a))
+  expect layout.locate(count - 1) == last
+  expect last is some(origin) and layout.position_of(origin) == count - 1
+}
