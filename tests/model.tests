@@ -1,0 +1,242 @@
+// Compares a Layout with a feed that's generated one place at a time, through any series of
+// changes.
+
+import random
+import weave { Extent, Layout, Origin, Pattern, WhenExhausted }
+
+// How far each comparison looks past the frozen part.
+const horizon = 40
+
+const source_count = 4
+
+type SourceNumber = Int where 0 <= it < source_count
+type Few = Int where 0 <= it <= 7
+type Count = Int where 1 <= it <= 5
+type Period = Int where 2 <= it <= 6
+type Role = turns(Count) | every(Period)
+
+// Generates a pattern that's always valid. `first` is the source that it names first, and `extra`
+// has further turns, which are left out for a source that has fixed places.
+data Recipe {
+  is_ratio: Bool,
+  first: SourceNumber,
+  roles: [Role; source_count],
+  extra: [(SourceNumber, Count)?; 2],
+}
+
+fn Recipe.counts(self) -> List<(Int, Int)> {
+  var counts = List<(Int, Int)>()
+  for at in 0..source_count {
+    source = (@first + at) % source_count
+    if @roles[source] is :turns(count) { counts.push((source, count)) }
+  }
+
+  for more in @extra {
+    if more is some((source, count)) and @roles[source] is :turns(_) {
+      counts.push((source, count))
+    }
+  }
+
+  counts
+}
+
+// Returns each `(period, source)`, in the order in which they're added to the pattern.
+fn Recipe.pins(self) -> List<(Int, Int)> {
+  var pins = List<(Int, Int)>()
+  for at in 0..source_count {
+    source = (@first + at) % source_count
+    if @roles[source] is :every(period) { pins.push((period, source)) }
+  }
+
+  pins
+}
+
+fn Recipe.pattern(self) -> Pattern {
+  var pattern = if @is_ratio { Pattern.ratio(@counts()) } else { Pattern.cycle(@counts()) }
+  for (period, source) in @pins() { pattern = pattern.with_every(period, source) }
+  pattern
+}
+
+// Writes out whose turn it is at each place in one round.
+fn Recipe.round(self) -> List<Int> {
+  counts = @counts()
+  if not @is_ratio {
+    return counts.flat_map(((source, count)) => List.filled(count, source))
+  }
+
+  total = counts.sum(pair => pair.1)
+  var aims = List<(Int, Int)>()
+  for source in 0..source_count {
+    share = counts.filter(pair => pair.0 == source).sum(pair => pair.1)
+    for turn in 0..share { aims.push(((2 * turn + 1) * total / (2 * share), source)) }
+  }
+
+  aims.sorted().map(aim => aim.1)
+}
+
+// `shown` is the feed so far, and `cursor` is the next turn in the round.
+data Model { extents: List<Extent>, recipe: Recipe, shown: List<Origin> = [], cursor: Int = 0 }
+
+// Adds one place, or returns false if the feed is over.
+fn Model.advance(edit self) -> Bool {
+  source = @choose(@recipe.pins(), @shown.size) else return false
+  var index = @next_index(source)
+  if index == @extents[source].size {
+    if @extents[source].when_exhausted is :ends_feed { return false }
+    index = 0
+  }
+
+  occurrence = @shown.count(origin => origin.source == source and origin.index == index)
+  @shown.push(Origin { source, index, occurrence })
+  true
+}
+
+// Chooses a source for a place, which is the `counted`th that the last of these pins has seen.
+fn Model.choose(edit self, pins: [(Int, Int)], counted: Int) -> Int? {
+  (period, source) = pins.last() else return @choose_from_round()
+  if (counted + 1) % period == 0 and @takes_turns(source) { return source }
+  own = @shown.count(origin => origin.source == source)
+  if @choose(pins[..pins.size - 1], counted - own) is some(inner) { return inner }
+  if @takes_turns(source) { source } else { none }
+}
+
+fn Model.choose_from_round(edit self) -> Int? {
+  round = @recipe.round()
+  for passed in 0..round.size {
+    at = (@cursor + passed) % round.size
+    if @takes_turns(round[at]) {
+      @cursor = at + 1
+      return round[at]
+    }
+  }
+
+  none
+}
+
+fn Model.takes_turns(self, source: Int) -> Bool {
+  match @extents[source].when_exhausted {
+    :drops_out => @next_index(source) < @extents[source].size
+    :repeats => @extents[source].size > 0
+    :ends_feed => true
+  }
+}
+
+fn Model.next_index(self, source: Int) -> Int {
+  if @shown.last_where(origin => origin.source == source) is some(last) {
+    last.index + 1
+  } else {
+    0
+  }
+}
+
+// Returns what's frozen, and then the future as far as the horizon.
+fn Model.feed(self) -> List<Origin> {
+  var ahead = copy self
+  for _ in 0..horizon {
+    if not ahead.advance() { break }
+  }
+
+  ahead.shown
+}
+
+fn check_agreement(layout: Layout, model: Model) {
+  feed = model.feed()
+  for position, origin in feed {
+    expect layout.locate(position) == origin
+    expect layout.position_of(origin) == position
+  }
+
+  expect layout.frozen == model.shown.size
+  is_over = feed.size < model.shown.size + horizon
+  if is_over {
+    expect layout.size() == feed.size and layout.locate(feed.size) is none
+  }
+
+  // Whatever the model hasn't shown is past the horizon, or isn't in the feed at all.
+  for source, extent in model.extents {
+    for index in 0..=extent.size {
+      occurrence = feed.count(origin => origin.source == source and origin.index == index)
+      origin = Origin { source, index, occurrence }
+      if layout.position_of(origin) is some(position) {
+        expect position >= feed.size and layout.locate(position) == origin
+      }
+    }
+  }
+}
+
+// `show` freezes some more positions, as many as there are.
+type Step = show(Few) | grow(SourceNumber, Few) | set_pattern(Recipe)
+
+fn check_steps(extents: List<Extent>, recipe: Recipe, steps: [Step]) {
+  var layout = Layout.new(extents, recipe.pattern()), model = Model { extents, recipe }
+  check_agreement(layout, model)
+  for step in steps {
+    match step {
+      :show(count) => {
+        for _ in 0..min(count, model.feed().size - model.shown.size) { expect model.advance() }
+        layout.freeze(model.shown.size)
+      }
+      :grow(source, count) => {
+        layout.grow(source, count)
+        model.extents[source].size += count
+      }
+      :set_pattern(next) => {
+        layout.set_pattern(next.pattern())
+        if next.is_ratio != model.recipe.is_ratio or next.counts() != model.recipe.counts() {
+          model.cursor = 0
+        }
+
+        model.recipe = next
+      }
+    }
+
+    check_agreement(layout, model)
+  }
+}
+
+test "a layout agrees with the model" (
+  lists: [(Few, WhenExhausted); source_count],
+  recipe: Recipe,
+  steps: List<Step>,
+) {
+  extents = lists.map(((size, when_exhausted)) => Extent { size, when_exhausted })
+  check_steps(extents, recipe, steps)
+}
+
+// Generated steps seldom run for long, and a list that ends the feed often stops them early.
+test "a layout agrees with the model through long sessions" {
+  var rng = random.new(each(0..60))
+  extents = List.filled_by(source_count, _ => Extent {
+    size: rng.below(5),
+    when_exhausted: [
+      WhenExhausted.drops_out,
+      :drops_out,
+      :drops_out,
+      :repeats,
+      :repeats,
+      :ends_feed,
+    ][rng.below(6)],
+  })
+
+  steps = List.filled_by(50, _ => match rng.below(10) {
+    0 => Step.set_pattern(random_recipe(edit rng))
+    1..=4 => Step.grow(rng.below(source_count), rng.below(5))
+    else => Step.show(rng.below(8))
+  })
+
+  check_steps(extents, random_recipe(edit rng), steps)
+}
+
+fn random_recipe(edit rng: random.Rng) -> Recipe {
+  var roles = [Role.turns(1); source_count]
+  for edit role in roles {
+    role = if rng.below(4) == 0 { :every(2 + rng.below(5)) } else { :turns(1 + rng.below(5)) }
+  }
+
+  Recipe {
+    is_ratio: rng.below(2) == 0,
+    first: rng.below(source_count),
+    roles,
+    extra: [(rng.below(source_count), 1 + rng.below(5)), none],
+  }
+}
