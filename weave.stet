@@ -1,6 +1,8 @@
 // Reads several lists as one, through a repeating pattern or a ratio.
 //
 // Positions are translated to items and back by arithmetic, without generating the ones before.
+// A Feed holds the lists. A Layout does the same from their sizes, for lists that are kept
+// elsewhere.
 
 pub module
 
@@ -15,3 +17,60 @@ pub type Origin = layout.Origin
 pub type Pattern = pattern.Pattern
 pub type Problem = problem.Problem
 pub type WhenExhausted = source.WhenExhausted
+
+// One of a feed's lists, and what happens when it runs out.
+pub data Source<T: Owned> { items: List<T>, when_exhausted: WhenExhausted = :drops_out }
+
+// Several lists that are read as one. A source's number is its place among them.
+pub type Feed<T: Owned> { lists: List<List<T>>, layout: Layout }
+
+pub fn Feed.new(take sources: List<Source<T>>, pattern: Pattern) -> Feed<T> fails Problem {
+  extents =
+    sources.map(each => Extent { size: each.items.size, when_exhausted: each.when_exhausted })
+  layout = Layout.new(extents, pattern)
+  var lists = List<List<T>>()
+  for each in take sources { lists.push(take each.items) }
+  Feed { lists, layout }
+}
+
+// Returns the number of positions. That's none if the feed goes on for all 2^56 that there can be,
+// as it does when a list repeats and none ends it.
+pub fn Feed.size(self) -> Size? { @layout.size() }
+
+// Returns the number of positions that can no longer change.
+pub fn Feed.frozen(self) -> Size { @layout.frozen() }
+
+// Returns the item at a position, or none if the feed has no such position.
+pub fn Feed.get(self, position: Int) -> read T? {
+  origin = try @locate(position)
+  @lists[origin.source][origin.index]
+}
+
+// Returns copies of `count` items from a position on, or fewer if the feed ends first.
+pub fn Feed.page<T: Owned + Copy>(self, from: Size, count: Size) -> List<T> {
+  var items = List<T>()
+  for position in from..from + count { items.push(@get(position) else break) }
+  items
+}
+
+// Returns one source's own list, or none if there's no such source.
+pub fn Feed.items(self, source: Int) -> [T]? { try @lists.get(source) }
+
+// Returns where a position's item comes from, or none if the feed has no such position.
+pub fn Feed.locate(self, position: Int) -> Origin? { @layout.locate(position) }
+
+// Returns where an item appears, or none if it doesn't.
+pub fn Feed.position_of(self, origin: Origin) -> Size? { @layout.position_of(origin) }
+
+// Fixes the first `count` positions for good. Those that are already frozen stay so.
+pub fn Feed.freeze(edit self, count: Int) fails Problem { @layout.freeze(count) }
+
+// Adds items to the end of a list, and reweaves what isn't frozen.
+pub fn Feed.append(edit self, source: Int, take items: List<T>) fails Problem {
+  @layout.grow(source, items.size)
+  @lists[source].append(items)
+}
+
+// Reweaves what isn't frozen by another pattern. A new cycle or ratio starts from its first turn,
+// and one that's unchanged carries on.
+pub fn Feed.set_pattern(edit self, pattern: Pattern) fails Problem { @layout.set_pattern(pattern) }

@@ -21,8 +21,7 @@ pub type Layout {
   schedule: Schedule,
   history: History,
   end: Size,
-  // The number of positions that can no longer change.
-  pub readonly frozen: Size,
+  frozen_size: Size,
 }
 
 pub fn Layout.new(extents: [Extent], pattern: Pattern) -> Layout fails Problem {
@@ -30,7 +29,7 @@ pub fn Layout.new(extents: [Extent], pattern: Pattern) -> Layout fails Problem {
   sources = extents.map(extent => Source.new(extent.size, extent.when_exhausted))
   zeros = List.filled(sources.size, Size(0))
   history = History.new(sources.size, plan_for(schedule, sources, shown: zeros, missed: zeros))
-  Layout { end: end_of(history, sources), sources, pattern, schedule, history, frozen: 0 }
+  Layout { end: end_of(history, sources), sources, pattern, schedule, history, frozen_size: 0 }
 }
 
 // Returns the number of positions. That's none if the feed goes on for all 2^56 that there can be,
@@ -38,6 +37,9 @@ pub fn Layout.new(extents: [Extent], pattern: Pattern) -> Layout fails Problem {
 pub fn Layout.size(self) -> Size? {
   if @end < Size.largest() { @end } else { none }
 }
+
+// Returns the number of positions that can no longer change.
+pub fn Layout.frozen(self) -> Size { @frozen_size }
 
 // Returns where a position's item comes from, or none if the feed has no such position.
 pub fn Layout.locate(self, position: Int) -> Origin? {
@@ -59,7 +61,7 @@ pub fn Layout.position_of(self, origin: Origin) -> Size? {
 // Fixes the first `count` positions for good. Those that are already frozen stay so.
 pub fn Layout.freeze(edit self, count: Int) fails Problem {
   if not 0 <= count <= @end { fail :cannot_freeze(count) }
-  @frozen = max(@frozen, count)
+  @frozen_size = max(@frozen_size, count)
 }
 
 // Records that a list has `count` more items at its end, and reweaves what isn't frozen.
@@ -68,10 +70,10 @@ pub fn Layout.grow(edit self, source: Int, count: Size) fails Problem {
   if count > Size.largest() - @sources[source].size() { fail :list_too_long(source) }
   if count == 0 { return }
 
-  shown = @history.shown_before(@frozen)
-  missed = @history.missed_at(@frozen)
+  shown = @history.shown_before(@frozen_size)
+  missed = @history.missed_at(@frozen_size)
   @sources[source].grow(count, shown[source])
-  @history.hand_over(@frozen, plan_for(@schedule, @sources, shown, missed))
+  @history.hand_over(@frozen_size, plan_for(@schedule, @sources, shown, missed))
   @end = end_of(@history, @sources)
 }
 
@@ -79,14 +81,14 @@ pub fn Layout.grow(edit self, source: Int, count: Size) fails Problem {
 // and one that's unchanged carries on.
 pub fn Layout.set_pattern(edit self, pattern: Pattern) fails Problem {
   schedule = pattern.schedule(@sources.size)
-  shown = @history.shown_before(@frozen)
+  shown = @history.shown_before(@frozen_size)
   missed = if pattern.has_same_round(@pattern) {
-    @history.missed_at(@frozen)
+    @history.missed_at(@frozen_size)
   } else {
     List.filled(@sources.size, Size(0))
   }
 
-  @history.hand_over(@frozen, plan_for(schedule, @sources, shown, missed))
+  @history.hand_over(@frozen_size, plan_for(schedule, @sources, shown, missed))
   @end = end_of(@history, @sources)
   (@pattern, @schedule) = (pattern, schedule)
 }

@@ -185,7 +185,7 @@ test "nothing is ever thawed" {
   var layout = dropping([5], Pattern.cycle([(a, 1)]))
   layout.freeze(4)
   layout.freeze(2)
-  expect layout.frozen == 4
+  expect layout.frozen() == 4
 }
 
 test "a change that's refused leaves the feed as it was" {
@@ -195,7 +195,7 @@ test "a change that's refused leaves the feed as it was" {
   expect layout.grow(c, 1) fails :unknown_source(2)
   expect layout.grow(a, Size.largest()) fails :list_too_long(0)
   expect layout.set_pattern(Pattern.cycle([(b, 1)])) fails :left_out(0)
-  expect shown(layout) == "a0 b0 a1" and layout.frozen == 0
+  expect shown(layout) == "a0 b0 a1" and layout.frozen() == 0
 }
 
 test "an endless feed can be frozen far along, or to its last position" {

@@ -146,7 +146,7 @@ fn check_agreement(layout: Layout, model: Model) {
     expect layout.position_of(origin) == position
   }
 
-  expect layout.frozen == model.shown.size
+  expect layout.frozen() == model.shown.size
   is_over = feed.size < model.shown.size + horizon
   if is_over {
     expect layout.size() == feed.size and layout.locate(feed.size) is none
