@@ -1,7 +1,7 @@
 // Says whose turn it is at each place in a feed.
 
 import ./problem { Problem }
-import ./timetable { Timetable }
+import ./timetable { Timetable, ticks_rise }
 
 type Order = as_written | spread
 
@@ -32,18 +32,42 @@ pub fn Pattern.with_every(take self, period: Int, source: Int) -> Pattern {
   pattern
 }
 
-internal fn Pattern.schedule(self, source_count: Size) -> Schedule fails Problem {
-  var runs = List.filled(source_count, List<(Size, Size)>()), total: Size = 0
-  for tick, (source, count) in @counts {
-    if not 0 <= source < source_count { fail :unknown_source(source) }
-    if count < 1 { fail :bad_count(count) }
-    if count > Size.largest() - total { fail :round_too_long }
-    total += count
-    runs[source].push((tick, count))
-  }
+// Each source has either turns in the round or one pin.
+internal spec fn Schedule.fits(self, source_count: Int) -> Bool {
+  @timetables.size == source_count
+    and (every timetable in @timetables { timetable.ticks == @timetables[0].ticks })
+    and (every source, timetable in @timetables {
+      (timetable.turns == 0) == is_pinned(@pins, source)
+    })
+    and every j, pin in @pins {
+      0 <= pin.source < source_count
+        and 2 <= pin.period <= Size.largest()
+        and not is_pinned(@pins[..j], pin.source)
+    }
+}
 
-  var is_named = runs.map(own => not own.is_empty())
-  for pin in @pins {
+internal spec fn is_pinned(pins: [Every], source: Int) -> Bool {
+  any pin in pins { pin.source == source }
+}
+
+internal fn Pattern.schedule(self, source_count: Size) -> Schedule fails Problem {
+  claim if succeeds { result.fits(source_count) }
+
+  timetables = @timetables(source_count)
+  var is_named = timetables.map(timetable => timetable.turns > 0)
+  for at, pin in @pins {
+    invariant is_named.size == source_count
+    invariant every source, timetable in timetables {
+      is_named[source] == (timetable.turns > 0 or is_pinned(@pins[..at], source))
+    }
+
+    invariant every j in 0..at {
+      0 <= @pins[j].source < source_count
+        and 2 <= @pins[j].period <= Size.largest()
+        and timetables[@pins[j].source].turns == 0
+        and not is_pinned(@pins[..j], @pins[j].source)
+    }
+
     if not 0 <= pin.source < source_count { fail :unknown_source(pin.source) }
     if not 2 <= pin.period <= Size.largest() { fail :bad_period(pin.period) }
     if is_named[pin.source] { fail :named_twice(pin.source) }
@@ -51,12 +75,32 @@ internal fn Pattern.schedule(self, source_count: Size) -> Schedule fails Problem
   }
 
   if is_named.find(false) is some(source) { fail :left_out(source) }
-  timetables = runs.map(own => Frozen.of(match @order {
+  Schedule { timetables, pins: @pins }
+}
+
+fn Pattern.timetables(self, source_count: Size) -> List<Frozen<Timetable>> fails Problem {
+  claim if succeeds {
+    result.size == source_count and every timetable in result { timetable.ticks == result[0].ticks }
+  }
+
+  var runs = List.filled(source_count, List<(Size, Size)>()), total: Size = 0
+  for tick, (source, count) in @counts {
+    invariant runs.size == source_count
+    invariant every own in runs {
+      ticks_rise(own, tick) and 0 <= own.sum(run => run.1) <= total
+    }
+
+    if not 0 <= source < source_count { fail :unknown_source(source) }
+    if count < 1 { fail :bad_count(count) }
+    if count > Size.largest() - total { fail :round_too_long }
+    total += count
+    runs[source].push((tick, count))
+  }
+
+  runs.map(own => Frozen.of(match @order {
     :as_written => Timetable.of_runs(own, @counts.size)
     :spread => Timetable.spread(own.sum(run => run.1), total)
   }))
-
-  Schedule { timetables, pins: @pins }
 }
 
 // Whether two patterns differ only in their `with_every`.
