@@ -23,6 +23,7 @@ pub type Layout {
   end: Size,
   frozen_size: Size,
 }
+  claim @schedule.fits(@sources.size)
 
 pub fn Layout.new(extents: [Extent], pattern: Pattern) -> Layout fails Problem {
   schedule = pattern.schedule(extents.size)
@@ -95,10 +96,15 @@ pub fn Layout.set_pattern(edit self, pattern: Pattern) fails Problem {
 
 // Plans the rest of a feed in which each source has had `shown` turns.
 fn plan_for(schedule: Schedule, sources: [Source], shown: [Size], missed: [Size]) -> Plan {
+  proved require schedule.fits(sources.size)
+
   // A pin counts the places of the sources that flow around it from the start of the feed, so that
   // reweaving doesn't move it.
   var lanes = List<Lane>(), counted: i128 = 0
   for at, timetable in schedule.timetables {
+    invariant lanes.size == at
+      and every i in 0..at { identical(lanes[i].timetable, schedule.timetables[i]) }
+
     is_merged = timetable.turns > 0
     supply = if is_merged { sources[at].supply() - shown[at] } else { 0 }
     lanes.push(Lane { timetable, supply, missed: missed[at] })

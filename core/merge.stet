@@ -4,7 +4,9 @@
 // How much a source has given by any time is a formula. So a turn's position is a sum over the
 // sources, and the turn at a position is found by solving for the time.
 
-import ./timetable { Timetable }
+part proofs/merge
+
+import ./timetable { Timetable, counts_earlier_turns }
 
 // One of a source's turns. They're numbered from 0.
 pub data Turn { source: Size, number: Size }
@@ -15,35 +17,59 @@ pub data Lane { timetable: Frozen<Timetable>, supply: Size, missed: Size = 0 }
   where (supply == 0 or timetable.turns > 0) and missed <= timetable.turns
 
 pub type Merge { pub readonly lanes: List<Lane>, ticks: Size, pub readonly size: i128 }
+  claim every lane in @lanes { lane.timetable.ticks == @ticks }
+  claim @size == total_supply(@lanes, @lanes.size)
 
-type Time { round: Size, tick: Size }
+type Time { round: Size, tick: Size } where tick < Size.largest()
 
-// There's a lane for each source, and all their rounds have the same number of ticks.
+// There's a lane for each source.
 pub fn Merge.new(take lanes: List<Lane>) -> Merge {
+  proved require every lane in lanes { lane.timetable.ticks == lanes[0].timetable.ticks }
+  claim identical(result.lanes, old lanes)
+
   var size: i128 = 0
-  for lane in lanes { size += lane.supply }
+  for at, lane in lanes {
+    invariant size == total_supply(lanes, at)
+
+    size += lane.supply
+  }
+
   Merge { ticks: lanes.first()?.timetable.ticks else 0, lanes, size }
 }
 
 pub fn Merge.position_of(self, turn: Turn) -> i128 {
   require turn.source < @lanes.size and turn.number < @lanes[turn.source].supply
+  claim result == @place(turn.source, turn.number)
 
   time = @lanes[turn.source].time_of(turn.number)
   var position: i128 = 0
-  for source in 0..@lanes.size { position += @given_ahead_of(source, turn, time) }
+  for source in 0..@lanes.size {
+    invariant position == total_ahead(self, source, turn.source, turn.number)
+
+    position += @given_ahead_of(source, turn, time)
+  }
+
   position
 }
 
 pub fn Merge.turn_at(self, position: Size) -> Turn {
   require position < @size
+  claim @has(result.source, result.number) and @place(result.source, result.number) == position
 
   round = @round_at(position)
   tick = @tick_at(position, round)
   var left = position - @filled_before(round, tick)
   for source, lane in @lanes {
+    invariant left >= 0
+    invariant position - left == filled_up_to(self, round, tick, source)
+
     earlier = lane.given_before(round, tick)
     at_tick = lane.given_before(round, tick + 1) - earlier
-    if left < at_tick { return Turn { source, number: Size(earlier + left) } }
+    if left < at_tick {
+      proof place_within_tick(self, round, tick, source, earlier + left)
+      return Turn { source, number: Size(earlier + left) }
+    }
+
     left -= at_tick
   }
 
@@ -53,19 +79,39 @@ pub fn Merge.turn_at(self, position: Size) -> Turn {
 // Counts what each source gives before a position.
 pub fn Merge.counts_before(self, position: Size) -> List<Size> {
   require position <= @size
+  claim result.size == @lanes.size
+  claim every source in 0..@lanes.size { @is_count_before(position, source, result[source]) }
 
-  if position == 0 { return List.filled(@lanes.size, 0) }
+  if position == 0 {
+    prove every source in 0..@lanes.size { @is_count_before(0, source, 0) } by {
+      nothing_is_before_start(self, source)
+    }
+
+    return List.filled(@lanes.size, 0)
+  }
+
   last = @turn_at(position - 1)
   time = @lanes[last.source].time_of(last.number)
-  List.filled_by(@lanes.size, source => {
-    if source == last.source { last.number + 1 } else { @given_ahead_of(source, last, time) }
-  })
+  var counts = List<Size>()
+  for source in 0..@lanes.size {
+    invariant counts.size == source
+    invariant every done in 0..source { @is_count_before(position, done, counts[done]) }
+
+    proof count_through(self, source, last.source, last.number)
+    counts.push(
+      if source == last.source { last.number + 1 } else { @given_ahead_of(source, last, time) }
+    )
+  }
+
+  counts
 }
 
 // Returns each lane's `missed` for a merge that takes over at a position. It carries on straight
 // after the last turn that was filled, so a source that has been refilled may have the next one.
 pub fn Merge.missed_at(self, position: Size) -> List<Size> {
   require position <= @size
+  claim result.size == @lanes.size
+  claim every source, lane in @lanes { result[source] <= lane.timetable.turns }
 
   if position == 0 { return @lanes.map(lane => lane.missed) }
   last = @turn_at(position - 1)
@@ -83,17 +129,31 @@ pub fn Merge.missed_at(self, position: Size) -> List<Size> {
 // Jumps ahead as if no more sources would run out. That never overshoots, and each jump either
 // lands on the answer or passes the round in which a source runs out.
 fn Merge.round_at(self, position: Size) -> Size {
+  proved require position < @size
+  claim @filled(result, 0) <= position < @filled(result, @ticks)
+
   var round: Size = 0
+  proof starts_empty(self, @lanes.size)
   loop {
+    invariant @filled(round, 0) <= position
+
     filled = @filled_before(round, @ticks)
     if filled > position { return round }
-    round = Size(round + 1 + (position - filled) / @pace_after(round))
+    pace = @pace_after(round)
+    rounds = (position - filled) / pace
+    proof keeps_within_pace(self, @lanes.size, round, rounds)
+    round = Size(round + 1 + rounds)
   }
 }
 
 fn Merge.tick_at(self, position: Size, round: Size) -> Size {
+  proved require @filled(round, 0) <= position < @filled(round, @ticks)
+  claim result < @ticks and @filled(round, result) <= position < @filled(round, result + 1)
+
   var low: Size = 0, high = @ticks
   while high - low > 1 {
+    invariant low < high <= @ticks and @filled(round, low) <= position < @filled(round, high)
+
     middle = (low + high) / 2
     if @filled_before(round, middle) <= position { low = middle } else { high = middle }
   }
@@ -103,15 +163,26 @@ fn Merge.tick_at(self, position: Size, round: Size) -> Size {
 
 // Counts the positions that are filled before a time.
 fn Merge.filled_before(self, round: Size, tick: Size) -> i128 {
+  claim result == @filled(round, tick)
+
   var filled: i128 = 0
-  for lane in @lanes { filled += lane.given_before(round, tick) }
+  for at, lane in @lanes {
+    invariant filled == total_given(self, at, round, tick)
+
+    filled += lane.given_before(round, tick)
+  }
+
   filled
 }
 
 // Returns the most positions that any later round fills.
 fn Merge.pace_after(self, round: Size) -> i128 {
+  claim result == total_pace(self, @lanes.size, round)
+
   var pace: i128 = 0
-  for lane in @lanes {
+  for at, lane in @lanes {
+    invariant pace == total_pace(self, at, round)
+
     if lane.given_before(round, @ticks) < lane.supply { pace += lane.timetable.turns }
   }
 
@@ -120,6 +191,10 @@ fn Merge.pace_after(self, round: Size) -> i128 {
 
 // Counts what a source gives ahead of a turn, which falls at `time`.
 fn Merge.given_ahead_of(self, source: Size, turn: Turn, time: Time) -> Size {
+  proved require source < @lanes.size and @has(turn.source, turn.number)
+  proved require @lanes[turn.source].falls_at(turn.number, time.round, time.tick)
+  claim result == ahead(self, source, turn.source, turn.number)
+
   if source == turn.source { return turn.number }
   @lanes[source].given_before(time.round, time.first_tick_behind(source, turn))
 }
@@ -130,12 +205,15 @@ fn Time.first_tick_behind(self, source: Size, turn: Turn) -> Size {
 }
 
 fn Lane.given_before(self, round: Size, tick: Size) -> Size {
+  claim result == @given(round, tick)
+
   turns = i128(round) * @timetable.turns + @timetable.turns_before(tick)
   Size((turns - @missed).clamp(0, @supply))
 }
 
 fn Lane.time_of(self, number: Size) -> Time {
   require number < @supply
+  claim @falls_at(number, result.round, result.tick)
 
   turn = @missed + number
   Time { round: turn / @timetable.turns, tick: @timetable.tick_of(turn % @timetable.turns) }
