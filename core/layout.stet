@@ -2,7 +2,7 @@
 
 import ./history { History }
 import ./merge { Lane, Merge, Turn }
-import ./pattern { Pattern, Schedule }
+import ./pattern { Pattern, Schedule, is_pinned }
 import ./plan { Plan }
 import ./problem { Problem }
 import ./source { Showing, Source, WhenExhausted }
@@ -97,13 +97,19 @@ pub fn Layout.set_pattern(edit self, pattern: Pattern) fails Problem {
 // Plans the rest of a feed in which each source has had `shown` turns.
 fn plan_for(schedule: Schedule, sources: [Source], shown: [Size], missed: [Size]) -> Plan {
   proved require schedule.fits(sources.size)
+  require shown.size == sources.size
+  claim result.source_count() == sources.size
+  claim every at, source in sources { result.supply(at) == source.supply() - shown[at] }
 
   // A pin counts the places of the sources that flow around it from the start of the feed, so that
   // reweaving doesn't move it.
   var lanes = List<Lane>(), counted: i128 = 0
   for at, timetable in schedule.timetables {
     invariant lanes.size == at
-      and every i in 0..at { identical(lanes[i].timetable, schedule.timetables[i]) }
+    invariant every i, lane in lanes {
+      identical(lane.timetable, schedule.timetables[i])
+        and lane.supply == if lane.timetable.turns > 0 { sources[i].supply() - shown[i] } else { 0 }
+    }
 
     is_merged = timetable.turns > 0
     supply = if is_merged { sources[at].supply() - shown[at] } else { 0 }
@@ -112,7 +118,17 @@ fn plan_for(schedule: Schedule, sources: [Source], shown: [Size], missed: [Size]
   }
 
   var plan = Plan.new(Merge.new(lanes))
-  for pin in schedule.pins {
+  for at, pin in schedule.pins {
+    invariant plan.source_count() == sources.size
+    invariant every i, source in sources {
+      plan.supply(i)
+        == if schedule.timetables[i].turns > 0 or is_pinned(schedule.pins[..at], i) {
+          source.supply() - shown[i]
+        } else {
+          0
+        }
+    }
+
     counted += shown[pin.source]
     supply = sources[pin.source].supply() - shown[pin.source]
     gap = pin.period - 1

@@ -1,23 +1,42 @@
 // A merge with pins laid over it, one after another. This is all of a pattern, for fixed supplies.
 
+part proofs/plan
+
 import ./merge { Merge, Turn }
 import ./pin { Pin }
 
-pub type Plan { merge: Merge, pins: List<Pin>, pub readonly size: i128 }
+pub type Plan { pub readonly merge: Merge, pins: List<Pin>, pub readonly size: i128 }
+  claim is_stack(@merge, @pins) and @size == size_of(@merge, @pins)
 
-pub fn Plan.new(take merge: Merge) -> Plan { Plan { size: merge.size, merge, pins: [] } }
+pub fn Plan.new(take merge: Merge) -> Plan {
+  claim identical(result.merge, old merge)
+  claim every source, lane in (old merge).lanes { result.supply(source) == lane.supply }
+
+  Plan { size: merge.size, merge, pins: [] }
+}
 
 // Pins a source that so far has no part in the plan.
 pub fn Plan.add_pin(edit self, source: Size, supply: Size, gap: Size, lead: Size) {
+  proved require source < @source_count() and @supply(source) == 0
+  claim identical(@merge, old @merge)
+  claim every other in 0..@source_count() {
+    @supply(other) == if other == source { supply } else { (old self).supply(other) }
+  }
+
   @pins.push(Pin { source, supply, inner_size: @size, gap, lead })
   @size += supply
 }
 
-// The turn has to be within its source's supply.
 pub fn Plan.position_of(self, turn: Turn) -> i128 {
+  claim if @has(turn.source, turn.number) { result == @place(turn.source, turn.number) }
+
   is_merged = turn.number < @merge.lanes[turn.source].supply
   var position = if is_merged { @merge.position_of(turn) } else { 0 }
-  for pin in @pins {
+  for at, pin in @pins {
+    invariant if turn.number < supply_in(@merge, @pins[..at], turn.source) {
+      position == place_in(@merge, @pins[..at], turn.source, turn.number)
+    }
+
     position = if pin.source == turn.source {
       pin.position_of_own(turn.number)
     } else {
@@ -30,11 +49,28 @@ pub fn Plan.position_of(self, turn: Turn) -> i128 {
 
 pub fn Plan.turn_at(self, position: Size) -> Turn {
   require position < @size and position < Size.largest()
+  claim @has(result.source, result.number) and @place(result.source, result.number) == position
 
   var inner = position
-  for pin in reverse @pins {
+  for at, pin in reverse @pins {
+    invariant inner <= position
+    invariant inner < size_of(@merge, @pins[..at]) and is_stack(@merge, @pins[..at])
+    invariant every source in 0..@source_count() {
+      every number in 0..supply_in(@merge, @pins[..at], source) {
+        if place_in(@merge, @pins[..at], source, number) == inner {
+          @has(source, number) and @place(source, number) == position
+        }
+      }
+    }
+
+    proof pin.fills(inner)
     pinned = pin.count_before(inner)
-    if pin.count_before(inner + 1) > pinned { return Turn { source: pin.source, number: pinned } }
+    if pin.count_before(inner + 1) > pinned {
+      prove place_in(@merge, @pins[..at + 1], pin.source, pinned) == inner
+      prove pinned < supply_in(@merge, @pins[..at + 1], pin.source)
+      return Turn { source: pin.source, number: pinned }
+    }
+
     inner -= pinned
   }
 
@@ -44,11 +80,31 @@ pub fn Plan.turn_at(self, position: Size) -> Turn {
 // Counts what each source gives before a position.
 pub fn Plan.counts_before(self, position: Size) -> List<Size> {
   require position <= @size
+  claim result.size == @source_count()
+  claim every source in 0..@source_count() { @is_count_before(position, source, result[source]) }
 
-  var counts = @merge.counts_before(@merged_before(position)), inner = position
-  for pin in reverse @pins {
-    counts[pin.source] = pin.count_before(inner)
-    inner -= counts[pin.source]
+  positions = @inner_positions(position)
+  var counts = @merge.counts_before(positions[0])
+  for at, pin in @pins {
+    invariant counts.size == @source_count()
+    invariant every source in 0..counts.size {
+      is_count_in(@merge, @pins[..at], positions[at], source, counts[source])
+    }
+
+    prove is_stack(@merge, @pins[..at + 1]) by { prefix_is_stack(@merge, @pins, at + 1) }
+    prove every source in 0..counts.size {
+      is_count_in(
+        @merge,
+        @pins[..at + 1],
+        positions[at + 1],
+        source,
+        if source == pin.source { pin.own_before(positions[at + 1]) } else { counts[source] },
+      )
+    } by {
+      count_passes_pin(@merge, @pins[..at + 1], positions[at + 1], source, counts[source])
+    }
+
+    counts[pin.source] = positions[at + 1] - positions[at]
   }
 
   counts
@@ -58,12 +114,30 @@ pub fn Plan.counts_before(self, position: Size) -> List<Size> {
 pub fn Plan.missed_at(self, position: Size) -> List<Size> {
   require position <= @size
 
-  @merge.missed_at(@merged_before(position))
+  @merge.missed_at(@inner_positions(position)[0])
 }
 
-// Counts the items before a position that aren't pinned.
-fn Plan.merged_before(self, position: Size) -> Size {
-  var inner = position
-  for pin in reverse @pins { inner -= pin.count_before(inner) }
-  inner
+// Follows a position down through the pins. Returns where it is in the merge, and then where it is
+// with each further pin laid over that.
+fn Plan.inner_positions(self, position: Size) -> List<Size> {
+  proved require position <= @size
+  claim result.size == @pins.size + 1 and result[@pins.size] == position
+  claim every at in 0..=@pins.size { result[at] <= size_of(@merge, @pins[..at]) }
+  claim every at, pin in @pins {
+    result[at] == result[at + 1] - pin.own_before(result[at + 1])
+  }
+
+  var positions = List.filled(@pins.size + 1, position)
+  for at, pin in reverse @pins {
+    invariant positions.size == @pins.size + 1 and positions[@pins.size] == position
+    invariant is_stack(@merge, @pins[..at])
+    invariant every i in at..=@pins.size { positions[i] <= size_of(@merge, @pins[..i]) }
+    invariant every i in at..@pins.size {
+      positions[i] == positions[i + 1] - @pins[i].own_before(positions[i + 1])
+    }
+
+    positions[at] = positions[at + 1] - pin.count_before(positions[at + 1])
+  }
+
+  positions
 }
