@@ -1,6 +1,8 @@
 // A feed's plans, one after another. The last is in force, and each earlier one is kept for the
 // frozen positions that it filled. Here turns and positions count from the start of the feed.
 
+part proofs/history
+
 import ./merge { Turn }
 import ./plan { Plan }
 
@@ -8,30 +10,49 @@ import ./plan { Plan }
 type Segment { start: Size, shown: List<Size>, plan: Plan }
 
 pub type History { segments: List<Segment> } where segments.size > 0
+  claim is_chain(@segments)
 
 pub fn History.new(source_count: Size, take plan: Plan) -> History {
+  proved require plan.source_count() == source_count
+  claim result.source_count() == source_count and result.latest_start() == 0
+  claim every source in 0..source_count { result.supply(source) == (old plan).supply(source) }
+
   History { segments: [Segment { start: 0, shown: List.filled(source_count, 0), plan }] }
 }
 
 // Returns the number of positions that the plans can fill.
-pub fn History.size(self) -> i128 { @latest().start + @latest().plan.size }
+pub fn History.size(self) -> i128 {
+  claim result == @limit()
+
+  @latest().start + @latest().plan.size
+}
 
 pub fn History.turn_at(self, position: Size) -> Turn {
-  segment = @segments[@segments.partition_point(segment => segment.start <= position) - 1]
+  proved require position < @limit()
+  claim @has(result.source, result.number) and @place(result.source, result.number) == position
+
+  at = @segments.partition_point(segment => segment.start <= position) - 1
+  segment = @segments[at]
   turn = segment.plan.turn_at(position - segment.start)
+  proof turn_is_in_segment(self, at, turn.source, turn.number)
   Turn { source: turn.source, number: segment.shown[turn.source] + turn.number }
 }
 
-// The turn has to be one that the plans can fill.
 pub fn History.position_of(self, turn: Turn) -> i128 {
-  after = @segments.partition_point(segment => segment.shown[turn.source] <= turn.number)
-  segment = @segments[after - 1]
+  proved require @has(turn.source, turn.number)
+  claim result == @place(turn.source, turn.number)
+
+  at = @segments.partition_point(segment => segment.shown[turn.source] <= turn.number) - 1
+  proof place_in_segment(self, at, turn.source, turn.number)
+  segment = @segments[at]
   number = turn.number - segment.shown[turn.source]
   segment.start + segment.plan.position_of(Turn { source: turn.source, number })
 }
 
-// Counts each source's turns before a position, which the latest plan has to cover.
+// Counts each source's turns before a position in the latest plan.
 pub fn History.shown_before(self, position: Size) -> List<Size> {
+  claim @can_hand_over(position, result)
+
   latest = @latest()
   counts = latest.plan.counts_before(position - latest.start)
   List.filled_by(counts.size, source => latest.shown[source] + counts[source])
@@ -43,12 +64,35 @@ pub fn History.missed_at(self, position: Size) -> List<Size> {
 }
 
 // Has a new plan take over from the latest at a position, and leaves the earlier positions alone.
-pub fn History.hand_over(edit self, start: Size, take plan: Plan) {
-  segment = Segment { start, shown: @shown_before(start), plan }
+// `shown` is what shown_before gives for that position.
+pub fn History.hand_over(edit self, start: Size, take shown: List<Size>, take plan: Plan) {
+  proved require @can_hand_over(start, shown) and plan.source_count() == @source_count()
+  claim @source_count() == (old self).source_count() and @latest_start() == start <= @limit()
+  claim every source, count in old shown {
+    @supply(source) == count + (old plan).supply(source) and @is_count_before(start, source, count)
+  }
+
+  claim every source, count in old shown {
+    every number in 0..count { @place(source, number) == (old self).place(source, number) }
+  }
+
+  spec before = self
+  segment = Segment { start, shown, plan }
   if start == @latest().start {
+    proof nothing_shown_yet(self, segment.shown)
     @segments[@segments.size - 1] = segment
   } else {
     @segments.push(segment)
+  }
+
+  prove every source, count in old shown { @is_count_before(start, source, count) } by {
+    counts_at_start(self, source)
+  }
+
+  prove every source, count in old shown {
+    every number in 0..count { @place(source, number) == before.place(source, number) }
+  } by {
+    past_is_kept(before, self, source, number)
   }
 }
 

@@ -17,7 +17,7 @@ fn plan(tick: Size) -> Plan {
 test "a plan that takes over continues each source's turns" {
   var history = History.new(3, plan(0))
   expect history.shown_before(4) == [2, 1, 1]
-  history.hand_over(4, plan(1))
+  history.hand_over(4, history.shown_before(4), plan(1))
 
   expected = [(0, 0), (1, 0), (2, 0), (0, 1), (1, 1), (0, 2), (2, 1), (1, 2), (0, 3)]
   expect history.size() == expected.size
@@ -29,6 +29,6 @@ test "a plan that takes over continues each source's turns" {
 
 test "a plan that filled no frozen position isn't kept" {
   var history = History.new(3, plan(0))
-  for _ in 0..10 { history.hand_over(2, plan(1)) }
+  for _ in 0..10 { history.hand_over(2, history.shown_before(2), plan(1)) }
   expect history.segments.size == 2
 }

@@ -1,5 +1,7 @@
 // Which item goes where, worked out from the lists' sizes alone.
 
+part proofs/layout
+
 import ./history { History }
 import ./merge { Lane, Merge, Turn }
 import ./pattern { Pattern, Schedule, is_pinned }
@@ -23,7 +25,8 @@ pub type Layout {
   end: Size,
   frozen_size: Size,
 }
-  claim @schedule.fits(@sources.size)
+  claim @schedule.fits(@sources.size) and supplies_match(@history, @sources)
+  claim @history.latest_start() <= @frozen_size <= @end and is_end(@history, @sources, @end)
 
 pub fn Layout.new(extents: [Extent], pattern: Pattern) -> Layout fails Problem {
   schedule = pattern.schedule(extents.size)
@@ -73,8 +76,9 @@ pub fn Layout.grow(edit self, source: Int, count: Size) fails Problem {
 
   shown = @history.shown_before(@frozen_size)
   missed = @history.missed_at(@frozen_size)
+  proof shown_items_exist(self, shown)
   @sources[source].grow(count, shown[source])
-  @history.hand_over(@frozen_size, plan_for(@schedule, @sources, shown, missed))
+  @history.hand_over(@frozen_size, shown, plan_for(@schedule, @sources, shown, missed))
   @end = end_of(@history, @sources)
 }
 
@@ -83,13 +87,14 @@ pub fn Layout.grow(edit self, source: Int, count: Size) fails Problem {
 pub fn Layout.set_pattern(edit self, pattern: Pattern) fails Problem {
   schedule = pattern.schedule(@sources.size)
   shown = @history.shown_before(@frozen_size)
+  proof shown_items_exist(self, shown)
   missed = if pattern.has_same_round(@pattern) {
     @history.missed_at(@frozen_size)
   } else {
     List.filled(@sources.size, Size(0))
   }
 
-  @history.hand_over(@frozen_size, plan_for(schedule, @sources, shown, missed))
+  @history.hand_over(@frozen_size, shown, plan_for(schedule, @sources, shown, missed))
   @end = end_of(@history, @sources)
   (@pattern, @schedule) = (pattern, schedule)
 }
@@ -140,8 +145,13 @@ fn plan_for(schedule: Schedule, sources: [Source], shown: [Size], missed: [Size]
 
 // The feed stops at the first turn that a list which ends it can't fill.
 fn end_of(history: History, sources: [Source]) -> Size {
+  proved require supplies_match(history, sources)
+  claim is_end(history, sources, result)
+
   var end = min(history.size(), Size.largest())
   for at, source in sources {
+    invariant is_end(history, sources[..at], end)
+
     if source.when_exhausted is :ends_feed and source.size() < Size.largest() {
       end = min(end, history.position_of(Turn { source: at, number: source.size() }))
     }

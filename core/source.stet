@@ -1,5 +1,7 @@
 // One of a feed's lists, known by its size. It says which item each of its turns shows.
 
+part proofs/source
+
 // What happens when it's a list's turn, and all its items have been shown.
 pub type WhenExhausted =
   // Its turns are passed over.
@@ -18,8 +20,12 @@ type Stretch { first_turn: Size, first_lap: Size, size: Size }
 
 pub type Source { pub readonly when_exhausted: WhenExhausted, stretches: List<Stretch> }
   where stretches.size > 0
+  claim are_consecutive(@stretches)
+  claim @when_exhausted is :repeats or @stretches.size == 1
 
 pub fn Source.new(size: Size, when_exhausted: WhenExhausted) -> Source {
+  claim result.size() == size and result.when_exhausted == when_exhausted
+
   Source { when_exhausted, stretches: [Stretch { first_turn: 0, first_lap: 0, size }] }
 }
 
@@ -38,7 +44,11 @@ pub fn Source.supply(self) -> Size {
 // items come before the list starts again.
 pub fn Source.grow(edit self, count: Size, shown: Size) {
   require count <= Size.largest() - @size()
+  proved require @when_exhausted is :repeats or shown <= @size()
+  claim @size() == (old self).size() + count and @when_exhausted == old @when_exhausted
+  claim @keeps_turns_of(old self, shown)
 
+  spec before = self
   last = @stretches[@stretches.size - 1]
   laps = if shown - last.first_turn > last.size {
     (shown - last.first_turn - 1) / last.size
@@ -53,29 +63,41 @@ pub fn Source.grow(edit self, count: Size, shown: Size) {
   }
 
   if laps == 0 { @stretches[@stretches.size - 1] = grown } else { @stretches.push(grown) }
+  proof growing_keeps_turns(before, self, shown)
 }
 
 pub fn Source.showing_at(self, turn: Size) -> Showing {
   require @size() > 0
+  proved require @when_exhausted is :repeats or turn < @size()
+  claim @has(result.index, result.occurrence) and @turn_for(result.index, result.occurrence) == turn
 
-  stretch = @stretches[@stretches.partition_point(stretch => stretch.first_turn <= turn) - 1]
+  at = @stretches.partition_point(stretch => stretch.first_turn <= turn) - 1
+  stretch = @stretches[at]
   lap = stretch.first_lap + (turn - stretch.first_turn) / stretch.size
   index = (turn - stretch.first_turn) % stretch.size
+  proof finds_turn(self, at, turn)
   Showing { index, occurrence: lap - @first_lap_with(index) }
 }
 
 // Returns the turn on which a showing is due, or none if there's no such showing.
 pub fn Source.turn_of(self, showing: Showing) -> Size? {
+  spec due = @turn_for(showing.index, showing.occurrence)
+  claim (result is not none) == (@has(showing.index, showing.occurrence) and due < Size.largest())
+  claim if result is some(number) { number == due and number < @supply() }
+
   if showing.index >= @size() { return none }
   if showing.occurrence > 0 and @when_exhausted is not :repeats { return none }
   lap = @first_lap_with(showing.index) + showing.occurrence
-  stretch = @stretches[@stretches.partition_point(stretch => stretch.first_lap <= lap) - 1]
+  at = @stretches.partition_point(stretch => stretch.first_lap <= lap) - 1
+  prove at == stretch_of_lap(@stretches, lap)
+  stretch = @stretches[at]
   turn = stretch.first_turn + i128(lap - stretch.first_lap) * stretch.size + showing.index
   if turn < Size.largest() { Size(turn) } else { none }
 }
 
 fn Source.first_lap_with(self, index: Size) -> Size {
   require index < @size()
+  claim result == @stretches[debut(@stretches, index)].first_lap
 
   @stretches[@stretches.partition_point(stretch => stretch.size <= index)].first_lap
 }

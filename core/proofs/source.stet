@@ -1,0 +1,190 @@
+// Shows that each turn of a source is for one showing, and that growing doesn't change earlier
+// ones.
+
+part of source
+
+// Whether the list has an item at this index, and may show it this many times over.
+pub spec fn Source.has(self, index: Int, occurrence: Int) -> Bool {
+  0 <= index < @size() and (occurrence == 0 or (occurrence > 0 and @when_exhausted is :repeats))
+}
+
+// The turn on which a showing is due.
+pub spec fn Source.turn_for(self, index: Int, occurrence: Int) -> Int {
+  opaque
+
+  lap_start(@stretches, @stretches[debut(@stretches, index)].first_lap + occurrence) + index
+}
+
+// Whether each showing that was due on the first `shown` turns still is.
+pub spec fn Source.keeps_turns_of(self, before: Source, shown: Int) -> Bool {
+  every index in 0..before.size() {
+    every occurrence in 0..=Size.largest() {
+      if before.turn_for(index, occurrence) < shown {
+        @turn_for(index, occurrence) == before.turn_for(index, occurrence)
+      }
+    }
+  }
+}
+
+// No two showings share a turn, and the items first appear in the list's own order.
+pub proof fn Source.turns_are_apart(self, i: Int, m: Int, j: Int, n: Int) {
+  require @has(i, m), @has(j, n)
+  claim @turn_for(i, m) >= 0
+  claim if @turn_for(i, m) == @turn_for(j, n) { i == j and m == n }
+  claim if m == 0 and n == 0 and i < j { @turn_for(i, m) < @turn_for(j, n) }
+
+  first = @stretches[debut(@stretches, i)].first_lap + m
+  second = @stretches[debut(@stretches, j)].first_lap + n
+  if first < second { laps_are_apart(@stretches, first, second) }
+  if second < first { laps_are_apart(@stretches, second, first) }
+  lap_has_item(@stretches, i, first)
+  lap_has_item(@stretches, j, second)
+}
+
+pub proof fn Source.turn_is_index(self, index: Int) {
+  require @when_exhausted is not :repeats
+  claim @turn_for(index, 0) == index
+}
+
+// Each stretch starts on the turn where the one before it ends, and the list never shrinks.
+spec fn are_consecutive(stretches: [Stretch]) -> Bool {
+  stretches.size > 0
+    and stretches[0].first_turn == 0
+    and stretches[0].first_lap == 0
+    and (every at in 1..stretches.size {
+      stretches[at].first_turn == start_in(stretches[at - 1], stretches[at].first_lap)
+    })
+    and every j in 0..stretches.size {
+      every i in 0..j {
+        stretches[i].first_lap < stretches[j].first_lap
+          and 0 < stretches[i].size <= stretches[j].size
+      }
+    }
+}
+
+spec fn start_in(stretch: Stretch, lap: Int) -> Int {
+  stretch.first_turn + (lap - stretch.first_lap) * stretch.size
+}
+
+// The turn on which a lap starts.
+spec fn lap_start(stretches: [Stretch], lap: Int) -> Int {
+  if stretches.size == 0 { 0 } else { start_in(stretches[stretch_of_lap(stretches, lap)], lap) }
+}
+
+spec fn stretch_of_lap(stretches: [Stretch], lap: Int) -> Int {
+  claim 0 <= result < max(stretches.size, 1)
+  claim result == 0 or stretches[result].first_lap <= lap
+  claim every at in result + 1..stretches.size { lap < stretches[at].first_lap }
+
+  last = stretches.size - 1
+  if last <= 0 { return 0 }
+  if stretches[last].first_lap <= lap { last } else { stretch_of_lap(stretches[..last], lap) }
+}
+
+// The first stretch that has an item at this index.
+spec fn debut(stretches: [Stretch], index: Int) -> Int {
+  claim 0 <= result < max(stretches.size, 1)
+  claim result == 0 or stretches[result - 1].size <= index
+  claim every at in result..stretches.size - 1 { index < stretches[at].size }
+
+  last = stretches.size - 1
+  if last <= 0 { return 0 }
+  if stretches[last - 1].size <= index { last } else { debut(stretches[..last], index) }
+}
+
+proof fn lap_has_item(stretches: [Stretch], index: Int, lap: Int) {
+  require are_consecutive(stretches), 0 <= index < stretches[stretches.size - 1].size
+  require lap >= stretches[debut(stretches, index)].first_lap
+  claim index < stretches[stretch_of_lap(stretches, lap)].size and lap_start(stretches, lap) >= 0
+}
+
+proof fn next_lap(stretches: [Stretch], lap: Int) {
+  require are_consecutive(stretches), lap >= 0
+  claim lap_start(stretches, lap + 1)
+    == lap_start(stretches, lap) + stretches[stretch_of_lap(stretches, lap)].size
+
+  at = stretch_of_lap(stretches, lap)
+  prove stretch_of_lap(stretches, lap + 1) == at
+    or (stretch_of_lap(stretches, lap + 1) == at + 1 and stretches[at + 1].first_lap == lap + 1)
+}
+
+proof fn laps_are_apart(stretches: [Stretch], lap: Int, later: Int) {
+  require are_consecutive(stretches), 0 <= lap < later
+  claim lap_start(stretches, lap) + stretches[stretch_of_lap(stretches, lap)].size
+    <= lap_start(stretches, later)
+  decreases later
+
+  next_lap(stretches, later - 1)
+  if lap < later - 1 { laps_are_apart(stretches, lap, later - 1) }
+}
+
+// Dividing up the stretch that a turn is in gives that turn's showing.
+proof fn finds_turn(source: Source, at: Int, turn: Int) {
+  require source.size() > 0,
+    0 <= at < source.stretches.size,
+    source.stretches[at].first_turn <= turn
+  require at + 1 == source.stretches.size or turn < source.stretches[at + 1].first_turn
+
+  spec stretch = source.stretches[at]
+  spec lap = stretch.first_lap + (turn - stretch.first_turn) / stretch.size
+  spec index = (turn - stretch.first_turn) % stretch.size
+  spec occurrence = lap - source.stretches[debut(source.stretches, index)].first_lap
+  claim index < source.size() and occurrence >= 0 and source.turn_for(index, occurrence) == turn
+
+  prove at + 1 == source.stretches.size or lap < source.stretches[at + 1].first_lap
+  prove stretch_of_lap(source.stretches, lap) == at
+  prove debut(source.stretches, index) <= at
+}
+
+// Whether `after` has the same stretches as `before`, up to a longer last lap that has every turn
+// that's left of the first `shown`.
+spec fn is_grown(before: [Stretch], after: [Stretch], shown: Int) -> Bool {
+  if before.size == 0 or not before.size <= after.size <= before.size + 1 { return false }
+  last = before[before.size - 1]
+  grown = after[after.size - 1]
+  (every at in 0..after.size - 1 { after[at] == before[at] })
+    and grown.first_lap >= last.first_lap
+    and grown.first_turn == start_in(last, grown.first_lap)
+    and (after.size > before.size or grown.first_lap == last.first_lap)
+    and grown.size >= last.size
+    and (last.size == 0 or shown <= grown.first_turn + last.size)
+}
+
+proof fn growing_keeps_turn(
+  before: Source,
+  after: Source,
+  shown: Int,
+  index: Int,
+  occurrence: Int,
+) {
+  require is_grown(before.stretches, after.stretches, shown)
+  require 0 <= index < before.size(), occurrence >= 0, before.turn_for(index, occurrence) < shown
+  claim after.turn_for(index, occurrence) == before.turn_for(index, occurrence)
+
+  prove debut(after.stretches, index) == debut(before.stretches, index)
+
+  lap = before.stretches[debut(before.stretches, index)].first_lap + occurrence
+  grown = after.stretches[after.stretches.size - 1]
+  prove stretch_of_lap(before.stretches, grown.first_lap) == before.stretches.size - 1
+  if lap > grown.first_lap { laps_are_apart(before.stretches, grown.first_lap, lap) }
+  if lap < grown.first_lap {
+    prove stretch_of_lap(after.stretches, lap) == stretch_of_lap(before.stretches, lap)
+  } else {
+    prove stretch_of_lap(after.stretches, lap) == after.stretches.size - 1
+  }
+}
+
+proof fn growing_keeps_turns(before: Source, after: Source, shown: Int) {
+  require is_grown(before.stretches, after.stretches, shown)
+  claim after.keeps_turns_of(before, shown)
+
+  prove every index in 0..before.size() {
+    every occurrence in 0..=Size.largest() {
+      if before.turn_for(index, occurrence) < shown {
+        after.turn_for(index, occurrence) == before.turn_for(index, occurrence)
+      }
+    }
+  } by {
+    growing_keeps_turn(before, after, shown, index, occurrence)
+  }
+}
