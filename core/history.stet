@@ -40,7 +40,7 @@ pub fn History.turn_at(self, position: Size) -> Turn {
 
 pub fn History.position_of(self, turn: Turn) -> i128 {
   proved require @has(turn.source, turn.number)
-  claim result == @place(turn.source, turn.number)
+  claim result == @place(turn.source, turn.number) and result >= 0
 
   at = @segments.partition_point(segment => segment.shown[turn.source] <= turn.number) - 1
   proof place_in_segment(self, at, turn.source, turn.number)

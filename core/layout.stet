@@ -29,6 +29,10 @@ pub type Layout {
   claim @history.latest_start() <= @frozen_size <= @end and is_end(@history, @sources, @end)
 
 pub fn Layout.new(extents: [Extent], pattern: Pattern) -> Layout fails Problem {
+  claim if succeeds {
+    result.frozen() == 0 and every source: Int { result.extent(source) == extents.get(source) }
+  }
+
   schedule = pattern.schedule(extents.size)
   sources = extents.map(extent => Source.new(extent.size, extent.when_exhausted))
   zeros = List.filled(sources.size, Size(0))
@@ -45,8 +49,17 @@ pub fn Layout.size(self) -> Size? {
 // Returns the number of positions that can no longer change.
 pub fn Layout.frozen(self) -> Size { @frozen_size }
 
+// Returns what's known of one list, or none if there's no such source.
+pub fn Layout.extent(self, source: Int) -> Extent? {
+  own = try @sources.get(source)
+  Extent { size: own.size(), when_exhausted: own.when_exhausted }
+}
+
 // Returns where a position's item comes from, or none if the feed has no such position.
 pub fn Layout.locate(self, position: Int) -> Origin? {
+  claim (result is not none) == (0 <= position < (@size() else Size.largest()))
+  claim if result is some(origin) { @shows(position, origin) }
+
   if not 0 <= position < @end { return none }
   turn = @history.turn_at(position)
   showing = @sources[turn.source].showing_at(turn.number)
@@ -55,6 +68,11 @@ pub fn Layout.locate(self, position: Int) -> Origin? {
 
 // Returns where an item appears, or none if it doesn't.
 pub fn Layout.position_of(self, origin: Origin) -> Size? {
+  claim if result is some(position) { @shows(position, origin) }
+  claim every position: Int {
+    if @shows(position, origin) { result == position }
+  }
+
   source = try @sources.get(origin.source)
   showing = Showing { index: try Size.of(origin.index), occurrence: try Size.of(origin.occurrence) }
   position =
@@ -64,29 +82,61 @@ pub fn Layout.position_of(self, origin: Origin) -> Size? {
 
 // Fixes the first `count` positions for good. Those that are already frozen stay so.
 pub fn Layout.freeze(edit self, count: Int) fails Problem {
+  claim fails == not 0 <= count <= ((old self).size() else Size.largest())
+  claim identical(self, Layout {
+    ..old self,
+    frozen_size: if fails { old @frozen_size } else { max(old @frozen_size, count) },
+  })
+
   if not 0 <= count <= @end { fail :cannot_freeze(count) }
   @frozen_size = max(@frozen_size, count)
 }
 
 // Records that a list has `count` more items at its end, and reweaves what isn't frozen.
 pub fn Layout.grow(edit self, source: Int, count: Size) fails Problem {
+  claim succeeds
+    == ((old self).extent(source) is some(extent) and extent.size + count <= Size.largest())
+  claim if fails { identical(self, old self) }
+  claim if succeeds {
+    every other: Int {
+      if (old self).extent(other) is some(was) {
+        @extent(other) is some(now)
+          and now.when_exhausted == was.when_exhausted
+          and now.size == was.size + if other == source { count } else { 0 }
+      } else {
+        @extent(other) is none
+      }
+    }
+  }
+
+  claim @keeps_frozen_part_of(old self)
+
   if not 0 <= source < @sources.size { fail :unknown_source(source) }
   if count > Size.largest() - @sources[source].size() { fail :list_too_long(source) }
   if count == 0 { return }
 
+  spec before = self
   shown = @history.shown_before(@frozen_size)
   missed = @history.missed_at(@frozen_size)
+  spec counts = shown
   proof shown_items_exist(self, shown)
   @sources[source].grow(count, shown[source])
   @history.hand_over(@frozen_size, shown, plan_for(@schedule, @sources, shown, missed))
   @end = end_of(@history, @sources)
+  proof reweaving_keeps_frozen_part(before, self, counts)
 }
 
 // Reweaves what isn't frozen by another pattern. A new cycle or ratio starts from its first turn,
 // and one that's unchanged carries on.
 pub fn Layout.set_pattern(edit self, pattern: Pattern) fails Problem {
+  claim if fails { identical(self, old self) }
+  claim every source: Int { @extent(source) == (old self).extent(source) }
+  claim @keeps_frozen_part_of(old self)
+
+  spec before = self
   schedule = pattern.schedule(@sources.size)
   shown = @history.shown_before(@frozen_size)
+  spec counts = shown
   proof shown_items_exist(self, shown)
   missed = if pattern.has_same_round(@pattern) {
     @history.missed_at(@frozen_size)
@@ -97,6 +147,7 @@ pub fn Layout.set_pattern(edit self, pattern: Pattern) fails Problem {
   @history.hand_over(@frozen_size, shown, plan_for(schedule, @sources, shown, missed))
   @end = end_of(@history, @sources)
   (@pattern, @schedule) = (pattern, schedule)
+  proof reweaving_keeps_frozen_part(before, self, counts)
 }
 
 // Plans the rest of a feed in which each source has had `shown` turns.

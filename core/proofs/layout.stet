@@ -1,4 +1,71 @@
+// Joins what's known of the turns' positions to what's known of the items that they show.
+
 part of layout
+
+// Whether an item appears at a position. Both locate and position_of are proved to agree with this.
+pub spec fn Layout.shows(self, position: Int, origin: Origin) -> Bool {
+  source = @sources.get(origin.source) else return false
+  turn = source.turn_for(origin.index, origin.occurrence)
+  0 <= position < @end
+    and source.has(origin.index, origin.occurrence)
+    and origin.occurrence <= Size.largest()
+    and @history.has(origin.source, turn)
+    and @history.place(origin.source, turn) == position
+}
+
+// Whether all that was frozen still is, and has the same items.
+pub spec fn Layout.keeps_frozen_part_of(self, before: Layout) -> Bool {
+  @frozen_size == before.frozen_size and every position in 0..@frozen_size {
+    every origin: Origin {
+      if before.shows(position, origin) { @shows(position, origin) }
+    }
+  }
+}
+
+pub proof fn Layout.shows_one_item(self, position: Int, a: Origin, b: Origin) {
+  require @shows(position, a), @shows(position, b)
+  claim a == b
+
+  first = @sources[a.source].turn_for(a.index, a.occurrence)
+  second = @sources[b.source].turn_for(b.index, b.occurrence)
+  @history.places_are_apart(a.source, first, b.source, second)
+  @history.places_are_apart(b.source, second, a.source, first)
+  @sources[a.source].turns_are_apart(a.index, a.occurrence, b.index, b.occurrence)
+}
+
+// An item's first appearance comes after that of each item before it in its list.
+pub proof fn Layout.shows_earlier_item(self, position: Int, later: Origin, earlier: Origin) {
+  require @shows(position, later), later.occurrence == 0
+  require earlier.source == later.source, 0 <= earlier.index < later.index, earlier.occurrence == 0
+  claim any before in 0..position { @shows(before, earlier) }
+
+  source = @sources[later.source]
+  source.turns_are_apart(earlier.index, 0, later.index, 0)
+  turn = source.turn_for(earlier.index, 0)
+  @history.places_are_apart(later.source, turn, later.source, source.turn_for(later.index, 0))
+  @history.place_is_inside(later.source, turn)
+  prove @shows(@history.place(later.source, turn), earlier)
+}
+
+pub proof fn Layout.shows_every_item(self, origin: Origin) {
+  require @size() is not none
+  require every source: Int {
+    if @extent(source) is some(extent) { extent.when_exhausted is :drops_out }
+  }
+
+  require @extent(origin.source) is some(extent)
+    and 0 <= origin.index < extent.size
+    and origin.occurrence == 0
+  claim any position in 0..Size.largest() { @shows(position, origin) }
+
+  prove every at, source in @sources {
+    @extent(at) is some(extent) and extent.when_exhausted == source.when_exhausted
+  }
+
+  @sources[origin.source].turn_is_index(origin.index)
+  @history.place_is_inside(origin.source, origin.index)
+  prove @shows(@history.place(origin.source, origin.index), origin)
+}
 
 spec fn supplies_match(history: History, sources: [Source]) -> Bool {
   history.source_count() == sources.size
@@ -36,4 +103,24 @@ proof fn shown_items_exist(layout: Layout, shown: [Size]) {
   } by {
     layout.history.counts_at_hand_over(layout.frozen_size, shown, at)
   }
+}
+
+proof fn reweaving_keeps_frozen_part(before: Layout, after: Layout, shown: [Size]) {
+  require after.frozen_size == before.frozen_size,
+    after.sources.size == before.sources.size == shown.size
+  require every at, source in after.sources {
+    source.size() >= before.sources[at].size()
+      and source.when_exhausted == before.sources[at].when_exhausted
+      and source.keeps_turns_of(before.sources[at], shown[at])
+  }
+
+  require every at, count in shown {
+    before.history.is_count_before(before.frozen_size, at, count)
+      and count <= after.history.supply(at)
+      and every number in 0..count {
+        after.history.place(at, number) == before.history.place(at, number)
+      }
+  }
+
+  claim after.keeps_frozen_part_of(before)
 }
