@@ -6,6 +6,9 @@
 
 pub module
 
+// No call panics, whatever it's given.
+must not panic
+
 import ./core/layout
 import ./core/pattern
 import ./core/problem
@@ -23,6 +26,7 @@ pub data Source<T: Owned> { items: List<T>, when_exhausted: WhenExhausted = :dro
 
 // Several lists that are read as one. A source's number is its place among them.
 pub type Feed<T: Owned> { lists: List<List<T>>, layout: Layout }
+  claim every source: Int { @layout.extent(source)?.size == @lists.get(source)?.size }
 
 pub fn Feed.new(take sources: List<Source<T>>, pattern: Pattern) -> Feed<T> fails Problem {
   extents =

@@ -11,11 +11,17 @@ type Segment { start: Size, shown: List<Size>, plan: Plan }
 
 pub type History { segments: List<Segment> } where segments.size > 0
   claim is_chain(@segments)
+  claim every source, count in @segments[@segments.size - 1].shown {
+    count + @segments[@segments.size - 1].plan.supply(source) <= Size.largest()
+  }
 
 pub fn History.new(source_count: Size, take plan: Plan) -> History {
   proved require plan.source_count() == source_count
   claim result.source_count() == source_count and result.latest_start() == 0
-  claim every source in 0..source_count { result.supply(source) == (old plan).supply(source) }
+  claim every source in 0..source_count {
+    result.supply(source) == (old plan).supply(source)
+      and result.turns_in_round(source) == (old plan).turns_in_round(source)
+  }
 
   History { segments: [Segment { start: 0, shown: List.filled(source_count, 0), plan }] }
 }
@@ -28,7 +34,7 @@ pub fn History.size(self) -> i128 {
 }
 
 pub fn History.turn_at(self, position: Size) -> Turn {
-  proved require position < @limit()
+  proved require position < @limit() and position < Size.largest()
   claim @has(result.source, result.number) and @place(result.source, result.number) == position
 
   at = @segments.partition_point(segment => segment.start <= position) - 1
@@ -42,7 +48,7 @@ pub fn History.position_of(self, turn: Turn) -> i128 {
   proved require @has(turn.source, turn.number)
   claim result == @place(turn.source, turn.number) and result >= 0
 
-  at = @segments.partition_point(segment => segment.shown[turn.source] <= turn.number) - 1
+  at = @segment_with(turn)
   proof place_in_segment(self, at, turn.source, turn.number)
   segment = @segments[at]
   number = turn.number - segment.shown[turn.source]
@@ -51,6 +57,7 @@ pub fn History.position_of(self, turn: Turn) -> i128 {
 
 // Counts each source's turns before a position in the latest plan.
 pub fn History.shown_before(self, position: Size) -> List<Size> {
+  proved require @latest_start() <= position <= @limit()
   claim @can_hand_over(position, result)
 
   latest = @latest()
@@ -60,6 +67,10 @@ pub fn History.shown_before(self, position: Size) -> List<Size> {
 
 // Returns each lane's `missed` for a plan that takes over from the latest at a position.
 pub fn History.missed_at(self, position: Size) -> List<Size> {
+  proved require @latest_start() <= position <= @limit()
+  claim result.size == @source_count()
+  claim every source, missed in result { missed <= @turns_in_round(source) }
+
   @latest().plan.missed_at(position - @latest().start)
 }
 
@@ -67,6 +78,11 @@ pub fn History.missed_at(self, position: Size) -> List<Size> {
 // `shown` is what shown_before gives for that position.
 pub fn History.hand_over(edit self, start: Size, take shown: List<Size>, take plan: Plan) {
   proved require @can_hand_over(start, shown) and plan.source_count() == @source_count()
+  proved require every source, count in shown { count + plan.supply(source) <= Size.largest() }
+  claim every source in 0..@source_count() {
+    @turns_in_round(source) == (old plan).turns_in_round(source)
+  }
+
   claim @source_count() == (old self).source_count() and @latest_start() == start <= @limit()
   claim every source, count in old shown {
     @supply(source) == count + (old plan).supply(source) and @is_count_before(start, source, count)
@@ -94,6 +110,21 @@ pub fn History.hand_over(edit self, start: Size, take shown: List<Size>, take pl
   } by {
     past_is_kept(before, self, source, number)
   }
+}
+
+// Finds the last segment that starts no later than a turn.
+fn History.segment_with(self, turn: Turn) -> Size {
+  proved require turn.source < @source_count()
+  claim result < @segments.size and @segments[result].shown[turn.source] <= turn.number
+  claim result + 1 == @segments.size or turn.number < @segments[result + 1].shown[turn.source]
+
+  var low: Size = 0, high = @segments.size
+  while high - low > 1 {
+    middle = (low + high) / 2
+    if @segments[middle].shown[turn.source] <= turn.number { low = middle } else { high = middle }
+  }
+
+  low
 }
 
 fn History.latest(self) -> read Segment { @segments[@segments.size - 1] }

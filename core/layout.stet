@@ -19,7 +19,6 @@ pub data Origin { source: Int, index: Int, occurrence: Int = 0 }
 // The positions of a feed without its items, for lists that are kept elsewhere.
 pub type Layout {
   sources: List<Source>,
-  pattern: Pattern,
   schedule: Schedule,
   history: History,
   end: Size,
@@ -27,6 +26,9 @@ pub type Layout {
 }
   claim @schedule.fits(@sources.size) and supplies_match(@history, @sources)
   claim @history.latest_start() <= @frozen_size <= @end and is_end(@history, @sources, @end)
+  claim every at, timetable in @schedule.timetables {
+    @history.turns_in_round(at) == timetable.turns
+  }
 
 pub fn Layout.new(extents: [Extent], pattern: Pattern) -> Layout fails Problem {
   claim if succeeds {
@@ -37,7 +39,7 @@ pub fn Layout.new(extents: [Extent], pattern: Pattern) -> Layout fails Problem {
   sources = extents.map(extent => Source.new(extent.size, extent.when_exhausted))
   zeros = List.filled(sources.size, Size(0))
   history = History.new(sources.size, plan_for(schedule, sources, shown: zeros, missed: zeros))
-  Layout { end: end_of(history, sources), sources, pattern, schedule, history, frozen_size: 0 }
+  Layout { end: end_of(history, sources), sources, schedule, history, frozen_size: 0 }
 }
 
 // Returns the number of positions. That's none if the feed goes on for all 2^56 that there can be,
@@ -138,7 +140,7 @@ pub fn Layout.set_pattern(edit self, pattern: Pattern) fails Problem {
   shown = @history.shown_before(@frozen_size)
   spec counts = shown
   proof shown_items_exist(self, shown)
-  missed = if pattern.has_same_round(@pattern) {
+  missed = if schedule.timetables == @schedule.timetables {
     @history.missed_at(@frozen_size)
   } else {
     List.filled(@sources.size, Size(0))
@@ -146,14 +148,19 @@ pub fn Layout.set_pattern(edit self, pattern: Pattern) fails Problem {
 
   @history.hand_over(@frozen_size, shown, plan_for(schedule, @sources, shown, missed))
   @end = end_of(@history, @sources)
-  (@pattern, @schedule) = (pattern, schedule)
+  @schedule = schedule
   proof reweaving_keeps_frozen_part(before, self, counts)
 }
 
 // Plans the rest of a feed in which each source has had `shown` turns.
 fn plan_for(schedule: Schedule, sources: [Source], shown: [Size], missed: [Size]) -> Plan {
   proved require schedule.fits(sources.size)
-  require shown.size == sources.size
+  proved require shown.size == sources.size and missed.size == sources.size
+  proved require every at, source in sources {
+    shown[at] <= source.supply() and missed[at] <= schedule.timetables[at].turns
+  }
+
+  claim every at, timetable in schedule.timetables { result.turns_in_round(at) == timetable.turns }
   claim result.source_count() == sources.size
   claim every at, source in sources { result.supply(at) == source.supply() - shown[at] }
 
@@ -176,6 +183,10 @@ fn plan_for(schedule: Schedule, sources: [Source], shown: [Size], missed: [Size]
   var plan = Plan.new(Merge.new(lanes))
   for at, pin in schedule.pins {
     invariant plan.source_count() == sources.size
+    invariant every i, timetable in schedule.timetables {
+      plan.turns_in_round(i) == timetable.turns
+    }
+
     invariant every i, source in sources {
       plan.supply(i)
         == if schedule.timetables[i].turns > 0 or is_pinned(schedule.pins[..at], i) {

@@ -18,7 +18,7 @@ pub data Lane { timetable: Frozen<Timetable>, supply: Size, missed: Size = 0 }
 
 pub type Merge { pub readonly lanes: List<Lane>, ticks: Size, pub readonly size: i128 }
   claim every lane in @lanes { lane.timetable.ticks == @ticks }
-  claim @size == total_supply(@lanes, @lanes.size)
+  claim @size == total_supply(@lanes, @lanes.size) and 0 <= @size <= @lanes.size * Size.largest()
 
 type Time { round: Size, tick: Size } where tick < Size.largest()
 
@@ -39,8 +39,9 @@ pub fn Merge.new(take lanes: List<Lane>) -> Merge {
 
 pub fn Merge.position_of(self, turn: Turn) -> i128 {
   require turn.source < @lanes.size and turn.number < @lanes[turn.source].supply
-  claim result == @place(turn.source, turn.number)
+  claim result == @place(turn.source, turn.number) and 0 <= result < @size
 
+  proof @place_is_inside(turn.source, turn.number)
   time = @lanes[turn.source].time_of(turn.number)
   var position: i128 = 0
   for source in 0..@lanes.size {
@@ -73,7 +74,7 @@ pub fn Merge.turn_at(self, position: Size) -> Turn {
     left -= at_tick
   }
 
-  panic("the tick that was found holds the position")
+  never  // The tick that was found holds the position.
 }
 
 // Counts what each source gives before a position.
@@ -136,12 +137,15 @@ fn Merge.round_at(self, position: Size) -> Size {
   proof starts_empty(self, @lanes.size)
   loop {
     invariant @filled(round, 0) <= position
+    decreases Size.largest() - round
 
     filled = @filled_before(round, @ticks)
     if filled > position { return round }
+    proof has_pace_until_full(self, @lanes.size, round)
     pace = @pace_after(round)
     rounds = (position - filled) / pace
     proof keeps_within_pace(self, @lanes.size, round, rounds)
+    proof is_full_by_last_round(self, @lanes.size, round + 1 + rounds)
     round = Size(round + 1 + rounds)
   }
 }

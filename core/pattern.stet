@@ -97,13 +97,17 @@ fn Pattern.timetables(self, source_count: Size) -> List<Frozen<Timetable>> fails
     runs[source].push((tick, count))
   }
 
-  runs.map(own => Frozen.of(match @order {
-    :as_written => Timetable.of_runs(own, @counts.size)
-    :spread => Timetable.spread(own.sum(run => run.1), total)
-  }))
-}
+  var timetables = List<Frozen<Timetable>>()
+  spec ticks = if @order is :spread { total } else { @counts.size }
+  for at, own in runs {
+    invariant timetables.size == at and every timetable in timetables { timetable.ticks == ticks }
 
-// Whether two patterns differ only in their `with_every`.
-internal fn Pattern.has_same_round(self, other: Pattern) -> Bool {
-  @order == other.order and @counts == other.counts
+    written = Timetable.of_runs(own, @counts.size)
+    timetables.push(Frozen.of(match @order {
+      :as_written => written
+      :spread => Timetable.spread(written.turns, total)
+    }))
+  }
+
+  timetables
 }

@@ -3,18 +3,21 @@
 
 part proofs/pin
 
+// A number of positions before the feed is cut off at 2^56. There can't be enough lists to fill it.
+pub type Span = i128 where 0 <= it <= 1 << 110
+
 // `lead` inner items come before the first pinned one, and `gap` between one and the next.
-pub data Pin { source: Size, supply: Size, inner_size: i128, gap: Size, lead: Size }
-  where gap > 0 and lead <= gap and inner_size >= 0
+pub data Pin { source: Size, supply: Size, inner_size: Span, gap: Size, lead: Size }
+  where gap > 0 and lead <= gap
 
 pub fn Pin.position_of_own(self, number: Size) -> i128 {
-  claim result == @own_place(number)
+  claim result == @own_place(number) and 0 <= result <= @inner_size + Size.largest()
 
   number + min(@lead + i128(number) * @gap, @inner_size)
 }
 
-pub fn Pin.position_of_inner(self, inner: i128) -> i128 {
-  claim result == @inner_place(inner)
+pub fn Pin.position_of_inner(self, inner: Span) -> i128 {
+  claim result == @inner_place(inner) and inner <= result <= inner + @supply
 
   inner + min((inner + @gap - @lead) / @gap, @supply)
 }

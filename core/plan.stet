@@ -7,6 +7,9 @@ import ./pin { Pin }
 
 pub type Plan { pub readonly merge: Merge, pins: List<Pin>, pub readonly size: i128 }
   claim is_stack(@merge, @pins) and @size == size_of(@merge, @pins)
+  // These show that no position overflows.
+  claim 0 <= @size <= (@merge.lanes.size + @pins.size) * Size.largest()
+  claim every at, pin in @pins { pin.inner_size <= (@merge.lanes.size + at) * Size.largest() }
 
 pub fn Plan.new(take merge: Merge) -> Plan {
   claim identical(result.merge, old merge)
@@ -17,6 +20,7 @@ pub fn Plan.new(take merge: Merge) -> Plan {
 
 // Pins a source that so far has no part in the plan.
 pub fn Plan.add_pin(edit self, source: Size, supply: Size, gap: Size, lead: Size) {
+  require gap > 0 and lead <= gap
   proved require source < @source_count() and @supply(source) == 0
   claim identical(@merge, old @merge)
   claim every other in 0..@source_count() {
@@ -28,11 +32,14 @@ pub fn Plan.add_pin(edit self, source: Size, supply: Size, gap: Size, lead: Size
 }
 
 pub fn Plan.position_of(self, turn: Turn) -> i128 {
-  claim if @has(turn.source, turn.number) { result == @place(turn.source, turn.number) }
+  proved require @has(turn.source, turn.number)
+  claim result == @place(turn.source, turn.number) and 0 <= result < @size
 
+  proof @place_is_inside(turn.source, turn.number)
   is_merged = turn.number < @merge.lanes[turn.source].supply
   var position = if is_merged { @merge.position_of(turn) } else { 0 }
   for at, pin in @pins {
+    invariant 0 <= position <= (@source_count() + at) * Size.largest()
     invariant if turn.number < supply_in(@merge, @pins[..at], turn.source) {
       position == place_in(@merge, @pins[..at], turn.source, turn.number)
     }
@@ -113,6 +120,8 @@ pub fn Plan.counts_before(self, position: Size) -> List<Size> {
 // Returns each lane's `missed` for a plan that takes over at a position.
 pub fn Plan.missed_at(self, position: Size) -> List<Size> {
   require position <= @size
+  claim result.size == @source_count()
+  claim every source, missed in result { missed <= @turns_in_round(source) }
 
   @merge.missed_at(@inner_positions(position)[0])
 }

@@ -21,6 +21,7 @@ type Stretch { first_turn: Size, first_lap: Size, size: Size }
 pub type Source { pub readonly when_exhausted: WhenExhausted, stretches: List<Stretch> }
   where stretches.size > 0
   claim are_consecutive(@stretches)
+  claim every stretch in @stretches { stretch.first_lap <= stretch.first_turn }
   claim @when_exhausted is :repeats or @stretches.size == 1
 
 pub fn Source.new(size: Size, when_exhausted: WhenExhausted) -> Source {
@@ -44,7 +45,7 @@ pub fn Source.supply(self) -> Size {
 // items come before the list starts again.
 pub fn Source.grow(edit self, count: Size, shown: Size) {
   require count <= Size.largest() - @size()
-  proved require @when_exhausted is :repeats or shown <= @size()
+  proved require shown <= @size() or (@when_exhausted is :repeats and @size() > 0)
   claim @size() == (old self).size() + count and @when_exhausted == old @when_exhausted
   claim @keeps_turns_of(old self, shown)
 

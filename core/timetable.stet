@@ -4,7 +4,7 @@
 part proofs/timetable
 
 // Some turns in a row. `through` counts the source's turns in the round, up to the end of this run.
-type Run { tick: Size, through: Size }
+data Run { tick: Size, through: Size }
 
 type Shape = runs(List<Run>) | spread
 
@@ -13,6 +13,8 @@ pub type Timetable { pub readonly ticks: Size, pub readonly turns: Size, shape: 
     :spread => @turns <= @ticks
     :runs(runs) => are_in_order(runs, @ticks) and @turns == total_of(runs)
   }
+
+Timetable is Equal
 
 // Spreads the turns evenly over a round: turn n is (n + 1/2) / turns of the way through it.
 pub fn Timetable.spread(turns: Size, ticks: Size) -> Timetable {
@@ -24,7 +26,7 @@ pub fn Timetable.spread(turns: Size, ticks: Size) -> Timetable {
 
 // Has `count` turns at each `tick`.
 pub fn Timetable.of_runs(counts: [(Size, Size)], ticks: Size) -> Timetable {
-  proved require ticks_rise(counts, ticks)
+  proved require ticks_rise(counts, ticks) and counts.sum(run => run.1) <= Size.largest()
   claim result.ticks == ticks and result.turns == counts.sum(run => run.1)
 
   var runs = List<Run>(), turns: Size = 0

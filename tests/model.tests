@@ -74,6 +74,12 @@ fn Recipe.round(self) -> List<Int> {
   aims.sorted().map(aim => aim.1)
 }
 
+// A ratio is the same however its shares are listed.
+fn Recipe.has_same_round(self, other: Recipe) -> Bool {
+  if @is_ratio != other.is_ratio { return false }
+  if @is_ratio { @round() == other.round() } else { @counts() == other.counts() }
+}
+
 // `shown` is the feed so far, and `cursor` is the next turn in the round.
 data Model { extents: List<Extent>, recipe: Recipe, shown: List<Origin> = [], cursor: Int = 0 }
 
@@ -182,10 +188,7 @@ fn check_steps(extents: List<Extent>, recipe: Recipe, steps: [Step]) {
       }
       :set_pattern(next) => {
         layout.set_pattern(next.pattern())
-        if next.is_ratio != model.recipe.is_ratio or next.counts() != model.recipe.counts() {
-          model.cursor = 0
-        }
-
+        if not next.has_same_round(model.recipe) { model.cursor = 0 }
         model.recipe = next
       }
     }

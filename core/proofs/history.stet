@@ -6,6 +6,10 @@ pub spec fn History.source_count(self) -> Int { @segments[0].shown.size }
 
 pub spec fn History.latest_start(self) -> Int { @segments[@segments.size - 1].start }
 
+pub spec fn History.turns_in_round(self, source: Int) -> Int {
+  @segments[@segments.size - 1].plan.turns_in_round(source)
+}
+
 // What size returns.
 pub spec fn History.limit(self) -> Int { @latest_start() + @segments[@segments.size - 1].plan.size }
 

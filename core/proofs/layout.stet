@@ -95,7 +95,7 @@ proof fn shown_items_exist(layout: Layout, shown: [Size]) {
   claim shown.size == layout.sources.size
   claim every at, source in layout.sources {
     layout.history.is_count_before(layout.frozen_size, at, shown[at])
-      and (source.when_exhausted is :repeats or shown[at] <= source.size())
+      and (shown[at] <= source.size() or (source.when_exhausted is :repeats and source.size() > 0))
   }
 
   prove every at in 0..layout.sources.size {

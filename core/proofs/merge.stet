@@ -132,6 +132,8 @@ spec fn total_ahead(merge: Merge, count: Int, source: Int, number: Int) -> Int {
 }
 
 spec fn total_supply(lanes: [Lane], count: Int) -> Int {
+  claim 0 <= result <= max(count, 0) * Size.largest()
+
   if 0 < count <= lanes.size { total_supply(lanes, count - 1) + lanes[count - 1].supply } else { 0 }
 }
 
@@ -247,6 +249,28 @@ proof fn starts_empty(merge: Merge, count: Int) {
   claim total_given(merge, count, 0, 0) == 0
 
   if 0 < count <= merge.lanes.size { starts_empty(merge, count - 1) }
+}
+
+proof fn has_pace_until_full(merge: Merge, count: Int, round: Int) {
+  require 0 <= count <= merge.lanes.size
+  claim total_pace(merge, count, round) > 0
+    or total_given(merge, count, round, merge.ticks) == total_supply(merge.lanes, count)
+
+  if count > 0 { has_pace_until_full(merge, count - 1, round) }
+}
+
+// A source gives something in each round until it runs out, so this bounds the search for a round.
+proof fn is_full_by_last_round(merge: Merge, count: Int, round: Int) {
+  require 0 <= count <= merge.lanes.size
+  claim round <= Size.largest()
+    or total_given(merge, count, round, 0) == total_supply(merge.lanes, count)
+
+  if count > 0 and round > Size.largest() {
+    is_full_by_last_round(merge, count - 1, round)
+    lane = merge.lanes[count - 1]
+    if lane.supply > 0 { mul_monotonic(1, lane.timetable.turns, round - 1) }
+    prove lane.given(round, 0) == lane.supply
+  }
 }
 
 proof fn lane_keeps_within_pace(lane: Lane, round: Int, rounds: Int) {

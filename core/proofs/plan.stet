@@ -4,6 +4,10 @@ part of plan
 
 pub spec fn Plan.source_count(self) -> Int { @merge.lanes.size }
 
+pub spec fn Plan.turns_in_round(self, source: Int) -> Int {
+  @merge.lanes.get(source)?.timetable.turns else 0
+}
+
 // How many turns a source fills.
 pub spec fn Plan.supply(self, source: Int) -> Int { supply_in(@merge, @pins, source) }
 
