@@ -29,6 +29,10 @@ pub type Feed<T: Owned> { lists: List<List<T>>, layout: Layout }
   claim every source: Int { @layout.extent(source)?.size == @lists.get(source)?.size }
 
 pub fn Feed.new(take sources: List<Source<T>>, pattern: Pattern) -> Feed<T> fails Problem {
+  claim if succeeds {
+    every at, given in old sources { identical(result.items(at), some(given.items[..])) }
+  }
+
   extents =
     sources.map(each => Extent { size: each.items.size, when_exhausted: each.when_exhausted })
   layout = Layout.new(extents, pattern)
@@ -46,6 +50,13 @@ pub fn Feed.frozen(self) -> Size { @layout.frozen() }
 
 // Returns the item at a position, or none if the feed has no such position.
 pub fn Feed.get(self, position: Int) -> read T? {
+  claim (result is not none) == (0 <= position < (@size() else Size.largest()))
+  claim if @locate(position) is some(origin) {
+    @items(origin.source) is some(items)
+      and result is some(item)
+      and identical(item, items[origin.index])
+  }
+
   origin = try @locate(position)
   @lists[origin.source][origin.index]
 }
@@ -71,10 +82,24 @@ pub fn Feed.freeze(edit self, count: Int) fails Problem { @layout.freeze(count) 
 
 // Adds items to the end of a list, and reweaves what isn't frozen.
 pub fn Feed.append(edit self, source: Int, take items: List<T>) fails Problem {
+  claim if fails { identical(self, old self) }
+  claim if succeeds {
+    identical(@lists, (old @lists).with_item_at(source, (old @lists)[source] + old items))
+  }
+
+  claim @frozen() == (old self).frozen()
+  claim every position in 0..@frozen() { @locate(position) == (old self).locate(position) }
+
   @layout.grow(source, items.size)
   @lists[source].append(items)
 }
 
 // Reweaves what isn't frozen by another pattern. A new cycle or ratio starts from its first turn,
 // and one that's unchanged carries on.
-pub fn Feed.set_pattern(edit self, pattern: Pattern) fails Problem { @layout.set_pattern(pattern) }
+pub fn Feed.set_pattern(edit self, pattern: Pattern) fails Problem {
+  claim if fails { identical(self, old self) }
+  claim identical(@lists, old @lists) and @frozen() == (old self).frozen()
+  claim every position in 0..@frozen() { @locate(position) == (old self).locate(position) }
+
+  @layout.set_pattern(pattern)
+}

@@ -59,6 +59,8 @@ pub fn Layout.extent(self, source: Int) -> Extent? {
 
 // Returns where a position's item comes from, or none if the feed has no such position.
 pub fn Layout.locate(self, position: Int) -> Origin? {
+  claim never panics
+  claim terminates
   claim (result is not none) == (0 <= position < (@size() else Size.largest()))
   claim if result is some(origin) { @shows(position, origin) }
 
@@ -70,6 +72,8 @@ pub fn Layout.locate(self, position: Int) -> Origin? {
 
 // Returns where an item appears, or none if it doesn't.
 pub fn Layout.position_of(self, origin: Origin) -> Size? {
+  claim never panics
+  claim terminates
   claim if result is some(position) { @shows(position, origin) }
   claim every position: Int {
     if @shows(position, origin) { result == position }
@@ -111,7 +115,8 @@ pub fn Layout.grow(edit self, source: Int, count: Size) fails Problem {
     }
   }
 
-  claim @keeps_frozen_part_of(old self)
+  claim @frozen() == (old self).frozen()
+  claim every position in 0..@frozen() { @locate(position) == (old self).locate(position) }
 
   if not 0 <= source < @sources.size { fail :unknown_source(source) }
   if count > Size.largest() - @sources[source].size() { fail :list_too_long(source) }
@@ -126,6 +131,7 @@ pub fn Layout.grow(edit self, source: Int, count: Size) fails Problem {
   @history.hand_over(@frozen_size, shown, plan_for(@schedule, @sources, shown, missed))
   @end = end_of(@history, @sources)
   proof reweaving_keeps_frozen_part(before, self, counts)
+  proof @locates_as(before)
 }
 
 // Reweaves what isn't frozen by another pattern. A new cycle or ratio starts from its first turn,
@@ -133,7 +139,8 @@ pub fn Layout.grow(edit self, source: Int, count: Size) fails Problem {
 pub fn Layout.set_pattern(edit self, pattern: Pattern) fails Problem {
   claim if fails { identical(self, old self) }
   claim every source: Int { @extent(source) == (old self).extent(source) }
-  claim @keeps_frozen_part_of(old self)
+  claim @frozen() == (old self).frozen()
+  claim every position in 0..@frozen() { @locate(position) == (old self).locate(position) }
 
   spec before = self
   schedule = pattern.schedule(@sources.size)
@@ -150,6 +157,7 @@ pub fn Layout.set_pattern(edit self, pattern: Pattern) fails Problem {
   @end = end_of(@history, @sources)
   @schedule = schedule
   proof reweaving_keeps_frozen_part(before, self, counts)
+  proof @locates_as(before)
 }
 
 // Plans the rest of a feed in which each source has had `shown` turns.

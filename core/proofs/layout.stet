@@ -14,7 +14,7 @@ pub spec fn Layout.shows(self, position: Int, origin: Origin) -> Bool {
 }
 
 // Whether all that was frozen still is, and has the same items.
-pub spec fn Layout.keeps_frozen_part_of(self, before: Layout) -> Bool {
+spec fn Layout.keeps_frozen_part_of(self, before: Layout) -> Bool {
   @frozen_size == before.frozen_size and every position in 0..@frozen_size {
     every origin: Origin {
       if before.shows(position, origin) { @shows(position, origin) }
@@ -31,6 +31,17 @@ pub proof fn Layout.shows_one_item(self, position: Int, a: Origin, b: Origin) {
   @history.places_are_apart(a.source, first, b.source, second)
   @history.places_are_apart(b.source, second, a.source, first)
   @sources[a.source].turns_are_apart(a.index, a.occurrence, b.index, b.occurrence)
+}
+
+proof fn Layout.locates_as(self, before: Layout) {
+  require @keeps_frozen_part_of(before)
+  claim every position in 0..@frozen() { @locate(position) == before.locate(position) }
+
+  prove every position in 0..@frozen() { @locate(position) == before.locate(position) } by {
+    if before.locate(position) is some(was) and @locate(position) is some(now) {
+      @shows_one_item(position, was, now)
+    }
+  }
 }
 
 // An item's first appearance comes after that of each item before it in its list.

@@ -1,0 +1,95 @@
+// The package's rules, each stated by the calls that a user makes. This file is only here for its
+// proofs, and the package's users can't import it.
+
+import ./weave { Feed, Layout, Origin, Pattern }
+
+// Translating a position to its source and back returns the same position.
+pub proof fn there_and_back(layout: Layout, position: Int) {
+  claim if layout.locate(position) is some(origin) { layout.position_of(origin) == position }
+}
+
+pub proof fn feed_there_and_back(feed: Feed<Text>, position: Int) {
+  claim if feed.locate(position) is some(origin) { feed.position_of(origin) == position }
+}
+
+// So does the other way round.
+pub proof fn back_and_there(layout: Layout, origin: Origin) {
+  claim if layout.position_of(origin) is some(position) { layout.locate(position) == origin }
+
+  if layout.position_of(origin) is some(position) and layout.locate(position) is some(found) {
+    layout.shows_one_item(position, origin, found)
+  }
+}
+
+// Each position has an item that exists.
+pub proof fn items_exist(layout: Layout, position: Int) {
+  claim if layout.locate(position) is some(origin) {
+    layout.extent(origin.source) is some(extent) and 0 <= origin.index < extent.size
+  }
+}
+
+// An item is never at two positions, unless its list repeats.
+pub proof fn nothing_is_shown_twice(layout: Layout, first: Int, second: Int) {
+  claim if layout.locate(first) is some(a)
+      and layout.locate(second) is some(b)
+      and first != second {
+    a.source != b.source
+      or a.index != b.index
+      or layout.extent(a.source)?.when_exhausted == :repeats
+  }
+}
+
+// If an item appears, then each one before it in its list has appeared earlier.
+pub proof fn items_keep_their_order(layout: Layout, source: Int, earlier: Int, later: Int) {
+  require 0 <= earlier < later
+  claim if layout.position_of(Origin { source, index: later }) is some(position) {
+    layout.position_of(Origin { source, index: earlier }) is some(before) and before < position
+  }
+
+  if layout.position_of(Origin { source, index: later }) is some(position) {
+    layout.shows_earlier_item(
+      position,
+      Origin { source, index: later },
+      Origin { source, index: earlier },
+    )
+  }
+}
+
+// If all the lists drop out, and the feed has a size, then every item appears.
+pub proof fn nothing_is_lost(layout: Layout, source: Int, index: Int) {
+  require layout.size() is not none
+  require every other: Int {
+    if layout.extent(other) is some(extent) { extent.when_exhausted is :drops_out }
+  }
+
+  require layout.extent(source) is some(extent) and 0 <= index < extent.size
+  claim layout.position_of(Origin { source, index }) is not none
+
+  layout.shows_every_item(Origin { source, index })
+}
+
+pub type Change = freeze(Int) | append(Int, List<Text>) | set_pattern(Pattern)
+
+// Whatever is done to a feed, and whether or not it's refused, a frozen position stays frozen, and
+// keeps its item and its origin.
+pub fn frozen_part_stays(edit feed: Feed<Text>, changes: [Change]) {
+  claim every position in 0..(old feed).frozen() {
+    position < feed.frozen()
+      and feed.locate(position) == (old feed).locate(position)
+      and feed.get(position) == (old feed).get(position)
+  }
+
+  for change in changes {
+    invariant feed.frozen() >= (old feed).frozen()
+    invariant every position in 0..(old feed).frozen() {
+      feed.locate(position) == (old feed).locate(position)
+        and feed.get(position) == (old feed).get(position)
+    }
+
+    match change {
+      :freeze(count) => feed.freeze(count) catch _ {}
+      :append(source, items) => feed.append(source, items) catch _ {}
+      :set_pattern(pattern) => feed.set_pattern(pattern) catch _ {}
+    }
+  }
+}
