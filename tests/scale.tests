@@ -1,0 +1,57 @@
+// Feeds that are too long, too wide or too often changed for the model to follow.
+
+import weave { Extent, Feed, Layout, Origin, Pattern, Source }
+
+type Share = Int where 1 <= it <= 1_000_000_000_000
+
+test "lists that are mixed by their own sizes are spread over the whole feed" (
+  sizes: [Share; 3],
+  pick: Size,
+) {
+  pattern = Pattern.ratio(List.filled_by(3, source => (source, sizes[source])))
+  layout = Layout.new(sizes.map(size => Extent { size }), pattern)
+  total = sizes.sum()
+  expect layout.size() == total
+
+  // An item is no further from its ideal place than there are lists.
+  for source, size in sizes {
+    index = pick % size
+    position = layout.position_of(Origin { source, index }) else panic("an item was lost")
+    ideal = (2 * i128(index) + 1) * total / (2 * size)
+    expect (position - ideal).abs() <= sizes.size
+  }
+}
+
+test "a thousand lists run out one after another" {
+  // List n has n + 1 batches of items, so the batches are shared by 1000 lists, then 999, and so
+  // on.
+  batch = 1_000_000_000
+  extents = List.filled_by(1000, source => Extent { size: (source + 1) * batch })
+  layout = Layout.new(extents, Pattern.cycle(List.filled_by(1000, source => (source, 1))))
+  var start = 0
+  for source in 0..1000 {
+    expect layout.locate(start) == Origin { source, index: source * batch }
+    start += (1000 - source) * batch
+  }
+
+  expect layout.size() == start
+}
+
+test "a long session reads back as it was shown" {
+  sources: List<Source<Int>> = [
+    Source { items: [], when_exhausted: :ends_feed },
+    Source { items: [-1], when_exhausted: :repeats },
+  ]
+
+  var feed = Feed.new(sources, Pattern.cycle([(0, 1)]).with_every(7, 1)), shown = List<Int>()
+  for batch in 0..5000 {
+    feed.append(0, List.filled_by(10, at => 10 * batch + at))
+    if batch % 50 == 0 { feed.append(1, [-2 - batch]) }
+    shown.append(feed.page(shown.size, 100))
+    feed.freeze(shown.size)
+  }
+
+  expect feed.page(0, Size.largest()) == shown
+  expect shown.filter(item => item >= 0) == List.filled_by(50_000, at => at)
+  for position, item in shown { expect (item < 0) == (position % 7 == 6) }
+}
