@@ -125,12 +125,10 @@ pub fn Layout.grow(edit self, source: Int, count: Size) fails Problem {
   spec before = self
   shown = @history.shown_before(@frozen_size)
   missed = @history.missed_at(@frozen_size)
-  spec counts = shown
   proof shown_items_exist(self, shown)
   @sources[source].grow(count, shown[source])
   @history.hand_over(@frozen_size, shown, plan_for(@schedule, @sources, shown, missed))
   @end = end_of(@history, @sources)
-  proof reweaving_keeps_frozen_part(before, self, counts)
   proof @locates_as(before)
 }
 
@@ -145,7 +143,6 @@ pub fn Layout.set_pattern(edit self, pattern: Pattern) fails Problem {
   spec before = self
   schedule = pattern.schedule(@sources.size)
   shown = @history.shown_before(@frozen_size)
-  spec counts = shown
   proof shown_items_exist(self, shown)
   missed = if schedule.timetables == @schedule.timetables {
     @history.missed_at(@frozen_size)
@@ -156,7 +153,6 @@ pub fn Layout.set_pattern(edit self, pattern: Pattern) fails Problem {
   @history.hand_over(@frozen_size, shown, plan_for(schedule, @sources, shown, missed))
   @end = end_of(@history, @sources)
   @schedule = schedule
-  proof reweaving_keeps_frozen_part(before, self, counts)
   proof @locates_as(before)
 }
 
@@ -190,11 +186,6 @@ fn plan_for(schedule: Schedule, sources: [Source], shown: [Size], missed: [Size]
 
   var plan = Plan.new(Merge.new(lanes))
   for at, pin in schedule.pins {
-    invariant plan.source_count() == sources.size
-    invariant every i, timetable in schedule.timetables {
-      plan.turns_in_round(i) == timetable.turns
-    }
-
     invariant every i, source in sources {
       plan.supply(i)
         == if schedule.timetables[i].turns > 0 or is_pinned(schedule.pins[..at], i) {
@@ -220,8 +211,6 @@ fn end_of(history: History, sources: [Source]) -> Size {
 
   var end = min(history.size(), Size.largest())
   for at, source in sources {
-    invariant is_end(history, sources[..at], end)
-
     if source.when_exhausted is :ends_feed and source.size() < Size.largest() {
       end = min(end, history.position_of(Turn { source: at, number: source.size() }))
     }

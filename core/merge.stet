@@ -28,11 +28,7 @@ pub fn Merge.new(take lanes: List<Lane>) -> Merge {
   claim identical(result.lanes, old lanes)
 
   var size: i128 = 0
-  for at, lane in lanes {
-    invariant size == total_supply(lanes, at)
-
-    size += lane.supply
-  }
+  for lane in lanes { size += lane.supply }
 
   Merge { ticks: lanes.first()?.timetable.ticks else 0, lanes, size }
 }
@@ -41,14 +37,9 @@ pub fn Merge.position_of(self, turn: Turn) -> i128 {
   require turn.source < @lanes.size and turn.number < @lanes[turn.source].supply
   claim result == @place(turn.source, turn.number) and 0 <= result < @size
 
-  proof @place_is_inside(turn.source, turn.number)
   time = @lanes[turn.source].time_of(turn.number)
   var position: i128 = 0
-  for source in 0..@lanes.size {
-    invariant position == total_ahead(self, source, turn.source, turn.number)
-
-    position += @given_ahead_of(source, turn, time)
-  }
+  for source in 0..@lanes.size { position += @given_ahead_of(source, turn, time) }
 
   position
 }
@@ -83,21 +74,12 @@ pub fn Merge.counts_before(self, position: Size) -> List<Size> {
   claim result.size == @lanes.size
   claim every source in 0..@lanes.size { @is_count_before(position, source, result[source]) }
 
-  if position == 0 {
-    prove every source in 0..@lanes.size { @is_count_before(0, source, 0) } by {
-      nothing_is_before_start(self, source)
-    }
-
-    return List.filled(@lanes.size, 0)
-  }
+  if position == 0 { return List.filled(@lanes.size, 0) }
 
   last = @turn_at(position - 1)
   time = @lanes[last.source].time_of(last.number)
   var counts = List<Size>()
   for source in 0..@lanes.size {
-    invariant counts.size == source
-    invariant every done in 0..source { @is_count_before(position, done, counts[done]) }
-
     proof count_through(self, source, last.source, last.number)
     counts.push(
       if source == last.source { last.number + 1 } else { @given_ahead_of(source, last, time) }
@@ -134,8 +116,8 @@ fn Merge.round_at(self, position: Size) -> Size {
   claim @filled(result, 0) <= position < @filled(result, @ticks)
 
   var round: Size = 0
-  proof starts_empty(self, @lanes.size)
   loop {
+    // No jump has passed the position.
     invariant @filled(round, 0) <= position
     decreases Size.largest() - round
 
@@ -156,8 +138,6 @@ fn Merge.tick_at(self, position: Size, round: Size) -> Size {
 
   var low: Size = 0, high = @ticks
   while high - low > 1 {
-    invariant low < high <= @ticks and @filled(round, low) <= position < @filled(round, high)
-
     middle = (low + high) / 2
     if @filled_before(round, middle) <= position { low = middle } else { high = middle }
   }
@@ -170,11 +150,7 @@ fn Merge.filled_before(self, round: Size, tick: Size) -> i128 {
   claim result == @filled(round, tick)
 
   var filled: i128 = 0
-  for at, lane in @lanes {
-    invariant filled == total_given(self, at, round, tick)
-
-    filled += lane.given_before(round, tick)
-  }
+  for lane in @lanes { filled += lane.given_before(round, tick) }
 
   filled
 }
@@ -184,9 +160,7 @@ fn Merge.pace_after(self, round: Size) -> i128 {
   claim result == total_pace(self, @lanes.size, round)
 
   var pace: i128 = 0
-  for at, lane in @lanes {
-    invariant pace == total_pace(self, at, round)
-
+  for lane in @lanes {
     if lane.given_before(round, @ticks) < lane.supply { pace += lane.timetable.turns }
   }
 

@@ -56,7 +56,6 @@ internal fn Pattern.schedule(self, source_count: Size) -> Schedule fails Problem
   timetables = @timetables(source_count)
   var is_named = timetables.map(timetable => timetable.turns > 0)
   for at, pin in @pins {
-    invariant is_named.size == source_count
     invariant every source, timetable in timetables {
       is_named[source] == (timetable.turns > 0 or is_pinned(@pins[..at], source))
     }
@@ -85,7 +84,6 @@ fn Pattern.timetables(self, source_count: Size) -> List<Frozen<Timetable>> fails
 
   var runs = List.filled(source_count, List<(Size, Size)>()), total: Size = 0
   for tick, (source, count) in @counts {
-    invariant runs.size == source_count
     invariant every own in runs {
       ticks_rise(own, tick) and 0 <= own.sum(run => run.1) <= total
     }

@@ -40,9 +40,6 @@ pub fn Plan.position_of(self, turn: Turn) -> i128 {
   var position = if is_merged { @merge.position_of(turn) } else { 0 }
   for at, pin in @pins {
     invariant 0 <= position <= (@source_count() + at) * Size.largest()
-    invariant if turn.number < supply_in(@merge, @pins[..at], turn.source) {
-      position == place_in(@merge, @pins[..at], turn.source, turn.number)
-    }
 
     position = if pin.source == turn.source {
       pin.position_of_own(turn.number)
@@ -60,7 +57,6 @@ pub fn Plan.turn_at(self, position: Size) -> Turn {
 
   var inner = position
   for at, pin in reverse @pins {
-    invariant inner <= position
     invariant inner < size_of(@merge, @pins[..at]) and is_stack(@merge, @pins[..at])
     invariant every source in 0..@source_count() {
       every number in 0..supply_in(@merge, @pins[..at], source) {
@@ -72,11 +68,7 @@ pub fn Plan.turn_at(self, position: Size) -> Turn {
 
     proof pin.fills(inner)
     pinned = pin.count_before(inner)
-    if pin.count_before(inner + 1) > pinned {
-      prove place_in(@merge, @pins[..at + 1], pin.source, pinned) == inner
-      prove pinned < supply_in(@merge, @pins[..at + 1], pin.source)
-      return Turn { source: pin.source, number: pinned }
-    }
+    if pin.count_before(inner + 1) > pinned { return Turn { source: pin.source, number: pinned } }
 
     inner -= pinned
   }
@@ -93,7 +85,6 @@ pub fn Plan.counts_before(self, position: Size) -> List<Size> {
   positions = @inner_positions(position)
   var counts = @merge.counts_before(positions[0])
   for at, pin in @pins {
-    invariant counts.size == @source_count()
     invariant every source in 0..counts.size {
       is_count_in(@merge, @pins[..at], positions[at], source, counts[source])
     }
@@ -138,12 +129,7 @@ fn Plan.inner_positions(self, position: Size) -> List<Size> {
 
   var positions = List.filled(@pins.size + 1, position)
   for at, pin in reverse @pins {
-    invariant positions.size == @pins.size + 1 and positions[@pins.size] == position
     invariant is_stack(@merge, @pins[..at])
-    invariant every i in at..=@pins.size { positions[i] <= size_of(@merge, @pins[..i]) }
-    invariant every i in at..@pins.size {
-      positions[i] == positions[i + 1] - @pins[i].own_before(positions[i + 1])
-    }
 
     positions[at] = positions[at + 1] - pin.count_before(positions[at + 1])
   }

@@ -76,7 +76,6 @@ pub fn Source.showing_at(self, turn: Size) -> Showing {
   stretch = @stretches[at]
   lap = stretch.first_lap + (turn - stretch.first_turn) / stretch.size
   index = (turn - stretch.first_turn) % stretch.size
-  proof finds_turn(self, at, turn)
   Showing { index, occurrence: lap - @first_lap_with(index) }
 }
 
@@ -90,7 +89,6 @@ pub fn Source.turn_of(self, showing: Showing) -> Size? {
   if showing.occurrence > 0 and @when_exhausted is not :repeats { return none }
   lap = @first_lap_with(showing.index) + showing.occurrence
   at = @stretches.partition_point(stretch => stretch.first_lap <= lap) - 1
-  prove at == stretch_of_lap(@stretches, lap)
   stretch = @stretches[at]
   turn = stretch.first_turn + i128(lap - stretch.first_lap) * stretch.size + showing.index
   if turn < Size.largest() { Size(turn) } else { none }

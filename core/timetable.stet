@@ -33,8 +33,6 @@ pub fn Timetable.of_runs(counts: [(Size, Size)], ticks: Size) -> Timetable {
   for at, (tick, count) in counts {
     invariant runs.size == at
       and every i in 0..at { runs[i].tick == counts[i].0 and runs[i].through <= turns }
-    invariant are_in_order(runs, ticks) and turns == total_of(runs)
-    invariant turns == counts[..at].sum(run => run.1)
 
     turns += count
     runs.push(Run { tick, through: turns })

@@ -74,13 +74,6 @@ pub proof fn History.counts_at_hand_over(self, position: Int, shown: [Size], sou
   claim shown.size == @source_count() and @is_count_before(position, source, shown[source])
 
   counts_at_start(self, source)
-  prove every number in 0..@supply(source) {
-    (@place(source, number) < position) == (number < shown[source])
-  } by {
-    if number >= shown_in(@segments[@segments.size - 1], source) {
-      place_in_segment(self, @segments.size - 1, source, number)
-    }
-  }
 }
 
 spec fn shown_in(segment: Segment, source: Int) -> Int { segment.shown.get(source) else 0 }
@@ -188,9 +181,6 @@ proof fn counts_at_start(history: History, source: Int) {
   } by {
     at = owner(history.segments, source, number)
     place_in_segment(history, at, source, number)
-    if at + 1 < history.segments.size {
-      later_has_more(history.segments, at + 1, history.segments.size - 1, source)
-    }
   }
 }
 
@@ -217,6 +207,4 @@ proof fn past_is_kept(before: History, after: History, source: Int, number: Int)
   }
 
   claim after.place(source, number) == before.place(source, number)
-
-  prove owner(after.segments, source, number) == owner(before.segments, source, number)
 }

@@ -69,11 +69,6 @@ pub proof fn Layout.shows_every_item(self, origin: Origin) {
     and origin.occurrence == 0
   claim any position in 0..Size.largest() { @shows(position, origin) }
 
-  prove every at, source in @sources {
-    @extent(at) is some(extent) and extent.when_exhausted == source.when_exhausted
-  }
-
-  @sources[origin.source].turn_is_index(origin.index)
   @history.place_is_inside(origin.source, origin.index)
   prove @shows(@history.place(origin.source, origin.index), origin)
 }
@@ -114,24 +109,4 @@ proof fn shown_items_exist(layout: Layout, shown: [Size]) {
   } by {
     layout.history.counts_at_hand_over(layout.frozen_size, shown, at)
   }
-}
-
-proof fn reweaving_keeps_frozen_part(before: Layout, after: Layout, shown: [Size]) {
-  require after.frozen_size == before.frozen_size,
-    after.sources.size == before.sources.size == shown.size
-  require every at, source in after.sources {
-    source.size() >= before.sources[at].size()
-      and source.when_exhausted == before.sources[at].when_exhausted
-      and source.keeps_turns_of(before.sources[at], shown[at])
-  }
-
-  require every at, count in shown {
-    before.history.is_count_before(before.frozen_size, at, count)
-      and count <= after.history.supply(at)
-      and every number in 0..count {
-        after.history.place(at, number) == before.history.place(at, number)
-      }
-  }
-
-  claim after.keeps_frozen_part_of(before)
 }

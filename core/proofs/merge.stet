@@ -26,8 +26,6 @@ pub spec fn Merge.is_count_before(self, position: Int, source: Int, count: Int) 
 pub proof fn Merge.place_is_inside(self, source: Int, number: Int) {
   require @has(source, number)
   claim 0 <= @place(source, number) < @size
-
-  ahead_is_within_supply(self, @lanes.size, source, number)
 }
 
 // No two turns share a position, and a source's own turns keep their order.
@@ -36,8 +34,6 @@ pub proof fn Merge.places_are_apart(self, a: Int, m: Int, b: Int, n: Int) {
   claim if a == b { (@place(a, m) < @place(b, n)) == (m < n) } else { @place(a, m) != @place(b, n) }
 
   ordered_by_time(self, a, m, b, n)
-  ordered_by_time(self, b, n, a, m)
-  if a == b { own_turns_rise(@lanes[a], m, n) }
 }
 
 // One lane
@@ -77,10 +73,7 @@ proof fn gives_earlier_turns(lane: Lane, number: Int, round: Int, tick: Int) {
   claim (number < lane.given(round, tick)) == lane.falls_before(number, round, tick)
 
   turns = lane.timetable.turns
-  own_round = (lane.missed + number) / turns
   counts_earlier_turns(lane.timetable, (lane.missed + number) % turns, tick)
-  if own_round < round { mul_monotonic(own_round + 1, round, turns) }
-  if own_round > round { mul_monotonic(round + 1, own_round, turns) }
 }
 
 proof fn given_only_grows(lane: Lane, round: Int, tick: Int, later_round: Int, later_tick: Int) {
@@ -88,10 +81,7 @@ proof fn given_only_grows(lane: Lane, round: Int, tick: Int, later_round: Int, l
   claim lane.given(round, tick) <= lane.given(later_round, later_tick)
 
   last = lane.given(round, tick) - 1
-  if last >= 0 {
-    gives_earlier_turns(lane, last, round, tick)
-    gives_earlier_turns(lane, last, later_round, later_tick)
-  }
+  if last >= 0 { gives_earlier_turns(lane, last, round, tick) }
 }
 
 proof fn own_turns_rise(lane: Lane, m: Int, n: Int) {
@@ -99,13 +89,10 @@ proof fn own_turns_rise(lane: Lane, m: Int, n: Int) {
   claim if m <= n { not lane.falls_before(n, lane.round_of(m), lane.tick_of(m)) }
   claim if n <= m { not lane.falls_before(m, lane.round_of(n), lane.tick_of(n)) }
 
-  gives_earlier_turns(lane, m, lane.round_of(m), lane.tick_of(m))
-  gives_earlier_turns(lane, n, lane.round_of(m), lane.tick_of(m))
   gives_earlier_turns(lane, m, lane.round_of(n), lane.tick_of(n))
-  gives_earlier_turns(lane, n, lane.round_of(n), lane.tick_of(n))
 }
 
-// The order of turns. In this section, `count` limits a sum to the first few lanes.
+// The order of turns. From here on, `count` limits a sum to the first few lanes.
 
 // Whether source a's turn m goes before source b's turn n.
 spec fn precedes(merge: Merge, a: Int, m: Int, b: Int, n: Int) -> Bool {
@@ -135,16 +122,6 @@ spec fn total_supply(lanes: [Lane], count: Int) -> Int {
   claim 0 <= result <= max(count, 0) * Size.largest()
 
   if 0 < count <= lanes.size { total_supply(lanes, count - 1) + lanes[count - 1].supply } else { 0 }
-}
-
-proof fn ahead_is_within_supply(merge: Merge, count: Int, source: Int, number: Int) {
-  require merge.has(source, number), 0 <= count <= merge.lanes.size
-  claim 0 <= total_ahead(merge, count, source, number) <= total_supply(merge.lanes, count)
-  claim if source < count {
-    total_ahead(merge, count, source, number) < total_supply(merge.lanes, count)
-  }
-
-  if count > 0 { ahead_is_within_supply(merge, count - 1, source, number) }
 }
 
 // Whatever is ahead of a turn is ahead of a later one too.
@@ -192,15 +169,6 @@ proof fn ordered_by_time(merge: Merge, a: Int, m: Int, b: Int, n: Int) {
   }
 }
 
-proof fn nothing_is_before_start(merge: Merge, source: Int) {
-  require 0 <= source < merge.lanes.size
-  claim merge.is_count_before(0, source, 0)
-
-  prove every n in 0..merge.lanes[source].supply { merge.place(source, n) >= 0 } by {
-    merge.place_is_inside(source, n)
-  }
-}
-
 // How much another source has given once a turn is over.
 proof fn count_through(merge: Merge, other: Int, source: Int, number: Int) {
   require merge.has(source, number), 0 <= other < merge.lanes.size
@@ -245,12 +213,6 @@ spec fn total_pace(merge: Merge, count: Int, round: Int) -> Int {
     + if lane.given(round, merge.ticks) < lane.supply { lane.timetable.turns } else { 0 }
 }
 
-proof fn starts_empty(merge: Merge, count: Int) {
-  claim total_given(merge, count, 0, 0) == 0
-
-  if 0 < count <= merge.lanes.size { starts_empty(merge, count - 1) }
-}
-
 proof fn has_pace_until_full(merge: Merge, count: Int, round: Int) {
   require 0 <= count <= merge.lanes.size
   claim total_pace(merge, count, round) > 0
@@ -265,20 +227,7 @@ proof fn is_full_by_last_round(merge: Merge, count: Int, round: Int) {
   claim round <= Size.largest()
     or total_given(merge, count, round, 0) == total_supply(merge.lanes, count)
 
-  if count > 0 and round > Size.largest() {
-    is_full_by_last_round(merge, count - 1, round)
-    lane = merge.lanes[count - 1]
-    if lane.supply > 0 { mul_monotonic(1, lane.timetable.turns, round - 1) }
-    prove lane.given(round, 0) == lane.supply
-  }
-}
-
-proof fn lane_keeps_within_pace(lane: Lane, round: Int, rounds: Int) {
-  require rounds >= 0
-  claim lane.given(round + 1 + rounds, 0)
-    <= lane.given(round, lane.timetable.ticks) + rounds * lane.timetable.turns
-
-  mul_nonnegative(rounds, lane.timetable.turns)
+  if count > 0 and round > Size.largest() { is_full_by_last_round(merge, count - 1, round) }
 }
 
 proof fn keeps_within_pace(merge: Merge, count: Int, round: Int, rounds: Int) {
@@ -286,10 +235,7 @@ proof fn keeps_within_pace(merge: Merge, count: Int, round: Int, rounds: Int) {
   claim total_given(merge, count, round + 1 + rounds, 0)
     <= total_given(merge, count, round, merge.ticks) + rounds * total_pace(merge, count, round)
 
-  if count > 0 {
-    keeps_within_pace(merge, count - 1, round, rounds)
-    lane_keeps_within_pace(merge.lanes[count - 1], round, rounds)
-  }
+  if count > 0 { keeps_within_pace(merge, count - 1, round, rounds) }
 }
 
 proof fn total_within_tick(
@@ -325,7 +271,6 @@ proof fn place_within_tick(merge: Merge, round: Int, tick: Int, source: Int, num
   claim merge.place(source, number)
     == filled_up_to(merge, round, tick, source) + number - merge.lanes[source].given(round, tick)
 
-  gives_earlier_turns(merge.lanes[source], number, round, tick)
   gives_earlier_turns(merge.lanes[source], number, round, tick + 1)
   total_within_tick(merge, merge.lanes.size, round, tick, source, number)
 }

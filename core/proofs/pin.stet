@@ -30,24 +30,17 @@ pub spec fn Pin.own_before(self, position: Int) -> Int {
 pub proof fn Pin.counts_own(self, number: Int, position: Int) {
   require 0 <= number < @supply, 0 <= position <= @inner_size + @supply
   claim (@own_place(number) < position) == (number < @own_before(position))
-
-  quotient_exceeds(position + @gap - @lead, @gap + 1, number)
 }
 
 pub proof fn Pin.counts_inner(self, inner: Int, position: Int) {
   require 0 <= inner < @inner_size, 0 <= position <= @inner_size + @supply
   claim (@inner_place(inner) < position) == (inner < position - @own_before(position))
-
-  quotient_exceeds(position + @gap - @lead, @gap + 1, position - inner - 1)
-  quotient_exceeds(inner + @gap - @lead, @gap, position - inner - 1)
 }
 
 pub proof fn Pin.own_rises(self, m: Int, n: Int) {
   require 0 <= m < @supply, 0 <= n < @supply
   claim 0 <= @own_place(m) < @inner_size + @supply
   claim (@own_place(m) < @own_place(n)) == (m < n)
-
-  if m <= n { mul_monotonic(m, n, @gap) } else { mul_monotonic(n, m, @gap) }
 }
 
 pub proof fn Pin.inner_rises(self, i: Int, j: Int) {
@@ -59,8 +52,6 @@ pub proof fn Pin.inner_rises(self, i: Int, j: Int) {
 pub proof fn Pin.sides_are_apart(self, number: Int, inner: Int) {
   require 0 <= number < @supply, 0 <= inner < @inner_size
   claim @own_place(number) != @inner_place(inner)
-
-  quotient_exceeds(inner + @gap - @lead, @gap, number)
 }
 
 // A position holds the next pinned item if the count rises there, and otherwise the next inner one.
@@ -73,17 +64,4 @@ pub proof fn Pin.fills(self, position: Int) {
   } else {
     position - pinned < @inner_size and @inner_place(position - pinned) == position
   }
-
-  if @own_before(position + 1) > pinned {
-    @counts_own(pinned, position)
-    @counts_own(pinned, position + 1)
-  } else {
-    @counts_inner(position - pinned, position)
-    @counts_inner(position - pinned, position + 1)
-  }
-}
-
-proof fn quotient_exceeds(dividend: Int, divisor: Int, bound: Int) {
-  require dividend >= 0, divisor > 0
-  claim (dividend / divisor > bound) == (dividend >= (bound + 1) * divisor)
 }

@@ -88,6 +88,7 @@ proof fn stays_inside(merge: Merge, pins: [Pin], source: Int, number: Int) {
   require is_stack(merge, pins), 0 <= number < supply_in(merge, pins, source)
   claim 0 <= place_in(merge, pins, source, number) < size_of(merge, pins)
 
+  // The last pin keeps both of its sides inside, and the merge is the base case.
   if pins.last() is some(pin) {
     under = pins[..pins.size - 1]
     if pin.source == source {
@@ -111,6 +112,7 @@ proof fn stay_apart(merge: Merge, pins: [Pin], a: Int, m: Int, b: Int, n: Int) {
   spec second = place_in(merge, pins, b, n)
   claim if a == b { (first < second) == (m < n) } else { first != second }
 
+  // Each of the two turns is either the last pin's own, or comes up from under it.
   if pins.last() is some(pin) {
     under = pins[..pins.size - 1]
     inner_a = place_in(merge, under, a, m)
@@ -154,6 +156,8 @@ proof fn count_passes_pin(merge: Merge, pins: [Pin], position: Int, source: Int,
   )
 
   under = pins[..pins.size - 1]
+
+  // A pin's count splits its own items at the position, and the inner ones too.
   if source == pin.source {
     prove every n in 0..pin.supply {
       (pin.own_place(n) < position) == (n < pin.own_before(position))

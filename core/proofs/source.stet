@@ -37,13 +37,6 @@ pub proof fn Source.turns_are_apart(self, i: Int, m: Int, j: Int, n: Int) {
   second = @stretches[debut(@stretches, j)].first_lap + n
   if first < second { laps_are_apart(@stretches, first, second) }
   if second < first { laps_are_apart(@stretches, second, first) }
-  lap_has_item(@stretches, i, first)
-  lap_has_item(@stretches, j, second)
-}
-
-pub proof fn Source.turn_is_index(self, index: Int) {
-  require @when_exhausted is not :repeats
-  claim @turn_for(index, 0) == index
 }
 
 // Each stretch starts on the turn where the one before it ends, and the list never shrinks.
@@ -92,48 +85,13 @@ spec fn debut(stretches: [Stretch], index: Int) -> Int {
   if stretches[last - 1].size <= index { last } else { debut(stretches[..last], index) }
 }
 
-proof fn lap_has_item(stretches: [Stretch], index: Int, lap: Int) {
-  require are_consecutive(stretches), 0 <= index < stretches[stretches.size - 1].size
-  require lap >= stretches[debut(stretches, index)].first_lap
-  claim index < stretches[stretch_of_lap(stretches, lap)].size and lap_start(stretches, lap) >= 0
-}
-
-proof fn next_lap(stretches: [Stretch], lap: Int) {
-  require are_consecutive(stretches), lap >= 0
-  claim lap_start(stretches, lap + 1)
-    == lap_start(stretches, lap) + stretches[stretch_of_lap(stretches, lap)].size
-
-  at = stretch_of_lap(stretches, lap)
-  prove stretch_of_lap(stretches, lap + 1) == at
-    or (stretch_of_lap(stretches, lap + 1) == at + 1 and stretches[at + 1].first_lap == lap + 1)
-}
-
 proof fn laps_are_apart(stretches: [Stretch], lap: Int, later: Int) {
   require are_consecutive(stretches), 0 <= lap < later
   claim lap_start(stretches, lap) + stretches[stretch_of_lap(stretches, lap)].size
     <= lap_start(stretches, later)
   decreases later
 
-  next_lap(stretches, later - 1)
   if lap < later - 1 { laps_are_apart(stretches, lap, later - 1) }
-}
-
-// Dividing up the stretch that a turn is in gives that turn's showing.
-proof fn finds_turn(source: Source, at: Int, turn: Int) {
-  require source.size() > 0,
-    0 <= at < source.stretches.size,
-    source.stretches[at].first_turn <= turn
-  require at + 1 == source.stretches.size or turn < source.stretches[at + 1].first_turn
-
-  spec stretch = source.stretches[at]
-  spec lap = stretch.first_lap + (turn - stretch.first_turn) / stretch.size
-  spec index = (turn - stretch.first_turn) % stretch.size
-  spec occurrence = lap - source.stretches[debut(source.stretches, index)].first_lap
-  claim index < source.size() and occurrence >= 0 and source.turn_for(index, occurrence) == turn
-
-  prove at + 1 == source.stretches.size or lap < source.stretches[at + 1].first_lap
-  prove stretch_of_lap(source.stretches, lap) == at
-  prove debut(source.stretches, index) <= at
 }
 
 // Whether `after` has the same stretches as `before`, up to a longer last lap that has every turn
@@ -162,16 +120,6 @@ proof fn growing_keeps_turn(
   claim after.turn_for(index, occurrence) == before.turn_for(index, occurrence)
 
   prove debut(after.stretches, index) == debut(before.stretches, index)
-
-  lap = before.stretches[debut(before.stretches, index)].first_lap + occurrence
-  grown = after.stretches[after.stretches.size - 1]
-  prove stretch_of_lap(before.stretches, grown.first_lap) == before.stretches.size - 1
-  if lap > grown.first_lap { laps_are_apart(before.stretches, grown.first_lap, lap) }
-  if lap < grown.first_lap {
-    prove stretch_of_lap(after.stretches, lap) == stretch_of_lap(before.stretches, lap)
-  } else {
-    prove stretch_of_lap(after.stretches, lap) == after.stretches.size - 1
-  }
 }
 
 proof fn growing_keeps_turns(before: Source, after: Source, shown: Int) {
