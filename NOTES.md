@@ -14,3 +14,15 @@
 5. The feed follows its pattern, and a list that runs out drops out, repeats or ends the feed, as its owner chose.
 6. Finding a position doesn't generate the positions before it.
 7. A call that's refused changes nothing.
+
+## Other rules
+- In a ratio whose shares add up to W, turn n of a list with share w aims for place (n + ½) × W / w of the round, rounded down. Turns go in order of their aims, and a tie goes to the lower source number.
+- A list that's named twice in a ratio gets both shares. A run or a share has to be at least 1, and a period at least 2.
+- When all that flows around a `with_every` has dropped out, its list fills every place. So a repeating list fills the rest of a feed that nothing ends.
+- An empty list that repeats is passed over until it has items.
+- After an append, the round carries on from just after its last frozen item. A list that had dropped out rejoins at its next turn, and doesn't make up the ones that it missed.
+- A repeating list's new items join the lap that it was in at the end of the frozen part, so they come before it starts again.
+- A new cycle or ratio starts from its first turn, just after the frozen part. One with the same runs or the same shares as before carries on where it was.
+- `with_every` counts places from the start of the feed, even if it's set later.
+- Freezing fewer positions than are already frozen does nothing, and freezing more than the feed has is refused.
+- A feed's lists, and what each does when it runs out, are fixed when it's made. A list may start empty.
