@@ -51,6 +51,25 @@ test "items can't be appended to a source that isn't there" {
   expect feed.items(3) is none and feed.size() == 44
 }
 
+test "a freeze or a pattern that's refused is reported, and changes nothing" {
+  var feed = news()
+  feed.freeze(5)
+  expect feed.freeze(45) fails :cannot_freeze(45)
+  expect feed.set_pattern(Pattern.cycle([(articles, 1), (notices, 1)])) fails :left_out(pictures)
+  expect feed.frozen() == 5 and feed.page(0, 99) == news().page(0, 99)
+}
+
+test "a feed isn't made from a pattern that's refused" {
+  expect Feed<Int>.new([Source { items: [1] }], Pattern.cycle([])) fails :left_out(0)
+}
+
+test "a page may be long" {
+  sources: List<Source<Int>> = [Source { items: [0, 1, 2], when_exhausted: :repeats }]
+  feed = Feed.new(sources, Pattern.cycle([(0, 1)]))
+  expect feed.page(1, 200_000) == List.filled_by(200_000, at => (at + 1) % 3)
+  expect feed.page(Size.largest() - 2, 5) == [2, 0]
+}
+
 unique type Ticket { number: Int }
 
 test "the items needn't be copyable" {

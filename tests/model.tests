@@ -1,8 +1,8 @@
-// Compares a Layout with a feed that's generated one place at a time, through any series of
-// changes.
+// Compares a Layout and a Feed with a feed that's generated one place at a time, through any series
+// of changes.
 
 import random
-import weave { Extent, Layout, Origin, Pattern, WhenExhausted }
+import weave { Extent, Feed, Layout, Origin, Pattern, Source, WhenExhausted }
 
 // How far each comparison looks past the frozen part.
 const horizon = 40
@@ -145,7 +145,7 @@ fn Model.feed(self) -> List<Origin> {
   ahead.shown
 }
 
-fn check_agreement(layout: Layout, model: Model) {
+fn check_layout(layout: Layout, model: Model) {
   feed = model.feed()
   for position, origin in feed {
     expect layout.locate(position) == origin
@@ -170,34 +170,91 @@ fn check_agreement(layout: Layout, model: Model) {
   }
 }
 
+// Each item of the Feed is its own source and index.
+type Item = (Int, Int)
+
+fn items_of(source: Int, from: Int, count: Int) -> List<Item> {
+  List.filled_by(count, at => (source, from + at))
+}
+
+fn feed_of(extents: [Extent], pattern: Pattern) -> Feed<Item> {
+  sources = List.filled_by(extents.size, source => Source {
+    items: items_of(source, 0, extents[source].size),
+    when_exhausted: extents[source].when_exhausted,
+  })
+
+  Feed.new(sources, pattern)
+}
+
+fn check_feed(feed: Feed<Item>, model: Model) {
+  origins = model.feed()
+  items = origins.map(origin => (origin.source, origin.index))
+  for position, origin in origins {
+    expect feed.locate(position) == origin and feed.position_of(origin) == position
+    expect feed.get(position) == items[position]
+  }
+
+  frozen = model.shown.size
+  expect feed.frozen() == frozen
+  expect feed.page(0, frozen) == items[..frozen] and feed.page(frozen, horizon) == items[frozen..]
+  if items.size < frozen + horizon { expect feed.size() == items.size }
+  for source, extent in model.extents {
+    expect feed.items(source) is some(own) and own == items_of(source, 0, extent.size)
+  }
+}
+
+// Asks for one change of each kind that has to be refused.
+fn check_refusals(edit layout: Layout, edit feed: Feed<Item>, model: Model) {
+  too_many = (layout.size() else Size.largest()) + 1
+  for count in [-1, too_many] {
+    expect layout.freeze(count) fails :cannot_freeze(count)
+    expect feed.freeze(count) fails :cannot_freeze(count)
+  }
+
+  for unknown in [-1, model.extents.size] {
+    expect layout.grow(unknown, 1) fails :unknown_source(unknown)
+    expect feed.append(unknown, items_of(unknown, 0, 1)) fails :unknown_source(unknown)
+    pattern = model.recipe.pattern().with_every(2, unknown)
+    expect layout.set_pattern(pattern) fails :unknown_source(unknown)
+    expect feed.set_pattern(pattern) fails :unknown_source(unknown)
+  }
+}
+
 // `show` freezes some more positions, as many as there are.
-type Step = show(Few) | grow(SourceNumber, Few) | set_pattern(Recipe)
+type Step = show(Few) | grow(SourceNumber, Few) | set_pattern(Recipe) | refuse
 
 fn check_steps(extents: List<Extent>, recipe: Recipe, steps: [Step]) {
-  var layout = Layout.new(extents, recipe.pattern()), model = Model { extents, recipe }
-  check_agreement(layout, model)
+  var layout = Layout.new(extents, recipe.pattern()), feed = feed_of(extents, recipe.pattern())
+  var model = Model { extents, recipe }
+  check_layout(layout, model)
+  check_feed(feed, model)
   for step in steps {
     match step {
       :show(count) => {
         for _ in 0..min(count, model.feed().size - model.shown.size) { expect model.advance() }
         layout.freeze(model.shown.size)
+        feed.freeze(model.shown.size)
       }
       :grow(source, count) => {
         layout.grow(source, count)
+        feed.append(source, items_of(source, model.extents[source].size, count))
         model.extents[source].size += count
       }
       :set_pattern(next) => {
         layout.set_pattern(next.pattern())
+        feed.set_pattern(next.pattern())
         if not next.has_same_round(model.recipe) { model.cursor = 0 }
         model.recipe = next
       }
+      :refuse => check_refusals(edit layout, edit feed, model)
     }
 
-    check_agreement(layout, model)
+    check_layout(layout, model)
+    check_feed(feed, model)
   }
 }
 
-test "a layout agrees with the model" (
+test "a layout and a feed agree with the model" (
   lists: [(Few, WhenExhausted); source_count],
   recipe: Recipe,
   steps: List<Step>,
@@ -207,7 +264,7 @@ test "a layout agrees with the model" (
 }
 
 // Generated steps seldom run for long, and a list that ends the feed often stops them early.
-test "a layout agrees with the model through long sessions" {
+test "a layout and a feed agree with the model through long sessions" {
   var rng = random.new(each(0..60))
   extents = List.filled_by(source_count, _ => Extent {
     size: rng.below(5),
