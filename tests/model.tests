@@ -7,67 +7,59 @@ import weave { Extent, Feed, Layout, Origin, Pattern, Source, WhenExhausted }
 // How far each comparison looks past the frozen part.
 const horizon = 40
 
-const source_count = 4
+const most_sources = 9
 
-type SourceNumber = Int where 0 <= it < source_count
+type SourceCount = Int where 1 <= it <= most_sources
 type Few = Int where 0 <= it <= 7
 type Count = Int where 1 <= it <= 5
 type Period = Int where 2 <= it <= 6
 type Role = turns(Count) | every(Period)
 
+// Stands for one of a feed's sources, which is its remainder by their number.
+type Pick = Int where 0 <= it < most_sources
+
 // Generates a pattern that's always valid. `first` is the source that it names first, and `extra`
 // has further turns, which are left out for a source that has fixed places.
-data Recipe {
-  is_ratio: Bool,
-  first: SourceNumber,
-  roles: [Role; source_count],
-  extra: [(SourceNumber, Count)?; 2],
-}
+data Draft { is_ratio: Bool, first: Pick, roles: [Role; most_sources], extra: [(Pick, Count)?; 2] }
 
-fn Recipe.counts(self) -> List<(Int, Int)> {
-  var counts = List<(Int, Int)>()
+// `pins` has each `(period, source)`, in the order in which they're added to the pattern.
+data Recipe { is_ratio: Bool, counts: List<(Int, Int)> = [], pins: List<(Int, Int)> = [] }
+
+fn Draft.recipe(self, source_count: Int) -> Recipe {
+  var recipe = Recipe { is_ratio: @is_ratio }
   for at in 0..source_count {
     source = (@first + at) % source_count
-    if @roles[source] is :turns(count) { counts.push((source, count)) }
-  }
-
-  for more in @extra {
-    if more is some((source, count)) and @roles[source] is :turns(_) {
-      counts.push((source, count))
+    match @roles[source] {
+      :turns(count) => recipe.counts.push((source, count))
+      :every(period) => recipe.pins.push((period, source))
     }
   }
 
-  counts
-}
-
-// Returns each `(period, source)`, in the order in which they're added to the pattern.
-fn Recipe.pins(self) -> List<(Int, Int)> {
-  var pins = List<(Int, Int)>()
-  for at in 0..source_count {
-    source = (@first + at) % source_count
-    if @roles[source] is :every(period) { pins.push((period, source)) }
+  for more in @extra {
+    if more is some((pick, count)) and @roles[pick % source_count] is :turns(_) {
+      recipe.counts.push((pick % source_count, count))
+    }
   }
 
-  pins
+  recipe
 }
 
 fn Recipe.pattern(self) -> Pattern {
-  var pattern = if @is_ratio { Pattern.ratio(@counts()) } else { Pattern.cycle(@counts()) }
-  for (period, source) in @pins() { pattern = pattern.with_every(period, source) }
+  var pattern = if @is_ratio { Pattern.ratio(@counts) } else { Pattern.cycle(@counts) }
+  for (period, source) in @pins { pattern = pattern.with_every(period, source) }
   pattern
 }
 
 // Writes out whose turn it is at each place in one round.
 fn Recipe.round(self) -> List<Int> {
-  counts = @counts()
   if not @is_ratio {
-    return counts.flat_map(((source, count)) => List.filled(count, source))
+    return @counts.flat_map(((source, count)) => List.filled(count, source))
   }
 
-  total = counts.sum(pair => pair.1)
+  total = @counts.sum(pair => pair.1)
   var aims = List<(Int, Int)>()
-  for source in 0..source_count {
-    share = counts.filter(pair => pair.0 == source).sum(pair => pair.1)
+  for source in 0..most_sources {
+    share = @counts.filter(pair => pair.0 == source).sum(pair => pair.1)
     for turn in 0..share { aims.push(((2 * turn + 1) * total / (2 * share), source)) }
   }
 
@@ -77,7 +69,7 @@ fn Recipe.round(self) -> List<Int> {
 // A ratio is the same however its shares are listed.
 fn Recipe.has_same_round(self, other: Recipe) -> Bool {
   if @is_ratio != other.is_ratio { return false }
-  if @is_ratio { @round() == other.round() } else { @counts() == other.counts() }
+  if @is_ratio { @round() == other.round() } else { @counts == other.counts }
 }
 
 // `shown` is the feed so far, and `cursor` is the next turn in the round.
@@ -85,7 +77,7 @@ data Model { extents: List<Extent>, recipe: Recipe, shown: List<Origin> = [], cu
 
 // Adds one place, or returns false if the feed is over.
 fn Model.advance(edit self) -> Bool {
-  source = @choose(@recipe.pins(), @shown.size) else return false
+  source = @choose(@recipe.pins, @shown.size) else return false
   var index = @next_index(source)
   if index == @extents[source].size {
     if @extents[source].when_exhausted is :ends_feed { return false }
@@ -221,9 +213,10 @@ fn check_refusals(edit layout: Layout, edit feed: Feed<Item>, model: Model) {
 }
 
 // `show` freezes some more positions, as many as there are.
-type Step = show(Few) | grow(SourceNumber, Few) | set_pattern(Recipe) | refuse
+type Step = show(Few) | grow(Pick, Few) | set_pattern(Draft) | refuse
 
-fn check_steps(extents: List<Extent>, recipe: Recipe, steps: [Step]) {
+fn check_steps(extents: [Extent], draft: Draft, steps: [Step]) {
+  recipe = draft.recipe(extents.size)
   var layout = Layout.new(extents, recipe.pattern()), feed = feed_of(extents, recipe.pattern())
   var model = Model { extents, recipe }
   check_layout(layout, model)
@@ -235,12 +228,14 @@ fn check_steps(extents: List<Extent>, recipe: Recipe, steps: [Step]) {
         layout.freeze(model.shown.size)
         feed.freeze(model.shown.size)
       }
-      :grow(source, count) => {
+      :grow(pick, count) => {
+        source = pick % extents.size
         layout.grow(source, count)
         feed.append(source, items_of(source, model.extents[source].size, count))
         model.extents[source].size += count
       }
-      :set_pattern(next) => {
+      :set_pattern(next_draft) => {
+        next = next_draft.recipe(extents.size)
         layout.set_pattern(next.pattern())
         feed.set_pattern(next.pattern())
         if not next.has_same_round(model.recipe) { model.cursor = 0 }
@@ -255,16 +250,18 @@ fn check_steps(extents: List<Extent>, recipe: Recipe, steps: [Step]) {
 }
 
 test "a layout and a feed agree with the model" (
-  lists: [(Few, WhenExhausted); source_count],
-  recipe: Recipe,
+  source_count: SourceCount,
+  lists: [(Few, WhenExhausted); most_sources],
+  draft: Draft,
   steps: List<Step>,
 ) {
   extents = lists.map(((size, when_exhausted)) => Extent { size, when_exhausted })
-  check_steps(extents, recipe, steps)
+  check_steps(extents[..source_count], draft, steps)
 }
 
 // Generated steps seldom run for long, and a list that ends the feed often stops them early.
 test "a layout and a feed agree with the model through long sessions" {
+  source_count = each(2, 4, most_sources)
   var rng = random.new(each(0..60))
   extents = List.filled_by(source_count, _ => Extent {
     size: rng.below(5),
@@ -279,24 +276,27 @@ test "a layout and a feed agree with the model through long sessions" {
   })
 
   steps = List.filled_by(50, _ => match rng.below(10) {
-    0 => Step.set_pattern(random_recipe(edit rng))
+    0 => Step.set_pattern(random_draft(edit rng))
     1..=4 => Step.grow(rng.below(source_count), rng.below(5))
     else => Step.show(rng.below(8))
   })
 
-  check_steps(extents, random_recipe(edit rng), steps)
+  check_steps(extents, random_draft(edit rng), steps)
 }
 
-fn random_recipe(edit rng: random.Rng) -> Recipe {
-  var roles = [Role.turns(1); source_count]
+fn random_draft(edit rng: random.Rng) -> Draft {
+  // Some drafts give most of their lists fixed places.
+  pinned_in_4 = if rng.below(4) == 0 { 3 } else { 1 }
+  var roles = [Role.turns(1); most_sources]
   for edit role in roles {
-    role = if rng.below(4) == 0 { :every(2 + rng.below(5)) } else { :turns(1 + rng.below(5)) }
+    is_pinned = rng.below(4) < pinned_in_4
+    role = if is_pinned { :every(2 + rng.below(5)) } else { :turns(1 + rng.below(5)) }
   }
 
-  Recipe {
+  Draft {
     is_ratio: rng.below(2) == 0,
-    first: rng.below(source_count),
+    first: rng.below(most_sources),
     roles,
-    extra: [(rng.below(source_count), 1 + rng.below(5)), none],
+    extra: [(rng.below(most_sources), 1 + rng.below(5)), none],
   }
 }

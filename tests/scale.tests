@@ -37,6 +37,18 @@ test "a thousand lists run out one after another" {
   expect layout.size() == start
 }
 
+test "a thousand lists can each have fixed places" {
+  // Each list takes every second place of those that the later ones leave.
+  var pattern = Pattern.cycle([(0, 1)])
+  for source in 1..1000 { pattern = pattern.with_every(2, source) }
+  layout = Layout.new(List.filled(1000, Extent { size: 1, when_exhausted: :repeats }), pattern)
+  for depth in 0..56 {
+    expect layout.position_of(Origin { source: 999 - depth, index: 0 }) == 1 << depth
+  }
+
+  expect layout.locate(0) == Origin { source: 0, index: 0 }
+}
+
 test "a long session reads back as it was shown" {
   sources: List<Source<Int>> = [
     Source { items: [], when_exhausted: :ends_feed },
