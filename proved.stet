@@ -3,6 +3,21 @@
 
 import ./weave { Feed, Layout, Origin, Pattern }
 
+// A feed answers as its layout does, so each rule below about a Layout holds of a Feed too.
+pub proof fn feed_goes_by_its_layout(feed: Feed<Text>, position: Int, origin: Origin) {
+  spec layout = feed.positions()
+  claim feed.size() == layout.size() and feed.frozen() == layout.frozen()
+  claim feed.locate(position) == layout.locate(position)
+  claim feed.position_of(origin) == layout.position_of(origin)
+  claim feed.items(origin.source)?.size == layout.extent(origin.source)?.size
+}
+
+// A page has just what `get` gives, and stops early only where the feed does.
+pub proof fn page_agrees_with_get(feed: Feed<Text>, from: Size, count: Size) {
+  spec page = feed.page(from, count)
+  claim page.size <= count and every at in 0..count { page.get(at) == feed.get(from + at) }
+}
+
 // Translating a position to its source and back returns the same position.
 pub proof fn there_and_back(layout: Layout, position: Int) {
   claim if layout.locate(position) is some(origin) { layout.position_of(origin) == position }

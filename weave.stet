@@ -28,9 +28,17 @@ pub data Source<T: Owned> { items: List<T>, when_exhausted: WhenExhausted = :dro
 pub type Feed<T: Owned> { lists: List<List<T>>, layout: Layout }
   claim every source: Int { @layout.extent(source)?.size == @lists.get(source)?.size }
 
+// The rules about positions are stated of a Layout, and this is the one that a feed goes by.
+internal spec fn Feed.positions(self) -> Layout { @layout }
+
 pub fn Feed.new(take sources: List<Source<T>>, pattern: Pattern) -> Feed<T> fails Problem {
   claim if succeeds {
-    every at, given in old sources { identical(result.items(at), some(given.items[..])) }
+    result.frozen() == 0
+      and result.items((old sources).size) is none
+      and every at, given in old sources {
+        identical(result.items(at), some(given.items[..]))
+          and result.positions().extent(at)?.when_exhausted == given.when_exhausted
+      }
   }
 
   extents =
@@ -63,6 +71,9 @@ pub fn Feed.get(self, position: Int) -> read T? {
 
 // Returns copies of `count` items from a position on, or fewer if the feed ends first.
 pub fn Feed.page<T: Owned + Copy>(self, from: Size, count: Size) -> List<T> {
+  claim result.size == min(count, max((@size() else Size.largest()) - from, 0))
+  claim every at, item in result { @get(from + at) is some(own) and identical(item, own) }
+
   var items = List<T>()
   for position in from..from + count { items.push(@get(position) else break) }
   items
@@ -78,13 +89,28 @@ pub fn Feed.locate(self, position: Int) -> Origin? { @layout.locate(position) }
 pub fn Feed.position_of(self, origin: Origin) -> Size? { @layout.position_of(origin) }
 
 // Fixes the first `count` positions for good. Those that are already frozen stay so.
-pub fn Feed.freeze(edit self, count: Int) fails Problem { @layout.freeze(count) }
+pub fn Feed.freeze(edit self, count: Int) fails Problem {
+  claim succeeds == (0 <= count <= ((old self).size() else Size.largest()))
+  claim if fails { identical(self, old self) }
+  claim if succeeds { @frozen() == max((old self).frozen(), count) }
+  claim identical(@lists, old @lists) and @size() == (old self).size()
+  claim every position: Int { @locate(position) == (old self).locate(position) }
+  claim every source: Int { @layout.extent(source) == (old @layout).extent(source) }
+
+  @layout.freeze(count)
+}
 
 // Adds items to the end of a list, and reweaves what isn't frozen.
 pub fn Feed.append(edit self, source: Int, take items: List<T>) fails Problem {
+  claim succeeds
+    == ((old self).items(source) is some(own) and own.size + (old items).size <= Size.largest())
   claim if fails { identical(self, old self) }
   claim if succeeds {
     identical(@lists, (old @lists).with_item_at(source, (old @lists)[source] + old items))
+  }
+
+  claim every other: Int {
+    @layout.extent(other)?.when_exhausted == (old @layout).extent(other)?.when_exhausted
   }
 
   claim @frozen() == (old self).frozen()
@@ -99,6 +125,7 @@ pub fn Feed.append(edit self, source: Int, take items: List<T>) fails Problem {
 pub fn Feed.set_pattern(edit self, pattern: Pattern) fails Problem {
   claim if fails { identical(self, old self) }
   claim identical(@lists, old @lists) and @frozen() == (old self).frozen()
+  claim every source: Int { @layout.extent(source) == (old @layout).extent(source) }
   claim every position in 0..@frozen() { @locate(position) == (old self).locate(position) }
 
   @layout.set_pattern(pattern)
