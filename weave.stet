@@ -26,12 +26,14 @@ pub data Source<T: Owned> { items: List<T>, when_exhausted: WhenExhausted = :dro
 
 // Several lists that are read as one. A source's number is its place among them.
 pub type Feed<T: Owned> { lists: List<List<T>>, layout: Layout }
+  claim @layout.source_count() == @lists.size
   claim every source: Int { @layout.extent(source)?.size == @lists.get(source)?.size }
 
 // The rules about positions are stated of a Layout, and this is the one that a feed goes by.
 internal spec fn Feed.positions(self) -> Layout { @layout }
 
 pub fn Feed.new(take sources: List<Source<T>>, pattern: Pattern) -> Feed<T> fails Problem {
+  claim succeeds == pattern.is_valid_for((old sources).size)
   claim if succeeds {
     result.frozen() == 0
       and result.items((old sources).size) is none
@@ -123,6 +125,7 @@ pub fn Feed.append(edit self, source: Int, take items: List<T>) fails Problem {
 // Reweaves what isn't frozen by another pattern. A new cycle or ratio starts from its first turn,
 // and one that's unchanged carries on.
 pub fn Feed.set_pattern(edit self, pattern: Pattern) fails Problem {
+  claim succeeds == pattern.is_valid_for(@lists.size)
   claim if fails { identical(self, old self) }
   claim identical(@lists, old @lists) and @frozen() == (old self).frozen()
   claim every source: Int { @layout.extent(source) == (old @layout).extent(source) }

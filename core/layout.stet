@@ -31,6 +31,7 @@ pub type Layout {
   }
 
 pub fn Layout.new(extents: [Extent], pattern: Pattern) -> Layout fails Problem {
+  claim succeeds == pattern.is_valid_for(extents.size)
   claim if succeeds {
     result.frozen() == 0 and every source: Int { result.extent(source) == extents.get(source) }
   }
@@ -46,6 +47,13 @@ pub fn Layout.new(extents: [Extent], pattern: Pattern) -> Layout fails Problem {
 // as it does when a list repeats and none ends it.
 pub fn Layout.size(self) -> Size? {
   if @end < Size.largest() { @end } else { none }
+}
+
+// The number of lists.
+pub spec fn Layout.source_count(self) -> Int {
+  claim every source: Int { (@extent(source) is not none) == (0 <= source < result) }
+
+  @sources.size
 }
 
 // Returns the number of positions that can no longer change.
@@ -135,6 +143,7 @@ pub fn Layout.grow(edit self, source: Int, count: Size) fails Problem {
 // Reweaves what isn't frozen by another pattern. A new cycle or ratio starts from its first turn,
 // and one that's unchanged carries on.
 pub fn Layout.set_pattern(edit self, pattern: Pattern) fails Problem {
+  claim succeeds == pattern.is_valid_for((old self).source_count())
   claim if fails { identical(self, old self) }
   claim every source: Int { @extent(source) == (old self).extent(source) }
   claim @frozen() == (old self).frozen()

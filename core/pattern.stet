@@ -1,5 +1,7 @@
 // Says whose turn it is at each place in a feed.
 
+part rules/pattern
+
 import ./problem { Problem }
 import ./timetable { Timetable, ticks_rise }
 
@@ -46,11 +48,8 @@ internal spec fn Schedule.fits(self, source_count: Int) -> Bool {
     }
 }
 
-internal spec fn is_pinned(pins: [Every], source: Int) -> Bool {
-  any pin in pins { pin.source == source }
-}
-
 internal fn Pattern.schedule(self, source_count: Size) -> Schedule fails Problem {
+  claim succeeds == @is_valid_for(source_count)
   claim if succeeds { result.fits(source_count) }
 
   timetables = @timetables(source_count)
@@ -78,14 +77,21 @@ internal fn Pattern.schedule(self, source_count: Size) -> Schedule fails Problem
 }
 
 fn Pattern.timetables(self, source_count: Size) -> List<Frozen<Timetable>> fails Problem {
+  claim succeeds == @has_valid_counts(source_count)
   claim if succeeds {
-    result.size == source_count and every timetable in result { timetable.ticks == result[0].ticks }
+    result.size == source_count and every source, timetable in result {
+      timetable.ticks == result[0].ticks and (timetable.turns > 0) == is_counted(@counts, source)
+    }
   }
 
   var runs = List.filled(source_count, List<(Size, Size)>()), total: Size = 0
   for tick, (source, count) in @counts {
-    invariant every own in runs {
-      ticks_rise(own, tick) and 0 <= own.sum(run => run.1) <= total
+    invariant total == @counts[..tick].sum(pair => pair.1)
+    invariant every pair in @counts[..tick] { 0 <= pair.0 < source_count and pair.1 >= 1 }
+    invariant every at, own in runs {
+      ticks_rise(own, tick)
+        and 0 <= own.sum(run => run.1) <= total
+        and (own.sum(run => run.1) > 0) == is_counted(@counts[..tick], at)
     }
 
     if not 0 <= source < source_count { fail :unknown_source(source) }
@@ -98,7 +104,9 @@ fn Pattern.timetables(self, source_count: Size) -> List<Frozen<Timetable>> fails
   var timetables = List<Frozen<Timetable>>()
   spec ticks = if @order is :spread { total } else { @counts.size }
   for at, own in runs {
-    invariant timetables.size == at and every timetable in timetables { timetable.ticks == ticks }
+    invariant timetables.size == at and every i, timetable in timetables {
+      timetable.ticks == ticks and timetable.turns == runs[i].sum(run => run.1)
+    }
 
     written = Timetable.of_runs(own, @counts.size)
     timetables.push(Frozen.of(match @order {

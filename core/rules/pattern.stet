@@ -1,0 +1,34 @@
+// What a pattern means, as README.md and NOTES.md give it. Only claims use these, and they share
+// nothing with the code that they judge.
+
+part of pattern
+
+// Whether the pattern has to be accepted for this many lists. Any other has to be refused.
+pub spec fn Pattern.is_valid_for(self, source_count: Int) -> Bool {
+  @has_valid_counts(source_count)
+    and (every at, pin in @pins {
+      0 <= pin.source < source_count
+        and 2 <= pin.period <= Size.largest()
+        and not is_counted(@counts, pin.source)
+        and not is_pinned(@pins[..at], pin.source)
+    })
+    and every source in 0..source_count { is_counted(@counts, source) or is_pinned(@pins, source) }
+}
+
+spec fn Pattern.has_valid_counts(self, source_count: Int) -> Bool {
+  @round_size() <= Size.largest()
+    and every pair in @counts { 0 <= pair.0 < source_count and pair.1 >= 1 }
+}
+
+// Whether a source is named in a cycle's runs or a ratio's shares.
+spec fn is_counted(counts: [(Int, Int)], source: Int) -> Bool {
+  any pair in counts { pair.0 == source }
+}
+
+// Whether a source is named by a `with_every`.
+internal spec fn is_pinned(pins: [Every], source: Int) -> Bool {
+  any pin in pins { pin.source == source }
+}
+
+// The number of turns in a round.
+pub spec fn Pattern.round_size(self) -> Int { @counts.sum(pair => pair.1) }
