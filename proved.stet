@@ -1,7 +1,7 @@
 // The package's rules, each stated by the calls that a user makes. This file is only here for its
 // proofs, and the package's users can't import it.
 
-import ./weave { Feed, Layout, Origin, Pattern }
+import ./weave { Extent, Feed, Layout, Origin, Pattern }
 
 // A feed answers as its layout does, so each rule below about a Layout holds of a Feed too.
 pub proof fn feed_goes_by_its_layout(feed: Feed<Text>, position: Int, origin: Origin) {
@@ -68,6 +68,29 @@ pub proof fn items_keep_their_order(layout: Layout, source: Int, earlier: Int, l
       Origin { source, index: earlier },
     )
   }
+}
+
+// A list starts from its first item, and each of its positions has the item after its last one.
+// Only a list that repeats goes back to its first. Past the frozen part, it does so only after its
+// last item. (A frozen lap may be shorter, from a time when the list was.)
+pub proof fn laps_keep_their_order(layout: Layout, position: Int, origin: Origin, extent: Extent) {
+  require layout.locate(position) == origin, layout.extent(origin.source) == extent
+
+  spec next = (layout.last_shown_before(position, origin.source)?.index else -1) + 1
+  claim origin.index == next or (origin.index == 0 and extent.when_exhausted is :repeats)
+  claim if position >= layout.frozen() {
+    origin.index == if next == extent.size { 0 } else { next }
+  }
+
+  layout.shows_next_item(position, origin)
+}
+
+// `occurrence` is the number of times that the item has appeared before.
+pub proof fn occurrences_are_counted(layout: Layout, position: Int, origin: Origin) {
+  require layout.locate(position) == origin
+  claim origin.occurrence == layout.times_shown_before(position, origin.source, origin.index)
+
+  layout.shows_next_appearance(position, origin)
 }
 
 // If all the lists drop out, and the feed has a size, then every item appears.

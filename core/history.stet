@@ -89,6 +89,10 @@ pub fn History.hand_over(edit self, start: Size, take shown: List<Size>, take pl
   }
 
   claim every source, count in old shown {
+    @shown_at_start(source) == count >= (old self).shown_at_start(source)
+  }
+
+  claim every source, count in old shown {
     every number in 0..count { @place(source, number) == (old self).place(source, number) }
   }
 

@@ -1,6 +1,6 @@
 // Which item goes where, worked out from the lists' sizes alone.
 
-part proofs/layout
+part rules/layout, proofs/layout, proofs/order
 
 import ./history { History }
 import ./merge { Lane, Merge, Turn }
@@ -29,6 +29,9 @@ pub type Layout {
   claim every at, timetable in @schedule.timetables {
     @history.turns_in_round(at) == timetable.turns
   }
+
+  // A list's size has only changed for laps that began in the frozen part.
+  claim every at, source in @sources { source.steady_from() < max(@history.shown_at_start(at), 1) }
 
 pub fn Layout.new(extents: [Extent], pattern: Pattern) -> Layout fails Problem {
   claim succeeds == pattern.is_valid_for(extents.size)

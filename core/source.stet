@@ -26,6 +26,7 @@ pub type Source { pub readonly when_exhausted: WhenExhausted, stretches: List<St
 
 pub fn Source.new(size: Size, when_exhausted: WhenExhausted) -> Source {
   claim result.size() == size and result.when_exhausted == when_exhausted
+  claim result.steady_from() == 0
 
   Source { when_exhausted, stretches: [Stretch { first_turn: 0, first_lap: 0, size }] }
 }
@@ -48,6 +49,7 @@ pub fn Source.grow(edit self, count: Size, shown: Size) {
   proved require shown <= @size() or (@when_exhausted is :repeats and @size() > 0)
   claim @size() == (old self).size() + count and @when_exhausted == old @when_exhausted
   claim @keeps_turns_of(old self, shown)
+  claim @steady_from() == (old self).steady_from() or @steady_from() < shown
 
   spec before = self
   last = @stretches[@stretches.size - 1]

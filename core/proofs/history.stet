@@ -6,6 +6,11 @@ pub spec fn History.source_count(self) -> Int { @segments[0].shown.size }
 
 pub spec fn History.latest_start(self) -> Int { @segments[@segments.size - 1].start }
 
+// How many turns a source took before the latest plan.
+pub spec fn History.shown_at_start(self, source: Int) -> Int {
+  shown_in(@segments[@segments.size - 1], source)
+}
+
 pub spec fn History.turns_in_round(self, source: Int) -> Int {
   @segments[@segments.size - 1].plan.turns_in_round(source)
 }
@@ -67,6 +72,35 @@ pub proof fn History.places_are_apart(self, a: Int, m: Int, b: Int, n: Int) {
   } else {
     later_has_more(@segments, j + 1, i, a)
   }
+}
+
+// A turn adds one to its own source's count, and leaves the others as they were.
+pub proof fn History.counts_past(self, source: Int, number: Int, other: Int, count: Int) {
+  require @has(source, number), 0 <= other < @source_count()
+  require @is_count_before(@place(source, number), other, count)
+  claim if other == source { number == count }
+  claim @is_count_before(
+    @place(source, number) + 1,
+    other,
+    if other == source { count + 1 } else { count },
+  )
+
+  if other == source and count < number { @places_are_apart(source, count, source, number) }
+  prove every n in 0..@supply(other) {
+    (@place(other, n) <= @place(source, number))
+      == (n < if other == source { count + 1 } else { count })
+  } by {
+    @places_are_apart(source, number, other, n)
+  }
+}
+
+pub proof fn History.counts_at_least_start(self, position: Int, source: Int, count: Int) {
+  require 0 <= source < @source_count(), position >= @latest_start()
+  require @is_count_before(position, source, count)
+  claim count >= @shown_at_start(source)
+
+  counts_at_start(self, source)
+  prove if count < @shown_at_start(source) { @place(source, count) < position }
 }
 
 pub proof fn History.counts_at_hand_over(self, position: Int, shown: [Size], source: Int) {

@@ -15,6 +15,9 @@ pub spec fn Source.turn_for(self, index: Int, occurrence: Int) -> Int {
   lap_start(@stretches, @stretches[debut(@stretches, index)].first_lap + occurrence) + index
 }
 
+// The turn from which every lap has all of the list's items.
+pub spec fn Source.steady_from(self) -> Int { @stretches[@stretches.size - 1].first_turn }
+
 // Whether each showing that was due on the first `shown` turns still is.
 pub spec fn Source.keeps_turns_of(self, before: Source, shown: Int) -> Bool {
   every index in 0..before.size() {
@@ -32,11 +35,43 @@ pub proof fn Source.turns_are_apart(self, i: Int, m: Int, j: Int, n: Int) {
   claim @turn_for(i, m) >= 0
   claim if @turn_for(i, m) == @turn_for(j, n) { i == j and m == n }
   claim if m == 0 and n == 0 and i < j { @turn_for(i, m) < @turn_for(j, n) }
+  claim if i == j and m < n { @turn_for(i, m) < @turn_for(j, n) }
 
   first = @stretches[debut(@stretches, i)].first_lap + m
   second = @stretches[debut(@stretches, j)].first_lap + n
   if first < second { laps_are_apart(@stretches, first, second) }
   if second < first { laps_are_apart(@stretches, second, first) }
+}
+
+pub proof fn Source.starts_in_order(self, index: Int, occurrence: Int) {
+  require @has(index, occurrence)
+  claim @turn_for(index, occurrence) >= index
+}
+
+// The turn after a showing is for the next item, or else starts a new lap.
+pub proof fn Source.goes_on_in_order(self, i: Int, m: Int, j: Int, n: Int) {
+  require @has(i, m), @has(j, n), @turn_for(i, m) + 1 == @turn_for(j, n)
+  claim j == i + 1 or (j == 0 and @when_exhausted is :repeats)
+  claim if j == 0 and @turn_for(i, m) >= @steady_from() { i + 1 == @size() }
+
+  first = @stretches[debut(@stretches, i)].first_lap + m
+  second = @stretches[debut(@stretches, j)].first_lap + n
+  steady = @stretches[@stretches.size - 1].first_lap
+  if first < second { laps_are_apart(@stretches, first, second) }
+  if second < first { laps_are_apart(@stretches, second, first) }
+  if first < steady { laps_are_apart(@stretches, first, steady) }
+}
+
+// If just `times` of an item's appearances are due before one of them, then that's its number.
+pub proof fn Source.is_next_appearance(self, index: Int, times: Int, occurrence: Int) {
+  require @has(index, occurrence), times >= 0
+  require times == 0
+    or (@has(index, times - 1) and @turn_for(index, times - 1) < @turn_for(index, occurrence))
+  require not @has(index, times) or @turn_for(index, times) >= @turn_for(index, occurrence)
+  claim occurrence == times
+
+  if occurrence < times { @turns_are_apart(index, occurrence, index, times - 1) }
+  if occurrence > times { @turns_are_apart(index, times, index, occurrence) }
 }
 
 // Each stretch starts on the turn where the one before it ends, and the list never shrinks.
