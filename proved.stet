@@ -93,6 +93,32 @@ pub proof fn occurrences_are_counted(layout: Layout, position: Int, origin: Orig
   layout.shows_next_appearance(position, origin)
 }
 
+// If no list ends the feed, it has a position for each item. It's endless only if a list repeats,
+// or if there are 2^56 items.
+pub proof fn size_is_the_number_of_items(layout: Layout) {
+  require not layout.has_ending_list()
+
+  spec is_endless = layout.has_repeating_items() or layout.item_count() >= Size.largest()
+  claim if layout.size() is some(size) {
+    not is_endless and size == layout.item_count()
+  } else {
+    is_endless
+  }
+
+  if not layout.has_repeating_items() { layout.sizes_add_up() }
+  if layout.size() is not none { layout.stops_for_a_reason() }
+}
+
+// Otherwise it stops only once a list that ends it has shown all of its own items.
+pub proof fn feed_is_not_ended_early(layout: Layout, size: Int) {
+  require layout.has_ending_list(), layout.size() == size
+  claim any source in 0..layout.source_count() {
+    layout.ends_feed(source) and layout.places_before(size, source) == layout.size_of(source)
+  }
+
+  layout.stops_for_a_reason()
+}
+
 // If all the lists drop out, and the feed has a size, then every item appears.
 pub proof fn nothing_is_lost(layout: Layout, source: Int, index: Int) {
   require layout.size() is not none

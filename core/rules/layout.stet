@@ -1,4 +1,5 @@
-// What a reader has seen before a position, worked out from `locate` alone. Only claims use these.
+// The terms that the rules are stated in, worked out from `locate` and `extent` alone. Only claims
+// use these.
 
 part of layout
 
@@ -26,4 +27,30 @@ pub spec fn Layout.last_shown_before(self, position: Int, source: Int) -> Origin
   if not 0 < position <= Size.largest() { return none }
   origin = @locate(position - 1)
   if origin?.source == source { origin } else { @last_shown_before(position - 1, source) }
+}
+
+pub spec fn Layout.size_of(self, source: Int) -> Int {
+  if 0 <= source < @source_count() { @extent(source)?.size else 0 } else { 0 }
+}
+
+// The number of items in all of the lists.
+pub spec fn Layout.item_count(self) -> Int {
+  range_list(0, @source_count()).sum(source => @size_of(source))
+}
+
+pub spec fn Layout.ends_feed(self, source: Int) -> Bool {
+  0 <= source < @source_count() and @extent(source)?.when_exhausted == :ends_feed
+}
+
+// Whether a list repeats, and has something to repeat.
+pub spec fn Layout.repeats_items(self, source: Int) -> Bool {
+  @size_of(source) > 0 and @extent(source)?.when_exhausted == :repeats
+}
+
+pub spec fn Layout.has_ending_list(self) -> Bool {
+  any source in 0..@source_count() { @ends_feed(source) }
+}
+
+pub spec fn Layout.has_repeating_items(self) -> Bool {
+  any source in 0..@source_count() { @repeats_items(source) }
 }
