@@ -1,9 +1,9 @@
 // Says whose turn it is at each place in a feed.
 
-part rules/pattern
+part rules/pattern, proofs/pattern
 
 import ./problem { Problem }
-import ./timetable { Timetable, ticks_rise }
+import ./timetable { Timetable, tick_in, ticks_rise }
 
 type Order = as_written | spread
 
@@ -50,7 +50,7 @@ internal spec fn Schedule.fits(self, source_count: Int) -> Bool {
 
 internal fn Pattern.schedule(self, source_count: Size) -> Schedule fails Problem {
   claim succeeds == @is_valid_for(source_count)
-  claim if succeeds { result.fits(source_count) }
+  claim if succeeds { result.fits(source_count) and result.is_made_from(self) }
 
   timetables = @timetables(source_count)
   var is_named = timetables.map(timetable => timetable.turns > 0)
@@ -84,6 +84,10 @@ fn Pattern.timetables(self, source_count: Size) -> List<Frozen<Timetable>> fails
     }
   }
 
+  claim if succeeds {
+    every source, timetable in result { @gives(source, timetable) }
+  }
+
   var runs = List.filled(source_count, List<(Size, Size)>()), total: Size = 0
   for tick, (source, count) in @counts {
     invariant total == @counts[..tick].sum(pair => pair.1)
@@ -93,6 +97,8 @@ fn Pattern.timetables(self, source_count: Size) -> List<Frozen<Timetable>> fails
         and 0 <= own.sum(run => run.1) <= total
         and (own.sum(run => run.1) > 0) == is_counted(@counts[..tick], at)
     }
+
+    invariant every at, own in runs { own == runs_of(@counts[..tick], at) }
 
     if not 0 <= source < source_count { fail :unknown_source(source) }
     if count < 1 { fail :bad_count(count) }
@@ -107,6 +113,8 @@ fn Pattern.timetables(self, source_count: Size) -> List<Frozen<Timetable>> fails
     invariant timetables.size == at and every i, timetable in timetables {
       timetable.ticks == ticks and timetable.turns == runs[i].sum(run => run.1)
     }
+
+    invariant every i, timetable in timetables { @gives(i, timetable) }
 
     written = Timetable.of_runs(own, @counts.size)
     timetables.push(Frozen.of(match @order {

@@ -19,7 +19,7 @@ Timetable is Equal
 // Spreads the turns evenly over a round: turn n is (n + 1/2) / turns of the way through it.
 pub fn Timetable.spread(turns: Size, ticks: Size) -> Timetable {
   require turns <= ticks
-  claim result.ticks == ticks and result.turns == turns
+  claim result.ticks == ticks and result.turns == turns and result.is_spread()
 
   Timetable { ticks, turns, shape: :spread }
 }
@@ -28,11 +28,13 @@ pub fn Timetable.spread(turns: Size, ticks: Size) -> Timetable {
 pub fn Timetable.of_runs(counts: [(Size, Size)], ticks: Size) -> Timetable {
   proved require ticks_rise(counts, ticks) and counts.sum(run => run.1) <= Size.largest()
   claim result.ticks == ticks and result.turns == counts.sum(run => run.1)
+  claim result.has_runs(counts)
 
   var runs = List<Run>(), turns: Size = 0
   for at, (tick, count) in counts {
     invariant runs.size == at
       and every i in 0..at { runs[i].tick == counts[i].0 and runs[i].through <= turns }
+    invariant every i in 0..at { runs[i].through == counts[..i + 1].sum(run => run.1) }
 
     turns += count
     runs.push(Run { tick, through: turns })

@@ -52,3 +52,54 @@ pub proof fn counts_earlier_turns(timetable: Timetable, turn: Int, tick: Int) {
   require 0 <= turn < timetable.turns
   claim (turn < timetable.due_before(tick)) == (timetable.due_at(turn) < tick)
 }
+
+pub spec fn Timetable.is_spread(self) -> Bool { @shape is :spread }
+
+// Whether it has `count` turns at each `tick` of these, and no others.
+pub spec fn Timetable.has_runs(self, counts: [(Int, Int)]) -> Bool {
+  :runs(runs) = @shape else return false
+  runs.size == counts.size and every at, run in runs {
+    run.tick == counts[at].0 and run.through == counts[..at + 1].sum(pair => pair.1)
+  }
+}
+
+// The tick of the `(tick, count)` that has a turn.
+pub spec fn tick_in(counts: [(Int, Int)], turn: Int) -> Int {
+  last = counts.last() else return 0
+  earlier = counts[..counts.size - 1]
+  if turn < earlier.sum(pair => pair.1) { tick_in(earlier, turn) } else { last.0 }
+}
+
+pub proof fn Timetable.falls_in_run(self, counts: [(Int, Int)], turn: Int) {
+  require @has_runs(counts), 0 <= turn < @turns
+  claim @due_at(turn) == tick_in(counts, turn)
+
+  if @shape is :runs(runs) {
+    at = runs.partition_point(run => run.through <= turn)
+    is_first_run_past(counts, turn, at)
+  }
+}
+
+proof fn is_first_run_past(counts: [(Int, Int)], turn: Int, at: Int) {
+  require 0 <= at < counts.size, counts[..at].sum(pair => pair.1) <= turn
+  require every later in at..counts.size { turn < counts[..later + 1].sum(pair => pair.1) }
+  claim tick_in(counts, turn) == counts[at].0
+
+  if at < counts.size - 1 { is_first_run_past(counts[..counts.size - 1], turn, at) }
+}
+
+pub proof fn Timetable.is_determined(self, other: Timetable, counts: [(Int, Int)]) {
+  require @ticks == other.ticks, @turns == other.turns
+  require (@is_spread() and other.is_spread()) or (@has_runs(counts) and other.has_runs(counts))
+  claim self == other
+}
+
+pub proof fn Timetable.has_only_these_runs(self, counts: [(Int, Int)], others: [(Int, Int)]) {
+  require @has_runs(counts), @has_runs(others)
+  claim counts == others
+
+  prove every at in 0..counts.size { counts[at].1 == others[at].1 } by {
+    prove counts[..at + 1].sum(pair => pair.1) == others[..at + 1].sum(pair => pair.1)
+    prove counts[..at].sum(pair => pair.1) == others[..at].sum(pair => pair.1)
+  }
+}

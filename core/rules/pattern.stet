@@ -32,3 +32,34 @@ internal spec fn is_pinned(pins: [Every], source: Int) -> Bool {
 
 // The number of turns in a round.
 pub spec fn Pattern.round_size(self) -> Int { @counts.sum(pair => pair.1) }
+
+// The number of a round's turns that are one source's.
+pub spec fn Pattern.share(self, source: Int) -> Int { share_in(@counts, source) }
+
+spec fn share_in(counts: [(Int, Int)], source: Int) -> Int {
+  counts.sum(pair => if pair.0 == source { pair.1 } else { 0 })
+}
+
+// When in the round a source has one of its turns. In a cycle, that's the number of the run which
+// has the turn. In a ratio, it's the place that the turn aims for.
+pub spec fn Pattern.tick_of(self, source: Int, turn: Int) -> Int {
+  if not 0 <= turn < @share(source) { return 0 }
+  match @order {
+    :as_written => run_with(@counts, source, turn)
+    :spread => (2 * turn + 1) * @round_size() / (2 * @share(source))
+  }
+}
+
+spec fn run_with(runs: [(Int, Int)], source: Int, turn: Int) -> Int {
+  if runs.size == 0 { return 0 }
+  earlier = runs[..runs.size - 1]
+  if turn < share_in(earlier, source) { run_with(earlier, source, turn) } else { earlier.size }
+}
+
+// Whether two cycles have the same runs, or two ratios the same shares.
+pub spec fn Pattern.has_same_round(self, other: Pattern) -> Bool {
+  @order == other.order and match @order {
+    :as_written => @counts == other.counts
+    :spread => every source: Int { @share(source) == other.share(source) }
+  }
+}

@@ -1,0 +1,128 @@
+// Shows that a schedule has just the turns that its pattern gives.
+
+part of pattern
+
+internal spec fn Schedule.is_made_from(self, pattern: Pattern) -> Bool {
+  pattern.is_valid_for(@timetables.size)
+    and @pins == pattern.pins
+    and every source, timetable in @timetables { pattern.gives(source, timetable) }
+}
+
+spec fn Pattern.gives(self, source: Int, timetable: Timetable) -> Bool {
+  timetable.turns == @share(source) and match @order {
+    :as_written => timetable.ticks == @counts.size and timetable.has_runs(runs_of(@counts, source))
+    :spread => timetable.ticks == @round_size() and timetable.is_spread()
+  }
+}
+
+// Each `(tick, count)` of one source.
+spec fn runs_of(counts: [(Int, Int)], source: Int) -> [(Int, Int)] {
+  claim result.sum(run => run.1) == share_in(counts, source)
+
+  last = counts.last() else return []
+  earlier = runs_of(counts[..counts.size - 1], source)
+  if last.0 == source { earlier + [(counts.size - 1, last.1)] } else { earlier }
+}
+
+internal proof fn Schedule.keeps_ticks(self, pattern: Pattern, source: Int, turn: Int) {
+  require @is_made_from(pattern), 0 <= source < @timetables.size, 0 <= turn < pattern.share(source)
+  claim @timetables[source].due_at(turn) == pattern.tick_of(source, turn)
+
+  if pattern.order is :as_written {
+    @timetables[source].falls_in_run(runs_of(pattern.counts, source), turn)
+    finds_same_run(pattern.counts, source, turn)
+  }
+}
+
+proof fn finds_same_run(counts: [(Int, Int)], source: Int, turn: Int) {
+  require 0 <= turn < share_in(counts, source)
+  claim tick_in(runs_of(counts, source), turn) == run_with(counts, source, turn)
+
+  earlier = counts[..counts.size - 1]
+  if turn < share_in(earlier, source) { finds_same_run(earlier, source, turn) }
+}
+
+// Comparing the timetables is a way to compare the rounds.
+internal proof fn Schedule.compares_rounds(
+  self,
+  pattern: Pattern,
+  other: Schedule,
+  others: Pattern,
+) {
+  require @is_made_from(pattern), other.is_made_from(others)
+  require @timetables.size == other.timetables.size > 0
+  claim (@timetables == other.timetables) == pattern.has_same_round(others)
+
+  count = @timetables.size
+  pattern.shares_add_up(count)
+  others.shares_add_up(count)
+  if pattern.has_same_round(others) {
+    prove pattern.round_size() == others.round_size()
+    prove every source in 0..count { @timetables[source] == other.timetables[source] } by {
+      @timetables[source].is_determined(other.timetables[source], runs_of(pattern.counts, source))
+    }
+  }
+
+  if @timetables == other.timetables {
+    prove pattern.gives(0, @timetables[0]) and others.gives(0, @timetables[0])
+    prove pattern.order == others.order
+    if pattern.order is :as_written {
+      prove every at, pair in pattern.counts { others.counts[at] == pair } by {
+        own = runs_of(pattern.counts, pair.0)
+        @timetables[pair.0].has_only_these_runs(own, runs_of(others.counts, pair.0))
+        lists_each_run(pattern.counts, pair.0)
+        lists_each_run(others.counts, pair.0)
+      }
+    } else {
+      prove every source: Int { pattern.share(source) == others.share(source) } by {
+        if not 0 <= source < count {
+          has_no_share(pattern.counts, source)
+          has_no_share(others.counts, source)
+        }
+      }
+    }
+  }
+}
+
+proof fn lists_each_run(counts: [(Int, Int)], source: Int) {
+  claim every run in runs_of(counts, source) {
+    0 <= run.0 < counts.size and counts[run.0].0 == source and counts[run.0].1 == run.1
+  }
+
+  claim every at, pair in counts {
+    if pair.0 == source {
+      any run in runs_of(counts, source) { run.0 == at }
+    }
+  }
+
+  if counts.size > 0 { lists_each_run(counts[..counts.size - 1], source) }
+}
+
+proof fn has_no_share(counts: [(Int, Int)], source: Int) {
+  require not is_counted(counts, source)
+  claim share_in(counts, source) == 0
+}
+
+internal proof fn Pattern.shares_add_up(self, source_count: Int) {
+  require @is_valid_for(source_count), source_count >= 0
+  claim range_list(0, source_count).sum(source => @share(source)) == @round_size()
+
+  counts_add_up(@counts, source_count)
+}
+
+proof fn counts_add_up(counts: [(Int, Int)], source_count: Int) {
+  require every pair in counts { 0 <= pair.0 < source_count }
+  claim range_list(0, source_count).sum(source => share_in(counts, source))
+    == counts.sum(pair => pair.1)
+
+  if counts.last() is some(last) {
+    earlier = counts[..counts.size - 1]
+    counts_add_up(earlier, source_count)
+    sum_differs_at(
+      range_list(0, source_count),
+      last.0,
+      source => share_in(counts, source),
+      source => share_in(earlier, source),
+    )
+  }
+}
