@@ -4,8 +4,9 @@
 // How much a source has given by any time is a formula. So a turn's position is a sum over the
 // sources, and the turn at a position is found by solving for the time.
 
-part proofs/merge
+part proofs/merge, proofs/round
 
+import ./rules/slot { Slot }
 import ./timetable { Timetable, counts_earlier_turns }
 
 // One of a source's turns. They're numbered from 0.
@@ -46,6 +47,8 @@ pub fn Merge.position_of(self, turn: Turn) -> i128 {
 
 pub fn Merge.turn_at(self, position: Size) -> Turn {
   require position < @size
+  claim never panics
+  claim terminates
   claim @has(result.source, result.number) and @place(result.source, result.number) == position
 
   round = @round_at(position)
@@ -95,6 +98,7 @@ pub fn Merge.missed_at(self, position: Size) -> List<Size> {
   require position <= @size
   claim result.size == @lanes.size
   claim every source, lane in @lanes { result[source] <= lane.timetable.turns }
+  claim every source, missed in result { missed == @missed_before(position, source) }
 
   if position == 0 { return @lanes.map(lane => lane.missed) }
   last = @turn_at(position - 1)

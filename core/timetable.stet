@@ -3,6 +3,8 @@
 
 part proofs/timetable
 
+import ./rules/slot { Slot }
+
 // Some turns in a row. `through` counts the source's turns in the round, up to the end of this run.
 data Run { tick: Size, through: Size }
 

@@ -103,3 +103,18 @@ pub proof fn Timetable.has_only_these_runs(self, counts: [(Int, Int)], others: [
     prove counts[..at].sum(pair => pair.1) == others[..at].sum(pair => pair.1)
   }
 }
+
+pub proof fn Timetable.keeps_order(self, turn: Int, later: Int) {
+  require 0 <= turn < @turns, 0 <= later < @turns
+  claim if turn <= later { @due_at(turn) <= @due_at(later) }
+
+  counts_earlier_turns(self, turn, @due_at(later) + 1)
+  counts_earlier_turns(self, later, @due_at(later) + 1)
+}
+
+// Whether just the first `count` of a source's turns in the round are over, once `cursor` is.
+pub spec fn Timetable.has_had(self, source: Int, count: Int, cursor: Slot) -> Bool {
+  every turn in 0..@turns {
+    (turn < count) != cursor.is_before(Slot { tick: @due_at(turn), source, turn })
+  }
+}

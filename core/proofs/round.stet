@@ -1,0 +1,197 @@
+// Shows that a merge goes round its timetables in order, passing over only the sources that have
+// run out.
+
+part of merge
+
+// The turn that fills a position, or none if there's no such position.
+pub spec fn Merge.turn_in(self, position: Int) -> Turn? {
+  opaque
+
+  claim (result is not none) == (0 <= position < @size and position <= Size.largest())
+  claim if result is some(turn) {
+    @has(turn.source, turn.number) and @place(turn.source, turn.number) == position
+  }
+
+  if 0 <= position < @size and position <= Size.largest() { @turn_at(position) } else { none }
+}
+
+// Where in the round that turn is.
+pub spec fn Merge.slot_at(self, position: Int) -> Slot? {
+  turn = try @turn_in(position)
+  @lanes[turn.source].slot_of(turn.source, turn.number)
+}
+
+pub spec fn Merge.has_slot(self, slot: Slot) -> Bool {
+  0 <= slot.source < @lanes.size
+    and 0 <= slot.turn < @lanes[slot.source].timetable.turns
+    and slot.tick == @lanes[slot.source].timetable.due_at(slot.turn)
+}
+
+// Whether the merge starts just after this point in the round.
+pub spec fn Merge.resumes_after(self, cursor: Slot) -> Bool {
+  every source, lane in @lanes { lane.timetable.has_had(source, lane.missed, cursor) }
+}
+
+// How many turns a source has had before a position.
+pub spec fn Merge.count_before(self, position: Int, source: Int) -> Int {
+  opaque
+
+  last = @turn_in(position - 1) else return 0
+  if source == last.source {
+    last.number + 1
+  } else {
+    ahead(self, source, last.source, last.number)
+  }
+}
+
+// What missed_at returns for one source.
+pub spec fn Merge.missed_before(self, position: Int, source: Int) -> Int {
+  opaque
+
+  if not 0 <= source < @lanes.size { return 0 }
+  last = @slot_at(position - 1) else return @lanes[source].missed
+  if source == last.source { return last.turn + 1 }
+  @lanes[source].timetable.due_before(if source < last.source { last.tick + 1 } else { last.tick })
+}
+
+pub proof fn Merge.counts_turns(self, position: Int, source: Int) {
+  require 0 <= position <= min(@size, Size.largest()), 0 <= source < @lanes.size
+  claim @is_count_before(position, source, @count_before(position, source))
+
+  if @turn_in(position - 1) is some(last) {
+    count_through(self, source, last.source, last.number)
+  } else {
+    prove every n in 0..@lanes[source].supply { @place(source, n) >= 0 } by {
+      @place_is_inside(source, n)
+    }
+  }
+}
+
+// A merge that takes over with these counts starts just after the last turn that was filled.
+pub proof fn Merge.hands_over_round(self, start: Slot, position: Int, source: Int) {
+  require @resumes_after(start), 0 <= source < @lanes.size
+
+  spec timetable = @lanes[source].timetable
+  spec missed = @missed_before(position, source)
+  claim 0 <= missed <= timetable.turns
+  claim timetable.has_had(source, missed, @slot_at(position - 1) else start)
+
+  if @slot_at(position - 1) is some(last) {
+    prove @has_slot(last)
+    prove every turn in 0..timetable.turns {
+      (turn < missed) != last.is_before(Slot { tick: timetable.due_at(turn), source, turn })
+    } by {
+      counts_earlier_turns(timetable, turn, last.tick)
+      counts_earlier_turns(timetable, turn, last.tick + 1)
+      if source == last.source {
+        timetable.keeps_order(turn, last.turn)
+        timetable.keeps_order(last.turn, turn)
+      }
+    }
+  }
+}
+
+// The turn at a position is the first since the last one whose source hasn't run out.
+pub proof fn Merge.takes_next_slot(self, start: Slot, position: Int, other: Slot) {
+  require @resumes_after(start), 0 <= position <= min(@size, Size.largest()), @has_slot(other)
+  require @count_before(position, other.source) < @lanes[other.source].supply
+  claim @slot_at(position) is some(next)
+    and next.is_no_later_than(other, @slot_at(position - 1) else start)
+
+  count = @count_before(position, other.source)
+  @counts_turns(position, other.source)
+  @place_is_inside(other.source, count)
+  if @turn_in(position) is some(turn) {
+    @is_next_turn(position)
+    waits_for_next_slot(self, start, position, other)
+    waits_for_next_slot(
+      self,
+      start,
+      position,
+      @lanes[turn.source].slot_of(turn.source, turn.number),
+    )
+    ordered_by_time(self, other.source, count, turn.source, turn.number)
+  }
+}
+
+pub proof fn Merge.is_next_turn(self, position: Int) {
+  claim if @turn_in(position) is some(turn) {
+    turn.number == @count_before(position, turn.source)
+      and @slot_at(position) is some(slot)
+      and @has_slot(slot)
+  }
+
+  if @turn_in(position) is some(turn) {
+    count = @count_before(position, turn.source)
+    @counts_turns(position, turn.source)
+    if count < turn.number {
+      @places_are_apart(turn.source, count, turn.source, turn.number)
+    }
+  }
+}
+
+spec fn Lane.slot_of(self, source: Int, number: Int) -> Slot {
+  turn = if @timetable.turns == 0 { 0 } else { (@missed + number) % @timetable.turns }
+  Slot { tick: @tick_of(number), source, turn }
+}
+
+// The round that the last turn before a position was in.
+spec fn round_before(merge: Merge, position: Int) -> Int {
+  last = merge.turn_in(position - 1) else return 0
+  merge.lanes[last.source].round_of(last.number)
+}
+
+// A source that hasn't run out has had all of its turns so far.
+proof fn keeps_up(merge: Merge, start: Slot, position: Int, source: Int) {
+  require merge.resumes_after(start), 0 <= source < merge.lanes.size
+  require merge.count_before(position, source) < merge.lanes[source].supply
+
+  spec lane = merge.lanes[source]
+  claim lane.missed + merge.count_before(position, source)
+    == round_before(merge, position) * lane.timetable.turns + merge.missed_before(position, source)
+
+  if merge.turn_in(position - 1) is some(last) and source != last.source {
+    own = merge.lanes[last.source]
+    slot = own.slot_of(last.source, last.number)
+    merge.hands_over_round(start, position, source)
+
+    // In the first round, the turns that were missed come before any that the merge has filled.
+    if own.round_of(last.number) == 0 and lane.missed > 0 {
+      prove slot.turn >= own.missed and start.is_before(slot)
+      turn = lane.missed - 1
+      prove Slot { tick: lane.timetable.due_at(turn), source, turn }.is_before(slot)
+      prove merge.missed_before(position, source) >= lane.missed
+    }
+  }
+}
+
+// So its next turn is its first since the last one, in the same round or else in the next.
+proof fn waits_for_next_slot(merge: Merge, start: Slot, position: Int, other: Slot) {
+  require merge.resumes_after(start), merge.has_slot(other)
+  require 0 <= merge.count_before(position, other.source) < merge.lanes[other.source].supply
+
+  spec lane = merge.lanes[other.source]
+  spec count = merge.count_before(position, other.source)
+  spec cursor = merge.slot_at(position - 1) else start
+  spec next = lane.slot_of(other.source, count)
+  claim lane.round_of(count)
+    == round_before(merge, position) + if cursor.is_before(next) { 0 } else { 1 }
+  claim next.is_no_later_than(other, cursor)
+
+  keeps_up(merge, start, position, other.source)
+  merge.hands_over_round(start, position, other.source)
+  missed = merge.missed_before(position, other.source)
+  wraps_once(lane, other.source, count, round_before(merge, position), missed)
+  lane.timetable.keeps_order(next.turn, other.turn)
+}
+
+proof fn wraps_once(lane: Lane, source: Int, number: Int, round: Int, missed: Int) {
+  require 0 <= number < lane.supply, 0 <= missed <= lane.timetable.turns
+  require lane.missed + number == round * lane.timetable.turns + missed
+
+  spec slot = lane.slot_of(source, number)
+  spec wraps = missed == lane.timetable.turns
+  claim lane.round_of(number) == round + if wraps { 1 } else { 0 }
+  claim slot.turn == (if wraps { 0 } else { missed })
+    and slot.tick == lane.timetable.due_at(slot.turn)
+}
