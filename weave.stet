@@ -14,6 +14,8 @@ import ./core/pattern
 import ./core/problem
 import ./core/source
 
+pub type Standing = pattern.Standing
+
 pub type Extent = layout.Extent
 pub type Layout = layout.Layout
 pub type Origin = layout.Origin

@@ -1,8 +1,9 @@
 // A merge with pins laid over it, one after another. This is all of a pattern, for fixed supplies.
 
-part proofs/plan
+part proofs/plan, proofs/places
 
 import ./merge { Merge, Turn }
+import ./pattern { Every, Standing, is_pinned, whose_turn_under }
 import ./pin { Pin }
 
 pub type Plan { pub readonly merge: Merge, pins: List<Pin>, pub readonly size: i128 }
@@ -113,6 +114,9 @@ pub fn Plan.missed_at(self, position: Size) -> List<Size> {
   require position <= @size
   claim result.size == @source_count()
   claim every source, missed in result { missed <= @turns_in_round(source) }
+  claim every source, missed in result {
+    missed == @merge.missed_before(@merged_before(position), source)
+  }
 
   @merge.missed_at(@inner_positions(position)[0])
 }
@@ -122,6 +126,7 @@ pub fn Plan.missed_at(self, position: Size) -> List<Size> {
 fn Plan.inner_positions(self, position: Size) -> List<Size> {
   proved require position <= @size
   claim result.size == @pins.size + 1 and result[@pins.size] == position
+  claim result[0] == @merged_before(position)
   claim every at in 0..=@pins.size { result[at] <= size_of(@merge, @pins[..at]) }
   claim every at, pin in @pins {
     result[at] == result[at + 1] - pin.own_before(result[at + 1])
@@ -130,6 +135,7 @@ fn Plan.inner_positions(self, position: Size) -> List<Size> {
   var positions = List.filled(@pins.size + 1, position)
   for at, pin in reverse @pins {
     invariant is_stack(@merge, @pins[..at])
+    invariant merged_in(@pins[..at], positions[at]) == @merged_before(position)
 
     positions[at] = positions[at + 1] - pin.count_before(positions[at + 1])
   }

@@ -65,3 +65,29 @@ pub proof fn Pin.fills(self, position: Int) {
     position - pinned < @inner_size and @inner_place(position - pinned) == position
   }
 }
+
+// If `counted` places came before the pin's first, it takes each that makes a multiple of its
+// period, and each that the inner side can't fill.
+pub proof fn Pin.keeps_period(self, counted: Int, position: Int) {
+  require counted >= 0, @lead == @gap - counted % (@gap + 1), 0 <= position <= @inner_size + @supply
+
+  spec pinned = @own_before(position)
+  spec is_due = (counted + position + 1) % (@gap + 1) == 0 or position - pinned == @inner_size
+  claim if position < @inner_size + @supply {
+    @own_before(position + 1) == pinned + if pinned < @supply and is_due { 1 } else { 0 }
+  }
+
+  period = @gap + 1
+  steps_at_multiples(counted, position, period)
+  prove @own_before(position)
+    == max(min((position + counted % period) / period, @supply), position - @inner_size)
+  prove @own_before(position + 1)
+    == max(min((position + 1 + counted % period) / period, @supply), position + 1 - @inner_size)
+}
+
+proof fn steps_at_multiples(counted: Int, position: Int, period: Int) {
+  require counted >= 0, position >= 0, period > 0
+  claim (position + 1 + counted % period) / period
+    == (position + counted % period) / period
+      + if (counted + position + 1) % period == 0 { 1 } else { 0 }
+}

@@ -63,3 +63,27 @@ pub spec fn Pattern.has_same_round(self, other: Pattern) -> Bool {
     :spread => every source: Int { @share(source) == other.share(source) }
   }
 }
+
+// How a list stands at some place in the feed: how many places it has had, and whether it takes its
+// turns or is passed over.
+pub spec data Standing { places: Int, takes_turns: Bool }
+
+// Whose turn it is at a place, if the next turn in the cycle or ratio is `from_round`'s.
+pub spec fn Pattern.whose_turn(self, place: Int, lists: [Standing], from_round: Int?) -> Int? {
+  whose_turn_under(@pins, place, lists, from_round)
+}
+
+// The last `with_every` gets each nth place, and any that the rest of the pattern can't fill. The
+// rest counts only the places that it leaves.
+internal spec fn whose_turn_under(
+  pins: [Every],
+  place: Int,
+  lists: [Standing],
+  from_round: Int?,
+) -> Int? {
+  pin = pins.last() else return from_round
+  list = lists.get(pin.source) else return none
+  rest = whose_turn_under(pins[..pins.size - 1], place - list.places, lists, from_round)
+  is_nth = pin.period > 0 and (place + 1) % pin.period == 0
+  if list.takes_turns and (is_nth or rest is none) { pin.source } else { rest }
+}
