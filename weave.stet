@@ -12,7 +12,10 @@ must not panic
 import ./core/layout
 import ./core/pattern
 import ./core/problem
+import ./core/rules/slot { round_start }
 import ./core/source
+
+pub type Slot = slot.Slot
 
 pub type Standing = pattern.Standing
 
@@ -43,6 +46,10 @@ pub fn Feed.new(take sources: List<Source<T>>, pattern: Pattern) -> Feed<T> fail
         identical(result.items(at), some(given.items[..]))
           and result.positions().extent(at)?.when_exhausted == given.when_exhausted
       }
+  }
+
+  claim if succeeds {
+    result.layout.pattern_in_force() == pattern and result.layout.cursor_at(0) == round_start()
   }
 
   extents =
@@ -100,6 +107,10 @@ pub fn Feed.freeze(edit self, count: Int) fails Problem {
   claim identical(@lists, old @lists) and @size() == (old self).size()
   claim every position: Int { @locate(position) == (old self).locate(position) }
   claim every source: Int { @layout.extent(source) == (old @layout).extent(source) }
+  claim @layout.pattern_in_force() == (old @layout).pattern_in_force()
+  claim every position: Int {
+    @layout.cursor_at(position) == (old @layout).cursor_at(position)
+  }
 
   @layout.freeze(count)
 }
@@ -119,6 +130,8 @@ pub fn Feed.append(edit self, source: Int, take items: List<T>) fails Problem {
 
   claim @frozen() == (old self).frozen()
   claim every position in 0..@frozen() { @locate(position) == (old self).locate(position) }
+  claim @layout.pattern_in_force() == (old @layout).pattern_in_force()
+  claim @layout.cursor_at(@frozen()) == (old @layout).cursor_at(@frozen())
 
   @layout.grow(source, items.size)
   @lists[source].append(items)
@@ -132,6 +145,7 @@ pub fn Feed.set_pattern(edit self, pattern: Pattern) fails Problem {
   claim identical(@lists, old @lists) and @frozen() == (old self).frozen()
   claim every source: Int { @layout.extent(source) == (old @layout).extent(source) }
   claim every position in 0..@frozen() { @locate(position) == (old self).locate(position) }
+  claim if succeeds { @layout.has_switched_to(pattern, old @layout) }
 
   @layout.set_pattern(pattern)
 }

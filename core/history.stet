@@ -18,6 +18,9 @@ pub type History { segments: List<Segment> } where segments.size > 0
 pub fn History.new(source_count: Size, take plan: Plan) -> History {
   proved require plan.source_count() == source_count
   claim result.source_count() == source_count and result.latest_start() == 0
+  claim identical(result.latest_plan(), old plan)
+  claim result.latest_shown().size == source_count
+    and every count in result.latest_shown() { count == 0 }
   claim every source in 0..source_count {
     result.supply(source) == (old plan).supply(source)
       and result.turns_in_round(source) == (old plan).turns_in_round(source)
@@ -68,7 +71,7 @@ pub fn History.shown_before(self, position: Size) -> List<Size> {
 // Returns each lane's `missed` for a plan that takes over from the latest at a position.
 pub fn History.missed_at(self, position: Size) -> List<Size> {
   proved require @latest_start() <= position <= @limit()
-  claim result.size == @source_count()
+  claim @has_missed(position, result)
   claim every source, missed in result { missed <= @turns_in_round(source) }
 
   @latest().plan.missed_at(position - @latest().start)
@@ -84,6 +87,7 @@ pub fn History.hand_over(edit self, start: Size, take shown: List<Size>, take pl
   }
 
   claim @source_count() == (old self).source_count() and @latest_start() == start <= @limit()
+  claim identical(@latest_plan(), old plan) and @latest_shown() == old shown
   claim every source, count in old shown {
     @supply(source) == count + (old plan).supply(source) and @is_count_before(start, source, count)
   }

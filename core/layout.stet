@@ -1,12 +1,13 @@
 // Which item goes where, worked out from the lists' sizes alone.
 
-part rules/layout, proofs/layout, proofs/order, proofs/size
+part rules/layout, proofs/layout, proofs/order, proofs/size, proofs/turns
 
 import ./history { History }
 import ./merge { Lane, Merge, Turn }
-import ./pattern { Pattern, Schedule, is_pinned }
+import ./pattern { Every, Pattern, Schedule, is_pinned }
 import ./plan { Plan }
 import ./problem { Problem }
+import ./rules/slot { Slot, round_start }
 import ./source { Showing, Source, WhenExhausted }
 
 // What a layout needs to know about a list.
@@ -23,7 +24,12 @@ pub type Layout {
   history: History,
   end: Size,
   frozen_size: Size,
+  // Only the proofs need these: the pattern behind the schedule, and where its round stood when the
+  // latest plan began.
+  pattern: ProofOnly<Pattern>,
+  resumed_after: ProofOnly<Slot>,
 }
+  claim @schedule.is_made_from(@pattern) and is_planned(@history, @schedule, @resumed_after)
   claim @schedule.fits(@sources.size) and supplies_match(@history, @sources)
   claim @history.latest_start() <= @frozen_size <= @end and is_end(@history, @sources, @end)
   claim every at, timetable in @schedule.timetables {
@@ -39,11 +45,26 @@ pub fn Layout.new(extents: [Extent], pattern: Pattern) -> Layout fails Problem {
     result.frozen() == 0 and every source: Int { result.extent(source) == extents.get(source) }
   }
 
+  claim if succeeds {
+    result.pattern_in_force() == pattern and result.cursor_at(0) == round_start()
+  }
+
   schedule = pattern.schedule(extents.size)
   sources = extents.map(extent => Source.new(extent.size, extent.when_exhausted))
   zeros = List.filled(sources.size, Size(0))
   history = History.new(sources.size, plan_for(schedule, sources, shown: zeros, missed: zeros))
-  Layout { end: end_of(history, sources), sources, schedule, history, frozen_size: 0 }
+  layout = Layout {
+    end: end_of(history, sources),
+    sources,
+    schedule,
+    history,
+    frozen_size: 0,
+    pattern: proof_only(pattern),
+    resumed_after: proof_only(round_start()),
+  }
+
+  proof layout.resumes_at_start()
+  layout
 }
 
 // Returns the number of positions. That's none if the feed goes on for all 2^56 that there can be,
@@ -128,6 +149,8 @@ pub fn Layout.grow(edit self, source: Int, count: Size) fails Problem {
 
   claim @frozen() == (old self).frozen()
   claim every position in 0..@frozen() { @locate(position) == (old self).locate(position) }
+  claim @pattern_in_force() == (old self).pattern_in_force()
+  claim @cursor_at(@frozen()) == (old self).cursor_at(@frozen())
 
   if not 0 <= source < @sources.size { fail :unknown_source(source) }
   if count > Size.largest() - @sources[source].size() { fail :list_too_long(source) }
@@ -137,10 +160,14 @@ pub fn Layout.grow(edit self, source: Int, count: Size) fails Problem {
   shown = @history.shown_before(@frozen_size)
   missed = @history.missed_at(@frozen_size)
   proof shown_items_exist(self, shown)
+  proof @shown_adds_up(shown)
+  proof @hands_over_round(missed)
   @sources[source].grow(count, shown[source])
   @history.hand_over(@frozen_size, shown, plan_for(@schedule, @sources, shown, missed))
   @end = end_of(@history, @sources)
+  @resumed_after = proof_only(before.cursor_at(@frozen_size))
   proof @locates_as(before)
+  proof @resumes_at_start()
 }
 
 // Reweaves what isn't frozen by another pattern. A new cycle or ratio starts from its first turn,
@@ -151,21 +178,30 @@ pub fn Layout.set_pattern(edit self, pattern: Pattern) fails Problem {
   claim every source: Int { @extent(source) == (old self).extent(source) }
   claim @frozen() == (old self).frozen()
   claim every position in 0..@frozen() { @locate(position) == (old self).locate(position) }
+  claim if succeeds { @has_switched_to(pattern, old self) }
 
   spec before = self
   schedule = pattern.schedule(@sources.size)
   shown = @history.shown_before(@frozen_size)
   proof shown_items_exist(self, shown)
+  proof @shown_adds_up(shown)
+  proof if @sources.size > 0 { schedule.compares_rounds(pattern, @schedule, @pattern) }
   missed = if schedule.timetables == @schedule.timetables {
     @history.missed_at(@frozen_size)
   } else {
     List.filled(@sources.size, Size(0))
   }
 
+  spec carries_on = pattern.has_same_round(@pattern)
+  proof if carries_on and @sources.size > 0 { @hands_over_round(missed) }
   @history.hand_over(@frozen_size, shown, plan_for(schedule, @sources, shown, missed))
   @end = end_of(@history, @sources)
   @schedule = schedule
+  @pattern = proof_only(pattern)
+  @resumed_after =
+    proof_only(if carries_on { before.cursor_at(@frozen_size) } else { round_start() })
   proof @locates_as(before)
+  proof @resumes_at_start()
 }
 
 // Plans the rest of a feed in which each source has had `shown` turns.
@@ -179,14 +215,19 @@ fn plan_for(schedule: Schedule, sources: [Source], shown: [Size], missed: [Size]
   claim every at, timetable in schedule.timetables { result.turns_in_round(at) == timetable.turns }
   claim result.source_count() == sources.size
   claim every at, source in sources { result.supply(at) == source.supply() - shown[at] }
+  claim result.has_pins(schedule.pins, shown.sum(), shown)
+  claim every at, lane in result.merge.lanes {
+    identical(lane.timetable, schedule.timetables[at]) and lane.missed == missed[at]
+  }
 
   // A pin counts the places of the sources that flow around it from the start of the feed, so that
   // reweaving doesn't move it.
   var lanes = List<Lane>(), counted: i128 = 0
   for at, timetable in schedule.timetables {
-    invariant lanes.size == at
+    invariant lanes.size == at and counted == shown_under(schedule, [], shown, at)
     invariant every i, lane in lanes {
       identical(lane.timetable, schedule.timetables[i])
+        and lane.missed == missed[i]
         and lane.supply == if lane.timetable.turns > 0 { sources[i].supply() - shown[i] } else { 0 }
     }
 
@@ -207,12 +248,17 @@ fn plan_for(schedule: Schedule, sources: [Source], shown: [Size], missed: [Size]
         }
     }
 
+    invariant counted == shown_under(schedule, schedule.pins[..at], shown, shown.size)
+    invariant plan.has_pins(schedule.pins[..at], counted, shown)
+
+    proof counts_next_pin(schedule, shown, at, shown.size)
     counted += shown[pin.source]
     supply = sources[pin.source].supply() - shown[pin.source]
     gap = pin.period - 1
     plan.add_pin(pin.source, supply, gap, lead: Size(gap - counted % pin.period))
   }
 
+  proof counts_all_pins(schedule, shown, shown.size)
   plan
 }
 

@@ -6,6 +6,18 @@ pub spec fn History.source_count(self) -> Int { @segments[0].shown.size }
 
 pub spec fn History.latest_start(self) -> Int { @segments[@segments.size - 1].start }
 
+pub spec fn History.latest_plan(self) -> Plan { @segments[@segments.size - 1].plan }
+
+pub spec fn History.latest_shown(self) -> [Size] { @segments[@segments.size - 1].shown }
+
+// Whether this is what missed_at returns.
+pub spec fn History.has_missed(self, position: Int, missed: [Size]) -> Bool {
+  plan = @latest_plan()
+  missed.size == @source_count() and every source, count in missed {
+    count == plan.merge.missed_before(plan.merged_before(position - @latest_start()), source)
+  }
+}
+
 // How many turns a source took before the latest plan.
 pub spec fn History.shown_at_start(self, source: Int) -> Int {
   shown_in(@segments[@segments.size - 1], source)

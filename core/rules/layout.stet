@@ -54,3 +54,12 @@ pub spec fn Layout.has_ending_list(self) -> Bool {
 pub spec fn Layout.has_repeating_items(self) -> Bool {
   any source in 0..@source_count() { @repeats_items(source) }
 }
+
+// Whether this pattern is in force from the frozen part on. A new cycle or ratio starts from its
+// first turn, and one that's unchanged carries on.
+pub spec fn Layout.has_switched_to(self, pattern: Pattern, before: Layout) -> Bool {
+  carries_on = pattern.has_same_round(before.pattern_in_force())
+  @pattern_in_force() == pattern
+    and @cursor_at(@frozen())
+      == if carries_on { before.cursor_at(@frozen()) } else { round_start() }
+}
