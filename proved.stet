@@ -93,6 +93,54 @@ pub proof fn occurrences_are_counted(layout: Layout, position: Int, origin: Orig
   layout.shows_next_appearance(position, origin)
 }
 
+// Past the frozen part, each position goes to the list whose turn it is. The feed ends just where
+// it's no list's turn, or where one that ends the feed can't fill its turn. core/rules/ defines the
+// terms, and the claims in weave.stet say where each change leaves the pattern and its cursor.
+pub proof fn feed_follows_its_pattern(layout: Layout, position: Int) {
+  require layout.frozen() <= position <= (layout.size() else Size.largest() - 1)
+
+  spec next = layout.next_in_round(position)
+  spec turn =
+    layout.pattern_in_force().whose_turn(position, layout.standings_at(position), next?.source)
+  claim layout.is_next_in_round(position, next)
+  claim if turn is some(source) and not layout.would_end(position, source) {
+    layout.locate(position)?.source == source
+  } else {
+    layout.size() == position
+  }
+
+  // The round moves on when its turn is taken, and waits while a `with_every` has the place.
+  claim if layout.locate(position) is some(origin) {
+    layout.cursor_at(position + 1)
+      == if next is some(slot) and slot.source == origin.source {
+        slot
+      } else {
+        layout.cursor_at(position)
+      }
+  }
+
+  layout.goes_round(position)
+  layout.takes_its_turn(position)
+}
+
+// So a notice at every twentieth place is at positions 19, 39 and so on, for as long as there are
+// notices, whatever else has dropped out or been rewoven.
+pub proof fn fixed_places_stay_put(
+  layout: Layout,
+  rest: Pattern,
+  period: Int,
+  source: Int,
+  position: Int,
+) {
+  require layout.pattern_in_force() == rest.with_every(period, source)
+  require period > 0, position % period == period - 1, position >= layout.frozen()
+  require layout.repeats_items(source)
+    or layout.places_before(position, source) < layout.size_of(source)
+  claim if layout.locate(position) is some(origin) { origin.source == source }
+
+  if layout.locate(position) is not none { layout.takes_its_turn(position) }
+}
+
 // If no list ends the feed, it has a position for each item. It's endless only if a list repeats,
 // or if there are 2^56 items.
 pub proof fn size_is_the_number_of_items(layout: Layout) {

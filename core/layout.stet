@@ -4,7 +4,7 @@ part rules/layout, proofs/layout, proofs/order, proofs/size, proofs/turns
 
 import ./history { History }
 import ./merge { Lane, Merge, Turn }
-import ./pattern { Every, Pattern, Schedule, is_pinned }
+import ./pattern { Every, Pattern, Schedule, Standing, is_pinned }
 import ./plan { Plan }
 import ./problem { Problem }
 import ./rules/slot { Slot, round_start }

@@ -20,15 +20,26 @@ internal data Schedule { timetables: List<Frozen<Timetable>>, pins: List<Every> 
 
 // Repeats runs of `(source, count)`, so `[(0, 3), (1, 1)]` is three from source 0 and then one from
 // source 1. A source may have several runs.
-pub fn Pattern.cycle(runs: [(Int, Int)]) -> Pattern { Pattern { order: :as_written, counts: runs } }
+pub fn Pattern.cycle(runs: [(Int, Int)]) -> Pattern {
+  claim result.order is :as_written and result.counts == runs and result.pins.size == 0
+
+  Pattern { order: :as_written, counts: runs }
+}
 
 // Mixes the sources evenly, in proportion to each `(source, share)`, so `[(0, 3), (1, 2)]` goes
 // 0, 1, 0, 1, 0. A source that's named twice gets both shares.
-pub fn Pattern.ratio(shares: [(Int, Int)]) -> Pattern { Pattern { order: :spread, counts: shares } }
+pub fn Pattern.ratio(shares: [(Int, Int)]) -> Pattern {
+  claim result.order is :spread and result.counts == shares and result.pins.size == 0
+
+  Pattern { order: :spread, counts: shares }
+}
 
 // Gives a source every nth place, so a period of 20 is positions 19, 39 and so on. The pattern so
 // far flows around those places, so an earlier `with_every` counts only the ones that are left.
 pub fn Pattern.with_every(take self, period: Int, source: Int) -> Pattern {
+  claim result.order == old @order and result.counts == old @counts
+  claim result.pins == old @pins + [Every { period, source }]
+
   var pattern = self
   pattern.pins.push(Every { period, source })
   pattern

@@ -115,6 +115,35 @@ pub proof fn History.counts_at_least_start(self, position: Int, source: Int, cou
   prove if count < @shown_at_start(source) { @place(source, count) < position }
 }
 
+pub proof fn History.places_by_latest(self, source: Int, number: Int) {
+  require @latest_plan().has(source, number)
+
+  spec turn = @shown_at_start(source) + number
+  claim @has(source, turn)
+    and @place(source, turn) == @latest_start() + @latest_plan().place(source, number)
+
+  turn_is_in_segment(self, @segments.size - 1, source, number)
+}
+
+pub proof fn History.counts_by_latest(self, position: Int, source: Int) {
+  require @latest_start() <= position <= min(@limit(), Size.largest()),
+    0 <= source < @source_count()
+
+  spec count =
+    @shown_at_start(source) + @latest_plan().count_before(position - @latest_start(), source)
+  claim @is_count_before(position, source, count)
+
+  @latest_plan().counts_turns(position - @latest_start(), source)
+  counts_at_start(self, source)
+  prove every number in 0..@supply(source) {
+    (@place(source, number) < position) == (number < count)
+  } by {
+    if number >= @shown_at_start(source) {
+      @places_by_latest(source, number - @shown_at_start(source))
+    }
+  }
+}
+
 pub proof fn History.counts_at_hand_over(self, position: Int, shown: [Size], source: Int) {
   require @can_hand_over(position, shown), 0 <= source < @source_count()
   claim shown.size == @source_count() and @is_count_before(position, source, shown[source])

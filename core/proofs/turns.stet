@@ -106,3 +106,131 @@ proof fn Layout.resumes_at_start(self) {
 
   @history.latest_plan().reaches_merge(0)
 }
+
+// The turn of the cycle or ratio that's to be taken next, at a position or after it.
+pub spec fn Layout.next_in_round(self, position: Int) -> Slot? {
+  opaque
+
+  plan = @history.latest_plan()
+  plan.merge.slot_at(plan.merged_before(position - @history.latest_start()))
+}
+
+// What the reader has seen of a list is what the latest plan has counted, on top of earlier ones.
+proof fn Layout.stands_as_planned(self, position: Int, source: Int) {
+  require @frozen_size <= position <= @end, position < Size.largest(), 0 <= source < @sources.size
+
+  spec plan = @history.latest_plan()
+  spec count = plan.count_before(position - @history.latest_start(), source)
+  claim @places_before(position, source) == @history.latest_shown()[source] + count
+  claim @takes_turns(position, source) == (count < plan.supply(source))
+
+  @history.counts_by_latest(position, source)
+  @is_only_count(position, source, @history.shown_at_start(source) + count)
+  @places_fit_items(position, source)
+}
+
+// The turns that can be taken are those of the merge's sources that haven't run out.
+proof fn Layout.can_take_as_planned(self, position: Int, slot: Slot) {
+  require @frozen_size <= position <= @end, position < Size.largest()
+
+  spec plan = @history.latest_plan()
+  spec merged = plan.merged_before(position - @history.latest_start())
+  claim @can_take(position, slot)
+    == (plan.merge.has_slot(slot)
+      and plan.merge.count_before(merged, slot.source) < plan.merge.lanes[slot.source].supply)
+
+  if 0 <= slot.source < @sources.size and 0 <= slot.turn < @schedule.timetables[slot.source].turns {
+    start = @history.latest_start()
+    @stands_as_planned(position, slot.source)
+    plan.leaves_merged(
+      @schedule.pins,
+      start,
+      @history.latest_shown(),
+      position - start,
+      slot.source,
+    )
+    @schedule.keeps_ticks(@pattern, slot.source, slot.turn)
+  }
+}
+
+pub proof fn Layout.goes_round(self, position: Int) {
+  require @frozen() <= position <= (@size() else Size.largest() - 1)
+  claim @is_next_in_round(position, @next_in_round(position))
+
+  plan = @history.latest_plan()
+  merged = plan.merged_before(position - @history.latest_start())
+  plan.reaches_merge(position - @history.latest_start())
+  plan.merge.is_next_turn(merged)
+  if @next_in_round(position) is some(next) { @can_take_as_planned(position, next) }
+  prove every other: Slot {
+    if @can_take(position, other) {
+      @next_in_round(position) is some(next) and next.is_no_later_than(other, @cursor_at(position))
+    }
+  } by {
+    @can_take_as_planned(position, other)
+    plan.merge.takes_next_slot(@resumed_after, merged, other)
+  }
+}
+
+pub proof fn Layout.takes_its_turn(self, position: Int) {
+  require @frozen() <= position <= (@size() else Size.largest() - 1)
+
+  spec next = @next_in_round(position)
+  spec chosen = @pattern_in_force().whose_turn(position, @standings_at(position), next?.source)
+  claim if chosen is some(source) and not @would_end(position, source) {
+    @locate(position)?.source == source
+  } else {
+    @size() == position
+  }
+
+  claim if chosen is not none {
+    @cursor_at(position + 1)
+      == if next is some(slot) and chosen == slot.source { slot } else { @cursor_at(position) }
+  }
+
+  plan = @history.latest_plan()
+  start = @history.latest_start()
+  lists = @standings_at(position)
+  prove every source, list in lists {
+    list.places == @history.latest_shown()[source] + plan.count_before(position - start, source)
+      and list.takes_turns == (plan.count_before(position - start, source) < plan.supply(source))
+  } by {
+    @stands_as_planned(position, source)
+  }
+
+  plan.follows_pins(@schedule.pins, start, @history.latest_shown(), position - start, lists)
+  if chosen is some(source) {
+    count = plan.count_before(position - start, source)
+    @stands_as_planned(position, source)
+    @history.places_by_latest(source, count)
+    @fills_or_ends(position, source)
+  }
+}
+
+// A list's next turn has its next item, unless the feed ends on it.
+proof fn Layout.fills_or_ends(self, position: Int, source: Int) {
+  require 0 <= position <= @end, position < Size.largest()
+  require @history.has(source, @places_before(position, source))
+  require @history.place(source, @places_before(position, source)) == position
+  claim if @would_end(position, source) {
+    @size() == position
+  } else {
+    @locate(position)?.source == source
+  }
+
+  count = @places_before(position, source)
+  @history.place_is_inside(source, count)
+  if @locate(position) is some(origin) {
+    turn = @sources[origin.source].turn_for(origin.index, origin.occurrence)
+    @history.places_are_apart(source, count, origin.source, turn)
+  } else {
+    prove every at, own in @sources {
+      if has_end_marker(own) and @history.place(at, own.size()) == position {
+        at == source and own.size() == count
+      }
+    } by {
+      @history.places_are_apart(source, count, at, own.size())
+      @history.places_are_apart(at, own.size(), source, count)
+    }
+  }
+}

@@ -63,3 +63,38 @@ pub spec fn Layout.has_switched_to(self, pattern: Pattern, before: Layout) -> Bo
     and @cursor_at(@frozen())
       == if carries_on { before.cursor_at(@frozen()) } else { round_start() }
 }
+
+// Whether a list takes its turn, if it has one at this position, or is passed over.
+pub spec fn Layout.takes_turns(self, position: Int, source: Int) -> Bool {
+  @places_before(position, source) < @size_of(source)
+    or @repeats_items(source)
+    or @ends_feed(source)
+}
+
+// Whether a list's turn at this position would end the feed.
+pub spec fn Layout.would_end(self, position: Int, source: Int) -> Bool {
+  @ends_feed(source) and @places_before(position, source) == @size_of(source)
+}
+
+pub spec fn Layout.standings_at(self, position: Int) -> [Standing] {
+  range_list(0, @source_count()).map(source => Standing {
+    places: @places_before(position, source),
+    takes_turns: @takes_turns(position, source),
+  })
+}
+
+// Whether this is the first turn of the cycle or ratio, after the last that was taken, whose list
+// isn't passed over. It's none if they all are.
+pub spec fn Layout.is_next_in_round(self, position: Int, next: Slot?) -> Bool {
+  slot = next else return every other: Slot { not @can_take(position, other) }
+  @can_take(position, slot) and every other: Slot {
+    if @can_take(position, other) { slot.is_no_later_than(other, @cursor_at(position)) }
+  }
+}
+
+spec fn Layout.can_take(self, position: Int, slot: Slot) -> Bool {
+  pattern = @pattern_in_force()
+  @takes_turns(position, slot.source)
+    and 0 <= slot.turn < pattern.share(slot.source)
+    and slot.tick == pattern.tick_of(slot.source, slot.turn)
+}
