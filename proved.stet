@@ -167,6 +167,47 @@ pub proof fn feed_is_not_ended_early(layout: Layout, size: Int) {
   layout.stops_for_a_reason()
 }
 
+// And it does stop, by the time that such a list has had one turn more than it has items.
+pub proof fn feed_is_ended_in_time(layout: Layout, source: Int) {
+  spec deadline = layout.deadline(source, layout.size_of(source))
+
+  require layout.ends_feed(source), deadline <= Size.largest()
+
+  claim layout.size() is some(size) and size < deadline
+
+  layout.reaches_end(source)
+}
+
+// Whatever the lists do when they run out, each item appears by its deadline, unless a list has
+// ended the feed before that. The deadline has to be among the 2^56 positions that there can be.
+pub proof fn nothing_waits_for_ever(layout: Layout, source: Int, index: Int) {
+  spec deadline = layout.deadline(source, index)
+
+  require 0 <= index < layout.size_of(source), deadline <= Size.largest()
+
+  claim if layout.position_of(Origin { source, index }) is some(position) {
+    position < deadline
+  } else {
+    layout.has_ending_list() and layout.size() is some(size) and size < deadline
+  }
+
+  layout.reaches_item(source, index)
+}
+
+// The spec's own example, to show that the deadlines are of use: three articles, then a picture,
+// and a notice at every twentieth place. Any of the lists may repeat.
+pub proof fn example_loses_nothing(layout: Layout, source: Int, index: Int) {
+  spec plenty = 1_000_000_000_000_000
+
+  require layout.pattern_in_force() == Pattern.cycle([(0, 3), (1, 1)]).with_every(20, 2)
+  require not layout.has_ending_list(), layout.frozen() <= plenty
+  require 0 <= index < layout.size_of(source) <= plenty
+
+  claim layout.position_of(Origin { source, index }) is not none
+
+  nothing_waits_for_ever(layout, source, index)
+}
+
 // If all the lists drop out, and the feed has a size, then every item appears.
 pub proof fn nothing_is_lost(layout: Layout, source: Int, index: Int) {
   require layout.size() is not none

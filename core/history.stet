@@ -110,7 +110,7 @@ pub fn History.hand_over(edit self, start: Size, take shown: List<Size>, take pl
   }
 
   prove every source, count in old shown { @is_count_before(start, source, count) } by {
-    counts_at_start(self, source)
+    @counts_at_start(source)
   }
 
   prove every source, count in old shown {

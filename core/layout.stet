@@ -1,6 +1,6 @@
 // Which item goes where, worked out from the lists' sizes alone.
 
-part rules/layout, proofs/layout, proofs/order, proofs/size, proofs/turns
+part rules/layout, proofs/layout, proofs/order, proofs/size, proofs/turns, proofs/reach
 
 import ./history { History }
 import ./merge { Lane, Merge, Turn }

@@ -3,7 +3,7 @@
 part proofs/plan, proofs/places
 
 import ./merge { Merge, Turn }
-import ./pattern { Every, Standing, is_pinned, whose_turn_under }
+import ./pattern { Every, Standing, is_pinned, reach_under, whose_turn_under }
 import ./pin { Pin }
 
 pub type Plan { pub readonly merge: Merge, pins: List<Pin>, pub readonly size: i128 }

@@ -111,7 +111,7 @@ pub proof fn History.counts_at_least_start(self, position: Int, source: Int, cou
   require @is_count_before(position, source, count)
   claim count >= @shown_at_start(source)
 
-  counts_at_start(self, source)
+  @counts_at_start(source)
   prove if count < @shown_at_start(source) { @place(source, count) < position }
 }
 
@@ -134,7 +134,7 @@ pub proof fn History.counts_by_latest(self, position: Int, source: Int) {
   claim @is_count_before(position, source, count)
 
   @latest_plan().counts_turns(position - @latest_start(), source)
-  counts_at_start(self, source)
+  @counts_at_start(source)
   prove every number in 0..@supply(source) {
     (@place(source, number) < position) == (number < count)
   } by {
@@ -148,7 +148,7 @@ pub proof fn History.counts_at_hand_over(self, position: Int, shown: [Size], sou
   require @can_hand_over(position, shown), 0 <= source < @source_count()
   claim shown.size == @source_count() and @is_count_before(position, source, shown[source])
 
-  counts_at_start(self, source)
+  @counts_at_start(source)
 }
 
 spec fn shown_in(segment: Segment, source: Int) -> Int { segment.shown.get(source) else 0 }
@@ -245,17 +245,14 @@ proof fn turn_is_in_segment(history: History, at: Int, source: Int, own: Int) {
   place_in_segment(history, at, source, number)
 }
 
-proof fn counts_at_start(history: History, source: Int) {
-  require 0 <= source < history.source_count()
+pub proof fn History.counts_at_start(self, source: Int) {
+  require 0 <= source < @source_count()
+  claim @is_count_before(@latest_start(), source, @shown_at_start(source))
 
-  spec latest = history.segments[history.segments.size - 1]
-  claim history.is_count_before(latest.start, source, shown_in(latest, source))
-
-  prove every number in 0..history.supply(source) {
-    (history.place(source, number) < latest.start) == (number < shown_in(latest, source))
+  prove every number in 0..@supply(source) {
+    (@place(source, number) < @latest_start()) == (number < @shown_at_start(source))
   } by {
-    at = owner(history.segments, source, number)
-    place_in_segment(history, at, source, number)
+    place_in_segment(self, owner(@segments, source, number), source, number)
   }
 }
 

@@ -126,3 +126,34 @@ proof fn counts_add_up(counts: [(Int, Int)], source_count: Int) {
     )
   }
 }
+
+internal proof fn Pattern.reach_has_room(self, source_count: Int, source: Int, turns: Int) {
+  require @is_valid_for(source_count), 0 <= source < source_count, turns >= 0
+  claim @reach(source, turns) >= turns
+
+  share_is_in_round(@counts, source)
+  in_rounds = (if @share(source) > 0 { turns / @share(source) + 2 } else { 0 }) * @round_size()
+  prove if @share(source) > 0 {
+    in_rounds >= (turns / @share(source) + 2) * @share(source) >= turns
+  }
+
+  pins_leave_room(@pins, source, turns, in_rounds)
+}
+
+proof fn share_is_in_round(counts: [(Int, Int)], source: Int) {
+  require every pair in counts { pair.1 >= 1 }
+  claim 0 <= share_in(counts, source) <= counts.sum(pair => pair.1)
+  claim if is_counted(counts, source) { share_in(counts, source) > 0 }
+
+  if counts.size > 0 { share_is_in_round(counts[..counts.size - 1], source) }
+}
+
+proof fn pins_leave_room(pins: [Every], source: Int, turns: Int, in_rounds: Int) {
+  require every pin in pins { pin.period >= 2 }
+  require turns >= 0, is_pinned(pins, source) or in_rounds >= turns
+  claim reach_under(pins, source, turns, in_rounds) >= turns
+
+  if pins.last() is some(pin) and pin.source != source {
+    pins_leave_room(pins[..pins.size - 1], source, turns, in_rounds)
+  }
+}

@@ -91,3 +91,13 @@ proof fn steps_at_multiples(counted: Int, position: Int, period: Int) {
     == (position + counted % period) / period
       + if (counted + position + 1) % period == 0 { 1 } else { 0 }
 }
+
+pub proof fn Pin.own_is_not_late(self, number: Int, turns: Int) {
+  require 0 <= number < turns
+  claim @own_place(number) < turns * (@gap + 1)
+}
+
+pub proof fn Pin.inner_is_not_late(self, inner: Int, reach: Int) {
+  require 0 <= inner < reach
+  claim @inner_place(inner) < reach + reach / @gap + 1
+}

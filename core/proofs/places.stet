@@ -204,3 +204,62 @@ proof fn goes_by_pins(
     merge.is_next_turn(position)
   }
 }
+
+// How long a turn can wait
+
+pub proof fn Plan.is_not_late(
+  self,
+  wanted: [Every],
+  start: Int,
+  shown: [Size],
+  turn: Turn,
+  turns: Int,
+  in_rounds: Int,
+) {
+  require @has_pins(wanted, start, shown), @has(turn.source, turn.number), turn.number < turns
+  require not @merge.has(turn.source, turn.number)
+    or @merge.place(turn.source, turn.number) < in_rounds
+  claim @place(turn.source, turn.number) < reach_under(wanted, turn.source, turns, in_rounds)
+
+  is_within_reach(@merge, @pins, wanted, start, shown, turn, turns, in_rounds)
+}
+
+proof fn is_within_reach(
+  merge: Merge,
+  pins: [Pin],
+  wanted: [Every],
+  start: Int,
+  shown: [Size],
+  turn: Turn,
+  turns: Int,
+  in_rounds: Int,
+) {
+  require is_stack(merge, pins), are_laid(pins, wanted, start, shown)
+  require turn.number < min(turns, supply_in(merge, pins, turn.source))
+  require not merge.has(turn.source, turn.number)
+    or merge.place(turn.source, turn.number) < in_rounds
+  claim place_in(merge, pins, turn.source, turn.number)
+    < reach_under(wanted, turn.source, turns, in_rounds)
+
+  if pins.last() is some(pin) {
+    under = pins[..pins.size - 1]
+    earlier = wanted[..wanted.size - 1]
+    if pin.source == turn.source {
+      pin.own_is_not_late(turn.number, turns)
+    } else {
+      is_within_reach(
+        merge,
+        under,
+        earlier,
+        start - shown[pin.source],
+        shown,
+        turn,
+        turns,
+        in_rounds,
+      )
+      stays_inside(merge, under, turn.source, turn.number)
+      reach = reach_under(earlier, turn.source, turns, in_rounds)
+      pin.inner_is_not_late(place_in(merge, under, turn.source, turn.number), reach)
+    }
+  }
+}

@@ -195,3 +195,37 @@ proof fn wraps_once(lane: Lane, source: Int, number: Int, round: Int, missed: In
   claim slot.turn == (if wraps { 0 } else { missed })
     and slot.tick == lane.timetable.due_at(slot.turn)
 }
+
+// How long a turn can wait
+
+// The turns that the first `count` lanes have in a round.
+pub spec fn Merge.round_size(self, count: Int) -> Int {
+  claim result >= 0
+
+  if not 0 < count <= @lanes.size { return 0 }
+  @round_size(count - 1) + @lanes[count - 1].timetable.turns
+}
+
+pub proof fn Merge.is_not_late(self, source: Int, number: Int, turns: Int) {
+  require @has(source, number), number < turns
+  claim @place(source, number)
+    < (turns / @lanes[source].timetable.turns + 2) * @round_size(@lanes.size)
+
+  lane = @lanes[source]
+  prove lane.round_of(number) <= turns / lane.timetable.turns + 1
+  is_within_round(self, @lanes.size, source, number, turns / lane.timetable.turns + 2)
+}
+
+proof fn is_within_round(merge: Merge, count: Int, source: Int, number: Int, rounds: Int) {
+  require merge.has(source, number), merge.lanes[source].round_of(number) < rounds
+  require 0 <= count <= merge.lanes.size
+  claim total_ahead(merge, count, source, number) + (if source < count { 1 } else { 0 })
+    <= rounds * merge.round_size(count)
+
+  if count > 0 {
+    is_within_round(merge, count - 1, source, number, rounds)
+    turns = merge.lanes[count - 1].timetable.turns
+    prove ahead(merge, count - 1, source, number) + (if source == count - 1 { 1 } else { 0 })
+      <= rounds * turns
+  }
+}

@@ -48,6 +48,17 @@ pub proof fn Source.starts_in_order(self, index: Int, occurrence: Int) {
   claim @turn_for(index, occurrence) >= index
 }
 
+// An item first appears no later than in the first lap that has them all.
+pub proof fn Source.debuts_in_time(self, index: Int) {
+  require 0 <= index < @size()
+  claim @turn_for(index, 0) <= @steady_from() + index
+  claim @when_exhausted is :repeats or @steady_from() == 0
+
+  first = @stretches[debut(@stretches, index)].first_lap
+  steady = @stretches[@stretches.size - 1].first_lap
+  if first < steady { laps_are_apart(@stretches, first, steady) }
+}
+
 // The turn after a showing is for the next item, or else starts a new lap.
 pub proof fn Source.goes_on_in_order(self, i: Int, m: Int, j: Int, n: Int) {
   require @has(i, m), @has(j, n), @turn_for(i, m) + 1 == @turn_for(j, n)

@@ -98,3 +98,8 @@ spec fn Layout.can_take(self, position: Int, slot: Slot) -> Bool {
     and 0 <= slot.turn < pattern.share(slot.source)
     and slot.tick == pattern.tick_of(slot.source, slot.turn)
 }
+
+// A position by which a list has had time to get past an index.
+pub spec fn Layout.deadline(self, source: Int, index: Int) -> Int {
+  @frozen() + @pattern_in_force().reach(source, index + 1)
+}

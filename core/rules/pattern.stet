@@ -87,3 +87,18 @@ internal spec fn whose_turn_under(
   is_nth = pin.period > 0 and (place + 1) % pin.period == 0
   if list.takes_turns and (is_nth or rest is none) { pin.source } else { rest }
 }
+
+// A number of places within which a list has had so many turns, wherever the pattern stood. In a
+// cycle or a ratio, that's the rounds that they need and one to spare, stretched by each
+// `with_every`.
+pub spec fn Pattern.reach(self, source: Int, turns: Int) -> Int {
+  rounds = if @share(source) > 0 { turns / @share(source) + 2 } else { 0 }
+  reach_under(@pins, source, turns, rounds * @round_size())
+}
+
+internal spec fn reach_under(pins: [Every], source: Int, turns: Int, in_rounds: Int) -> Int {
+  pin = pins.last() else return in_rounds
+  if pin.source == source { return turns * pin.period }
+  rest = reach_under(pins[..pins.size - 1], source, turns, in_rounds)
+  rest + rest / max(pin.period - 1, 1) + 1
+}
