@@ -1,4 +1,4 @@
-import weave { Extent, Layout, Origin, Pattern }
+import weave { Extent, Layout, Origin, Pattern, Problem }
 
 const a = 0
 const b = 1
@@ -140,6 +140,20 @@ test "the largest sizes and counts translate up to the last position" {
   expect layout.position_of(Origin { source: a, index: 0, occurrence: Int.max_value() }) is none
 }
 
+test "a feed has a size up to one short of 2^56" {
+  most = Size.largest()
+  pattern = Pattern.cycle([(a, 1), (b, 1)])
+  expect dropping([most - 2, 1], pattern).size() == most - 1
+  expect dropping([most - 1, 1], pattern).size() is none
+}
+
+test "an item whose turn is past the last position doesn't appear" {
+  most = Size.largest()
+  layout = Layout.new([repeating(1), Extent { size: 2 }], Pattern.cycle([(a, most - 1), (b, 1)]))
+  expect layout.position_of(Origin { source: b, index: 0 }) == most - 1
+  expect layout.position_of(Origin { source: b, index: 1 }) is none
+}
+
 test "new items are woven in after what's frozen" {
   var layout = dropping([6, 1], Pattern.cycle([(a, 1), (b, 1)]))
   layout.freeze(5)
@@ -196,6 +210,19 @@ test "a change that's refused leaves the feed as it was" {
   expect layout.grow(a, Size.largest()) fails :list_too_long(0)
   expect layout.set_pattern(Pattern.cycle([(b, 1)])) fails :left_out(0)
   expect shown(layout) == "a0 b0 a1" and layout.frozen() == 0
+}
+
+fn message(problem: Problem) -> Text { "{problem}" }
+
+test message {
+  :unknown_source(7) => "there's no source 7"
+  :left_out(7)       => "the pattern never gives source 7 a turn"
+  :bad_count(-7)     => "a pattern's counts have to be at least 1, but one is -7"
+  :round_too_long    => "a pattern's counts can't add up to more than 2^56"
+  :bad_period(1)     => "a period has to be from 2 to 2^56, but one is 1"
+  :named_twice(7)    => "source 7 has fixed places, so it can't have other turns too"
+  :cannot_freeze(7)  => "the feed doesn't have 7 positions to freeze"
+  :list_too_long(7)  => "source 7 can't have more than 2^56 items"
 }
 
 test "an endless feed can be frozen far along, or to its last position" {
