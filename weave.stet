@@ -38,6 +38,7 @@ pub type Feed<T: Owned> { lists: List<List<T>>, layout: Layout }
 internal spec fn Feed.positions(self) -> Layout { @layout }
 
 pub fn Feed.new(take sources: List<Source<T>>, pattern: Pattern) -> Feed<T> fails Problem {
+  claim terminates
   claim succeeds == pattern.is_valid_for((old sources).size)
   claim if succeeds {
     result.frozen() == 0
@@ -82,6 +83,7 @@ pub fn Feed.get(self, position: Int) -> read T? {
 
 // Returns copies of `count` items from a position on, or fewer if the feed ends first.
 pub fn Feed.page<T: Owned + Copy>(self, from: Size, count: Size) -> List<T> {
+  claim terminates
   claim result.size == min(count, max((@size() else Size.largest()) - from, 0))
   claim every at, item in result { @get(from + at) is some(own) and identical(item, own) }
 
@@ -101,6 +103,7 @@ pub fn Feed.position_of(self, origin: Origin) -> Size? { @layout.position_of(ori
 
 // Fixes the first `count` positions for good. Those that are already frozen stay so.
 pub fn Feed.freeze(edit self, count: Int) fails Problem {
+  claim terminates
   claim succeeds == (0 <= count <= ((old self).size() else Size.largest()))
   claim if fails { identical(self, old self) }
   claim if succeeds { @frozen() == max((old self).frozen(), count) }
@@ -117,6 +120,7 @@ pub fn Feed.freeze(edit self, count: Int) fails Problem {
 
 // Adds items to the end of a list, and reweaves what isn't frozen.
 pub fn Feed.append(edit self, source: Int, take items: List<T>) fails Problem {
+  claim terminates
   claim succeeds
     == ((old self).items(source) is some(own) and own.size + (old items).size <= Size.largest())
   claim if fails { identical(self, old self) }
@@ -140,6 +144,7 @@ pub fn Feed.append(edit self, source: Int, take items: List<T>) fails Problem {
 // Reweaves what isn't frozen by another pattern. A new cycle or ratio starts from its first turn,
 // and one that's unchanged carries on.
 pub fn Feed.set_pattern(edit self, pattern: Pattern) fails Problem {
+  claim terminates
   claim succeeds == pattern.is_valid_for(@lists.size)
   claim if fails { identical(self, old self) }
   claim identical(@lists, old @lists) and @frozen() == (old self).frozen()
