@@ -125,8 +125,6 @@ fn Pattern.timetables(self, source_count: Size) -> List<Frozen<Timetable>> fails
       timetable.ticks == ticks and timetable.turns == runs[i].sum(run => run.1)
     }
 
-    invariant every i, timetable in timetables { @gives(i, timetable) }
-
     written = Timetable.of_runs(own, @counts.size)
     timetables.push(Frozen.of(match @order {
       :as_written => written

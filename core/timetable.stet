@@ -36,7 +36,6 @@ pub fn Timetable.of_runs(counts: [(Size, Size)], ticks: Size) -> Timetable {
   for at, (tick, count) in counts {
     invariant runs.size == at
       and every i in 0..at { runs[i].tick == counts[i].0 and runs[i].through <= turns }
-    invariant every i in 0..at { runs[i].through == counts[..i + 1].sum(run => run.1) }
 
     turns += count
     runs.push(Run { tick, through: turns })

@@ -98,12 +98,6 @@ pub proof fn History.counts_past(self, source: Int, number: Int, other: Int, cou
   )
 
   if other == source and count < number { @places_are_apart(source, count, source, number) }
-  prove every n in 0..@supply(other) {
-    (@place(other, n) <= @place(source, number))
-      == (n < if other == source { count + 1 } else { count })
-  } by {
-    @places_are_apart(source, number, other, n)
-  }
 }
 
 pub proof fn History.counts_at_least_start(self, position: Int, source: Int, count: Int) {
@@ -112,17 +106,6 @@ pub proof fn History.counts_at_least_start(self, position: Int, source: Int, cou
   claim count >= @shown_at_start(source)
 
   @counts_at_start(source)
-  prove if count < @shown_at_start(source) { @place(source, count) < position }
-}
-
-pub proof fn History.places_by_latest(self, source: Int, number: Int) {
-  require @latest_plan().has(source, number)
-
-  spec turn = @shown_at_start(source) + number
-  claim @has(source, turn)
-    and @place(source, turn) == @latest_start() + @latest_plan().place(source, number)
-
-  turn_is_in_segment(self, @segments.size - 1, source, number)
 }
 
 pub proof fn History.counts_by_latest(self, position: Int, source: Int) {
@@ -135,13 +118,6 @@ pub proof fn History.counts_by_latest(self, position: Int, source: Int) {
 
   @latest_plan().counts_turns(position - @latest_start(), source)
   @counts_at_start(source)
-  prove every number in 0..@supply(source) {
-    (@place(source, number) < position) == (number < count)
-  } by {
-    if number >= @shown_at_start(source) {
-      @places_by_latest(source, number - @shown_at_start(source))
-    }
-  }
 }
 
 pub proof fn History.counts_at_hand_over(self, position: Int, shown: [Size], source: Int) {

@@ -8,16 +8,12 @@ proof fn Layout.counts_turns(self, position: Int, source: Int) {
   claim @history.is_count_before(position, source, @places_before(position, source))
   decreases position
 
-  count = @places_before(position, source)
   if position == 0 {
-    prove every n in 0..@history.supply(source) { @history.place(source, n) >= 0 } by {
-      @history.place_is_inside(source, n)
-    }
+    prove every n in 0..@history.supply(source) { @history.place(source, n) >= 0 }
   } else if @locate(position - 1) is some(origin) {
     @counts_turns(position - 1, source)
     turn = @sources[origin.source].turn_for(origin.index, origin.occurrence)
     @history.counts_past(origin.source, turn, source, @places_before(position - 1, source))
-    prove @history.is_count_before(position, source, count)
   }
 }
 
@@ -73,8 +69,6 @@ pub proof fn Layout.shows_next_item(self, position: Int, origin: Origin) {
         @places_before(position, origin.source),
       )
     }
-  } else {
-    own.starts_in_order(origin.index, origin.occurrence)
   }
 }
 
@@ -90,9 +84,7 @@ proof fn Layout.counts_appearances(self, position: Int, source: Int, index: Int)
 
   decreases position
 
-  if position == 0 {
-    own.turns_are_apart(index, 0, index, 0)
-  } else if @locate(position - 1) is some(origin) {
+  if position > 0 and @locate(position - 1) is some(origin) {
     @counts_appearances(position - 1, source, index)
     if origin.source == source {
       @shows_next_turn(position - 1, origin)

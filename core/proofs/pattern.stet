@@ -56,30 +56,17 @@ internal proof fn Schedule.compares_rounds(
   count = @timetables.size
   pattern.shares_add_up(count)
   others.shares_add_up(count)
-  if pattern.has_same_round(others) {
-    prove pattern.round_size() == others.round_size()
-    prove every source in 0..count { @timetables[source] == other.timetables[source] } by {
-      @timetables[source].is_determined(other.timetables[source], runs_of(pattern.counts, source))
-    }
-  }
 
-  if @timetables == other.timetables {
-    prove pattern.gives(0, @timetables[0]) and others.gives(0, @timetables[0])
-    prove pattern.order == others.order
-    if pattern.order is :as_written {
-      prove every at, pair in pattern.counts { others.counts[at] == pair } by {
-        own = runs_of(pattern.counts, pair.0)
-        @timetables[pair.0].has_only_these_runs(own, runs_of(others.counts, pair.0))
-        lists_each_run(pattern.counts, pair.0)
-        lists_each_run(others.counts, pair.0)
-      }
-    } else {
-      prove every source: Int { pattern.share(source) == others.share(source) } by {
-        if not 0 <= source < count {
-          has_no_share(pattern.counts, source)
-          has_no_share(others.counts, source)
-        }
-      }
+  // Ratios with the same shares have rounds of the same size, and so the same timetables.
+  if pattern.has_same_round(others) { prove pattern.round_size() == others.round_size() }
+
+  // Each run of a cycle can be read back from its source's timetable.
+  if @timetables == other.timetables and pattern.order is :as_written {
+    prove every at, pair in pattern.counts { others.counts[at] == pair } by {
+      own = runs_of(pattern.counts, pair.0)
+      @timetables[pair.0].has_only_these_runs(own, runs_of(others.counts, pair.0))
+      lists_each_run(pattern.counts, pair.0)
+      lists_each_run(others.counts, pair.0)
     }
   }
 }
@@ -96,11 +83,6 @@ proof fn lists_each_run(counts: [(Int, Int)], source: Int) {
   }
 
   if counts.size > 0 { lists_each_run(counts[..counts.size - 1], source) }
-}
-
-proof fn has_no_share(counts: [(Int, Int)], source: Int) {
-  require not is_counted(counts, source)
-  claim share_in(counts, source) == 0
 }
 
 internal proof fn Pattern.shares_add_up(self, source_count: Int) {
@@ -131,21 +113,9 @@ internal proof fn Pattern.reach_has_room(self, source_count: Int, source: Int, t
   require @is_valid_for(source_count), 0 <= source < source_count, turns >= 0
   claim @reach(source, turns) >= turns
 
-  share_is_in_round(@counts, source)
   in_rounds = (if @share(source) > 0 { turns / @share(source) + 2 } else { 0 }) * @round_size()
-  prove if @share(source) > 0 {
-    in_rounds >= (turns / @share(source) + 2) * @share(source) >= turns
-  }
 
   pins_leave_room(@pins, source, turns, in_rounds)
-}
-
-proof fn share_is_in_round(counts: [(Int, Int)], source: Int) {
-  require every pair in counts { pair.1 >= 1 }
-  claim 0 <= share_in(counts, source) <= counts.sum(pair => pair.1)
-  claim if is_counted(counts, source) { share_in(counts, source) > 0 }
-
-  if counts.size > 0 { share_is_in_round(counts[..counts.size - 1], source) }
 }
 
 proof fn pins_leave_room(pins: [Every], source: Int, turns: Int, in_rounds: Int) {

@@ -79,10 +79,6 @@ pub proof fn Pin.keeps_period(self, counted: Int, position: Int) {
 
   period = @gap + 1
   steps_at_multiples(counted, position, period)
-  prove @own_before(position)
-    == max(min((position + counted % period) / period, @supply), position - @inner_size)
-  prove @own_before(position + 1)
-    == max(min((position + 1 + counted % period) / period, @supply), position + 1 - @inner_size)
 }
 
 proof fn steps_at_multiples(counted: Int, position: Int, period: Int) {

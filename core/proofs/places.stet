@@ -244,6 +244,8 @@ proof fn is_within_reach(
   if pins.last() is some(pin) {
     under = pins[..pins.size - 1]
     earlier = wanted[..wanted.size - 1]
+
+    // The last pin's own turns are a period apart, and it stretches the wait for any other.
     if pin.source == turn.source {
       pin.own_is_not_late(turn.number, turns)
     } else {

@@ -13,7 +13,6 @@ proof fn Layout.is_not_late(self, source: Int, number: Int, turns: Int) {
   @history.counts_at_start(source)
   if own >= 0 {
     share = @pattern.share(source)
-    @history.places_by_latest(source, own)
     @pattern.shares_add_up(@sources.size)
     has_whole_round(self, @sources.size)
     if plan.merge.has(source, own) { plan.merge.is_not_late(source, own, turns) }
@@ -44,7 +43,6 @@ pub proof fn Layout.reaches_item(self, source: Int, index: Int) {
 
   own = @sources[source]
   turn = own.turn_for(index, 0)
-  own.starts_in_order(index, 0)
   own.debuts_in_time(index)
   @pattern.reach_has_room(@sources.size, source, index + 1)
   @history.counts_at_start(source)

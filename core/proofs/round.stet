@@ -58,13 +58,7 @@ pub proof fn Merge.counts_turns(self, position: Int, source: Int) {
   require 0 <= position <= min(@size, Size.largest()), 0 <= source < @lanes.size
   claim @is_count_before(position, source, @count_before(position, source))
 
-  if @turn_in(position - 1) is some(last) {
-    count_through(self, source, last.source, last.number)
-  } else {
-    prove every n in 0..@lanes[source].supply { @place(source, n) >= 0 } by {
-      @place_is_inside(source, n)
-    }
-  }
+  if @turn_in(position - 1) is some(last) { count_through(self, source, last.source, last.number) }
 }
 
 // A merge that takes over with these counts starts just after the last turn that was filled.
@@ -77,7 +71,6 @@ pub proof fn Merge.hands_over_round(self, start: Slot, position: Int, source: In
   claim timetable.has_had(source, missed, @slot_at(position - 1) else start)
 
   if @slot_at(position - 1) is some(last) {
-    prove @has_slot(last)
     prove every turn in 0..timetable.turns {
       (turn < missed) != last.is_before(Slot { tick: timetable.due_at(turn), source, turn })
     } by {
@@ -180,20 +173,7 @@ proof fn waits_for_next_slot(merge: Merge, start: Slot, position: Int, other: Sl
 
   keeps_up(merge, start, position, other.source)
   merge.hands_over_round(start, position, other.source)
-  missed = merge.missed_before(position, other.source)
-  wraps_once(lane, other.source, count, round_before(merge, position), missed)
   lane.timetable.keeps_order(next.turn, other.turn)
-}
-
-proof fn wraps_once(lane: Lane, source: Int, number: Int, round: Int, missed: Int) {
-  require 0 <= number < lane.supply, 0 <= missed <= lane.timetable.turns
-  require lane.missed + number == round * lane.timetable.turns + missed
-
-  spec slot = lane.slot_of(source, number)
-  spec wraps = missed == lane.timetable.turns
-  claim lane.round_of(number) == round + if wraps { 1 } else { 0 }
-  claim slot.turn == (if wraps { 0 } else { missed })
-    and slot.tick == lane.timetable.due_at(slot.turn)
 }
 
 // How long a turn can wait
@@ -212,7 +192,6 @@ pub proof fn Merge.is_not_late(self, source: Int, number: Int, turns: Int) {
     < (turns / @lanes[source].timetable.turns + 2) * @round_size(@lanes.size)
 
   lane = @lanes[source]
-  prove lane.round_of(number) <= turns / lane.timetable.turns + 1
   is_within_round(self, @lanes.size, source, number, turns / lane.timetable.turns + 2)
 }
 
@@ -222,10 +201,5 @@ proof fn is_within_round(merge: Merge, count: Int, source: Int, number: Int, rou
   claim total_ahead(merge, count, source, number) + (if source < count { 1 } else { 0 })
     <= rounds * merge.round_size(count)
 
-  if count > 0 {
-    is_within_round(merge, count - 1, source, number, rounds)
-    turns = merge.lanes[count - 1].timetable.turns
-    prove ahead(merge, count - 1, source, number) + (if source == count - 1 { 1 } else { 0 })
-      <= rounds * turns
-  }
+  if count > 0 { is_within_round(merge, count - 1, source, number, rounds) }
 }

@@ -91,7 +91,6 @@ pub proof fn Layout.stops_for_a_reason(self) {
       not @ends_feed(source) and not @repeats_items(source)
     } by {
       @uses_supply(source)
-      @places_fit_items(@end, source)
     }
   } else {
     prove every at, source in @sources {

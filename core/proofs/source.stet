@@ -43,11 +43,6 @@ pub proof fn Source.turns_are_apart(self, i: Int, m: Int, j: Int, n: Int) {
   if second < first { laps_are_apart(@stretches, second, first) }
 }
 
-pub proof fn Source.starts_in_order(self, index: Int, occurrence: Int) {
-  require @has(index, occurrence)
-  claim @turn_for(index, occurrence) >= index
-}
-
 // An item first appears no later than in the first lap that has them all.
 pub proof fn Source.debuts_in_time(self, index: Int) {
   require 0 <= index < @size()

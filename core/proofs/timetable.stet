@@ -88,28 +88,18 @@ proof fn is_first_run_past(counts: [(Int, Int)], turn: Int, at: Int) {
   if at < counts.size - 1 { is_first_run_past(counts[..counts.size - 1], turn, at) }
 }
 
-pub proof fn Timetable.is_determined(self, other: Timetable, counts: [(Int, Int)]) {
-  require @ticks == other.ticks, @turns == other.turns
-  require (@is_spread() and other.is_spread()) or (@has_runs(counts) and other.has_runs(counts))
-  claim self == other
-}
-
 pub proof fn Timetable.has_only_these_runs(self, counts: [(Int, Int)], others: [(Int, Int)]) {
   require @has_runs(counts), @has_runs(others)
   claim counts == others
 
   prove every at in 0..counts.size { counts[at].1 == others[at].1 } by {
     prove counts[..at + 1].sum(pair => pair.1) == others[..at + 1].sum(pair => pair.1)
-    prove counts[..at].sum(pair => pair.1) == others[..at].sum(pair => pair.1)
   }
 }
 
 pub proof fn Timetable.keeps_order(self, turn: Int, later: Int) {
   require 0 <= turn < @turns, 0 <= later < @turns
   claim if turn <= later { @due_at(turn) <= @due_at(later) }
-
-  counts_earlier_turns(self, turn, @due_at(later) + 1)
-  counts_earlier_turns(self, later, @due_at(later) + 1)
 }
 
 // Whether just the first `count` of a source's turns in the round are over, once `cursor` is.

@@ -80,10 +80,6 @@ proof fn Layout.is_only_count(self, position: Int, source: Int, count: Int) {
   claim count == @places_before(position, source)
 
   @counts_turns(position, source)
-  fewer = min(count, @places_before(position, source))
-  prove if fewer < @history.supply(source) {
-    (@history.place(source, fewer) < position) == (fewer < count)
-  }
 }
 
 proof fn Layout.hands_over_round(self, missed: [Size]) {
@@ -126,7 +122,6 @@ proof fn Layout.stands_as_planned(self, position: Int, source: Int) {
 
   @history.counts_by_latest(position, source)
   @is_only_count(position, source, @history.shown_at_start(source) + count)
-  @places_fit_items(position, source)
 }
 
 // The turns that can be taken are those of the merge's sources that haven't run out.
@@ -199,12 +194,7 @@ pub proof fn Layout.takes_its_turn(self, position: Int) {
   }
 
   plan.follows_pins(@schedule.pins, start, @history.latest_shown(), position - start, lists)
-  if chosen is some(source) {
-    count = plan.count_before(position - start, source)
-    @stands_as_planned(position, source)
-    @history.places_by_latest(source, count)
-    @fills_or_ends(position, source)
-  }
+  if chosen is some(source) { @fills_or_ends(position, source) }
 }
 
 // A list's next turn has its next item, unless the feed ends on it.
@@ -220,6 +210,8 @@ proof fn Layout.fills_or_ends(self, position: Int, source: Int) {
 
   count = @places_before(position, source)
   @history.place_is_inside(source, count)
+
+  // No other turn shares the position, whether it shows an item or marks the end.
   if @locate(position) is some(origin) {
     turn = @sources[origin.source].turn_for(origin.index, origin.occurrence)
     @history.places_are_apart(source, count, origin.source, turn)
@@ -230,7 +222,6 @@ proof fn Layout.fills_or_ends(self, position: Int, source: Int) {
       }
     } by {
       @history.places_are_apart(source, count, at, own.size())
-      @history.places_are_apart(at, own.size(), source, count)
     }
   }
 }
