@@ -8,12 +8,13 @@
 
 ## Rules that must always hold
 1. Each list's items appear in their own order, and none is skipped.
-2. Each item appears exactly once, unless its list repeats or the feed ends before it.
+2. Each item appears exactly once, unless its list repeats, or the feed ends or is cut off at 2^56 positions before it.
 3. Translating a position to its source and back gives the same position, and so does the other way round.
 4. What has been frozen never changes, whatever is appended and whichever pattern is set.
 5. The feed follows its pattern, and a list that runs out drops out, repeats or ends the feed, as its owner chose.
 6. Finding a position doesn't generate the positions before it.
-7. A call that's refused changes nothing.
+7. A valid call is accepted. Any other fails with a `Problem`, and changes nothing.
+8. A page has the same items as `get` gives, up to the feed's end.
 
 ## Other rules
 - In a ratio whose shares add up to W, turn n of a list with share w aims for place (n + ½) × W / w of the round, rounded down. Turns go in order of their aims, and a tie goes to the lower source number.

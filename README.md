@@ -72,23 +72,46 @@ If your lists are in a database, or have different types, use a `Layout`, which 
 ## Costs and limits
 A translation takes time in proportion to the number of lists, plus some binary searches, however far along the position is. In bench/main.stet, going there and back among a trillion items takes 0.5 to 4 µs with three lists, and 0.2 ms with a thousand. A change costs a few translations, and one more for each list that can end the feed. The first change after each new freeze also keeps a few words for each list, for good.
 
-Positions, a list's size and the sum of a pattern's counts can go up to 2^56. A feed that would be longer is cut off there, and counts as endless.
+Positions, a list's size and the sum of a pattern's counts can go up to 2^56. A feed that would be longer is cut off there, and counts as endless. An item whose turn would come later has no position. `page` holds all that it returns in memory, so give it a modest `count` if the feed may be endless.
 
 ## What's proved
-These hold for any pattern, after any series of changes. proved.stet states most of them.
+These hold for any number of lists and any pattern, after any series of changes. proved.stet states most of them, and the claims in weave.stet say what each change does. The terms that they use, such as what a pattern means, are defined in core/rules/.
+
+**Positions and items**
 - Translating a position to its source and back returns the same position, and so does the other way round.
 - Every position before the feed's end has an item that exists, and `get` returns the one that `locate` names.
-- If an item appears, then each one before it in its list has appeared earlier.
-- No item appears twice, unless its list repeats.
-- If every list drops out and the feed has a size, then every item appears.
-- A frozen position keeps its item and its origin, whatever is frozen, appended or set afterward.
-- A change that's refused changes nothing, and no call panics.
+- `page` returns just what `get` does, and stops early only where the feed does.
 
-The positions are proved on `Layout`, which a `Feed` passes its calls to. What involves items is proved for feeds of Text.
+**Order**
+- A list starts from its first item, and each of its positions has the item after its last one. Only a list that repeats starts again. Past the frozen part it does so only after its last item, in every lap.
+- No item appears twice, unless its list repeats, and `occurrence` is the number of times that it has appeared before.
+
+**The pattern and the end**
+- Each position that isn't frozen goes to the list whose turn it is, by the cycle or ratio and each `with_every`. Only a list that has dropped out, or has nothing to repeat, is passed over.
+- The feed ends just where no list is left, or at the first turn that a list which ends it can't fill.
+- If no list ends the feed, its size is the number of items. It's endless only if a list with items repeats, or if there are 2^56 items or more.
+
+**Nothing is lost**
+- If every list drops out and the feed has a size, then every item appears.
+- Whatever the lists do when they run out, each item appears by a deadline, unless a list has ended the feed before then. Counting from the end of the frozen part, the deadline allows the rounds that the list needs to get from its first item to that one, at most two more, and the places that each `with_every` takes. This says nothing of an item whose deadline is past position 2^56.
+- So in the pattern at the top of this page, if no list ends the feed, every item of a list of up to 10^15 appears, however the notices repeat, while up to 10^15 positions are frozen.
+
+**Changes**
+- A frozen position keeps its item and its origin, whatever is frozen, appended or set afterward.
+- `freeze` fixes as many positions as it's asked to, and moves nothing.
+- After an append, or a pattern with the same runs or shares, the round carries on from its last frozen turn. Any other cycle or ratio starts from its first turn.
+- Every valid pattern, freeze and append is accepted. Any other fails, and changes nothing.
+- No call panics or loops for ever.
+
+### Where the proofs stop
+- The positions are proved on `Layout`, and a `Feed` is proved to answer as its layout does. What involves a `Feed` is proved for feeds of Text.
+- The deadline is for the feed as it stands. A caller who keeps freezing and starting a new cycle before a list's turn can hold that list back.
+- Running out of memory isn't covered.
+
+No rule relies on a check at run time.
 
 ## What's only tested
-- That the feed follows the pattern, ends in the right place and repeats a list in order, and that `occurrence` counts properly. tests/model.tests compares all of that with a feed that's generated one place at a time.
-- That no item is lost in a feed where some list repeats or ends it, apart from those past the end.
-- `page`, and which patterns are refused.
-
-The speed is only measured.
+- Which `Problem` a refusal gives, and its message.
+- Feeds of items other than Text.
+- That a position is found without generating the ones before it. Tests translate and freeze far along in feeds of up to 2^56 positions, and the speed itself is only measured.
+- That core/rules/ says what this page and NOTES.md do. tests/model.tests has a second reading of them, which generates a feed one place at a time. Both `Layout` and `Feed` are compared with it, for one to nine lists, through changes and refusals.
