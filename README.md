@@ -93,7 +93,7 @@ These hold for any number of lists and any pattern, after any series of changes.
 
 **Nothing is lost**
 - If every list drops out and the feed has a size, then every item appears.
-- Whatever the lists do when they run out, each item appears by a deadline, unless a list has ended the feed before then. Counting from the end of the frozen part, the deadline allows the rounds that the list needs to get from its first item to that one, at most two more, and the places that each `with_every` takes. This says nothing of an item whose deadline is past position 2^56.
+- Whatever the lists do when they run out, each item appears by a deadline, unless a list has ended the feed before then. Counting from the end of the frozen part, the deadline allows the rounds that the list needs to get from its first item to that one, at most two more, and the places that each `with_every` takes. A list with fixed places is allowed a period for each item in place of the rounds. This says nothing of an item whose deadline is past position 2^56.
 - So in the pattern at the top of this page, if no list ends the feed, every item of a list of up to 10^15 appears, however the notices repeat, while up to 10^15 positions are frozen.
 
 **Changes**
