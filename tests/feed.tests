@@ -33,6 +33,22 @@ test "a page stops where the feed does" {
   expect feed.page(44, 5).is_empty() and feed.get(44) is none and feed.get(-1) is none
 }
 
+test "a page may reach outside the feed, on either side and by any amount" {
+  feed = news()
+  (from, count, items) = each(
+    (-2, 5, "a0 a1 a2"),
+    (-5, 5, ""),
+    (3, -1, ""),
+    (42, Int.max_value(), "a38 a39"),
+    (Int.max_value(), Int.max_value(), ""),
+    (Int.min_value(), Int.max_value(), ""),
+    (Int.min_value(), Int.min_value(), ""),
+    (-Int.max_value() + 1, Int.max_value(), "a0"),
+  )
+
+  expect feed.page(from, count).join(" ") == items
+}
+
 test "appending and changing the pattern only reweave what isn't frozen" {
   var feed = news()
   seen = feed.page(0, 13)

@@ -212,6 +212,19 @@ test "a change that's refused leaves the feed as it was" {
   expect shown(layout) == "a0 b0 a1" and layout.frozen() == 0
 }
 
+test "a list can't grow by a negative number, or by more than a list can have" {
+  var layout = dropping([2, 1], Pattern.cycle([(a, 1), (b, 1)]))
+  count = each(Int.min_value(), -1, Size.largest() + 1, Int.max_value())
+  expect layout.grow(b, count) fails _
+  expect shown(layout) == "a0 b0 a1"
+}
+
+test "a list can't start with a negative size, or with more than a list can have" {
+  size = each(Int.min_value(), -1, Size.largest() + 1, Int.max_value())
+  pattern = Pattern.cycle([(a, 1), (b, 1)])
+  expect Layout.new([Extent { size: 2 }, Extent { size }], pattern) fails _
+}
+
 fn message(problem: Problem) -> Text { "{problem}" }
 
 test message {
