@@ -247,3 +247,30 @@ pub fn frozen_part_stays(edit feed: Feed<Text>, changes: [Change]) {
     }
   }
 }
+
+// No number makes a call panic. `must not panic` can't show that alone: a parameter or a field with
+// a narrower type than Int is tested in the caller's code. So these callers pass any Int for each.
+pub fn feed_takes_any_numbers(edit feed: Feed<Text>, x: Int, y: Int, z: Int) {
+  claim never panics
+
+  _ = feed.get(x)
+  _ = feed.page(x, y)
+  _ = feed.items(x)
+  _ = feed.locate(x)
+  _ = feed.position_of(Origin { source: x, index: y, occurrence: z })
+  feed.freeze(x) catch _ {}
+  feed.append(x, ["item"]) catch _ {}
+  feed.set_pattern(Pattern.cycle([(x, y)]).with_every(z, x)) catch _ {}
+}
+
+pub fn layout_takes_any_numbers(edit layout: Layout, x: Int, y: Int, z: Int) {
+  claim never panics
+
+  _ = Layout.new([Extent { size: x }], Pattern.ratio([(y, z)])) catch _ {}
+  _ = layout.extent(x)
+  _ = layout.locate(x)
+  _ = layout.position_of(Origin { source: x, index: y, occurrence: z })
+  layout.freeze(x) catch _ {}
+  layout.grow(x, y) catch _ {}
+  layout.set_pattern(Pattern.ratio([(x, y)]).with_every(z, x)) catch _ {}
+}
