@@ -14,7 +14,7 @@
 5. The feed follows its pattern, and a list that runs out drops out, repeats or ends the feed, as its owner chose.
 6. Finding a position doesn't generate the positions before it.
 7. A valid call is accepted. Any other fails with a `Problem`, and changes nothing.
-8. A page has the same items as `get` gives, up to the feed's end.
+8. A page has the same items as `get` gives, from the feed's start up to its end.
 
 ## Other rules
 - In a ratio whose shares add up to W, turn n of a list with share w aims for place (n + ½) × W / w of the round, rounded down. Turns go in order of their aims, and a tie goes to the lower source number.

@@ -58,7 +58,7 @@ Positions and indexes count from 0. A call that's refused fails with a `Problem`
 | Call | What it does |
 |-|-|
 | `get(position)` | Returns the item there, or none. |
-| `page(from, count)` | Returns copies of up to `count` items. |
+| `page(from, count)` | Returns copies of the items at `count` positions, leaving out any that are before the start or past the end. So `page(-2, 5)` has three items. |
 | `size()` | Returns the number of positions, or none if the feed is endless. |
 | `locate(position)` | Returns an `Origin { source, index, occurrence }`, or none. `occurrence` counts that item's earlier appearances. |
 | `position_of(origin)` | Returns where an item appears, or none. Leave out `occurrence` for its first appearance. |
@@ -67,7 +67,7 @@ Positions and indexes count from 0. A call that's refused fails with a `Problem`
 | `set_pattern(pattern)` | Reweaves what isn't frozen by another pattern. |
 | `items(source)` | Returns one of the lists. |
 
-If your lists are in a database, or have different types, use a `Layout`, which needs only their sizes. Make one with `Layout.new([Extent { size, when_exhausted }, …], pattern)`. It has the calls above that involve no items, with `grow(source, count)` in place of `append` and `extent(source)` in place of `items`.
+If your lists are in a database, or have different types, use a `Layout`, which needs only their sizes. Make one with `Layout.new([Extent { size, when_exhausted }, …], pattern)`. It has the calls above that involve no items, with `grow(source, count)` in place of `append` and `extent(source)` in place of `items`. A negative size or `count` is refused.
 
 ## Costs and limits
 A translation takes time in proportion to the number of lists, plus some binary searches, however far along the position is. In bench/main.stet, going there and back among a trillion items takes 0.5 to 4 µs with three lists, and 0.2 ms with a thousand. A change costs a few translations, and one more for each list that can end the feed. The first change after each new freeze also keeps a few words for each list, for good.
@@ -80,7 +80,7 @@ These hold for any number of lists and any pattern, after any series of changes.
 **Positions and items**
 - Translating a position to its source and back returns the same position, and so does the other way round.
 - Every position before the feed's end has an item that exists, and `get` returns the one that `locate` names.
-- `page` returns just what `get` does, and stops early only where the feed does.
+- `page` returns just what `get` does, and leaves out only the positions that the feed doesn't have.
 
 **Order**
 - A list starts from its first item, and each of its positions has the item after its last one. Only a list that repeats starts again. Past the frozen part it does so only after its last item, in every lap.
@@ -101,7 +101,7 @@ These hold for any number of lists and any pattern, after any series of changes.
 - `freeze` fixes as many positions as it's asked to, and moves nothing.
 - After an append, or a pattern with the same runs or shares, the round carries on from its last frozen turn. Any other cycle or ratio starts from its first turn.
 - Every valid pattern, freeze and append is accepted. Any other fails, and changes nothing.
-- No call panics or loops for ever.
+- No call panics or loops for ever, whatever numbers it's given.
 
 ### Where the proofs stop
 - The positions are proved on `Layout`, and a `Feed` is proved to answer as its layout does. What involves a `Feed` is proved for feeds of Text.

@@ -12,10 +12,14 @@ pub proof fn feed_goes_by_its_layout(feed: Feed<Text>, position: Int, origin: Or
   claim feed.items(origin.source)?.size == layout.extent(origin.source)?.size
 }
 
-// A page has just what `get` gives, and stops early only where the feed does.
-pub proof fn page_agrees_with_get(feed: Feed<Text>, from: Size, count: Size) {
+// A page has just what `get` gives, and leaves out only the positions that the feed doesn't have.
+pub proof fn page_agrees_with_get(feed: Feed<Text>, from: Int, count: Int) {
   spec page = feed.page(from, count)
-  claim page.size <= count and every at in 0..count { page.get(at) == feed.get(from + at) }
+  spec first = max(from, 0)
+  claim page.size <= max(from + count - first, 0)
+  claim every position in first..min(from + count, Int.max_value()) {
+    page.get(position - first) == feed.get(position)
+  }
 }
 
 // Translating a position to its source and back returns the same position.

@@ -81,14 +81,17 @@ pub fn Feed.get(self, position: Int) -> read T? {
   @lists[origin.source][origin.index]
 }
 
-// Returns copies of `count` items from a position on, or fewer if the feed ends first.
-pub fn Feed.page<T: Owned + Copy>(self, from: Size, count: Size) -> List<T> {
+// Returns copies of the items at `count` positions from `from` on. Positions that are before the
+// feed's start or past its end are left out.
+pub fn Feed.page<T: Owned + Copy>(self, from: Int, count: Int) -> List<T> {
   claim terminates
-  claim result.size == min(count, max((@size() else Size.largest()) - from, 0))
-  claim every at, item in result { @get(from + at) is some(own) and identical(item, own) }
+  claim result.size == max(min(from + count, @size() else Size.largest()) - max(from, 0), 0)
+  claim every at, item in result {
+    @get(max(from, 0) + at) is some(own) and identical(item, own)
+  }
 
   var items = List<T>()
-  for position in from..from + count { items.push(@get(position) else break) }
+  for position in max(from, 0)..from.saturating_add(count) { items.push(@get(position) else break) }
   items
 }
 

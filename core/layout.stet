@@ -10,8 +10,8 @@ import ./problem { Problem }
 import ./rules/slot { Slot, round_start }
 import ./source { Showing, Source, WhenExhausted }
 
-// What a layout needs to know about a list.
-pub data Extent { size: Size, when_exhausted: WhenExhausted = :drops_out }
+// What a layout needs to know about a list. Its size is checked when it's given to a layout.
+pub data Extent { size: Int, when_exhausted: WhenExhausted = :drops_out }
 
 // Where the item at some position comes from: a list, and an index in it. `occurrence` counts the
 // times that the item has appeared earlier in the feed, so it's 0 unless the list repeats.
@@ -40,13 +40,22 @@ pub type Layout {
   claim every at, source in @sources { source.steady_from() < max(@history.shown_at_start(at), 1) }
 
 pub fn Layout.new(extents: [Extent], pattern: Pattern) -> Layout fails Problem {
-  claim succeeds == pattern.is_valid_for(extents.size)
+  claim succeeds
+    == (pattern.is_valid_for(extents.size)
+      and every extent in extents { 0 <= extent.size <= Size.largest() })
   claim if succeeds {
     result.frozen() == 0 and every source: Int { result.extent(source) == extents.get(source) }
   }
 
   claim if succeeds {
     result.pattern_in_force() == pattern and result.cursor_at(0) == round_start()
+  }
+
+  for source, extent in extents {
+    invariant every earlier in extents[..source] { 0 <= earlier.size <= Size.largest() }
+
+    if extent.size < 0 { fail :negative_size(source) }
+    if extent.size > Size.largest() { fail :list_too_long(source) }
   }
 
   schedule = pattern.schedule(extents.size)
@@ -131,9 +140,9 @@ pub fn Layout.freeze(edit self, count: Int) fails Problem {
 }
 
 // Records that a list has `count` more items at its end, and reweaves what isn't frozen.
-pub fn Layout.grow(edit self, source: Int, count: Size) fails Problem {
+pub fn Layout.grow(edit self, source: Int, count: Int) fails Problem {
   claim succeeds
-    == ((old self).extent(source) is some(extent) and extent.size + count <= Size.largest())
+    == ((old self).extent(source) is some(extent) and 0 <= count <= Size.largest() - extent.size)
   claim if fails { identical(self, old self) }
   claim if succeeds {
     every other: Int {
@@ -153,6 +162,7 @@ pub fn Layout.grow(edit self, source: Int, count: Size) fails Problem {
   claim @cursor_at(@frozen()) == (old self).cursor_at(@frozen())
 
   if not 0 <= source < @sources.size { fail :unknown_source(source) }
+  if count < 0 { fail :negative_size(source) }
   if count > Size.largest() - @sources[source].size() { fail :list_too_long(source) }
   if count == 0 { return }
 

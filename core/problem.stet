@@ -16,6 +16,8 @@ pub type Problem =
   | cannot_freeze(Int)
   // This list would have more than 2^56 items.
   | list_too_long(Int)
+  // This list was given a negative size, or a negative number of new items.
+  | negative_size(Int)
 
 Problem is Shown {
   fn text(self) -> Text {
@@ -28,6 +30,7 @@ Problem is Shown {
       :named_twice(source) => "source {source} has fixed places, so it can't have other turns too"
       :cannot_freeze(count) => "the feed doesn't have {count} positions to freeze"
       :list_too_long(source) => "source {source} can't have more than 2^56 items"
+      :negative_size(source) => "source {source} can't be given a negative number of items"
     }
   }
 }

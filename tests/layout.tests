@@ -5,7 +5,7 @@ const b = 1
 const c = 2
 
 // Lays out lists that drop out when they're exhausted.
-fn dropping(sizes: [Size], pattern: Pattern) -> Layout {
+fn dropping(sizes: [Int], pattern: Pattern) -> Layout {
   Layout.new(sizes.map(size => Extent { size }), pattern)
 }
 
@@ -214,15 +214,15 @@ test "a change that's refused leaves the feed as it was" {
 
 test "a list can't grow by a negative number, or by more than a list can have" {
   var layout = dropping([2, 1], Pattern.cycle([(a, 1), (b, 1)]))
-  count = each(Int.min_value(), -1, Size.largest() + 1, Int.max_value())
-  expect layout.grow(b, count) fails _
+  expect layout.grow(b, each(Int.min_value(), -1)) fails :negative_size(1)
+  expect layout.grow(b, each(Size.largest() + 1, Int.max_value())) fails :list_too_long(1)
   expect shown(layout) == "a0 b0 a1"
 }
 
 test "a list can't start with a negative size, or with more than a list can have" {
-  size = each(Int.min_value(), -1, Size.largest() + 1, Int.max_value())
   pattern = Pattern.cycle([(a, 1), (b, 1)])
-  expect Layout.new([Extent { size: 2 }, Extent { size }], pattern) fails _
+  expect dropping([2, each(Int.min_value(), -1)], pattern) fails :negative_size(1)
+  expect dropping([2, each(Size.largest() + 1, Int.max_value())], pattern) fails :list_too_long(1)
 }
 
 fn message(problem: Problem) -> Text { "{problem}" }
@@ -236,6 +236,7 @@ test message {
   :named_twice(7)    => "source 7 has fixed places, so it can't have other turns too"
   :cannot_freeze(7)  => "the feed doesn't have 7 positions to freeze"
   :list_too_long(7)  => "source 7 can't have more than 2^56 items"
+  :negative_size(7)  => "source 7 can't be given a negative number of items"
 }
 
 test "an endless feed can be frozen far along, or to its last position" {
