@@ -49,6 +49,17 @@ test "a thousand lists can each have fixed places" {
   expect layout.locate(0) == Origin { source: 0, index: 0 }
 }
 
+test "each of three thousand lists that end the feed can get a new item" {
+  count = 3000
+  extents = List.filled(count, Extent { size: 10, when_exhausted: :ends_feed })
+  var layout = Layout.new(extents, Pattern.cycle(List.filled_by(count, source => (source, 1))))
+  layout.freeze(20)
+  for source in 0..count {
+    layout.grow(source, 1)
+    expect layout.size() == 10 * count + source + 1
+  }
+}
+
 test "a long session reads back as it was shown" {
   sources: List<Source<Int>> = [
     Source { items: [], when_exhausted: :ends_feed },
