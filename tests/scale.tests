@@ -1,6 +1,6 @@
 // Feeds that are too long, too wide or too often changed for the model to follow.
 
-import weave { Extent, Feed, Layout, Origin, Pattern, Source }
+import weave { Extent, Feed, Layout, Origin, Pattern, Source, WhenExhausted }
 
 type Share = Int where 1 <= it <= 1_000_000_000_000
 
@@ -58,6 +58,36 @@ test "each of three thousand lists that end the feed can get a new item" {
     layout.grow(source, 1)
     expect layout.size() == 10 * count + source + 1
   }
+}
+
+type Weaving = cycle | ratio | fixed_places
+
+fn woven(weaving: Weaving, count: Size) -> Pattern {
+  counts = List.filled_by(count, source => (source, source % 7 + 1))
+  match weaving {
+    :cycle => Pattern.cycle(counts)
+    :ratio => Pattern.ratio(counts)
+    :fixed_places => {
+      var pattern = Pattern.cycle([(0, 1)])
+      for source in 1..count { pattern = pattern.with_every(count + source, source) }
+      pattern
+    }
+  }
+}
+
+// With this many lists, a call that went through them all for each list would run out of steps.
+test "no call takes time in the square of the number of lists" {
+  count = 100_000
+  when_exhausted = each(WhenExhausted.all)
+  pattern = woven(each(Weaving.all), count)
+  extents = List.filled_by(count, source => Extent { size: count - source, when_exhausted })
+  var layout = Layout.new(extents, pattern)
+  middle = (layout.size() else count * count) / 2
+  origin = layout.locate(middle) else panic("the feed has no middle")
+  layout.freeze(middle + 1)
+  layout.grow(count - 1, 1)
+  layout.set_pattern(pattern)
+  expect layout.locate(middle) == origin and layout.position_of(origin) == middle
 }
 
 test "a long session reads back as it was shown" {
