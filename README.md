@@ -70,7 +70,7 @@ Positions and indexes count from 0. A call that's refused fails with a `Problem`
 If your lists are in a database, or have different types, use a `Layout`, which needs only their sizes. Make one with `Layout.new([Extent { size, when_exhausted }, …], pattern)`. It has the calls above that involve no items, with `grow(source, count)` in place of `append` and `extent(source)` in place of `items`. A negative size or `count` is refused.
 
 ## Costs and limits
-A translation takes time in proportion to the number of lists, plus some binary searches, however far along the position is. In bench/main.stet, going there and back among a trillion items takes 0.5 to 4 µs with three lists, and 0.2 ms with a thousand. A change costs a few translations, and one more for each list that can end the feed. The first change after each new freeze also keeps a few words for each list, for good.
+A translation takes time in proportion to the number of lists, plus some binary searches, however far along the position is. In bench/main.stet, going there and back among a trillion items takes 0.5 to 4 µs with three lists, and 0.2 ms with a thousand. A change costs a few translations. The first change after each new freeze also keeps a few words for each list, for good.
 
 Positions, a list's size and the sum of a pattern's counts can go up to 2^56. A feed that would be longer is cut off there, and counts as endless. An item whose turn would come later has no position. `page` holds all that it returns in memory, so give it a modest `count` if the feed may be endless.
 

@@ -58,6 +58,41 @@ pub fn History.position_of(self, turn: Turn) -> i128 {
   segment.start + segment.plan.position_of(Turn { source: turn.source, number })
 }
 
+// Returns the earliest position at which a marked source has its last turn. Each of them has to
+// have a turn in the latest plan.
+pub fn History.first_last_turn(self, marked: [Bool]) -> i128? {
+  proved require marked.size == @source_count()
+  proved require every source, is_marked in marked {
+    if is_marked { @shown_at_start(source) < @supply(source) }
+  }
+
+  claim every source, is_marked in marked {
+    if is_marked {
+      result is some(position) and position <= @place(source, @supply(source) - 1)
+    }
+  }
+
+  claim if result is some(position) {
+    position >= 0 and any source, is_marked in marked {
+      is_marked and position == @place(source, @supply(source) - 1)
+    }
+  }
+
+  prove every source, is_marked in marked {
+    if is_marked {
+      0
+        <= @place(source, @supply(source) - 1)
+        == @latest_start() + @latest_plan().place(source, @latest_plan().supply(source) - 1)
+    }
+  } by {
+    if is_marked {
+      place_in_segment(self, @segments.size - 1, source, @supply(source) - 1)
+    }
+  }
+
+  @latest().start + try @latest().plan.first_last_turn(marked)
+}
+
 // Counts each source's turns before a position in the latest plan.
 pub fn History.shown_before(self, position: Size) -> List<Size> {
   proved require @latest_start() <= position <= @limit()

@@ -272,17 +272,18 @@ fn plan_for(schedule: Schedule, sources: [Source], shown: [Size], missed: [Size]
   plan
 }
 
-// The feed stops at the first turn that a list which ends it can't fill.
+// The feed stops at the first turn that a list which ends it can't fill. That's the extra turn at
+// the end of such a list's supply.
 fn end_of(history: History, sources: [Source]) -> Size {
   proved require supplies_match(history, sources)
-  claim is_end(history, sources, result)
-
-  var end = min(history.size(), Size.largest())
-  for at, source in sources {
-    if source.when_exhausted is :ends_feed and source.size() < Size.largest() {
-      end = min(end, history.position_of(Turn { source: at, number: source.size() }))
-    }
+  proved require every at, source in sources {
+    if has_end_marker(source) { history.shown_at_start(at) <= source.size() }
   }
 
-  Size(end)
+  claim is_end(history, sources, result)
+
+  limit = min(history.size(), Size.largest())
+  ending =
+    sources.map(source => source.when_exhausted is :ends_feed and source.size() < Size.largest())
+  Size(min(limit, history.first_last_turn(ending) else limit))
 }

@@ -113,6 +113,29 @@ pub fn Merge.missed_at(self, position: Size) -> List<Size> {
   })
 }
 
+// Returns the source whose last turn comes first, of those that are marked and have any turns here.
+pub fn Merge.first_to_run_out(self, marked: [Bool]) -> Size? {
+  proved require marked.size == @lanes.size
+  claim @runs_out_first(result, marked, marked.size)
+
+  var first: Size? = none
+  for source, lane in @lanes {
+    invariant @runs_out_first(first, marked, source)
+
+    if not marked[source] or lane.supply == 0 { continue }
+    if first is some(other) {
+      proof ordered_by_time(self, source, lane.supply - 1, other, @lanes[other].supply - 1)
+
+      // A tie goes to the lower source number, which is the other's.
+      if lane.last_time().is_before(@lanes[other].last_time()) { first = source }
+    } else {
+      first = source
+    }
+  }
+
+  first
+}
+
 // Jumps ahead as if no more sources would run out. That never overshoots, and each jump either
 // lands on the answer or passes the round in which a source runs out.
 fn Merge.round_at(self, position: Size) -> Size {
@@ -186,6 +209,8 @@ fn Time.first_tick_behind(self, source: Size, turn: Turn) -> Size {
   if source < turn.source { @tick + 1 } else { @tick }
 }
 
+fn Time.is_before(self, other: Time) -> Bool { (@round, @tick) < (other.round, other.tick) }
+
 fn Lane.given_before(self, round: Size, tick: Size) -> Size {
   claim result == @given(round, tick)
 
@@ -199,4 +224,11 @@ fn Lane.time_of(self, number: Size) -> Time {
 
   turn = @missed + number
   Time { round: turn / @timetable.turns, tick: @timetable.tick_of(turn % @timetable.turns) }
+}
+
+fn Lane.last_time(self) -> Time {
+  require @supply > 0
+  claim @falls_at(@supply - 1, result.round, result.tick)
+
+  @time_of(@supply - 1)
 }

@@ -121,6 +121,37 @@ pub fn Plan.missed_at(self, position: Size) -> List<Size> {
   @merge.missed_at(@inner_positions(position)[0])
 }
 
+// Returns the earliest position at which a marked source has its last turn.
+pub fn Plan.first_last_turn(self, marked: [Bool]) -> i128? {
+  proved require marked.size == @source_count()
+  claim @is_first_last_turn(result, marked)
+
+  var first: i128? = none
+  if @merge.first_to_run_out(marked) is some(source) {
+    first = @merge.position_of(Turn { source, number: @merge.lanes[source].supply - 1 })
+  }
+
+  // A pin keeps what's under it in order, so only the first of those has to be followed up.
+  for at, pin in @pins {
+    invariant is_first_in(@merge, @pins[..at], first, marked)
+    invariant if first is some(position) {
+      0 <= position <= (@source_count() + at) * Size.largest()
+    }
+
+    spec before = first
+    if first is some(inner) { first = pin.position_of_inner(inner) }
+    if marked[pin.source] and pin.supply > 0 {
+      own = pin.position_of_own(pin.supply - 1)
+      first = min(own, first else own)
+    }
+
+    proof prefix_is_stack(@merge, @pins, at + 1)
+    proof first_passes_pin(@merge, @pins[..at + 1], before, first, marked)
+  }
+
+  first
+}
+
 // Follows a position down through the pins. Returns where it is in the merge, and then where it is
 // with each further pin laid over that.
 fn Plan.inner_positions(self, position: Size) -> List<Size> {

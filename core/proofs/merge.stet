@@ -23,6 +23,22 @@ pub spec fn Merge.is_count_before(self, position: Int, source: Int, count: Int) 
     }
 }
 
+// Whether this is what first_to_run_out returns, of the first `count` sources.
+pub spec fn Merge.runs_out_first(self, first: Size?, marked: [Bool], count: Int) -> Bool {
+  0 <= count <= marked.size == @lanes.size
+    and (if first is some(source) {
+      source < count and marked[source] and @lanes[source].supply > 0
+    } else {
+      true
+    })
+    and every other in 0..count {
+      if marked[other] and @lanes[other].supply > 0 {
+        first is some(source)
+          and @place(source, @lanes[source].supply - 1) <= @place(other, @lanes[other].supply - 1)
+      }
+    }
+}
+
 pub proof fn Merge.place_is_inside(self, source: Int, number: Int) {
   require @has(source, number)
   claim 0 <= @place(source, number) < @size

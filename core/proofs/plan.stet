@@ -25,6 +25,11 @@ pub spec fn Plan.is_count_before(self, position: Int, source: Int, count: Int) -
   is_count_in(@merge, @pins, position, source, count)
 }
 
+// Whether this is what first_last_turn returns.
+pub spec fn Plan.is_first_last_turn(self, first: i128?, marked: [Bool]) -> Bool {
+  is_first_in(@merge, @pins, first, marked)
+}
+
 pub proof fn Plan.place_is_inside(self, source: Int, number: Int) {
   require @has(source, number)
   claim 0 <= @place(source, number) < @size
@@ -75,6 +80,62 @@ spec fn is_count_in(merge: Merge, pins: [Pin], position: Int, source: Int, count
     and every number in 0..supply_in(merge, pins, source) {
       (place_in(merge, pins, source, number) < position) == (number < count)
     }
+}
+
+// The position of a source's last turn.
+spec fn last_in(merge: Merge, pins: [Pin], source: Int) -> Int {
+  place_in(merge, pins, source, supply_in(merge, pins, source) - 1)
+}
+
+spec fn is_first_in(merge: Merge, pins: [Pin], first: i128?, marked: [Bool]) -> Bool {
+  (every source, is_marked in marked {
+    if is_marked and supply_in(merge, pins, source) > 0 {
+      first is some(position) and position <= last_in(merge, pins, source)
+    }
+  })
+    and (first is none or any source, is_marked in marked {
+      is_marked
+        and supply_in(merge, pins, source) > 0
+        and first is some(position)
+        and position == last_in(merge, pins, source)
+    })
+}
+
+// The first is either the one from under the last pin, or that pin's own.
+proof fn first_passes_pin(merge: Merge, pins: [Pin], before: i128?, first: i128?, marked: [Bool]) {
+  require pins.size > 0, is_stack(merge, pins), marked.size == merge.lanes.size
+  require is_first_in(merge, pins[..pins.size - 1], before, marked)
+
+  spec pin = pins[pins.size - 1]
+  spec has_own = marked[pin.source] and pin.supply > 0
+  spec own = pin.own_place(pin.supply - 1)
+
+  require if before is some(inner) {
+    first is some(position)
+      and position
+        == if has_own { min(own, pin.inner_place(inner)) } else { pin.inner_place(inner) }
+  } else {
+    if first is some(position) { has_own and position == own } else { not has_own }
+  }
+
+  claim is_first_in(merge, pins, first, marked)
+
+  under = pins[..pins.size - 1]
+  if before is some(inner) {
+    prove every source in 0..marked.size {
+      if supply_in(merge, under, source) > 0 { 0 <= last_in(merge, under, source) < pin.inner_size }
+    } by {
+      if supply_in(merge, under, source) > 0 {
+        stays_inside(merge, under, source, supply_in(merge, under, source) - 1)
+      }
+    }
+
+    prove every later in inner..pin.inner_size {
+      pin.inner_place(inner) <= pin.inner_place(later)
+    } by {
+      pin.inner_rises(later, inner)
+    }
+  }
 }
 
 proof fn prefix_is_stack(merge: Merge, pins: [Pin], count: Int) {
