@@ -237,8 +237,10 @@ pub fn frozen_part_stays(edit feed: Feed<Text>, changes: [Change]) {
   }
 
   for change in changes {
-    // Each change keeps all that's frozen by then, which includes what was frozen at first.
+    // What's frozen by now includes what was frozen at first.
     invariant feed.frozen() >= (old feed).frozen()
+
+    // Each change keeps all that's frozen by then.
     invariant every position in 0..(old feed).frozen() {
       feed.locate(position) == (old feed).locate(position)
         and feed.get(position) == (old feed).get(position)

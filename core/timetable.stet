@@ -33,10 +33,7 @@ pub fn Timetable.of_runs(counts: [(Size, Size)], ticks: Size) -> Timetable {
   claim result.has_runs(counts)
 
   var runs = List<Run>(), turns: Size = 0
-  for at, (tick, count) in counts {
-    invariant runs.size == at
-      and every i in 0..at { runs[i].tick == counts[i].0 and runs[i].through <= turns }
-
+  for (tick, count) in counts {
     turns += count
     runs.push(Run { tick, through: turns })
   }

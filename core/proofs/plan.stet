@@ -101,7 +101,8 @@ spec fn is_first_in(merge: Merge, pins: [Pin], first: i128?, marked: [Bool]) -> 
     })
 }
 
-// The first is either the one from under the last pin, or that pin's own.
+// The first is either the one from under the last pin, since a pin keeps those in order, or that
+// pin's own.
 proof fn first_passes_pin(merge: Merge, pins: [Pin], before: i128?, first: i128?, marked: [Bool]) {
   require pins.size > 0, is_stack(merge, pins), marked.size == merge.lanes.size
   require is_first_in(merge, pins[..pins.size - 1], before, marked)
@@ -119,23 +120,6 @@ proof fn first_passes_pin(merge: Merge, pins: [Pin], before: i128?, first: i128?
   }
 
   claim is_first_in(merge, pins, first, marked)
-
-  under = pins[..pins.size - 1]
-  if before is some(inner) {
-    prove every source in 0..marked.size {
-      if supply_in(merge, under, source) > 0 { 0 <= last_in(merge, under, source) < pin.inner_size }
-    } by {
-      if supply_in(merge, under, source) > 0 {
-        stays_inside(merge, under, source, supply_in(merge, under, source) - 1)
-      }
-    }
-
-    prove every later in inner..pin.inner_size {
-      pin.inner_place(inner) <= pin.inner_place(later)
-    } by {
-      pin.inner_rises(later, inner)
-    }
-  }
 }
 
 proof fn prefix_is_stack(merge: Merge, pins: [Pin], count: Int) {

@@ -76,10 +76,7 @@ pub proof fn Merge.hands_over_round(self, start: Slot, position: Int, source: In
     } by {
       counts_earlier_turns(timetable, turn, last.tick)
       counts_earlier_turns(timetable, turn, last.tick + 1)
-      if source == last.source {
-        timetable.keeps_order(turn, last.turn)
-        timetable.keeps_order(last.turn, turn)
-      }
+      if source == last.source { timetable.keeps_order(last.turn, turn) }
     }
   }
 }
