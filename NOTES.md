@@ -5,6 +5,8 @@
 - **When does a list end the feed:** straight after its last item, or at the first turn that it can't fill? Here it's the second, so that items which arrive late continue the feed as if they had always been there.
 - **Does "a notice at every twentieth place" push the other items along, or take their turn?** Here it pushes them along, and stays at every twentieth place when other lists drop out.
 - **May a pattern leave a list out?** Here it's refused, since that list's items would never appear.
+- **Should a new ratio start from its first turn?** Here it does, so a caller who sets new shares after every page never reaches a list whose first turn is more than a page away. With 1,000 articles and 10 pictures, shares that follow the lists' sizes, and 20 articles read and added at a time, no picture is ever shown. The alternative is to start a new ratio as far through its round as the old one had got.
+- **Should lists with equal shares be kept apart?** Here each list is spread evenly by itself, so they come together: shares of 4, 1 and 1 give a a a b c a. The alternative is to stagger them, as in a b a a c a.
 
 ## Rules that must always hold
 1. Each list's items appear in their own order, and none is skipped.

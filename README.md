@@ -40,10 +40,12 @@ demo/main.stet is a longer example, which also changes the pattern.
 | Pattern | What it does |
 |-|-|
 | `Pattern.cycle([(a, 3), (b, 1)])` | Repeats the runs as they're written: a a a b. A list may have several runs. |
-| `Pattern.ratio([(a, 3), (b, 2)])` | Mixes the lists evenly: a b a b a. The shares may be huge, such as the lists' own sizes. |
-| `pattern.with_every(20, c)` | Gives c positions 19, 39 and so on, and the rest of the pattern flows around them. They stay put when another list drops out or the feed is rewoven, as long as there's something to put between them. If you call it again, the earlier one counts only the places that the later one leaves. |
+| `Pattern.ratio([(a, 3), (b, 2)])` | Spreads each list evenly: a b a b a. The shares may be huge, such as the lists' own sizes. Lists with equal shares have their turns together. |
+| `pattern.with_every(20, c)` | Gives c positions 19, 39 and so on, and the rest of the pattern flows around them. They stay put when another list drops out or the feed is rewoven, as long as there's something to put between them. If you call it again, the earlier one counts only the places that the later one leaves, so its places move when the later one's list drops out. |
 
 A pattern has to name every list. One that's given to `with_every` can't be named again.
+
+A new cycle or ratio starts from its first turn. So don't set new shares after every page, as you might to follow the lists' sizes: a list whose first turn is more than a page away would never be reached. Appending doesn't restart the pattern.
 
 ## When a list runs out
 | `when_exhausted` | What happens on its next turn |
@@ -70,7 +72,7 @@ Positions and indexes count from 0. A call that's refused fails with a `Problem`
 If your lists are in a database, or have different types, use a `Layout`, which needs only their sizes. Make one with `Layout.new([Extent { size, when_exhausted }, …], pattern)`. It has the calls above that involve no items, with `grow(source, count)` in place of `append` and `extent(source)` in place of `items`. A negative size or `count` is refused.
 
 ## Costs and limits
-A translation takes time in proportion to the number of lists, plus some binary searches, however far along the position is. In bench/main.stet, going there and back among a trillion items takes 0.5 to 4 µs with three lists, and 0.2 ms with a thousand. A change costs a few translations. The first change after each new freeze also keeps a few words for each list, for good.
+A translation goes through the lists once for each step of its searches, however far along the position is. In bench/main.stet, going there and back among a trillion items takes 0.5 to 4 µs with three lists, and 0.2 ms with a thousand. A change costs a few translations, and `page` costs one for each item, so reading 100,000 items from a thousand lists takes 10 to 15 s. The first change after each new freeze also keeps a few words for each list, for good. A pattern that's set is kept too once any of it is frozen, at two words for each run of a cycle, even if it's the same as the last.
 
 Positions, a list's size and the sum of a pattern's counts can go up to 2^56. A feed that would be longer is cut off there, and counts as endless. An item whose turn would come later has no position. `page` holds all that it returns in memory, so give it a modest `count` if the feed may be endless.
 
@@ -105,7 +107,7 @@ These hold for any number of lists and any pattern, after any series of changes.
 
 ### Where the proofs stop
 - The positions are proved on `Layout`, and a `Feed` is proved to answer as its layout does. What involves a `Feed` is proved for feeds of Text.
-- The deadline is for the feed as it stands. A caller who keeps freezing and starting a new cycle before a list's turn can hold that list back.
+- The deadline is for the feed as it stands. A caller who keeps freezing and changing the pattern before a list's turn can hold that list back for ever.
 - Running out of memory isn't covered.
 
 No rule relies on a check at run time.
@@ -113,5 +115,5 @@ No rule relies on a check at run time.
 ## What's only tested
 - Which `Problem` a refusal gives, and its message.
 - Feeds of items other than Text.
-- That a position is found without generating the ones before it. Tests translate and freeze far along in feeds of up to 2^56 positions, and the speed itself is only measured.
+- That a position is found without generating the ones before it. Tests translate and freeze far along in feeds of up to 2^56 positions, and make each of `Layout`'s translations and changes on 100,000 lists. The speed itself is only measured.
 - That core/rules/ says what this page and NOTES.md do. tests/model.tests has a second reading of them, which generates a feed one place at a time. Both `Layout` and `Feed` are compared with it, for one to nine lists, through changes and refusals.

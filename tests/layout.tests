@@ -41,6 +41,11 @@ test "a ratio spreads the turns evenly, whatever its scale" {
   expect shown(layout) == "a0 b0 a1 b1 a2 a3 b2 a4 b3 a5"
 }
 
+test "lists with equal shares have their turns together" {
+  layout = dropping([4, 1, 1], Pattern.ratio([(a, 4), (b, 1), (c, 1)]))
+  expect shown(layout) == "a0 a1 a2 b0 c0 a3"
+}
+
 test "a list that drops out leaves the others in their pattern" {
   layout = dropping([4, 1, 5], Pattern.cycle([(a, 1), (b, 2), (c, 2)]))
   expect shown(layout) == "a0 b0 c0 c1 a1 c2 c3 a2 c4 a3"
@@ -183,6 +188,21 @@ test "a new cycle starts from its first turn, and fixed places don't move" {
   layout.freeze(2)
   layout.set_pattern(Pattern.cycle([(a, 1), (b, 2)]).with_every(4, c))
   expect shown(layout) == "a0 a1 a2 c0 b0 b1 a3 c1 b2 b3 a4 c2 b4"
+}
+
+test "new shares on every page hold back a list with a small share" {
+  has_new_shares = each(false, true)
+  var layout = dropping([1000, 10], Pattern.ratio([(a, 1000), (b, 10)]))
+  for pages in 1..=100 {
+    layout.freeze(20 * pages)
+    layout.grow(a, 20)
+    if has_new_shares {
+      layout.set_pattern(Pattern.ratio([(a, 1000 + 20 * pages), (b, 10)]))
+    }
+  }
+
+  first = layout.position_of(Origin { source: b, index: 0 })
+  expect first == if has_new_shares { layout.frozen() + 150 } else { 50 }
 }
 
 test "setting the same pattern again changes nothing" {
