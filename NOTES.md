@@ -1,12 +1,7 @@
 # Notes
 
 ## Open questions about the spec
-- **"Each appears exactly once" can't hold once a list ends the feed,** since the other lists may still have items. Here the end wins: those items have no position until the list that ended the feed gets more. None is skipped or shown twice.
-- **When does a list end the feed:** straight after its last item, or at the first turn that it can't fill? Here it's the second, so that items which arrive late continue the feed as if they had always been there.
-- **Does "a notice at every twentieth place" push the other items along, or take their turn?** Here it pushes them along, and stays at every twentieth place when other lists drop out.
-- **May a pattern leave a list out?** Here it's refused, since that list's items would never appear.
 - **Should a new ratio start from its first turn?** Here it does, so a caller who sets new shares after every page never reaches a list whose first turn is more than a page away. With 1,000 articles and 10 pictures, shares that follow the lists' sizes, and 20 articles read and added at a time, no picture is ever shown. The alternative is to start a new ratio as far through its round as the old one had got.
-- **Should lists with equal shares be kept apart?** Here each list is spread evenly by itself, so they come together: shares of 4, 1 and 1 give a a a b c a. The alternative is to stagger them, as in a b a a c a.
 
 ## Rules that must always hold
 1. Each list's items appear in their own order, and none is skipped.
@@ -19,6 +14,11 @@
 8. A page has the same items as `get` gives, from the feed's start up to its end.
 
 ## Other rules
+- The feed's end wins over "exactly once": the other lists' remaining items have no position until the list that ended it gets more. The end comes at the first turn that its list can't fill, so items that arrive late continue the feed as if they had always been there.
+- A `with_every` pushes the other items along, and doesn't take their turns.
+- A pattern that leaves a list out is refused, since that list's items would never appear.
+- Lists with equal shares have their turns together in a new ratio, so shares of 4, 1 and 1 give a a a b c a.
+- `page` leaves out positions before the start, and has no limit.
 - In a ratio whose shares add up to W, turn n of a list with share w aims for place (n + ½) × W / w of the round, rounded down. Turns go in order of their aims, and a tie goes to the lower source number.
 - A list that's named twice in a ratio gets both shares. A run or a share has to be at least 1, and a period at least 2.
 - When all that flows around a `with_every` has dropped out, its list fills every place. So a repeating list fills the rest of a feed that nothing ends.
