@@ -154,6 +154,9 @@ pub fn Feed.set_pattern(edit self, pattern: Pattern) fails Problem {
   claim every source: Int { @layout.extent(source) == (old @layout).extent(source) }
   claim every position in 0..@frozen() { @locate(position) == (old self).locate(position) }
   claim if succeeds { @layout.has_switched_to(pattern, old @layout) }
+  claim if pattern.means_same_as((old @layout).pattern_in_force()) {
+    every position: Int { @locate(position) == (old self).locate(position) }
+  }
 
   @layout.set_pattern(pattern)
 }

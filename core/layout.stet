@@ -189,6 +189,9 @@ pub fn Layout.set_pattern(edit self, pattern: Pattern) fails Problem {
   claim @frozen() == (old self).frozen()
   claim every position in 0..@frozen() { @locate(position) == (old self).locate(position) }
   claim if succeeds { @has_switched_to(pattern, old self) }
+  claim if pattern.means_same_as((old self).pattern_in_force()) {
+    every position: Int { @locate(position) == (old self).locate(position) }
+  }
 
   spec before = self
   schedule = pattern.schedule(@sources.size)

@@ -45,3 +45,28 @@ test "a new cycle starts from its first turn, and so does a ratio that replaces 
   layout.set_pattern(ratio([3, 1]))
   expect shown(layout, 12) == "a0 a1 b0 a2 a3 a4 b1 a5 a6 a7 b2 a8"
 }
+
+type Share = Int where 1 <= it <= 50
+type Few = Int where 0 <= it <= 12
+type Scale = Int where 1 <= it <= 1_000_000_000_000
+
+// A list with fixed places is added, to show that their period can change at the same time.
+test "shares in the same proportion move nothing" (
+  lists: [(Few, Share); 3],
+  earlier: [Share; 3],
+  first_scale: Scale,
+  steps: List<(Few, Scale, Bool)>,
+) {
+  extents = lists.map(((size, _)) => Extent { size }) + [Extent { size: 0 }]
+  total = extents.sum(extent => extent.size)
+  var layout = Layout.new(extents, ratio(earlier).with_every(2, 3))
+  layout.freeze(total / 4)
+  layout.set_pattern(ratio(lists.map(((_, share)) => share * first_scale)).with_every(2, 3))
+  expected = origins(layout, total)
+  for (count, scale, has_other_period) in steps {
+    layout.freeze(min(layout.frozen() + count, total))
+    period = if has_other_period { 3 } else { 2 }
+    layout.set_pattern(ratio(lists.map(((_, share)) => share * scale)).with_every(period, 3))
+    expect origins(layout, total) == expected
+  }
+}

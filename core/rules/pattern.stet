@@ -56,12 +56,22 @@ spec fn run_with(runs: [(Int, Int)], source: Int, turn: Int) -> Int {
   if turn < share_in(earlier, source) { run_with(earlier, source, turn) } else { earlier.size }
 }
 
-// Whether two cycles have the same runs, or two ratios the same shares.
+// Whether two cycles have the same runs, or two ratios have shares in the same proportion.
 pub spec fn Pattern.has_same_round(self, other: Pattern) -> Bool {
   @order == other.order and match @order {
     :as_written => @counts == other.counts
-    :spread => every source: Int { @share(source) == other.share(source) }
+    :spread => (@round_size() == 0) == (other.round_size() == 0) and every source: Int {
+      @share(source) * other.round_size() == other.share(source) * @round_size()
+    }
   }
+}
+
+// Whether two patterns have the same `with_every`s.
+pub spec fn Pattern.has_same_pins(self, other: Pattern) -> Bool { @pins == other.pins }
+
+// Whether two patterns differ at most in how their shares are written.
+pub spec fn Pattern.means_same_as(self, other: Pattern) -> Bool {
+  @has_same_round(other) and @has_same_pins(other)
 }
 
 // How a list stands at some place in the feed: how many places it has had, and whether it takes its
