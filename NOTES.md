@@ -12,6 +12,7 @@
 6. Finding a position doesn't generate the positions before it.
 7. A valid call is accepted. Any other fails with a `Problem`, and changes nothing.
 8. A page has the same items as `get` gives, from the feed's start up to its end.
+9. Setting shares in the same proportion changes no position.
 
 ## Other rules
 - The feed's end wins over "exactly once": the other lists' remaining items have no position until the list that ended it gets more. The end comes at the first turn that its list can't fill, so items that arrive late continue the feed as if they had always been there.
@@ -25,7 +26,7 @@
 - An empty list that repeats is passed over until it has items.
 - After an append, the round carries on from just after its last frozen item. A list that had dropped out rejoins at its next turn, and doesn't make up the ones that it missed.
 - A repeating list's new items join the lap that it was in at the end of the frozen part, so they come before it starts again.
-- A new cycle or ratio starts from its first turn, just after the frozen part. One with the same runs or the same shares as before carries on where it was.
+- A new cycle or ratio starts from its first turn, just after the frozen part. One with the same runs as before, or with shares in the same proportion, carries on where it was.
 - `with_every` counts places from the start of the feed, even if it's set later.
 - Freezing fewer positions than are already frozen does nothing, and freezing more than the feed has is refused.
 - A feed's lists, and what each does when it runs out, are fixed when it's made. A list may start empty.

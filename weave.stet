@@ -12,7 +12,7 @@ must not panic
 import ./core/layout
 import ./core/pattern
 import ./core/problem
-import ./core/rules/slot { round_start }
+import ./core/rules/slot
 import ./core/source
 
 pub type Slot = slot.Slot
@@ -50,7 +50,7 @@ pub fn Feed.new(take sources: List<Source<T>>, pattern: Pattern) -> Feed<T> fail
   }
 
   claim if succeeds {
-    result.layout.pattern_in_force() == pattern and result.layout.cursor_at(0) == round_start()
+    result.layout.pattern_in_force() == pattern and result.layout.has_started(pattern)
   }
 
   extents =
@@ -114,6 +114,7 @@ pub fn Feed.freeze(edit self, count: Int) fails Problem {
   claim every position: Int { @locate(position) == (old self).locate(position) }
   claim every source: Int { @layout.extent(source) == (old @layout).extent(source) }
   claim @layout.pattern_in_force() == (old @layout).pattern_in_force()
+  claim @layout.round_in_force() == (old @layout).round_in_force()
   claim every position: Int {
     @layout.cursor_at(position) == (old @layout).cursor_at(position)
   }
@@ -138,14 +139,14 @@ pub fn Feed.append(edit self, source: Int, take items: List<T>) fails Problem {
   claim @frozen() == (old self).frozen()
   claim every position in 0..@frozen() { @locate(position) == (old self).locate(position) }
   claim @layout.pattern_in_force() == (old @layout).pattern_in_force()
-  claim @layout.cursor_at(@frozen()) == (old @layout).cursor_at(@frozen())
+  claim @layout.carries_on_from(old @layout)
 
   @layout.grow(source, items.size)
   @lists[source].append(items)
 }
 
 // Reweaves what isn't frozen by another pattern. A new cycle or ratio starts from its first turn,
-// and one that's unchanged carries on.
+// and one with the same runs, or with shares in the same proportion, carries on.
 pub fn Feed.set_pattern(edit self, pattern: Pattern) fails Problem {
   claim terminates
   claim succeeds == pattern.is_valid_for(@lists.size)

@@ -24,12 +24,13 @@ pub type Layout {
   history: History,
   end: Size,
   frozen_size: Size,
-  // Only the proofs need these: the pattern behind the schedule, and where its round stood when the
-  // latest plan began.
+  // Only the proofs need these: the pattern that was given last, the one that began its round, and
+  // where that round stood when the latest plan began.
   pattern: ProofOnly<Pattern>,
+  round: ProofOnly<Pattern>,
   resumed_after: ProofOnly<Slot>,
 }
-  claim @schedule.is_made_from(@pattern) and is_planned(@history, @schedule, @resumed_after)
+  claim @schedule.is_made_from(@pattern, @round) and is_planned(@history, @schedule, @resumed_after)
   claim @schedule.fits(@sources.size) and supplies_match(@history, @sources)
   claim @history.latest_start() <= @frozen_size <= @end and is_end(@history, @sources, @end)
   claim every at, timetable in @schedule.timetables {
@@ -48,7 +49,7 @@ pub fn Layout.new(extents: [Extent], pattern: Pattern) -> Layout fails Problem {
   }
 
   claim if succeeds {
-    result.pattern_in_force() == pattern and result.cursor_at(0) == round_start()
+    result.pattern_in_force() == pattern and result.has_started(pattern)
   }
 
   for source, extent in extents {
@@ -69,6 +70,7 @@ pub fn Layout.new(extents: [Extent], pattern: Pattern) -> Layout fails Problem {
     history,
     frozen_size: 0,
     pattern: proof_only(pattern),
+    round: proof_only(pattern),
     resumed_after: proof_only(round_start()),
   }
 
@@ -159,7 +161,7 @@ pub fn Layout.grow(edit self, source: Int, count: Int) fails Problem {
   claim @frozen() == (old self).frozen()
   claim every position in 0..@frozen() { @locate(position) == (old self).locate(position) }
   claim @pattern_in_force() == (old self).pattern_in_force()
-  claim @cursor_at(@frozen()) == (old self).cursor_at(@frozen())
+  claim @carries_on_from(old self)
 
   if not 0 <= source < @sources.size { fail :unknown_source(source) }
   if count < 0 { fail :negative_size(source) }
@@ -181,7 +183,7 @@ pub fn Layout.grow(edit self, source: Int, count: Int) fails Problem {
 }
 
 // Reweaves what isn't frozen by another pattern. A new cycle or ratio starts from its first turn,
-// and one that's unchanged carries on.
+// and one with the same runs, or with shares in the same proportion, carries on.
 pub fn Layout.set_pattern(edit self, pattern: Pattern) fails Problem {
   claim succeeds == pattern.is_valid_for((old self).source_count())
   claim if fails { identical(self, old self) }
@@ -194,23 +196,30 @@ pub fn Layout.set_pattern(edit self, pattern: Pattern) fails Problem {
   }
 
   spec before = self
-  schedule = pattern.schedule(@sources.size)
+  var schedule = pattern.schedule(@sources.size)
+  carries_on = schedule.has_same_round(@schedule)
+  proof schedule.compares_rounds(pattern, @schedule, @round)
+  proof pattern.compares_alike(@pattern, @round)
+  if carries_on and schedule.pins == @schedule.pins {
+    @pattern = proof_only(pattern)
+    return
+  }
+
   shown = @history.shown_before(@frozen_size)
   proof shown_items_exist(self, shown)
   proof @shown_adds_up(shown)
-  proof if @sources.size > 0 { schedule.compares_rounds(pattern, @schedule, @pattern) }
-  missed = if schedule.timetables == @schedule.timetables {
-    @history.missed_at(@frozen_size)
-  } else {
-    List.filled(@sources.size, Size(0))
+  var missed = List.filled(@sources.size, Size(0))
+  if carries_on {
+    schedule = Schedule { ..@schedule, pins: schedule.pins }
+    missed = @history.missed_at(@frozen_size)
+    proof @hands_over_round(missed)
   }
 
-  spec carries_on = pattern.has_same_round(@pattern)
-  proof if carries_on and @sources.size > 0 { @hands_over_round(missed) }
   @history.hand_over(@frozen_size, shown, plan_for(schedule, @sources, shown, missed))
   @end = end_of(@history, @sources)
   @schedule = schedule
   @pattern = proof_only(pattern)
+  @round = proof_only(if carries_on { before.round_in_force() } else { pattern })
   @resumed_after =
     proof_only(if carries_on { before.cursor_at(@frozen_size) } else { round_start() })
   proof @locates_as(before)

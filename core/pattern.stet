@@ -16,7 +16,12 @@ pub type Pattern { order: Order, counts: List<(Int, Int)>, pins: List<Every> = [
 Pattern is Equal
 
 // A pattern that has been checked. It has a timetable for each source, and a pinned one's is empty.
-internal data Schedule { timetables: List<Frozen<Timetable>>, pins: List<Every> }
+// `total_share` is the sum of a ratio's shares, and is none for a cycle.
+internal data Schedule {
+  timetables: List<Frozen<Timetable>>,
+  total_share: Size?,
+  pins: List<Every>,
+}
 
 // Repeats runs of `(source, count)`, so `[(0, 3), (1, 1)]` is three from source 0 and then one from
 // source 1. A source may have several runs.
@@ -61,7 +66,9 @@ internal spec fn Schedule.fits(self, source_count: Int) -> Bool {
 
 internal fn Pattern.schedule(self, source_count: Size) -> Schedule fails Problem {
   claim succeeds == @is_valid_for(source_count)
-  claim if succeeds { result.fits(source_count) and result.is_made_from(self) }
+  claim if succeeds {
+    result.fits(source_count) and result.is_made_from(self, round: self)
+  }
 
   timetables = @timetables(source_count)
   var is_named = timetables.map(timetable => timetable.turns > 0)
@@ -84,7 +91,26 @@ internal fn Pattern.schedule(self, source_count: Size) -> Schedule fails Problem
   }
 
   if is_named.find(false) is some(source) { fail :left_out(source) }
-  Schedule { timetables, pins: @pins }
+
+  // A new ratio has a tick for each of its turns.
+  total_share = if @order is :spread { timetables.first()?.ticks else 0 } else { none }
+  Schedule { timetables, total_share, pins: @pins }
+}
+
+// Whether two cycles have the same runs, or two ratios have shares in the same proportion.
+internal fn Schedule.has_same_round(self, other: Schedule) -> Bool {
+  proved require @timetables.size == other.timetables.size
+  claim result == @is_in_step_with(other)
+
+  total = @total_share else return other.total_share is none and @timetables == other.timetables
+  other_total = other.total_share else return false
+  for source, timetable in @timetables {
+    if i128(timetable.turns) * other_total != i128(other.timetables[source].turns) * total {
+      return false
+    }
+  }
+
+  (total == 0) == (other_total == 0)
 }
 
 fn Pattern.timetables(self, source_count: Size) -> List<Frozen<Timetable>> fails Problem {

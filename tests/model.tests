@@ -59,21 +59,40 @@ fn Recipe.round(self) -> List<Int> {
   total = @counts.sum(pair => pair.1)
   var aims = List<(Int, Int)>()
   for source in 0..most_sources {
-    share = @counts.filter(pair => pair.0 == source).sum(pair => pair.1)
+    share = @share(source)
     for turn in 0..share { aims.push(((2 * turn + 1) * total / (2 * share), source)) }
   }
 
   aims.sorted().map(aim => aim.1)
 }
 
-// A ratio is the same however its shares are listed.
+fn Recipe.share(self, source: Int) -> Int {
+  @counts.filter(pair => pair.0 == source).sum(pair => pair.1)
+}
+
+// A ratio is the same however its shares are listed, and whatever their scale.
 fn Recipe.has_same_round(self, other: Recipe) -> Bool {
   if @is_ratio != other.is_ratio { return false }
-  if @is_ratio { @round() == other.round() } else { @counts == other.counts }
+  if @is_ratio { @lowest_terms() == other.lowest_terms() } else { @counts == other.counts }
+}
+
+fn Recipe.lowest_terms(self) -> List<Int> {
+  var divisor = 0
+  for source in 0..most_sources { divisor = divisor.gcd(@share(source)) }
+  List.filled_by(most_sources, source => if divisor == 0 { 0 } else { @share(source) / divisor })
 }
 
 // `shown` is the feed so far, and `cursor` is the next turn in the round.
 data Model { extents: List<Extent>, recipe: Recipe, shown: List<Origin> = [], cursor: Int = 0 }
+
+fn Model.set_recipe(edit self, recipe: Recipe) {
+  if recipe.has_same_round(@recipe) {
+    @recipe.pins = recipe.pins
+  } else {
+    @recipe = recipe
+    @cursor = 0
+  }
+}
 
 // Adds one place, or returns false if the feed is over.
 fn Model.advance(edit self) -> Bool {
@@ -238,8 +257,7 @@ fn check_steps(extents: [Extent], draft: Draft, steps: [Step]) {
         next = next_draft.recipe(extents.size)
         layout.set_pattern(next.pattern())
         feed.set_pattern(next.pattern())
-        if not next.has_same_round(model.recipe) { model.cursor = 0 }
-        model.recipe = next
+        model.set_recipe(next)
       }
       :refuse => check_refusals(edit layout, edit feed, model)
     }

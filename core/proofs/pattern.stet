@@ -2,10 +2,33 @@
 
 part of pattern
 
-internal spec fn Schedule.is_made_from(self, pattern: Pattern) -> Bool {
+// Whether it has a pattern's pins, and the same round, with the runs or shares that `round` has.
+internal spec fn Schedule.is_made_from(self, pattern: Pattern, round: Pattern) -> Bool {
   pattern.is_valid_for(@timetables.size)
     and @pins == pattern.pins
+    and pattern.has_same_round(round)
+    and @has_round_of(round)
+}
+
+internal spec fn Schedule.has_round_of(self, pattern: Pattern) -> Bool {
+  pattern.is_valid_for(@timetables.size)
+    and (if @total_share is some(total) {
+      pattern.order is :spread and total == pattern.round_size()
+    } else {
+      pattern.order is :as_written
+    })
     and every source, timetable in @timetables { pattern.gives(source, timetable) }
+}
+
+// What has_same_round returns.
+internal spec fn Schedule.is_in_step_with(self, other: Schedule) -> Bool {
+  total = @total_share else return other.total_share is none and @timetables == other.timetables
+  other_total = other.total_share else return false
+  (total == 0) == (other_total == 0)
+    and @timetables.size == other.timetables.size
+    and every source, timetable in @timetables {
+      timetable.turns * other_total == other.timetables[source].turns * total
+    }
 }
 
 spec fn Pattern.gives(self, source: Int, timetable: Timetable) -> Bool {
@@ -25,7 +48,7 @@ spec fn runs_of(counts: [(Int, Int)], source: Int) -> [(Int, Int)] {
 }
 
 internal proof fn Schedule.keeps_ticks(self, pattern: Pattern, source: Int, turn: Int) {
-  require @is_made_from(pattern), 0 <= source < @timetables.size, 0 <= turn < pattern.share(source)
+  require @has_round_of(pattern), 0 <= source < @timetables.size, 0 <= turn < pattern.share(source)
   claim @timetables[source].due_at(turn) == pattern.tick_of(source, turn)
 
   if pattern.order is :as_written {
@@ -42,26 +65,19 @@ proof fn finds_same_run(counts: [(Int, Int)], source: Int, turn: Int) {
   if turn < share_in(earlier, source) { finds_same_run(earlier, source, turn) }
 }
 
-// Comparing the timetables is a way to compare the rounds.
+// Comparing the schedules is a way to compare the rounds.
 internal proof fn Schedule.compares_rounds(
   self,
   pattern: Pattern,
   other: Schedule,
   others: Pattern,
 ) {
-  require @is_made_from(pattern), other.is_made_from(others)
-  require @timetables.size == other.timetables.size > 0
-  claim (@timetables == other.timetables) == pattern.has_same_round(others)
-
-  count = @timetables.size
-  pattern.shares_add_up(count)
-  others.shares_add_up(count)
-
-  // Ratios with the same shares have rounds of the same size, and so the same timetables.
-  if pattern.has_same_round(others) { prove pattern.round_size() == others.round_size() }
+  require @has_round_of(pattern), other.has_round_of(others)
+  require @timetables.size == other.timetables.size
+  claim @is_in_step_with(other) == pattern.has_same_round(others)
 
   // Each run of a cycle can be read back from its source's timetable.
-  if @timetables == other.timetables and pattern.order is :as_written {
+  if @is_in_step_with(other) and pattern.order is :as_written {
     prove every at, pair in pattern.counts { others.counts[at] == pair } by {
       own = runs_of(pattern.counts, pair.0)
       @timetables[pair.0].has_only_these_runs(own, runs_of(others.counts, pair.0))
@@ -69,6 +85,12 @@ internal proof fn Schedule.compares_rounds(
       lists_each_run(others.counts, pair.0)
     }
   }
+}
+
+// Patterns with the same round can stand in for each other.
+internal proof fn Pattern.compares_alike(self, a: Pattern, b: Pattern) {
+  require a.has_same_round(b)
+  claim @has_same_round(a) == @has_same_round(b)
 }
 
 proof fn lists_each_run(counts: [(Int, Int)], source: Int) {

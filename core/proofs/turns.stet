@@ -5,6 +5,13 @@ part of layout
 // The pattern that was given last.
 pub spec fn Layout.pattern_in_force(self) -> Pattern { @pattern }
 
+// The pattern that began the round. Any that were given since have the same round.
+pub spec fn Layout.round_in_force(self) -> Pattern {
+  claim @pattern_in_force().has_same_round(result)
+
+  @round
+}
+
 // The last turn of the cycle or ratio that was taken before a position, which isn't frozen.
 pub spec fn Layout.cursor_at(self, position: Int) -> Slot {
   opaque
@@ -144,7 +151,7 @@ proof fn Layout.can_take_as_planned(self, position: Int, slot: Slot) {
       position - start,
       slot.source,
     )
-    @schedule.keeps_ticks(@pattern, slot.source, slot.turn)
+    @schedule.keeps_ticks(@round, slot.source, slot.turn)
   }
 }
 

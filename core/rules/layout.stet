@@ -56,12 +56,25 @@ pub spec fn Layout.has_repeating_items(self) -> Bool {
 }
 
 // Whether this pattern is in force from the frozen part on. A new cycle or ratio starts from its
-// first turn, and one that's unchanged carries on.
+// first turn, and one with the same round carries on.
 pub spec fn Layout.has_switched_to(self, pattern: Pattern, before: Layout) -> Bool {
-  carries_on = pattern.has_same_round(before.pattern_in_force())
   @pattern_in_force() == pattern
-    and @cursor_at(@frozen())
-      == if carries_on { before.cursor_at(@frozen()) } else { round_start() }
+    and if pattern.has_same_round(before.pattern_in_force()) {
+      @carries_on_from(before)
+    } else {
+      @has_started(pattern)
+    }
+}
+
+// Whether a pattern's round starts from its first turn, just after the frozen part.
+pub spec fn Layout.has_started(self, pattern: Pattern) -> Bool {
+  @round_in_force() == pattern and @cursor_at(@frozen()) == round_start()
+}
+
+// Whether the same round goes on from its last frozen turn.
+pub spec fn Layout.carries_on_from(self, before: Layout) -> Bool {
+  @round_in_force() == before.round_in_force()
+    and @cursor_at(@frozen()) == before.cursor_at(@frozen())
 }
 
 // Whether a list takes its turn, if it has one at this position, or is passed over.
@@ -93,7 +106,7 @@ pub spec fn Layout.is_next_in_round(self, position: Int, next: Slot?) -> Bool {
 }
 
 spec fn Layout.can_take(self, position: Int, slot: Slot) -> Bool {
-  pattern = @pattern_in_force()
+  pattern = @round_in_force()
   @takes_turns(position, slot.source)
     and 0 <= slot.turn < pattern.share(slot.source)
     and slot.tick == pattern.tick_of(slot.source, slot.turn)
