@@ -190,7 +190,7 @@ test "a new cycle starts from its first turn, and fixed places don't move" {
   expect shown(layout) == "a0 a1 a2 c0 b0 b1 a3 c1 b2 b3 a4 c2 b4"
 }
 
-test "new shares on every page hold back a list with a small share" {
+test "new shares on every page don't hold back a list with a small share" {
   has_new_shares = each(false, true)
   var layout = dropping([1000, 10], Pattern.ratio([(a, 1000), (b, 10)]))
   for pages in 1..=100 {
@@ -201,8 +201,9 @@ test "new shares on every page hold back a list with a small share" {
     }
   }
 
-  first = layout.position_of(Origin { source: b, index: 0 })
-  expect first == if has_new_shares { layout.frozen() + 150 } else { 50 }
+  // The gap between b's turns starts at 101, and new shares add 2 to it for each page.
+  expect layout.position_of(Origin { source: b, index: 0 }) == if has_new_shares { 51 } else { 50 }
+  expect layout.position_of(Origin { source: b, index: 9 }) is some(last) and last < 2000
 }
 
 test "setting the same pattern again changes nothing" {

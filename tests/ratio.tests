@@ -1,9 +1,10 @@
 // What happens when one ratio replaces another.
 
-import weave { Extent, Layout, Origin, Pattern }
+import weave { Extent, Feed, Layout, Origin, Pattern, Source }
 
 const a = 0
 const b = 1
+const c = 2
 
 fn ratio(shares: [Int]) -> Pattern {
   Pattern.ratio(List.filled_by(shares.size, source => (source, shares[source])))
@@ -21,6 +22,67 @@ fn origins(layout: Layout, count: Int) -> List<Origin> {
 // Writes each of the first items as its list's letter and its index.
 fn shown(layout: Layout, count: Int) -> Text {
   origins(layout, count).map(origin => "{["a", "b", "c"][origin.source]}{origin.index}").join(" ")
+}
+
+// Returns the frozen positions that a list has.
+fn places(layout: Layout, source: Int) -> List<Int> {
+  frozen = origins(layout, layout.frozen())
+  List.filled_by(frozen.size, at => at).filter(at => frozen[at].source == source)
+}
+
+fn gaps(positions: [Int]) -> List<Int> {
+  List.filled_by(positions.size - 1, at => positions[at + 1] - positions[at])
+}
+
+// Freezes a thousand positions a page at a time, with each of two ratios in turn.
+fn by_turns(sizes: [Int], first: [Int], second: [Int], page_size: Int) -> Layout {
+  var layout = dropping(sizes, ratio(first))
+  for page in 0..1000 / page_size {
+    layout.set_pattern(ratio(if page % 2 == 0 { first } else { second }))
+    layout.freeze((page + 1) * page_size)
+  }
+
+  layout
+}
+
+test "a small share is shown though the ratio keeps changing" {
+  own = places(by_turns([2000, 2000], [24, 1], [25, 1], each(10, 1)), b)
+  expect 37 <= own.size <= 41 and gaps(own).all(gap => gap <= 28)
+}
+
+test "a list's rate is the mean of those that its shares give it" {
+  expect 28 <= places(by_turns([2000, 2000], [19, 1], [99, 1], 10), b).size <= 32
+  layout = by_turns([2000, 2000, 2000], [47, 2, 1], [97, 1, 2], 10)
+  expect 23 <= places(layout, b).size <= 27 and 18 <= places(layout, c).size <= 22
+}
+
+test "an empty list's share doesn't slow the others" {
+  expect 37 <= places(by_turns([2000, 2000, 0], [24, 1, 50], [25, 1, 50], 10), b).size <= 41
+}
+
+test "a feed's shares can follow its lists' sizes" {
+  sources: List<Source<Text>> = [
+    Source { items: List.filled(1000, "article") },
+    Source { items: List.filled(10, "picture") },
+  ]
+
+  var feed = Feed.new(sources, ratio([1000, 10]))
+  for pages in 1..=100 {
+    feed.freeze(20 * pages)
+    feed.append(a, List.filled(20, "article"))
+    feed.set_pattern(ratio([1000 + 20 * pages, 10]))
+  }
+
+  expect feed.page(0, 2000).count(item => item == "picture") == 10
+}
+
+test "a list keeps the part of its wait that it has served" {
+  var layout = dropping([200, 20], ratio([99, 1]))
+  expect layout.position_of(Origin { source: b, index: 0 }) == 50
+  layout.freeze(25)
+  layout.set_pattern(ratio([39, 1]))
+  first = layout.position_of(Origin { source: b, index: 0 }) else panic("an item was lost")
+  expect 34 <= first <= 36 and layout.position_of(Origin { source: b, index: 1 }) == first + 40
 }
 
 test "the same ratio in bigger numbers moves nothing" {
