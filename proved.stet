@@ -254,6 +254,31 @@ pub fn frozen_part_stays(edit feed: Feed<Text>, changes: [Change]) {
   }
 }
 
+pub type Adjustment = freeze(Int) | grow(Int, Int) | set_pattern(Pattern)
+
+// However often the ratio changes, a list with items left isn't held back. If each ratio gives it
+// at least one turn in `gap`, then little more than `gap` turns can be frozen without one of its own.
+pub fn no_list_is_held_back(edit layout: Layout, changes: [Adjustment], source: Int, gap: Int) {
+  proved require layout.takes_turns(layout.frozen(), source)
+  proved require layout.pattern_in_force().gives_one_in(gap, source)
+  proved require every change in changes {
+    if change is :set_pattern(pattern) {
+      pattern.gives_one_in(gap, source) and pattern.mixes_same_lists(layout.pattern_in_force())
+    }
+  }
+
+  claim layout.frozen_places(source) > (old layout).frozen_places(source)
+    or layout.frozen_turns() - (old layout).frozen_turns() <= gap + 2 * layout.source_count() + 3
+
+  for change in changes {
+    match change {
+      :freeze(count) => layout.freeze(count) catch _ {}
+      :grow(grown, count) => layout.grow(grown, count) catch _ {}
+      :set_pattern(pattern) => layout.set_pattern(pattern) catch _ {}
+    }
+  }
+}
+
 // No number makes a call panic. `must not panic` can't show that alone: a parameter or a field with
 // a narrower type than Int is tested in the caller's code. So these callers pass any Int for each.
 pub fn feed_takes_any_numbers(edit feed: Feed<Text>, x: Int, y: Int, z: Int) {

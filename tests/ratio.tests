@@ -1,5 +1,6 @@
 // What happens when one ratio replaces another.
 
+import random
 import weave { Extent, Feed, Layout, Origin, Pattern, Source }
 
 const a = 0
@@ -131,4 +132,66 @@ test "shares in the same proportion move nothing" (
     layout.set_pattern(ratio(lists.map(((_, share)) => share * scale)).with_every(period, 3))
     expect origins(layout, total) == expected
   }
+}
+
+type PageSize = Int where 1 <= it <= 4
+
+// Each step has a share for each list, and the number of positions to freeze under those shares.
+// The steps are repeated, so that any loss has time to add up.
+test "however the shares change, no list waits much more than its longest gap" (
+  steps: [([Share; 4], PageSize); 3],
+  last_size: Few,
+  scale: Scale,
+) {
+  // The last list soon drops out.
+  ratios = steps.map(((shares, _)) => shares.map(share => (share - 1) * scale / 50 + share))
+  var layout = dropping([1000, 1000, 1000, last_size], ratio(ratios[0]))
+  for page in 0..240 {
+    layout.set_pattern(ratio(ratios[page % 3]))
+    layout.freeze(layout.frozen() + steps[page % 3].1)
+  }
+
+  for source in [a, b, c] {
+    longest = ratios.map(shares => shares.sum().ceil_div(shares[source])).max() else never
+    waits = gaps([-1] + places(layout, source) + [layout.frozen()]).map(gap => gap - 1)
+    expect waits.all(wait => wait <= longest + 2 * 4 + 3)
+  }
+}
+
+// Freezes a page under each ratio, and returns how far each list is from the number of positions
+// that the shares in force gave it. Lists that are empty have no part in that.
+fn errors(sizes: [Int], ratios: [List<Int>], page_size: Int) -> List<F64> {
+  var layout = dropping(sizes, ratio(ratios[0])), due = List.filled(sizes.size, 0.0)
+  for shares in ratios {
+    layout.set_pattern(ratio(shares))
+    layout.freeze(layout.frozen() + page_size)
+    used = List.filled_by(sizes.size, source => if sizes[source] > 0 { shares[source] } else { 0 })
+    for source, share in used { due[source] += F64(page_size) * F64(share) / F64(used.sum()) }
+  }
+
+  List.filled_by(sizes.size, source => (F64(places(layout, source).size) - due[source]).abs())
+}
+
+test "two lists get just what their shares give them, however those change" (
+  steps: [[Share; 2]; 3],
+  page_size: PageSize,
+) {
+  ratios = List.filled_by(300, page => steps[page % 3].map(share => Int(share)))
+  expect errors([2000, 2000], ratios, page_size).all(error => error <= 1.0)
+}
+
+test "an empty list doesn't upset that, even if the shares swing after every item" {
+  empty_share = each(1, 7, 50, 1_000_000)
+  (first, second) = each(([1, 1], [99, 1]), ([24, 1], [25, 1]), ([1, 9], [2, 1]))
+  ratios = List.filled_by(1000, page => [first, second][page % 2][..] + [empty_share])
+  expect errors([2000, 2000, 0], ratios, 1).all(error => error <= 2.0)
+}
+
+test "more lists get within one position in a hundred of it, under random shares" {
+  count = each(3, 5, 9)
+  page_size = each(1, 10)
+  most = each(5, 100, Size.largest() / 9)
+  var rng = random.new(1)
+  ratios = List.filled_by(2000 / page_size, _ => List.filled_by(count, _ => 1 + rng.below(most)))
+  expect errors(List.filled(count, 2000), ratios, page_size).all(error => error <= 20.0)
 }

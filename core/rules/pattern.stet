@@ -74,6 +74,16 @@ pub spec fn Pattern.means_same_as(self, other: Pattern) -> Bool {
   @has_same_round(other) and @has_same_pins(other)
 }
 
+// Whether this is a ratio that gives a source at least one turn in `gap`.
+pub spec fn Pattern.gives_one_in(self, gap: Int, source: Int) -> Bool {
+  @order is :spread and @share(source) > 0 and @round_size() <= gap * @share(source)
+}
+
+// Whether the same lists have shares in both patterns.
+pub spec fn Pattern.mixes_same_lists(self, other: Pattern) -> Bool {
+  every source: Int { (@share(source) > 0) == (other.share(source) > 0) }
+}
+
 // How a list stands at some place in the feed: how many places it has had, and whether it takes its
 // turns or is passed over.
 pub spec data Standing { places: Int, takes_turns: Bool }
