@@ -257,7 +257,8 @@ pub fn frozen_part_stays(edit feed: Feed<Text>, changes: [Change]) {
 pub type Adjustment = freeze(Int) | grow(Int, Int) | set_pattern(Pattern)
 
 // However often the ratio changes, a list with items left isn't held back. If each ratio gives it
-// at least one turn in `gap`, then little more than `gap` turns can be frozen without one of its own.
+// at least one turn in `gap`, then little more than `gap` turns can be frozen without one of its
+// own.
 pub fn no_list_is_held_back(edit layout: Layout, changes: [Adjustment], source: Int, gap: Int) {
   proved require layout.takes_turns(layout.frozen(), source)
   proved require layout.pattern_in_force().gives_one_in(gap, source)

@@ -7,7 +7,7 @@
 part proofs/merge, proofs/round
 
 import ./rules/slot { Slot }
-import ./timetable { Timetable, counts_earlier_turns }
+import ./timetable { Tick, Timetable, counts_earlier_turns, most_ticks }
 
 // One of a source's turns. They're numbered from 0.
 pub data Turn { source: Size, number: Size }
@@ -17,11 +17,11 @@ pub data Turn { source: Size, number: Size }
 pub data Lane { timetable: Frozen<Timetable>, supply: Size, missed: Size = 0 }
   where (supply == 0 or timetable.turns > 0) and missed <= timetable.turns
 
-pub type Merge { pub readonly lanes: List<Lane>, ticks: Size, pub readonly size: i128 }
+pub type Merge { pub readonly lanes: List<Lane>, ticks: Tick, pub readonly size: i128 }
   claim every lane in @lanes { lane.timetable.ticks == @ticks }
   claim @size == total_supply(@lanes, @lanes.size) and 0 <= @size <= @lanes.size * Size.largest()
 
-type Time { round: Size, tick: Size } where tick < Size.largest()
+type Time { round: Size, tick: Tick } where tick < most_ticks
 
 // There's a lane for each source.
 pub fn Merge.new(take lanes: List<Lane>) -> Merge {
@@ -159,11 +159,11 @@ fn Merge.round_at(self, position: Size) -> Size {
   }
 }
 
-fn Merge.tick_at(self, position: Size, round: Size) -> Size {
+fn Merge.tick_at(self, position: Size, round: Size) -> Tick {
   proved require @filled(round, 0) <= position < @filled(round, @ticks)
   claim result < @ticks and @filled(round, result) <= position < @filled(round, result + 1)
 
-  var low: Size = 0, high = @ticks
+  var low: Tick = 0, high = @ticks
   while high - low > 1 {
     middle = (low + high) / 2
     if @filled_before(round, middle) <= position { low = middle } else { high = middle }
@@ -173,7 +173,7 @@ fn Merge.tick_at(self, position: Size, round: Size) -> Size {
 }
 
 // Counts the positions that are filled before a time.
-fn Merge.filled_before(self, round: Size, tick: Size) -> i128 {
+fn Merge.filled_before(self, round: Size, tick: Tick) -> i128 {
   claim result == @filled(round, tick)
 
   var filled: i128 = 0
@@ -205,13 +205,13 @@ fn Merge.given_ahead_of(self, source: Size, turn: Turn, time: Time) -> Size {
 }
 
 // Returns the first tick at which another source's turns go behind a turn that falls at this time.
-fn Time.first_tick_behind(self, source: Size, turn: Turn) -> Size {
+fn Time.first_tick_behind(self, source: Size, turn: Turn) -> Tick {
   if source < turn.source { @tick + 1 } else { @tick }
 }
 
 fn Time.is_before(self, other: Time) -> Bool { (@round, @tick) < (other.round, other.tick) }
 
-fn Lane.given_before(self, round: Size, tick: Size) -> Size {
+fn Lane.given_before(self, round: Size, tick: Tick) -> Size {
   claim result == @given(round, tick)
 
   turns = i128(round) * @timetable.turns + @timetable.turns_before(tick)

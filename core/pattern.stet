@@ -4,6 +4,7 @@ part rules/pattern, proofs/pattern
 
 import ./problem { Problem }
 import ./timetable { Timetable, tick_in, ticks_rise }
+import ./wait { half_wait }
 
 type Order = as_written | spread
 
@@ -93,7 +94,7 @@ internal fn Pattern.schedule(self, source_count: Size) -> Schedule fails Problem
   if is_named.find(false) is some(source) { fail :left_out(source) }
 
   // A new ratio has a tick for each of its turns.
-  total_share = if @order is :spread { timetables.first()?.ticks else 0 } else { none }
+  total_share = if @order is :spread { Size(timetables.first()?.ticks else 0) } else { none }
   Schedule { timetables, total_share, pins: @pins }
 }
 

@@ -4,26 +4,34 @@
 part proofs/timetable
 
 import ./rules/slot { Slot }
+import ./wait { Wait, half_wait, whole_wait }
+
+// A ratio may divide each of its places into this many ticks.
+pub const fine_ticks = 16
+
+pub const most_ticks = fine_ticks * Size.largest()
+
+pub type Tick = Int where 0 <= it <= most_ticks
 
 // Some turns in a row. `through` counts the source's turns in the round, up to the end of this run.
 data Run { tick: Size, through: Size }
 
-type Shape = runs(List<Run>) | spread
+type Shape = runs(List<Run>) | spread(Wait)
 
-pub type Timetable { pub readonly ticks: Size, pub readonly turns: Size, shape: Shape }
+pub type Timetable { pub readonly ticks: Tick, pub readonly turns: Size, shape: Shape }
   claim match @shape {
-    :spread => @turns <= @ticks
+    :spread(_) => @turns <= @ticks
     :runs(runs) => are_in_order(runs, @ticks) and @turns == total_of(runs)
   }
 
 Timetable is Equal
 
-// Spreads the turns evenly over a round: turn n is (n + 1/2) / turns of the way through it.
-pub fn Timetable.spread(turns: Size, ticks: Size) -> Timetable {
+// Spreads the turns evenly over a round: turn n is (n + wait) / turns of the way through it.
+pub fn Timetable.spread(turns: Size, ticks: Tick, wait: Wait = half_wait) -> Timetable {
   require turns <= ticks
-  claim result.ticks == ticks and result.turns == turns and result.is_spread()
+  claim result.ticks == ticks and result.turns == turns and result.first_wait() == wait
 
-  Timetable { ticks, turns, shape: :spread }
+  Timetable { ticks, turns, shape: :spread(wait) }
 }
 
 // Has `count` turns at each `tick`.
@@ -41,13 +49,18 @@ pub fn Timetable.of_runs(counts: [(Size, Size)], ticks: Size) -> Timetable {
   Timetable { ticks, turns, shape: :runs(runs) }
 }
 
+// Returns the wait for a round's first turn, or none if the turns come in runs.
+pub fn Timetable.first_wait(self) -> Wait? {
+  if @shape is :spread(wait) { wait } else { none }
+}
+
 // Counts the turns of one round that come before a tick.
-pub fn Timetable.turns_before(self, tick: Size) -> Size {
+pub fn Timetable.turns_before(self, tick: Tick) -> Size {
   claim result == @due_before(tick) and result <= @turns
 
   if tick >= @ticks { return @turns }
   match @shape {
-    :spread => Size((2 * i128(@turns) * tick + @ticks - 1) / (2 * @ticks))
+    :spread(wait) => Size((i128(@turns) * tick + @ticks - 1 - @part_of_round(wait)) / @ticks)
     :runs(runs) => {
       earlier = runs.partition_point(run => run.tick < tick)
       if earlier == 0 { 0 } else { runs[earlier - 1].through }
@@ -56,12 +69,19 @@ pub fn Timetable.turns_before(self, tick: Size) -> Size {
 }
 
 // Returns the tick at which one of a round's turns falls.
-pub fn Timetable.tick_of(self, turn: Size) -> Size {
+pub fn Timetable.tick_of(self, turn: Size) -> Tick {
   require turn < @turns
   claim result == @due_at(turn) and result < @ticks
 
   match @shape {
-    :spread => Size((2 * i128(turn) + 1) * @ticks / (2 * @turns))
+    :spread(wait) => Tick((i128(turn) * @ticks + @part_of_round(wait)) / @turns)
     :runs(runs) => runs[runs.partition_point(run => run.through <= turn)].tick
   }
+}
+
+// Returns that fraction of a round's ticks, rounded down.
+fn Timetable.part_of_round(self, wait: Wait) -> Tick {
+  claim result == wait * @ticks / whole_wait and result < max(@ticks, 1)
+
+  Tick(i128(wait) * @ticks / whole_wait)
 }

@@ -34,7 +34,7 @@ internal spec fn Schedule.is_in_step_with(self, other: Schedule) -> Bool {
 spec fn Pattern.gives(self, source: Int, timetable: Timetable) -> Bool {
   timetable.turns == @share(source) and match @order {
     :as_written => timetable.ticks == @counts.size and timetable.has_runs(runs_of(@counts, source))
-    :spread => timetable.ticks == @round_size() and timetable.is_spread()
+    :spread => timetable.ticks == @round_size() and timetable.first_wait() == half_wait
   }
 }
 

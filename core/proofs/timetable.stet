@@ -29,7 +29,7 @@ pub spec fn Timetable.due_before(self, tick: Int) -> Int {
   if tick >= @ticks { return @turns }
   if tick <= 0 { return 0 }
   match @shape {
-    :spread => (2 * @turns * tick + @ticks - 1) / (2 * @ticks)
+    :spread(wait) => (@turns * tick + @ticks - 1 - @part_of_round(wait)) / @ticks
     :runs(runs) => total_of(runs[..runs.partition_point(run => run.tick < tick)])
   }
 }
@@ -42,7 +42,7 @@ pub spec fn Timetable.due_at(self, turn: Int) -> Int {
 
   if not 0 <= turn < @turns { return 0 }
   match @shape {
-    :spread => (2 * turn + 1) * @ticks / (2 * @turns)
+    :spread(wait) => (turn * @ticks + @part_of_round(wait)) / @turns
     :runs(runs) => runs[runs.partition_point(run => run.through <= turn)].tick
   }
 }
@@ -52,8 +52,6 @@ pub proof fn counts_earlier_turns(timetable: Timetable, turn: Int, tick: Int) {
   require 0 <= turn < timetable.turns
   claim (turn < timetable.due_before(tick)) == (timetable.due_at(turn) < tick)
 }
-
-pub spec fn Timetable.is_spread(self) -> Bool { @shape is :spread }
 
 // Whether it has `count` turns at each `tick` of these, and no others.
 pub spec fn Timetable.has_runs(self, counts: [(Int, Int)]) -> Bool {

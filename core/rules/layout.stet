@@ -15,8 +15,8 @@ pub spec fn Layout.places_before(self, position: Int, source: Int) -> Int {
 // Counts the frozen positions that a list has.
 pub spec fn Layout.frozen_places(self, source: Int) -> Int { @places_before(@frozen(), source) }
 
-// Counts the frozen positions of the lists in the cycle or ratio. Without a `with_every`, that's all
-// of them.
+// Counts the frozen positions of the lists in the cycle or ratio. Without a `with_every`, that's
+// all of them.
 pub spec fn Layout.frozen_turns(self) -> Int {
   range_list(0, @source_count())
     .sum(source => if @pattern_in_force().share(source) > 0 { @frozen_places(source) } else { 0 })
