@@ -145,8 +145,9 @@ pub fn Feed.append(edit self, source: Int, take items: List<T>) fails Problem {
   @lists[source].append(items)
 }
 
-// Reweaves what isn't frozen by another pattern. A new cycle or ratio starts from its first turn,
-// and one with the same runs, or with shares in the same proportion, carries on.
+// Reweaves what isn't frozen by another pattern. The same runs, or shares in the same proportion,
+// carry on. If one ratio replaces another, each list keeps the part of its wait that it has served.
+// Any other cycle or ratio starts from its first turn.
 pub fn Feed.set_pattern(edit self, pattern: Pattern) fails Problem {
   claim terminates
   claim succeeds == pattern.is_valid_for(@lists.size)

@@ -9,6 +9,7 @@ import ./plan { Plan }
 import ./problem { Problem }
 import ./rules/slot { Slot, round_start }
 import ./source { Showing, Source, WhenExhausted }
+import ./wait { Progress, Wait, half_wait, moment_reached, whole_wait }
 
 // What a layout needs to know about a list. Its size is checked when it's given to a layout.
 pub data Extent { size: Int, when_exhausted: WhenExhausted = :drops_out }
@@ -24,6 +25,8 @@ pub type Layout {
   history: History,
   end: Size,
   frozen_size: Size,
+  // How many turns each list had taken when the cycle or ratio was set.
+  shown_before_round: List<Size>,
   // Only the proofs need these: the pattern that was given last, the one that began its round, and
   // where that round stood when the latest plan began.
   pattern: ProofOnly<Pattern>,
@@ -69,6 +72,7 @@ pub fn Layout.new(extents: [Extent], pattern: Pattern) -> Layout fails Problem {
     schedule,
     history,
     frozen_size: 0,
+    shown_before_round: zeros,
     pattern: proof_only(pattern),
     round: proof_only(pattern),
     resumed_after: proof_only(round_start()),
@@ -182,8 +186,9 @@ pub fn Layout.grow(edit self, source: Int, count: Int) fails Problem {
   proof @resumes_at_start()
 }
 
-// Reweaves what isn't frozen by another pattern. A new cycle or ratio starts from its first turn,
-// and one with the same runs, or with shares in the same proportion, carries on.
+// Reweaves what isn't frozen by another pattern. The same runs, or shares in the same proportion,
+// carry on. If one ratio replaces another, each list keeps the part of its wait that it has served.
+// Any other cycle or ratio starts from its first turn.
 pub fn Layout.set_pattern(edit self, pattern: Pattern) fails Problem {
   claim succeeds == pattern.is_valid_for((old self).source_count())
   claim if fails { identical(self, old self) }
@@ -213,6 +218,9 @@ pub fn Layout.set_pattern(edit self, pattern: Pattern) fails Problem {
     schedule = Schedule { ..@schedule, pins: schedule.pins }
     missed = @history.missed_at(@frozen_size)
     proof @hands_over_round(missed)
+  } else {
+    if @schedule.is_ratio() and schedule.is_ratio() { schedule.set_waits(@waits_under(schedule)) }
+    @shown_before_round = shown
   }
 
   @history.hand_over(@frozen_size, shown, plan_for(schedule, @sources, shown, missed))
@@ -224,6 +232,24 @@ pub fn Layout.set_pattern(edit self, pattern: Pattern) fails Problem {
     proof_only(if carries_on { before.cursor_at(@frozen_size) } else { round_start() })
   proof @locates_as(before)
   proof @resumes_at_start()
+}
+
+// Returns what's left of each list's wait at the end of the frozen part, for a ratio that takes
+// over there. They're all measured from one moment, so that no list gains on another.
+fn Layout.waits_under(self, next: Schedule) -> List<Wait> {
+  missed = @history.missed_at(@frozen_size)
+  lists = List.filled_by(@sources.size, source => Progress {
+    share: @schedule.timetables[source].turns,
+    first_wait: @schedule.timetables[source].first_wait() else half_wait,
+    turns_over: missed[source],
+    is_present: @sources[source].supply() > @shown_before_round[source],
+  })
+
+  now = moment_reached(lists)
+  List.filled_by(lists.size, source => {
+    is_in_both = lists[source].share > 0 and next.timetables[source].turns > 0
+    if is_in_both { Wait(max(lists[source].wait_at(now), 0)) } else { half_wait }
+  })
 }
 
 // Plans the rest of a feed in which each source has had `shown` turns.

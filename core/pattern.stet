@@ -3,8 +3,8 @@
 part rules/pattern, proofs/pattern
 
 import ./problem { Problem }
-import ./timetable { Timetable, tick_in, ticks_rise }
-import ./wait { half_wait }
+import ./timetable { Timetable, fine_ticks, tick_in, ticks_rise }
+import ./wait { Wait, half_wait, whole_wait }
 
 type Order = as_written | spread
 
@@ -98,6 +98,8 @@ internal fn Pattern.schedule(self, source_count: Size) -> Schedule fails Problem
   Schedule { timetables, total_share, pins: @pins }
 }
 
+internal fn Schedule.is_ratio(self) -> Bool { @total_share is not none }
+
 // Whether two cycles have the same runs, or two ratios have shares in the same proportion.
 internal fn Schedule.has_same_round(self, other: Schedule) -> Bool {
   proved require @timetables.size == other.timetables.size
@@ -112,6 +114,20 @@ internal fn Schedule.has_same_round(self, other: Schedule) -> Bool {
   }
 
   (total == 0) == (other_total == 0)
+}
+
+// Has each list in a new ratio wait this long for its first turn.
+internal fn Schedule.set_waits(edit self, waits: [Wait]) {
+  proved require waits.size == @timetables.size
+
+  total = @total_share else return
+  if waits.all(wait => wait == half_wait) { return }
+
+  // Turns at the same tick go by source number. With one tick to a place, a list that was due could
+  // lose that tie after every change.
+  @timetables = List.filled_by(waits.size, source => {
+    Frozen.of(Timetable.spread(@timetables[source].turns, fine_ticks * total, waits[source]))
+  })
 }
 
 fn Pattern.timetables(self, source_count: Size) -> List<Frozen<Timetable>> fails Problem {

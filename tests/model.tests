@@ -9,6 +9,11 @@ const horizon = 40
 
 const most_sources = 9
 
+// Waits count in these parts of a gap, and moments in these parts of a round.
+const whole: i128 = 1 << 62
+
+const new_waits = [whole / 2; most_sources]
+
 type SourceCount = Int where 1 <= it <= most_sources
 type Few = Int where 0 <= it <= 7
 type Count = Int where 1 <= it <= 5
@@ -51,16 +56,19 @@ fn Recipe.pattern(self) -> Pattern {
 }
 
 // Writes out whose turn it is at each place in one round.
-fn Recipe.round(self) -> List<Int> {
+fn Recipe.round(self, waits: [i128]) -> List<Int> {
   if not @is_ratio {
     return @counts.flat_map(((source, count)) => List.filled(count, source))
   }
 
   total = @counts.sum(pair => pair.1)
-  var aims = List<(Int, Int)>()
+  parts_of_place = if waits == new_waits { 1 } else { 16 }
+  var aims = List<(i128, Int)>()
   for source in 0..most_sources {
     share = @share(source)
-    for turn in 0..share { aims.push(((2 * turn + 1) * total / (2 * share), source)) }
+    for turn in 0..share {
+      aims.push(((turn * whole + waits[source]) * total * parts_of_place / (share * whole), source))
+    }
   }
 
   aims.sorted().map(aim => aim.1)
@@ -82,16 +90,64 @@ fn Recipe.lowest_terms(self) -> List<Int> {
   List.filled_by(most_sources, source => if divisor == 0 { 0 } else { @share(source) / divisor })
 }
 
-// `shown` is the feed so far, and `cursor` is the next turn in the round.
-data Model { extents: List<Extent>, recipe: Recipe, shown: List<Origin> = [], cursor: Int = 0 }
+// `shown` is the feed so far, and `cursor` is the next turn in the round. `absent` has the lists
+// that have had nothing to show since the cycle or ratio was set.
+data Model {
+  extents: List<Extent>,
+  recipe: Recipe,
+  shown: List<Origin> = [],
+  cursor: Int = 0,
+  waits: [i128; most_sources] = new_waits,
+  absent: List<Int> = [],
+}
+
+fn Model.start_round(edit self) {
+  @cursor = 0
+  @absent = List.filled_by(@extents.size, at => at).filter(source => not @takes_turns(source))
+}
+
+fn Model.grow(edit self, source: Int, count: Int) {
+  @extents[source].size += count
+  if count > 0 { @absent.retain(other => other != source) }
+}
 
 fn Model.set_recipe(edit self, recipe: Recipe) {
   if recipe.has_same_round(@recipe) {
     @recipe.pins = recipe.pins
   } else {
+    @waits = if @recipe.is_ratio and recipe.is_ratio { @waits_left(recipe) } else { new_waits }
     @recipe = recipe
-    @cursor = 0
+    @start_round()
   }
+}
+
+fn Model.waits_left(self, next: Recipe) -> [i128; most_sources] {
+  round = @recipe.round(@waits)
+  over = round[..@cursor]
+  present = round.filter(source => not @absent.has(source))
+  var now: i128 = 0
+  if present.size > 0 {
+    now = over.count(source => present.has(source)) * whole / present.size
+  }
+
+  for source in present { now = min(now, @aim(source, over) / @recipe.share(source)) }
+  for at, source in over {
+    now = max(now, @aim(source, over[..at]) / @recipe.share(source) + 1)
+  }
+
+  var waits = new_waits
+  for source in round {
+    if next.share(source) > 0 {
+      waits[source] = max(@aim(source, over) - now * @recipe.share(source), 0)
+    }
+  }
+
+  waits
+}
+
+// Returns how far into the round a list's next turn after these is, in parts of its own gap.
+fn Model.aim(self, source: Int, over: [Int]) -> i128 {
+  over.count(other => other == source) * whole + @waits[source]
 }
 
 // Adds one place, or returns false if the feed is over.
@@ -118,7 +174,7 @@ fn Model.choose(edit self, pins: [(Int, Int)], counted: Int) -> Int? {
 }
 
 fn Model.choose_from_round(edit self) -> Int? {
-  round = @recipe.round()
+  round = @recipe.round(@waits)
   for passed in 0..round.size {
     at = (@cursor + passed) % round.size
     if @takes_turns(round[at]) {
@@ -238,6 +294,7 @@ fn check_steps(extents: [Extent], draft: Draft, steps: [Step]) {
   recipe = draft.recipe(extents.size)
   var layout = Layout.new(extents, recipe.pattern()), feed = feed_of(extents, recipe.pattern())
   var model = Model { extents, recipe }
+  model.start_round()
   check_layout(layout, model)
   check_feed(feed, model)
   for step in steps {
@@ -251,7 +308,7 @@ fn check_steps(extents: [Extent], draft: Draft, steps: [Step]) {
         source = pick % extents.size
         layout.grow(source, count)
         feed.append(source, items_of(source, model.extents[source].size, count))
-        model.extents[source].size += count
+        model.grow(source, count)
       }
       :set_pattern(next_draft) => {
         next = next_draft.recipe(extents.size)
@@ -297,6 +354,19 @@ test "a layout and a feed agree with the model through long sessions" {
     0 => Step.set_pattern(random_draft(edit rng))
     1..=4 => Step.grow(rng.below(source_count), rng.below(5))
     else => Step.show(rng.below(8))
+  })
+
+  check_steps(extents, random_draft(edit rng), steps)
+}
+
+test "a layout and a feed agree with the model while the ratio keeps changing" {
+  source_count = each(2, 3, 5)
+  var rng = random.new(each(0..30))
+  extents = List.filled_by(source_count, _ => Extent { size: rng.below(12) })
+  steps = List.filled_by(60, _ => match rng.below(5) {
+    0 | 1 => Step.set_pattern(Draft { ..random_draft(edit rng), is_ratio: true })
+    2 => Step.grow(rng.below(source_count), rng.below(5))
+    else => Step.show(rng.below(4))
   })
 
   check_steps(extents, random_draft(edit rng), steps)

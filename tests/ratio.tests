@@ -7,6 +7,11 @@ const a = 0
 const b = 1
 const c = 2
 
+type Share = Int where 1 <= it <= 50
+type Scale = Int where 1 <= it <= 1_000_000_000_000
+type Few = Int where 0 <= it <= 12
+type PageSize = Int where 1 <= it <= 4
+
 fn ratio(shares: [Int]) -> Pattern {
   Pattern.ratio(List.filled_by(shares.size, source => (source, shares[source])))
 }
@@ -17,12 +22,16 @@ fn dropping(sizes: [Int], pattern: Pattern) -> Layout {
 }
 
 fn origins(layout: Layout, count: Int) -> List<Origin> {
-  List.filled_by(count, position => layout.locate(position) else panic("the feed is too short"))
+  List.filled_by(count, at => layout.locate(at) else panic("the feed is too short"))
 }
 
 // Writes each of the first items as its list's letter and its index.
 fn shown(layout: Layout, count: Int) -> Text {
   origins(layout, count).map(origin => "{["a", "b", "c"][origin.source]}{origin.index}").join(" ")
+}
+
+fn position(layout: Layout, source: Int, index: Int) -> Int {
+  layout.position_of(Origin { source, index }) else panic("an item was lost")
 }
 
 // Returns the frozen positions that a list has.
@@ -82,8 +91,77 @@ test "a list keeps the part of its wait that it has served" {
   expect layout.position_of(Origin { source: b, index: 0 }) == 50
   layout.freeze(25)
   layout.set_pattern(ratio([39, 1]))
-  first = layout.position_of(Origin { source: b, index: 0 }) else panic("an item was lost")
-  expect 34 <= first <= 36 and layout.position_of(Origin { source: b, index: 1 }) == first + 40
+  expect 34 <= position(layout, b, 0) <= 36
+  expect position(layout, b, 1) == position(layout, b, 0) + 40
+}
+
+test "appending, or setting other patterns on the way, loses no list its place" {
+  var layout = dropping([200, 20, 0], ratio([99, 1]).with_every(5, c))
+  layout.freeze(25)
+  layout.set_pattern(ratio([1, 7]).with_every(5, c))
+  layout.set_pattern(ratio([39, 1]).with_every(5, c))
+  for count in 25..=35 {
+    layout.freeze(count)
+    layout.grow(a, 1)
+    layout.set_pattern(ratio([39, 1]).with_every(count, c))
+    expect position(layout, b, 0) == 35
+  }
+}
+
+test "a list that comes from a with_every waits half a gap, and the others keep their place" {
+  var layout = dropping([200, 20, 20], ratio([99, 1]).with_every(1000, c))
+  layout.freeze(25)
+  layout.set_pattern(ratio([38, 1, 1]))
+
+  // b aims for place 10 and c for place 20, and a has 9 and 19 turns before those.
+  expect position(layout, b, 0) == 34 and position(layout, c, 0) == 45
+
+  // It doesn't get back what it had served before it had fixed places.
+  layout.freeze(44)
+  layout.set_pattern(ratio([38, 1]).with_every(1000, c))
+  layout.set_pattern(ratio([38, 1, 1]))
+  expect 63 <= position(layout, c, 0) <= 65
+}
+
+test "a list that had dropped out doesn't make up the turns that it missed" {
+  var layout = by_turns([2000, 1], [8, 1], [9, 1], each(10, 1))
+  layout.grow(b, 5)
+  layout.set_pattern(ratio([19, 1]))
+  expect 1000 <= position(layout, b, 1) <= 1020
+  expect gaps(List.filled_by(5, at => position(layout, b, 1 + at))) == [20, 20, 20, 20]
+}
+
+test "a list that runs out at the end of each page doesn't hurry the others" {
+  var layout = dropping([0, 100, 100], ratio([98, 1, 1]))
+  for page in 0..100 {
+    layout.grow(a, 10)
+    layout.freeze(position(layout, a, 10 * page + 9) + 1)
+    layout.set_pattern(ratio([99 - page % 2, 1, 1]))
+  }
+
+  expect 9 <= places(layout, b).size <= 11 and 9 <= places(layout, c).size <= 11
+}
+
+test "single positions add up, even in the longest round" {
+  most = Size.largest()
+  var layout = dropping([most, 1], ratio([most - 1, 1]))
+  for count in most / 2 - 100..=most / 2 + 2 {
+    layout.freeze(count)
+    layout.set_pattern(ratio([most - 2 + count % 2, 1]))
+  }
+
+  expect most / 2 - 2 <= position(layout, b, 0) < layout.frozen()
+}
+
+test "with nothing frozen, any ratio gives the feed that would have been made with it" (
+  sizes: [Few; 3],
+  earlier: List<[Share; 3]>,
+  last: [Share; 3],
+) {
+  var layout = dropping(sizes, ratio([1, 1, 1]))
+  for shares in earlier { layout.set_pattern(ratio(shares)) }
+  layout.set_pattern(ratio(last))
+  expect origins(layout, sizes.sum()) == origins(dropping(sizes, ratio(last)), sizes.sum())
 }
 
 test "the same ratio in bigger numbers moves nothing" {
@@ -109,10 +187,6 @@ test "a new cycle starts from its first turn, and so does a ratio that replaces 
   expect shown(layout, 12) == "a0 a1 b0 a2 a3 a4 b1 a5 a6 a7 b2 a8"
 }
 
-type Share = Int where 1 <= it <= 50
-type Few = Int where 0 <= it <= 12
-type Scale = Int where 1 <= it <= 1_000_000_000_000
-
 // A list with fixed places is added, to show that their period can change at the same time.
 test "shares in the same proportion move nothing" (
   lists: [(Few, Share); 3],
@@ -133,8 +207,6 @@ test "shares in the same proportion move nothing" (
     expect origins(layout, total) == expected
   }
 }
-
-type PageSize = Int where 1 <= it <= 4
 
 // Each step has a share for each list, and the number of positions to freeze under those shares.
 // The steps are repeated, so that any loss has time to add up.
