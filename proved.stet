@@ -1,7 +1,7 @@
 // The package's rules, each stated by the calls that a user makes. This file is only here for its
 // proofs, and the package's users can't import it.
 
-import ./weave { Extent, Feed, Layout, Origin, Pattern }
+import ./weave { Extent, Feed, Layout, Origin, Pattern, Slot }
 
 // A feed answers as its layout does, so each rule below about a Layout holds of a Feed too.
 pub proof fn feed_goes_by_its_layout(feed: Feed<Text>, position: Int, origin: Origin) {
@@ -125,6 +125,19 @@ pub proof fn feed_follows_its_pattern(layout: Layout, position: Int) {
 
   layout.goes_round(position)
   layout.takes_its_turn(position)
+}
+
+// The turns that a new ratio counts as over are those up to the last frozen one.
+pub proof fn waits_go_by_the_last_frozen_turn(layout: Layout, source: Int, turn: Int) {
+  spec round = layout.round_in_force()
+
+  require 0 <= source < layout.source_count(), 0 <= turn < round.share(source)
+
+  spec slot = Slot { tick: round.tick_of(source, turn, layout.waits()), source, turn }
+  claim (turn < layout.waits()[source].turns_over)
+    != layout.cursor_at(layout.frozen()).is_before(slot)
+
+  layout.counts_turns_over(source, turn)
 }
 
 // So a notice at every twentieth place is at positions 19, 39 and so on, for as long as there are
@@ -260,7 +273,7 @@ pub type Adjustment = freeze(Int) | grow(Int, Int) | set_pattern(Pattern)
 // at least one turn in `gap`, then little more than `gap` turns can be frozen without one of its
 // own.
 pub fn no_list_is_held_back(edit layout: Layout, changes: [Adjustment], source: Int, gap: Int) {
-  proved require layout.takes_turns(layout.frozen(), source)
+  proved require layout.has_turns_left(source)
   proved require layout.pattern_in_force().gives_one_in(gap, source)
   proved require every change in changes {
     if change is :set_pattern(pattern) {

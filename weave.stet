@@ -14,10 +14,13 @@ import ./core/pattern
 import ./core/problem
 import ./core/rules/slot
 import ./core/source
+import ./core/wait { are_as_new }
 
 pub type Slot = slot.Slot
 
 pub type Standing = pattern.Standing
+
+pub type Waiting = wait.Waiting
 
 pub type Extent = layout.Extent
 pub type Layout = layout.Layout
@@ -50,7 +53,9 @@ pub fn Feed.new(take sources: List<Source<T>>, pattern: Pattern) -> Feed<T> fail
   }
 
   claim if succeeds {
-    result.layout.pattern_in_force() == pattern and result.layout.has_started(pattern)
+    result.layout.pattern_in_force() == pattern
+      and result.layout.has_started(pattern)
+      and are_as_new(result.layout.waits())
   }
 
   extents =
@@ -114,7 +119,7 @@ pub fn Feed.freeze(edit self, count: Int) fails Problem {
   claim every position: Int { @locate(position) == (old self).locate(position) }
   claim every source: Int { @layout.extent(source) == (old @layout).extent(source) }
   claim @layout.pattern_in_force() == (old @layout).pattern_in_force()
-  claim @layout.round_in_force() == (old @layout).round_in_force()
+  claim @layout.is_frozen_from(old @layout)
   claim every position: Int {
     @layout.cursor_at(position) == (old @layout).cursor_at(position)
   }

@@ -4,12 +4,14 @@ part rules/layout, proofs/layout, proofs/order, proofs/size, proofs/turns, proof
 
 import ./history { History }
 import ./merge { Lane, Merge, Turn }
-import ./pattern { Every, Pattern, Schedule, Standing, is_pinned }
+import ./pattern { Every, Pattern, Schedule, Standing, is_pinned, wait_in }
 import ./plan { Plan }
 import ./problem { Problem }
 import ./rules/slot { Slot, round_start }
 import ./source { Showing, Source, WhenExhausted }
-import ./wait { Progress, Wait, half_wait, moment_reached, whole_wait }
+import ./wait {
+  Progress, Waiting, are_as_new, half_wait, is_after_turns, is_reached, moment_reached, whole_wait,
+}
 
 // What a layout needs to know about a list. Its size is checked when it's given to a layout.
 pub data Extent { size: Int, when_exhausted: WhenExhausted = :drops_out }
@@ -40,6 +42,9 @@ pub type Layout {
     @history.turns_in_round(at) == timetable.turns
   }
 
+  claim @shown_before_round.size == @sources.size
+    and every at, count in @shown_before_round { count <= @history.shown_at_start(at) }
+
   // A list's size has only changed for laps that began in the frozen part.
   claim every at, source in @sources { source.steady_from() < max(@history.shown_at_start(at), 1) }
 
@@ -52,7 +57,9 @@ pub fn Layout.new(extents: [Extent], pattern: Pattern) -> Layout fails Problem {
   }
 
   claim if succeeds {
-    result.pattern_in_force() == pattern and result.has_started(pattern)
+    result.pattern_in_force() == pattern
+      and result.has_started(pattern)
+      and are_as_new(result.waits())
   }
 
   for source, extent in extents {
@@ -214,12 +221,21 @@ pub fn Layout.set_pattern(edit self, pattern: Pattern) fails Problem {
   proof shown_items_exist(self, shown)
   proof @shown_adds_up(shown)
   var missed = List.filled(@sources.size, Size(0))
+  spec var moment = 0
   if carries_on {
     schedule = Schedule { ..@schedule, pins: schedule.pins }
     missed = @history.missed_at(@frozen_size)
     proof @hands_over_round(missed)
   } else {
-    if @schedule.is_ratio() and schedule.is_ratio() { schedule.set_waits(@waits_under(schedule)) }
+    if @schedule.is_ratio() and schedule.is_ratio() {
+      lists = @progress()
+      proof @progress_adds_up(lists)
+      now = moment_reached(lists)
+      proof @reaches_moment(lists, now)
+      spec moment = now
+      schedule.keep_waits(lists, now, proof_only(pattern))
+    }
+
     @shown_before_round = shown
   }
 
@@ -232,23 +248,21 @@ pub fn Layout.set_pattern(edit self, pattern: Pattern) fails Problem {
     proof_only(if carries_on { before.cursor_at(@frozen_size) } else { round_start() })
   proof @locates_as(before)
   proof @resumes_at_start()
+  prove if not carries_on and pattern.is_ratio() and before.pattern.is_ratio() {
+    @keeps_waits_of(before, moment)
+  }
 }
 
-// Returns what's left of each list's wait at the end of the frozen part, for a ratio that takes
-// over there. They're all measured from one moment, so that no list gains on another.
-fn Layout.waits_under(self, next: Schedule) -> List<Wait> {
+// Returns how far each list has got through the round, at the end of the frozen part.
+fn Layout.progress(self) -> List<Progress> {
+  claim @has_progress(result)
+
   missed = @history.missed_at(@frozen_size)
-  lists = List.filled_by(@sources.size, source => Progress {
+  List.filled_by(@sources.size, source => Progress {
     share: @schedule.timetables[source].turns,
     first_wait: @schedule.timetables[source].first_wait() else half_wait,
     turns_over: missed[source],
     is_present: @sources[source].supply() > @shown_before_round[source],
-  })
-
-  now = moment_reached(lists)
-  List.filled_by(lists.size, source => {
-    is_in_both = lists[source].share > 0 and next.timetables[source].turns > 0
-    if is_in_both { Wait(max(lists[source].wait_at(now), 0)) } else { half_wait }
   })
 }
 

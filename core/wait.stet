@@ -1,5 +1,7 @@
 // How long a list in a ratio has to wait for its next turn.
 
+part rules/wait, proofs/wait
+
 // A wait is a fraction of the gap between a list's turns, and this is a whole gap. It's 64 times
 // the longest gap that there can be, so a single position always shortens a wait.
 pub const whole_wait = 1 << 62
@@ -21,9 +23,19 @@ pub data Progress { share: Size, first_wait: Wait, turns_over: Size, is_present:
 // lists when the shares change often, so it goes by the number of turns that are over.
 pub fn moment_reached(lists: [Progress]) -> Int {
   proved require lists.sum(list => list.share) <= Size.largest()
+  claim is_reached(lists, result)
 
   var earliest: i128 = 0, latest: i128 = whole_wait, turns: Size = 0, shares: Size = 0
-  for list in lists {
+  for at, list in lists {
+    invariant 0 <= earliest <= whole_wait and 0 <= latest <= whole_wait
+    invariant turns <= shares <= lists[..at].sum(each => each.share)
+    invariant every each in lists[..at] { each.wait_at(Int(earliest)) < whole_wait }
+    invariant earliest == 0
+      or any each in lists[..at] { each.wait_at(Int(earliest) - 1) >= whole_wait }
+    invariant every each in lists[..at] {
+      if each.is_present { each.wait_at(Int(latest)) >= 0 }
+    }
+
     if list.turns_over > 0 {
       earliest = max(earliest, (list.wait_at(0) - whole_wait) / list.share + 1)
     }
@@ -35,8 +47,8 @@ pub fn moment_reached(lists: [Progress]) -> Int {
     }
   }
 
-  if shares == 0 { return Int(earliest) }
-  Int(max(earliest, min(i128(turns) * whole_wait / shares, latest)))
+  by_count = if shares == 0 { 0 } else { i128(turns) * whole_wait / shares }
+  Int(max(earliest, min(by_count, latest)))
 }
 
 // Returns the wait for its next turn, which is negative if that's overdue.

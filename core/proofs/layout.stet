@@ -13,6 +13,18 @@ pub spec fn Layout.shows(self, position: Int, origin: Origin) -> Bool {
     and @history.place(origin.source, turn) == position
 }
 
+// Whether nothing has changed, except that more may be frozen.
+pub spec fn Layout.is_frozen_from(self, before: Layout) -> Bool {
+  @frozen_size >= before.frozen_size
+    and identical(@sources, before.sources)
+    and identical(@schedule, before.schedule)
+    and identical(@history, before.history)
+    and @end == before.end
+    and @pattern == before.pattern
+    and @round == before.round
+    and @resumed_after == before.resumed_after
+}
+
 // Whether all that was frozen still is, and has the same items.
 spec fn Layout.keeps_frozen_part_of(self, before: Layout) -> Bool {
   @frozen_size == before.frozen_size and every position in 0..@frozen_size {

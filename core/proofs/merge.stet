@@ -106,6 +106,9 @@ proof fn own_turns_rise(lane: Lane, m: Int, n: Int) {
   claim if n <= m { not lane.falls_before(m, lane.round_of(n), lane.tick_of(n)) }
 
   gives_earlier_turns(lane, m, lane.round_of(n), lane.tick_of(n))
+  gives_earlier_turns(lane, n, lane.round_of(n), lane.tick_of(n))
+  gives_earlier_turns(lane, n, lane.round_of(m), lane.tick_of(m))
+  gives_earlier_turns(lane, m, lane.round_of(m), lane.tick_of(m))
 }
 
 // The order of turns. From here on, `count` limits a sum to the first few lanes.

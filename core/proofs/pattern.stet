@@ -17,7 +17,20 @@ internal spec fn Schedule.has_round_of(self, pattern: Pattern) -> Bool {
     } else {
       pattern.order is :as_written
     })
-    and every source, timetable in @timetables { pattern.gives(source, timetable) }
+    and every source, timetable in @timetables {
+      pattern.gives(source, timetable, @ticks_in_place())
+    }
+}
+
+// A list that isn't in a ratio counts as having the wait that it would start one with.
+internal spec fn wait_in(timetable: Timetable) -> Int { timetable.first_wait() else half_wait }
+
+internal spec fn Schedule.is_as_new(self) -> Bool {
+  every timetable in @timetables { wait_in(timetable) == half_wait }
+}
+
+internal spec fn Schedule.ticks_in_place(self) -> Int {
+  if @is_as_new() { 1 } else { fine_ticks }
 }
 
 // What has_same_round returns.
@@ -31,10 +44,12 @@ internal spec fn Schedule.is_in_step_with(self, other: Schedule) -> Bool {
     }
 }
 
-spec fn Pattern.gives(self, source: Int, timetable: Timetable) -> Bool {
+spec fn Pattern.gives(self, source: Int, timetable: Timetable, ticks_in_place: Int) -> Bool {
   timetable.turns == @share(source) and match @order {
     :as_written => timetable.ticks == @counts.size and timetable.has_runs(runs_of(@counts, source))
-    :spread => timetable.ticks == @round_size() and timetable.first_wait() == half_wait
+    :spread => timetable.ticks == ticks_in_place * @round_size()
+      and timetable.first_wait() is some(wait)
+      and (timetable.turns > 0 or wait == half_wait)
   }
 }
 
@@ -47,13 +62,24 @@ spec fn runs_of(counts: [(Int, Int)], source: Int) -> [(Int, Int)] {
   if last.0 == source { earlier + [(counts.size - 1, last.1)] } else { earlier }
 }
 
-internal proof fn Schedule.keeps_ticks(self, pattern: Pattern, source: Int, turn: Int) {
+internal proof fn Schedule.keeps_ticks(
+  self,
+  pattern: Pattern,
+  source: Int,
+  turn: Int,
+  lists: [Waiting],
+) {
+  require lists.size == @timetables.size
+  require every at, list in lists { list.first_wait == wait_in(@timetables[at]) }
   require @has_round_of(pattern), 0 <= source < @timetables.size, 0 <= turn < pattern.share(source)
-  claim @timetables[source].due_at(turn) == pattern.tick_of(source, turn)
+  claim @timetables[source].due_at(turn) == pattern.tick_of(source, turn, lists)
 
   if pattern.order is :as_written {
     @timetables[source].falls_in_run(runs_of(pattern.counts, source), turn)
     finds_same_run(pattern.counts, source, turn)
+  } else {
+    prove are_as_new(lists) == @is_as_new()
+    @timetables[source].falls_at_aim(turn)
   }
 }
 
@@ -91,6 +117,20 @@ internal proof fn Schedule.compares_rounds(
 internal proof fn Pattern.compares_alike(self, a: Pattern, b: Pattern) {
   require a.has_same_round(b)
   claim @has_same_round(a) == @has_same_round(b)
+}
+
+// A ratio's timetables repeat after a round of any shares in the same proportion.
+internal proof fn Schedule.has_period(self, pattern: Pattern, round: Pattern, mixed: Int) {
+  require @is_made_from(pattern, round), pattern.is_ratio()
+  require 0 <= mixed < @timetables.size, @timetables[mixed].turns > 0
+
+  spec period = @ticks_in_place() * pattern.round_size()
+  claim period > 0 and pattern.share(mixed) > 0
+  claim every source, timetable in @timetables {
+    timetable.first_wait() is not none
+      and pattern.share(source) >= 0
+      and period * timetable.turns == pattern.share(source) * timetable.ticks
+  }
 }
 
 proof fn lists_each_run(counts: [(Int, Int)], source: Int) {

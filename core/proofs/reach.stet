@@ -13,9 +13,7 @@ proof fn Layout.is_not_late(self, source: Int, number: Int, turns: Int) {
   @history.counts_at_start(source)
   if own >= 0 {
     share = @pattern.share(source)
-    @pattern.shares_add_up(@sources.size)
-    has_whole_round(self, @sources.size)
-    if plan.merge.has(source, own) { plan.merge.is_not_late(source, own, turns) }
+    if plan.merge.has(source, own) { @is_merged_in_time(Turn { source, number: own }, turns) }
     plan.is_not_late(
       @schedule.pins,
       @history.latest_start(),
@@ -27,10 +25,33 @@ proof fn Layout.is_not_late(self, source: Int, number: Int, turns: Int) {
   }
 }
 
+proof fn Layout.is_merged_in_time(self, turn: Turn, turns: Int) {
+  require @history.latest_plan().merge.has(turn.source, turn.number), turn.number < turns
+
+  spec share = @pattern.share(turn.source)
+  spec merge = @history.latest_plan().merge
+  claim share > 0
+    and merge.place(turn.source, turn.number) < (turns / share + 2) * @pattern.round_size()
+
+  count = @sources.size
+  @pattern.shares_add_up(count)
+  if @pattern.is_ratio() {
+    shares = range_list(0, count).map(source => @pattern.share(source))
+    period = @schedule.ticks_in_place() * @pattern.round_size()
+    @schedule.has_period(@pattern, @round, turn.source)
+    prove merge.repeats_with(shares, period)
+    merge.is_within_periods(@resumed_after, shares, period, turn, turns / share + 2, count)
+  } else {
+    @round.shares_add_up(count)
+    has_whole_round(self, count)
+    merge.is_not_late(turn.source, turn.number, turns)
+  }
+}
+
 proof fn has_whole_round(layout: Layout, count: Int) {
   require 0 <= count <= layout.sources.size
   claim layout.history.latest_plan().merge.round_size(count)
-    == range_list(0, count).sum(source => layout.pattern.share(source))
+    == range_list(0, count).sum(source => layout.round.share(source))
   decreases count
 
   if count > 0 { has_whole_round(layout, count - 1) }

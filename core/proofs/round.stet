@@ -200,3 +200,64 @@ proof fn is_within_round(merge: Merge, count: Int, source: Int, number: Int, rou
 
   if count > 0 { is_within_round(merge, count - 1, source, number, rounds) }
 }
+
+// A ratio's shares may have been given in smaller numbers than its timetables have. Then it repeats
+// after `period` ticks, and a turn is no later than rounds of those shares would have it.
+pub spec fn Merge.repeats_with(self, shares: [Int], period: Int) -> Bool {
+  period > 0 and shares.size == @lanes.size and every source, lane in @lanes {
+    lane.timetable.first_wait() is not none
+      and shares[source] >= 0
+      and period * lane.timetable.turns == shares[source] * lane.timetable.ticks
+  }
+}
+
+pub proof fn Merge.is_within_periods(
+  self,
+  start: Slot,
+  shares: [Int],
+  period: Int,
+  turn: Turn,
+  periods: Int,
+  count: Int,
+) {
+  require @resumes_after(start), @repeats_with(shares, period), @has(turn.source, turn.number)
+  require periods > 0, turn.number < (periods - 1) * shares[turn.source], 0 <= count <= @lanes.size
+  claim total_ahead(self, count, turn.source, turn.number)
+      + (if turn.source < count { 1 } else { 0 })
+    <= periods * shares[..count].sum()
+  claim if count == @lanes.size { @place(turn.source, turn.number) < periods * shares.sum() }
+  decreases count
+
+  if count > 0 {
+    other = count - 1
+    @is_within_periods(start, shares, period, turn, periods, other)
+    own = @lanes[turn.source]
+    lane = @lanes[other]
+    most = periods * shares[other]
+    if other != turn.source and most < lane.supply {
+      own.timetable.keeps_pace(
+        turn.source,
+        own.missed,
+        start,
+        shares[turn.source],
+        period,
+        periods - 1,
+        turn.number,
+      )
+      lane.timetable.keeps_pace(other, lane.missed, start, shares[other], period, periods, most)
+      prove own.timetable.time_of(own.missed + turn.number)
+        == own.round_of(turn.number) * @ticks + own.tick_of(turn.number)
+      prove lane.timetable.time_of(lane.missed + most)
+        == lane.round_of(most) * @ticks + lane.tick_of(most)
+      prove 0 <= own.tick_of(turn.number) < @ticks and 0 <= lane.tick_of(most) < @ticks
+      prove own.timetable.time_of(own.missed + turn.number)
+        < lane.timetable.time_of(lane.missed + most)
+      prove own.falls_before(turn.number, lane.round_of(most), lane.tick_of(most))
+      tick = own.tick_of(turn.number) + if other < turn.source { 1 } else { 0 }
+      gives_earlier_turns(lane, most, own.round_of(turn.number), tick)
+    }
+
+    prove ahead(self, other, turn.source, turn.number) + (if other == turn.source { 1 } else { 0 })
+      <= most
+  }
+}

@@ -95,6 +95,15 @@ pub proof fn Timetable.has_only_these_runs(self, counts: [(Int, Int)], others: [
   }
 }
 
+// Rounding a wait down to a tick doesn't move any turn.
+pub proof fn Timetable.falls_at_aim(self, turn: Int) {
+  require @first_wait() is not none, 0 <= turn < @turns
+
+  spec wait = @first_wait() else 0
+  claim @due_at(turn) == (turn * whole_wait + wait) * @ticks / (whole_wait * @turns)
+  claim if wait == half_wait { @due_at(turn) == (2 * turn + 1) * @ticks / (2 * @turns) }
+}
+
 pub proof fn Timetable.keeps_order(self, turn: Int, later: Int) {
   require 0 <= turn < @turns, 0 <= later < @turns
   claim if turn <= later { @due_at(turn) <= @due_at(later) }
@@ -105,4 +114,68 @@ pub spec fn Timetable.has_had(self, source: Int, count: Int, cursor: Slot) -> Bo
   every turn in 0..@turns {
     (turn < count) != cursor.is_before(Slot { tick: @due_at(turn), source, turn })
   }
+}
+
+// The tick that a round has reached, once `cursor` is over.
+pub spec fn tick_reached(cursor: Slot, ticks: Int) -> Int { max(min(cursor.tick, ticks - 1), 0) }
+
+// When one of a source's turns falls, counting both turns and ticks on through later rounds.
+pub spec fn Timetable.time_of(self, turn: Int) -> Int {
+  if @turns == 0 { 0 } else { turn / @turns * @ticks + @due_at(turn % @turns) }
+}
+
+// If a source has `share` turns in every `period` ticks, then it has that many in each period from
+// any point in the round.
+pub proof fn Timetable.keeps_pace(
+  self,
+  source: Int,
+  count: Int,
+  cursor: Slot,
+  share: Int,
+  period: Int,
+  periods: Int,
+  number: Int,
+) {
+  require @first_wait() is not none,
+    @turns > 0,
+    0 <= count <= @turns,
+    @has_had(source, count, cursor)
+  require period * @turns == share * @ticks, number >= 0, periods >= 0, period >= 0
+
+  spec end = tick_reached(cursor, @ticks) + periods * period
+  claim if number < periods * share {
+    @time_of(count + number) <= end
+  } else {
+    @time_of(count + number) >= end
+  }
+
+  tick = tick_reached(cursor, @ticks)
+  offset = @part_of_round(@first_wait() else 0)
+  @straddles_cursor(source, count, cursor)
+  turn = count + number
+  prove @due_at(turn % @turns) == (turn % @turns * @ticks + offset) / @turns
+  prove @time_of(turn) == (turn * @ticks + offset) / @turns
+  prove periods * period * @turns == periods * share * @ticks
+  if number < periods * share {
+    prove (number + 1) * @ticks <= periods * share * @ticks
+    prove turn * @ticks + offset < (end + 1) * @turns
+  } else {
+    prove number * @ticks >= periods * share * @ticks
+    prove turn * @ticks + offset >= end * @turns
+  }
+}
+
+// A source's last turn was no later than the cursor's tick, and its next is no earlier.
+proof fn Timetable.straddles_cursor(self, source: Int, count: Int, cursor: Slot) {
+  require @first_wait() is not none,
+    @ticks > 0,
+    0 <= count <= @turns,
+    @has_had(source, count, cursor)
+
+  spec tick = tick_reached(cursor, @ticks)
+  spec next = count * @ticks + @part_of_round(@first_wait() else 0)
+  claim tick * @turns <= next and next - @ticks < (tick + 1) * @turns
+
+  if count < @turns { prove @due_at(count) >= tick }
+  if count > 0 { prove @due_at(count - 1) <= tick }
 }

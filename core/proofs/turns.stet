@@ -20,6 +20,29 @@ pub spec fn Layout.cursor_at(self, position: Int) -> Slot {
   plan.merge.slot_at(plan.merged_before(position - @history.latest_start()) - 1) else @resumed_after
 }
 
+// How far each list has got through the round, at the end of the frozen part.
+pub spec fn Layout.waits(self) -> [Waiting] {
+  opaque
+
+  claim result.size == @source_count()
+  claim every source, list in result {
+    list.share == @round_in_force().share(source)
+      and list.first_wait == wait_in(@schedule.timetables[source])
+      and list.turns_over == @turns_over(@frozen_size, source)
+  }
+
+  range_list(0, @sources.size).map(source => Waiting {
+    share: @round.share(source),
+    first_wait: if @schedule.timetables.get(source) is some(own) { wait_in(own) } else { 0 },
+    turns_over: @turns_over(@frozen_size, source),
+  })
+}
+
+spec fn Layout.turns_over(self, position: Int, source: Int) -> Int {
+  plan = @history.latest_plan()
+  plan.merge.missed_before(plan.merged_before(position - @history.latest_start()), source)
+}
+
 // Whether the latest plan is the schedule's, and starts just after `cursor` in its round.
 spec fn is_planned(history: History, schedule: Schedule, cursor: Slot) -> Bool {
   plan = history.latest_plan()
@@ -104,10 +127,82 @@ proof fn Layout.hands_over_round(self, missed: [Size]) {
   }
 }
 
+proof fn Layout.has_had_turns_over(self, source: Int) {
+  require 0 <= source < @sources.size
+
+  spec count = @waits()[source].turns_over
+  claim 0 <= count <= @schedule.timetables[source].turns
+  claim @schedule.timetables[source].has_had(source, count, @cursor_at(@frozen_size))
+
+  plan = @history.latest_plan()
+  merged = plan.merged_before(@frozen_size - @history.latest_start())
+  plan.merge.hands_over_round(@resumed_after, merged, source)
+}
+
+pub proof fn Layout.counts_turns_over(self, source: Int, turn: Int) {
+  require 0 <= source < @source_count(), 0 <= turn < @round_in_force().share(source)
+
+  spec slot = Slot { tick: @round_in_force().tick_of(source, turn, @waits()), source, turn }
+  claim (turn < @waits()[source].turns_over) != @cursor_at(@frozen()).is_before(slot)
+
+  @has_had_turns_over(source)
+  @schedule.keeps_ticks(@round, source, turn, @waits())
+}
+
 proof fn Layout.resumes_at_start(self) {
   claim @cursor_at(@history.latest_start()) == @resumed_after
+  claim every source, lane in @history.latest_plan().merge.lanes {
+    @turns_over(@history.latest_start(), source) == lane.missed
+  }
 
   @history.latest_plan().reaches_merge(0)
+}
+
+// Whether this is what progress returns.
+spec fn Layout.has_progress(self, lists: [Progress]) -> Bool {
+  lists.size == @sources.size and every source, list in lists {
+    @waits()[source]
+        == Waiting { share: list.share, first_wait: list.first_wait, turns_over: list.turns_over }
+      and list.is_present == (@sources[source].supply() > @shown_before_round[source])
+  }
+}
+
+proof fn Layout.progress_adds_up(self, lists: [Progress]) {
+  require @has_progress(lists)
+  claim lists.sum(list => list.share) <= Size.largest()
+
+  @round.shares_add_up(@sources.size)
+  prove every source, list in lists { list.share == @round.share(source) }
+  prove lists.sum(list => list.share)
+    == range_list(0, @sources.size).sum(source => @round.share(source))
+}
+
+proof fn Layout.reaches_moment(self, lists: [Progress], now: Int) {
+  require @has_progress(lists), is_reached(lists, now)
+  claim @ends_frozen_part_at(now)
+
+  prove every source, list in lists {
+    @waits()[source].left_at(now) == list.wait_at(now)
+      and @waits()[source].left_at(now - 1) == list.wait_at(now - 1)
+  }
+
+  prove every source, list in lists {
+    if @has_turns_left(source) { list.is_present }
+  } by {
+    @is_present(source)
+  }
+}
+
+// A list with turns left has had some all along, since the round began.
+proof fn Layout.is_present(self, source: Int) {
+  require 0 <= source < @sources.size
+  claim if @has_turns_left(source) { @sources[source].supply() > @shown_before_round[source] }
+
+  @history.counts_by_latest(@frozen_size, source)
+  count = @history.shown_at_start(source)
+    + @history.latest_plan().count_before(@frozen_size - @history.latest_start(), source)
+  @is_only_count(@frozen_size, source, count)
+  @history.counts_at_least_start(@frozen_size, source, count)
 }
 
 // The turn of the cycle or ratio that's to be taken next, at a position or after it.
@@ -151,7 +246,7 @@ proof fn Layout.can_take_as_planned(self, position: Int, slot: Slot) {
       position - start,
       slot.source,
     )
-    @schedule.keeps_ticks(@round, slot.source, slot.turn)
+    @schedule.keeps_ticks(@round, slot.source, slot.turn, @waits())
   }
 }
 

@@ -15,6 +15,11 @@ pub spec fn Layout.places_before(self, position: Int, source: Int) -> Int {
 // Counts the frozen positions that a list has.
 pub spec fn Layout.frozen_places(self, source: Int) -> Int { @places_before(@frozen(), source) }
 
+// Whether a list takes its next turn after the frozen part, unless it has had all 2^56 positions.
+pub spec fn Layout.has_turns_left(self, source: Int) -> Bool {
+  @takes_turns(@frozen(), source) and @frozen_places(source) < Size.largest()
+}
+
 // Counts the frozen positions of the lists in the cycle or ratio. Without a `with_every`, that's
 // all of them.
 pub spec fn Layout.frozen_turns(self) -> Int {
@@ -65,26 +70,52 @@ pub spec fn Layout.has_repeating_items(self) -> Bool {
   any source in 0..@source_count() { @repeats_items(source) }
 }
 
-// Whether this pattern is in force from the frozen part on. A new cycle or ratio starts from its
-// first turn, and one with the same round carries on.
+// Whether this pattern is in force from the frozen part on. One with the same round carries on. Any
+// other starts a round, with each list's wait kept if one ratio replaces another.
 pub spec fn Layout.has_switched_to(self, pattern: Pattern, before: Layout) -> Bool {
   @pattern_in_force() == pattern
     and if pattern.has_same_round(before.pattern_in_force()) {
       @carries_on_from(before)
+    } else if pattern.is_ratio() and before.pattern_in_force().is_ratio() {
+      @has_started(pattern) and any now: Int { @keeps_waits_of(before, now) }
     } else {
-      @has_started(pattern)
+      @has_started(pattern) and are_as_new(@waits())
     }
 }
 
-// Whether a pattern's round starts from its first turn, just after the frozen part.
+// Whether a pattern's round starts just after the frozen part.
 pub spec fn Layout.has_started(self, pattern: Pattern) -> Bool {
-  @round_in_force() == pattern and @cursor_at(@frozen()) == round_start()
+  @round_in_force() == pattern
+    and @cursor_at(@frozen()) == round_start()
+    and every list in @waits() { list.turns_over == 0 }
+}
+
+// Whether each list that's in both ratios starts with what was left of its wait, at a moment when
+// the frozen part ended. Any other starts as it would in a new feed.
+pub spec fn Layout.keeps_waits_of(self, before: Layout, now: Int) -> Bool {
+  before.ends_frozen_part_at(now)
+    and @waits().size == before.waits().size
+    and every source, list in @waits() {
+      was = before.waits()[source]
+      list.first_wait
+        == if list.share > 0 and was.share > 0 { max(was.left_at(now), 0) } else { half_wait }
+    }
+}
+
+// Whether a moment is after each turn that's over, and no later than any list's next. Turns at the
+// same tick can leave no such moment, and then it has to be the first after those that are over.
+pub spec fn Layout.ends_frozen_part_at(self, now: Int) -> Bool {
+  is_after_turns(@waits(), now)
+    and ((now > 0 and not is_after_turns(@waits(), now - 1)) or every source, list in @waits() {
+      if @has_turns_left(source) { list.left_at(now) >= 0 }
+    })
 }
 
 // Whether the same round goes on from its last frozen turn.
 pub spec fn Layout.carries_on_from(self, before: Layout) -> Bool {
   @round_in_force() == before.round_in_force()
     and @cursor_at(@frozen()) == before.cursor_at(@frozen())
+    and @waits() == before.waits()
 }
 
 // Whether a list takes its turn, if it has one at this position, or is passed over.
@@ -119,7 +150,7 @@ spec fn Layout.can_take(self, position: Int, slot: Slot) -> Bool {
   pattern = @round_in_force()
   @takes_turns(position, slot.source)
     and 0 <= slot.turn < pattern.share(slot.source)
-    and slot.tick == pattern.tick_of(slot.source, slot.turn)
+    and slot.tick == pattern.tick_of(slot.source, slot.turn, @waits())
 }
 
 // A position by which a list has had time to get past an index.

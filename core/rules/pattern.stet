@@ -41,14 +41,20 @@ spec fn share_in(counts: [(Int, Int)], source: Int) -> Int {
 }
 
 // When in the round a source has one of its turns. In a cycle, that's the number of the run which
-// has the turn. In a ratio, it's the place that the turn aims for.
-pub spec fn Pattern.tick_of(self, source: Int, turn: Int) -> Int {
+// has the turn. In a ratio, it's the place that the turn aims for, in sixteenths if any list's
+// first wait isn't that of a new feed.
+pub spec fn Pattern.tick_of(self, source: Int, turn: Int, lists: [Waiting]) -> Int {
+  list = lists.get(source) else return 0
   if not 0 <= turn < @share(source) { return 0 }
   match @order {
     :as_written => run_with(@counts, source, turn)
-    :spread => (2 * turn + 1) * @round_size() / (2 * @share(source))
+    :spread if are_as_new(lists) => (2 * turn + 1) * @round_size() / (2 * @share(source))
+    :spread =>
+      (turn * whole_wait + list.first_wait) * 16 * @round_size() / (whole_wait * @share(source))
   }
 }
+
+pub spec fn Pattern.is_ratio(self) -> Bool { @order is :spread }
 
 spec fn run_with(runs: [(Int, Int)], source: Int, turn: Int) -> Int {
   if runs.size == 0 { return 0 }
@@ -76,7 +82,7 @@ pub spec fn Pattern.means_same_as(self, other: Pattern) -> Bool {
 
 // Whether this is a ratio that gives a source at least one turn in `gap`.
 pub spec fn Pattern.gives_one_in(self, gap: Int, source: Int) -> Bool {
-  @order is :spread and @share(source) > 0 and @round_size() <= gap * @share(source)
+  @is_ratio() and @share(source) > 0 and @round_size() <= gap * @share(source)
 }
 
 // Whether the same lists have shares in both patterns.
