@@ -284,13 +284,25 @@ pub fn no_list_is_held_back(edit layout: Layout, changes: [Adjustment], source: 
   claim layout.frozen_places(source) > (old layout).frozen_places(source)
     or layout.frozen_turns() - (old layout).frozen_turns() <= gap + 2 * layout.source_count() + 3
 
+  spec start = layout
   for change in changes {
+    invariant layout.is_fair_since(start, source, gap)
+
+    spec before = layout
     match change {
       :freeze(count) => layout.freeze(count) catch _ {}
       :grow(grown, count) => layout.grow(grown, count) catch _ {}
       :set_pattern(pattern) => layout.set_pattern(pattern) catch _ {}
     }
+
+    proof if layout.is_frozen_from(before) {
+      layout.freezes_fairly(before, start, source, gap)
+    } else {
+      layout.reweaves_fairly(before, start, source, gap)
+    }
   }
+
+  proof layout.has_not_waited_long(start, source, gap)
 }
 
 // No number makes a call panic. `must not panic` can't show that alone: a parameter or a field with

@@ -1,6 +1,12 @@
 // Which item goes where, worked out from the lists' sizes alone.
 
-part rules/layout, proofs/layout, proofs/order, proofs/size, proofs/turns, proofs/reach
+part rules/layout
+part proofs/layout
+part proofs/order
+part proofs/size
+part proofs/turns
+part proofs/reach
+part proofs/waiting
 
 import ./history { History }
 import ./merge { Lane, Merge, Turn }
@@ -9,8 +15,11 @@ import ./plan { Plan }
 import ./problem { Problem }
 import ./rules/slot { Slot, round_start }
 import ./source { Showing, Source, WhenExhausted }
+import ./timetable { moment_of, tick_is_short, tick_reached }
 import ./wait {
-  Progress, Waiting, are_as_new, half_wait, is_after_turns, is_reached, moment_reached, whole_wait,
+  Progress, Waiting, are_as_new, half_wait, is_after_turns, is_reached, has_gap, has_restarted,
+  is_within_tick, new_shares_add_no_patience, patience, patience_is_bounded, total_share,
+  turns_wear_patience, moment_reached, whole_wait,
 }
 
 // What a layout needs to know about a list. Its size is checked when it's given to a layout.

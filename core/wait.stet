@@ -1,6 +1,6 @@
 // How long a list in a ratio has to wait for its next turn.
 
-part rules/wait, proofs/wait
+part rules/wait, proofs/wait, proofs/patience
 
 // A wait is a fraction of the gap between a list's turns, and this is a whole gap. It's 64 times
 // the longest gap that there can be, so a single position always shortens a wait.

@@ -133,6 +133,25 @@ internal proof fn Schedule.has_period(self, pattern: Pattern, round: Pattern, mi
   }
 }
 
+// Shares in the same proportion mix the same lists, with the same gaps.
+internal proof fn Pattern.mixes_alike(
+  self,
+  other: Pattern,
+  source_count: Int,
+  source: Int,
+  gap: Int,
+) {
+  require @has_same_round(other), @is_valid_for(source_count), other.is_valid_for(source_count)
+  require @gives_one_in(gap, source)
+  claim other.gives_one_in(gap, source) and @mixes_same_lists(other) and other.round_size() > 0
+
+  prove 0 < @share(source) <= @round_size()
+  prove other.round_size() > 0
+  prove @share(source) * other.round_size() == other.share(source) * @round_size()
+  prove other.share(source) > 0
+  prove @round_size() * other.share(source) <= gap * @share(source) * other.share(source)
+}
+
 proof fn lists_each_run(counts: [(Int, Int)], source: Int) {
   claim every run in runs_of(counts, source) {
     0 <= run.0 < counts.size and counts[run.0].0 == source and counts[run.0].1 == run.1

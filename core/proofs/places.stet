@@ -30,6 +30,13 @@ pub proof fn Plan.reaches_merge(self, position: Int) {
   stays_in_merge(@merge, @pins, position)
 }
 
+pub proof fn Plan.merges_in_order(self, from: Int, to: Int) {
+  require 0 <= from <= to <= @size
+  claim @merged_before(from) <= @merged_before(to)
+
+  stays_in_order(@merge, @pins, from, to)
+}
+
 // A source without a pin has just the turns that the merge gives it.
 pub proof fn Plan.leaves_merged(
   self,
@@ -111,6 +118,21 @@ proof fn stays_in_merge(merge: Merge, pins: [Pin], position: Int) {
 
   if pins.last() is some(pin) {
     stays_in_merge(merge, pins[..pins.size - 1], position - pin.own_before(position))
+  }
+}
+
+proof fn stays_in_order(merge: Merge, pins: [Pin], from: Int, to: Int) {
+  require is_stack(merge, pins), 0 <= from <= to <= size_of(merge, pins)
+  claim merged_in(pins, from) <= merged_in(pins, to)
+
+  if pins.last() is some(pin) {
+    inner = from - pin.own_before(from)
+    if inner > 0 {
+      pin.counts_inner(inner - 1, from)
+      pin.counts_inner(inner - 1, to)
+    }
+
+    stays_in_order(merge, pins[..pins.size - 1], inner, to - pin.own_before(to))
   }
 }
 

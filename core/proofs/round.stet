@@ -126,19 +126,20 @@ spec fn Lane.slot_of(self, source: Int, number: Int) -> Slot {
 }
 
 // The round that the last turn before a position was in.
-spec fn round_before(merge: Merge, position: Int) -> Int {
-  last = merge.turn_in(position - 1) else return 0
-  merge.lanes[last.source].round_of(last.number)
+pub spec fn Merge.round_before(self, position: Int) -> Int {
+  last = @turn_in(position - 1) else return 0
+  @lanes[last.source].round_of(last.number)
 }
 
-// A source that hasn't run out has had all of its turns so far.
+// A source has had all of its turns so far, or as many as it can fill.
 proof fn keeps_up(merge: Merge, start: Slot, position: Int, source: Int) {
   require merge.resumes_after(start), 0 <= source < merge.lanes.size
-  require merge.count_before(position, source) < merge.lanes[source].supply
 
   spec lane = merge.lanes[source]
-  claim lane.missed + merge.count_before(position, source)
-    == round_before(merge, position) * lane.timetable.turns + merge.missed_before(position, source)
+  spec turns =
+    merge.round_before(position) * lane.timetable.turns + merge.missed_before(position, source)
+  claim turns >= lane.missed
+    and merge.count_before(position, source) == min(turns - lane.missed, lane.supply)
 
   if merge.turn_in(position - 1) is some(last) and source != last.source {
     own = merge.lanes[last.source]
@@ -165,12 +166,53 @@ proof fn waits_for_next_slot(merge: Merge, start: Slot, position: Int, other: Sl
   spec cursor = merge.slot_at(position - 1) else start
   spec next = lane.slot_of(other.source, count)
   claim lane.round_of(count)
-    == round_before(merge, position) + if cursor.is_before(next) { 0 } else { 1 }
+    == merge.round_before(position) + if cursor.is_before(next) { 0 } else { 1 }
   claim next.is_no_later_than(other, cursor)
 
   keeps_up(merge, start, position, other.source)
   merge.hands_over_round(start, position, other.source)
   lane.timetable.keeps_order(next.turn, other.turn)
+}
+
+// Between two positions, a source has each of its turns that goes by, unless it has run out.
+pub proof fn Merge.moves_on(self, start: Slot, from: Int, to: Int, source: Int) {
+  require @resumes_after(start),
+    0 <= from <= to <= min(@size, Size.largest()),
+    0 <= source < @lanes.size
+
+  spec rounds = @round_before(to) - @round_before(from)
+  spec turns = rounds * @lanes[source].timetable.turns
+    + @missed_before(to, source)
+    - @missed_before(from, source)
+  spec count = @count_before(to, source) - @count_before(from, source)
+  claim rounds >= 0 and 0 <= count <= turns
+  claim count == turns or @count_before(to, source) == @lanes[source].supply
+
+  @hands_over_round(start, from, source)
+  @hands_over_round(start, to, source)
+  keeps_up(self, start, from, source)
+  keeps_up(self, start, to, source)
+  if from > 0
+      and from < to
+      and @turn_in(from - 1) is some(first)
+      and @turn_in(to - 1) is some(last) {
+    ordered_by_time(self, first.source, first.number, last.source, last.number)
+    if first.source == last.source {
+      own_turns_rise(@lanes[first.source], first.number, last.number)
+    }
+
+    prove rounds >= 0
+    if rounds == 0 and @missed_before(from, source) > 0 {
+      earlier = @lanes[first.source].slot_of(first.source, first.number)
+      later = @lanes[last.source].slot_of(last.source, last.number)
+      prove earlier.is_before(later)
+      turn = @missed_before(from, source) - 1
+      prove not later.is_before(Slot { tick: @lanes[source].timetable.due_at(turn), source, turn })
+    }
+  }
+
+  prove rounds >= 0
+  prove turns >= 0
 }
 
 // How long a turn can wait

@@ -179,3 +179,46 @@ proof fn Timetable.straddles_cursor(self, source: Int, count: Int, cursor: Slot)
   if count < @turns { prove @due_at(count) >= tick }
   if count > 0 { prove @due_at(count - 1) <= tick }
 }
+
+// The moment at which a tick begins, rounded down.
+pub spec fn moment_of(tick: Int, ticks: Int) -> Int {
+  if ticks > 0 { tick * whole_wait / ticks } else { 0 }
+}
+
+pub proof fn tick_is_short(tick: Int, ticks_in_place: Int, places: Int) {
+  require tick >= 0,
+    0 < places <= Size.largest(),
+    ticks_in_place == 1 or ticks_in_place == fine_ticks
+
+  spec from = moment_of(tick, ticks_in_place * places)
+  spec to = moment_of(tick + 1, ticks_in_place * places) + 1
+  claim 0 <= from <= to and places * (to - from) <= whole_wait / ticks_in_place + 2 * places
+
+  ticks = ticks_in_place * places
+  prove (to - 1) * ticks <= (tick + 1) * whole_wait
+  prove (from + 1) * ticks > tick * whole_wait
+  prove (to - from - 2) * ticks <= whole_wait
+}
+
+// The same as straddles_cursor, in moments.
+pub proof fn Timetable.is_near_cursor(self, source: Int, count: Int, cursor: Slot) {
+  require @first_wait() is not none,
+    @ticks > 0,
+    0 <= count <= @turns,
+    @has_had(source, count, cursor)
+
+  spec tick = tick_reached(cursor, @ticks)
+  spec next = count * whole_wait + (@first_wait() else 0)
+  claim @turns * moment_of(tick, @ticks) <= next
+  claim next - whole_wait < @turns * (moment_of(tick + 1, @ticks) + 1)
+
+  @straddles_cursor(source, count, cursor)
+  from = moment_of(tick, @ticks)
+  to = moment_of(tick + 1, @ticks) + 1
+  prove tick * @turns * whole_wait <= next * @ticks
+  prove from * @ticks <= tick * whole_wait
+  prove @turns * from * @ticks <= next * @ticks
+  prove (next - whole_wait) * @ticks < (tick + 1) * @turns * whole_wait
+  prove (tick + 1) * whole_wait <= to * @ticks
+  prove (next - whole_wait) * @ticks < @turns * to * @ticks
+}
