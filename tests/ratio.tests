@@ -259,6 +259,19 @@ test "an empty list doesn't upset that, even if the shares swing after every ite
   expect errors([2000, 2000, 0], ratios, 1).all(error => error <= 2.0)
 }
 
+// Lists with equal shares have their turns together, so a page can end partway through those.
+test "lists with equal shares don't upset the rates" {
+  (first, second, page_size): (List<Int>, List<Int>, Int) = each(
+    ([1, 2, 99], [1, 1, 1], 1),
+    ([1, 1, 1], [2, 2, 99], 2),
+    ([1, 24, 1, 9], [1, 1, 1, 1], 2),
+    ([9, 50, 50, 50, 50, 50, 1, 50], [1, 1, 1, 1, 1, 1, 1, 99], 10),
+  )
+
+  ratios = List.filled_by(1000 / page_size, page => if page % 2 == 0 { first } else { second })
+  expect errors(List.filled(first.size, 1000), ratios, page_size).all(error => error <= 20.0)
+}
+
 test "more lists get within one position in a hundred of it, under random shares" {
   count = each(3, 5, 9)
   page_size = each(1, 10)
