@@ -22,8 +22,10 @@ None.
 - Lists with equal shares have their turns together in a new ratio, so shares of 4, 1 and 1 give a a a b c a.
 - `page` leaves out positions before the start, and has no limit.
 - In a ratio whose shares add up to W, a list with share w has a gap of W / w places, and its turn n aims for place (n + its first wait) × its gap. In a new feed each first wait is ½. Aims are rounded down to a whole place if every first wait is ½, and otherwise to a sixteenth of one. Turns go in order of their aims, and a tie goes to the lower source number.
-- When one ratio replaces another, the first wait of a list that's in both is what was left of its wait at the end of the frozen part, as a fraction of its gap. That's 0 if its turn was overdue. Any other list's is ½. A list that has dropped out keeps its place too, as if it had taken the turns that were passed over.
-- Waits count in 2^-62 of a gap, and are all measured from one moment, which counts in 2^-62 of a round. It's as far through the round as the share of its turns that are over, rounded down, leaving out each list that has had nothing to show since the ratio was set. But it's no later than the next aim of a list that isn't left out, and, above all, it's after the aim of each turn that's over. Aims aren't rounded for this.
+- When one ratio replaces another, a list that's in both starts with what was left of its wait, as a fraction of its gap, and any other starts with ½. Each turn of the old ratio, up to the last frozen one, takes w / W of a gap off every list's wait, and a list's own turn adds a gap. What's left is kept between 0 and just under a gap, so a list whose turn was late doesn't make up the time, and nor does one whose turn was early pay it back.
+- A turn that was passed over counts for that too. But a list that has had nothing to show since the old ratio was set is left out of W, and its turns take nothing off any wait.
+- Waits count in 2^-62 of a gap. The time that the turns stand for is rounded up to 2^-62 of a round, so rounding never lengthens a wait.
+- If a list started the old ratio's round with no wait, and hasn't yet had its turn in it, then the turns take nothing off the waits. They're counted at the first change of ratio that finds no such list. That keeps other lists from becoming due and going first.
 - A list that's named twice in a ratio gets both shares. A run or a share has to be at least 1, and a period at least 2.
 - When all that flows around a `with_every` has dropped out, its list fills every place. So a repeating list fills the rest of a feed that nothing ends.
 - An empty list that repeats is passed over until it has items.

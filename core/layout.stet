@@ -17,9 +17,9 @@ import ./rules/slot { Slot, round_start }
 import ./source { Showing, Source, WhenExhausted }
 import ./timetable { moment_of, tick_is_short, tick_reached }
 import ./wait {
-  Progress, Waiting, are_as_new, half_wait, is_after_turns, is_reached, has_gap, has_restarted,
-  is_within_tick, new_shares_add_no_patience, patience, patience_is_bounded, total_share,
-  turns_wear_patience, moment_reached, whole_wait,
+  Progress, Waiting, are_as_new, half_wait, is_after_turns, has_gap, has_restarted, is_within_tick,
+  new_shares_add_no_patience, patience, patience_is_bounded, total_share, turns_wear_patience,
+  carry_over, whole_wait,
 }
 
 // What a layout needs to know about a list. Its size is checked when it's given to a layout.
@@ -38,6 +38,8 @@ pub type Layout {
   frozen_size: Size,
   // How many turns each list had taken when the cycle or ratio was set.
   shown_before_round: List<Size>,
+  // Turns from before then that haven't yet been counted toward the lists' waits.
+  uncounted: Size = 0,
   // Only the proofs need these: the pattern that was given last, the one that began its round, and
   // where that round stood when the latest plan began.
   pattern: ProofOnly<Pattern>,
@@ -230,19 +232,17 @@ pub fn Layout.set_pattern(edit self, pattern: Pattern) fails Problem {
   proof shown_items_exist(self, shown)
   proof @shown_adds_up(shown)
   var missed = List.filled(@sources.size, Size(0))
-  spec var moment = 0
   if carries_on {
     schedule = Schedule { ..@schedule, pins: schedule.pins }
     missed = @history.missed_at(@frozen_size)
     proof @hands_over_round(missed)
   } else {
     if @schedule.is_ratio() and schedule.is_ratio() {
-      lists = @progress()
-      proof @progress_adds_up(lists)
-      now = moment_reached(lists)
-      proof @reaches_moment(lists, now)
-      spec moment = now
-      schedule.keep_waits(lists, now, proof_only(pattern))
+      carry = carry_over(@progress(), @uncounted)
+      schedule.set_waits(carry.waits, proof_only(pattern))
+      @uncounted = carry.uncounted
+    } else {
+      @uncounted = 0
     }
 
     @shown_before_round = shown
@@ -257,9 +257,6 @@ pub fn Layout.set_pattern(edit self, pattern: Pattern) fails Problem {
     proof_only(if carries_on { before.cursor_at(@frozen_size) } else { round_start() })
   proof @locates_as(before)
   proof @resumes_at_start()
-  prove if not carries_on and pattern.is_ratio() and before.pattern.is_ratio() {
-    @keeps_waits_of(before, moment)
-  }
 }
 
 // Returns how far each list has got through the round, at the end of the frozen part.

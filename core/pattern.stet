@@ -4,7 +4,7 @@ part rules/pattern, proofs/pattern
 
 import ./problem { Problem }
 import ./timetable { Timetable, fine_ticks, tick_in, ticks_rise }
-import ./wait { Progress, Wait, Waiting, are_as_new, half_wait, whole_wait }
+import ./wait { Wait, Waiting, are_as_new, half_wait, whole_wait }
 
 type Order = as_written | spread
 
@@ -118,32 +118,19 @@ internal fn Schedule.has_same_round(self, other: Schedule) -> Bool {
   (total == 0) == (other_total == 0)
 }
 
-// Has each list in a new ratio start with what was left of its wait in the last one. They're all
-// measured from the same moment, so that no list gains on another.
-internal fn Schedule.keep_waits(
-  edit self,
-  lists: [Progress],
-  now: Int,
-  pattern: ProofOnly<Pattern>,
-) {
+// Has each list in a new ratio wait this long for its first turn.
+internal fn Schedule.set_waits(edit self, left: [Wait], pattern: ProofOnly<Pattern>) {
   proved require @is_made_from(pattern, round: pattern) and @is_ratio() and @is_as_new()
-  proved require @fits(lists.size) and every list in lists { list.wait_at(now) < whole_wait }
-  claim @fits(lists.size) and @is_made_from(pattern, round: pattern)
-  claim every source, list in lists {
-    wait_in(@timetables[source])
-      == if list.share > 0 and @timetables[source].turns > 0 {
-        max(list.wait_at(now), 0)
-      } else {
-        half_wait
-      }
+  proved require @fits(left.size)
+  claim @fits(left.size) and @is_made_from(pattern, round: pattern)
+  claim every source, timetable in @timetables {
+    wait_in(timetable) == if timetable.turns > 0 { left[source] } else { half_wait }
   }
 
+  // A list that leaves the ratio for fixed places doesn't keep its wait.
   total = @total_share else return
-  waits: List<Wait> = List.filled_by(lists.size, source => {
-    is_in_both = lists[source].share > 0 and @timetables[source].turns > 0
-    if is_in_both { Wait(max(lists[source].wait_at(now), 0)) } else { half_wait }
-  })
-
+  waits: List<Wait> =
+    List.filled_by(left.size, at => if @timetables[at].turns > 0 { left[at] } else { half_wait })
   if waits.all(wait => wait == half_wait) { return }
 
   // Turns at the same tick go by source number. With one tick to a place, a list that was due could

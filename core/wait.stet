@@ -17,41 +17,34 @@ pub type Wait = Int where 0 <= it < whole_wait
 pub data Progress { share: Size, first_wait: Wait, turns_over: Size, is_present: Bool }
   where turns_over <= share
 
-// Returns the moment that a round has reached, where `whole_wait` is its end.
-//
-// That's somewhere between the last turn and the next. Always choosing either would favor some
-// lists when the shares change often, so it goes by the number of turns that are over.
-pub fn moment_reached(lists: [Progress]) -> Int {
-  proved require lists.sum(list => list.share) <= Size.largest()
-  claim is_reached(lists, result)
+// What one ratio hands to the next: what's left of each list's wait, and any turns that haven't yet
+// been counted toward those.
+pub data Carry { waits: List<Wait>, uncounted: Size }
 
-  var earliest: i128 = 0, latest: i128 = whole_wait, turns: Size = 0, shares: Size = 0
-  for at, list in lists {
-    invariant 0 <= earliest <= whole_wait and 0 <= latest <= whole_wait
-    invariant turns <= shares <= lists[..at].sum(each => each.share)
-    invariant every each in lists[..at] { each.wait_at(Int(earliest)) < whole_wait }
-    invariant earliest == 0
-      or any each in lists[..at] { each.wait_at(Int(earliest) - 1) >= whole_wait }
-    invariant every each in lists[..at] {
-      if each.is_present { each.wait_at(Int(latest)) >= 0 }
-    }
-
-    if list.turns_over > 0 {
-      earliest = max(earliest, (list.wait_at(0) - whole_wait) / list.share + 1)
-    }
-
-    if list.is_present and list.share > 0 {
-      latest = min(latest, list.wait_at(0) / list.share)
-      turns += list.turns_over
-      shares += list.share
-    }
+// Each turn shortens the wait of every list by its share of a gap, as if the lists that aren't
+// present had no shares. `uncounted` is what the last ratio handed to this one.
+pub fn carry_over(lists: [Progress], uncounted: Size) -> Carry {
+  var turns: i128 = uncounted, shares: i128 = 0, is_held_up = false
+  for list in lists {
+    if not list.is_present { continue }
+    turns += list.turns_over
+    shares += list.share
+    if list.turns_over == 0 and list.first_wait == 0 { is_held_up = true }
   }
 
-  by_count = if shares == 0 { 0 } else { i128(turns) * whole_wait / shares }
-  Int(max(earliest, min(by_count, latest)))
+  // While a list that was already due hasn't had its turn, no other may become due and go first.
+  if is_held_up or shares == 0 {
+    return Carry { waits: lists.map(list => list.wait_at(0)), uncounted: Size(turns) }
+  }
+
+  // Two rounds use up any wait. Rounding up means that no turn counts for less than it should.
+  moment = (min(turns, 2 * shares) * whole_wait + shares - 1) / shares
+  Carry { waits: lists.map(list => list.wait_at(moment)), uncounted: 0 }
 }
 
-// Returns the wait for its next turn, which is negative if that's overdue.
-pub fn Progress.wait_at(self, moment: Int) -> i128 {
-  i128(@turns_over) * whole_wait + @first_wait - i128(@share) * moment
+// Returns the wait for its next turn at a moment, where `whole_wait` is the end of the round. A
+// list that's overdue doesn't make up the time, and one whose last turn was early waits just a gap.
+fn Progress.wait_at(self, moment: i128) -> Wait {
+  left = i128(@turns_over) * whole_wait + @first_wait - @share * moment
+  Wait(left.clamp(0, whole_wait - 1))
 }

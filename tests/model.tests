@@ -98,6 +98,7 @@ data Model {
   shown: List<Origin> = [],
   cursor: Int = 0,
   waits: [i128; most_sources] = new_waits,
+  uncounted: Int = 0,
   absent: List<Int> = [],
 }
 
@@ -115,39 +116,36 @@ fn Model.set_recipe(edit self, recipe: Recipe) {
   if recipe.has_same_round(@recipe) {
     @recipe.pins = recipe.pins
   } else {
-    @waits = if @recipe.is_ratio and recipe.is_ratio { @waits_left(recipe) } else { new_waits }
+    if @recipe.is_ratio and recipe.is_ratio {
+      @carry_waits(recipe)
+    } else {
+      @waits = new_waits
+      @uncounted = 0
+    }
+
     @recipe = recipe
     @start_round()
   }
 }
 
-fn Model.waits_left(self, next: Recipe) -> [i128; most_sources] {
+// Gives each list that's in both ratios what's left of its wait.
+fn Model.carry_waits(edit self, next: Recipe) {
   round = @recipe.round(@waits)
   over = round[..@cursor]
   present = round.filter(source => not @absent.has(source))
+  @uncounted += over.count(source => present.has(source))
   var now: i128 = 0
-  if present.size > 0 {
-    now = over.count(source => present.has(source)) * whole / present.size
+  if present.size > 0 and present.all(source => @waits[source] > 0 or over.has(source)) {
+    now = -(-@uncounted * whole).floor_div(present.size)
+    @uncounted = 0
   }
 
-  for source in present { now = min(now, @aim(source, over) / @recipe.share(source)) }
-  for at, source in over {
-    now = max(now, @aim(source, over[..at]) / @recipe.share(source) + 1)
+  for source in 0..most_sources {
+    share = @recipe.share(source)
+    left = @waits[source] + over.count(other => other == source) * whole - share * now
+    is_in_both = share > 0 and next.share(source) > 0
+    @waits[source] = if is_in_both { left.clamp(0, whole - 1) } else { whole / 2 }
   }
-
-  var waits = new_waits
-  for source in round {
-    if next.share(source) > 0 {
-      waits[source] = max(@aim(source, over) - now * @recipe.share(source), 0)
-    }
-  }
-
-  waits
-}
-
-// Returns how far into the round a list's next turn after these is, in parts of its own gap.
-fn Model.aim(self, source: Int, over: [Int]) -> i128 {
-  over.count(other => other == source) * whole + @waits[source]
 }
 
 // Adds one place, or returns false if the feed is over.

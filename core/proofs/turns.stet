@@ -177,22 +177,6 @@ proof fn Layout.progress_adds_up(self, lists: [Progress]) {
     == range_list(0, @sources.size).sum(source => @round.share(source))
 }
 
-proof fn Layout.reaches_moment(self, lists: [Progress], now: Int) {
-  require @has_progress(lists), is_reached(lists, now)
-  claim @ends_frozen_part_at(now)
-
-  prove every source, list in lists {
-    @waits()[source].left_at(now) == list.wait_at(now)
-      and @waits()[source].left_at(now - 1) == list.wait_at(now - 1)
-  }
-
-  prove every source, list in lists {
-    if @has_turns_left(source) { list.is_present }
-  } by {
-    @is_present(source)
-  }
-}
-
 // A list with turns left has had some all along, since the round began.
 proof fn Layout.is_present(self, source: Int) {
   require 0 <= source < @sources.size
