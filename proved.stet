@@ -282,11 +282,13 @@ pub fn no_list_is_held_back(edit layout: Layout, changes: [Adjustment], source: 
   }
 
   claim layout.frozen_places(source) > (old layout).frozen_places(source)
-    or layout.frozen_turns() - (old layout).frozen_turns() <= gap + 2 * layout.source_count() + 3
+    or layout.frozen_turns() - (old layout).frozen_turns() <= gap + 4 * layout.source_count() + 2
 
   spec start = layout
+  spec var first = layout
+  proof layout.starts_fairly(source, gap)
   for change in changes {
-    invariant layout.is_fair_since(start, source, gap)
+    invariant layout.is_fair_since(start, first, source, gap)
 
     spec before = layout
     match change {
@@ -296,13 +298,15 @@ pub fn no_list_is_held_back(edit layout: Layout, changes: [Adjustment], source: 
     }
 
     proof if layout.is_frozen_from(before) {
-      layout.freezes_fairly(before, start, source, gap)
+      layout.freezes_fairly(before, start, first, source, gap)
     } else {
-      layout.reweaves_fairly(before, start, source, gap)
+      layout.reweaves_fairly(before, start, first, source, gap)
     }
+
+    spec first = layout.first_after(before, first)
   }
 
-  proof layout.has_not_waited_long(start, source, gap)
+  proof layout.has_not_waited_long(start, first, source, gap)
 }
 
 // No number makes a call panic. `must not panic` can't show that alone: a parameter or a field with

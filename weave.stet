@@ -14,7 +14,7 @@ import ./core/pattern
 import ./core/problem
 import ./core/rules/slot
 import ./core/source
-import ./core/wait { are_as_new }
+import ./core/wait
 
 pub type Slot = slot.Slot
 
@@ -55,7 +55,7 @@ pub fn Feed.new(take sources: List<Source<T>>, pattern: Pattern) -> Feed<T> fail
   claim if succeeds {
     result.layout.pattern_in_force() == pattern
       and result.layout.has_started(pattern)
-      and are_as_new(result.layout.waits())
+      and result.layout.waits_afresh()
   }
 
   extents =

@@ -17,9 +17,9 @@ import ./rules/slot { Slot, round_start }
 import ./source { Showing, Source, WhenExhausted }
 import ./timetable { moment_of, tick_is_short, tick_reached }
 import ./wait {
-  Progress, Waiting, are_as_new, half_wait, is_after_turns, has_gap, has_restarted, is_within_tick,
-  new_shares_add_no_patience, patience, patience_is_bounded, total_share, turns_wear_patience,
-  carry_over, whole_wait,
+  Progress, Snapshot, Waiting, are_as_new, are_sound, as_waiting, carry_over, first_waits,
+  half_wait, has_moved_on, is_within_tick, leaves_few_uncounted, left_uncounted, moment_reached,
+  nearly_due, total_share, whole_wait,
 }
 
 // What a layout needs to know about a list. Its size is checked when it's given to a layout.
@@ -56,6 +56,8 @@ pub type Layout {
   claim @shown_before_round.size == @sources.size
     and every at, count in @shown_before_round { count <= @history.shown_at_start(at) }
 
+  claim @uncounted + nearly_due(@schedule.first_waits()) <= @sources.size
+
   // A list's size has only changed for laps that began in the frozen part.
   claim every at, source in @sources { source.steady_from() < max(@history.shown_at_start(at), 1) }
 
@@ -68,9 +70,7 @@ pub fn Layout.new(extents: [Extent], pattern: Pattern) -> Layout fails Problem {
   }
 
   claim if succeeds {
-    result.pattern_in_force() == pattern
-      and result.has_started(pattern)
-      and are_as_new(result.waits())
+    result.pattern_in_force() == pattern and result.has_started(pattern) and result.waits_afresh()
   }
 
   for source, extent in extents {
@@ -238,8 +238,10 @@ pub fn Layout.set_pattern(edit self, pattern: Pattern) fails Problem {
     proof @hands_over_round(missed)
   } else {
     if @schedule.is_ratio() and schedule.is_ratio() {
+      proof @leaves_few_uncounted(@waits().map(_ => half_wait))
       carry = carry_over(@progress(), @uncounted)
       schedule.set_waits(carry.waits, proof_only(pattern))
+      proof @leaves_few_uncounted(schedule.first_waits())
       @uncounted = carry.uncounted
     } else {
       @uncounted = 0
@@ -261,7 +263,7 @@ pub fn Layout.set_pattern(edit self, pattern: Pattern) fails Problem {
 
 // Returns how far each list has got through the round, at the end of the frozen part.
 fn Layout.progress(self) -> List<Progress> {
-  claim @has_progress(result)
+  claim as_waiting(result) == @waits()
 
   missed = @history.missed_at(@frozen_size)
   List.filled_by(@sources.size, source => Progress {

@@ -1,224 +1,208 @@
-// Measures how many more turns a list can have to wait for its own, whatever the shares become.
+// Shows how many turns a list can have to wait for its own, whatever the shares become.
 //
-// Each turn uses up a whole wait that its list has served. The lists serve one between them for
-// each place that goes by, and only so many places go by before the waiting list is due. After
-// that, the others can only use up what they've served already.
+// Each turn that's counted takes at least 1 / gap off its wait, so it's due after `gap` of those.
+// From then on the round is held up, and each other list can go first only once.
 
 part of wait
 
-// What the lists have served of their waits, between them.
+// A ratio at the end of the frozen part, which is in the tick between `from` and `to`. `places` has
+// the frozen positions of each of its lists.
+pub spec data Snapshot { lists: [Waiting], uncounted: Int, places: [Int], from: Int, to: Int }
+
+// Whether it's one that a layout could have, and gives a source at least one turn in `gap`.
+pub spec fn Snapshot.has_gap(self, source: Int, gap: Int) -> Bool {
+  are_sound(@lists)
+    and is_within_tick(@lists, @from, @to)
+    and (every list in @lists { list.share > 0 or list.first_wait == half_wait })
+    and 0 <= @uncounted <= @lists.size - nearly_due(first_waits(@lists))
+    and 0 <= source < @lists.size == @places.size
+    and @lists[source].share > 0
+    and total_share(@lists) <= gap * @lists[source].share
+}
+
+// Whether it's the same ratio later on, and the source is still waiting for the same turn.
+pub spec fn Snapshot.follows(self, first: Snapshot, source: Int) -> Bool {
+  rounds = @rounds_since(first, source)
+  0 <= source < @lists.size == first.lists.size
+    and @uncounted == first.uncounted
+    and has_moved_on(first.lists, @lists, rounds, first.places, @places)
+    and @lists[source].is_present
+    and first.lists[source].turns_over == rounds * @lists[source].share + @lists[source].turns_over
+}
+
+pub spec fn Snapshot.rounds_since(self, first: Snapshot, source: Int) -> Int {
+  if @lists.get(source)?.turns_over == first.lists.get(source)?.turns_over { 0 } else { 1 }
+}
+
+// Whether each list has had no more positions than turns, while the round began again so many
+// times.
+pub spec fn has_moved_on(
+  before: [Waiting],
+  after: [Waiting],
+  rounds: Int,
+  had: [Int],
+  has: [Int],
+) -> Bool {
+  before.size == after.size == had.size == has.size and every at, list in after {
+    list.share == before[at].share
+      and list.first_wait == before[at].first_wait
+      and 0 <= has[at] - had[at] <= rounds * list.share + list.turns_over - before[at].turns_over
+      and (list.is_present or has[at] == had[at])
+  }
+}
+
+pub proof fn Snapshot.still_follows(
+  self,
+  before: Snapshot,
+  first: Snapshot,
+  rounds: Int,
+  source: Int,
+) {
+  require before.follows(first, source), are_sound(first.lists), are_sound(@lists), rounds >= 0
+  require has_moved_on(before.lists, @lists, rounds, before.places, @places)
+  require every at, list in @lists { list.is_present == before.lists[at].is_present }
+  require @uncounted == before.uncounted, @lists[source].share > 0
+  require before.lists[source].turns_over
+    == rounds * @lists[source].share + @lists[source].turns_over
+  claim @follows(first, source)
+
+  prove @rounds_since(first, source) == before.rounds_since(first, source) + rounds
+}
+
+// Whether a source is on time after waiting for so many turns. If it has waited at all, this has to
+// be the start of a ratio.
+pub spec fn Snapshot.is_on_time(self, source: Int, gap: Int, waited: Int) -> Bool {
+  own = @lists.get(source) else return false
+  counted = waited - @uncounted
+  waited == 0
+    or ((every list in @lists { list.turns_over == 0 })
+      and if own.first_wait > 0 {
+        counted * whole_wait + gap * own.first_wait <= gap * whole_wait + @most_served()
+      } else {
+        counted <= gap + 3 * @lists.size + 2
+      })
+}
+
+// What the lists have served of their waits, between them. Each turn uses up a whole one.
 spec fn served(lists: [Waiting], moment: Int) -> Int {
   lists.sum(list => whole_wait - list.left_at(moment))
 }
 
-spec fn served_at_start(lists: [Waiting]) -> Int { lists.sum(list => whole_wait - list.first_wait) }
+spec fn Snapshot.most_served(self) -> Int { (@lists.size + 1) * whole_wait + whole_wait / 16 }
 
-pub spec fn total_share(lists: [Waiting]) -> Int { lists.sum(list => list.share) }
-
-// The first moment that's after each turn that's over.
-spec fn first_moment(lists: [Waiting]) -> Int {
-  claim result >= 0
-
-  last = lists.last() else return 0
-  earlier = first_moment(lists[..lists.size - 1])
-  if last.share <= 0 or last.turns_over <= 0 { return earlier }
-  max(earlier, (last.left_at(0) - whole_wait) / last.share + 1)
-}
-
-// The measure itself, which counts `whole_wait` for each turn. A list that was already due when its
-// ratio was set needs less in reserve.
-pub spec fn patience(lists: [Waiting], source: Int, gap: Int) -> Int {
-  opaque
-
-  own = lists.get(source) else return 0
-  reserve = if own.left_at(0) == 0 { served_at_start(lists) } else { (lists.size + 2) * whole_wait }
-  outlook(lists, own, gap, min(first_moment(lists), own.due())) + reserve
-}
-
-spec fn outlook(lists: [Waiting], own: Waiting, gap: Int, moment: Int) -> Int {
-  gap * own.left_at(moment) + served(lists, moment)
-}
-
-// The last moment at which its next turn isn't overdue.
-spec fn Waiting.due(self) -> Int {
-  if @share > 0 { @left_at(0) / @share } else { 0 }
-}
-
-pub spec fn are_sound(lists: [Waiting]) -> Bool {
-  every list in lists {
-    0 <= list.turns_over <= list.share <= whole_wait and 0 <= list.first_wait < whole_wait
-  }
-}
-
-// Whether a source has at least one turn in `gap`.
-pub spec fn has_gap(lists: [Waiting], source: Int, gap: Int) -> Bool {
-  are_sound(lists)
-    and 0 <= source < lists.size
-    and lists[source].share > 0
-    and total_share(lists) <= gap * lists[source].share
-}
-
-// Whether no list is overdue at `from`, and each turn that's over was before `to`, which is little
-// more than a tick later.
-pub spec fn is_within_tick(lists: [Waiting], from: Int, to: Int) -> Bool {
-  0 <= from <= to
-    and (every list in lists { list.left_at(from) >= 0 })
-    and is_after_turns(lists, to)
-    and total_share(lists) * (to - from)
-      <= whole_wait / 16 + if are_as_new(lists) { whole_wait } else { whole_wait / 16 }
-}
-
-pub proof fn patience_is_bounded(lists: [Waiting], source: Int, gap: Int, from: Int, to: Int) {
-  require has_gap(lists, source, gap), is_within_tick(lists, from, to)
-  claim -whole_wait / 8 <= patience(lists, source, gap)
-  claim patience(lists, source, gap) <= (gap + 2 * lists.size + 3) * whole_wait + whole_wait / 16
-
-  own = lists[source]
-  first = first_moment(lists)
-  now = min(first, own.due())
-  is_first(lists, to)
-  is_due(own, from)
-  is_due(own, now)
-  has_limits(lists, from)
-  has_limits(lists, to)
-  has_limits(lists, first)
-  serves_steadily(lists, from, to)
-  serves_steadily(lists, now, to)
-  prove served(lists, now) <= served(lists, to)
-  if now < first { serves_steadily(lists, from, now) }
-  prove served(lists, now) >= -total_share(lists) * (to - from)
-  prove gap > 0
-  prove 0 <= own.left_at(now)
-  prove if own.left_at(0) == 0 { now == 0 and not are_as_new(lists) }
-  prove own.left_at(now) <= whole_wait
-  prove 0 <= gap * own.left_at(now) <= gap * whole_wait
-}
-
-// Whether each list has had at least the turns that are `taken`, and the round has begun again so
-// many times.
-pub spec fn has_moved_on(before: [Waiting], after: [Waiting], rounds: Int, taken: [Int]) -> Bool {
-  before.size == after.size == taken.size and every at, list in after {
-    list.share == before[at].share
-      and list.first_wait == before[at].first_wait
-      and 0 <= taken[at] <= rounds * list.share + list.turns_over - before[at].turns_over
-  }
-}
-
-// Each turn of another list wears it down.
-pub proof fn turns_wear_patience(
-  before: [Waiting],
-  after: [Waiting],
-  rounds: Int,
-  taken: [Int],
+pub proof fn Snapshot.has_not_waited_long(
+  self,
+  first: Snapshot,
   source: Int,
   gap: Int,
+  waited: Int,
 ) {
-  require has_gap(before, source, gap), are_sound(after), rounds >= 0
-  require has_moved_on(before, after, rounds, taken)
-  require before[source].turns_over == rounds * before[source].share + after[source].turns_over
-  claim patience(after, source, gap) + whole_wait * taken.sum() <= patience(before, source, gap)
+  require first.has_gap(source, gap), first.is_on_time(source, gap, waited)
+  require @has_gap(source, gap), @follows(first, source)
 
-  was = before[source]
-  own = after[source]
-  shift = rounds * whole_wait
-  first = first_moment(after)
-  now = min(first, own.due())
-  is_first(after, first)
-  prove every at, list in before { list.left_at(first + shift) <= after[at].left_at(first) }
-  is_first(before, first + shift)
-  prove was.left_at(0) == own.left_at(0) + shift * own.share
-  prove was.due() == own.due() + shift by {
-    is_due(own, own.due())
-    is_due(was, own.due() + shift)
-    is_due(was, own.due() + shift + 1)
-  }
+  spec total = waited + @places.sum() - first.places.sum()
+  claim total <= gap + 4 * @lists.size + 2
+  claim total - left_uncounted(@lists, @uncounted) <= gap + 3 * @lists.size + 2
 
-  outlook_improves(before, source, gap, min(first_moment(before), was.due()), now + shift)
-  prove was.left_at(now + shift) == own.left_at(now)
-  uses_what_is_served(before, after, rounds, taken, now)
-  has_limits(after, 0)
-  prove if was.left_at(0) == 0 { own.left_at(0) == 0 }
-}
-
-// Whether a new ratio starts each list with what was left of its wait.
-pub spec fn has_restarted(before: [Waiting], after: [Waiting], now: Int) -> Bool {
-  before.size == after.size and every at, list in after {
-    list.turns_over == 0 and list.first_wait == max(before[at].left_at(now), 0)
-  }
-}
-
-// And no new ratio builds it up again.
-pub proof fn new_shares_add_no_patience(
-  before: [Waiting],
-  after: [Waiting],
-  now: Int,
-  source: Int,
-  gap: Int,
-  from: Int,
-  to: Int,
-) {
-  require has_gap(before, source, gap),
-    has_gap(after, source, gap),
-    is_within_tick(before, from, to)
-  require has_restarted(before, after, now), is_after_turns(before, now)
-  require before[source].left_at(now) >= 0 or (now > 0 and not is_after_turns(before, now - 1))
-  claim patience(after, source, gap) <= patience(before, source, gap)
-
-  was = before[source]
-  own = after[source]
-  first = first_moment(before)
-  start = min(first, was.due())
-  is_first(before, now)
-  is_first(before, to)
-  is_first(after, 0)
-  is_due(was, now)
-  is_due(was, from)
-  is_due(was, start)
-  has_limits(after, 0)
-  has_limits(before, 0)
-  keeps_what_is_served(before, after, now)
-  prove gap > 0 and first_moment(after) == 0 and own.due() >= 0
-  prove patience(after, source, gap)
-    == gap * own.first_wait
-      + served(after, 0)
-      + if own.first_wait == 0 { served(after, 0) } else { (before.size + 2) * whole_wait }
-  if was.left_at(now) >= 0 {
-    outlook_improves(before, source, gap, start, now)
-    prove if was.left_at(0) == 0 { now == 0 and own.first_wait == 0 }
+  own = first.lists[source]
+  sums_are_in_order(@lists)
+  if waited == 0 {
+    first.serves_little(source, gap)
+    @has_few_turns(first, source, gap, first.to)
+    prove gap * own.left_at(first.to) <= gap * whole_wait
+  } else if own.first_wait > 0 {
+    has_limits(first.lists, 0)
+    @has_few_turns(first, source, gap, 0)
   } else {
-    // Another list's turn at the same tick has gone first.
-    prove now == first and start == was.due() and own.first_wait == 0
-    serves_steadily(before, start, now)
-    prove total_share(before) * (now - start) <= total_share(before) * (to - from)
-    prove gap * was.left_at(start) >= 0
-    prove if was.left_at(0) == 0 { start == 0 and not are_as_new(before) }
-    has_used_a_wait(before, now - 1)
+    counts_each_place(first.lists, @lists, 0, first.places, @places)
+    prove present_turns_at(first.lists, @lists) == 0 by { starts_from_nothing(first.lists, @lists) }
+    prove is_held_up(@lists)
+    leaves_few_uncounted(@lists, @uncounted, @lists.map(_ => half_wait), @from, @to)
   }
 }
 
-proof fn is_first(lists: [Waiting], other: Int) {
-  require are_sound(lists)
+// A new ratio leaves it on time.
+pub proof fn Snapshot.hands_on_in_time(
+  self,
+  first: Snapshot,
+  next: Snapshot,
+  source: Int,
+  gap: Int,
+  waited: Int,
+) {
+  require first.has_gap(source, gap), first.is_on_time(source, gap, waited)
+  require @has_gap(source, gap), @follows(first, source)
+  require next.lists.size == @lists.size, every list in next.lists { list.turns_over == 0 }
+  require next.lists[source].first_wait
+    == @lists[source].kept_at(moment_reached(@lists, @uncounted))
+  require next.uncounted == left_uncounted(@lists, @uncounted)
+  claim next.is_on_time(source, gap, waited + @places.sum() - first.places.sum())
 
-  spec first = first_moment(lists)
-  claim is_after_turns(lists, other) == (other >= first)
-  claim is_after_turns(lists, first)
-
-  if lists.last() is some(last) {
-    earlier = lists[..lists.size - 1]
-    is_first(earlier, other)
-    is_first(earlier, first)
-    if last.turns_over > 0 {
-      own = (last.left_at(0) - whole_wait) / last.share + 1
-      prove (last.left_at(other) < whole_wait) == (other >= own)
-      prove last.left_at(first) < whole_wait
+  @has_not_waited_long(first, source, gap, waited)
+  wait = next.lists[source].first_wait
+  if wait > 0 {
+    own = first.lists[source]
+    since = if waited == 0 { first.to } else { 0 }
+    rounds = @rounds_since(first, source)
+    now = moment_reached(@lists, @uncounted)
+    time = now + rounds * whole_wait - since
+    shares = present_share(@lists)
+    counted = @places.sum() - first.places.sum() + @uncounted - next.uncounted
+    sums_are_in_order(@lists)
+    counts_each_place(first.lists, @lists, rounds, first.places, @places)
+    prove gap > 0 and now >= 0
+    prove shares * now >= (present_turns(@lists) + @uncounted - next.uncounted) * whole_wait
+    prove wait <= own.left_at(since) - own.share * time
+    if time >= 0 { prove shares * time <= gap * own.share * time } else { prove shares * time <= 0 }
+    if waited == 0 {
+      first.serves_little(source, gap)
+      keeps_time(first.lists, @lists, since)
+      prove counted * whole_wait <= shares * time + @most_served()
+      if time >= 0 {
+        prove gap * wait <= gap * (whole_wait - own.share * time)
+      } else {
+        prove gap * wait <= gap * whole_wait
+      }
+    } else {
+      starts_from_nothing(first.lists, @lists)
+      prove rounds == 0 and counted * whole_wait <= shares * time
+      prove gap * wait <= gap * (own.first_wait - own.share * time)
     }
   }
 }
 
-proof fn is_due(list: Waiting, moment: Int) {
-  require list.share > 0, list.left_at(0) >= 0
-  claim (list.left_at(moment) >= 0) == (moment <= list.due())
-  claim list.due() >= 0 and list.left_at(list.due()) < list.share
+proof fn Snapshot.serves_little(self, source: Int, gap: Int) {
+  require @has_gap(source, gap)
+  claim served(@lists, @to) <= @most_served() and gap > 0
+
+  sums_are_in_order(@lists)
+  has_limits(@lists, @from)
+  serves_steadily(@lists, @from, @to)
+}
+
+// The turns that come before the source's are those that the lists have served, or can serve while
+// it waits.
+proof fn Snapshot.has_few_turns(self, first: Snapshot, source: Int, gap: Int, since: Int) {
+  require first.has_gap(source, gap), @has_gap(source, gap), @follows(first, source)
+  claim (@places.sum() - first.places.sum()) * whole_wait
+    <= served(first.lists, since)
+      + gap * max(first.lists[source].left_at(since), 0)
+      + whole_wait
+      + whole_wait / 16
+
+  own = first.lists[source]
+  rounds = @rounds_since(first, source)
+  time = @from + rounds * whole_wait - since
+  sums_are_in_order(first.lists)
+  uses_what_is_served(first.lists, @lists, rounds, first.places, @places, @to)
+  has_limits(@lists, @to)
+  serves_steadily(first.lists, since, @to + rounds * whole_wait)
+  prove gap > 0 and own.share * time <= own.left_at(since)
+  if time >= 0 {
+    prove total_share(first.lists) * time <= gap * own.share * time <= gap * own.left_at(since)
+  } else {
+    prove total_share(first.lists) * time <= 0 <= gap * max(own.left_at(since), 0)
+  }
 }
 
 proof fn serves_steadily(lists: [Waiting], from: Int, to: Int) {
@@ -227,19 +211,8 @@ proof fn serves_steadily(lists: [Waiting], from: Int, to: Int) {
   if lists.size > 0 { serves_steadily(lists[..lists.size - 1], from, to) }
 }
 
-proof fn outlook_improves(lists: [Waiting], source: Int, gap: Int, from: Int, to: Int) {
-  require has_gap(lists, source, gap), from <= to
-  claim outlook(lists, lists[source], gap, to) <= outlook(lists, lists[source], gap, from)
-
-  serves_steadily(lists, from, to)
-  prove total_share(lists) * (to - from) <= gap * lists[source].share * (to - from)
-}
-
 proof fn has_limits(lists: [Waiting], moment: Int) {
-  require are_sound(lists)
-  claim total_share(lists) >= 0 and 0 <= served_at_start(lists) <= lists.size * whole_wait
-  claim served(lists, 0) <= served_at_start(lists)
-  claim if is_after_turns(lists, moment) { served(lists, moment) >= 0 }
+  claim if every list in lists { list.left_at(moment) < whole_wait } { served(lists, moment) >= 0 }
   claim if every list in lists { list.left_at(moment) >= 0 } {
     served(lists, moment) <= lists.size * whole_wait
   }
@@ -247,37 +220,68 @@ proof fn has_limits(lists: [Waiting], moment: Int) {
   if lists.size > 0 { has_limits(lists[..lists.size - 1], moment) }
 }
 
-proof fn has_used_a_wait(lists: [Waiting], moment: Int) {
-  require are_sound(lists), moment >= 0, not is_after_turns(lists, moment)
-  claim served(lists, 0) + whole_wait <= served_at_start(lists)
-
-  earlier = lists[..lists.size - 1]
-  has_limits(earlier, 0)
-  if not is_after_turns(earlier, moment) { has_used_a_wait(earlier, moment) }
-}
-
 proof fn uses_what_is_served(
   before: [Waiting],
   after: [Waiting],
   rounds: Int,
-  taken: [Int],
+  had: [Int],
+  has: [Int],
   moment: Int,
 ) {
-  require has_moved_on(before, after, rounds, taken)
-  claim served(after, moment) + whole_wait * taken.sum()
+  require has_moved_on(before, after, rounds, had, has)
+  claim served(after, moment) + whole_wait * (has.sum() - had.sum())
     <= served(before, moment + rounds * whole_wait)
-  claim served_at_start(after) == served_at_start(before)
+  claim total_share(after) == total_share(before)
 
   last = before.size - 1
   if last >= 0 {
-    uses_what_is_served(before[..last], after[..last], rounds, taken[..last], moment)
+    uses_what_is_served(before[..last], after[..last], rounds, had[..last], has[..last], moment)
   }
 }
 
-proof fn keeps_what_is_served(before: [Waiting], after: [Waiting], now: Int) {
-  require has_restarted(before, after, now)
-  claim served_at_start(after) == served(after, 0) <= served(before, now)
+// The turns that were over before, of the lists that are present after.
+spec fn present_turns_at(before: [Waiting], after: [Waiting]) -> Int {
+  last = after.size - 1
+  if not 0 <= last < before.size { return 0 }
+  own = if after[last].is_present { before[last].turns_over } else { 0 }
+  present_turns_at(before[..last], after[..last]) + own
+}
+
+proof fn counts_each_place(
+  before: [Waiting],
+  after: [Waiting],
+  rounds: Int,
+  had: [Int],
+  has: [Int],
+) {
+  require has_moved_on(before, after, rounds, had, has)
+  claim has.sum() - had.sum()
+    <= rounds * present_share(after) + present_turns(after) - present_turns_at(before, after)
 
   last = before.size - 1
-  if last >= 0 { keeps_what_is_served(before[..last], after[..last], now) }
+  if last >= 0 {
+    counts_each_place(before[..last], after[..last], rounds, had[..last], has[..last])
+  }
+}
+
+proof fn starts_from_nothing(before: [Waiting], after: [Waiting]) {
+  require before.size == after.size, every list in before { list.turns_over == 0 }
+  claim present_turns_at(before, after) == 0
+
+  last = before.size - 1
+  if last >= 0 { starts_from_nothing(before[..last], after[..last]) }
+}
+
+// Counting the turns of any of the lists tells the time, to within what they've served.
+proof fn keeps_time(before: [Waiting], after: [Waiting], moment: Int) {
+  require before.size == after.size, are_sound(before)
+  require every at, list in before {
+    list.share == after[at].share and list.left_at(moment) < whole_wait
+  }
+
+  claim present_share(after) * moment
+    <= present_turns_at(before, after) * whole_wait + served(before, moment)
+
+  last = before.size - 1
+  if last >= 0 { keeps_time(before[..last], after[..last], moment) }
 }

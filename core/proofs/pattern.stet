@@ -25,6 +25,10 @@ internal spec fn Schedule.has_round_of(self, pattern: Pattern) -> Bool {
 // A list that isn't in a ratio counts as having the wait that it would start one with.
 internal spec fn wait_in(timetable: Timetable) -> Int { timetable.first_wait() else half_wait }
 
+internal spec fn Schedule.first_waits(self) -> [Int] {
+  @timetables.map(timetable => wait_in(timetable))
+}
+
 internal spec fn Schedule.is_as_new(self) -> Bool {
   every timetable in @timetables { wait_in(timetable) == half_wait }
 }

@@ -29,13 +29,22 @@ pub spec fn Layout.waits(self) -> [Waiting] {
     list.share == @round_in_force().share(source)
       and list.first_wait == wait_in(@schedule.timetables[source])
       and list.turns_over == @turns_over(@frozen_size, source)
+      and list.is_present == @is_present(source)
   }
 
   range_list(0, @sources.size).map(source => Waiting {
     share: @round.share(source),
     first_wait: if @schedule.timetables.get(source) is some(own) { wait_in(own) } else { 0 },
     turns_over: @turns_over(@frozen_size, source),
+    is_present: @is_present(source),
   })
+}
+
+// The turns of earlier ratios that haven't yet been counted toward the lists' waits.
+pub spec fn Layout.uncounted_turns(self) -> Int { @uncounted }
+
+spec fn Layout.is_present(self, source: Int) -> Bool {
+  (@sources.get(source)?.supply() else 0) > (@shown_before_round.get(source) else 0)
 }
 
 spec fn Layout.turns_over(self, position: Int, source: Int) -> Int {
@@ -156,37 +165,6 @@ proof fn Layout.resumes_at_start(self) {
   }
 
   @history.latest_plan().reaches_merge(0)
-}
-
-// Whether this is what progress returns.
-spec fn Layout.has_progress(self, lists: [Progress]) -> Bool {
-  lists.size == @sources.size and every source, list in lists {
-    @waits()[source]
-        == Waiting { share: list.share, first_wait: list.first_wait, turns_over: list.turns_over }
-      and list.is_present == (@sources[source].supply() > @shown_before_round[source])
-  }
-}
-
-proof fn Layout.progress_adds_up(self, lists: [Progress]) {
-  require @has_progress(lists)
-  claim lists.sum(list => list.share) <= Size.largest()
-
-  @round.shares_add_up(@sources.size)
-  prove every source, list in lists { list.share == @round.share(source) }
-  prove lists.sum(list => list.share)
-    == range_list(0, @sources.size).sum(source => @round.share(source))
-}
-
-// A list with turns left has had some all along, since the round began.
-proof fn Layout.is_present(self, source: Int) {
-  require 0 <= source < @sources.size
-  claim if @has_turns_left(source) { @sources[source].supply() > @shown_before_round[source] }
-
-  @history.counts_by_latest(@frozen_size, source)
-  count = @history.shown_at_start(source)
-    + @history.latest_plan().count_before(@frozen_size - @history.latest_start(), source)
-  @is_only_count(@frozen_size, source, count)
-  @history.counts_at_least_start(@frozen_size, source, count)
 }
 
 // The turn of the cycle or ratio that's to be taken next, at a position or after it.

@@ -1,62 +1,90 @@
-// Shows that no series of changes holds back a list in a ratio, since none adds to its patience.
+// Shows that no series of changes holds back a list in a ratio, by following a layout's snapshots.
 
 part of layout
 
-// Whether a list has had a frozen position since `start`, or else has lost as much patience as
-// there have been turns.
-pub spec fn Layout.is_fair_since(self, start: Layout, source: Int, gap: Int) -> Bool {
+// Whether a list has had a frozen position since `start`, or else is on time. `first` is the layout
+// that its ratio began with, or `start` if that was earlier.
+pub spec fn Layout.is_fair_since(
+  self,
+  start: Layout,
+  first: Layout,
+  source: Int,
+  gap: Int,
+) -> Bool {
   @source_count() == start.source_count()
     and 0 <= source < @source_count()
     and @pattern.gives_one_in(gap, source)
+    and first.pattern.gives_one_in(gap, source)
     and @pattern.mixes_same_lists(start.pattern)
     and (@frozen_places(source) > start.frozen_places(source)
       or (@frozen_places(source) == start.frozen_places(source)
         and @has_turns_left(source)
-        and @latest_turn(source, gap) <= start.latest_turn(source, gap)))
+        and @snapshot().follows(first.snapshot(), source)
+        and first.snapshot().is_on_time(source, gap, first.frozen_turns() - start.frozen_turns())))
 }
 
-// How many turns there can be in all before a list's next, counting `whole_wait` for each.
-spec fn Layout.latest_turn(self, source: Int, gap: Int) -> Int {
-  whole_wait * @frozen_turns() + patience(@waits(), source, gap)
+pub proof fn Layout.starts_fairly(self, source: Int, gap: Int) {
+  require @has_turns_left(source), @pattern_in_force().gives_one_in(gap, source)
+  claim @is_fair_since(self, self, source, gap)
+
+  @counts_as_present(source)
 }
 
-pub proof fn Layout.has_not_waited_long(self, start: Layout, source: Int, gap: Int) {
-  require @is_fair_since(start, source, gap), start.pattern_in_force().gives_one_in(gap, source)
+pub proof fn Layout.has_not_waited_long(self, start: Layout, first: Layout, source: Int, gap: Int) {
+  require @is_fair_since(start, first, source, gap)
   claim @frozen_places(source) > start.frozen_places(source)
-    or @frozen_turns() - start.frozen_turns() <= gap + 2 * @source_count() + 3
+    or @frozen_turns() - start.frozen_turns() <= gap + 4 * @source_count() + 2
 
-  @waits_fit(source, gap)
-  start.waits_fit(source, gap)
-  patience_is_bounded(@waits(), source, gap, @tick_start(), @tick_end())
-  patience_is_bounded(start.waits(), source, gap, start.tick_start(), start.tick_end())
+  if @frozen_places(source) == start.frozen_places(source) {
+    @has_gap(source, gap)
+    first.has_gap(source, gap)
+    @snapshot().has_not_waited_long(
+      first.snapshot(),
+      source,
+      gap,
+      first.frozen_turns() - start.frozen_turns(),
+    )
+  }
 }
 
-pub proof fn Layout.freezes_fairly(self, before: Layout, start: Layout, source: Int, gap: Int) {
-  require before.is_fair_since(start, source, gap), @is_frozen_from(before)
-  claim @is_fair_since(start, source, gap)
+pub proof fn Layout.freezes_fairly(
+  self,
+  before: Layout,
+  start: Layout,
+  first: Layout,
+  source: Int,
+  gap: Int,
+) {
+  require before.is_fair_since(start, first, source, gap), @is_frozen_from(before)
+  claim @is_fair_since(start, first, source, gap)
 
   plan = @history.latest_plan()
   from = plan.merged_before(before.frozen_size - @history.latest_start())
   to = plan.merged_before(@frozen_size - @history.latest_start())
   rounds = plan.merge.round_before(to) - plan.merge.round_before(from)
-  taken =
-    range_list(0, @sources.size).map(other => @mixed_places(other) - before.mixed_places(other))
-  before.waits_fit(source, gap)
-  @waits_fit(source, gap)
+  was = before.snapshot()
+  now = @snapshot()
+  @has_gap(source, gap)
   @goes_on_from(before, source, rounds)
-  prove every other, list in @waits() {
-    0 <= taken[other] <= rounds * list.share + list.turns_over - before.waits()[other].turns_over
+  prove every other, list in now.lists {
+    0
+        <= now.places[other] - was.places[other]
+        <= rounds * list.share + list.turns_over - was.lists[other].turns_over
+      and (list.is_present or now.places[other] == was.places[other])
   } by {
     @goes_on_from(before, other, rounds)
-  }
-
-  prove taken.sum() == @frozen_turns() - before.frozen_turns() by {
-    @adds_up_turns(before, @sources.size)
+    @counts_as_present(other)
+    before.counts_as_present(other)
   }
 
   if @frozen_places(source) == start.frozen_places(source) {
+    first.has_gap(source, gap)
     prove @has_turns_left(source)
-    turns_wear_patience(before.waits(), @waits(), rounds, taken, source, gap)
+    prove was.lists[source].turns_over
+      == rounds * now.lists[source].share + now.lists[source].turns_over
+    prove every other, list in now.lists { list.is_present == was.lists[other].is_present }
+    prove has_moved_on(was.lists, now.lists, rounds, was.places, now.places)
+    now.still_follows(was, first.snapshot(), rounds, source)
   }
 }
 
@@ -72,11 +100,23 @@ pub spec fn Layout.is_rewoven_from(self, before: Layout) -> Bool {
     and @has_switched_to(@pattern_in_force(), before)
 }
 
-pub proof fn Layout.reweaves_fairly(self, before: Layout, start: Layout, source: Int, gap: Int) {
-  require before.is_fair_since(start, source, gap), @is_rewoven_from(before)
+// What `first` becomes after a change.
+pub spec fn Layout.first_after(self, before: Layout, first: Layout) -> Layout {
+  if @pattern.has_same_round(before.pattern) { first } else { self }
+}
+
+pub proof fn Layout.reweaves_fairly(
+  self,
+  before: Layout,
+  start: Layout,
+  first: Layout,
+  source: Int,
+  gap: Int,
+) {
+  require before.is_fair_since(start, first, source, gap), @is_rewoven_from(before)
   require @pattern_in_force().gives_one_in(gap, source)
   require @pattern_in_force().mixes_same_lists(start.pattern_in_force())
-  claim @is_fair_since(start, source, gap)
+  claim @is_fair_since(start, @first_after(before, first), source, gap)
 
   prove every other in 0..@sources.size {
     @frozen_places(other) == before.frozen_places(other)
@@ -84,29 +124,67 @@ pub proof fn Layout.reweaves_fairly(self, before: Layout, start: Layout, source:
     @has_same_places(before, @frozen_size, other)
   }
 
-  prove every other in 0..@sources.size { @mixed_places(other) == before.mixed_places(other) }
-  prove @frozen_turns() == before.frozen_turns()
+  prove @snapshot().places == before.snapshot().places
 
-  if not @pattern.has_same_round(before.pattern) and before.has_turns_left(source) {
-    before.waits_fit(source, gap)
-    @waits_fit(source, gap)
-    prove every now: Int {
-      if @keeps_waits_of(before, now) {
-        patience(@waits(), source, gap) <= patience(before.waits(), source, gap)
-      }
-    } by {
-      prove has_restarted(before.waits(), @waits(), now)
-      new_shares_add_no_patience(
-        before.waits(),
-        @waits(),
-        now,
-        source,
-        gap,
-        before.tick_start(),
-        before.tick_end(),
-      )
+  if @frozen_places(source) == start.frozen_places(source) {
+    prove @has_turns_left(source)
+    @starts_fairly(source, gap)
+    if not @pattern.has_same_round(before.pattern) {
+      @has_gap(source, gap)
+      before.has_gap(source, gap)
+      first.has_gap(source, gap)
+      waited = first.frozen_turns() - start.frozen_turns()
+      before.snapshot().hands_on_in_time(first.snapshot(), @snapshot(), source, gap, waited)
+    } else {
+      prove @snapshot().follows(first.snapshot(), source)
     }
   }
+}
+
+spec fn Layout.snapshot(self) -> Snapshot {
+  Snapshot {
+    lists: @waits(),
+    uncounted: @uncounted,
+    places: range_list(0, @sources.size).map(source => @mixed_places(source)),
+    from: @tick_start(),
+    to: @tick_end(),
+  }
+}
+
+proof fn Layout.has_gap(self, source: Int, gap: Int) {
+  require 0 <= source < @sources.size, @pattern.gives_one_in(gap, source)
+  claim @snapshot().has_gap(source, gap) and @snapshot().places.sum() == @frozen_turns()
+  claim every other, list in @waits() { (list.share > 0) == (@pattern.share(other) > 0) }
+
+  @pattern.mixes_alike(@round, @sources.size, source, gap)
+  @waits_fit()
+}
+
+proof fn Layout.leaves_few_uncounted(self, waits: [Int]) {
+  require @schedule.is_ratio(), waits.size == @sources.size
+  require every at, wait in waits {
+    wait == half_wait or wait == @waits()[at].kept_at(moment_reached(@waits(), @uncounted))
+  }
+
+  claim left_uncounted(@waits(), @uncounted) + nearly_due(waits) <= @sources.size
+  claim total_share(@waits()) <= Size.largest()
+
+  @waits_fit()
+  leaves_few_uncounted(@waits(), @uncounted, waits, @tick_start(), @tick_end())
+}
+
+// A list is present if it has turns left, or has had a position since the round began.
+proof fn Layout.counts_as_present(self, source: Int) {
+  require 0 <= source < @sources.size
+  claim @frozen_places(source) >= @shown_before_round[source]
+  claim @is_present(source)
+    == (@has_turns_left(source) or @frozen_places(source) > @shown_before_round[source])
+
+  @history.counts_by_latest(@frozen_size, source)
+  count = @history.shown_at_start(source)
+    + @history.latest_plan().count_before(@frozen_size - @history.latest_start(), source)
+  @is_only_count(@frozen_size, source, count)
+  @history.counts_at_least_start(@frozen_size, source, count)
 }
 
 // The moments on either side of the tick that the frozen part ends in.
@@ -116,47 +194,36 @@ spec fn Layout.tick_end(self) -> Int { moment_of(@last_tick() + 1, @tick_count()
 spec fn Layout.last_tick(self) -> Int { tick_reached(@cursor_at(@frozen_size), @tick_count()) }
 spec fn Layout.tick_count(self) -> Int { @schedule.ticks_in_place() * @round.round_size() }
 
-proof fn Layout.waits_fit(self, source: Int, gap: Int) {
-  require 0 <= source < @sources.size, @pattern.gives_one_in(gap, source)
-  claim has_gap(@waits(), source, gap) and is_within_tick(@waits(), @tick_start(), @tick_end())
-  claim every other, list in @waits() {
-    (list.share > 0) == (@pattern.share(other) > 0)
-      and (list.share > 0 or list.first_wait == half_wait)
-  }
+proof fn Layout.waits_fit(self) {
+  require @schedule.is_ratio()
 
-  lists = @waits()
+  spec lists = @waits()
+  claim are_sound(lists) and is_within_tick(lists, @tick_start(), @tick_end())
+  claim total_share(lists) == @round.round_size() and first_waits(lists) == @schedule.first_waits()
+  claim every list in lists { list.share > 0 or list.first_wait == half_wait }
+
   @round.shares_add_up(@sources.size)
-  @pattern.mixes_alike(@round, @sources.size, source, gap)
   prove total_share(lists) == @round.round_size()
-  prove @tick_count() > 0
   prove every other, list in lists {
     0 <= list.turns_over <= list.share
       and list.left_at(@tick_start()) >= 0
       and list.left_at(@tick_end()) < whole_wait
   } by {
     @has_had_turns_over(other)
-    @schedule.timetables[other].is_near_cursor(other, list.turns_over, @cursor_at(@frozen_size))
+    if list.share > 0 {
+      @schedule.timetables[other].is_near_cursor(other, list.turns_over, @cursor_at(@frozen_size))
+    }
   }
 
   prove are_as_new(lists) == @schedule.is_as_new()
-  tick_is_short(@last_tick(), @schedule.ticks_in_place(), @round.round_size())
+  if @round.round_size() > 0 {
+    tick_is_short(@last_tick(), @schedule.ticks_in_place(), @round.round_size())
+  }
 }
 
 // What a list adds to frozen_turns.
 spec fn Layout.mixed_places(self, source: Int) -> Int {
   if @pattern.share(source) > 0 { @frozen_places(source) } else { 0 }
-}
-
-proof fn Layout.adds_up_turns(self, before: Layout, count: Int) {
-  require count >= 0
-  claim range_list(0, count)
-      .map(source => @mixed_places(source) - before.mixed_places(source))
-      .sum()
-    == range_list(0, count).sum(source => @mixed_places(source))
-      - range_list(0, count).sum(source => before.mixed_places(source))
-  decreases count
-
-  if count > 0 { @adds_up_turns(before, count - 1) }
 }
 
 proof fn Layout.has_same_places(self, before: Layout, position: Int, source: Int) {

@@ -77,9 +77,9 @@ pub spec fn Layout.has_switched_to(self, pattern: Pattern, before: Layout) -> Bo
     and if pattern.has_same_round(before.pattern_in_force()) {
       @carries_on_from(before)
     } else if pattern.is_ratio() and before.pattern_in_force().is_ratio() {
-      @has_started(pattern) and any now: Int { @keeps_waits_of(before, now) }
+      @has_started(pattern) and @keeps_waits_of(before)
     } else {
-      @has_started(pattern) and are_as_new(@waits())
+      @has_started(pattern) and @waits_afresh()
     }
 }
 
@@ -90,32 +90,31 @@ pub spec fn Layout.has_started(self, pattern: Pattern) -> Bool {
     and every list in @waits() { list.turns_over == 0 }
 }
 
-// Whether each list that's in both ratios starts with what was left of its wait, at a moment when
-// the frozen part ended. Any other starts as it would in a new feed.
-pub spec fn Layout.keeps_waits_of(self, before: Layout, now: Int) -> Bool {
-  before.ends_frozen_part_at(now)
+// Whether each list that's in both ratios starts with what was left of its wait. Any other starts
+// as it would in a new feed.
+pub spec fn Layout.keeps_waits_of(self, before: Layout) -> Bool {
+  now = moment_reached(before.waits(), before.uncounted_turns())
+  @uncounted_turns() == left_uncounted(before.waits(), before.uncounted_turns())
     and @waits().size == before.waits().size
     and every source, list in @waits() {
       was = before.waits()[source]
-      list.first_wait
-        == if list.share > 0 and was.share > 0 { max(was.left_at(now), 0) } else { half_wait }
+      list.first_wait == if list.share > 0 and was.share > 0 { was.kept_at(now) } else { half_wait }
     }
 }
 
-// Whether a moment is after each turn that's over, and no later than any list's next. Turns at the
-// same tick can leave no such moment, and then it has to be the first after those that are over.
-pub spec fn Layout.ends_frozen_part_at(self, now: Int) -> Bool {
-  is_after_turns(@waits(), now)
-    and ((now > 0 and not is_after_turns(@waits(), now - 1)) or every source, list in @waits() {
-      if @has_turns_left(source) { list.left_at(now) >= 0 }
-    })
-}
+// Whether each list waits as it would in a new feed.
+pub spec fn Layout.waits_afresh(self) -> Bool { are_as_new(@waits()) and @uncounted_turns() == 0 }
 
-// Whether the same round goes on from its last frozen turn.
+// Whether the same round goes on from its last frozen turn, and no list has lost its place.
 pub spec fn Layout.carries_on_from(self, before: Layout) -> Bool {
   @round_in_force() == before.round_in_force()
     and @cursor_at(@frozen()) == before.cursor_at(@frozen())
-    and @waits() == before.waits()
+    and @uncounted_turns() == before.uncounted_turns()
+    and @waits().size == before.waits().size
+    and every source, list in @waits() {
+      was = before.waits()[source]
+      list == Waiting { ..was, is_present: was.is_present or list.is_present }
+    }
 }
 
 // Whether a list takes its turn, if it has one at this position, or is passed over.
