@@ -142,6 +142,16 @@ test "a list that runs out at the end of each page doesn't hurry the others" {
   expect 9 <= places(layout, b).size <= 11 and 9 <= places(layout, c).size <= 11
 }
 
+test "lists that are due aren't kept waiting by one that's always nearly due" {
+  var layout = dropping([1000, 1, 1, 1], ratio([1000, 1, 1, 1]))
+  for count in 1..=510 {
+    layout.freeze(count)
+    layout.set_pattern(ratio([1000 + count % 2, 1, 1, 1]))
+  }
+
+  for source in 1..=3 { expect 499 <= position(layout, source, 0) <= 505 }
+}
+
 test "single positions add up, even in the longest round" {
   most = Size.largest()
   var layout = dropping([most, 1], ratio([most - 1, 1]))
