@@ -259,6 +259,12 @@ pub fn Layout.set_pattern(edit self, pattern: Pattern) fails Problem {
     proof_only(if carries_on { before.cursor_at(@frozen_size) } else { round_start() })
   proof @locates_as(before)
   proof @resumes_at_start()
+
+  // These steps keep the proof of has_switched_to quick.
+  prove if carries_on { @carries_on_from(before) } else { @has_started(pattern) }
+  prove if not carries_on and @schedule.is_ratio() and before.schedule.is_ratio() {
+    @keeps_waits_of(before)
+  }
 }
 
 // Returns how far each list has got through the round, at the end of the frozen part.

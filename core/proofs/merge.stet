@@ -107,8 +107,6 @@ proof fn own_turns_rise(lane: Lane, m: Int, n: Int) {
 
   gives_earlier_turns(lane, m, lane.round_of(n), lane.tick_of(n))
   gives_earlier_turns(lane, n, lane.round_of(n), lane.tick_of(n))
-  gives_earlier_turns(lane, n, lane.round_of(m), lane.tick_of(m))
-  gives_earlier_turns(lane, m, lane.round_of(m), lane.tick_of(m))
 }
 
 // The order of turns. From here on, `count` limits a sum to the first few lanes.
@@ -290,6 +288,5 @@ proof fn place_within_tick(merge: Merge, round: Int, tick: Int, source: Int, num
   claim merge.place(source, number)
     == filled_up_to(merge, round, tick, source) + number - merge.lanes[source].given(round, tick)
 
-  gives_earlier_turns(merge.lanes[source], number, round, tick + 1)
   total_within_tick(merge, merge.lanes.size, round, tick, source, number)
 }

@@ -65,8 +65,6 @@ pub proof fn Snapshot.still_follows(
   require before.lists[source].turns_over
     == rounds * @lists[source].share + @lists[source].turns_over
   claim @follows(first, source)
-
-  prove @rounds_since(first, source) == before.rounds_since(first, source) + rounds
 }
 
 // Whether a source is on time after waiting for so many turns. If it has waited at all, this has to
@@ -116,6 +114,8 @@ pub proof fn Snapshot.has_not_waited_long(
   } else {
     counts_each_place(first.lists, @lists, 0, first.places, @places)
     prove present_turns_at(first.lists, @lists) == 0 by { starts_from_nothing(first.lists, @lists) }
+
+    // It's due, so none of these turns has been counted, and there can only be a few of those.
     prove is_held_up(@lists)
     leaves_few_uncounted(@lists, @uncounted, @lists.map(_ => half_wait), @from, @to)
   }
@@ -150,22 +150,15 @@ pub proof fn Snapshot.hands_on_in_time(
     counted = @places.sum() - first.places.sum() + @uncounted - next.uncounted
     sums_are_in_order(@lists)
     counts_each_place(first.lists, @lists, rounds, first.places, @places)
-    prove gap > 0 and now >= 0
-    prove shares * now >= (present_turns(@lists) + @uncounted - next.uncounted) * whole_wait
     prove wait <= own.left_at(since) - own.share * time
     if time >= 0 { prove shares * time <= gap * own.share * time } else { prove shares * time <= 0 }
     if waited == 0 {
       first.serves_little(source, gap)
       keeps_time(first.lists, @lists, since)
       prove counted * whole_wait <= shares * time + @most_served()
-      if time >= 0 {
-        prove gap * wait <= gap * (whole_wait - own.share * time)
-      } else {
-        prove gap * wait <= gap * whole_wait
-      }
+      if time < 0 { prove gap * wait <= gap * whole_wait }
     } else {
       starts_from_nothing(first.lists, @lists)
-      prove rounds == 0 and counted * whole_wait <= shares * time
       prove gap * wait <= gap * (own.first_wait - own.share * time)
     }
   }
@@ -175,7 +168,6 @@ proof fn Snapshot.serves_little(self, source: Int, gap: Int) {
   require @has_gap(source, gap)
   claim served(@lists, @to) <= @most_served() and gap > 0
 
-  sums_are_in_order(@lists)
   has_limits(@lists, @from)
   serves_steadily(@lists, @from, @to)
 }

@@ -149,10 +149,8 @@ internal proof fn Pattern.mixes_alike(
   require @gives_one_in(gap, source)
   claim other.gives_one_in(gap, source) and @mixes_same_lists(other) and other.round_size() > 0
 
-  prove 0 < @share(source) <= @round_size()
   prove other.round_size() > 0
   prove @share(source) * other.round_size() == other.share(source) * @round_size()
-  prove other.share(source) > 0
   prove @round_size() * other.share(source) <= gap * @share(source) * other.share(source)
 }
 

@@ -127,11 +127,6 @@ proof fn stays_in_order(merge: Merge, pins: [Pin], from: Int, to: Int) {
 
   if pins.last() is some(pin) {
     inner = from - pin.own_before(from)
-    if inner > 0 {
-      pin.counts_inner(inner - 1, from)
-      pin.counts_inner(inner - 1, to)
-    }
-
     stays_in_order(merge, pins[..pins.size - 1], inner, to - pin.own_before(to))
   }
 }

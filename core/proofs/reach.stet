@@ -39,10 +39,8 @@ proof fn Layout.is_merged_in_time(self, turn: Turn, turns: Int) {
     shares = range_list(0, count).map(source => @pattern.share(source))
     period = @schedule.ticks_in_place() * @pattern.round_size()
     @schedule.has_period(@pattern, @round, turn.source)
-    prove merge.repeats_with(shares, period)
     merge.is_within_periods(@resumed_after, shares, period, turn, turns / share + 2, count)
   } else {
-    @round.shares_add_up(count)
     has_whole_round(self, count)
     merge.is_not_late(turn.source, turn.number, turns)
   }

@@ -201,18 +201,12 @@ pub proof fn Merge.moves_on(self, start: Slot, from: Int, to: Int, source: Int) 
       own_turns_rise(@lanes[first.source], first.number, last.number)
     }
 
-    prove rounds >= 0
     if rounds == 0 and @missed_before(from, source) > 0 {
-      earlier = @lanes[first.source].slot_of(first.source, first.number)
       later = @lanes[last.source].slot_of(last.source, last.number)
-      prove earlier.is_before(later)
       turn = @missed_before(from, source) - 1
       prove not later.is_before(Slot { tick: @lanes[source].timetable.due_at(turn), source, turn })
     }
   }
-
-  prove rounds >= 0
-  prove turns >= 0
 }
 
 // How long a turn can wait
@@ -292,14 +286,8 @@ pub proof fn Merge.is_within_periods(
       prove lane.timetable.time_of(lane.missed + most)
         == lane.round_of(most) * @ticks + lane.tick_of(most)
       prove 0 <= own.tick_of(turn.number) < @ticks and 0 <= lane.tick_of(most) < @ticks
-      prove own.timetable.time_of(own.missed + turn.number)
-        < lane.timetable.time_of(lane.missed + most)
-      prove own.falls_before(turn.number, lane.round_of(most), lane.tick_of(most))
       tick = own.tick_of(turn.number) + if other < turn.source { 1 } else { 0 }
       gives_earlier_turns(lane, most, own.round_of(turn.number), tick)
     }
-
-    prove ahead(self, other, turn.source, turn.number) + (if other == turn.source { 1 } else { 0 })
-      <= most
   }
 }

@@ -153,14 +153,11 @@ pub proof fn Timetable.keeps_pace(
   offset = @part_of_round(@first_wait() else 0)
   @straddles_cursor(source, count, cursor)
   turn = count + number
-  prove @due_at(turn % @turns) == (turn % @turns * @ticks + offset) / @turns
   prove @time_of(turn) == (turn * @ticks + offset) / @turns
   prove periods * period * @turns == periods * share * @ticks
   if number < periods * share {
-    prove (number + 1) * @ticks <= periods * share * @ticks
     prove turn * @ticks + offset < (end + 1) * @turns
   } else {
-    prove number * @ticks >= periods * share * @ticks
     prove turn * @ticks + offset >= end * @turns
   }
 }
@@ -193,11 +190,6 @@ pub proof fn tick_is_short(tick: Int, ticks_in_place: Int, places: Int) {
   spec from = moment_of(tick, ticks_in_place * places)
   spec to = moment_of(tick + 1, ticks_in_place * places) + 1
   claim 0 <= from <= to and places * (to - from) <= whole_wait / ticks_in_place + 2 * places
-
-  ticks = ticks_in_place * places
-  prove (to - 1) * ticks <= (tick + 1) * whole_wait
-  prove (from + 1) * ticks > tick * whole_wait
-  prove (to - from - 2) * ticks <= whole_wait
 }
 
 // The same as straddles_cursor, in moments.
@@ -216,9 +208,6 @@ pub proof fn Timetable.is_near_cursor(self, source: Int, count: Int, cursor: Slo
   from = moment_of(tick, @ticks)
   to = moment_of(tick + 1, @ticks) + 1
   prove tick * @turns * whole_wait <= next * @ticks
-  prove from * @ticks <= tick * whole_wait
   prove @turns * from * @ticks <= next * @ticks
-  prove (next - whole_wait) * @ticks < (tick + 1) * @turns * whole_wait
-  prove (tick + 1) * whole_wait <= to * @ticks
   prove (next - whole_wait) * @ticks < @turns * to * @ticks
 }

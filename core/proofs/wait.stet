@@ -49,7 +49,6 @@ pub proof fn leaves_few_uncounted(
 
   claim 0 <= left_uncounted(lists, uncounted) <= lists.size - nearly_due(waits)
 
-  sums_are_in_order(lists)
   if present_share(lists) <= 0 {
     uses_nearly_due(lists, waits)
   } else if is_held_up(lists) {
@@ -65,10 +64,6 @@ proof fn has_only_begun(lists: [Waiting], from: Int, to: Int) {
   claim every list in lists {
     list.turns_over == 0 or list.left_at(0) < whole_wait + whole_wait / 8
   }
-
-  sums_are_in_order(lists)
-  prove from == 0 and not are_as_new(lists)
-  prove every list in lists { list.share * to <= total_share(lists) * to }
 }
 
 proof fn uses_nearly_due(lists: [Waiting], waits: [Int]) {

@@ -118,16 +118,10 @@ pub proof fn Layout.reweaves_fairly(
   require @pattern_in_force().mixes_same_lists(start.pattern_in_force())
   claim @is_fair_since(start, @first_after(before, first), source, gap)
 
-  prove every other in 0..@sources.size {
-    @frozen_places(other) == before.frozen_places(other)
-  } by {
-    @has_same_places(before, @frozen_size, other)
-  }
-
+  prove every other in 0..@sources.size { @frozen_places(other) == before.frozen_places(other) }
   prove @snapshot().places == before.snapshot().places
 
   if @frozen_places(source) == start.frozen_places(source) {
-    prove @has_turns_left(source)
     @starts_fairly(source, gap)
     if not @pattern.has_same_round(before.pattern) {
       @has_gap(source, gap)
@@ -226,17 +220,6 @@ spec fn Layout.mixed_places(self, source: Int) -> Int {
   if @pattern.share(source) > 0 { @frozen_places(source) } else { 0 }
 }
 
-proof fn Layout.has_same_places(self, before: Layout, position: Int, source: Int) {
-  require every earlier in 0..min(position, Size.largest()) {
-    @locate(earlier) == before.locate(earlier)
-  }
-
-  claim @places_before(position, source) == before.places_before(position, source)
-  decreases position
-
-  if position > 0 { @has_same_places(before, position - 1, source) }
-}
-
 // As more is frozen, a list has each of its turns that goes by, unless it has run out.
 proof fn Layout.goes_on_from(self, before: Layout, source: Int, rounds: Int) {
   require @is_frozen_from(before), 0 <= source < @sources.size
@@ -261,7 +244,6 @@ proof fn Layout.goes_on_from(self, before: Layout, source: Int, rounds: Int) {
     @frozen_size - @history.latest_start(),
   )
   plan.reaches_merge(before.frozen_size - @history.latest_start())
-  plan.reaches_merge(@frozen_size - @history.latest_start())
   plan.merge.moves_on(@resumed_after, from, to, source)
   if @round.share(source) > 0 {
     @has_merged_places(source)

@@ -72,12 +72,9 @@ pub spec fn Pattern.has_same_round(self, other: Pattern) -> Bool {
   }
 }
 
-// Whether two patterns have the same `with_every`s.
-pub spec fn Pattern.has_same_pins(self, other: Pattern) -> Bool { @pins == other.pins }
-
 // Whether two patterns differ at most in how their shares are written.
 pub spec fn Pattern.means_same_as(self, other: Pattern) -> Bool {
-  @has_same_round(other) and @has_same_pins(other)
+  @has_same_round(other) and @pins == other.pins
 }
 
 // Whether this is a ratio that gives a source at least one turn in `gap`.
