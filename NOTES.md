@@ -1,7 +1,7 @@
 # Notes
 
 ## Open questions about the spec
-None.
+- **Should a list make up for a turn that came late, or pay back one that came early?** Here it doesn't when the ratio changes, so that its next turn is never more than a gap away and its turns are evenly spaced. The price is that with three lists or more, and shares that swing widely after every item or two, a list's rate can be off by a fifth or so. The alternative keeps the rates exact, but a list could then wait several gaps, or have several turns in a row.
 
 ## Rules that must always hold
 1. Each list's items appear in their own order, and none is skipped.

@@ -45,7 +45,12 @@ demo/main.stet is a longer example, which also changes the pattern.
 
 A pattern has to name every list. One that's given to `with_every` can't be named again.
 
-A new cycle or ratio starts from its first turn. So don't set new shares after every page, as you might to follow the lists' sizes: a list whose first turn is more than a page away would never be reached. Appending doesn't restart the pattern.
+### Changing the pattern
+You can set new shares as often as you like. When one ratio replaces another, each list keeps the part of its wait that it has served, and its turns are evenly spaced from its next one on. Shares in the same proportion as before move nothing, and appending or changing only a `with_every` loses no list its place. A list that comes from a `with_every` starts as it would in a new feed. A new cycle starts from its first turn, and so does a ratio that replaces a cycle.
+
+**How long a list can wait.** Its *gap* is the sum of the shares divided by its own, rounded up. Before a list with items left has its next turn, the other lists in the ratio get at most its longest gap under the ratios that were set, plus 4 for each list in the feed, plus 2. So with 24:1 and 25:1 by turns, the second list never waits more than 36 positions. With a few lists, the wait is usually within a position or two of the gap. The places that a `with_every` takes come on top of that.
+
+Each list gets about the number of positions that the shares in force give it. With three lists or more, and shares that swing widely after every item or two, a list's number can be off by a fifth or so.
 
 ## When a list runs out
 | `when_exhausted` | What happens on its next turn |
@@ -72,7 +77,7 @@ Positions and indexes count from 0. A call that's refused fails with a `Problem`
 If your lists are in a database, or have different types, use a `Layout`, which needs only their sizes. Make one with `Layout.new([Extent { size, when_exhausted }, …], pattern)`. It has the calls above that involve no items, with `grow(source, count)` in place of `append` and `extent(source)` in place of `items`. A negative size or `count` is refused.
 
 ## Costs and limits
-A translation goes through the lists once for each step of its searches, however far along the position is. In bench/main.stet, going there and back among a trillion items takes 0.5 to 4 µs with three lists, and 0.2 ms with a thousand. A change costs a few translations, and `page` costs one for each item, so reading 100,000 items from a thousand lists takes 10 to 15 s. The first change after each new freeze also keeps a few words for each list, for good. A pattern that's set is kept too once any of it is frozen, at two words for each run of a cycle, even if it's the same as the last.
+A translation goes through the lists once for each step of its searches, however far along the position is. In bench/main.stet, going there and back among a trillion items takes 0.5 to 4 µs with three lists, and 0.2 ms with a thousand. A change costs a few translations, and `page` costs one for each item, so reading 100,000 items from a thousand lists takes 10 to 15 s. The first change after each new freeze also keeps a few words for each list, for good. A pattern that's set is kept too once any of it is frozen, at two words for each run of a cycle, unless it means the same as the last.
 
 Positions, a list's size and the sum of a pattern's counts can go up to 2^56. A feed that would be longer is cut off there, and counts as endless. An item whose turn would come later has no position. `page` holds all that it returns in memory, so give it a modest `count` if the feed may be endless.
 
@@ -101,13 +106,15 @@ These hold for any number of lists and any pattern, after any series of changes.
 **Changes**
 - A frozen position keeps its item and its origin, whatever is frozen, appended or set afterward.
 - `freeze` fixes as many positions as it's asked to, and moves nothing.
-- After an append, or a pattern with the same runs or shares, the round carries on from its last frozen turn. Any other cycle or ratio starts from its first turn.
+- After an append, or a pattern with the same runs or with shares in the same proportion, the round carries on from its last frozen turn. If that pattern has the same `with_every`s too, no position changes.
+- When one ratio replaces another, each list that's in both starts with what was left of its wait, worked out as NOTES.md says. Any other list, and any other new cycle or ratio, starts as it would in a new feed.
+- However often you freeze, append or set another ratio of the same lists, a list in it that has items left waits no longer than "How long a list can wait" says.
 - Every valid pattern, freeze and append is accepted. Any other fails, and changes nothing.
 - No call panics or loops for ever, whatever numbers it's given.
 
 ### Where the proofs stop
 - The positions are proved on `Layout`, and a `Feed` is proved to answer as its layout does. What involves a `Feed` is proved for feeds of Text.
-- The deadline is for the feed as it stands. A caller who keeps freezing and changing the pattern before a list's turn can hold that list back for ever.
+- The deadline is for the feed as it stands. The limit on a list's wait holds through changes, but only from one ratio to another with the same lists in it. A caller who keeps setting new cycles before a list's turn, or moving it in and out of a `with_every`, can hold that list back for ever.
 - Running out of memory isn't covered.
 
 No rule relies on a check at run time.
@@ -115,5 +122,8 @@ No rule relies on a check at run time.
 ## What's only tested
 - Which `Problem` a refusal gives, and its message.
 - Feeds of items other than Text.
+- That each list gets about the number of positions that changing shares give it. tests/ratio.tests finds two lists within one position of it, and up to nine within one in a hundred of the feed's positions under random shares.
+- Which lists a new ratio finds to have had nothing to show, and leaves out when it works out the waits. The limit on a wait doesn't depend on that.
+- That with nothing frozen, setting a ratio gives the feed that would have been made with it.
 - That a position is found without generating the ones before it. Tests translate and freeze far along in feeds of up to 2^56 positions, and make each of `Layout`'s translations and changes on 100,000 lists. The speed itself is only measured.
 - That core/rules/ says what this page and NOTES.md do. tests/model.tests has a second reading of them, which generates a feed one place at a time. Both `Layout` and `Feed` are compared with it, for one to nine lists, through changes and refusals.
