@@ -1,19 +1,23 @@
 # Notes
 
 ## Open questions about the spec
-- **Should a list make up for a turn that came late, or pay back one that came early?** Here it doesn't when the ratio changes, so that its next turn is never more than a gap away and its turns are evenly spaced. The price is that with three lists or more, and shares that swing widely after every item or two, a list's rate can be off by a fifth or so. The alternative keeps the rates exact, but a list could then wait several gaps, or have several turns in a row.
+- **Does a repeating list count toward the waits if all its items are withdrawn before its first turn under a ratio?** The ticket that added withdrawals only says that an item which was never frozen counts as if it had never been there. So here the list still counts if one of those items had been frozen in an earlier lap, as a list does that runs out partway. Leaving it out would shift the other lists' turns a little at the next change of ratio.
 
 ## Rules that must always hold
-1. Each list's items appear in their own order, and none is skipped.
-2. Each item appears exactly once, unless its list repeats, or the feed ends or is cut off at 2^56 positions before it.
+1. Each list's items appear in their own order, and none is skipped unless it's withdrawn.
+2. Each item appears exactly once, unless its list repeats, it was withdrawn before it was frozen, or the feed ends or is cut off at 2^56 positions before it.
 3. Translating a position to its source and back gives the same position, and so does the other way round.
-4. What has been frozen never changes, whatever is appended and whichever pattern is set.
+4. What has been frozen never changes, whatever is appended or withdrawn and whichever pattern is set.
 5. The feed follows its pattern, and a list that runs out drops out, repeats or ends the feed, as its owner chose.
 6. Finding a position doesn't generate the positions before it.
 7. A valid call is accepted. Any other fails with a `Problem`, and changes nothing.
 8. A page has the same items as `get` gives, from the feed's start up to its end.
 9. Setting shares in the same proportion changes no position.
 10. However often one ratio replaces another, a list with items left keeps getting its turns, at about the rate that the shares in force give it.
+11. A withdrawn item never appears past what was frozen when it was withdrawn.
+12. Withdrawing loses no other item and leaves no hole: each turn shows its list's next item that isn't withdrawn. No position moves before the first one that loses its item.
+13. Withdrawing renumbers nothing. A list's size and contents include its withdrawn items.
+14. Time and memory may grow with the number of withdrawals, but not with the length of a range or how far along a position is.
 
 ## Other rules
 - The feed's end wins over "exactly once": the other lists' remaining items have no position until the list that ended it gets more. The end comes at the first turn that its list can't fill, so items that arrive late continue the feed as if they had always been there.
@@ -22,14 +26,19 @@
 - Lists with equal shares have their turns together in a new ratio, so shares of 4, 1 and 1 give a a a b c a.
 - `page` leaves out positions before the start, and has no limit.
 - In a ratio whose shares add up to W, a list with share w has a gap of W / w places, and its turn n aims for place (n + its first wait) × its gap. In a new feed each first wait is ½. Aims are rounded down to a whole place if every first wait is ½, and otherwise to a sixteenth of one. Turns go in order of their aims, and a tie goes to the lower source number.
-- When one ratio replaces another, a list that's in both starts with what was left of its wait, as a fraction of its gap, and any other starts with ½. Each turn of the old ratio, up to the last frozen one, takes w / W of a gap off every list's wait, and a list's own turn adds a gap. What's left is kept between 0 and just under a gap, so a list whose turn was late doesn't make up the time, and nor does one whose turn was early pay it back.
-- A turn that was passed over counts for that too. But a list that has had nothing to show since the old ratio was set is left out of W, and its turns take nothing off any wait.
+- When one ratio replaces another, a list that's in both starts with what was left of its wait, as a fraction of its gap, and any other starts with ½. Each turn of the old ratio, up to the last frozen one, takes w / W of a gap off every list's wait, and a list's own turn adds a gap. What's left is kept between 0 and just under a gap.
+- A list neither makes up for a late turn nor pays back an early one, even though its rate can then be off.
+- A turn that was passed over counts for that too. But a list that has had nothing to show since the old ratio was set is left out of W, and its turns take nothing off any wait. For this, an item that was withdrawn before it was ever frozen counts as if it had never been there.
 - Waits count in 2^-62 of a gap. The time that the turns stand for is rounded up to 2^-62 of a round, so rounding never lengthens a wait.
 - If a list started the old ratio's round with no wait, and hasn't yet had its turn in it, then the turns take nothing off the waits. They're counted at the first change of ratio that finds no such list. That keeps other lists from becoming due and going first.
 - A list that's named twice in a ratio gets both shares. A run or a share has to be at least 1, and a period at least 2.
 - When all that flows around a `with_every` has dropped out, its list fills every place. So a repeating list fills the rest of a feed that nothing ends.
-- An empty list that repeats is passed over until it has items.
-- After an append, the round carries on from just after its last frozen item. A list that had dropped out rejoins at its next turn, and doesn't make up the ones that it missed.
+- A list with only withdrawn items left has run out. One that repeats is passed over while it's empty or all its items are withdrawn.
+- A withdrawn item keeps its frozen positions, which still give the item and translate both ways.
+- A repeating list skips a withdrawn item in the rest of its lap, and in every later lap. `occurrence` counts only the times that an item has really appeared.
+- A withdrawal is refused for an unknown list, a negative index or count, or a range that goes past the list's end, even an empty one. Otherwise a count of 0 is fine, and so are items that are already withdrawn, which count once.
+- An item that doesn't exist isn't withdrawn, and an unknown list has no count of withdrawn items.
+- After an append or a withdrawal, the round carries on from just after its last frozen item. A list that had dropped out rejoins at its next turn, and doesn't make up the ones that it missed.
 - A repeating list's new items join the lap that it was in at the end of the frozen part, so they come before it starts again.
 - A new cycle starts from its first turn, just after the frozen part, and so does a ratio that replaces a cycle. A cycle with the same runs as before, or a ratio with shares in the same proportion, carries on where it was, whatever happens to each `with_every`.
 - `with_every` counts places from the start of the feed, even if it's set later.
