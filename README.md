@@ -50,7 +50,7 @@ You can set new shares as often as you like. When one ratio replaces another, ea
 
 **How long a list can wait.** Its *gap* is the sum of the shares divided by its own, rounded up. Before a list with items left has its next turn, the other lists in the ratio get at most its longest gap under the ratios that were set, plus 4 for each list in the feed, plus 2. So with 24:1 and 25:1 by turns, the second list never waits more than 36 positions. With a few lists, the wait is usually within a position or two of the gap. The places that a `with_every` takes come on top of that.
 
-Each list gets about the number of positions that the shares in force give it. With three lists or more, and shares that swing widely after every item or two, a list's number can be off by a fifth or so.
+Each list gets about the number of positions that the shares in force give it. But it neither makes up for a late turn nor pays back an early one. So with three lists or more, and shares that change after every item or two, its number can be off even if the changes are small: 18:21:49:9 and 19:19:54:10 by turns, after every item, give the first list 799 of 4,000 positions, where 744 are due. With wide swings, it can be off by a fifth or so.
 
 ## When a list runs out
 | `when_exhausted` | What happens on its next turn |

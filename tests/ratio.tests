@@ -282,6 +282,18 @@ test "lists with equal shares don't upset the rates" {
   expect errors(List.filled(first.size, 1000), ratios, page_size).all(error => error <= 20.0)
 }
 
+// README.md gives these figures.
+test "early turns aren't paid back, so even small changes can upset a rate" {
+  ratios = [[18, 21, 49, 9], [19, 19, 54, 10]]
+  var layout = dropping([4000, 4000, 4000, 4000], ratio(ratios[0]))
+  for page in 0..4000 {
+    layout.set_pattern(ratio(ratios[page % 2]))
+    layout.freeze(page + 1)
+  }
+
+  expect places(layout, a).size == 799
+}
+
 test "more lists get within one position in a hundred of it, under random shares" {
   count = each(3, 5, 9)
   page_size = each(1, 10)
