@@ -2,6 +2,8 @@
 
 part proofs/source
 
+import ./laps { Laps }
+
 // What happens when it's a list's turn, and all its items have been shown.
 pub type WhenExhausted =
   // Its turns are passed over.
@@ -14,24 +16,17 @@ pub type WhenExhausted =
 // One appearance of an item. `occurrence` counts its earlier ones.
 pub data Showing { index: Size, occurrence: Size }
 
-// Some laps through the list, during which it had one size. Only a list that repeats has a second
-// lap.
-type Stretch { first_turn: Size, first_lap: Size, size: Size }
-
-pub type Source { pub readonly when_exhausted: WhenExhausted, stretches: List<Stretch> }
-  where stretches.size > 0
-  claim are_consecutive(@stretches)
-  claim every stretch in @stretches { stretch.first_lap <= stretch.first_turn }
-  claim @when_exhausted is :repeats or @stretches.size == 1
+pub type Source { pub readonly when_exhausted: WhenExhausted, laps: Laps }
+  claim @when_exhausted is :repeats or @laps.steady_from() == 0
 
 pub fn Source.new(size: Size, when_exhausted: WhenExhausted) -> Source {
   claim result.size() == size and result.when_exhausted == when_exhausted
   claim result.steady_from() == 0
 
-  Source { when_exhausted, stretches: [Stretch { first_turn: 0, first_lap: 0, size }] }
+  Source { when_exhausted, laps: Laps.new(size) }
 }
 
-pub fn Source.size(self) -> Size { @stretches[@stretches.size - 1].size }
+pub fn Source.size(self) -> Size { @laps.size() }
 
 // Returns how many turns it takes. One that ends the feed takes an extra one, which marks the end.
 pub fn Source.supply(self) -> Size {
@@ -51,22 +46,9 @@ pub fn Source.grow(edit self, count: Size, shown: Size) {
   claim @keeps_turns_of(old self, shown)
   claim @steady_from() == (old self).steady_from() or @steady_from() < shown
 
-  spec before = self
-  last = @stretches[@stretches.size - 1]
-  laps = if shown - last.first_turn > last.size {
-    (shown - last.first_turn - 1) / last.size
-  } else {
-    0
-  }
-
-  grown = Stretch {
-    first_turn: last.first_turn + laps * last.size,
-    first_lap: last.first_lap + laps,
-    size: last.size + count,
-  }
-
-  if laps == 0 { @stretches[@stretches.size - 1] = grown } else { @stretches.push(grown) }
-  proof growing_keeps_turns(before, self, shown)
+  lap = if shown == 0 { 0 } else { @laps.lap_with(shown - 1).lap }
+  size = @size() + count
+  @laps.change(lap, size, turns: size, later_turns: size)
 }
 
 pub fn Source.showing_at(self, turn: Size) -> Showing {
@@ -74,11 +56,8 @@ pub fn Source.showing_at(self, turn: Size) -> Showing {
   proved require @when_exhausted is :repeats or turn < @size()
   claim @has(result.index, result.occurrence) and @turn_for(result.index, result.occurrence) == turn
 
-  at = @stretches.partition_point(stretch => stretch.first_turn <= turn) - 1
-  stretch = @stretches[at]
-  lap = stretch.first_lap + (turn - stretch.first_turn) / stretch.size
-  index = (turn - stretch.first_turn) % stretch.size
-  Showing { index, occurrence: lap - @first_lap_with(index) }
+  found = @laps.lap_with(turn)
+  Showing { index: found.earlier, occurrence: found.lap - @laps.first_with(found.earlier) }
 }
 
 // Returns the turn on which a showing is due, or none if there's no such showing.
@@ -89,16 +68,7 @@ pub fn Source.turn_of(self, showing: Showing) -> Size? {
 
   if showing.index >= @size() { return none }
   if showing.occurrence > 0 and @when_exhausted is not :repeats { return none }
-  lap = @first_lap_with(showing.index) + showing.occurrence
-  at = @stretches.partition_point(stretch => stretch.first_lap <= lap) - 1
-  stretch = @stretches[at]
-  turn = stretch.first_turn + i128(lap - stretch.first_lap) * stretch.size + showing.index
+  lap = @laps.first_with(showing.index) + showing.occurrence
+  turn = @laps.start_of(lap) + showing.index
   if turn < Size.largest() { Size(turn) } else { none }
-}
-
-fn Source.first_lap_with(self, index: Size) -> Size {
-  require index < @size()
-  claim result == @stretches[debut(@stretches, index)].first_lap
-
-  @stretches[@stretches.partition_point(stretch => stretch.size <= index)].first_lap
 }
