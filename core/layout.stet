@@ -58,8 +58,8 @@ pub type Layout {
 
   claim @uncounted + nearly_due(@schedule.first_waits()) <= @sources.size
 
-  // A list's size has only changed for laps that began in the frozen part.
-  claim every at, source in @sources { source.steady_from() < max(@history.shown_at_start(at), 1) }
+  // Only frozen turns came before a list's last change.
+  claim every at, source in @sources { source.changed_after <= @history.shown_at_start(at) }
 
 pub fn Layout.new(extents: [Extent], pattern: Pattern) -> Layout fails Problem {
   claim succeeds

@@ -1,5 +1,7 @@
 // Which of a list's items are withdrawn, and from which lap on each of them is skipped.
 
+part proofs/withdrawals
+
 // The items from `from` up to `to`, which are skipped in `lap` and in every later one.
 type Gap { from: Size, to: Size, lap: Size } where from < to
 
@@ -65,11 +67,5 @@ fn join(edit gaps: List<Gap>, gap: Gap) {
     gaps[gaps.size - 1] = Gap { ..gap, from: last.from }
   } else {
     gaps.push(gap)
-  }
-}
-
-spec fn are_in_order(gaps: [Gap]) -> Bool {
-  every j in 0..gaps.size {
-    every i in 0..j { gaps[i].to <= gaps[j].from }
   }
 }

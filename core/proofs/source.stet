@@ -5,14 +5,17 @@ part of source
 
 // Whether the list has an item at this index, and may show it this many times over.
 pub spec fn Source.has(self, index: Int, occurrence: Int) -> Bool {
-  0 <= index < @size() and (occurrence == 0 or (occurrence > 0 and @when_exhausted is :repeats))
+  0 <= index < @size()
+    and (occurrence == 0 or (occurrence > 0 and @when_exhausted is :repeats))
+    and not @withdrawals.skips(@laps.debut(index) + occurrence, index)
 }
 
 // The turn on which a showing is due.
 pub spec fn Source.turn_for(self, index: Int, occurrence: Int) -> Int {
   opaque
 
-  @laps.start(@laps.debut(index) + occurrence) + index
+  lap = @laps.debut(index) + occurrence
+  @laps.start(lap) + @withdrawals.kept(lap, index)
 }
 
 // The turn from which every lap has all of the list's items.
