@@ -100,8 +100,16 @@ pub fn Feed.page<T: Owned + Copy>(self, from: Int, count: Int) -> List<T> {
   items
 }
 
-// Returns one source's own list, or none if there's no such source.
+// Returns one source's own list, with any withdrawn items, or none if there's no such source.
 pub fn Feed.items(self, source: Int) -> [T]? { try @lists.get(source) }
+
+// Whether an item has been withdrawn. One that doesn't exist hasn't.
+pub fn Feed.is_withdrawn(self, source: Int, index: Int) -> Bool {
+  @layout.is_withdrawn(source, index)
+}
+
+// Returns how many of a list's items have been withdrawn, or none if there's no such source.
+pub fn Feed.withdrawn_count(self, source: Int) -> Size? { @layout.withdrawn_count(source) }
 
 // Returns where a position's item comes from, or none if the feed has no such position.
 pub fn Feed.locate(self, position: Int) -> Origin? { @layout.locate(position) }
@@ -148,6 +156,12 @@ pub fn Feed.append(edit self, source: Int, take items: List<T>) fails Problem {
 
   @layout.grow(source, items.size)
   @lists[source].append(items)
+}
+
+// Withdraws `count` of a list's items from `index` on, and reweaves what isn't frozen. They stay in
+// their list, and keep any frozen positions.
+pub fn Feed.withdraw(edit self, source: Int, index: Int, count: Int) fails Problem {
+  @layout.withdraw(source, index, count)
 }
 
 // Reweaves what isn't frozen by another pattern. The same runs, or shares in the same proportion,

@@ -122,6 +122,18 @@ pub fn Layout.extent(self, source: Int) -> Extent? {
   Extent { size: own.size(), when_exhausted: own.when_exhausted }
 }
 
+// Whether an item has been withdrawn. One that doesn't exist hasn't.
+pub fn Layout.is_withdrawn(self, source: Int, index: Int) -> Bool {
+  own = @sources.get(source) else return false
+  own.is_withdrawn(index)
+}
+
+// Returns how many of a list's items have been withdrawn, or none if there's no such source.
+pub fn Layout.withdrawn_count(self, source: Int) -> Size? {
+  own = try @sources.get(source)
+  own.withdrawn_count()
+}
+
 // Returns where a position's item comes from, or none if the feed has no such position.
 pub fn Layout.locate(self, position: Int) -> Origin? {
   claim never panics
@@ -202,6 +214,23 @@ pub fn Layout.grow(edit self, source: Int, count: Int) fails Problem {
   @resumed_after = proof_only(before.cursor_at(@frozen_size))
   proof @locates_as(before)
   proof @resumes_at_start()
+}
+
+// Withdraws `count` of a list's items from `index` on, and reweaves what isn't frozen. They keep
+// their indexes and any frozen positions.
+pub fn Layout.withdraw(edit self, source: Int, index: Int, count: Int) fails Problem {
+  if not 0 <= source < @sources.size { fail :unknown_source(source) }
+  if index < 0 or count < 0 { fail :negative_range(source) }
+  if count > @sources[source].size() - index { fail :range_past_end(source) }
+  if not @sources[source].keeps_any(index, index + count) { return }
+
+  spec before = self
+  shown = @history.shown_before(@frozen_size)
+  missed = @history.missed_at(@frozen_size)
+  @sources[source].withdraw(index, index + count, shown[source])
+  @history.hand_over(@frozen_size, shown, plan_for(@schedule, @sources, shown, missed))
+  @end = end_of(@history, @sources)
+  @resumed_after = proof_only(before.cursor_at(@frozen_size))
 }
 
 // Reweaves what isn't frozen by another pattern. The same runs, or shares in the same proportion,
@@ -343,13 +372,14 @@ fn plan_for(schedule: Schedule, sources: [Source], shown: [Size], missed: [Size]
 fn end_of(history: History, sources: [Source]) -> Size {
   proved require supplies_match(history, sources)
   proved require every at, source in sources {
-    if has_end_marker(source) { history.shown_at_start(at) <= source.size() }
+    if has_end_marker(source) { history.shown_at_start(at) <= source.item_turns() }
   }
 
   claim is_end(history, sources, result)
 
   limit = min(history.size(), Size.largest())
-  ending =
-    sources.map(source => source.when_exhausted is :ends_feed and source.size() < Size.largest())
+  ending = sources.map(
+    source => source.when_exhausted is :ends_feed and source.item_turns() < Size.largest()
+  )
   Size(min(limit, history.first_last_turn(ending) else limit))
 }

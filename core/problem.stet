@@ -18,6 +18,10 @@ pub type Problem =
   | list_too_long(Int)
   // This list was given a negative size, or a negative number of new items.
   | negative_size(Int)
+  // Items were to be withdrawn from this list at a negative index, or in a negative number.
+  | negative_range(Int)
+  // The items that were to be withdrawn go past the end of this list.
+  | range_past_end(Int)
 
 Problem is Shown {
   fn text(self) -> Text {
@@ -31,6 +35,8 @@ Problem is Shown {
       :cannot_freeze(count) => "the feed doesn't have {count} positions to freeze"
       :list_too_long(source) => "source {source} can't have more than 2^56 items"
       :negative_size(source) => "source {source} can't be given a negative number of items"
+      :negative_range(source) => "a withdrawal from source {source} has a negative index or count"
+      :range_past_end(source) => "a withdrawal goes past the end of source {source}"
     }
   }
 }

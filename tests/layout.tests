@@ -258,6 +258,8 @@ test message {
   :cannot_freeze(7)  => "the feed doesn't have 7 positions to freeze"
   :list_too_long(7)  => "source 7 can't have more than 2^56 items"
   :negative_size(7)  => "source 7 can't be given a negative number of items"
+  :negative_range(7) => "a withdrawal from source 7 has a negative index or count"
+  :range_past_end(7) => "a withdrawal goes past the end of source 7"
 }
 
 test "an endless feed can be frozen far along, or to its last position" {
