@@ -36,7 +36,8 @@ pub type Layout {
   history: History,
   end: Size,
   frozen_size: Size,
-  // How many turns each list had taken when the cycle or ratio was set.
+  // How many turns each list had taken when the cycle or ratio was set. One with a greater supply
+  // has had something to show since. It's 0 if a withdrawal could have hidden that.
   shown_before_round: List<Size>,
   // Turns from before then that haven't yet been counted toward the lists' waits.
   uncounted: Size = 0,
@@ -227,6 +228,9 @@ pub fn Layout.withdraw(edit self, source: Int, index: Int, count: Int) fails Pro
   spec before = self
   shown = @history.shown_before(@frozen_size)
   missed = @history.missed_at(@frozen_size)
+
+  // Only items that were never frozen count as if they had never been there.
+  if @sources[source].repeats_any_of(shown[source]) { @shown_before_round[source] = 0 }
   @sources[source].withdraw(index, index + count, shown[source])
   @history.hand_over(@frozen_size, shown, plan_for(@schedule, @sources, shown, missed))
   @end = end_of(@history, @sources)

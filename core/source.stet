@@ -43,6 +43,12 @@ pub fn Source.keeps_any(self, from: Size, to: Size) -> Bool {
   @withdrawals.kept_before(last_lap, from) < @withdrawals.kept_before(last_lap, to)
 }
 
+// Whether it's going to repeat an item from its first `shown` turns.
+pub fn Source.repeats_any_of(self, shown: Size) -> Bool {
+  first = Showing { index: @withdrawals.kept_after(last_lap, 0), occurrence: 0 }
+  @when_exhausted is :repeats and @turn_of(first) is some(turn) and turn < shown
+}
+
 // Returns how many turns it has items for.
 pub fn Source.item_turns(self) -> Size {
   if @when_exhausted is not :repeats { return @laps.turns_in_first() }

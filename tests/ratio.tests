@@ -1,7 +1,7 @@
 // What happens when one ratio replaces another.
 
 import random
-import weave { Extent, Feed, Layout, Origin, Pattern, Source }
+import weave { Extent, Feed, Layout, Origin, Pattern, Source, WhenExhausted }
 
 const a = 0
 const b = 1
@@ -68,6 +68,39 @@ test "a list's rate is the mean of those that its shares give it" {
 
 test "an empty list's share doesn't slow the others" {
   expect 37 <= places(by_turns([2000, 2000, 0], [24, 1, 50], [25, 1, 50], 10), b).size <= 41
+}
+
+test "items that were withdrawn before they were frozen count as if they had never been there" {
+  when_exhausted = each(WhenExhausted.all)
+  layouts = [0, 5].map(size => {
+    extents = [Extent { size: 200 }, Extent { size: 20 }, Extent { size, when_exhausted }]
+    var layout = Layout.new(extents, ratio([90, 9, 1]))
+    layout.freeze(40)
+    layout.withdraw(c, 0, size)
+    layout.set_pattern(ratio([990, 10, 1]))
+    layout
+  })
+
+  expect origins(layouts[0], 140) == origins(layouts[1], 140)
+}
+
+test "a repeating list that had a frozen item to show again counts as one that ran out" {
+  is_withdrawn_first = each(false, true)
+  extents = [
+    Extent { size: 200 },
+    Extent { size: 20 },
+    Extent { size: 1, when_exhausted: :repeats },
+  ]
+  var layout = Layout.new(extents, Pattern.cycle([(c, 1), (a, 1), (b, 1)]))
+  layout.freeze(1)
+  if is_withdrawn_first { layout.withdraw(c, 0, 1) }
+  layout.set_pattern(ratio([3, 1, 1]))
+  layout.freeze(2)
+  layout.withdraw(c, 0, 1)
+  layout.set_pattern(ratio([99, 1, 1]))
+
+  // a's turn took a fifth of a gap off b's wait, or a quarter if c never had anything to show.
+  expect position(layout, b, 0) == if is_withdrawn_first { 27 } else { 31 }
 }
 
 test "a feed's shares can follow its lists' sizes" {
