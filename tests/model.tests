@@ -90,8 +90,8 @@ fn Recipe.lowest_terms(self) -> List<Int> {
   List.filled_by(most_sources, source => if divisor == 0 { 0 } else { @share(source) / divisor })
 }
 
-// `shown` is the feed so far, and `cursor` is the next turn in the round. `absent` has the lists
-// that have had nothing to show since the cycle or ratio was set.
+// `shown` is the feed so far, and `cursor` is the next turn in the round. `spent` has the items
+// that could no longer be shown when the cycle or ratio was set.
 data Model {
   extents: List<Extent>,
   recipe: Recipe,
@@ -99,17 +99,28 @@ data Model {
   cursor: Int = 0,
   waits: [i128; most_sources] = new_waits,
   uncounted: Int = 0,
-  absent: List<Int> = [],
+  withdrawn: Set<Item> = Set(),
+  spent: Set<Item> = Set(),
 }
 
 fn Model.start_round(edit self) {
   @cursor = 0
-  @absent = List.filled_by(@extents.size, at => at).filter(source => not @takes_turns(source))
+  @spent = @withdrawn
+  for origin in @shown {
+    if @extents[origin.source].when_exhausted is not :repeats {
+      @spent.add((origin.source, origin.index))
+    }
+  }
 }
 
-fn Model.grow(edit self, source: Int, count: Int) {
-  @extents[source].size += count
-  if count > 0 { @absent.retain(other => other != source) }
+// Whether a list has had something to show since the cycle or ratio was set. An item that was
+// withdrawn before it was ever frozen counts as if it had never been there.
+fn Model.is_present(self, source: Int) -> Bool {
+  extent = @extents[source]
+  extent.when_exhausted is :ends_feed or items_of(source, 0, extent.size).any(item => {
+    was_frozen = @shown.any(origin => (origin.source, origin.index) == item)
+    not @spent.has(item) and (was_frozen or not @withdrawn.has(item))
+  })
 }
 
 fn Model.set_recipe(edit self, recipe: Recipe) {
@@ -132,7 +143,7 @@ fn Model.set_recipe(edit self, recipe: Recipe) {
 fn Model.carry_waits(edit self, next: Recipe) {
   round = @recipe.round(@waits)
   over = round[..@cursor]
-  present = round.filter(source => not @absent.has(source))
+  present = round.filter(source => @is_present(source))
   @uncounted += over.count(source => present.has(source))
   var now: i128 = 0
   if present.size > 0 and present.all(source => @waits[source] > 0 or over.has(source)) {
@@ -151,12 +162,7 @@ fn Model.carry_waits(edit self, next: Recipe) {
 // Adds one place, or returns false if the feed is over.
 fn Model.advance(edit self) -> Bool {
   source = @choose(@recipe.pins, @shown.size) else return false
-  var index = @next_index(source)
-  if index == @extents[source].size {
-    if @extents[source].when_exhausted is :ends_feed { return false }
-    index = 0
-  }
-
+  index = @next_index(source) else return false
   occurrence = @shown.count(origin => origin.source == source and origin.index == index)
   @shown.push(Origin { source, index, occurrence })
   true
@@ -185,19 +191,22 @@ fn Model.choose_from_round(edit self) -> Int? {
 }
 
 fn Model.takes_turns(self, source: Int) -> Bool {
-  match @extents[source].when_exhausted {
-    :drops_out => @next_index(source) < @extents[source].size
-    :repeats => @extents[source].size > 0
-    :ends_feed => true
-  }
+  @next_index(source) is not none or @extents[source].when_exhausted is :ends_feed
 }
 
-fn Model.next_index(self, source: Int) -> Int {
-  if @shown.last_where(origin => origin.source == source) is some(last) {
-    last.index + 1
-  } else {
-    0
+// Returns the list's next item that isn't withdrawn, or none if it has run out.
+fn Model.next_index(self, source: Int) -> Int? {
+  last = @shown.last_where(origin => origin.source == source)?.index else -1
+  if @first_kept(source, last + 1) is some(index) { return index }
+  if @extents[source].when_exhausted is :repeats { @first_kept(source, 0) } else { none }
+}
+
+fn Model.first_kept(self, source: Int, from: Int) -> Int? {
+  for index in from..@extents[source].size {
+    if not @withdrawn.has((source, index)) { return index }
   }
+
+  none
 }
 
 // Returns what's frozen, and then the future as far as the horizon.
@@ -225,11 +234,14 @@ fn check_layout(layout: Layout, model: Model) {
 
   // Whatever the model hasn't shown is past the horizon, or isn't in the feed at all.
   for source, extent in model.extents {
+    expect layout.withdrawn_count(source) == model.withdrawn.count(item => item.0 == source)
     for index in 0..=extent.size {
+      is_withdrawn = model.withdrawn.has((source, index))
+      expect layout.is_withdrawn(source, index) == is_withdrawn
       occurrence = feed.count(origin => origin.source == source and origin.index == index)
       origin = Origin { source, index, occurrence }
       if layout.position_of(origin) is some(position) {
-        expect position >= feed.size and layout.locate(position) == origin
+        expect position >= feed.size and layout.locate(position) == origin and not is_withdrawn
       }
     }
   }
@@ -265,6 +277,10 @@ fn check_feed(feed: Feed<Item>, model: Model) {
   if items.size < frozen + horizon { expect feed.size() == items.size }
   for source, extent in model.extents {
     expect feed.items(source) is some(own) and own == items_of(source, 0, extent.size)
+    expect feed.withdrawn_count(source) == model.withdrawn.count(item => item.0 == source)
+    for index in -1..=extent.size {
+      expect feed.is_withdrawn(source, index) == model.withdrawn.has((source, index))
+    }
   }
 }
 
@@ -279,14 +295,24 @@ fn check_refusals(edit layout: Layout, edit feed: Feed<Item>, model: Model) {
   for unknown in [-1, model.extents.size] {
     expect layout.grow(unknown, 1) fails :unknown_source(unknown)
     expect feed.append(unknown, items_of(unknown, 0, 1)) fails :unknown_source(unknown)
+    expect layout.withdraw(unknown, 0, 0) fails :unknown_source(unknown)
+    expect feed.withdraw(unknown, 0, 0) fails :unknown_source(unknown)
     pattern = model.recipe.pattern().with_every(2, unknown)
     expect layout.set_pattern(pattern) fails :unknown_source(unknown)
     expect feed.set_pattern(pattern) fails :unknown_source(unknown)
   }
+
+  for source, extent in model.extents {
+    expect layout.withdraw(source, -1, 2) fails :negative_range(source)
+    expect feed.withdraw(source, 1, -1) fails :negative_range(source)
+    expect layout.withdraw(source, 0, extent.size + 1) fails :range_past_end(source)
+    expect feed.withdraw(source, 0, extent.size + 1) fails :range_past_end(source)
+  }
 }
 
-// `show` freezes some more positions, as many as there are.
-type Step = show(Few) | grow(Pick, Few) | set_pattern(Draft) | refuse
+// `show` freezes some more positions, as many as there are. `withdraw` says how far from the end
+// of the list its range starts, and takes as many items as there are.
+type Step = show(Few) | grow(Pick, Few) | withdraw(Pick, Size, Few) | set_pattern(Draft) | refuse
 
 fn check_steps(extents: [Extent], draft: Draft, steps: [Step]) {
   recipe = draft.recipe(extents.size)
@@ -306,7 +332,23 @@ fn check_steps(extents: [Extent], draft: Draft, steps: [Step]) {
         source = pick % extents.size
         layout.grow(source, count)
         feed.append(source, items_of(source, model.extents[source].size, count))
-        model.grow(source, count)
+        model.extents[source].size += count
+      }
+      :withdraw(pick, from_end, most) => {
+        source = pick % extents.size
+        size = model.extents[source].size
+        index = size - from_end % (size + 1)
+        count = min(most, size - index)
+        was = model.feed()
+        layout.withdraw(source, index, count)
+        feed.withdraw(source, index, count)
+        model.withdrawn.extend(items_of(source, index, count))
+
+        // No position moves before the first one that loses its item.
+        for position in model.shown.size..was.size {
+          if model.withdrawn.has((was[position].source, was[position].index)) { break }
+          expect layout.locate(position) == was[position]
+        }
       }
       :set_pattern(next_draft) => {
         next = next_draft.recipe(extents.size)
@@ -365,6 +407,30 @@ test "a layout and a feed agree with the model while the ratio keeps changing" {
     0 | 1 => Step.set_pattern(Draft { ..random_draft(edit rng), is_ratio: true })
     2 => Step.grow(rng.below(source_count), rng.below(5))
     else => Step.show(rng.below(4))
+  })
+
+  check_steps(extents, random_draft(edit rng), steps)
+}
+
+test "a layout and a feed agree with the model while items keep being withdrawn" {
+  source_count = each(1, 2, 3, 5)
+  is_always_ratio = each(false, true)
+  var rng = random.new(each(0..30))
+  extents = List.filled_by(source_count, _ => Extent {
+    size: rng.below(8),
+    when_exhausted: [WhenExhausted.drops_out, :drops_out, :repeats, :repeats, :ends_feed][rng.below(
+      5
+    )],
+  })
+
+  steps = List.filled_by(60, _ => match rng.below(10) {
+    0 | 1 => {
+      draft = random_draft(edit rng)
+      Step.set_pattern(Draft { ..draft, is_ratio: draft.is_ratio or is_always_ratio })
+    }
+    2 | 3 => Step.grow(rng.below(source_count), rng.below(4))
+    4..=6 => Step.withdraw(rng.below(source_count), rng.below(10), rng.below(8))
+    else => Step.show(rng.below(8))
   })
 
   check_steps(extents, random_draft(edit rng), steps)
