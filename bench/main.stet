@@ -31,6 +31,15 @@ fn measure(title: Str, take start: Layout) {
   Console.print("{title}: {trip} there and back, {change} to freeze and grow")
 }
 
+// Withdraws ranges from all over the first list, and then measures what's left.
+fn measure_withdrawn(count: Int, take start: Layout) {
+  var layout = start, rng = random.new(1)
+  began = Clock.monotonic()
+  for _ in 0..count { layout.withdraw(0, rng.below(trillion - 1000), 1000) }
+  each_one = average(Clock.monotonic() - began, count)
+  measure("{count} withdrawals, at {each_one} each", layout)
+}
+
 fn main() {
   news = [
     Extent { size: trillion, when_exhausted: :ends_feed },
@@ -38,7 +47,9 @@ fn main() {
     Extent { size: 5, when_exhausted: :repeats },
   ]
 
-  measure("3 lists in a cycle", Layout.new(news, Pattern.cycle([(0, 3), (1, 1)]).with_every(20, 2)))
+  cycle = Pattern.cycle([(0, 3), (1, 1)]).with_every(20, 2)
+  measure("3 lists in a cycle", Layout.new(news, cycle))
+  for count in [100, 10_000] { measure_withdrawn(count, Layout.new(news, cycle)) }
   shares = [(0, trillion + 1), (1, trillion / 7), (2, 999)]
   measure("3 lists in a huge ratio", Layout.new(news, Pattern.ratio(shares)))
 
