@@ -1,6 +1,6 @@
 // One of a feed's lists, known by its size. It says which item each of its turns shows.
 
-part proofs/source
+part proofs/source, proofs/change
 
 import ./laps { Laps }
 import ./withdrawals { Withdrawals, last_lap }
@@ -23,13 +23,21 @@ pub type Source {
   withdrawals: Withdrawals,
   // How many turns it had taken when it last grew or had items withdrawn.
   pub readonly changed_after: Size = 0,
+  // Only the proofs need this: the lap that the last of those turns was in.
+  changed_in: ProofOnly<Size> = proof_only(0),
 }
+  claim is_settled(@laps, @withdrawals, @changed_in, @changed_after)
+  claim @when_exhausted is :repeats or (@changed_in == 0 and @changed_after <= @laps.turns_in(0))
+  claim @laps.steady_turns() <= @laps.size() and @laps.turns_in(0) <= @laps.size()
 
 pub fn Source.new(size: Size, when_exhausted: WhenExhausted) -> Source {
   claim result.size() == size and result.when_exhausted == when_exhausted
-  claim result.changed_after == 0
+  claim result.changed_after == 0 and every index: Int { not result.is_withdrawn(index) }
 
-  Source { when_exhausted, laps: Laps.new(size), withdrawals: Withdrawals.new() }
+  laps = Laps.new(size)
+  withdrawals = Withdrawals.new()
+  proof starts_settled(laps, withdrawals)
+  Source { when_exhausted, laps, withdrawals }
 }
 
 pub fn Source.size(self) -> Size { @laps.size() }
@@ -40,11 +48,16 @@ pub fn Source.withdrawn_count(self) -> Size { @size() - @laps.steady_turns() }
 
 // Whether any of the items from `from` up to `to` isn't withdrawn.
 pub fn Source.keeps_any(self, from: Size, to: Size) -> Bool {
+  proved require from <= to
+  claim result == any index in from..to { not @is_withdrawn(index) }
+
+  proof @withdrawals.counts_range(last_lap, from, to)
   @withdrawals.kept_before(last_lap, from) < @withdrawals.kept_before(last_lap, to)
 }
 
 // Whether it's going to repeat an item from its first `shown` turns.
 pub fn Source.repeats_any_of(self, shown: Size) -> Bool {
+  proof @withdrawals.counts_range(last_lap, 0, Size.largest())
   first = Showing { index: @withdrawals.kept_after(last_lap, 0), occurrence: 0 }
   @when_exhausted is :repeats and @turn_of(first) is some(turn) and turn < shown
 }
@@ -64,12 +77,21 @@ pub fn Source.supply(self) -> Size {
 // items come before the list starts again.
 pub fn Source.grow(edit self, count: Size, shown: Size) {
   require count <= Size.largest() - @size()
+  proved require @changed_after <= shown <= @item_turns()
+  claim @size() == (old self).size() + count and @goes_on_from(old self, shown)
+  claim every index: Int { @is_withdrawn(index) == (old self).is_withdrawn(index) }
 
   @change(@size() + count, from: 0, to: 0, shown)
 }
 
 // Withdraws the items from `from` up to `to`, after `shown` turns.
 pub fn Source.withdraw(edit self, from: Size, to: Size, shown: Size) {
+  proved require to <= @size() and @changed_after <= shown <= @item_turns()
+  claim @size() == (old self).size() and @goes_on_from(old self, shown)
+  claim every index: Int {
+    @is_withdrawn(index) == ((old self).is_withdrawn(index) or from <= index < to)
+  }
+
   @change(@size(), from, to, shown)
 }
 
@@ -78,6 +100,7 @@ pub fn Source.showing_at(self, turn: Size) -> Showing {
   claim @has(result.index, result.occurrence) and @turn_for(result.index, result.occurrence) == turn
 
   (lap, index) = @lap_and_index(turn)
+  proof @laps.has_from_debut(index, lap)
 
   // An item is in every lap from the one that it joined until it's withdrawn.
   Showing { index, occurrence: lap - @laps.first_with(index) }
@@ -94,16 +117,38 @@ pub fn Source.turn_of(self, showing: Showing) -> Size? {
   lap = @laps.first_with(showing.index) + showing.occurrence
   if @withdrawals.is_skipped(lap, showing.index) { return none }
   turn = @laps.start_of(lap) + @withdrawals.kept_before(lap, showing.index)
+  proof @has_item_for(showing.index, showing.occurrence)
   if turn < Size.largest() { Size(turn) } else { none }
 }
 
 fn Source.lap_and_index(self, turn: Size) -> (Size, Size) {
+  proved require turn < @item_turns()
+  claim @is_in_lap(result.0, result.1) and @turn_in(result.0, result.1) == turn
+  claim result.0 <= @laps.start(result.0) <= turn < @laps.start(result.0) + @laps.turns_in(result.0)
+  claim result.0 == 0 or @when_exhausted is :repeats
+
+  proof @has_lap_for(turn)
   found = @laps.lap_with(turn)
-  (found.lap, @withdrawals.kept_after(found.lap, found.earlier))
+  proof @fills_lap(found.lap)
+  proof @withdrawals.counts_range(found.lap, @laps.size_in(found.lap), Size.largest())
+  index = @withdrawals.kept_after(found.lap, found.earlier)
+  proof if index >= @laps.size_in(found.lap) {
+    @withdrawals.counts_range(found.lap, @laps.size_in(found.lap), index)
+  }
+
+  proof if found.lap > 0 { @laps.are_apart(0, found.lap) }
+  (found.lap, index)
 }
 
 // Gives the list a size and withdraws a range, leaving its first `shown` turns as they were.
 fn Source.change(edit self, size: Size, from: Size, to: Size, shown: Size) {
+  proved require to <= @size() <= size and @changed_after <= shown <= @item_turns()
+  claim @size() == size and @goes_on_from(old self, shown)
+  claim every index: Int {
+    @is_withdrawn(index) == ((old self).is_withdrawn(index) or from <= index < to)
+  }
+
+  spec before = self
   var lap: Size = 0, next: Size = 0
   if shown > 0 {
     (last_turns_lap, index) = @lap_and_index(shown - 1)
@@ -111,10 +156,19 @@ fn Source.change(edit self, size: Size, from: Size, to: Size, shown: Size) {
     next = index + 1
   }
 
+  prove @stands_at(lap, next, shown)
+  proof @has_settled_by(lap, next, shown)
+
   // An item that this lap has already shown keeps that turn, and is only skipped from the next.
   @withdrawals.add(max(from, next), to, lap)
   @withdrawals.add(from, min(to, next), lap + 1)
+  prove are_withdrawn_from(before.withdrawals, @withdrawals, lap, next, from, to)
   turns = @withdrawals.kept_before(lap, size)
-  @laps.change(lap, size, turns, later_turns: @withdrawals.kept_before(lap + 1, size))
+  later_turns = @withdrawals.kept_before(lap + 1, size)
+  proof @withdrawals.keeps_fewer_later(lap, size)
+  @laps.change(lap, size, turns, later_turns)
   @changed_after = shown
+  @changed_in = proof_only(lap)
+  proof stays_settled(before, @laps, @withdrawals, lap, next, from, to, shown)
+  proof change_keeps_turns(before, self, next, from, to)
 }

@@ -1,5 +1,4 @@
-// Shows that each turn of a source is for one showing, and that growing doesn't change earlier
-// ones.
+// Shows that each turn of a source is for one showing, and that only withdrawn items are skipped.
 
 part of source
 
@@ -14,21 +13,192 @@ pub spec fn Source.has(self, index: Int, occurrence: Int) -> Bool {
 pub spec fn Source.turn_for(self, index: Int, occurrence: Int) -> Int {
   opaque
 
-  lap = @laps.debut(index) + occurrence
+  @turn_in(@laps.debut(index) + occurrence, index)
+}
+
+// Counts the items from an index on that aren't withdrawn.
+pub spec fn Source.kept_from(self, index: Int) -> Int {
+  @withdrawals.kept(last_lap, @size()) - @withdrawals.kept(last_lap, index)
+}
+
+// Whether it starts again whenever it runs out.
+pub spec fn Source.repeats_items(self) -> Bool {
+  @when_exhausted is :repeats and @withdrawn_count() < @size()
+}
+
+// Whether all the items from `from` up to `to` are withdrawn.
+pub spec fn Source.has_withdrawn(self, from: Int, to: Int) -> Bool {
+  every index in from..to { @withdrawals.skips(last_lap, index) }
+}
+
+spec fn Source.is_in_lap(self, lap: Int, index: Int) -> Bool {
+  lap >= 0 and 0 <= index < @laps.size_in(lap) and not @withdrawals.skips(lap, index)
+}
+
+spec fn Source.turn_in(self, lap: Int, index: Int) -> Int {
   @laps.start(lap) + @withdrawals.kept(lap, index)
 }
 
-// The turn from which every lap has all of the list's items.
-pub spec fn Source.steady_from(self) -> Int { @laps.start(@laps.steady_from()) }
+// Whether each lap has a turn for each item that it doesn't skip, and every change took effect
+// within the first `shown` turns, which end in `lap`.
+spec fn is_settled(laps: Laps, withdrawals: Withdrawals, lap: Int, shown: Int) -> Bool {
+  opaque
 
-// Whether each showing that was due on the first `shown` turns still is.
-pub spec fn Source.keeps_turns_of(self, before: Source, shown: Int) -> Bool {
-  every index in 0..before.size() {
-    every occurrence in 0..=Size.largest() {
-      if before.turn_for(index, occurrence) < shown {
-        @turn_for(index, occurrence) == before.turn_for(index, occurrence)
-      }
-    }
+  ends_in(laps, lap, shown)
+    and laps.steady_from() <= lap + 1
+    and laps.size_in(lap) == laps.size()
+    and (every other in 0..=lap + 1 {
+      laps.turns_in(other) == withdrawals.kept(other, laps.size_in(other))
+    })
+    and every index: Int { is_out_by(laps, withdrawals, lap, shown, index) }
+}
+
+spec fn ends_in(laps: Laps, lap: Int, shown: Int) -> Bool {
+  0 <= lap < last_lap
+    and ((shown == 0 and lap == 0)
+      or laps.start(lap) < shown <= laps.start(lap) + laps.turns_in(lap))
+}
+
+// Whether an item, if it's withdrawn, has no turn after the first `shown`.
+spec fn is_out_by(laps: Laps, withdrawals: Withdrawals, lap: Int, shown: Int, index: Int) -> Bool {
+  not withdrawals.skips(last_lap, index)
+    or (0 <= index < laps.size()
+      and withdrawals.skips(lap + 1, index)
+      and (withdrawals.skips(lap, index) or laps.start(lap) + withdrawals.kept(lap, index) < shown))
+}
+
+proof fn Source.has_settled(self, index: Int) {
+  require Int.min_value() <= index <= Int.max_value()
+  claim ends_in(@laps, @changed_in, @changed_after) and @laps.steady_from() <= @changed_in + 1
+  claim @laps.size_in(@changed_in) == @size()
+  claim is_out_by(@laps, @withdrawals, @changed_in, @changed_after, index)
+}
+
+// The laps after the last change have just the items that aren't withdrawn.
+proof fn Source.fills_lap(self, lap: Int) {
+  require lap >= 0
+  claim @laps.turns_in(lap) == @withdrawals.kept(lap, @laps.size_in(lap))
+  claim if lap >= @changed_in { @laps.size_in(lap) == @size() }
+  claim if lap > @changed_in { @laps.turns_in(lap) == @laps.steady_turns() == @kept_from(0) }
+
+  @has_settled(0)
+  if lap >= @changed_in { @laps.are_apart(@changed_in, lap) }
+  if lap > @changed_in {
+    @laps.follow_on(lap)
+    @laps.follow_on(@changed_in + 1)
+    @skips_withdrawn(lap)
+    @skips_withdrawn(@changed_in + 1)
+    @withdrawals.counts_item(last_lap, 0)
+  }
+}
+
+proof fn Source.skips_withdrawn(self, lap: Int) {
+  require lap > @changed_in
+  claim @withdrawals.kept(lap, @size()) == @withdrawals.kept(last_lap, @size())
+
+  prove every index in 0..@size() {
+    @withdrawals.skips(lap, index) == @withdrawals.skips(last_lap, index)
+  } by {
+    @has_settled(index)
+    @withdrawals.goes_on_skipping(@changed_in + 1, lap, index)
+    @withdrawals.goes_on_skipping(lap, lap, index)
+  }
+
+  @withdrawals.keeps_as(lap, @withdrawals, last_lap, @size())
+}
+
+proof fn Source.has_turn_in(self, lap: Int, index: Int) {
+  require @is_in_lap(lap, index)
+  claim 0 <= @laps.start(lap) <= @turn_in(lap, index) < @laps.start(lap) + @laps.turns_in(lap)
+  claim @withdrawals.kept(lap, index) <= index
+
+  @fills_lap(lap)
+  @laps.are_apart(lap, lap)
+  @withdrawals.counts_range(lap, 0, index)
+  @withdrawals.counts_range(lap, index, @laps.size_in(lap))
+}
+
+proof fn Source.comes_before(self, lap: Int, i: Int, later: Int, j: Int) {
+  require @is_in_lap(lap, i), @is_in_lap(later, j), lap < later or (lap == later and i < j)
+  claim @turn_in(lap, i) < @turn_in(later, j)
+
+  @has_turn_in(lap, i)
+  @has_turn_in(later, j)
+  if lap < later { @laps.are_apart(lap, later) } else { @withdrawals.counts_range(lap, i, j) }
+}
+
+proof fn Source.finds_lap(self, index: Int, occurrence: Int) {
+  require @has(index, occurrence)
+
+  spec lap = @laps.debut(index) + occurrence
+  claim @is_in_lap(lap, index) and @turn_for(index, occurrence) == @turn_in(lap, index)
+  claim @laps.debut(index) <= @changed_in
+
+  @has_settled(index)
+  @laps.has_from_debut(index, lap)
+  @laps.has_from_debut(index, @changed_in)
+}
+
+// An item that a lap has after the last change isn't withdrawn.
+proof fn Source.has_no_later_turn(self, lap: Int, index: Int) {
+  require @is_in_lap(lap, index), @withdrawals.skips(last_lap, index)
+  claim @turn_in(lap, index) < @changed_after
+
+  @has_settled(index)
+  @has_turn_in(lap, index)
+  @withdrawals.goes_on_skipping(@changed_in + 1, lap, index)
+  if lap < @changed_in { @laps.are_apart(lap, @changed_in) }
+}
+
+proof fn Source.has_lap_for(self, turn: Int) {
+  require 0 <= turn < @item_turns()
+  claim @laps.steady_turns() > 0 or turn < @laps.start(@laps.steady_from())
+
+  @has_settled(0)
+  @laps.follow_on(@changed_in)
+  @laps.follow_on(@laps.steady_from())
+  if @laps.steady_from() > @changed_in { @laps.are_apart(@changed_in, @laps.steady_from()) }
+}
+
+pub proof fn Source.counts_withdrawn(self, index: Int) {
+  require 0 <= index <= @size()
+  claim @kept_from(0) == @size() - @withdrawn_count()
+  claim 0 <= @kept_from(index) <= @kept_from(0)
+  claim (@kept_from(index) == 0) == @has_withdrawn(index, @size())
+  claim index == @size()
+    or @kept_from(index) == @kept_from(index + 1) + if @is_withdrawn(index) { 0 } else { 1 }
+
+  @fills_lap(@changed_in + 1)
+  @withdrawals.counts_item(last_lap, index)
+  @withdrawals.counts_range(last_lap, 0, index)
+  @withdrawals.counts_range(last_lap, index, @size())
+}
+
+pub proof fn Source.withdraws_own_items(self, index: Int) {
+  require Int.min_value() <= index <= Int.max_value(), @is_withdrawn(index)
+  claim 0 <= index < @size()
+
+  @has_settled(index)
+}
+
+// Only a withdrawn item stops appearing, and it has no turn after the last change.
+pub proof fn Source.has_item_for(self, index: Int, occurrence: Int) {
+  require 0 <= index < @size(), occurrence == 0 or (occurrence > 0 and @when_exhausted is :repeats)
+  claim if not @is_withdrawn(index) { @has(index, occurrence) }
+  claim if @has(index, occurrence) {
+    0 <= @turn_for(index, occurrence)
+      and (@turn_for(index, occurrence) < @item_turns() or @repeats_items())
+      and (@turn_for(index, occurrence) < @changed_after or not @is_withdrawn(index))
+  }
+
+  lap = @laps.debut(index) + occurrence
+  @withdrawals.goes_on_skipping(lap, lap, index)
+  if @has(index, occurrence) {
+    @finds_lap(index, occurrence)
+    @has_turn_in(lap, index)
+    @laps.follow_on(0)
+    @counts_withdrawn(0)
+    if @is_withdrawn(index) { @has_no_later_turn(lap, index) }
   }
 }
 
@@ -42,33 +212,80 @@ pub proof fn Source.turns_are_apart(self, i: Int, m: Int, j: Int, n: Int) {
 
   first = @laps.debut(i) + m
   second = @laps.debut(j) + n
-  if first < second { @laps.are_apart(first, second) }
-  if second < first { @laps.are_apart(second, first) }
+  @finds_lap(i, m)
+  @finds_lap(j, n)
+  @has_turn_in(first, i)
+  @laps.has_from_debut(i, second)
+  if first < second or (first == second and i < j) { @comes_before(first, i, second, j) }
+  if second < first or (first == second and j < i) { @comes_before(second, j, first, i) }
 }
 
-// An item first appears no later than in the first lap that has them all.
+// An item first appears no later than in the lap of the last change.
 pub proof fn Source.debuts_in_time(self, index: Int) {
-  require 0 <= index < @size()
-  claim @turn_for(index, 0) <= @steady_from() + index
-  claim @when_exhausted is :repeats or @steady_from() == 0
+  require @has(index, 0)
+  claim @turn_for(index, 0) < max(@changed_after, 1) + index
 
-  first = @laps.debut(index)
-  steady = @laps.steady_from()
-  if first < steady { @laps.are_apart(first, steady) }
+  @has_settled(index)
+  @finds_lap(index, 0)
+  @has_turn_in(@laps.debut(index), index)
+  @laps.are_apart(@laps.debut(index), @changed_in)
+  @laps.follow_on(0)
 }
 
-// The turn after a showing is for the next item, or else starts a new lap.
+// A range of a lap that takes no turn has only withdrawn items.
+proof fn Source.skips_only_withdrawn(self, lap: Int, from: Int, to: Int) {
+  require from <= to, @withdrawals.kept(lap, from) == @withdrawals.kept(lap, to)
+  claim @has_withdrawn(from, to)
+
+  @withdrawals.counts_range(lap, from, to)
+  prove every index in from..to { @withdrawals.skips(last_lap, index) } by {
+    @withdrawals.goes_on_skipping(lap, lap, index)
+  }
+}
+
+// The first turn is for the first item that isn't withdrawn.
+pub proof fn Source.starts_in_order(self, index: Int, occurrence: Int) {
+  require @has(index, occurrence), @turn_for(index, occurrence) == 0
+  claim @has_withdrawn(0, index)
+
+  lap = @laps.debut(index) + occurrence
+  @finds_lap(index, occurrence)
+  @has_turn_in(lap, index)
+  @withdrawals.counts_item(lap, 0)
+  @skips_only_withdrawn(lap, 0, index)
+}
+
+// The turn after a showing is for the next item that isn't withdrawn, or else starts a new lap.
 pub proof fn Source.goes_on_in_order(self, i: Int, m: Int, j: Int, n: Int) {
   require @has(i, m), @has(j, n), @turn_for(i, m) + 1 == @turn_for(j, n)
-  claim j == i + 1 or (j == 0 and @when_exhausted is :repeats)
-  claim if j == 0 and @turn_for(i, m) >= @steady_from() { i + 1 == @size() }
+  claim (i < j and @has_withdrawn(i + 1, j))
+    or (@when_exhausted is :repeats
+      and @has_withdrawn(0, j)
+      and (@turn_for(j, n) < @changed_after or @has_withdrawn(i + 1, @size())))
 
   first = @laps.debut(i) + m
   second = @laps.debut(j) + n
-  steady = @laps.steady_from()
-  if first < second { @laps.are_apart(first, second) }
-  if second < first { @laps.are_apart(second, first) }
-  if first < steady { @laps.are_apart(first, steady) }
+  @finds_lap(i, m)
+  @finds_lap(j, n)
+  @has_turn_in(first, i)
+  @has_turn_in(second, j)
+  @withdrawals.counts_item(first, i)
+  if second < first or (first == second and j < i) {
+    @comes_before(second, j, first, i)
+  } else if first == second {
+    @skips_only_withdrawn(first, i + 1, j)
+  } else {
+    @laps.are_apart(first, second)
+    @withdrawals.counts_item(second, 0)
+    @skips_only_withdrawn(second, 0, j)
+    @has_settled(0)
+    @fills_lap(first)
+    if first < @changed_in {
+      @laps.are_apart(first, @changed_in)
+    } else {
+      @skips_only_withdrawn(first, i + 1, @size())
+    }
+  }
 }
 
 // If just `times` of an item's appearances are due before one of them, then that's its number.
@@ -79,6 +296,52 @@ pub proof fn Source.is_next_appearance(self, index: Int, times: Int, occurrence:
   require not @has(index, times) or @turn_for(index, times) >= @turn_for(index, occurrence)
   claim occurrence == times
 
+  @withdrawals.goes_on_skipping(@laps.debut(index) + times, @laps.debut(index) + occurrence, index)
   if occurrence < times { @turns_are_apart(index, occurrence, index, times - 1) }
   if occurrence > times { @turns_are_apart(index, times, index, occurrence) }
+}
+
+// A list that doesn't go on repeating has a turn for each item that's left after its last change.
+pub proof fn Source.counts_item_turns(self, index: Int, occurrence: Int) {
+  require not @repeats_items(), @has(index, occurrence)
+  require @turn_for(index, occurrence) + 1 >= @changed_after
+  claim @item_turns() == @turn_for(index, occurrence) + 1 + @kept_from(index + 1)
+
+  @counts_withdrawn(index + 1)
+  @has_item_for(index, occurrence)
+  if @when_exhausted is not :repeats {
+    @finds_lap(index, occurrence)
+    @withdrawals.counts_item(0, index)
+    @laps.follow_on(0)
+    @keeps_the_rest(index + 1, @size())
+    @fills_lap(0)
+  }
+}
+
+pub proof fn Source.counts_first_turns(self) {
+  require not @repeats_items(), @changed_after == 0
+  claim @item_turns() == @kept_from(0)
+
+  @counts_withdrawn(0)
+  if @when_exhausted is not :repeats {
+    @withdrawals.counts_item(0, 0)
+    @keeps_the_rest(0, @size())
+    @fills_lap(0)
+  }
+}
+
+proof fn Source.keeps_the_rest(self, from: Int, to: Int) {
+  require @changed_in == 0, 0 <= from <= to <= @size(), @withdrawals.kept(0, from) >= @changed_after
+  claim @withdrawals.kept(0, to) - @withdrawals.kept(0, from)
+    == @withdrawals.kept(last_lap, to) - @withdrawals.kept(last_lap, from)
+  decreases to - from
+
+  if from < to {
+    @has_settled(from)
+    @laps.follow_on(0)
+    @withdrawals.goes_on_skipping(0, 0, from)
+    @withdrawals.counts_item(0, from)
+    @withdrawals.counts_item(last_lap, from)
+    @keeps_the_rest(from + 1, to)
+  }
 }
