@@ -10,6 +10,9 @@ pub proof fn feed_goes_by_its_layout(feed: Feed<Text>, position: Int, origin: Or
   claim feed.locate(position) == layout.locate(position)
   claim feed.position_of(origin) == layout.position_of(origin)
   claim feed.items(origin.source)?.size == layout.extent(origin.source)?.size
+  claim feed.is_withdrawn(origin.source, origin.index)
+    == layout.is_withdrawn(origin.source, origin.index)
+  claim feed.withdrawn_count(origin.source) == layout.withdrawn_count(origin.source)
 }
 
 // A page has just what `get` gives, and leaves out only the positions that the feed doesn't have.
@@ -58,11 +61,16 @@ pub proof fn nothing_is_shown_twice(layout: Layout, first: Int, second: Int) {
   }
 }
 
-// If an item appears, then each one before it in its list has appeared earlier.
+// If an item appears, then each one before it in its list has appeared earlier, or else is
+// withdrawn and never appears.
 pub proof fn items_keep_their_order(layout: Layout, source: Int, earlier: Int, later: Int) {
   require 0 <= earlier < later
   claim if layout.position_of(Origin { source, index: later }) is some(position) {
-    layout.position_of(Origin { source, index: earlier }) is some(before) and before < position
+    if layout.position_of(Origin { source, index: earlier }) is some(before) {
+      before < position
+    } else {
+      layout.is_withdrawn(source, earlier)
+    }
   }
 
   if layout.position_of(Origin { source, index: later }) is some(position) {
@@ -74,16 +82,20 @@ pub proof fn items_keep_their_order(layout: Layout, source: Int, earlier: Int, l
   }
 }
 
-// A list starts from its first item, and each of its positions has the item after its last one.
-// Only a list that repeats goes back to its first. Past the frozen part, it does so only after its
-// last item. (A frozen lap may be shorter, from a time when the list was.)
+// A list starts from its first item, and each of its positions has the item after its last one. It
+// skips only those that are withdrawn, and only a list that repeats goes back to its first. Past
+// the frozen part, it does so only after its last item. (A frozen lap may be shorter, from a time
+// when the list was.)
 pub proof fn laps_keep_their_order(layout: Layout, position: Int, origin: Origin, extent: Extent) {
   require layout.locate(position) == origin, layout.extent(origin.source) == extent
 
-  spec next = (layout.last_shown_before(position, origin.source)?.index else -1) + 1
-  claim origin.index == next or (origin.index == 0 and extent.when_exhausted is :repeats)
+  spec next = layout.next_index(position, origin.source)
+  spec goes_on = next <= origin.index and layout.has_withdrawn(origin.source, next, origin.index)
+  spec starts_again =
+    extent.when_exhausted is :repeats and layout.has_withdrawn(origin.source, 0, origin.index)
+  claim goes_on or starts_again
   claim if position >= layout.frozen() {
-    origin.index == if next == extent.size { 0 } else { next }
+    goes_on or layout.has_withdrawn(origin.source, next, extent.size)
   }
 
   layout.shows_next_item(position, origin)
@@ -152,14 +164,14 @@ pub proof fn fixed_places_stay_put(
   require layout.pattern_in_force() == rest.with_every(period, source)
   require period > 0, position % period == period - 1, position >= layout.frozen()
   require layout.repeats_items(source)
-    or layout.places_before(position, source) < layout.size_of(source)
+    or layout.places_before(position, source) < layout.stock_of(source)
   claim if layout.locate(position) is some(origin) { origin.source == source }
 
   if layout.locate(position) is not none { layout.takes_its_turn(position) }
 }
 
-// If no list ends the feed, it has a position for each item. It's endless only if a list repeats,
-// or if there are 2^56 items.
+// If no list ends the feed, it has its frozen positions and one for each later item that isn't
+// withdrawn. It's endless only if a list repeats, or if that makes 2^56.
 pub proof fn size_is_the_number_of_items(layout: Layout) {
   require not layout.has_ending_list()
 
@@ -174,11 +186,20 @@ pub proof fn size_is_the_number_of_items(layout: Layout) {
   if layout.size() is not none { layout.stops_for_a_reason() }
 }
 
-// Otherwise it stops only once a list that ends it has shown all of its own items.
+// That's just the number of items, where none is withdrawn.
+pub proof fn stock_is_the_number_of_items(layout: Layout, source: Int) {
+  require 0 <= source < layout.source_count(), not layout.repeats_items(source)
+  claim if layout.withdrawn_count(source) == 0 { layout.stock_of(source) == layout.size_of(source) }
+
+  layout.counts_withdrawn(source, 0)
+  layout.has_whole_stock(source)
+}
+
+// A list that ends the feed does so only once it has shown all of its items that aren't withdrawn.
 pub proof fn feed_is_not_ended_early(layout: Layout, size: Int) {
   require layout.has_ending_list(), layout.size() == size
   claim any source in 0..layout.source_count() {
-    layout.ends_feed(source) and layout.places_before(size, source) == layout.size_of(source)
+    layout.ends_feed(source) and layout.places_before(size, source) == layout.stock_of(source)
   }
 
   layout.stops_for_a_reason()
@@ -186,7 +207,7 @@ pub proof fn feed_is_not_ended_early(layout: Layout, size: Int) {
 
 // And it does stop, by the time that such a list has had one turn more than it has items.
 pub proof fn feed_is_ended_in_time(layout: Layout, source: Int) {
-  spec deadline = layout.deadline(source, layout.size_of(source))
+  spec deadline = layout.deadline(source, layout.stock_of(source))
 
   require layout.ends_feed(source), deadline <= Size.largest()
 
@@ -195,12 +216,14 @@ pub proof fn feed_is_ended_in_time(layout: Layout, source: Int) {
   layout.reaches_end(source)
 }
 
-// Whatever the lists do when they run out, each item appears by its deadline, unless a list has
-// ended the feed before that. The deadline has to be among the 2^56 positions that there can be.
+// Whatever the lists do when they run out, each item that isn't withdrawn appears by its deadline,
+// unless a list has ended the feed before that. The deadline has to be among the 2^56 positions
+// that there can be.
 pub proof fn nothing_waits_for_ever(layout: Layout, source: Int, index: Int) {
   spec deadline = layout.deadline(source, index)
 
   require 0 <= index < layout.size_of(source), deadline <= Size.largest()
+  require not layout.is_withdrawn(source, index)
 
   claim if layout.position_of(Origin { source, index }) is some(position) {
     position < deadline
@@ -218,14 +241,14 @@ pub proof fn example_loses_nothing(layout: Layout, source: Int, index: Int) {
 
   require layout.pattern_in_force() == Pattern.cycle([(0, 3), (1, 1)]).with_every(20, 2)
   require not layout.has_ending_list(), layout.frozen() <= plenty
-  require 0 <= index < layout.size_of(source) <= plenty
+  require 0 <= index < layout.size_of(source) <= plenty, not layout.is_withdrawn(source, index)
 
   claim layout.position_of(Origin { source, index }) is not none
 
   nothing_waits_for_ever(layout, source, index)
 }
 
-// If all the lists drop out, and the feed has a size, then every item appears.
+// If all the lists drop out, and the feed has a size, then every item appears that isn't withdrawn.
 pub proof fn nothing_is_lost(layout: Layout, source: Int, index: Int) {
   require layout.size() is not none
   require every other: Int {
@@ -233,12 +256,17 @@ pub proof fn nothing_is_lost(layout: Layout, source: Int, index: Int) {
   }
 
   require layout.extent(source) is some(extent) and 0 <= index < extent.size
+  require not layout.is_withdrawn(source, index)
   claim layout.position_of(Origin { source, index }) is not none
 
   layout.shows_every_item(Origin { source, index })
 }
 
-pub type Change = freeze(Int) | append(Int, List<Text>) | set_pattern(Pattern)
+pub type Change =
+  | freeze(Int)
+  | append(Int, List<Text>)
+  | withdraw(Int, Int, Int)
+  | set_pattern(Pattern)
 
 // Whatever is done to a feed, and whether or not it's refused, a frozen position stays frozen, and
 // keeps its item and its origin.
@@ -262,17 +290,23 @@ pub fn frozen_part_stays(edit feed: Feed<Text>, changes: [Change]) {
     match change {
       :freeze(count) => feed.freeze(count) catch _ {}
       :append(source, items) => feed.append(source, items) catch _ {}
+      :withdraw(source, index, count) => feed.withdraw(source, index, count) catch _ {}
       :set_pattern(pattern) => feed.set_pattern(pattern) catch _ {}
     }
   }
 }
 
-pub type Adjustment = freeze(Int) | grow(Int, Int) | set_pattern(Pattern)
+pub type Adjustment = freeze(Int) | grow(Int, Int) | withdraw(Int, Int, Int) | set_pattern(Pattern)
 
 // However often the ratio changes, a list with items left isn't held back. If each ratio gives it
 // at least one turn in `gap`, then little more than `gap` turns can be frozen without one of its
-// own.
-pub fn no_list_is_held_back(edit layout: Layout, changes: [Adjustment], source: Int, gap: Int) {
+// own. The result says whether a withdrawal took the last of its items on the way.
+pub fn no_list_is_held_back(
+  edit layout: Layout,
+  changes: [Adjustment],
+  source: Int,
+  gap: Int,
+) -> ProofOnly<Bool> {
   proved require layout.has_turns_left(source)
   proved require layout.pattern_in_force().gives_one_in(gap, source)
   proved require every change in changes {
@@ -281,32 +315,51 @@ pub fn no_list_is_held_back(edit layout: Layout, changes: [Adjustment], source: 
     }
   }
 
-  claim layout.frozen_places(source) > (old layout).frozen_places(source)
+  claim if result {
+    any change in changes { change is :withdraw(other, _, _) and other == source }
+  }
+
+  claim result
+    or layout.frozen_places(source) > (old layout).frozen_places(source)
     or layout.frozen_turns() - (old layout).frozen_turns() <= gap + 4 * layout.source_count() + 2
 
   spec start = layout
   spec var first = layout
+  spec var was_emptied = false
   proof layout.starts_fairly(source, gap)
   for change in changes {
-    invariant layout.is_fair_since(start, first, source, gap)
+    invariant was_emptied or layout.is_fair_since(start, first, source, gap)
+    invariant if was_emptied {
+      any earlier in changes { earlier is :withdraw(other, _, _) and other == source }
+    }
 
     spec before = layout
     match change {
       :freeze(count) => layout.freeze(count) catch _ {}
       :grow(grown, count) => layout.grow(grown, count) catch _ {}
+      :withdraw(other, index, count) => layout.withdraw(other, index, count) catch _ {}
       :set_pattern(pattern) => layout.set_pattern(pattern) catch _ {}
     }
 
-    proof if layout.is_frozen_from(before) {
-      layout.freezes_fairly(before, start, first, source, gap)
-    } else {
-      layout.reweaves_fairly(before, start, first, source, gap)
+    spec loses_items = change is :withdraw(other, _, _) and other == source
+    spec was_emptied = was_emptied or (loses_items and not layout.has_turns_left(source))
+    proof if not was_emptied {
+      if layout.is_frozen_from(before) {
+        layout.freezes_fairly(before, start, first, source, gap)
+      } else {
+        if not loses_items and before.has_turns_left(source) {
+          layout.still_has_turns(before, source)
+        }
+
+        layout.reweaves_fairly(before, start, first, source, gap)
+      }
     }
 
     spec first = layout.first_after(before, first)
   }
 
-  proof layout.has_not_waited_long(start, first, source, gap)
+  proof if not was_emptied { layout.has_not_waited_long(start, first, source, gap) }
+  proof_only(was_emptied)
 }
 
 // No number makes a call panic. `must not panic` can't show that alone: a parameter or a field with
@@ -319,7 +372,10 @@ pub fn feed_takes_any_numbers(edit feed: Feed<Text>, x: Int, y: Int, z: Int) {
   _ = feed.items(x)
   _ = feed.locate(x)
   _ = feed.position_of(Origin { source: x, index: y, occurrence: z })
+  _ = feed.is_withdrawn(x, y)
+  _ = feed.withdrawn_count(x)
   feed.freeze(x) catch _ {}
+  feed.withdraw(x, y, z) catch _ {}
   feed.append(x, ["item"]) catch _ {}
   feed.set_pattern(Pattern.cycle([(x, y)]).with_every(z, x)) catch _ {}
 }
@@ -331,7 +387,10 @@ pub fn layout_takes_any_numbers(edit layout: Layout, x: Int, y: Int, z: Int) {
   _ = layout.extent(x)
   _ = layout.locate(x)
   _ = layout.position_of(Origin { source: x, index: y, occurrence: z })
+  _ = layout.is_withdrawn(x, y)
+  _ = layout.withdrawn_count(x)
   layout.freeze(x) catch _ {}
+  layout.withdraw(x, y, z) catch _ {}
   layout.grow(x, y) catch _ {}
   layout.set_pattern(Pattern.ratio([(x, y)]).with_every(z, x)) catch _ {}
 }

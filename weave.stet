@@ -52,6 +52,7 @@ pub fn Feed.new(take sources: List<Source<T>>, pattern: Pattern) -> Feed<T> fail
       }
   }
 
+  claim if succeeds { result.layout.has_no_withdrawals() }
   claim if succeeds {
     result.layout.pattern_in_force() == pattern
       and result.layout.has_started(pattern)
@@ -127,7 +128,7 @@ pub fn Feed.freeze(edit self, count: Int) fails Problem {
   claim every position: Int { @locate(position) == (old self).locate(position) }
   claim every source: Int { @layout.extent(source) == (old @layout).extent(source) }
   claim @layout.pattern_in_force() == (old @layout).pattern_in_force()
-  claim @layout.is_frozen_from(old @layout)
+  claim @layout.is_frozen_from(old @layout) and @layout.has_withdrawals_of(old @layout)
   claim every position: Int {
     @layout.cursor_at(position) == (old @layout).cursor_at(position)
   }
@@ -152,7 +153,7 @@ pub fn Feed.append(edit self, source: Int, take items: List<T>) fails Problem {
   claim @frozen() == (old self).frozen()
   claim every position in 0..@frozen() { @locate(position) == (old self).locate(position) }
   claim @layout.pattern_in_force() == (old @layout).pattern_in_force()
-  claim @layout.carries_on_from(old @layout)
+  claim @layout.carries_on_from(old @layout) and @layout.has_withdrawals_of(old @layout)
 
   @layout.grow(source, items.size)
   @lists[source].append(items)
@@ -161,6 +162,23 @@ pub fn Feed.append(edit self, source: Int, take items: List<T>) fails Problem {
 // Withdraws `count` of a list's items from `index` on, and reweaves what isn't frozen. They stay in
 // their list, and keep any frozen positions.
 pub fn Feed.withdraw(edit self, source: Int, index: Int, count: Int) fails Problem {
+  claim terminates
+  claim succeeds
+    == ((old self).items(source) is some(own) and index >= 0 and 0 <= count <= own.size - index)
+  claim if fails or (old @layout).has_withdrawn(source, index, index + count) {
+    identical(self, old self)
+  }
+
+  claim if succeeds {
+    @layout.has_withdrawn_more(old @layout, source, index, count)
+  }
+
+  claim identical(@lists, old @lists) and @frozen() == (old self).frozen()
+  claim every other: Int { @layout.extent(other) == (old @layout).extent(other) }
+  claim every position in 0..@frozen() { @locate(position) == (old self).locate(position) }
+  claim @layout.pattern_in_force() == (old @layout).pattern_in_force()
+  claim @layout.keeps_place_of(old @layout)
+
   @layout.withdraw(source, index, count)
 }
 
@@ -174,6 +192,7 @@ pub fn Feed.set_pattern(edit self, pattern: Pattern) fails Problem {
   claim identical(@lists, old @lists) and @frozen() == (old self).frozen()
   claim every source: Int { @layout.extent(source) == (old @layout).extent(source) }
   claim every position in 0..@frozen() { @locate(position) == (old self).locate(position) }
+  claim @layout.has_withdrawals_of(old @layout)
   claim if succeeds { @layout.has_switched_to(pattern, old @layout) }
   claim if pattern.means_same_as((old @layout).pattern_in_force()) {
     every position: Int { @locate(position) == (old self).locate(position) }

@@ -3,6 +3,7 @@
 part rules/layout
 part proofs/layout
 part proofs/order
+part proofs/stock
 part proofs/size
 part proofs/turns
 part proofs/reach
@@ -70,6 +71,7 @@ pub fn Layout.new(extents: [Extent], pattern: Pattern) -> Layout fails Problem {
     result.frozen() == 0 and every source: Int { result.extent(source) == extents.get(source) }
   }
 
+  claim if succeeds { result.has_no_withdrawals() }
   claim if succeeds {
     result.pattern_in_force() == pattern and result.has_started(pattern) and result.waits_afresh()
   }
@@ -196,7 +198,7 @@ pub fn Layout.grow(edit self, source: Int, count: Int) fails Problem {
   claim @frozen() == (old self).frozen()
   claim every position in 0..@frozen() { @locate(position) == (old self).locate(position) }
   claim @pattern_in_force() == (old self).pattern_in_force()
-  claim @carries_on_from(old self)
+  claim @carries_on_from(old self) and @has_withdrawals_of(old self)
 
   if not 0 <= source < @sources.size { fail :unknown_source(source) }
   if count < 0 { fail :negative_size(source) }
@@ -220,6 +222,21 @@ pub fn Layout.grow(edit self, source: Int, count: Int) fails Problem {
 // Withdraws `count` of a list's items from `index` on, and reweaves what isn't frozen. They keep
 // their indexes and any frozen positions.
 pub fn Layout.withdraw(edit self, source: Int, index: Int, count: Int) fails Problem {
+  claim succeeds
+    == ((old self).extent(source) is some(extent)
+      and index >= 0
+      and 0 <= count <= extent.size - index)
+  claim if fails or (old self).has_withdrawn(source, index, index + count) {
+    identical(self, old self)
+  }
+
+  claim if succeeds { @has_withdrawn_more(old self, source, index, count) }
+  claim every other: Int { @extent(other) == (old self).extent(other) }
+  claim @frozen() == (old self).frozen()
+  claim every position in 0..@frozen() { @locate(position) == (old self).locate(position) }
+  claim @pattern_in_force() == (old self).pattern_in_force()
+  claim @keeps_place_of(old self)
+
   if not 0 <= source < @sources.size { fail :unknown_source(source) }
   if index < 0 or count < 0 { fail :negative_range(source) }
   if count > @sources[source].size() - index { fail :range_past_end(source) }
@@ -228,6 +245,9 @@ pub fn Layout.withdraw(edit self, source: Int, index: Int, count: Int) fails Pro
   spec before = self
   shown = @history.shown_before(@frozen_size)
   missed = @history.missed_at(@frozen_size)
+  proof shown_items_exist(self, shown)
+  proof @shown_adds_up(shown)
+  proof @hands_over_round(missed)
 
   // Only items that were never frozen count as if they had never been there.
   if @sources[source].repeats_any_of(shown[source]) { @shown_before_round[source] = 0 }
@@ -235,6 +255,8 @@ pub fn Layout.withdraw(edit self, source: Int, index: Int, count: Int) fails Pro
   @history.hand_over(@frozen_size, shown, plan_for(@schedule, @sources, shown, missed))
   @end = end_of(@history, @sources)
   @resumed_after = proof_only(before.cursor_at(@frozen_size))
+  proof @locates_as(before)
+  proof @resumes_at_start()
 }
 
 // Reweaves what isn't frozen by another pattern. The same runs, or shares in the same proportion,
@@ -246,6 +268,7 @@ pub fn Layout.set_pattern(edit self, pattern: Pattern) fails Problem {
   claim every source: Int { @extent(source) == (old self).extent(source) }
   claim @frozen() == (old self).frozen()
   claim every position in 0..@frozen() { @locate(position) == (old self).locate(position) }
+  claim @has_withdrawals_of(old self)
   claim if succeeds { @has_switched_to(pattern, old self) }
   claim if pattern.means_same_as((old self).pattern_in_force()) {
     every position: Int { @locate(position) == (old self).locate(position) }

@@ -80,8 +80,11 @@ pub fn Source.grow(edit self, count: Size, shown: Size) {
   proved require @changed_after <= shown <= @item_turns()
   claim @size() == (old self).size() + count and @goes_on_from(old self, shown)
   claim every index: Int { @is_withdrawn(index) == (old self).is_withdrawn(index) }
+  claim @item_turns() >= (old self).item_turns()
 
+  spec before = self
   @change(@size() + count, from: 0, to: 0, shown)
+  proof growing_adds_turns(before, self)
 }
 
 // Withdraws the items from `from` up to `to`, after `shown` turns.
@@ -147,6 +150,8 @@ fn Source.change(edit self, size: Size, from: Size, to: Size, shown: Size) {
   claim every index: Int {
     @is_withdrawn(index) == ((old self).is_withdrawn(index) or from <= index < to)
   }
+
+  claim from < to or identical(@withdrawals, old @withdrawals)
 
   spec before = self
   var lap: Size = 0, next: Size = 0

@@ -82,6 +82,8 @@ pub fn Withdrawals.add(edit self, from: Size, to: Size, lap: Size) {
     }
   }
 
+  claim from < to or identical(self, old self)
+
   if from >= to { return }
 
   var gaps = List<Gap>(), next = from

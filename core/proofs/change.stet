@@ -168,3 +168,16 @@ proof fn change_keeps_turns(before: Source, after: Source, next: Int, from: Int,
     after.withdrawals.keeps_as(own, before.withdrawals, own, index)
   }
 }
+
+proof fn growing_adds_turns(before: Source, after: Source) {
+  require identical(after.withdrawals, before.withdrawals), after.size() >= before.size()
+  require after.when_exhausted == before.when_exhausted, after.changed_after >= before.changed_after
+  claim after.item_turns() >= before.item_turns()
+
+  before.fills_lap(0)
+  after.fills_lap(0)
+  before.counts_withdrawn(0)
+  after.counts_withdrawn(0)
+  after.withdrawals.counts_range(0, before.size(), after.size())
+  after.withdrawals.counts_range(last_lap, before.size(), after.size())
+}

@@ -58,18 +58,24 @@ proof fn Layout.locates_as(self, before: Layout) {
   }
 }
 
-// An item's first appearance comes after that of each item before it in its list.
+// An item's first appearance comes after that of each item before it in its list, unless that one
+// was withdrawn before it had any.
 pub proof fn Layout.shows_earlier_item(self, position: Int, later: Origin, earlier: Origin) {
   require @shows(position, later), later.occurrence == 0
   require earlier.source == later.source, 0 <= earlier.index < later.index, earlier.occurrence == 0
-  claim any before in 0..position { @shows(before, earlier) }
+  claim (any before in 0..position { @shows(before, earlier) })
+    or (@is_withdrawn(earlier.source, earlier.index)
+      and every other: Int { not @shows(other, earlier) })
 
   source = @sources[later.source]
-  source.turns_are_apart(earlier.index, 0, later.index, 0)
-  turn = source.turn_for(earlier.index, 0)
-  @history.places_are_apart(later.source, turn, later.source, source.turn_for(later.index, 0))
-  @history.place_is_inside(later.source, turn)
-  prove @shows(@history.place(later.source, turn), earlier)
+  source.has_item_for(earlier.index, 0)
+  if source.has(earlier.index, 0) {
+    source.turns_are_apart(earlier.index, 0, later.index, 0)
+    turn = source.turn_for(earlier.index, 0)
+    @history.places_are_apart(later.source, turn, later.source, source.turn_for(later.index, 0))
+    @history.place_is_inside(later.source, turn)
+    prove @shows(@history.place(later.source, turn), earlier)
+  }
 }
 
 pub proof fn Layout.shows_every_item(self, origin: Origin) {
@@ -81,10 +87,13 @@ pub proof fn Layout.shows_every_item(self, origin: Origin) {
   require @extent(origin.source) is some(extent)
     and 0 <= origin.index < extent.size
     and origin.occurrence == 0
+  require not @is_withdrawn(origin.source, origin.index)
   claim any position in 0..Size.largest() { @shows(position, origin) }
 
-  @history.place_is_inside(origin.source, origin.index)
-  prove @shows(@history.place(origin.source, origin.index), origin)
+  @sources[origin.source].has_item_for(origin.index, 0)
+  turn = @sources[origin.source].turn_for(origin.index, 0)
+  @history.place_is_inside(origin.source, turn)
+  prove @shows(@history.place(origin.source, turn), origin)
 }
 
 spec fn supplies_match(history: History, sources: [Source]) -> Bool {
@@ -94,7 +103,7 @@ spec fn supplies_match(history: History, sources: [Source]) -> Bool {
 
 // Whether a source has a turn that it can't fill, at which the feed has to end.
 spec fn has_end_marker(source: Source) -> Bool {
-  source.when_exhausted is :ends_feed and source.size() < Size.largest()
+  source.when_exhausted is :ends_feed and source.item_turns() < Size.largest()
 }
 
 // Whether this is the first position that the feed can't have.
@@ -102,25 +111,27 @@ spec fn is_end(history: History, sources: [Source], end: Int) -> Bool {
   limit = min(history.limit(), Size.largest())
   end <= limit
     and (every at, source in sources {
-      if has_end_marker(source) { end <= history.place(at, source.size()) }
+      if has_end_marker(source) { end <= history.place(at, source.item_turns()) }
     })
     and (end == limit or any at, source in sources {
-      has_end_marker(source) and end == history.place(at, source.size())
+      has_end_marker(source) and end == history.place(at, source.item_turns())
     })
 }
 
-// A list that doesn't repeat has had no more frozen turns than it has items.
+// A list has had no more frozen turns than it has items for.
 proof fn shown_items_exist(layout: Layout, shown: [Size]) {
   require layout.history.can_hand_over(layout.frozen_size, shown)
   claim shown.size == layout.sources.size
   claim every at, source in layout.sources {
     layout.history.is_count_before(layout.frozen_size, at, shown[at])
-      and (shown[at] <= source.size() or (source.when_exhausted is :repeats and source.size() > 0))
+      and source.changed_after <= shown[at] <= source.item_turns()
   }
 
-  prove every at in 0..layout.sources.size {
+  prove every at, source in layout.sources {
     layout.history.is_count_before(layout.frozen_size, at, shown[at])
+      and source.changed_after <= shown[at] <= source.item_turns()
   } by {
     layout.history.counts_at_hand_over(layout.frozen_size, shown, at)
+    layout.history.counts_at_least_start(layout.frozen_size, at, shown[at])
   }
 }

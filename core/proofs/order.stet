@@ -50,12 +50,11 @@ pub proof fn Layout.shows_next_item(self, position: Int, origin: Origin) {
   require @shows(position, origin)
 
   spec own = @sources[origin.source]
-  claim if @last_shown_before(position, origin.source) is some(last) {
-    (origin.index == last.index + 1 or (origin.index == 0 and own.when_exhausted is :repeats))
-      and (position < @frozen() or origin.index > 0 or last.index + 1 == own.size())
-  } else {
-    origin.index == 0
-  }
+  spec next = @next_index(position, origin.source)
+  claim (next <= origin.index and @has_withdrawn(origin.source, next, origin.index))
+    or (own.when_exhausted is :repeats
+      and @has_withdrawn(origin.source, 0, origin.index)
+      and (position < @frozen() or @has_withdrawn(origin.source, next, own.size())))
 
   @shows_next_turn(position, origin)
   @showed_last_turn(position, origin.source)
@@ -69,6 +68,8 @@ pub proof fn Layout.shows_next_item(self, position: Int, origin: Origin) {
         @places_before(position, origin.source),
       )
     }
+  } else {
+    own.starts_in_order(origin.index, origin.occurrence)
   }
 }
 
@@ -84,6 +85,7 @@ proof fn Layout.counts_appearances(self, position: Int, source: Int, index: Int)
 
   decreases position
 
+  own.has_item_for(index, 0)
   if position > 0 and @locate(position - 1) is some(origin) {
     @counts_appearances(position - 1, source, index)
     if origin.source == source {

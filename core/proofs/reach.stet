@@ -57,11 +57,13 @@ proof fn has_whole_round(layout: Layout, count: Int) {
 
 pub proof fn Layout.reaches_item(self, source: Int, index: Int) {
   require 0 <= index < @size_of(source), @deadline(source, index) <= Size.largest()
+  require not @is_withdrawn(source, index)
   claim (@has_ending_list() and @size() is some(size) and size < @deadline(source, index))
     or any position in 0..@deadline(source, index) { @shows(position, Origin { source, index }) }
 
   own = @sources[source]
   turn = own.turn_for(index, 0)
+  own.has_item_for(index, 0)
   own.debuts_in_time(index)
   @pattern.reach_has_room(@sources.size, source, index + 1)
   @history.counts_at_start(source)
@@ -74,9 +76,10 @@ pub proof fn Layout.reaches_item(self, source: Int, index: Int) {
 }
 
 pub proof fn Layout.reaches_end(self, source: Int) {
-  require @ends_feed(source), @deadline(source, @size_of(source)) <= Size.largest()
-  claim @size() is some(size) and size < @deadline(source, @size_of(source))
+  require @ends_feed(source), @deadline(source, @stock_of(source)) <= Size.largest()
+  claim @size() is some(size) and size < @deadline(source, @stock_of(source))
 
-  @pattern.reach_has_room(@sources.size, source, @size_of(source) + 1)
-  @is_not_late(source, @size_of(source), @size_of(source) + 1)
+  @counts_stock(source)
+  @pattern.reach_has_room(@sources.size, source, @stock_of(source) + 1)
+  @is_not_late(source, @stock_of(source), @stock_of(source) + 1)
 }

@@ -31,11 +31,10 @@ proof fn adds_one_place(layout: Layout, position: Int, count: Int) {
   if count > 0 { adds_one_place(layout, position, count - 1) }
 }
 
-// A list that doesn't repeat never has more positions than items.
+// A list that doesn't repeat never has more positions than it has items for.
 proof fn Layout.places_fit_items(self, position: Int, source: Int) {
   require 0 <= position <= @end, 0 <= source < @sources.size
-  claim @places_before(position, source) <= @sources[source].size()
-    or (@sources[source].when_exhausted is :repeats and @sources[source].size() > 0)
+  claim @places_before(position, source) <= @sources[source].item_turns()
 
   @counts_turns(position, source)
 }
@@ -55,13 +54,14 @@ proof fn places_against_items(layout: Layout, count: Int) {
   require 0 <= count <= layout.sources.size
 
   spec places = places_of_first(layout, layout.end, count)
-  spec items = range_list(0, count).sum(source => layout.size_of(source))
+  spec items = range_list(0, count).sum(source => layout.stock_of(source))
   claim places <= items and (layout.size() is none or places == items)
 
   decreases count
 
   if count > 0 {
     places_against_items(layout, count - 1)
+    layout.counts_stock(count - 1)
     layout.places_fit_items(layout.end, count - 1)
     if layout.size() is not none { layout.uses_supply(count - 1) }
   }
@@ -80,7 +80,7 @@ pub proof fn Layout.stops_for_a_reason(self) {
   require @size() is not none
   claim if @has_ending_list() {
     any source in 0..@source_count() {
-      @ends_feed(source) and @places_before(@end, source) == @size_of(source)
+      @ends_feed(source) and @places_before(@end, source) == @stock_of(source)
     }
   } else {
     not @has_repeating_items()
@@ -90,16 +90,18 @@ pub proof fn Layout.stops_for_a_reason(self) {
     prove every source in 0..@sources.size {
       not @ends_feed(source) and not @repeats_items(source)
     } by {
+      @counts_stock(source)
       @uses_supply(source)
     }
   } else {
     prove every at, source in @sources {
-      if has_end_marker(source) and @end == @history.place(at, source.size()) {
-        @ends_feed(at) and @places_before(@end, at) == @size_of(at)
+      if has_end_marker(source) and @end == @history.place(at, source.item_turns()) {
+        @ends_feed(at) and @places_before(@end, at) == @stock_of(at)
       }
     } by {
+      @counts_stock(at)
       @counts_turns(@end, at)
-      @history.counts_past(at, source.size(), at, @places_before(@end, at))
+      @history.counts_past(at, source.item_turns(), at, @places_before(@end, at))
     }
   }
 }

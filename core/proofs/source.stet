@@ -318,6 +318,17 @@ pub proof fn Source.counts_item_turns(self, index: Int, occurrence: Int) {
   }
 }
 
+pub proof fn Source.has_turn_for_each(self) {
+  claim @when_exhausted is :repeats or @kept_from(0) <= @item_turns() <= @size()
+  claim @size() > 0 or @item_turns() == 0
+
+  @has_settled(0)
+  @fills_lap(@changed_in)
+  @fills_lap(@changed_in + 1)
+  @withdrawals.counts_item(@changed_in, 0)
+  @withdrawals.keeps_fewer_later(@changed_in, @size())
+}
+
 pub proof fn Source.counts_first_turns(self) {
   require not @repeats_items(), @changed_after == 0
   claim @item_turns() == @kept_from(0)

@@ -43,8 +43,13 @@ pub spec fn Layout.waits(self) -> [Waiting] {
 // The turns of earlier ratios that haven't yet been counted toward the lists' waits.
 pub spec fn Layout.uncounted_turns(self) -> Int { @uncounted }
 
+// A list with more frozen positions than this has had something to show in this cycle or ratio.
+pub spec fn Layout.places_before_round(self, source: Int) -> Int {
+  @shown_before_round.get(source) else 0
+}
+
 spec fn Layout.is_present(self, source: Int) -> Bool {
-  (@sources.get(source)?.supply() else 0) > (@shown_before_round.get(source) else 0)
+  (@sources.get(source)?.supply() else 0) > @places_before_round(source)
 }
 
 spec fn Layout.turns_over(self, position: Int, source: Int) -> Int {
@@ -184,6 +189,7 @@ proof fn Layout.stands_as_planned(self, position: Int, source: Int) {
   claim @places_before(position, source) == @history.latest_shown()[source] + count
   claim @takes_turns(position, source) == (count < plan.supply(source))
 
+  @counts_stock(source)
   @history.counts_by_latest(position, source)
   @is_only_count(position, source, @history.shown_at_start(source) + count)
 }
@@ -273,6 +279,7 @@ proof fn Layout.fills_or_ends(self, position: Int, source: Int) {
   }
 
   count = @places_before(position, source)
+  @counts_stock(source)
   @history.place_is_inside(source, count)
 
   // No other turn shares the position, whether it shows an item or marks the end.
@@ -281,11 +288,11 @@ proof fn Layout.fills_or_ends(self, position: Int, source: Int) {
     @history.places_are_apart(source, count, origin.source, turn)
   } else {
     prove every at, own in @sources {
-      if has_end_marker(own) and @history.place(at, own.size()) == position {
-        at == source and own.size() == count
+      if has_end_marker(own) and @history.place(at, own.item_turns()) == position {
+        at == source and own.item_turns() == count
       }
     } by {
-      @history.places_are_apart(source, count, at, own.size())
+      @history.places_are_apart(source, count, at, own.item_turns())
     }
   }
 }

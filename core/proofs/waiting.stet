@@ -16,9 +16,11 @@ pub spec fn Layout.is_fair_since(
     and @pattern.gives_one_in(gap, source)
     and first.pattern.gives_one_in(gap, source)
     and @pattern.mixes_same_lists(start.pattern)
+    and first.pattern.mixes_same_lists(start.pattern)
     and (@frozen_places(source) > start.frozen_places(source)
       or (@frozen_places(source) == start.frozen_places(source)
         and @has_turns_left(source)
+        and (every other, count in @shown_before_round { count <= first.frozen_places(other) })
         and @snapshot().follows(first.snapshot(), source)
         and first.snapshot().is_on_time(source, gap, first.frozen_turns() - start.frozen_turns())))
 }
@@ -28,6 +30,9 @@ pub proof fn Layout.starts_fairly(self, source: Int, gap: Int) {
   claim @is_fair_since(self, self, source, gap)
 
   @counts_as_present(source)
+  prove every other, count in @shown_before_round { count <= @frozen_places(other) } by {
+    @counts_as_present(other)
+  }
 }
 
 pub proof fn Layout.has_not_waited_long(self, start: Layout, first: Layout, source: Int, gap: Int) {
@@ -79,6 +84,8 @@ pub proof fn Layout.freezes_fairly(
 
   if @frozen_places(source) == start.frozen_places(source) {
     first.has_gap(source, gap)
+    @counts_stock(source)
+    before.counts_stock(source)
     prove @has_turns_left(source)
     prove was.lists[source].turns_over
       == rounds * now.lists[source].share + now.lists[source].turns_over
@@ -88,16 +95,54 @@ pub proof fn Layout.freezes_fairly(
   }
 }
 
-// Whether this is what a layout has become by an append or a new pattern.
+// Whether this is what a layout has become by an append, a withdrawal or a new pattern.
 pub spec fn Layout.is_rewoven_from(self, before: Layout) -> Bool {
   @frozen() == before.frozen()
     and @source_count() == before.source_count()
     and (every position in 0..@frozen() { @locate(position) == before.locate(position) })
-    and (every source in 0..@source_count() {
-      @size_of(source) >= before.size_of(source)
-        and @extent(source)?.when_exhausted == before.extent(source)?.when_exhausted
-    })
-    and @has_switched_to(@pattern_in_force(), before)
+    and if @pattern.has_same_round(before.pattern) {
+      @keeps_place_of(before)
+    } else {
+      @has_switched_to(@pattern, before)
+    }
+}
+
+// A list keeps its turns unless it loses items.
+pub proof fn Layout.still_has_turns(self, before: Layout, source: Int) {
+  require @is_rewoven_from(before), before.has_turns_left(source), 0 <= source < @source_count()
+  require @size_of(source) >= before.size_of(source)
+  require @extent(source)?.when_exhausted == before.extent(source)?.when_exhausted
+  require every index: Int {
+    @is_withdrawn(source, index) == before.is_withdrawn(source, index)
+  }
+
+  claim @has_turns_left(source)
+
+  @has_same_past(before, @frozen(), source)
+  @keeps_no_fewer(before, source, 0)
+  @keeps_no_fewer(before, source, @next_index(@frozen(), source))
+}
+
+proof fn Layout.has_same_past(self, before: Layout, position: Int, source: Int) {
+  require position <= Size.largest()
+  require every earlier in 0..position { @locate(earlier) == before.locate(earlier) }
+  claim @places_before(position, source) == before.places_before(position, source)
+  claim @last_shown_before(position, source) == before.last_shown_before(position, source)
+  decreases position
+
+  if position > 0 { @has_same_past(before, position - 1, source) }
+}
+
+proof fn Layout.keeps_no_fewer(self, before: Layout, source: Int, from: Int) {
+  require 0 <= source < @source_count(), @size_of(source) >= before.size_of(source)
+  require every index: Int {
+    @is_withdrawn(source, index) == before.is_withdrawn(source, index)
+  }
+
+  claim @kept_from(source, from) >= before.kept_from(source, from)
+  decreases before.size_of(source) - from
+
+  if 0 <= from < before.size_of(source) { @keeps_no_fewer(before, source, from + 1) }
 }
 
 // What `first` becomes after a change.
@@ -114,6 +159,7 @@ pub proof fn Layout.reweaves_fairly(
   gap: Int,
 ) {
   require before.is_fair_since(start, first, source, gap), @is_rewoven_from(before)
+  require @has_turns_left(source) or not before.has_turns_left(source)
   require @pattern_in_force().gives_one_in(gap, source)
   require @pattern_in_force().mixes_same_lists(start.pattern_in_force())
   claim @is_fair_since(start, @first_after(before, first), source, gap)
@@ -130,9 +176,33 @@ pub proof fn Layout.reweaves_fairly(
       waited = first.frozen_turns() - start.frozen_turns()
       before.snapshot().hands_on_in_time(first.snapshot(), @snapshot(), source, gap, waited)
     } else {
-      prove @snapshot().follows(first.snapshot(), source)
+      prove @keeps_place_of(before)
+      prove before.snapshot().follows(first.snapshot(), source)
+      prove @has_turns_left(source)
+      @still_follows(before, first, source)
     }
   }
+}
+
+// A list that's left out of the waits, even by a withdrawal, has had no position in this ratio.
+proof fn Layout.still_follows(self, before: Layout, first: Layout, source: Int) {
+  require before.snapshot().follows(first.snapshot(), source), @keeps_place_of(before)
+  require @snapshot().places == before.snapshot().places, @has_turns_left(source)
+  require every other, count in before.shown_before_round { count <= first.frozen_places(other) }
+  require @pattern.mixes_same_lists(first.pattern)
+  claim @snapshot().follows(first.snapshot(), source)
+  claim every other, count in @shown_before_round { count <= first.frozen_places(other) }
+
+  now = @snapshot()
+  was = before.snapshot()
+  @counts_as_present(source)
+  prove every other, list in now.lists {
+    list.is_present or now.places[other] <= first.snapshot().places[other]
+  } by {
+    @counts_as_present(other)
+  }
+
+  prove now.rounds_since(first.snapshot(), source) == was.rounds_since(first.snapshot(), source)
 }
 
 spec fn Layout.snapshot(self) -> Snapshot {
@@ -174,6 +244,7 @@ proof fn Layout.counts_as_present(self, source: Int) {
   claim @is_present(source)
     == (@has_turns_left(source) or @frozen_places(source) > @shown_before_round[source])
 
+  @counts_stock(source)
   @history.counts_by_latest(@frozen_size, source)
   count = @history.shown_at_start(source)
     + @history.latest_plan().count_before(@frozen_size - @history.latest_start(), source)
@@ -260,6 +331,7 @@ proof fn Layout.has_merged_places(self, source: Int) {
   claim @frozen_places(source) == @history.shown_at_start(source) + count
   claim if @has_turns_left(source) { count < plan.merge.lanes[source].supply }
 
+  @counts_stock(source)
   @history.counts_by_latest(@frozen_size, source)
   plan.leaves_merged(
     @schedule.pins,

@@ -1,5 +1,5 @@
-// The terms that the rules are stated in, worked out from `locate` and `extent` alone. Only claims
-// use these.
+// The terms that the rules are stated in, worked out from `locate`, `extent` and `is_withdrawn`
+// alone. Only claims use these.
 
 part of layout
 
@@ -48,9 +48,70 @@ pub spec fn Layout.size_of(self, source: Int) -> Int {
   if 0 <= source < @source_count() { @extent(source)?.size else 0 } else { 0 }
 }
 
-// The number of items in all of the lists.
+// The index just after the list's latest item.
+pub spec fn Layout.next_index(self, position: Int, source: Int) -> Int {
+  (@last_shown_before(position, source)?.index else -1) + 1
+}
+
+// Whether all of a list's items from `from` up to `to` are withdrawn.
+pub spec fn Layout.has_withdrawn(self, source: Int, from: Int, to: Int) -> Bool {
+  every index in max(from, 0)..min(to, @size_of(source)) { @is_withdrawn(source, index) }
+}
+
+// Counts a list's items from an index on that aren't withdrawn.
+pub spec fn Layout.kept_from(self, source: Int, index: Int) -> Int {
+  claim result >= 0
+  decreases @size_of(source) - index
+
+  if not 0 <= index < @size_of(source) { return 0 }
+  @kept_from(source, index + 1) + if @is_withdrawn(source, index) { 0 } else { 1 }
+}
+
+// The positions that a list can fill without starting again: its frozen ones, and one for each
+// later item that isn't withdrawn.
+pub spec fn Layout.stock_of(self, source: Int) -> Int {
+  opaque
+
+  if not 0 <= source < @source_count() { return 0 }
+  @frozen_places(source) + @kept_from(source, @next_index(@frozen(), source))
+}
+
+// The same for all of the lists.
 pub spec fn Layout.item_count(self) -> Int {
-  range_list(0, @source_count()).sum(source => @size_of(source))
+  range_list(0, @source_count()).sum(source => @stock_of(source))
+}
+
+pub spec fn Layout.has_no_withdrawals(self) -> Bool {
+  opaque
+
+  every source: Int {
+    every index: Int { not @is_withdrawn(source, index) }
+  }
+}
+
+// Whether each list has the same items withdrawn.
+pub spec fn Layout.has_withdrawals_of(self, before: Layout) -> Bool {
+  every source: Int {
+    every index: Int {
+      @is_withdrawn(source, index) == before.is_withdrawn(source, index)
+    }
+  }
+}
+
+// Whether just one range has been withdrawn since.
+pub spec fn Layout.has_withdrawn_more(
+  self,
+  before: Layout,
+  source: Int,
+  from: Int,
+  count: Int,
+) -> Bool {
+  every other: Int {
+    every index: Int {
+      @is_withdrawn(other, index)
+        == (before.is_withdrawn(other, index) or (other == source and from <= index < from + count))
+    }
+  }
 }
 
 pub spec fn Layout.ends_feed(self, source: Int) -> Bool {
@@ -59,7 +120,11 @@ pub spec fn Layout.ends_feed(self, source: Int) -> Bool {
 
 // Whether a list repeats, and has something to repeat.
 pub spec fn Layout.repeats_items(self, source: Int) -> Bool {
-  @size_of(source) > 0 and @extent(source)?.when_exhausted == :repeats
+  opaque
+
+  0 <= source < @source_count()
+    and @kept_from(source, 0) > 0
+    and @extent(source)?.when_exhausted == :repeats
 }
 
 pub spec fn Layout.has_ending_list(self) -> Bool {
@@ -106,27 +171,33 @@ pub spec fn Layout.keeps_waits_of(self, before: Layout) -> Bool {
 pub spec fn Layout.waits_afresh(self) -> Bool { are_as_new(@waits()) and @uncounted_turns() == 0 }
 
 // Whether the same round goes on from its last frozen turn, and no list has lost its place.
-pub spec fn Layout.carries_on_from(self, before: Layout) -> Bool {
+pub spec fn Layout.keeps_place_of(self, before: Layout) -> Bool {
   @round_in_force() == before.round_in_force()
     and @cursor_at(@frozen()) == before.cursor_at(@frozen())
     and @uncounted_turns() == before.uncounted_turns()
     and @waits().size == before.waits().size
     and every source, list in @waits() {
-      was = before.waits()[source]
-      list == Waiting { ..was, is_present: was.is_present or list.is_present }
+      list == Waiting { ..before.waits()[source], is_present: list.is_present }
+        and @places_before_round(source) <= before.places_before_round(source)
     }
+}
+
+// Whether, besides that, each list that had had something to show still counts as having had it.
+pub spec fn Layout.carries_on_from(self, before: Layout) -> Bool {
+  @keeps_place_of(before)
+    and every source, list in @waits() { list.is_present or not before.waits()[source].is_present }
 }
 
 // Whether a list takes its turn, if it has one at this position, or is passed over.
 pub spec fn Layout.takes_turns(self, position: Int, source: Int) -> Bool {
-  @places_before(position, source) < @size_of(source)
+  @places_before(position, source) < @stock_of(source)
     or @repeats_items(source)
     or @ends_feed(source)
 }
 
 // Whether a list's turn at this position would end the feed.
 pub spec fn Layout.would_end(self, position: Int, source: Int) -> Bool {
-  @ends_feed(source) and @places_before(position, source) == @size_of(source)
+  @ends_feed(source) and @places_before(position, source) == @stock_of(source)
 }
 
 pub spec fn Layout.standings_at(self, position: Int) -> [Standing] {

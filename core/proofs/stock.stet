@@ -1,0 +1,65 @@
+// Joins what a reader can count of a list's withdrawn items to the turns that it takes.
+
+part of layout
+
+pub proof fn Layout.shows_no_withdrawn_item(self, position: Int, origin: Origin) {
+  require @shows(position, origin), position >= @frozen()
+  claim not @is_withdrawn(origin.source, origin.index)
+
+  @history.counts_at_start(origin.source)
+  @sources[origin.source].has_item_for(origin.index, origin.occurrence)
+}
+
+pub proof fn Layout.counts_withdrawn(self, source: Int, index: Int) {
+  require 0 <= source < @source_count(), Int.min_value() <= index <= Int.max_value()
+  claim @withdrawn_count(source) is some(count)
+    and count == @size_of(source) - @kept_from(source, 0)
+  claim if @is_withdrawn(source, index) { 0 <= index < @size_of(source) }
+
+  @counts_kept(source, 0)
+  @sources[source].counts_withdrawn(0)
+  if @is_withdrawn(source, index) { @sources[source].withdraws_own_items(index) }
+}
+
+proof fn Layout.counts_kept(self, source: Int, index: Int) {
+  require 0 <= source < @sources.size, 0 <= index <= @sources[source].size()
+  claim @kept_from(source, index) == @sources[source].kept_from(index)
+  decreases @sources[source].size() - index
+
+  @sources[source].counts_withdrawn(index)
+  if index < @sources[source].size() { @counts_kept(source, index + 1) }
+}
+
+proof fn Layout.counts_stock(self, source: Int) {
+  require 0 <= source < @sources.size
+
+  spec own = @sources[source]
+  claim @repeats_items(source) == own.repeats_items()
+  claim own.repeats_items() or @stock_of(source) == own.item_turns()
+
+  @counts_kept(source, 0)
+  own.counts_withdrawn(0)
+  if not own.repeats_items() {
+    @counts_turns(@frozen_size, source)
+    @history.counts_at_least_start(@frozen_size, source, @frozen_places(source))
+    @showed_last_turn(@frozen_size, source)
+    @counts_kept(source, @next_index(@frozen_size, source))
+    if @last_shown_before(@frozen_size, source) is some(last) {
+      own.counts_item_turns(last.index, last.occurrence)
+    } else {
+      own.counts_first_turns()
+    }
+  }
+}
+
+// If nothing has been withdrawn from a list, it has a position for each item.
+pub proof fn Layout.has_whole_stock(self, source: Int) {
+  require 0 <= source < @source_count(), not @repeats_items(source)
+  claim @extent(source)?.when_exhausted == :repeats
+    or @kept_from(source, 0) <= @stock_of(source) <= @size_of(source)
+  claim @size_of(source) > 0 or @stock_of(source) == 0
+
+  @counts_stock(source)
+  @counts_kept(source, 0)
+  @sources[source].has_turn_for_each()
+}
