@@ -262,6 +262,28 @@ pub proof fn nothing_is_lost(layout: Layout, source: Int, index: Int) {
   layout.shows_every_item(Origin { source, index })
 }
 
+// No position past the frozen part has a withdrawn item.
+pub proof fn withdrawn_items_are_left_out(layout: Layout, position: Int, origin: Origin) {
+  require layout.locate(position) == origin, position >= layout.frozen()
+  claim not layout.is_withdrawn(origin.source, origin.index)
+
+  layout.shows_no_withdrawn_item(position, origin)
+}
+
+// Only an item that exists can be withdrawn, and a list's count has each of them once.
+pub proof fn withdrawn_items_are_counted(layout: Layout, source: Int, index: Int) {
+  require Int.min_value() <= source <= Int.max_value(), Int.min_value() <= index <= Int.max_value()
+  claim if layout.extent(source) is some(extent) {
+    layout.withdrawn_count(source) is some(count)
+      and count == extent.size - layout.kept_from(source, 0)
+      and (0 <= index < extent.size or not layout.is_withdrawn(source, index))
+  } else {
+    layout.withdrawn_count(source) is none and not layout.is_withdrawn(source, index)
+  }
+
+  if layout.extent(source) is not none { layout.counts_withdrawn(source, index) }
+}
+
 pub type Change =
   | freeze(Int)
   | append(Int, List<Text>)
@@ -297,6 +319,55 @@ pub fn frozen_part_stays(edit feed: Feed<Text>, changes: [Change]) {
 }
 
 pub type Adjustment = freeze(Int) | grow(Int, Int) | withdraw(Int, Int, Int) | set_pattern(Pattern)
+
+// Whatever is done afterward, a withdrawn item stays withdrawn, and never appears past what was
+// frozen at the time.
+pub fn withdrawn_item_stays_out(
+  edit layout: Layout,
+  changes: [Adjustment],
+  source: Int,
+  index: Int,
+) {
+  proved require layout.is_withdrawn(source, index)
+  claim layout.is_withdrawn(source, index)
+  claim is_absent_from(layout, (old layout).frozen(), source, index)
+
+  spec from = layout.frozen()
+  proof is_left_out(layout, source, index)
+  for change in changes {
+    invariant layout.is_withdrawn(source, index) and is_absent_from(layout, from, source, index)
+
+    match change {
+      :freeze(count) => layout.freeze(count) catch _ {}
+      :grow(grown, count) => layout.grow(grown, count) catch _ {}
+      :withdraw(other, first, count) => layout.withdraw(other, first, count) catch _ {}
+      :set_pattern(pattern) => layout.set_pattern(pattern) catch _ {}
+    }
+
+    proof is_left_out(layout, source, index)
+  }
+}
+
+spec fn is_absent_from(layout: Layout, from: Int, source: Int, index: Int) -> Bool {
+  every position in max(from, 0)..=Int.max_value() {
+    if layout.locate(position) is some(origin) { origin.source != source or origin.index != index }
+  }
+}
+
+proof fn is_left_out(layout: Layout, source: Int, index: Int) {
+  require layout.is_withdrawn(source, index)
+  claim is_absent_from(layout, layout.frozen(), source, index)
+
+  prove every position in layout.frozen()..=Int.max_value() {
+    if layout.locate(position) is some(origin) {
+      not layout.is_withdrawn(origin.source, origin.index)
+    }
+  } by {
+    if layout.locate(position) is some(origin) {
+      withdrawn_items_are_left_out(layout, position, origin)
+    }
+  }
+}
 
 // However often the ratio changes, a list with items left isn't held back. If each ratio gives it
 // at least one turn in `gap`, then little more than `gap` turns can be frozen without one of its
