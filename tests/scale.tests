@@ -86,6 +86,7 @@ test "no call takes time in the square of the number of lists" {
   origin = layout.locate(middle) else panic("the feed has no middle")
   layout.freeze(middle + 1)
   layout.grow(count - 1, 1)
+  layout.withdraw(0, 1, count - 1)
   layout.set_pattern(pattern)
   layout.set_pattern(Pattern.ratio(List.filled_by(count, source => (source, source % 5 + 1))))
   expect layout.locate(middle) == origin and layout.position_of(origin) == middle
