@@ -332,10 +332,9 @@ pub fn withdrawn_item_stays_out(
   claim layout.is_withdrawn(source, index)
   claim is_absent_from(layout, (old layout).frozen(), source, index)
 
-  spec from = layout.frozen()
-  proof is_left_out(layout, source, index)
   for change in changes {
-    invariant layout.is_withdrawn(source, index) and is_absent_from(layout, from, source, index)
+    // Each change keeps what's frozen by then, and leaves the item out of the rest.
+    invariant is_absent_from(layout, (old layout).frozen(), source, index)
 
     match change {
       :freeze(count) => layout.freeze(count) catch _ {}
@@ -400,9 +399,6 @@ pub fn no_list_is_held_back(
   proof layout.starts_fairly(source, gap)
   for change in changes {
     invariant was_emptied or layout.is_fair_since(start, first, source, gap)
-    invariant if was_emptied {
-      any earlier in changes { earlier is :withdraw(other, _, _) and other == source }
-    }
 
     spec before = layout
     match change {

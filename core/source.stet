@@ -34,10 +34,7 @@ pub fn Source.new(size: Size, when_exhausted: WhenExhausted) -> Source {
   claim result.size() == size and result.when_exhausted == when_exhausted
   claim result.changed_after == 0 and every index: Int { not result.is_withdrawn(index) }
 
-  laps = Laps.new(size)
-  withdrawals = Withdrawals.new()
-  proof starts_settled(laps, withdrawals)
-  Source { when_exhausted, laps, withdrawals }
+  Source { when_exhausted, laps: Laps.new(size), withdrawals: Withdrawals.new() }
 }
 
 pub fn Source.size(self) -> Size { @laps.size() }
@@ -103,7 +100,6 @@ pub fn Source.showing_at(self, turn: Size) -> Showing {
   claim @has(result.index, result.occurrence) and @turn_for(result.index, result.occurrence) == turn
 
   (lap, index) = @lap_and_index(turn)
-  proof @laps.has_from_debut(index, lap)
 
   // An item is in every lap from the one that it joined until it's withdrawn.
   Showing { index, occurrence: lap - @laps.first_with(index) }
@@ -139,7 +135,6 @@ fn Source.lap_and_index(self, turn: Size) -> (Size, Size) {
     @withdrawals.counts_range(found.lap, @laps.size_in(found.lap), index)
   }
 
-  proof if found.lap > 0 { @laps.are_apart(0, found.lap) }
   (found.lap, index)
 }
 
@@ -161,16 +156,13 @@ fn Source.change(edit self, size: Size, from: Size, to: Size, shown: Size) {
     next = index + 1
   }
 
-  prove @stands_at(lap, next, shown)
   proof @has_settled_by(lap, next, shown)
 
   // An item that this lap has already shown keeps that turn, and is only skipped from the next.
   @withdrawals.add(max(from, next), to, lap)
   @withdrawals.add(from, min(to, next), lap + 1)
-  prove are_withdrawn_from(before.withdrawals, @withdrawals, lap, next, from, to)
   turns = @withdrawals.kept_before(lap, size)
   later_turns = @withdrawals.kept_before(lap + 1, size)
-  proof @withdrawals.keeps_fewer_later(lap, size)
   @laps.change(lap, size, turns, later_turns)
   @changed_after = shown
   @changed_in = proof_only(lap)

@@ -33,14 +33,9 @@ pub fn Withdrawals.kept_before(self, lap: Int, index: Size) -> Size {
 
   var kept = index
   for at, gap in @gaps {
-    invariant kept == index - skipped_before(@gaps[..at], lap, index)
     invariant kept >= if at == 0 { index } else { max(index - @gaps[at - 1].to, 0) }
 
-    if gap.from >= index {
-      proof skips_none_after(@gaps, at, lap, index)
-      break
-    }
-
+    if gap.from >= index { break }
     if gap.lap <= lap { kept -= min(gap.to, index) - gap.from }
   }
 
@@ -55,19 +50,11 @@ pub fn Withdrawals.kept_after(self, lap: Int, count: Size) -> Size {
   var index = count
   for at, gap in @gaps {
     invariant index == count + skipped_before(@gaps[..at], lap, Size.largest())
-    invariant every earlier in @gaps[..at] { earlier.lap > lap or earlier.to <= index }
 
-    proof skips_more_after(@gaps, at + 1, lap, Size.largest())
-    if gap.from > index {
-      proof skips_none_after(@gaps, at, lap, index)
-      proof skips_all_before(@gaps[..at], lap, index)
-      return index
-    }
-
+    if gap.from > index { return index }
     if gap.lap <= lap { index += gap.to - gap.from }
   }
 
-  proof skips_all_before(@gaps, lap, index)
   index
 }
 

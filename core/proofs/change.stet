@@ -52,33 +52,11 @@ spec fn are_withdrawn_from(
   }
 }
 
-proof fn starts_settled(laps: Laps, withdrawals: Withdrawals) {
-  require laps.steady_from() == 0, laps.turns_in(0) == laps.size()
-  require every index: Int { not withdrawals.skips(last_lap, index) }
-  claim is_settled(laps, withdrawals, 0, 0)
-
-  prove every lap in 0..=1 {
-    laps.turns_in(lap) == withdrawals.kept(lap, laps.size_in(lap))
-  } by {
-    laps.follow_on(lap)
-    laps.follow_on(0)
-    withdrawals.counts_range(lap, 0, laps.size())
-    prove every index in 0..laps.size() { not withdrawals.skips(lap, index) } by {
-      withdrawals.goes_on_skipping(lap, lap, index)
-    }
-  }
-
-  laps.follow_on(0)
-}
-
 proof fn Source.has_settled_by(self, lap: Int, next: Int, shown: Int) {
   require @stands_at(lap, next, shown)
   claim lap >= @changed_in and @laps.size_in(lap) == @size() and @turn_in(lap, next) == shown
   claim 0 <= next <= @size() and @laps.start(0) == 0
 
-  @has_settled(0)
-  @fills_lap(lap)
-  @laps.follow_on(0)
   @withdrawals.counts_item(lap, next - 1)
   if lap < @changed_in { @laps.are_apart(lap, @changed_in) }
 }
@@ -106,7 +84,6 @@ proof fn stays_settled(
   withdrawals.keeps_as(lap, before.withdrawals, lap, next)
   withdrawals.counts_range(lap, next, laps.size())
   prove ends_in(laps, lap, shown)
-  laps.follow_on(lap + 1)
   prove every other in 0..=lap + 1 {
     laps.turns_in(other) == withdrawals.kept(other, laps.size_in(other))
   } by {
@@ -117,9 +94,6 @@ proof fn stays_settled(
   }
 
   prove every index: Int { is_out_by(laps, withdrawals, lap, shown, index) } by {
-    before.has_settled(index)
-    before.withdrawals.goes_on_skipping(before.changed_in + 1, lap, index)
-    before.withdrawals.goes_on_skipping(before.changed_in + 1, lap + 1, index)
     if withdrawals.skips(last_lap, index) and not withdrawals.skips(lap, index) {
       if index < next {
         withdrawals.counts_range(lap, index, next)
@@ -128,9 +102,6 @@ proof fn stays_settled(
       }
     }
   }
-
-  withdrawals.counts_range(lap + 1, 0, laps.size())
-  withdrawals.counts_range(0, 0, laps.size_in(0))
 }
 
 proof fn change_keeps_turns(before: Source, after: Source, next: Int, from: Int, to: Int) {
@@ -144,7 +115,6 @@ proof fn change_keeps_turns(before: Source, after: Source, next: Int, from: Int,
   claim after.keeps_turns_of(before, shown)
 
   before.has_settled_by(lap, next, shown)
-  after.has_settled(0)
   prove every index in 0..before.size() {
     every occurrence in 0..=Size.largest() {
       if before.has(index, occurrence) and before.turn_for(index, occurrence) < shown {
@@ -155,16 +125,13 @@ proof fn change_keeps_turns(before: Source, after: Source, next: Int, from: Int,
   } by {
     debut = before.laps.debut(index)
     own = debut + occurrence
-    before.finds_lap(index, occurrence)
     before.has_turn_in(own, index)
     if own > lap { before.laps.are_apart(lap, own) }
     if own == lap and index >= next { before.withdrawals.counts_range(lap, next, index) }
-    prove own < lap or (own == lap and index < next)
     before.laps.has_from_debut(index, debut)
     after.laps.has_from_debut(index, debut)
     before.laps.has_from_debut(index, after.laps.debut(index))
     after.laps.has_from_debut(index, after.laps.debut(index))
-    prove after.laps.debut(index) == debut
     after.withdrawals.keeps_as(own, before.withdrawals, own, index)
   }
 }
@@ -174,10 +141,7 @@ proof fn growing_adds_turns(before: Source, after: Source) {
   require after.when_exhausted == before.when_exhausted, after.changed_after >= before.changed_after
   claim after.item_turns() >= before.item_turns()
 
-  before.fills_lap(0)
-  after.fills_lap(0)
   before.counts_withdrawn(0)
   after.counts_withdrawn(0)
   after.withdrawals.counts_range(0, before.size(), after.size())
-  after.withdrawals.counts_range(last_lap, before.size(), after.size())
 }

@@ -68,7 +68,6 @@ pub proof fn Layout.shows_earlier_item(self, position: Int, later: Origin, earli
       and every other: Int { not @shows(other, earlier) })
 
   source = @sources[later.source]
-  source.has_item_for(earlier.index, 0)
   if source.has(earlier.index, 0) {
     source.turns_are_apart(earlier.index, 0, later.index, 0)
     turn = source.turn_for(earlier.index, 0)
@@ -132,6 +131,5 @@ proof fn shown_items_exist(layout: Layout, shown: [Size]) {
       and source.changed_after <= shown[at] <= source.item_turns()
   } by {
     layout.history.counts_at_hand_over(layout.frozen_size, shown, at)
-    layout.history.counts_at_least_start(layout.frozen_size, at, shown[at])
   }
 }

@@ -58,7 +58,6 @@ pub proof fn Layout.shows_next_item(self, position: Int, origin: Origin) {
 
   @shows_next_turn(position, origin)
   @showed_last_turn(position, origin.source)
-  @counts_turns(position, origin.source)
   if @last_shown_before(position, origin.source) is some(last) {
     own.goes_on_in_order(last.index, last.occurrence, origin.index, origin.occurrence)
     if position >= @frozen() {

@@ -81,11 +81,7 @@ proof fn Source.fills_lap(self, lap: Int) {
   claim if lap >= @changed_in { @laps.size_in(lap) == @size() }
   claim if lap > @changed_in { @laps.turns_in(lap) == @laps.steady_turns() == @kept_from(0) }
 
-  @has_settled(0)
-  if lap >= @changed_in { @laps.are_apart(@changed_in, lap) }
   if lap > @changed_in {
-    @laps.follow_on(lap)
-    @laps.follow_on(@changed_in + 1)
     @skips_withdrawn(lap)
     @skips_withdrawn(@changed_in + 1)
     @withdrawals.counts_item(last_lap, 0)
@@ -96,14 +92,6 @@ proof fn Source.skips_withdrawn(self, lap: Int) {
   require lap > @changed_in
   claim @withdrawals.kept(lap, @size()) == @withdrawals.kept(last_lap, @size())
 
-  prove every index in 0..@size() {
-    @withdrawals.skips(lap, index) == @withdrawals.skips(last_lap, index)
-  } by {
-    @has_settled(index)
-    @withdrawals.goes_on_skipping(@changed_in + 1, lap, index)
-    @withdrawals.goes_on_skipping(lap, lap, index)
-  }
-
   @withdrawals.keeps_as(lap, @withdrawals, last_lap, @size())
 }
 
@@ -113,7 +101,6 @@ proof fn Source.has_turn_in(self, lap: Int, index: Int) {
   claim @withdrawals.kept(lap, index) <= index
 
   @fills_lap(lap)
-  @laps.are_apart(lap, lap)
   @withdrawals.counts_range(lap, 0, index)
   @withdrawals.counts_range(lap, index, @laps.size_in(lap))
 }
@@ -133,10 +120,6 @@ proof fn Source.finds_lap(self, index: Int, occurrence: Int) {
   spec lap = @laps.debut(index) + occurrence
   claim @is_in_lap(lap, index) and @turn_for(index, occurrence) == @turn_in(lap, index)
   claim @laps.debut(index) <= @changed_in
-
-  @has_settled(index)
-  @laps.has_from_debut(index, lap)
-  @laps.has_from_debut(index, @changed_in)
 }
 
 // An item that a lap has after the last change isn't withdrawn.
@@ -144,9 +127,7 @@ proof fn Source.has_no_later_turn(self, lap: Int, index: Int) {
   require @is_in_lap(lap, index), @withdrawals.skips(last_lap, index)
   claim @turn_in(lap, index) < @changed_after
 
-  @has_settled(index)
   @has_turn_in(lap, index)
-  @withdrawals.goes_on_skipping(@changed_in + 1, lap, index)
   if lap < @changed_in { @laps.are_apart(lap, @changed_in) }
 }
 
@@ -155,9 +136,6 @@ proof fn Source.has_lap_for(self, turn: Int) {
   claim @laps.steady_turns() > 0 or turn < @laps.start(@laps.steady_from())
 
   @has_settled(0)
-  @laps.follow_on(@changed_in)
-  @laps.follow_on(@laps.steady_from())
-  if @laps.steady_from() > @changed_in { @laps.are_apart(@changed_in, @laps.steady_from()) }
 }
 
 pub proof fn Source.counts_withdrawn(self, index: Int) {
@@ -174,13 +152,6 @@ pub proof fn Source.counts_withdrawn(self, index: Int) {
   @withdrawals.counts_range(last_lap, index, @size())
 }
 
-pub proof fn Source.withdraws_own_items(self, index: Int) {
-  require Int.min_value() <= index <= Int.max_value(), @is_withdrawn(index)
-  claim 0 <= index < @size()
-
-  @has_settled(index)
-}
-
 // Only a withdrawn item stops appearing, and it has no turn after the last change.
 pub proof fn Source.has_item_for(self, index: Int, occurrence: Int) {
   require 0 <= index < @size(), occurrence == 0 or (occurrence > 0 and @when_exhausted is :repeats)
@@ -192,11 +163,8 @@ pub proof fn Source.has_item_for(self, index: Int, occurrence: Int) {
   }
 
   lap = @laps.debut(index) + occurrence
-  @withdrawals.goes_on_skipping(lap, lap, index)
   if @has(index, occurrence) {
-    @finds_lap(index, occurrence)
     @has_turn_in(lap, index)
-    @laps.follow_on(0)
     @counts_withdrawn(0)
     if @is_withdrawn(index) { @has_no_later_turn(lap, index) }
   }
@@ -212,10 +180,9 @@ pub proof fn Source.turns_are_apart(self, i: Int, m: Int, j: Int, n: Int) {
 
   first = @laps.debut(i) + m
   second = @laps.debut(j) + n
-  @finds_lap(i, m)
-  @finds_lap(j, n)
   @has_turn_in(first, i)
-  @laps.has_from_debut(i, second)
+
+  // Whichever comes first, by its lap and then its index, has the earlier turn.
   if first < second or (first == second and i < j) { @comes_before(first, i, second, j) }
   if second < first or (first == second and j < i) { @comes_before(second, j, first, i) }
 }
@@ -225,11 +192,7 @@ pub proof fn Source.debuts_in_time(self, index: Int) {
   require @has(index, 0)
   claim @turn_for(index, 0) < max(@changed_after, 1) + index
 
-  @has_settled(index)
-  @finds_lap(index, 0)
-  @has_turn_in(@laps.debut(index), index)
   @laps.are_apart(@laps.debut(index), @changed_in)
-  @laps.follow_on(0)
 }
 
 // A range of a lap that takes no turn has only withdrawn items.
@@ -238,9 +201,6 @@ proof fn Source.skips_only_withdrawn(self, lap: Int, from: Int, to: Int) {
   claim @has_withdrawn(from, to)
 
   @withdrawals.counts_range(lap, from, to)
-  prove every index in from..to { @withdrawals.skips(last_lap, index) } by {
-    @withdrawals.goes_on_skipping(lap, lap, index)
-  }
 }
 
 // The first turn is for the first item that isn't withdrawn.
@@ -249,7 +209,6 @@ pub proof fn Source.starts_in_order(self, index: Int, occurrence: Int) {
   claim @has_withdrawn(0, index)
 
   lap = @laps.debut(index) + occurrence
-  @finds_lap(index, occurrence)
   @has_turn_in(lap, index)
   @withdrawals.counts_item(lap, 0)
   @skips_only_withdrawn(lap, 0, index)
@@ -265,8 +224,6 @@ pub proof fn Source.goes_on_in_order(self, i: Int, m: Int, j: Int, n: Int) {
 
   first = @laps.debut(i) + m
   second = @laps.debut(j) + n
-  @finds_lap(i, m)
-  @finds_lap(j, n)
   @has_turn_in(first, i)
   @has_turn_in(second, j)
   @withdrawals.counts_item(first, i)
@@ -278,7 +235,6 @@ pub proof fn Source.goes_on_in_order(self, i: Int, m: Int, j: Int, n: Int) {
     @laps.are_apart(first, second)
     @withdrawals.counts_item(second, 0)
     @skips_only_withdrawn(second, 0, j)
-    @has_settled(0)
     @fills_lap(first)
     if first < @changed_in {
       @laps.are_apart(first, @changed_in)
@@ -296,7 +252,6 @@ pub proof fn Source.is_next_appearance(self, index: Int, times: Int, occurrence:
   require not @has(index, times) or @turn_for(index, times) >= @turn_for(index, occurrence)
   claim occurrence == times
 
-  @withdrawals.goes_on_skipping(@laps.debut(index) + times, @laps.debut(index) + occurrence, index)
   if occurrence < times { @turns_are_apart(index, occurrence, index, times - 1) }
   if occurrence > times { @turns_are_apart(index, times, index, occurrence) }
 }
@@ -312,21 +267,13 @@ pub proof fn Source.counts_item_turns(self, index: Int, occurrence: Int) {
   if @when_exhausted is not :repeats {
     @finds_lap(index, occurrence)
     @withdrawals.counts_item(0, index)
-    @laps.follow_on(0)
     @keeps_the_rest(index + 1, @size())
-    @fills_lap(0)
   }
 }
 
 pub proof fn Source.has_turn_for_each(self) {
   claim @when_exhausted is :repeats or @kept_from(0) <= @item_turns() <= @size()
   claim @size() > 0 or @item_turns() == 0
-
-  @has_settled(0)
-  @fills_lap(@changed_in)
-  @fills_lap(@changed_in + 1)
-  @withdrawals.counts_item(@changed_in, 0)
-  @withdrawals.keeps_fewer_later(@changed_in, @size())
 }
 
 pub proof fn Source.counts_first_turns(self) {
@@ -337,7 +284,6 @@ pub proof fn Source.counts_first_turns(self) {
   if @when_exhausted is not :repeats {
     @withdrawals.counts_item(0, 0)
     @keeps_the_rest(0, @size())
-    @fills_lap(0)
   }
 }
 
@@ -348,9 +294,6 @@ proof fn Source.keeps_the_rest(self, from: Int, to: Int) {
   decreases to - from
 
   if from < to {
-    @has_settled(from)
-    @laps.follow_on(0)
-    @withdrawals.goes_on_skipping(0, 0, from)
     @withdrawals.counts_item(0, from)
     @withdrawals.counts_item(last_lap, from)
     @keeps_the_rest(from + 1, to)

@@ -18,7 +18,6 @@ pub proof fn Layout.counts_withdrawn(self, source: Int, index: Int) {
 
   @counts_kept(source, 0)
   @sources[source].counts_withdrawn(0)
-  if @is_withdrawn(source, index) { @sources[source].withdraws_own_items(index) }
 }
 
 proof fn Layout.counts_kept(self, source: Int, index: Int) {
@@ -43,7 +42,6 @@ proof fn Layout.counts_stock(self, source: Int) {
     @counts_turns(@frozen_size, source)
     @history.counts_at_least_start(@frozen_size, source, @frozen_places(source))
     @showed_last_turn(@frozen_size, source)
-    @counts_kept(source, @next_index(@frozen_size, source))
     if @last_shown_before(@frozen_size, source) is some(last) {
       own.counts_item_turns(last.index, last.occurrence)
     } else {

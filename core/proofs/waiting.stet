@@ -30,9 +30,6 @@ pub proof fn Layout.starts_fairly(self, source: Int, gap: Int) {
   claim @is_fair_since(self, self, source, gap)
 
   @counts_as_present(source)
-  prove every other, count in @shown_before_round { count <= @frozen_places(other) } by {
-    @counts_as_present(other)
-  }
 }
 
 pub proof fn Layout.has_not_waited_long(self, start: Layout, first: Layout, source: Int, gap: Int) {
@@ -176,9 +173,6 @@ pub proof fn Layout.reweaves_fairly(
       waited = first.frozen_turns() - start.frozen_turns()
       before.snapshot().hands_on_in_time(first.snapshot(), @snapshot(), source, gap, waited)
     } else {
-      prove @keeps_place_of(before)
-      prove before.snapshot().follows(first.snapshot(), source)
-      prove @has_turns_left(source)
       @still_follows(before, first, source)
     }
   }
@@ -248,7 +242,6 @@ proof fn Layout.counts_as_present(self, source: Int) {
   @history.counts_by_latest(@frozen_size, source)
   count = @history.shown_at_start(source)
     + @history.latest_plan().count_before(@frozen_size - @history.latest_start(), source)
-  @is_only_count(@frozen_size, source, count)
   @history.counts_at_least_start(@frozen_size, source, count)
 }
 

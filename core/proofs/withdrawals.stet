@@ -20,8 +20,6 @@ pub spec fn Withdrawals.kept(self, lap: Int, index: Int) -> Int {
 pub proof fn Withdrawals.counts_item(self, lap: Int, index: Int) {
   claim @kept(lap, 0) == 0
   claim @kept(lap, index + 1) == @kept(lap, index) + if @skips(lap, index) { 0 } else { 1 }
-
-  skips_once(@gaps, lap, index)
 }
 
 pub proof fn Withdrawals.counts_range(self, lap: Int, from: Int, to: Int) {
@@ -63,19 +61,6 @@ pub proof fn Withdrawals.keeps_as(self, lap: Int, other: Withdrawals, other_lap:
   other.keeps_no_more(other_lap, self, lap, to)
 }
 
-pub proof fn Withdrawals.keeps_fewer_later(self, lap: Int, to: Int) {
-  require to >= 0
-  claim @kept(lap + 1, to) <= @kept(lap, to)
-
-  @keeps_no_more(lap + 1, self, lap, to)
-}
-
-pub proof fn Withdrawals.goes_on_skipping(self, lap: Int, later: Int, index: Int) {
-  claim if @skips(lap, index) {
-    @skips(last_lap, index) and (later < lap or @skips(later, index))
-  }
-}
-
 spec fn Gap.skips(self, lap: Int, index: Int) -> Bool { @from <= index < @to and @lap <= lap }
 
 spec fn skips_in(gaps: [Gap], lap: Int, index: Int) -> Bool {
@@ -97,34 +82,4 @@ spec fn are_in_order(gaps: [Gap]) -> Bool {
   every j in 0..gaps.size {
     every i in 0..j { gaps[i].to <= gaps[j].from }
   }
-}
-
-proof fn skips_once(gaps: [Gap], lap: Int, index: Int) {
-  require are_in_order(gaps)
-  claim skipped_before(gaps, lap, 0) == 0
-  claim skipped_before(gaps, lap, index + 1)
-    == skipped_before(gaps, lap, index) + if skips_in(gaps, lap, index) { 1 } else { 0 }
-
-  if gaps.size > 0 { skips_once(gaps[..gaps.size - 1], lap, index) }
-}
-
-proof fn skips_none_after(gaps: [Gap], at: Int, lap: Int, index: Int) {
-  require are_in_order(gaps), 0 <= at < gaps.size, index <= gaps[at].from
-  claim skipped_before(gaps, lap, index) == skipped_before(gaps[..at], lap, index)
-
-  if at < gaps.size - 1 { skips_none_after(gaps[..gaps.size - 1], at, lap, index) }
-}
-
-proof fn skips_more_after(gaps: [Gap], at: Int, lap: Int, index: Int) {
-  require 0 <= at <= gaps.size
-  claim skipped_before(gaps, lap, index) >= skipped_before(gaps[..at], lap, index)
-
-  if at < gaps.size { skips_more_after(gaps[..gaps.size - 1], at, lap, index) }
-}
-
-proof fn skips_all_before(gaps: [Gap], lap: Int, index: Int) {
-  require every gap in gaps { gap.lap > lap or gap.to <= index }
-  claim skipped_before(gaps, lap, index) == skipped_before(gaps, lap, Size.largest())
-
-  if gaps.size > 0 { skips_all_before(gaps[..gaps.size - 1], lap, index) }
 }
