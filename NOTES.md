@@ -1,14 +1,14 @@
 # Notes
 
 ## Open questions about the spec
-- **Does a repeating list count toward the waits if all its items are withdrawn before its first turn under a ratio?** The ticket that added withdrawals only says that an item which was never frozen counts as if it had never been there. So here the list still counts if one of those items had been frozen in an earlier lap, as a list does that runs out partway. Leaving it out would shift the other lists' turns a little at the next change of ratio.
+- **Does a list count toward the waits if its items are all withdrawn while it has dropped out, and it's then set to repeat?** It wasn't "going to repeat" them when they were withdrawn. But a later ratio "goes by the choice then in force", so here it counts, just as if it had been set to repeat first. Leaving it out would shift the other lists' turns a little at the next change of ratio.
 
 ## Rules that must always hold
 1. Each list's items appear in their own order, and none is skipped unless it's withdrawn.
-2. Each item appears exactly once, unless its list repeats, it was withdrawn before it was frozen, or the feed ends or is cut off at 2^56 positions before it.
+2. Each item appears exactly once, unless its list repeats or had started again in the frozen part, it was withdrawn before it was frozen, or the feed ends or is cut off at 2^56 positions before it.
 3. Translating a position to its source and back gives the same position, and so does the other way round.
-4. What has been frozen never changes, whatever is appended or withdrawn and whichever pattern is set.
-5. The feed follows its pattern, and a list that runs out drops out, repeats or ends the feed, as its owner chose.
+4. What has been frozen never changes, whatever is appended or withdrawn, and whichever pattern or choice of what a list does when it runs out is set.
+5. The feed follows its pattern. Past the frozen part, a list that runs out drops out, repeats or ends the feed, as its owner last chose.
 6. Finding a position doesn't generate the positions before it.
 7. A valid call is accepted. Any other fails with a `Problem`, and changes nothing.
 8. A page has the same items as `get` gives, from the feed's start up to its end.
@@ -18,6 +18,7 @@
 12. Withdrawing loses no other item and leaves no hole: each turn shows its list's next item that isn't withdrawn. No position moves before the first one that loses its item.
 13. Withdrawing renumbers nothing. A list's size and contents include its withdrawn items.
 14. Time and memory may grow with the number of withdrawals, but not with the length of a range or how far along a position is.
+15. A new choice for a list moves no position before that list next runs out, and leaves its size, indexes and withdrawals as they are.
 
 ## Other rules
 - The feed's end wins over "exactly once": the other lists' remaining items have no position until the list that ended it gets more. The end comes at the first turn that its list can't fill, so items that arrive late continue the feed as if they had always been there.
@@ -29,6 +30,8 @@
 - When one ratio replaces another, a list that's in both starts with what was left of its wait, as a fraction of its gap, and any other starts with ½. Each turn of the old ratio, up to the last frozen one, takes w / W of a gap off every list's wait, and a list's own turn adds a gap. What's left is kept between 0 and just under a gap.
 - A list neither makes up for a late turn nor pays back an early one, even though its rate can then be off.
 - A turn that was passed over counts for that too. But a list that has had nothing to show since the old ratio was set is left out of W, and its turns take nothing off any wait. For this, an item that was withdrawn before it was ever frozen counts as if it had never been there.
+- A new ratio goes by the choice then in force to decide whether a list has had nothing to show, whatever was chosen in between. A list that ends the feed always counts, and so does one that has a frozen position under the old ratio.
+- A repeating list whose items are all withdrawn before its first turn under a ratio still counts, if one that it was going to repeat had been frozen. So does a list that has stopped repeating, if that item was in the rest of its lap.
 - Waits count in 2^-62 of a gap. The time that the turns stand for is rounded up to 2^-62 of a round, so rounding never lengthens a wait.
 - If a list started the old ratio's round with no wait, and hasn't yet had its turn in it, then the turns take nothing off the waits. They're counted at the first change of ratio that finds no such list. That keeps other lists from becoming due and going first.
 - A list that's named twice in a ratio gets both shares. A run or a share has to be at least 1, and a period at least 2.
@@ -38,9 +41,11 @@
 - A repeating list skips a withdrawn item in the rest of its lap, and in every later lap. `occurrence` counts only the times that an item has really appeared.
 - A withdrawal is refused for an unknown list, a negative index or count, or a range that goes past the list's end, even an empty one. Otherwise a count of 0 is fine, and so are items that are already withdrawn, which count once.
 - An item that doesn't exist isn't withdrawn, and an unknown list has no count of withdrawn items.
-- After an append or a withdrawal, the round carries on from just after its last frozen item. A list that had dropped out rejoins at its next turn, and doesn't make up the ones that it missed.
+- After an append, a withdrawal or a new choice, the round carries on from just after its last frozen item. A list that had dropped out rejoins at its next turn, and doesn't make up the ones that it missed.
 - A repeating list's new items join the lap that it was in at the end of the frozen part, so they come before it starts again.
 - A new cycle starts from its first turn, just after the frozen part, and so does a ratio that replaces a cycle. A cycle with the same runs as before, or a ratio with shares in the same proportion, carries on where it was, whatever happens to each `with_every`.
 - `with_every` counts places from the start of the feed, even if it's set later.
 - Freezing fewer positions than are already frozen does nothing, and freezing more than the feed has is refused.
-- A feed's lists, and what each does when it runs out, are fixed when it's made. A list may start empty.
+- A feed's lists are fixed when it's made. A list may start empty.
+- Any choice of what a list does when it runs out can replace any other. The list goes on from its last frozen item, so one that stops repeating finishes the lap that it's in, with any items that are appended later. One that had dropped out, and now repeats or ends the feed, does so at its next turn.
+- Giving a list the choice that it already has changes nothing. A choice is refused only for an unknown list.
