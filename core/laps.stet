@@ -1,5 +1,5 @@
 // A list's laps, one after another: how many items the list had in each, and how many turns it
-// took. Only a list that repeats gets to a second lap.
+// took. Only a list that repeats starts another lap.
 
 part proofs/laps
 
@@ -25,12 +25,6 @@ pub fn Laps.new(size: Size) -> Laps {
 
 // Returns the number of items that the list has by now.
 pub fn Laps.size(self) -> Size { @stretches[@stretches.size - 1].size }
-
-pub fn Laps.turns_in_first(self) -> Size {
-  claim result == @turns_in(0)
-
-  @stretches[0].turns
-}
 
 // Returns the number of turns in each lap, once the changes so far are past.
 pub fn Laps.steady_turns(self) -> Size {

@@ -21,20 +21,22 @@ pub type Source {
   pub readonly when_exhausted: WhenExhausted,
   laps: Laps,
   withdrawals: Withdrawals,
-  // How many turns it had taken when it last grew or had items withdrawn.
+  // How many turns it had taken when it was last changed.
   pub readonly changed_after: Size = 0,
-  // Only the proofs need this: the lap that the last of those turns was in.
+  // How many it has taken once it finishes the lap that the last of those was in, up to 2^56.
+  lap_end: Size,
+  // Only the proofs need this: which lap that is.
   changed_in: ProofOnly<Size> = proof_only(0),
 }
   claim is_settled(@laps, @withdrawals, @changed_in, @changed_after)
-  claim @when_exhausted is :repeats or (@changed_in == 0 and @changed_after <= @laps.turns_in(0))
+  claim @lap_end == min(@laps.start(@changed_in) + @laps.turns_in(@changed_in), Size.largest())
   claim @laps.steady_turns() <= @laps.size() and @laps.turns_in(0) <= @laps.size()
 
 pub fn Source.new(size: Size, when_exhausted: WhenExhausted) -> Source {
   claim result.size() == size and result.when_exhausted == when_exhausted
   claim result.changed_after == 0 and every index: Int { not result.is_withdrawn(index) }
 
-  Source { when_exhausted, laps: Laps.new(size), withdrawals: Withdrawals.new() }
+  Source { when_exhausted, laps: Laps.new(size), withdrawals: Withdrawals.new(), lap_end: size }
 }
 
 pub fn Source.size(self) -> Size { @laps.size() }
@@ -59,10 +61,9 @@ pub fn Source.repeats_any_of(self, shown: Size) -> Bool {
   @when_exhausted is :repeats and @turn_of(first) is some(turn) and turn < shown
 }
 
-// Returns how many turns it has items for.
+// Returns how many turns it has items for. Unless it repeats, those end with its lap.
 pub fn Source.item_turns(self) -> Size {
-  if @when_exhausted is not :repeats { return @laps.turns_in_first() }
-  if @laps.steady_turns() > 0 { Size.largest() } else { @changed_after }
+  if @when_exhausted is :repeats and @laps.steady_turns() > 0 { Size.largest() } else { @lap_end }
 }
 
 // Returns how many turns it takes. One that ends the feed takes an extra one, which marks the end.
@@ -75,6 +76,7 @@ pub fn Source.supply(self) -> Size {
 pub fn Source.grow(edit self, count: Size, shown: Size) {
   require count <= Size.largest() - @size()
   proved require @changed_after <= shown <= @item_turns()
+  claim @when_exhausted == old @when_exhausted
   claim @size() == (old self).size() + count and @goes_on_from(old self, shown)
   claim every index: Int { @is_withdrawn(index) == (old self).is_withdrawn(index) }
   claim @item_turns() >= (old self).item_turns()
@@ -87,12 +89,25 @@ pub fn Source.grow(edit self, count: Size, shown: Size) {
 // Withdraws the items from `from` up to `to`, after `shown` turns.
 pub fn Source.withdraw(edit self, from: Size, to: Size, shown: Size) {
   proved require to <= @size() and @changed_after <= shown <= @item_turns()
+  claim @when_exhausted == old @when_exhausted
   claim @size() == (old self).size() and @goes_on_from(old self, shown)
   claim every index: Int {
     @is_withdrawn(index) == ((old self).is_withdrawn(index) or from <= index < to)
   }
 
   @change(@size(), from, to, shown)
+}
+
+// Has the list do something else when it next runs out, after `shown` turns.
+pub fn Source.set_when_exhausted(edit self, when_exhausted: WhenExhausted, shown: Size) {
+  proved require @changed_after <= shown <= @item_turns()
+  claim @when_exhausted == when_exhausted
+  claim @size() == (old self).size() and @goes_on_from(old self, shown)
+  claim every index: Int { @is_withdrawn(index) == (old self).is_withdrawn(index) }
+
+  // This finds the lap that it's in by now.
+  @change(@size(), from: 0, to: 0, shown)
+  @when_exhausted = when_exhausted
 }
 
 pub fn Source.showing_at(self, turn: Size) -> Showing {
@@ -112,19 +127,18 @@ pub fn Source.turn_of(self, showing: Showing) -> Size? {
   claim if result is some(number) { number == due and number < @item_turns() }
 
   if showing.index >= @size() { return none }
-  if showing.occurrence > 0 and @when_exhausted is not :repeats { return none }
   lap = @laps.first_with(showing.index) + showing.occurrence
   if @withdrawals.is_skipped(lap, showing.index) { return none }
   turn = @laps.start_of(lap) + @withdrawals.kept_before(lap, showing.index)
   proof @has_item_for(showing.index, showing.occurrence)
-  if turn < Size.largest() { Size(turn) } else { none }
+  if turn < @item_turns() { Size(turn) } else { none }
 }
 
 fn Source.lap_and_index(self, turn: Size) -> (Size, Size) {
   proved require turn < @item_turns()
   claim @is_in_lap(result.0, result.1) and @turn_in(result.0, result.1) == turn
   claim result.0 <= @laps.start(result.0) <= turn < @laps.start(result.0) + @laps.turns_in(result.0)
-  claim result.0 == 0 or @when_exhausted is :repeats
+  claim result.0 <= @changed_in or @when_exhausted is :repeats
 
   proof @has_lap_for(turn)
   found = @laps.lap_with(turn)
@@ -141,6 +155,7 @@ fn Source.lap_and_index(self, turn: Size) -> (Size, Size) {
 // Gives the list a size and withdraws a range, leaving its first `shown` turns as they were.
 fn Source.change(edit self, size: Size, from: Size, to: Size, shown: Size) {
   proved require to <= @size() <= size and @changed_after <= shown <= @item_turns()
+  claim @when_exhausted == old @when_exhausted
   claim @size() == size and @goes_on_from(old self, shown)
   claim every index: Int {
     @is_withdrawn(index) == ((old self).is_withdrawn(index) or from <= index < to)
@@ -165,6 +180,7 @@ fn Source.change(edit self, size: Size, from: Size, to: Size, shown: Size) {
   later_turns = @withdrawals.kept_before(lap + 1, size)
   @laps.change(lap, size, turns, later_turns)
   @changed_after = shown
+  @lap_end = Size(min(@laps.start_of(lap) + turns, Size.largest()))
   @changed_in = proof_only(lap)
   proof stays_settled(before, @laps, @withdrawals, lap, next, from, to, shown)
   proof change_keeps_turns(before, self, next, from, to)

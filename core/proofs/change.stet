@@ -1,12 +1,10 @@
-// Shows that growing a list, or withdrawing items from it, doesn't change its earlier turns.
+// Shows that no change to a list alters its earlier turns.
 
 part of source
 
 // Whether this is what a list has become by a change after `shown` turns.
 pub spec fn Source.goes_on_from(self, before: Source, shown: Int) -> Bool {
-  @when_exhausted == before.when_exhausted
-    and @changed_after == shown <= @item_turns()
-    and @keeps_turns_of(before, shown)
+  @changed_after == shown <= @item_turns() and @keeps_turns_of(before, shown)
 }
 
 // Whether each showing that was due on the first `shown` turns still is.

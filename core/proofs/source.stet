@@ -5,7 +5,8 @@ part of source
 // Whether the list has an item at this index, and may show it this many times over.
 pub spec fn Source.has(self, index: Int, occurrence: Int) -> Bool {
   0 <= index < @size()
-    and (occurrence == 0 or (occurrence > 0 and @when_exhausted is :repeats))
+    and occurrence >= 0
+    and (@laps.debut(index) + occurrence <= @changed_in or @when_exhausted is :repeats)
     and not @withdrawals.skips(@laps.debut(index) + occurrence, index)
 }
 
