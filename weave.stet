@@ -182,6 +182,22 @@ pub fn Feed.withdraw(edit self, source: Int, index: Int, count: Int) fails Probl
   @layout.withdraw(source, index, count)
 }
 
+// Changes what a list does when it next runs out, and reweaves what isn't frozen. The list goes on
+// from its last frozen item, so one that stops repeating finishes its lap.
+pub fn Feed.set_when_exhausted(edit self, source: Int, when_exhausted: WhenExhausted)
+    fails Problem {
+  claim terminates
+  claim succeeds == ((old self).items(source) is not none)
+  claim if fails or (old @layout).extent(source)?.when_exhausted == when_exhausted {
+    identical(self, old self)
+  }
+
+  claim if succeeds { @layout.extent(source)?.when_exhausted == when_exhausted }
+  claim identical(@lists, old @lists) and @layout.differs_in_choice_from(old @layout, source)
+
+  @layout.set_when_exhausted(source, when_exhausted)
+}
+
 // Reweaves what isn't frozen by another pattern. The same runs, or shares in the same proportion,
 // carry on. If one ratio replaces another, each list keeps the part of its wait that it has served.
 // Any other cycle or ratio starts from its first turn.

@@ -27,7 +27,7 @@ import ./wait {
 pub data Extent { size: Int, when_exhausted: WhenExhausted = :drops_out }
 
 // Where the item at some position comes from: a list, and an index in it. `occurrence` counts the
-// times that the item has appeared earlier in the feed, so it's 0 unless the list repeats.
+// times that the item has appeared earlier in the feed, so it's 0 until the list starts again.
 pub data Origin { source: Int, index: Int, occurrence: Int = 0 }
 
 // The positions of a feed without its items, for lists that are kept elsewhere.
@@ -252,6 +252,35 @@ pub fn Layout.withdraw(edit self, source: Int, index: Int, count: Int) fails Pro
   // Only items that were never frozen count as if they had never been there.
   if @sources[source].repeats_any_of(shown[source]) { @shown_before_round[source] = 0 }
   @sources[source].withdraw(index, index + count, shown[source])
+  @history.hand_over(@frozen_size, shown, plan_for(@schedule, @sources, shown, missed))
+  @end = end_of(@history, @sources)
+  @resumed_after = proof_only(before.cursor_at(@frozen_size))
+  proof @locates_as(before)
+  proof @resumes_at_start()
+}
+
+// Changes what a list does when it next runs out, and reweaves what isn't frozen. The list goes on
+// from its last frozen item, so one that stops repeating finishes its lap.
+pub fn Layout.set_when_exhausted(edit self, source: Int, when_exhausted: WhenExhausted)
+    fails Problem {
+  claim succeeds == ((old self).extent(source) is not none)
+  claim if fails or (old self).extent(source)?.when_exhausted == when_exhausted {
+    identical(self, old self)
+  }
+
+  claim if succeeds { @extent(source)?.when_exhausted == when_exhausted }
+  claim @differs_in_choice_from(old self, source)
+
+  if not 0 <= source < @sources.size { fail :unknown_source(source) }
+  if when_exhausted == @sources[source].when_exhausted { return }
+
+  spec before = self
+  shown = @history.shown_before(@frozen_size)
+  missed = @history.missed_at(@frozen_size)
+  proof shown_items_exist(self, shown)
+  proof @shown_adds_up(shown)
+  proof @hands_over_round(missed)
+  @sources[source].set_when_exhausted(when_exhausted, shown[source])
   @history.hand_over(@frozen_size, shown, plan_for(@schedule, @sources, shown, missed))
   @end = end_of(@history, @sources)
   @resumed_after = proof_only(before.cursor_at(@frozen_size))

@@ -2,29 +2,7 @@
 
 import weave { Extent, Feed, Layout, Origin, Pattern, Source }
 
-const a = 0
-const b = 1
-const c = 2
-
-fn dropping(size: Size) -> Extent { Extent { size } }
-fn repeating(size: Size) -> Extent { Extent { size, when_exhausted: :repeats } }
-fn ending(size: Size) -> Extent { Extent { size, when_exhausted: :ends_feed } }
-
-// Writes each item as its list's letter and its index, with a ' for each earlier appearance.
-fn shown(layout: Layout, from: Int = 0, to: Int = 100) -> Text {
-  var words = List<Text>()
-  for position in from..to {
-    origin = layout.locate(position) else break
-    expect layout.position_of(origin) == position
-    words.push("{["a", "b", "c"][origin.source]}{origin.index}{"'".repeat(origin.occurrence)}")
-  }
-
-  words.join(" ")
-}
-
-fn position(layout: Layout, source: Int, index: Int, occurrence: Int = 0) -> Size? {
-  layout.position_of(Origin { source, index, occurrence })
-}
+import ./helpers { a, b, c, dropping, ending, position, repeating, shown }
 
 fn three_to_one(first: Size, second: Size) -> Layout {
   Layout.new([dropping(first), dropping(second)], Pattern.cycle([(a, 3), (b, 1)]))

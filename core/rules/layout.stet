@@ -188,6 +188,20 @@ pub spec fn Layout.carries_on_from(self, before: Layout) -> Bool {
     and every source, list in @waits() { list.is_present or not before.waits()[source].is_present }
 }
 
+// Whether all that has changed is what one list does when it runs out.
+pub spec fn Layout.differs_in_choice_from(self, before: Layout, source: Int) -> Bool {
+  @frozen() == before.frozen()
+    and (every position in 0..@frozen() { @locate(position) == before.locate(position) })
+    and @source_count() == before.source_count()
+    and (every other in 0..@source_count() {
+      @size_of(other) == before.size_of(other)
+        and (other == source or @extent(other) == before.extent(other))
+    })
+    and @has_withdrawals_of(before)
+    and @pattern_in_force() == before.pattern_in_force()
+    and @keeps_place_of(before)
+}
+
 // Whether a list takes its turn, if it has one at this position, or is passed over.
 pub spec fn Layout.takes_turns(self, position: Int, source: Int) -> Bool {
   @places_before(position, source) < @stock_of(source)

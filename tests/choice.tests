@@ -1,0 +1,131 @@
+// What happens when a list is given a new choice of what to do when it runs out.
+
+import weave { Extent, Feed, Layout, Origin, Pattern, Source, WhenExhausted }
+
+import ./helpers { a, b, c, dropping, ending, position, repeating, shown }
+
+fn runs(first: Int, second: Int) -> Pattern { Pattern.cycle([(a, first), (b, second)]) }
+
+test "a list that ended the feed can drop out, and end it again" {
+  var layout = Layout.new([dropping(9), ending(1)], runs(3, 1))
+  expect shown(layout) == "a0 a1 a2 b0 a3 a4 a5" and layout.size() == 7
+  layout.freeze(7)
+  layout.set_when_exhausted(b, :drops_out)
+  expect shown(layout) == "a0 a1 a2 b0 a3 a4 a5 a6 a7 a8" and layout.size() == 10
+  expect layout.extent(b) == Extent { size: 1, when_exhausted: :drops_out }
+
+  layout.set_when_exhausted(b, :ends_feed)
+  expect layout.size() == 7
+  layout.set_when_exhausted(b, :drops_out)
+  expect layout.size() == 10
+}
+
+test "a choice that's refused, or that the list already has, changes nothing" {
+  var layout = Layout.new([dropping(9), ending(1)], runs(3, 1))
+  layout.freeze(7)
+  layout.set_when_exhausted(b, :drops_out)
+  unknown = each(c, -1)
+  expect layout.set_when_exhausted(unknown, each(WhenExhausted.all)) fails :unknown_source(unknown)
+  layout.set_when_exhausted(b, :drops_out)
+  expect shown(layout) == "a0 a1 a2 b0 a3 a4 a5 a6 a7 a8" and layout.size() == 10
+  expect layout.extent(a) == dropping(9) and layout.extent(b) == dropping(1)
+}
+
+test "a list that had dropped out ends the feed at its next turn" {
+  var layout = Layout.new([dropping(8), dropping(1)], runs(2, 1))
+  layout.freeze(6)
+  layout.set_when_exhausted(b, :ends_feed)
+  expect shown(layout) == "a0 a1 b0 a2 a3 a4 a5" and layout.size() == 7
+  expect position(layout, a, 6) is none
+  layout.grow(b, 1)
+  expect shown(layout) == "a0 a1 b0 a2 a3 a4 a5 b1 a6 a7" and layout.size() == 10
+}
+
+test "a list that had dropped out repeats from its next turn" {
+  var layout = Layout.new([dropping(8), dropping(1)], runs(2, 1))
+  layout.freeze(6)
+  layout.set_when_exhausted(b, :repeats)
+  expect shown(layout, 0, 12) == "a0 a1 b0 a2 a3 a4 a5 b0' a6 a7 b0'' b0'''"
+  expect layout.size() is none
+}
+
+test "a list with fixed places keeps them, whatever is chosen" {
+  var layout = Layout.new([dropping(8), repeating(3)], Pattern.cycle([(a, 1)]).with_every(3, b))
+  layout.freeze(4)
+  layout.set_when_exhausted(b, :drops_out)
+  expect shown(layout) == "a0 a1 b0 a2 a3 b1 a4 a5 b2 a6 a7" and layout.size() == 11
+  layout.set_when_exhausted(a, :ends_feed)
+  layout.set_when_exhausted(b, :repeats)
+  layout.grow(a, 1)
+  expect shown(layout) == "a0 a1 b0 a2 a3 b1 a4 a5 b2 a6 a7 b0' a8" and layout.size() == 13
+}
+
+test "a list that's set to repeat skips what was withdrawn, and shows new items first" {
+  var layout = Layout.new([dropping(9), dropping(3)], runs(1, 1))
+  layout.freeze(2)
+  layout.withdraw(b, 0, 2)
+  layout.freeze(6)
+  layout.set_when_exhausted(b, :repeats)
+  layout.grow(b, 1)
+  expect shown(layout, 0, 13) == "a0 b0 a1 b2 a2 a3 b3 a4 b2' a5 b3' a6 b2''"
+  expect position(layout, b, 0, 1) is none and layout.withdrawn_count(b) == 2
+}
+
+test "a list that stops repeating finishes its lap" {
+  var layout = Layout.new([dropping(9), repeating(3)], runs(1, 1))
+  layout.freeze(8)
+  layout.set_when_exhausted(b, :drops_out)
+  expect shown(layout, 6) == "a3 b0' a4 b1' a5 b2' a6 a7 a8" and layout.size() == 15
+  expect position(layout, b, 2, 1) == 11 and position(layout, b, 0, 2) is none
+  layout.set_when_exhausted(b, :ends_feed)
+  layout.withdraw(b, 1, 1)
+  layout.grow(b, 1)
+  expect shown(layout, 6) == "a3 b0' a4 b2' a5 b3 a6" and layout.size() == 13
+}
+
+test "a new choice loses no list the wait that it has served" {
+  var layout = Layout.new([ending(200), ending(20)], Pattern.ratio([(a, 99), (b, 1)]))
+  layout.freeze(25)
+  layout.set_when_exhausted(a, :drops_out)
+  layout.set_when_exhausted(b, :drops_out)
+  expect layout.size() == 220 and position(layout, b, 0) == 50 and position(layout, b, 1) == 150
+  layout.set_pattern(Pattern.ratio([(a, 39), (b, 1)]))
+  expect position(layout, b, 0) == 35 and position(layout, b, 1) == 75
+}
+
+test "a choice can be changed far along in the feed" {
+  var layout = Layout.new([dropping(1_000_000_000_000), ending(100_000_000_000)], runs(3, 1))
+  expect layout.size() == 400_000_000_003
+  layout.freeze(400_000_000_003)
+  layout.set_when_exhausted(b, :drops_out)
+  expect layout.size() == 1_100_000_000_000
+  expect layout.locate(400_000_000_003) == Origin { source: a, index: 300_000_000_003 }
+  layout.freeze(400_000_000_004)
+  layout.set_when_exhausted(b, :repeats)
+  expect position(layout, b, 0, 1) == 400_000_000_006
+  expect position(layout, b, 0, 2) == 800_000_000_006
+}
+
+test "a last lap may be cut off at the last position" {
+  most = Size.largest()
+  var layout = Layout.new([repeating(most - 2)], Pattern.cycle([(a, 1)]))
+  layout.freeze(each(most - 1, most))
+  layout.set_when_exhausted(a, each(WhenExhausted.drops_out, :ends_feed))
+  expect shown(layout, most - 2, most + 1) == "a0' a1'" and layout.size() is none
+  expect position(layout, a, 2, 1) is none
+}
+
+test "every article is shown once the pictures drop out after their last batch" {
+  sources: List<Source<Text>> = [
+    Source { items: List.filled_by(300, n => "a{n}") },
+    Source { items: List.filled_by(40, n => "p{n}"), when_exhausted: :ends_feed },
+  ]
+
+  var feed = Feed.new(sources, runs(3, 1))
+  seen = feed.page(0, 1000)
+  expect seen.size == 340 - 177
+  feed.freeze(seen.size)
+  expect feed.set_when_exhausted(c, :drops_out) fails :unknown_source(c)
+  feed.set_when_exhausted(b, :drops_out)
+  expect feed.page(0, 1000) == seen + List.filled_by(177, n => "a{123 + n}")
+}

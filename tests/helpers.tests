@@ -1,0 +1,27 @@
+// Short ways to make a layout and to read it.
+
+import weave { Extent, Layout, Origin }
+
+pub const a = 0
+pub const b = 1
+pub const c = 2
+
+pub fn dropping(size: Size) -> Extent { Extent { size } }
+pub fn repeating(size: Size) -> Extent { Extent { size, when_exhausted: :repeats } }
+pub fn ending(size: Size) -> Extent { Extent { size, when_exhausted: :ends_feed } }
+
+// Writes each item as its list's letter and its index, with a ' for each earlier appearance.
+pub fn shown(layout: Layout, from: Int = 0, to: Int = 100) -> Text {
+  var words = List<Text>()
+  for position in from..to {
+    origin = layout.locate(position) else break
+    expect layout.position_of(origin) == position
+    words.push("{["a", "b", "c"][origin.source]}{origin.index}{"'".repeat(origin.occurrence)}")
+  }
+
+  words.join(" ")
+}
+
+pub fn position(layout: Layout, source: Int, index: Int, occurrence: Int = 0) -> Size? {
+  layout.position_of(Origin { source, index, occurrence })
+}
