@@ -40,6 +40,8 @@ pub type Layout {
   // How many turns each list had taken when the cycle or ratio was set. One with a greater supply
   // has had something to show since. It's 0 if a withdrawal could have hidden that.
   shown_before_round: List<Size>,
+  // Whether a withdrawal since then has found the list with a frozen item that it could repeat.
+  could_repeat: List<Bool>,
   // Turns from before then that haven't yet been counted toward the lists' waits.
   uncounted: Size = 0,
   // Only the proofs need these: the pattern that was given last, the one that began its round, and
@@ -55,7 +57,7 @@ pub type Layout {
     @history.turns_in_round(at) == timetable.turns
   }
 
-  claim @shown_before_round.size == @sources.size
+  claim @shown_before_round.size == @could_repeat.size == @sources.size
     and every at, count in @shown_before_round { count <= @history.shown_at_start(at) }
 
   claim @uncounted + nearly_due(@schedule.first_waits()) <= @sources.size
@@ -94,6 +96,7 @@ pub fn Layout.new(extents: [Extent], pattern: Pattern) -> Layout fails Problem {
     history,
     frozen_size: 0,
     shown_before_round: zeros,
+    could_repeat: List.filled(zeros.size, false),
     pattern: proof_only(pattern),
     round: proof_only(pattern),
     resumed_after: proof_only(round_start()),
@@ -249,8 +252,10 @@ pub fn Layout.withdraw(edit self, source: Int, index: Int, count: Int) fails Pro
   proof @shown_adds_up(shown)
   proof @hands_over_round(missed)
 
-  // Only items that were never frozen count as if they had never been there.
-  if @sources[source].repeats_any_of(shown[source]) { @shown_before_round[source] = 0 }
+  // Only items that were never frozen count as if they had never been there. The rest of a lap was
+  // to be shown whatever the list's choice, and a later lap counts for as long as it repeats.
+  if @sources[source].is_partway_through_repeat(shown[source]) { @shown_before_round[source] = 0 }
+  if @sources[source].could_repeat(shown[source]) { @could_repeat[source] = true }
   @sources[source].withdraw(index, index + count, shown[source])
   @history.hand_over(@frozen_size, shown, plan_for(@schedule, @sources, shown, missed))
   @end = end_of(@history, @sources)
@@ -333,6 +338,7 @@ pub fn Layout.set_pattern(edit self, pattern: Pattern) fails Problem {
     }
 
     @shown_before_round = shown
+    @could_repeat = List.filled(shown.size, false)
   }
 
   @history.hand_over(@frozen_size, shown, plan_for(schedule, @sources, shown, missed))
@@ -361,7 +367,8 @@ fn Layout.progress(self) -> List<Progress> {
     share: @schedule.timetables[source].turns,
     first_wait: @schedule.timetables[source].first_wait() else half_wait,
     turns_over: missed[source],
-    is_present: @sources[source].supply() > @shown_before_round[source],
+    is_present: @sources[source].supply() > @shown_before_round[source]
+      or (@could_repeat[source] and @sources[source].when_exhausted is :repeats),
   })
 }
 

@@ -54,11 +54,19 @@ pub fn Source.keeps_any(self, from: Size, to: Size) -> Bool {
   @withdrawals.kept_before(last_lap, from) < @withdrawals.kept_before(last_lap, to)
 }
 
-// Whether it's going to repeat an item from its first `shown` turns.
-pub fn Source.repeats_any_of(self, shown: Size) -> Bool {
+// Whether it has an item to repeat from its first `shown` turns, whatever it does when it runs out.
+pub fn Source.could_repeat(self, shown: Size) -> Bool {
   proof @withdrawals.counts_range(last_lap, 0, Size.largest())
   first = Showing { index: @withdrawals.kept_after(last_lap, 0), occurrence: 0 }
-  @when_exhausted is :repeats and @turn_of(first) is some(turn) and turn < shown
+  @turn_of(first) is some(turn) and turn < shown
+}
+
+// Whether its first `shown` turns end partway through a lap whose next item has appeared before.
+pub fn Source.is_partway_through_repeat(self, shown: Size) -> Bool {
+  if shown >= @item_turns() { return false }
+  proof @has_lap_for(shown)
+  next = @laps.lap_with(shown)
+  next.lap > 0 and next.earlier > 0 and @showing_at(shown).occurrence > 0
 }
 
 // Returns how many turns it has items for. Unless it repeats, those end with its lap.

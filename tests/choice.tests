@@ -93,6 +93,55 @@ test "a new choice loses no list the wait that it has served" {
   expect position(layout, b, 0) == 35 and position(layout, b, 1) == 75
 }
 
+// Has c's first `turns` frozen, and then sets a ratio.
+fn ratio_after(extent: Extent, turns: Int) -> Layout {
+  var layout =
+    Layout.new([dropping(200), dropping(20), extent], Pattern.cycle([(c, turns), (a, 1), (b, 1)]))
+  layout.freeze(turns)
+  layout.set_pattern(Pattern.ratio([(a, 3), (b, 1), (c, 1)]))
+  layout
+}
+
+// Freezes a's first turn, which takes a fifth of a gap off b's wait, or a quarter if c is left out.
+fn counts_c(take start: Layout) -> Bool {
+  var layout = start
+  turns = layout.frozen()
+  layout.freeze(turns + 1)
+  layout.set_pattern(Pattern.ratio([(a, 99), (b, 1), (c, 1)]))
+  waited = (position(layout, b, 0) else panic("an item was lost")) - turns
+  expect waited == 30 or waited == 26
+  waited == 30
+}
+
+test "a later ratio goes by the choice then in force" {
+  var layout = ratio_after(Extent { size: 1, when_exhausted: each(WhenExhausted.all) }, 1)
+  last = each(WhenExhausted.all)
+  layout.set_when_exhausted(c, each(WhenExhausted.all))
+  layout.set_when_exhausted(c, last)
+  expect counts_c(layout) == (last is not :drops_out)
+}
+
+test "that holds for frozen items that are withdrawn, whatever the choice was at the time" {
+  var layout = ratio_after(Extent { size: 1, when_exhausted: each(WhenExhausted.all) }, 1)
+  last = each(WhenExhausted.all)
+  layout.withdraw(c, 0, 1)
+  layout.set_when_exhausted(c, each(WhenExhausted.all))
+  layout.set_when_exhausted(c, last)
+  expect counts_c(layout) == (last is not :drops_out)
+}
+
+test "a list that drops out counts if the rest of its lap had an item that was once frozen" {
+  // The rest of the lap has c1', or else just the new c2.
+  (turns, counts) = each((3, true), (4, false))
+  var layout = ratio_after(repeating(2), turns)
+  layout.grow(c, 1)
+  is_withdrawn_first = each(false, true)
+  if is_withdrawn_first { layout.withdraw(c, 0, 3) }
+  layout.set_when_exhausted(c, :drops_out)
+  layout.withdraw(c, 0, 3)
+  expect counts_c(layout) == counts
+}
+
 test "a choice can be changed far along in the feed" {
   var layout = Layout.new([dropping(1_000_000_000_000), ending(100_000_000_000)], runs(3, 1))
   expect layout.size() == 400_000_000_003

@@ -49,7 +49,11 @@ pub spec fn Layout.places_before_round(self, source: Int) -> Int {
 }
 
 spec fn Layout.is_present(self, source: Int) -> Bool {
-  (@sources.get(source)?.supply() else 0) > @places_before_round(source)
+  (@sources.get(source)?.supply() else 0) > @places_before_round(source) or @had_repeats(source)
+}
+
+spec fn Layout.had_repeats(self, source: Int) -> Bool {
+  (@could_repeat.get(source) else false) and @sources.get(source)?.when_exhausted == :repeats
 }
 
 spec fn Layout.turns_over(self, position: Int, source: Int) -> Int {
