@@ -90,8 +90,8 @@ fn Recipe.lowest_terms(self) -> List<Int> {
   List.filled_by(most_sources, source => if divisor == 0 { 0 } else { @share(source) / divisor })
 }
 
-// `shown` is the feed so far, and `cursor` is the next turn in the round. `spent` has the items
-// that could no longer be shown when the cycle or ratio was set.
+// `shown` is the feed so far, and `cursor` is the next turn in the round. When the cycle or ratio
+// was set, the feed had got to `round_began`, and the items in `gone` were already withdrawn.
 data Model {
   extents: List<Extent>,
   recipe: Recipe,
@@ -100,26 +100,27 @@ data Model {
   waits: [i128; most_sources] = new_waits,
   uncounted: Int = 0,
   withdrawn: Set<Item> = Set(),
-  spent: Set<Item> = Set(),
+  round_began: Int = 0,
+  gone: Set<Item> = Set(),
 }
 
 fn Model.start_round(edit self) {
   @cursor = 0
-  @spent = @withdrawn
-  for origin in @shown {
-    if @extents[origin.source].when_exhausted is not :repeats {
-      @spent.add((origin.source, origin.index))
-    }
-  }
+  @round_began = @shown.size
+  @gone = @withdrawn
 }
 
-// Whether a list has had something to show since the cycle or ratio was set. An item that was
-// withdrawn before it was ever frozen counts as if it had never been there.
+// Whether a list has had something to show since the cycle or ratio was set, going by the choice
+// that it has now. An item that was withdrawn before it was ever frozen counts as if it had never
+// been there.
 fn Model.is_present(self, source: Int) -> Bool {
   extent = @extents[source]
-  extent.when_exhausted is :ends_feed or items_of(source, 0, extent.size).any(item => {
+  if extent.when_exhausted is :ends_feed { return true }
+  if @shown[@round_began..].any(origin => origin.source == source) { return true }
+  from = if extent.when_exhausted is :repeats { 0 } else { @last_index(source) + 1 }
+  items_of(source, from, extent.size - from).any(item => {
     was_frozen = @shown.any(origin => (origin.source, origin.index) == item)
-    not @spent.has(item) and (was_frozen or not @withdrawn.has(item))
+    not @gone.has(item) and (was_frozen or not @withdrawn.has(item))
   })
 }
 
@@ -196,9 +197,12 @@ fn Model.takes_turns(self, source: Int) -> Bool {
 
 // Returns the list's next item that isn't withdrawn, or none if it has run out.
 fn Model.next_index(self, source: Int) -> Int? {
-  last = @shown.last_where(origin => origin.source == source)?.index else -1
-  if @first_kept(source, last + 1) is some(index) { return index }
+  if @first_kept(source, @last_index(source) + 1) is some(index) { return index }
   if @extents[source].when_exhausted is :repeats { @first_kept(source, 0) } else { none }
+}
+
+fn Model.last_index(self, source: Int) -> Int {
+  @shown.last_where(origin => origin.source == source)?.index else -1
 }
 
 fn Model.first_kept(self, source: Int, from: Int) -> Int? {
@@ -234,6 +238,7 @@ fn check_layout(layout: Layout, model: Model) {
 
   // Whatever the model hasn't shown is past the horizon, or isn't in the feed at all.
   for source, extent in model.extents {
+    expect layout.extent(source) == extent
     expect layout.withdrawn_count(source) == model.withdrawn.count(item => item.0 == source)
     for index in 0..=extent.size {
       is_withdrawn = model.withdrawn.has((source, index))
@@ -297,6 +302,8 @@ fn check_refusals(edit layout: Layout, edit feed: Feed<Item>, model: Model) {
     expect feed.append(unknown, items_of(unknown, 0, 1)) fails :unknown_source(unknown)
     expect layout.withdraw(unknown, 0, 0) fails :unknown_source(unknown)
     expect feed.withdraw(unknown, 0, 0) fails :unknown_source(unknown)
+    expect layout.set_when_exhausted(unknown, :repeats) fails :unknown_source(unknown)
+    expect feed.set_when_exhausted(unknown, :repeats) fails :unknown_source(unknown)
     pattern = model.recipe.pattern().with_every(2, unknown)
     expect layout.set_pattern(pattern) fails :unknown_source(unknown)
     expect feed.set_pattern(pattern) fails :unknown_source(unknown)
@@ -312,7 +319,13 @@ fn check_refusals(edit layout: Layout, edit feed: Feed<Item>, model: Model) {
 
 // `show` freezes some more positions, as many as there are. `withdraw` says how far from the end
 // of the list its range starts, and takes as many items as there are.
-type Step = show(Few) | grow(Pick, Few) | withdraw(Pick, Size, Few) | set_pattern(Draft) | refuse
+type Step =
+  | show(Few)
+  | grow(Pick, Few)
+  | withdraw(Pick, Size, Few)
+  | choose(Pick, WhenExhausted)
+  | set_pattern(Draft)
+  | refuse
 
 fn check_steps(extents: [Extent], draft: Draft, steps: [Step]) {
   recipe = draft.recipe(extents.size)
@@ -349,6 +362,20 @@ fn check_steps(extents: [Extent], draft: Draft, steps: [Step]) {
           if model.withdrawn.has((was[position].source, was[position].index)) { break }
           expect layout.locate(position) == was[position]
         }
+      }
+      :choose(pick, when_exhausted) => {
+        source = pick % extents.size
+        was = layout
+        layout.set_when_exhausted(source, when_exhausted)
+        feed.set_when_exhausted(source, when_exhausted)
+
+        // No position moves before the list next runs out, which is where it would end the feed.
+        model.extents[source].when_exhausted = :ends_feed
+        for position in 0..model.feed().size {
+          expect layout.locate(position) == was.locate(position)
+        }
+
+        model.extents[source].when_exhausted = when_exhausted
       }
       :set_pattern(next_draft) => {
         next = next_draft.recipe(extents.size)
@@ -418,9 +445,7 @@ test "a layout and a feed agree with the model while items keep being withdrawn"
   var rng = random.new(each(0..30))
   extents = List.filled_by(source_count, _ => Extent {
     size: rng.below(8),
-    when_exhausted: [WhenExhausted.drops_out, :drops_out, :repeats, :repeats, :ends_feed][rng.below(
-      5
-    )],
+    when_exhausted: random_choice(edit rng),
   })
 
   steps = List.filled_by(60, _ => match rng.below(10) {
@@ -434,6 +459,62 @@ test "a layout and a feed agree with the model while items keep being withdrawn"
   })
 
   check_steps(extents, random_draft(edit rng), steps)
+}
+
+// The lists are short, and little is frozen at a time, so many have no turn under a ratio.
+test "a layout and a feed agree with the model while the choices keep changing" {
+  source_count = each(1, 2, 3, 5)
+  is_always_ratio = each(false, true)
+  var rng = random.new(each(0..30))
+  extents = List.filled_by(source_count, _ => Extent {
+    size: rng.below(5),
+    when_exhausted: random_choice(edit rng),
+  })
+
+  steps = List.filled_by(100, _ => match rng.below(12) {
+    0 | 1 => {
+      draft = random_draft(edit rng)
+      Step.set_pattern(Draft { ..draft, is_ratio: draft.is_ratio or is_always_ratio })
+    }
+    2 => Step.grow(rng.below(source_count), rng.below(5))
+    3 | 4 => Step.withdraw(rng.below(source_count), rng.below(10), rng.below(8))
+    5..=7 => Step.choose(rng.below(source_count), random_choice(edit rng))
+    else => Step.show(rng.below(5))
+  })
+
+  check_steps(extents, random_draft(edit rng), steps)
+}
+
+// Random steps seldom withdraw the last of a list's items before its first turn under a ratio.
+test "a layout and a feed agree with the model on which lists a new ratio leaves out" {
+  var rng = random.new(each(0..40))
+  size = each(1, 2, 3)
+  from_end = each(1..=size)
+  extents = [Extent { size, when_exhausted: :repeats }, Extent { size: 60 }, Extent { size: 60 }]
+  drafts = List.filled_by(3, _ => {
+    Draft { ..random_draft(edit rng), is_ratio: true, roles: random_shares(edit rng) }
+  })
+
+  check_steps(extents, drafts[0], [
+    :show(each(0, 7)),
+    :show(rng.below(8)),
+    :set_pattern(drafts[1]),
+    :choose(0, random_choice(edit rng)),
+    :withdraw(0, from_end, size),
+    :choose(0, random_choice(edit rng)),
+    :show(1 + rng.below(3)),
+    :set_pattern(drafts[2]),
+  ])
+}
+
+fn random_shares(edit rng: random.Rng) -> [Role; most_sources] {
+  var roles = [Role.turns(1); most_sources]
+  for edit role in roles { role = :turns(1 + rng.below(5)) }
+  roles
+}
+
+fn random_choice(edit rng: random.Rng) -> WhenExhausted {
+  [WhenExhausted.drops_out, :drops_out, :repeats, :repeats, :ends_feed][rng.below(5)]
 }
 
 fn random_draft(edit rng: random.Rng) -> Draft {
