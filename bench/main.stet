@@ -26,9 +26,16 @@ fn measure(title: Str, take start: Layout) {
     if layout.position_of(origin) != position { panic("position {position} didn't come back") }
   }
 
-  trip = average(Clock.monotonic() - grown, rounds * 10)
+  translated = Clock.monotonic()
+  for round in 0..rounds {
+    layout.freeze(layout.frozen() + 1000)
+    layout.set_when_exhausted(0, if round % 2 == 0 { :repeats } else { :drops_out })
+  }
+
+  choice = average(Clock.monotonic() - translated, rounds)
+  trip = average(translated - grown, rounds * 10)
   change = average(grown - began, rounds)
-  Console.print("{title}: {trip} there and back, {change} to freeze and grow")
+  Console.print("{title}: {trip} there and back, {change} to freeze and grow, {choice} to choose")
 }
 
 // Withdraws ranges from all over the first list, and then measures what's left.

@@ -87,6 +87,7 @@ test "no call takes time in the square of the number of lists" {
   layout.freeze(middle + 1)
   layout.grow(count - 1, 1)
   layout.withdraw(0, 1, count - 1)
+  layout.set_when_exhausted(1, if when_exhausted is :repeats { :ends_feed } else { :repeats })
   layout.set_pattern(pattern)
   layout.set_pattern(Pattern.ratio(List.filled_by(count, source => (source, source % 5 + 1))))
   expect layout.locate(middle) == origin and layout.position_of(origin) == middle
@@ -109,4 +110,16 @@ test "a long session reads back as it was shown" {
   expect feed.page(0, Size.largest()) == shown
   expect shown.filter(item => item >= 0) == List.filled_by(50_000, at => at)
   for position, item in shown { expect (item < 0) == (position % 7 == 6) }
+}
+
+test "a list can stop repeating in each of ten thousand laps" {
+  var layout = Layout.new([Extent { size: 1_000_000 }], Pattern.cycle([(0, 1)]))
+  for lap in 0..10_000 {
+    layout.set_when_exhausted(0, :repeats)
+    layout.freeze(lap * 1_000_000 + 1)
+    layout.set_when_exhausted(0, :drops_out)
+    expect layout.size() == (lap + 1) * 1_000_000
+  }
+
+  expect layout.locate(5_000_000_007) == Origin { source: 0, index: 7, occurrence: 5000 }
 }
