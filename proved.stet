@@ -1,7 +1,7 @@
 // The package's rules, each stated by the calls that a user makes. This file is only here for its
 // proofs, and the package's users can't import it.
 
-import ./weave { Extent, Feed, Layout, Origin, Pattern, Slot }
+import ./weave { Extent, Feed, Layout, Origin, Pattern, Slot, WhenExhausted }
 
 // A feed answers as its layout does, so each rule below about a Layout holds of a Feed too.
 pub proof fn feed_goes_by_its_layout(feed: Feed<Text>, position: Int, origin: Origin) {
@@ -50,7 +50,7 @@ pub proof fn items_exist(layout: Layout, position: Int) {
   }
 }
 
-// An item is never at two positions, unless its list repeats.
+// An item is never at two positions, unless its list repeats or did so in the frozen part.
 pub proof fn nothing_is_shown_twice(layout: Layout, first: Int, second: Int) {
   claim if layout.locate(first) is some(a)
       and layout.locate(second) is some(b)
@@ -58,6 +58,12 @@ pub proof fn nothing_is_shown_twice(layout: Layout, first: Int, second: Int) {
     a.source != b.source
       or a.index != b.index
       or layout.extent(a.source)?.when_exhausted == :repeats
+      or layout.has_repeated(a.source)
+  }
+
+  if layout.locate(first) is some(a) and a.occurrence > 0 { layout.repeats_for_a_reason(first, a) }
+  if layout.locate(second) is some(b) and b.occurrence > 0 {
+    layout.repeats_for_a_reason(second, b)
   }
 }
 
@@ -83,19 +89,20 @@ pub proof fn items_keep_their_order(layout: Layout, source: Int, earlier: Int, l
 }
 
 // A list starts from its first item, and each of its positions has the item after its last one. It
-// skips only those that are withdrawn, and only a list that repeats goes back to its first. Past
-// the frozen part, it does so only after its last item. (A frozen lap may be shorter, from a time
-// when the list was.)
+// skips only those that are withdrawn, or goes back to show its first again. Past the frozen part,
+// only a list that repeats goes back, and only after its last item. (A frozen lap may be shorter,
+// from a time when the list was.)
 pub proof fn laps_keep_their_order(layout: Layout, position: Int, origin: Origin, extent: Extent) {
   require layout.locate(position) == origin, layout.extent(origin.source) == extent
 
   spec next = layout.next_index(position, origin.source)
   spec goes_on = next <= origin.index and layout.has_withdrawn(origin.source, next, origin.index)
-  spec starts_again =
-    extent.when_exhausted is :repeats and layout.has_withdrawn(origin.source, 0, origin.index)
+  spec starts_again = origin.occurrence > 0 and layout.has_withdrawn(origin.source, 0, origin.index)
   claim goes_on or starts_again
   claim if position >= layout.frozen() {
-    goes_on or layout.has_withdrawn(origin.source, next, extent.size)
+    goes_on
+      or (extent.when_exhausted is :repeats
+        and layout.has_withdrawn(origin.source, next, extent.size))
   }
 
   layout.shows_next_item(position, origin)
@@ -186,13 +193,13 @@ pub proof fn size_is_the_number_of_items(layout: Layout) {
   if layout.size() is not none { layout.stops_for_a_reason() }
 }
 
-// That's just the number of items, where none is withdrawn.
+// That's just the number of items, where none is withdrawn or has been repeated.
 pub proof fn stock_is_the_number_of_items(layout: Layout, source: Int) {
   require 0 <= source < layout.source_count(), not layout.repeats_items(source)
+  require not layout.has_repeated(source)
   claim if layout.withdrawn_count(source) == 0 { layout.stock_of(source) == layout.size_of(source) }
 
-  layout.counts_withdrawn(source, 0)
-  layout.has_whole_stock(source)
+  if layout.withdrawn_count(source) == 0 { layout.has_whole_stock(source) }
 }
 
 // A list that ends the feed does so only once it has shown all of its items that aren't withdrawn.
@@ -288,6 +295,7 @@ pub type Change =
   | freeze(Int)
   | append(Int, List<Text>)
   | withdraw(Int, Int, Int)
+  | choose(Int, WhenExhausted)
   | set_pattern(Pattern)
 
 // Whatever is done to a feed, and whether or not it's refused, a frozen position stays frozen, and
@@ -313,12 +321,18 @@ pub fn frozen_part_stays(edit feed: Feed<Text>, changes: [Change]) {
       :freeze(count) => feed.freeze(count) catch _ {}
       :append(source, items) => feed.append(source, items) catch _ {}
       :withdraw(source, index, count) => feed.withdraw(source, index, count) catch _ {}
+      :choose(source, choice) => feed.set_when_exhausted(source, choice) catch _ {}
       :set_pattern(pattern) => feed.set_pattern(pattern) catch _ {}
     }
   }
 }
 
-pub type Adjustment = freeze(Int) | grow(Int, Int) | withdraw(Int, Int, Int) | set_pattern(Pattern)
+pub type Adjustment =
+  | freeze(Int)
+  | grow(Int, Int)
+  | withdraw(Int, Int, Int)
+  | choose(Int, WhenExhausted)
+  | set_pattern(Pattern)
 
 // Whatever is done afterward, a withdrawn item stays withdrawn, and never appears past what was
 // frozen at the time.
@@ -340,6 +354,7 @@ pub fn withdrawn_item_stays_out(
       :freeze(count) => layout.freeze(count) catch _ {}
       :grow(grown, count) => layout.grow(grown, count) catch _ {}
       :withdraw(other, first, count) => layout.withdraw(other, first, count) catch _ {}
+      :choose(other, choice) => layout.set_when_exhausted(other, choice) catch _ {}
       :set_pattern(pattern) => layout.set_pattern(pattern) catch _ {}
     }
 
@@ -370,7 +385,7 @@ proof fn is_left_out(layout: Layout, source: Int, index: Int) {
 
 // However often the ratio changes, a list with items left isn't held back. If each ratio gives it
 // at least one turn in `gap`, then little more than `gap` turns can be frozen without one of its
-// own. The result says whether a withdrawal took the last of its items on the way.
+// own. The result says whether a withdrawal or a new choice left it with no turns on the way.
 pub fn no_list_is_held_back(
   edit layout: Layout,
   changes: [Adjustment],
@@ -386,7 +401,7 @@ pub fn no_list_is_held_back(
   }
 
   claim if result {
-    any change in changes { change is :withdraw(other, _, _) and other == source }
+    any change in changes { change.may_empty(source) }
   }
 
   claim result
@@ -405,10 +420,11 @@ pub fn no_list_is_held_back(
       :freeze(count) => layout.freeze(count) catch _ {}
       :grow(grown, count) => layout.grow(grown, count) catch _ {}
       :withdraw(other, index, count) => layout.withdraw(other, index, count) catch _ {}
+      :choose(other, choice) => layout.set_when_exhausted(other, choice) catch _ {}
       :set_pattern(pattern) => layout.set_pattern(pattern) catch _ {}
     }
 
-    spec loses_items = change is :withdraw(other, _, _) and other == source
+    spec loses_items = change.may_empty(source)
     spec was_emptied = was_emptied or (loses_items and not layout.has_turns_left(source))
     proof if not was_emptied {
       if layout.is_frozen_from(before) {
@@ -429,6 +445,13 @@ pub fn no_list_is_held_back(
   proof_only(was_emptied)
 }
 
+spec fn Adjustment.may_empty(self, source: Int) -> Bool {
+  match self {
+    :withdraw(other, _, _) | :choose(other, _) => other == source
+    else => false
+  }
+}
+
 // No number makes a call panic. `must not panic` can't show that alone: a parameter or a field with
 // a narrower type than Int is tested in the caller's code. So these callers pass any Int for each.
 pub fn feed_takes_any_numbers(edit feed: Feed<Text>, x: Int, y: Int, z: Int) {
@@ -443,6 +466,7 @@ pub fn feed_takes_any_numbers(edit feed: Feed<Text>, x: Int, y: Int, z: Int) {
   _ = feed.withdrawn_count(x)
   feed.freeze(x) catch _ {}
   feed.withdraw(x, y, z) catch _ {}
+  feed.set_when_exhausted(x, :repeats) catch _ {}
   feed.append(x, ["item"]) catch _ {}
   feed.set_pattern(Pattern.cycle([(x, y)]).with_every(z, x)) catch _ {}
 }
@@ -458,6 +482,7 @@ pub fn layout_takes_any_numbers(edit layout: Layout, x: Int, y: Int, z: Int) {
   _ = layout.withdrawn_count(x)
   layout.freeze(x) catch _ {}
   layout.withdraw(x, y, z) catch _ {}
+  layout.set_when_exhausted(x, :repeats) catch _ {}
   layout.grow(x, y) catch _ {}
   layout.set_pattern(Pattern.ratio([(x, y)]).with_every(z, x)) catch _ {}
 }

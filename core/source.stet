@@ -115,7 +115,9 @@ pub fn Source.set_when_exhausted(edit self, when_exhausted: WhenExhausted, shown
 
   // This finds the lap that it's in by now.
   @change(@size(), from: 0, to: 0, shown)
+  spec settled = self
   @when_exhausted = when_exhausted
+  proof choice_keeps_turns(settled, self)
 }
 
 pub fn Source.showing_at(self, turn: Size) -> Showing {
@@ -139,6 +141,7 @@ pub fn Source.turn_of(self, showing: Showing) -> Size? {
   if @withdrawals.is_skipped(lap, showing.index) { return none }
   turn = @laps.start_of(lap) + @withdrawals.kept_before(lap, showing.index)
   proof @has_item_for(showing.index, showing.occurrence)
+  proof if lap > @changed_in { @laps.are_apart(@changed_in, lap) }
   if turn < @item_turns() { Size(turn) } else { none }
 }
 
@@ -151,6 +154,7 @@ fn Source.lap_and_index(self, turn: Size) -> (Size, Size) {
   proof @has_lap_for(turn)
   found = @laps.lap_with(turn)
   proof @fills_lap(found.lap)
+  proof if found.lap > @changed_in { @laps.are_apart(@changed_in, found.lap) }
   proof @withdrawals.counts_range(found.lap, @laps.size_in(found.lap), Size.largest())
   index = @withdrawals.kept_after(found.lap, found.earlier)
   proof if index >= @laps.size_in(found.lap) {
@@ -170,6 +174,8 @@ fn Source.change(edit self, size: Size, from: Size, to: Size, shown: Size) {
   }
 
   claim from < to or identical(@withdrawals, old @withdrawals)
+  claim @changed_in >= old @changed_in
+    and @laps.start(@changed_in) == (old @laps).start(@changed_in)
 
   spec before = self
   var lap: Size = 0, next: Size = 0

@@ -137,9 +137,36 @@ proof fn change_keeps_turns(before: Source, after: Source, next: Int, from: Int,
 proof fn growing_adds_turns(before: Source, after: Source) {
   require identical(after.withdrawals, before.withdrawals), after.size() >= before.size()
   require after.when_exhausted == before.when_exhausted, after.changed_after >= before.changed_after
+  require after.changed_in >= before.changed_in
+  require after.laps.start(after.changed_in) == before.laps.start(after.changed_in)
   claim after.item_turns() >= before.item_turns()
 
   before.counts_withdrawn(0)
   after.counts_withdrawn(0)
-  after.withdrawals.counts_range(0, before.size(), after.size())
+  before.fills_lap(before.changed_in)
+  after.fills_lap(after.changed_in)
+  before.laps.are_apart(before.changed_in, after.changed_in)
+  after.withdrawals.counts_range(after.changed_in, before.size(), after.size())
+}
+
+// The turns before a list's last change don't depend on what it does when it runs out.
+proof fn choice_keeps_turns(before: Source, after: Source) {
+  require identical(after.laps, before.laps), identical(after.withdrawals, before.withdrawals)
+  require after.changed_in == before.changed_in, after.changed_after == before.changed_after
+  claim after.goes_on_from(before, before.changed_after)
+
+  before.has_settled(0)
+  prove every index in 0..before.size() {
+    every occurrence in 0..=Size.largest() {
+      if before.has(index, occurrence)
+          and before.turn_for(index, occurrence) < before.changed_after {
+        after.has(index, occurrence)
+          and after.turn_for(index, occurrence) == before.turn_for(index, occurrence)
+      }
+    }
+  } by {
+    lap = before.laps.debut(index) + occurrence
+    before.has_turn_in(lap, index)
+    if lap > before.changed_in { before.laps.are_apart(before.changed_in, lap) }
+  }
 }

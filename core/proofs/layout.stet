@@ -92,6 +92,7 @@ pub proof fn Layout.shows_every_item(self, origin: Origin) {
 
   @sources[origin.source].has_item_for(origin.index, 0)
   turn = @sources[origin.source].turn_for(origin.index, 0)
+  @uses_supply(origin.source)
   @history.place_is_inside(origin.source, turn)
   prove @shows(@history.place(origin.source, turn), origin)
 }

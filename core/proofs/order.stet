@@ -32,6 +32,7 @@ proof fn Layout.showed_last_turn(self, position: Int, source: Int) {
   require 0 <= position <= @end, 0 <= source < @sources.size
   claim if @last_shown_before(position, source) is some(last) {
     @sources[source].has(last.index, last.occurrence)
+      and last.occurrence <= Size.largest()
       and @sources[source].turn_for(last.index, last.occurrence) + 1
         == @places_before(position, source)
   } else {
@@ -52,9 +53,10 @@ pub proof fn Layout.shows_next_item(self, position: Int, origin: Origin) {
   spec own = @sources[origin.source]
   spec next = @next_index(position, origin.source)
   claim (next <= origin.index and @has_withdrawn(origin.source, next, origin.index))
-    or (own.when_exhausted is :repeats
+    or (origin.occurrence > 0
       and @has_withdrawn(origin.source, 0, origin.index)
-      and (position < @frozen() or @has_withdrawn(origin.source, next, own.size())))
+      and (position < @frozen()
+        or (own.when_exhausted is :repeats and @has_withdrawn(origin.source, next, own.size()))))
 
   @shows_next_turn(position, origin)
   @showed_last_turn(position, origin.source)
@@ -108,4 +110,40 @@ pub proof fn Layout.shows_next_appearance(self, position: Int, origin: Origin) {
   @counts_appearances(position, origin.source, origin.index)
   times = @times_shown_before(position, origin.source, origin.index)
   @sources[origin.source].is_next_appearance(origin.index, times, origin.occurrence)
+}
+
+// A list that doesn't repeat only shows an item again if it had started again in the frozen part.
+pub proof fn Layout.repeats_for_a_reason(self, position: Int, origin: Origin) {
+  require @locate(position) == origin, origin.occurrence > 0
+  claim @extent(origin.source)?.when_exhausted == :repeats or @has_repeated(origin.source)
+
+  own = @sources[origin.source]
+  if position >= @frozen_size and own.when_exhausted is not :repeats {
+    @counts_turns(@frozen_size, origin.source)
+    @history.counts_at_least_start(@frozen_size, origin.source, @frozen_places(origin.source))
+    @showed_last_turn(@frozen_size, origin.source)
+    if @last_shown_before(@frozen_size, origin.source) is some(last) {
+      own.finishes_lap(last.index, last.occurrence, origin.index, origin.occurrence)
+      @froze_repeat(Origin { ..last, source: origin.source })
+    } else {
+      own.has_one_lap(origin.index, origin.occurrence)
+    }
+  }
+}
+
+proof fn Layout.froze_repeat(self, origin: Origin) {
+  require 0 <= origin.source < @sources.size, 0 < origin.occurrence <= Size.largest()
+
+  spec turn = @sources[origin.source].turn_for(origin.index, origin.occurrence)
+
+  require @sources[origin.source].has(origin.index, origin.occurrence)
+  require turn < @frozen_places(origin.source)
+
+  claim @has_repeated(origin.source)
+
+  @sources[origin.source].has_item_for(origin.index, origin.occurrence)
+  @counts_turns(@frozen_size, origin.source)
+  @history.place_is_inside(origin.source, turn)
+  position = @history.place(origin.source, turn)
+  if @locate(position) is some(found) { @shows_one_item(position, origin, found) }
 }

@@ -137,6 +137,7 @@ proof fn Source.has_lap_for(self, turn: Int) {
   claim @laps.steady_turns() > 0 or turn < @laps.start(@laps.steady_from())
 
   @has_settled(0)
+  @laps.follow_on(@changed_in)
 }
 
 pub proof fn Source.counts_withdrawn(self, index: Int) {
@@ -155,17 +156,20 @@ pub proof fn Source.counts_withdrawn(self, index: Int) {
 
 // Only a withdrawn item stops appearing, and it has no turn after the last change.
 pub proof fn Source.has_item_for(self, index: Int, occurrence: Int) {
-  require 0 <= index < @size(), occurrence == 0 or (occurrence > 0 and @when_exhausted is :repeats)
-  claim if not @is_withdrawn(index) { @has(index, occurrence) }
+  require 0 <= index < @size(), occurrence >= 0
+  claim if occurrence == 0 and not @is_withdrawn(index) { @has(index, occurrence) }
   claim if @has(index, occurrence) {
     0 <= @turn_for(index, occurrence)
-      and (@turn_for(index, occurrence) < @item_turns() or @repeats_items())
+      and (@turn_for(index, occurrence) < @item_turns() or @item_turns() == Size.largest())
       and (@turn_for(index, occurrence) < @changed_after or not @is_withdrawn(index))
   }
 
   lap = @laps.debut(index) + occurrence
+  @has_settled(index)
+  @laps.has_from_debut(index, @changed_in)
   if @has(index, occurrence) {
     @has_turn_in(lap, index)
+    if lap <= @changed_in { @laps.are_apart(lap, @changed_in) }
     @counts_withdrawn(0)
     if @is_withdrawn(index) { @has_no_later_turn(lap, index) }
   }
@@ -219,9 +223,10 @@ pub proof fn Source.starts_in_order(self, index: Int, occurrence: Int) {
 pub proof fn Source.goes_on_in_order(self, i: Int, m: Int, j: Int, n: Int) {
   require @has(i, m), @has(j, n), @turn_for(i, m) + 1 == @turn_for(j, n)
   claim (i < j and @has_withdrawn(i + 1, j))
-    or (@when_exhausted is :repeats
+    or (n > 0
       and @has_withdrawn(0, j)
-      and (@turn_for(j, n) < @changed_after or @has_withdrawn(i + 1, @size())))
+      and (@turn_for(j, n) < @changed_after
+        or (@when_exhausted is :repeats and @has_withdrawn(i + 1, @size()))))
 
   first = @laps.debut(i) + m
   second = @laps.debut(j) + n
@@ -234,6 +239,8 @@ pub proof fn Source.goes_on_in_order(self, i: Int, m: Int, j: Int, n: Int) {
     @skips_only_withdrawn(first, i + 1, j)
   } else {
     @laps.are_apart(first, second)
+    @laps.has_from_debut(j, first)
+    if second <= @changed_in { @laps.are_apart(second, @changed_in) }
     @withdrawals.counts_item(second, 0)
     @skips_only_withdrawn(second, 0, j)
     @fills_lap(first)
@@ -257,45 +264,98 @@ pub proof fn Source.is_next_appearance(self, index: Int, times: Int, occurrence:
   if occurrence > times { @turns_are_apart(index, times, index, occurrence) }
 }
 
+// After its last change, a list that doesn't repeat only shows an item again to finish its lap.
+pub proof fn Source.finishes_lap(self, i: Int, m: Int, j: Int, n: Int) {
+  require @when_exhausted is not :repeats, @has(i, m), @has(j, n)
+  require @changed_after - 1 <= @turn_for(i, m) <= @turn_for(j, n)
+  claim n <= m
+
+  @is_in_last_lap(i, m)
+  @is_in_last_lap(j, n)
+  if j < i { @comes_before(@changed_in, j, @changed_in, i) }
+  @laps.has_from_debut(i, @laps.debut(j))
+  @laps.has_from_debut(j, @laps.debut(j))
+}
+
+pub proof fn Source.has_one_lap(self, index: Int, occurrence: Int) {
+  require @when_exhausted is not :repeats, @changed_after == 0, @has(index, occurrence)
+  claim occurrence == 0
+
+  @has_settled(0)
+  @laps.are_apart(0, @changed_in)
+}
+
+proof fn Source.is_in_last_lap(self, index: Int, occurrence: Int) {
+  require not @repeats_items(), @has(index, occurrence)
+  require @turn_for(index, occurrence) + 1 >= @changed_after
+  claim @laps.debut(index) + occurrence == @changed_in and @is_in_lap(@changed_in, index)
+  claim @turn_for(index, occurrence) == @turn_in(@changed_in, index)
+
+  lap = @laps.debut(index) + occurrence
+  @has_settled(index)
+  @counts_withdrawn(0)
+  @finds_lap(index, occurrence)
+  @has_turn_in(lap, index)
+  @fills_lap(lap)
+  if lap < @changed_in { @laps.are_apart(lap, @changed_in) }
+}
+
 // A list that doesn't go on repeating has a turn for each item that's left after its last change.
 pub proof fn Source.counts_item_turns(self, index: Int, occurrence: Int) {
   require not @repeats_items(), @has(index, occurrence)
   require @turn_for(index, occurrence) + 1 >= @changed_after
-  claim @item_turns() == @turn_for(index, occurrence) + 1 + @kept_from(index + 1)
+  claim @item_turns()
+    == min(@turn_for(index, occurrence) + 1 + @kept_from(index + 1), Size.largest())
 
-  @counts_withdrawn(index + 1)
-  @has_item_for(index, occurrence)
-  if @when_exhausted is not :repeats {
-    @finds_lap(index, occurrence)
-    @withdrawals.counts_item(0, index)
-    @keeps_the_rest(index + 1, @size())
-  }
+  @is_in_last_lap(index, occurrence)
+  @fills_lap(@changed_in)
+  @withdrawals.counts_item(@changed_in, index)
+  @keeps_the_rest(index + 1, @size())
 }
 
-pub proof fn Source.has_turn_for_each(self) {
-  claim @when_exhausted is :repeats or @kept_from(0) <= @item_turns() <= @size()
-  claim @size() > 0 or @item_turns() == 0
+// With nothing withdrawn, each item's turn is its index, unless the list has already started again.
+pub proof fn Source.has_turn_for_each(self, index: Int, occurrence: Int) {
+  require not @repeats_items(), @withdrawn_count() == 0, @has(index, occurrence)
+  claim @turn_for(index, occurrence) == index or (@has(0, 1) and @turn_for(0, 1) < @changed_after)
+  claim @kept_from(index + 1) == @size() - (index + 1)
+
+  @finds_lap(index, occurrence)
+  @withdrawals.counts_range(0, 0, index)
+  @withdrawals.counts_range(last_lap, index + 1, @size())
+  @laps.follow_on(0)
+  @has_settled(0)
+  @counts_withdrawn(0)
+  @fills_lap(@changed_in)
+  @withdrawals.counts_range(last_lap, 0, @size())
+  @withdrawals.counts_range(@changed_in, 0, @size())
+  if @changed_in > 0 {
+    @withdrawals.counts_item(1, 0)
+    @fills_lap(0)
+    @laps.are_apart(1, @changed_in)
+    @laps.has_from_debut(0, 0)
+  }
 }
 
 pub proof fn Source.counts_first_turns(self) {
   require not @repeats_items(), @changed_after == 0
   claim @item_turns() == @kept_from(0)
 
-  @counts_withdrawn(0)
-  if @when_exhausted is not :repeats {
-    @withdrawals.counts_item(0, 0)
-    @keeps_the_rest(0, @size())
-  }
+  @has_settled(0)
+  @laps.are_apart(0, @changed_in)
+  @fills_lap(0)
+  @withdrawals.counts_item(0, 0)
+  @withdrawals.counts_item(last_lap, 0)
+  @keeps_the_rest(0, @size())
 }
 
 proof fn Source.keeps_the_rest(self, from: Int, to: Int) {
-  require @changed_in == 0, 0 <= from <= to <= @size(), @withdrawals.kept(0, from) >= @changed_after
-  claim @withdrawals.kept(0, to) - @withdrawals.kept(0, from)
+  require 0 <= from <= to <= @size(), @turn_in(@changed_in, from) >= @changed_after
+  claim @withdrawals.kept(@changed_in, to) - @withdrawals.kept(@changed_in, from)
     == @withdrawals.kept(last_lap, to) - @withdrawals.kept(last_lap, from)
   decreases to - from
 
   if from < to {
-    @withdrawals.counts_item(0, from)
+    @withdrawals.counts_item(@changed_in, from)
     @withdrawals.counts_item(last_lap, from)
     @keeps_the_rest(from + 1, to)
   }

@@ -34,7 +34,7 @@ proof fn Layout.counts_stock(self, source: Int) {
 
   spec own = @sources[source]
   claim @repeats_items(source) == own.repeats_items()
-  claim own.repeats_items() or @stock_of(source) == own.item_turns()
+  claim own.repeats_items() or min(@stock_of(source), Size.largest()) == own.item_turns()
 
   @counts_kept(source, 0)
   own.counts_withdrawn(0)
@@ -50,14 +50,24 @@ proof fn Layout.counts_stock(self, source: Int) {
   }
 }
 
-// If nothing has been withdrawn from a list, it has a position for each item.
+// If nothing has been withdrawn from a list that hasn't repeated, it has a position for each item.
 pub proof fn Layout.has_whole_stock(self, source: Int) {
-  require 0 <= source < @source_count(), not @repeats_items(source)
-  claim @extent(source)?.when_exhausted == :repeats
-    or @kept_from(source, 0) <= @stock_of(source) <= @size_of(source)
-  claim @size_of(source) > 0 or @stock_of(source) == 0
+  require 0 <= source < @source_count(), not @repeats_items(source), not @has_repeated(source)
+  require @withdrawn_count(source) == 0
+  claim @stock_of(source) == @size_of(source)
 
+  own = @sources[source]
   @counts_stock(source)
   @counts_kept(source, 0)
-  @sources[source].has_turn_for_each()
+  own.counts_withdrawn(0)
+  @counts_turns(@frozen_size, source)
+  @history.counts_at_least_start(@frozen_size, source, @frozen_places(source))
+  @showed_last_turn(@frozen_size, source)
+  if @last_shown_before(@frozen_size, source) is some(last) {
+    @counts_kept(source, last.index + 1)
+    own.has_turn_for_each(last.index, last.occurrence)
+    if own.has(0, 1) and own.turn_for(0, 1) < own.changed_after {
+      @froze_repeat(Origin { source, index: 0, occurrence: 1 })
+    }
+  }
 }

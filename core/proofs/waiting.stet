@@ -92,7 +92,7 @@ pub proof fn Layout.freezes_fairly(
   }
 }
 
-// Whether this is what a layout has become by an append, a withdrawal or a new pattern.
+// Whether this is what a layout has become by any change but a freeze.
 pub spec fn Layout.is_rewoven_from(self, before: Layout) -> Bool {
   @frozen() == before.frozen()
     and @source_count() == before.source_count()
@@ -236,7 +236,9 @@ proof fn Layout.counts_as_present(self, source: Int) {
   require 0 <= source < @sources.size
   claim @frozen_places(source) >= @shown_before_round[source]
   claim @is_present(source)
-    == (@has_turns_left(source) or @frozen_places(source) > @shown_before_round[source])
+    == (@has_turns_left(source)
+      or @frozen_places(source) > @shown_before_round[source]
+      or @had_repeats(source))
 
   @counts_stock(source)
   @history.counts_by_latest(@frozen_size, source)

@@ -44,6 +44,13 @@ pub spec fn Layout.last_shown_before(self, position: Int, source: Int) -> Origin
   if origin?.source == source { origin } else { @last_shown_before(position - 1, source) }
 }
 
+// Whether a list has shown an item for a second time in the frozen part.
+pub spec fn Layout.has_repeated(self, source: Int) -> Bool {
+  any position in 0..@frozen() {
+    @locate(position) is some(origin) and origin.source == source and origin.occurrence > 0
+  }
+}
+
 pub spec fn Layout.size_of(self, source: Int) -> Int {
   if 0 <= source < @source_count() { @extent(source)?.size else 0 } else { 0 }
 }
