@@ -383,6 +383,29 @@ proof fn is_left_out(layout: Layout, source: Int, index: Int) {
   }
 }
 
+// A new choice moves no position before the list next runs out. That's at its first turn with no
+// item left in its lap, where by one choice or the other it starts again or ends the feed.
+pub fn choice_moves_nothing_early(
+  edit layout: Layout,
+  source: Int,
+  choice: WhenExhausted,
+  position: Int,
+) {
+  claim layout.locate(position) == (old layout).locate(position)
+    or any earlier in layout.frozen()..=position {
+      layout.runs_out_at(earlier, source) or (old layout).runs_out_at(earlier, source)
+    }
+
+  spec before = layout
+  layout.set_when_exhausted(source, choice) catch _ {}
+  proof if layout.frozen() <= position < Size.largest()
+      and every earlier in layout.frozen()..=position {
+        not layout.runs_out_at(earlier, source) and not before.runs_out_at(earlier, source)
+      } {
+    layout.agrees_until_run_out(before, source, position)
+  }
+}
+
 // However often the ratio changes, a list with items left isn't held back. If each ratio gives it
 // at least one turn in `gap`, then little more than `gap` turns can be frozen without one of its
 // own. The result says whether a withdrawal or a new choice left it with no turns on the way.

@@ -8,10 +8,11 @@ part proofs/size
 part proofs/turns
 part proofs/reach
 part proofs/waiting
+part proofs/choice
 
 import ./history { History }
 import ./merge { Lane, Merge, Turn }
-import ./pattern { Every, Pattern, Schedule, Standing, is_pinned, wait_in }
+import ./pattern { Every, Pattern, Schedule, Standing, is_pinned, wait_in, whose_turn_under }
 import ./plan { Plan }
 import ./problem { Problem }
 import ./rules/slot { Slot, round_start }

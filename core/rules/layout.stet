@@ -244,6 +244,17 @@ spec fn Layout.can_take(self, position: Int, slot: Slot) -> Bool {
     and slot.tick == pattern.tick_of(slot.source, slot.turn, @waits())
 }
 
+// Whose turn it is at a position past the frozen part.
+pub spec fn Layout.whose_turn(self, position: Int) -> Int? {
+  @pattern_in_force()
+    .whose_turn(position, @standings_at(position), @next_in_round(position)?.source)
+}
+
+// Whether a list that has run out has a turn at this position, to start again or to end the feed.
+pub spec fn Layout.runs_out_at(self, position: Int, source: Int) -> Bool {
+  @whose_turn(position) == source and @places_before(position, source) >= @stock_of(source)
+}
+
 // A position by which a list has had time to get past an index.
 pub spec fn Layout.deadline(self, source: Int, index: Int) -> Int {
   @frozen() + @pattern_in_force().reach(source, index + 1)
