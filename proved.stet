@@ -383,6 +383,51 @@ proof fn is_left_out(layout: Layout, source: Int, index: Int) {
   }
 }
 
+// Whatever else is done, a list that's never set to repeat shows no item a second time.
+pub fn list_repeats_only_if_chosen(edit layout: Layout, changes: [Adjustment], source: Int) {
+  proved require layout.extent(source)?.when_exhausted != :repeats
+    and not layout.has_repeated(source)
+  proved require every change in changes {
+    if change is :choose(other, :repeats) { other != source }
+  }
+
+  claim shows_each_once(layout, source)
+
+  proof has_no_repeats(layout, source)
+  for change in changes {
+    invariant layout.extent(source)?.when_exhausted != :repeats and shows_each_once(layout, source)
+
+    match change {
+      :freeze(count) => layout.freeze(count) catch _ {}
+      :grow(grown, count) => layout.grow(grown, count) catch _ {}
+      :withdraw(other, first, count) => layout.withdraw(other, first, count) catch _ {}
+      :choose(other, choice) => layout.set_when_exhausted(other, choice) catch _ {}
+      :set_pattern(pattern) => layout.set_pattern(pattern) catch _ {}
+    }
+
+    proof has_no_repeats(layout, source)
+  }
+}
+
+spec fn shows_each_once(layout: Layout, source: Int) -> Bool {
+  every position in 0..Size.largest() {
+    if layout.locate(position) is some(origin) { origin.source != source or origin.occurrence == 0 }
+  }
+}
+
+proof fn has_no_repeats(layout: Layout, source: Int) {
+  require layout.extent(source)?.when_exhausted != :repeats, not layout.has_repeated(source)
+  claim shows_each_once(layout, source)
+
+  prove every position in 0..Size.largest() {
+    if layout.locate(position) is some(origin) { origin.source != source or origin.occurrence == 0 }
+  } by {
+    if layout.locate(position) is some(origin) and origin.occurrence > 0 {
+      layout.repeats_for_a_reason(position, origin)
+    }
+  }
+}
+
 // A new choice moves no position before the list next runs out. That's at its first turn with no
 // item left in its lap, where by one choice or the other it starts again or ends the feed.
 pub fn choice_moves_nothing_early(
