@@ -41,7 +41,8 @@ pub type Layout {
   // How many turns each list had taken when the cycle or ratio was set. One with a greater supply
   // has had something to show since. It's 0 if a withdrawal could have hidden that.
   shown_before_round: List<Size>,
-  // Whether a withdrawal since then has found the list with a frozen item that it could repeat.
+  // Whether a withdrawal has found the list still without a turn since then, but with a frozen item
+  // that it could repeat.
   could_repeat: List<Bool>,
   // Turns from before then that haven't yet been counted toward the lists' waits.
   uncounted: Size = 0,
@@ -253,10 +254,14 @@ pub fn Layout.withdraw(edit self, source: Int, index: Int, count: Int) fails Pro
   proof @shown_adds_up(shown)
   proof @hands_over_round(missed)
 
-  // Only items that were never frozen count as if they had never been there. The rest of a lap was
-  // to be shown whatever the list's choice, and a later lap counts for as long as it repeats.
-  if @sources[source].is_partway_through_repeat(shown[source]) { @shown_before_round[source] = 0 }
-  if @sources[source].could_repeat(shown[source]) { @could_repeat[source] = true }
+  // A list that has had no turn in this cycle or ratio may be losing all that it had to show, and
+  // only items that were never frozen count as if they had never been there. The rest of its lap
+  // counts whatever its choice, and a later lap only while it repeats.
+  if shown[source] == @shown_before_round[source] {
+    if @sources[source].is_partway_through_repeat(shown[source]) { @shown_before_round[source] = 0 }
+    if @sources[source].could_repeat(shown[source]) { @could_repeat[source] = true }
+  }
+
   @sources[source].withdraw(index, index + count, shown[source])
   @history.hand_over(@frozen_size, shown, plan_for(@schedule, @sources, shown, missed))
   @end = end_of(@history, @sources)
