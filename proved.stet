@@ -393,7 +393,6 @@ pub fn list_repeats_only_if_chosen(edit layout: Layout, changes: [Adjustment], s
 
   claim shows_each_once(layout, source)
 
-  proof has_no_repeats(layout, source)
   for change in changes {
     invariant layout.extent(source)?.when_exhausted != :repeats and shows_each_once(layout, source)
 

@@ -126,7 +126,6 @@ proof fn change_keeps_turns(before: Source, after: Source, next: Int, from: Int,
     before.has_turn_in(own, index)
     if own > lap { before.laps.are_apart(lap, own) }
     if own == lap and index >= next { before.withdrawals.counts_range(lap, next, index) }
-    before.laps.has_from_debut(index, debut)
     after.laps.has_from_debut(index, debut)
     before.laps.has_from_debut(index, after.laps.debut(index))
     after.laps.has_from_debut(index, after.laps.debut(index))
@@ -143,8 +142,6 @@ proof fn growing_adds_turns(before: Source, after: Source) {
 
   before.counts_withdrawn(0)
   after.counts_withdrawn(0)
-  before.fills_lap(before.changed_in)
-  after.fills_lap(after.changed_in)
   before.laps.are_apart(before.changed_in, after.changed_in)
   after.withdrawals.counts_range(after.changed_in, before.size(), after.size())
 }
@@ -155,7 +152,6 @@ proof fn choice_keeps_turns(before: Source, after: Source) {
   require after.changed_in == before.changed_in, after.changed_after == before.changed_after
   claim after.goes_on_from(before, before.changed_after)
 
-  before.has_settled(0)
   prove every index in 0..before.size() {
     every occurrence in 0..=Size.largest() {
       if before.has(index, occurrence)

@@ -14,6 +14,7 @@ pub proof fn Layout.agrees_until_run_out(self, before: Layout, source: Int, posi
 
   if position > @frozen() { @agrees_until_run_out(before, source, position - 1) }
   if position == @frozen() or @locate(position - 1) is not none {
+    // Either may be the one that passes the list over, and the lemma starts from the other.
     prove @is_level_with(before, source, position) and before.is_level_with(self, source, position)
     if @takes_turns(position, source) or not before.takes_turns(position, source) {
       @fills_alike(before, source, position)
@@ -54,7 +55,6 @@ proof fn Layout.fills_alike(self, other: Layout, source: Int, position: Int) {
     @stands_alike(other, source, position, list)
   }
 
-  prove @locate(position)?.source == other.locate(position)?.source
   if @locate(position) is some(own) and other.locate(position) is some(others) {
     @shows_same_item(other, source, position, own, others)
   }
@@ -126,10 +126,7 @@ proof fn Layout.stands_alike(self, other: Layout, source: Int, position: Int, li
 
   @has_same_past(other, position, list)
   @has_same_past(other, @frozen(), list)
-  @keeps_no_fewer(other, list, 0)
-  other.keeps_no_fewer(self, list, 0)
   @keeps_no_fewer(other, list, @next_index(@frozen(), list))
-  other.keeps_no_fewer(self, list, @next_index(@frozen(), list))
 }
 
 // Each shows the list's next item that isn't withdrawn.
@@ -153,17 +150,6 @@ proof fn Layout.shows_same_item(
   prove own.index == others.index
   @shows_next_appearance(position, own)
   other.shows_next_appearance(position, others)
-  @has_same_appearances(other, position, own.source, own.index)
-}
-
-proof fn Layout.has_same_appearances(self, other: Layout, position: Int, source: Int, index: Int) {
-  require position <= Size.largest()
-  require every earlier in 0..position { @locate(earlier) == other.locate(earlier) }
-  claim @times_shown_before(position, source, index)
-    == other.times_shown_before(position, source, index)
-  decreases position
-
-  if position > 0 { @has_same_appearances(other, position - 1, source, index) }
 }
 
 // Passing over a list changes only the places that it would have had.

@@ -125,8 +125,6 @@ pub proof fn Layout.repeats_for_a_reason(self, position: Int, origin: Origin) {
     if @last_shown_before(@frozen_size, origin.source) is some(last) {
       own.finishes_lap(last.index, last.occurrence, origin.index, origin.occurrence)
       @froze_repeat(Origin { ..last, source: origin.source })
-    } else {
-      own.has_one_lap(origin.index, origin.occurrence)
     }
   }
 }

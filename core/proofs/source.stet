@@ -82,11 +82,7 @@ proof fn Source.fills_lap(self, lap: Int) {
   claim if lap >= @changed_in { @laps.size_in(lap) == @size() }
   claim if lap > @changed_in { @laps.turns_in(lap) == @laps.steady_turns() == @kept_from(0) }
 
-  if lap > @changed_in {
-    @skips_withdrawn(lap)
-    @skips_withdrawn(@changed_in + 1)
-    @withdrawals.counts_item(last_lap, 0)
-  }
+  if lap > @changed_in { @skips_withdrawn(@changed_in + 1) }
 }
 
 proof fn Source.skips_withdrawn(self, lap: Int) {
@@ -123,21 +119,9 @@ proof fn Source.finds_lap(self, index: Int, occurrence: Int) {
   claim @laps.debut(index) <= @changed_in
 }
 
-// An item that a lap has after the last change isn't withdrawn.
-proof fn Source.has_no_later_turn(self, lap: Int, index: Int) {
-  require @is_in_lap(lap, index), @withdrawals.skips(last_lap, index)
-  claim @turn_in(lap, index) < @changed_after
-
-  @has_turn_in(lap, index)
-  if lap < @changed_in { @laps.are_apart(lap, @changed_in) }
-}
-
 proof fn Source.has_lap_for(self, turn: Int) {
   require 0 <= turn < @item_turns()
   claim @laps.steady_turns() > 0 or turn < @laps.start(@laps.steady_from())
-
-  @has_settled(0)
-  @laps.follow_on(@changed_in)
 }
 
 pub proof fn Source.counts_withdrawn(self, index: Int) {
@@ -166,12 +150,9 @@ pub proof fn Source.has_item_for(self, index: Int, occurrence: Int) {
 
   lap = @laps.debut(index) + occurrence
   @has_settled(index)
-  @laps.has_from_debut(index, @changed_in)
   if @has(index, occurrence) {
     @has_turn_in(lap, index)
     if lap <= @changed_in { @laps.are_apart(lap, @changed_in) }
-    @counts_withdrawn(0)
-    if @is_withdrawn(index) { @has_no_later_turn(lap, index) }
   }
 }
 
@@ -215,7 +196,6 @@ pub proof fn Source.starts_in_order(self, index: Int, occurrence: Int) {
 
   lap = @laps.debut(index) + occurrence
   @has_turn_in(lap, index)
-  @withdrawals.counts_item(lap, 0)
   @skips_only_withdrawn(lap, 0, index)
 }
 
@@ -239,8 +219,6 @@ pub proof fn Source.goes_on_in_order(self, i: Int, m: Int, j: Int, n: Int) {
     @skips_only_withdrawn(first, i + 1, j)
   } else {
     @laps.are_apart(first, second)
-    @laps.has_from_debut(j, first)
-    if second <= @changed_in { @laps.are_apart(second, @changed_in) }
     @withdrawals.counts_item(second, 0)
     @skips_only_withdrawn(second, 0, j)
     @fills_lap(first)
@@ -273,16 +251,6 @@ pub proof fn Source.finishes_lap(self, i: Int, m: Int, j: Int, n: Int) {
   @is_in_last_lap(i, m)
   @is_in_last_lap(j, n)
   if j < i { @comes_before(@changed_in, j, @changed_in, i) }
-  @laps.has_from_debut(i, @laps.debut(j))
-  @laps.has_from_debut(j, @laps.debut(j))
-}
-
-pub proof fn Source.has_one_lap(self, index: Int, occurrence: Int) {
-  require @when_exhausted is not :repeats, @changed_after == 0, @has(index, occurrence)
-  claim occurrence == 0
-
-  @has_settled(0)
-  @laps.are_apart(0, @changed_in)
 }
 
 proof fn Source.is_in_last_lap(self, index: Int, occurrence: Int) {
@@ -292,11 +260,7 @@ proof fn Source.is_in_last_lap(self, index: Int, occurrence: Int) {
   claim @turn_for(index, occurrence) == @turn_in(@changed_in, index)
 
   lap = @laps.debut(index) + occurrence
-  @has_settled(index)
-  @counts_withdrawn(0)
-  @finds_lap(index, occurrence)
   @has_turn_in(lap, index)
-  @fills_lap(lap)
   if lap < @changed_in { @laps.are_apart(lap, @changed_in) }
 }
 
@@ -308,7 +272,6 @@ pub proof fn Source.counts_item_turns(self, index: Int, occurrence: Int) {
     == min(@turn_for(index, occurrence) + 1 + @kept_from(index + 1), Size.largest())
 
   @is_in_last_lap(index, occurrence)
-  @fills_lap(@changed_in)
   @withdrawals.counts_item(@changed_in, index)
   @keeps_the_rest(index + 1, @size())
 }
@@ -340,11 +303,7 @@ pub proof fn Source.counts_first_turns(self) {
   require not @repeats_items(), @changed_after == 0
   claim @item_turns() == @kept_from(0)
 
-  @has_settled(0)
-  @laps.are_apart(0, @changed_in)
-  @fills_lap(0)
   @withdrawals.counts_item(0, 0)
-  @withdrawals.counts_item(last_lap, 0)
   @keeps_the_rest(0, @size())
 }
 

@@ -64,7 +64,6 @@ pub proof fn Layout.has_whole_stock(self, source: Int) {
   @history.counts_at_least_start(@frozen_size, source, @frozen_places(source))
   @showed_last_turn(@frozen_size, source)
   if @last_shown_before(@frozen_size, source) is some(last) {
-    @counts_kept(source, last.index + 1)
     own.has_turn_for_each(last.index, last.occurrence)
     if own.has(0, 1) and own.turn_for(0, 1) < own.changed_after {
       @froze_repeat(Origin { source, index: 0, occurrence: 1 })
