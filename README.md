@@ -46,7 +46,7 @@ demo/main.stet is a longer example, which also changes the pattern.
 A pattern has to name every list. One that's given to `with_every` can't be named again.
 
 ### Changing the pattern
-You can set new shares as often as you like. When one ratio replaces another, each list keeps the part of its wait that it has served, and its turns are evenly spaced from its next one on. Shares in the same proportion as before move nothing, and appending, withdrawing or changing only a `with_every` loses no list its place. A list that comes from a `with_every` starts as it would in a new feed. A new cycle starts from its first turn, and so does a ratio that replaces a cycle.
+You can set new shares as often as you like. When one ratio replaces another, each list keeps the part of its wait that it has served, and its turns are evenly spaced from its next one on. Shares in the same proportion as before move nothing, and appending, withdrawing, changing what a list does when it runs out or changing only a `with_every` loses no list its place. A list that comes from a `with_every` starts as it would in a new feed. A new cycle starts from its first turn, and so does a ratio that replaces a cycle.
 
 **How long a list can wait.** Its *gap* is the sum of the shares divided by its own, rounded up. Before a list with items left has its next turn, the other lists in the ratio get at most its longest gap under the ratios that were set, plus 4 for each list in the feed, plus 2. So with 24:1 and 25:1 by turns, the second list never waits more than 36 positions. With a few lists, the wait is usually within a position or two of the gap. The places that a `with_every` takes come on top of that.
 
@@ -58,6 +58,12 @@ Each list gets about the number of positions that the shares in force give it. B
 | `:drops_out` (the default) | The turn is passed over, and the other lists carry on. |
 | `:repeats` | It starts again from its first item. The feed then never ends, unless another list ends it. |
 | `:ends_feed` | The feed ends there, and the other lists' remaining items wait. Appending to this list continues it. |
+
+You can change your mind at any time. After the last batch of pictures, say, `feed.set_when_exhausted(pictures, :drops_out)` lets the remaining articles through.
+
+- **The list goes on from its last frozen item,** and the new choice applies when it next runs out. No position moves before then. So a list that stops repeating finishes the lap that it's in, even if those items have appeared before.
+- **A list that had dropped out** repeats or ends the feed at its next turn, and doesn't make up the ones that it missed.
+- **The pattern carries on** as it does after an append. Sizes, indexes and withdrawals stay as they are, and `size()` follows the new choice.
 
 ## Withdrawing items
 `feed.withdraw(articles, 3, 2)` withdraws two articles, from index 3 on. They leave no holes: each of the list's turns shows its next item that isn't withdrawn, and the pattern carries on as it does after an append.
@@ -81,15 +87,16 @@ Positions and indexes count from 0. A call that's refused fails with a `Problem`
 | `withdraw(source, index, count)` | Withdraws `count` items from `index` on, and reweaves what isn't frozen. The range has to be within the list. It may be empty, or have items that are already withdrawn. |
 | `is_withdrawn(source, index)` | Says whether an item is withdrawn. One that doesn't exist isn't. |
 | `withdrawn_count(source)` | Returns how many of a list's items are withdrawn, or none if there's no such list. |
+| `set_when_exhausted(source, when_exhausted)` | Changes what a list does when it runs out, and reweaves what isn't frozen. The choice that it already has changes nothing. |
 | `set_pattern(pattern)` | Reweaves what isn't frozen by another pattern. |
 | `items(source)` | Returns one of the lists. |
 
-If your lists are in a database, or have different types, use a `Layout`, which needs only their sizes. Make one with `Layout.new([Extent { size, when_exhausted }, …], pattern)`. It has the calls above that involve no items, with `grow(source, count)` in place of `append` and `extent(source)` in place of `items`. A negative size or `count` is refused.
+If your lists are in a database, or have different types, use a `Layout`, which needs only their sizes. Make one with `Layout.new([Extent { size, when_exhausted }, …], pattern)`. It has the calls above that involve no items, with `grow(source, count)` in place of `append` and `extent(source)`, which gives a list's size and its current choice, in place of `items`. A negative size or `count` is refused.
 
 ## Costs and limits
-A translation goes through the lists once for each step of its searches, however far along the position is. In bench/main.stet, going there and back among a trillion items takes 0.5 to 4 µs with three lists, and 0.2 ms with a thousand. A change costs a few translations, and `page` costs one for each item, so reading 100,000 items from a thousand lists takes 10 to 15 s. The first change after each new freeze also keeps a few words for each list, for good. A pattern that's set is kept too once any of it is frozen, at two words for each run of a cycle, unless it means the same as the last.
+A translation goes through the lists once for each step of its searches, however far along the position is. In bench/main.stet, going there and back among a trillion items takes 0.5 to 4 µs with three lists, and 0.2 ms with a thousand. A change costs a few translations, and `set_when_exhausted` about as much as an append. `page` costs one for each item, so reading 100,000 items from a thousand lists takes 10 to 15 s. The first change after each new freeze also keeps a few words for each list, for good. A pattern that's set is kept too once any of it is frozen, at two words for each run of a cycle, unless it means the same as the last.
 
-A withdrawal keeps a few words for good, however long its range is. Neighboring ranges are joined if they take effect in the same lap. Translating one of a list's items, appending to the list or withdrawing from it goes through that list's ranges, so it takes time in proportion to their number. With 10,000 scattered ranges, going there and back takes about 6 µs, and a withdrawal or an append about 20 µs on average. With 100,000, those take ten times as long. `is_withdrawn` is a binary search, and `withdrawn_count` takes constant time. A list with nothing withdrawn has none of these costs.
+A withdrawal keeps a few words for good, however long its range is. Neighboring ranges are joined if they take effect in the same lap. Translating one of a list's items, appending to the list, withdrawing from it or changing its choice goes through that list's ranges, so it takes time in proportion to their number. With 10,000 scattered ranges, going there and back takes about 6 µs, and any of those changes about 20 µs on average. With 100,000, those take ten times as long. `is_withdrawn` is a binary search, and `withdrawn_count` takes constant time. A list with nothing withdrawn has none of these costs.
 
 Positions, a list's size and the sum of a pattern's counts can go up to 2^56. A feed that would be longer is cut off there, and counts as endless. An item whose turn would come later has no position. `page` holds all that it returns in memory, so give it a modest `count` if the feed may be endless.
 
@@ -102,13 +109,14 @@ These hold for any number of lists and any pattern, after any series of changes.
 - `page` returns just what `get` does, and leaves out only the positions that the feed doesn't have.
 
 **Order**
-- A list starts from its first item, and each of its positions has the item after its last one, skipping only items that are withdrawn. Only a list that repeats starts again. Past the frozen part it does so only after its last item, in every lap.
-- No item appears twice, unless its list repeats, and `occurrence` is the number of times that it has appeared before.
+- A list starts from its first item, and each of its positions has the item after its last one, skipping only items that are withdrawn. Past the frozen part, only a list that's now set to repeat starts again, and only after its last item, in every lap.
+- No item appears twice, unless its list repeats, or has repeated an item in the frozen part. So a list that's never set to repeat shows none twice, whatever else is done.
+- `occurrence` is the number of times that an item has appeared before.
 
 **The pattern and the end**
 - Each position that isn't frozen goes to the list whose turn it is, by the cycle or ratio and each `with_every`. Only a list that has dropped out, or has nothing to repeat, is passed over.
 - The feed ends just where no list is left, or at the first turn that a list which ends it can't fill.
-- If no list ends the feed, its size is the number of items. With withdrawals, that's the frozen positions, plus one for each item after its list's last frozen one that isn't withdrawn. It's endless only if a list repeats and has items that aren't withdrawn, or if that number is 2^56 or more.
+- If no list ends the feed, its size is the number of items. With withdrawals, or a list that has stopped repeating, that's the frozen positions, plus one for each item after its list's last frozen one that isn't withdrawn. It's endless only if a list repeats and has items that aren't withdrawn, or if that number is 2^56 or more.
 
 **Nothing is lost**
 - If every list drops out and the feed has a size, then every item appears that isn't withdrawn.
@@ -120,13 +128,18 @@ These hold for any number of lists and any pattern, after any series of changes.
 - `withdraw` withdraws just its range, and changes no list's size or contents. If the range has nothing new, it changes nothing. No other call withdraws an item.
 - Only an item that exists is withdrawn, and `withdrawn_count` counts each of them once.
 
+**A new choice of what a list does when it runs out**
+- `set_when_exhausted` gives just that list the choice, and no other call changes one. So past the frozen part, the rules above go by what you last chose.
+- It moves no position before that list next runs out.
+- It changes no list's size, contents or withdrawals. If the list already has that choice, it changes nothing.
+
 **Changes**
 - A frozen position keeps its item and its origin, whatever is frozen, appended, withdrawn or set afterward.
 - `freeze` fixes as many positions as it's asked to, and moves nothing.
-- After an append, a withdrawal, or a pattern with the same runs or with shares in the same proportion, the round carries on from its last frozen turn. If that pattern has the same `with_every`s too, no position changes.
+- After an append, a withdrawal, a new choice, or a pattern with the same runs or with shares in the same proportion, the round carries on from its last frozen turn. If that pattern has the same `with_every`s too, no position changes.
 - When one ratio replaces another, each list that's in both starts with what was left of its wait, worked out as NOTES.md says. Any other list, and any other new cycle or ratio, starts as it would in a new feed.
-- However often you freeze, append, withdraw or set another ratio of the same lists, a list in it that has items left all the while waits no longer than "How long a list can wait" says.
-- Every valid pattern, freeze, append and withdrawal is accepted. Any other fails, and changes nothing.
+- However often you freeze, append, withdraw, change a list's choice or set another ratio of the same lists, a list in it that has items left all the while waits no longer than "How long a list can wait" says.
+- Every valid pattern, freeze, append, withdrawal and choice is accepted. Any other fails, and changes nothing.
 - No call panics or loops for ever, whatever numbers it's given.
 
 ### Where the proofs stop
@@ -140,8 +153,8 @@ No rule relies on a check at run time.
 - Which `Problem` a refusal gives, and its message.
 - Feeds of items other than Text.
 - That each list gets about the number of positions that changing shares give it. tests/ratio.tests finds two lists within one position of it, and up to nine within one in a hundred of the feed's positions under random shares.
-- Which lists a new ratio finds to have had nothing to show, and leaves out when it works out the waits. That includes treating items that were withdrawn before they were frozen as if they had never been there. The limit on a wait doesn't depend on that.
+- Which lists a new ratio finds to have had nothing to show, and leaves out when it works out the waits. That includes going by the choice then in force, and treating items that were withdrawn before they were frozen as if they had never been there. The limit on a wait doesn't depend on that.
 - That a withdrawal moves no position before the first one that loses its item.
 - That with nothing frozen, setting a ratio gives the feed that would have been made with it.
 - That a position is found without generating the ones before it. Tests translate and freeze far along in feeds of up to 2^56 positions, and make each of `Layout`'s translations and changes on 100,000 lists. They also withdraw ranges of up to 2^56 items, and test/withdrawals.stet makes 10,000 withdrawals from a repeating list. The speed itself is only measured.
-- That core/rules/ says what this page and NOTES.md do. tests/model.tests has a second reading of them, which generates a feed one place at a time. Both `Layout` and `Feed` are compared with it, for one to nine lists, through changes, withdrawals and refusals.
+- That core/rules/ says what this page and NOTES.md do. tests/model.tests has a second reading of them, which generates a feed one place at a time. Both `Layout` and `Feed` are compared with it, for one to nine lists, through changes, withdrawals, new choices and refusals.
