@@ -109,14 +109,16 @@ These hold for any number of lists and any pattern, after any series of changes.
 - `page` returns just what `get` does, and leaves out only the positions that the feed doesn't have.
 
 **Order**
-- A list starts from its first item, and each of its positions has the item after its last one, skipping only items that are withdrawn. Past the frozen part, only a list that's now set to repeat starts again, and only after its last item, in every lap.
+- A list starts from its first item, and each of its positions has the item after its last one, skipping only items that are withdrawn.
+- Past the frozen part, a list starts again only if it's now set to repeat, and only after its last item.
 - No item appears twice, unless its list repeats, or has repeated an item in the frozen part. So a list that's never set to repeat shows none twice, whatever else is done.
 - `occurrence` is the number of times that an item has appeared before.
 
 **The pattern and the end**
 - Each position that isn't frozen goes to the list whose turn it is, by the cycle or ratio and each `with_every`. Only a list that has dropped out, or has nothing to repeat, is passed over.
 - The feed ends just where no list is left, or at the first turn that a list which ends it can't fill.
-- If no list ends the feed, its size is the number of items. With withdrawals, or a list that has stopped repeating, that's the frozen positions, plus one for each item after its list's last frozen one that isn't withdrawn. It's endless only if a list repeats and has items that aren't withdrawn, or if that number is 2^56 or more.
+- If no list ends the feed, its size is the frozen positions plus the items that are left. A list's items that are left are those after its last frozen one, unless they're withdrawn.
+- Such a feed is endless only if a list repeats and has items that aren't withdrawn, or if that size would be 2^56 or more.
 
 **Nothing is lost**
 - If every list drops out and the feed has a size, then every item appears that isn't withdrawn.
@@ -136,15 +138,17 @@ These hold for any number of lists and any pattern, after any series of changes.
 **Changes**
 - A frozen position keeps its item and its origin, whatever is frozen, appended, withdrawn or set afterward.
 - `freeze` fixes as many positions as it's asked to, and moves nothing.
-- After an append, a withdrawal, a new choice, or a pattern with the same runs or with shares in the same proportion, the round carries on from its last frozen turn. If that pattern has the same `with_every`s too, no position changes.
-- When one ratio replaces another, each list that's in both starts with what was left of its wait, worked out as NOTES.md says. Any other list, and any other new cycle or ratio, starts as it would in a new feed.
-- However often you freeze, append, withdraw, change a list's choice or set another ratio of the same lists, a list in it that has items left all the while waits no longer than "How long a list can wait" says.
+- After an append, a withdrawal or a new choice, the round carries on from its last frozen turn.
+- So it does after a pattern with the same runs, or with shares in the same proportion. If its `with_every`s are the same too, no position changes.
+- When one ratio replaces another, each list that's in both starts with what was left of its wait. NOTES.md's arithmetic for that is proved, but which lists it leaves out is only tested. Any other list, and any other new cycle or ratio, starts as it would in a new feed.
+- While a list in a ratio has items left, it waits no longer than "How long a list can wait" says. That holds however often you freeze, append, withdraw, change a choice or set another ratio of the same lists.
 - Every valid pattern, freeze, append, withdrawal and choice is accepted. Any other fails, and changes nothing.
 - No call panics or loops for ever, whatever numbers it's given.
 
 ### Where the proofs stop
 - The positions are proved on `Layout`, and a `Feed` is proved to answer as its layout does. What involves a `Feed` is proved for feeds of Text.
-- The deadline is for the feed as it stands. The limit on a list's wait holds through changes, but only from one ratio to another with the same lists in it. A caller who keeps setting new cycles before a list's turn, or moving it in and out of a `with_every`, can hold that list back for ever.
+- The deadline is for the feed as it stands. The limit on a list's wait holds through changes, but only from one ratio to another with the same lists in it. You can hold a list back for ever if, before its turn comes, you keep setting new cycles, changing the period of its `with_every`, or moving it in and out of one.
+- Nothing is proved about how many positions each list gets while the ratio keeps changing, beyond that limit on its wait.
 - Running out of memory isn't covered.
 
 No rule relies on a check at run time.
@@ -152,7 +156,7 @@ No rule relies on a check at run time.
 ## What's only tested
 - Which `Problem` a refusal gives, and its message.
 - Feeds of items other than Text.
-- That each list gets about the number of positions that changing shares give it. tests/ratio.tests finds two lists within one position of it, and up to nine within one in a hundred of the feed's positions under random shares.
+- That each list gets about the number of positions that changing shares give it. tests/ratio.tests finds two lists within one position of it, and up to nine within one in a hundred of the feed's positions under random shares. No list in those tests runs out and is refilled. If some do, the others' numbers can be far off, as REVIEWS.md shows.
 - Which lists a new ratio finds to have had nothing to show, and leaves out when it works out the waits. That includes going by the choice then in force, and treating items that were withdrawn before they were frozen as if they had never been there. The limit on a wait doesn't depend on that.
 - That a withdrawal moves no position before the first one that loses its item.
 - That with nothing frozen, setting a ratio gives the feed that would have been made with it.
