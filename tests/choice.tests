@@ -178,3 +178,76 @@ test "every article is shown once the pictures drop out after their last batch" 
   feed.set_when_exhausted(b, :drops_out)
   expect feed.page(0, 1000) == seen + List.filled_by(177, n => "a{123 + n}")
 }
+
+test "pictures that stop repeating aren't shown again" {
+  sources: List<Source<Text>> = [
+    Source { items: List.filled_by(300, n => "a{n}") },
+    Source { items: List.filled_by(40, n => "p{n}"), when_exhausted: :repeats },
+  ]
+
+  var feed = Feed.new(sources, runs(3, 1))
+  feed.freeze(164)
+  feed.set_when_exhausted(b, :drops_out)
+  feed.append(b, ["new"])
+  expect feed.page(164, 1000)
+    == ["a123", "a124", "a125", "new"] + List.filled_by(174, n => "a{126 + n}")
+}
+
+// Has frozen a0 b0 a1 b1 a2 b2 a3 b0'.
+fn in_second_lap() -> Layout {
+  var layout = Layout.new([dropping(8), repeating(3)], runs(1, 1))
+  layout.freeze(8)
+  layout
+}
+
+test "a list that stops repeating has run out if all its items have appeared" {
+  var layout = in_second_lap()
+  layout.set_when_exhausted(b, :drops_out)
+  expect shown(layout) == "a0 b0 a1 b1 a2 b2 a3 b0' a4 a5 a6 a7" and layout.size() == 12
+  expect position(layout, b, 1, 1) is none
+  layout.set_when_exhausted(b, :ends_feed)
+  expect shown(layout, 8) == "a4" and layout.size() == 9
+  layout.set_when_exhausted(b, :repeats)
+  expect shown(layout, 8, 14) == "a4 b1' a5 b2' a6 b0''"
+}
+
+test "it skips to its new items, and those that it skipped don't count as having appeared" {
+  var layout = in_second_lap()
+  is_grown_first = each(false, true)
+  if is_grown_first { layout.grow(b, 1) }
+  layout.set_when_exhausted(b, :drops_out)
+  if not is_grown_first { layout.grow(b, 1) }
+  expect shown(layout, 8) == "a4 b3 a5 a6 a7" and layout.size() == 13
+  layout.freeze(10)
+  layout.set_when_exhausted(b, :repeats)
+  expect shown(layout, 10, 19) == "a5 b0'' a6 b1' a7 b2' b3' b0''' b1''"
+}
+
+test "it ends the feed after its new items that aren't withdrawn" {
+  var layout = in_second_lap()
+  layout.set_when_exhausted(b, :ends_feed)
+  layout.grow(b, 2)
+  layout.withdraw(b, 3, 1)
+  expect shown(layout, 8) == "a4 b4 a5" and layout.size() == 11
+}
+
+test "if it's set to repeat again, it goes on from its last frozen item" {
+  var layout = in_second_lap()
+  layout.set_when_exhausted(b, :drops_out)
+  layout.freeze(10)
+  layout.set_when_exhausted(b, :repeats)
+  expect shown(layout, 8, 16) == "a4 a5 b1' a6 b2' a7 b0'' b1''"
+}
+
+test "a list can skip any number of items that have appeared" {
+  var layout = Layout.new([dropping(1_000_000_000_000), repeating(100_000_000_000)], runs(1, 1))
+  layout.freeze(300_000_000_000)
+  layout.set_when_exhausted(b, :drops_out)
+  expect layout.size() == 1_150_000_000_000
+  layout.grow(b, 1)
+  expect position(layout, b, 100_000_000_000) == 300_000_000_001
+  layout.freeze(300_000_000_002)
+  layout.set_when_exhausted(b, :repeats)
+  expect position(layout, b, 0, 2) == 300_000_000_003
+  expect position(layout, b, 50_000_000_000, 1) == 400_000_000_003
+}
