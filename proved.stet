@@ -50,20 +50,19 @@ pub proof fn items_exist(layout: Layout, position: Int) {
   }
 }
 
-// An item is never at two positions, unless its list repeats or did so in the frozen part.
+// Past the frozen part, an item that has already appeared comes again only if its list is now set
+// to repeat.
 pub proof fn nothing_is_shown_twice(layout: Layout, first: Int, second: Int) {
-  claim if layout.locate(first) is some(a)
-      and layout.locate(second) is some(b)
-      and first != second {
+  require first < second, second >= layout.frozen()
+  claim if layout.locate(first) is some(a) and layout.locate(second) is some(b) {
     a.source != b.source
       or a.index != b.index
       or layout.extent(a.source)?.when_exhausted == :repeats
-      or layout.has_repeated(a.source)
   }
 
-  if layout.locate(first) is some(a) and a.occurrence > 0 { layout.repeats_for_a_reason(first, a) }
-  if layout.locate(second) is some(b) and b.occurrence > 0 {
-    layout.repeats_for_a_reason(second, b)
+  if layout.locate(first) is some(a) and layout.locate(second) is some(b) {
+    layout.shows_appearances_in_order(first, a, second, b)
+    if b.occurrence > 0 { layout.repeats_for_a_reason(second, b) }
   }
 }
 
@@ -177,8 +176,8 @@ pub proof fn fixed_places_stay_put(
   if layout.locate(position) is not none { layout.takes_its_turn(position) }
 }
 
-// If no list ends the feed, it has its frozen positions and one for each later item that isn't
-// withdrawn. It's endless only if a list repeats, or if that makes 2^56.
+// If no list ends the feed, it has its frozen positions and one for each item that hasn't appeared
+// in them and isn't withdrawn. It's endless only if a list repeats, or if that makes 2^56.
 pub proof fn size_is_the_number_of_items(layout: Layout) {
   require not layout.has_ending_list()
 
@@ -193,13 +192,16 @@ pub proof fn size_is_the_number_of_items(layout: Layout) {
   if layout.size() is not none { layout.stops_for_a_reason() }
 }
 
-// That's just the number of items, where none is withdrawn or has been repeated.
+// With nothing withdrawn, a list has one position for each of its items, besides its frozen
+// repeats.
 pub proof fn stock_is_the_number_of_items(layout: Layout, source: Int) {
-  require 0 <= source < layout.source_count(), not layout.repeats_items(source)
-  require not layout.has_repeated(source)
-  claim if layout.withdrawn_count(source) == 0 { layout.stock_of(source) == layout.size_of(source) }
+  require 0 <= source < layout.source_count()
+  claim if layout.withdrawn_count(source) == 0 {
+    layout.stock_of(source)
+      == layout.size_of(source) + layout.repeats_before(layout.frozen(), source)
+  }
 
-  if layout.withdrawn_count(source) == 0 { layout.has_whole_stock(source) }
+  if layout.withdrawn_count(source) == 0 { layout.has_whole_stock(source, layout.frozen()) }
 }
 
 // A list that ends the feed does so only once it has shown all of its items that aren't withdrawn.
@@ -421,7 +423,9 @@ proof fn has_no_repeats(layout: Layout, source: Int) {
   prove every position in 0..Size.largest() {
     if layout.locate(position) is some(origin) { origin.source != source or origin.occurrence == 0 }
   } by {
-    if layout.locate(position) is some(origin) and origin.occurrence > 0 {
+    if layout.locate(position) is some(origin)
+        and origin.occurrence > 0
+        and position >= layout.frozen() {
       layout.repeats_for_a_reason(position, origin)
     }
   }

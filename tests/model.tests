@@ -117,7 +117,7 @@ fn Model.is_present(self, source: Int) -> Bool {
   extent = @extents[source]
   if extent.when_exhausted is :ends_feed { return true }
   if @shown[@round_began..].any(origin => origin.source == source) { return true }
-  from = if extent.when_exhausted is :repeats { 0 } else { @last_index(source) + 1 }
+  from = if extent.when_exhausted is :repeats { 0 } else { @first_unseen(source) }
   items_of(source, from, extent.size - from).any(item => {
     was_frozen = @shown.any(origin => (origin.source, origin.index) == item)
     not @gone.has(item) and (was_frozen or not @withdrawn.has(item))
@@ -195,10 +195,19 @@ fn Model.takes_turns(self, source: Int) -> Bool {
   @next_index(source) is not none or @extents[source].when_exhausted is :ends_feed
 }
 
-// Returns the list's next item that isn't withdrawn, or none if it has run out.
+// Returns the list's next item that isn't withdrawn, or none if it has run out. Unless it repeats,
+// that has to be one that has never appeared.
 fn Model.next_index(self, source: Int) -> Int? {
-  if @first_kept(source, @last_index(source) + 1) is some(index) { return index }
-  if @extents[source].when_exhausted is :repeats { @first_kept(source, 0) } else { none }
+  if @extents[source].when_exhausted is not :repeats {
+    return @first_kept(source, @first_unseen(source))
+  }
+
+  @first_kept(source, @last_index(source) + 1) else @first_kept(source, 0)
+}
+
+// Returns the index from which none of the list's items has appeared.
+fn Model.first_unseen(self, source: Int) -> Int {
+  (@shown.filter(origin => origin.source == source).map(origin => origin.index).max() else -1) + 1
 }
 
 fn Model.last_index(self, source: Int) -> Int {
@@ -369,9 +378,12 @@ fn check_steps(extents: [Extent], draft: Draft, steps: [Step]) {
         layout.set_when_exhausted(source, when_exhausted)
         feed.set_when_exhausted(source, when_exhausted)
 
-        // No position moves before the list next runs out, which is where it would end the feed.
+        // No position moves before the list runs out or would show an item again.
+        model.extents[source].when_exhausted = :repeats
+        repeating = model.feed()
         model.extents[source].when_exhausted = :ends_feed
-        for position in 0..model.feed().size {
+        for position, origin in model.feed() {
+          if position >= model.shown.size and repeating.get(position) != origin { break }
           expect layout.locate(position) == was.locate(position)
         }
 

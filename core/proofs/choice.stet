@@ -126,7 +126,9 @@ proof fn Layout.stands_alike(self, other: Layout, source: Int, position: Int, li
 
   @has_same_past(other, position, list)
   @has_same_past(other, @frozen(), list)
-  @keeps_no_fewer(other, list, @next_index(@frozen(), list))
+  @keeps_no_fewer(other, list, 0)
+  @has_no_fewer_unseen(other, list, @size_of(list))
+  other.has_no_fewer_unseen(self, list, @size_of(list))
 }
 
 // Each shows the list's next item that isn't withdrawn.

@@ -112,10 +112,33 @@ pub proof fn Layout.shows_next_appearance(self, position: Int, origin: Origin) {
   @sources[origin.source].is_next_appearance(origin.index, times, origin.occurrence)
 }
 
-// A list that doesn't repeat only shows an item again if it had started again in the frozen part.
+// An item's appearances come in the order of their numbers.
+pub proof fn Layout.shows_appearances_in_order(
+  self,
+  first: Int,
+  a: Origin,
+  second: Int,
+  b: Origin,
+) {
+  require @shows(first, a), @shows(second, b), first < second
+  claim a.source != b.source or a.index != b.index or a.occurrence < b.occurrence
+
+  if a.source == b.source {
+    own = @sources[a.source]
+    own.turns_are_apart(b.index, b.occurrence, a.index, a.occurrence)
+    @history.places_are_apart(
+      b.source,
+      own.turn_for(b.index, b.occurrence),
+      a.source,
+      own.turn_for(a.index, a.occurrence),
+    )
+  }
+}
+
+// Past the frozen part, only a list that repeats shows an item again.
 pub proof fn Layout.repeats_for_a_reason(self, position: Int, origin: Origin) {
-  require @locate(position) == origin, origin.occurrence > 0
-  claim @extent(origin.source)?.when_exhausted == :repeats or @has_repeated(origin.source)
+  require @locate(position) == origin, origin.occurrence > 0, position >= @frozen()
+  claim @extent(origin.source)?.when_exhausted == :repeats
 
   own = @sources[origin.source]
   if position >= @frozen_size and own.when_exhausted is not :repeats {

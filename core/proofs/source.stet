@@ -111,14 +111,6 @@ proof fn Source.comes_before(self, lap: Int, i: Int, later: Int, j: Int) {
   if lap < later { @laps.are_apart(lap, later) } else { @withdrawals.counts_range(lap, i, j) }
 }
 
-proof fn Source.finds_lap(self, index: Int, occurrence: Int) {
-  require @has(index, occurrence)
-
-  spec lap = @laps.debut(index) + occurrence
-  claim @is_in_lap(lap, index) and @turn_for(index, occurrence) == @turn_in(lap, index)
-  claim @laps.debut(index) <= @changed_in
-}
-
 proof fn Source.has_lap_for(self, turn: Int) {
   require 0 <= turn < @item_turns()
   claim @laps.steady_turns() > 0 or turn < @laps.start(@laps.steady_from())
@@ -276,27 +268,12 @@ pub proof fn Source.counts_item_turns(self, index: Int, occurrence: Int) {
   @keeps_the_rest(index + 1, @size())
 }
 
-// With nothing withdrawn, each item's turn is its index, unless the list has already started again.
-pub proof fn Source.has_turn_for_each(self, index: Int, occurrence: Int) {
-  require not @repeats_items(), @withdrawn_count() == 0, @has(index, occurrence)
-  claim @turn_for(index, occurrence) == index or (@has(0, 1) and @turn_for(0, 1) < @changed_after)
-  claim @kept_from(index + 1) == @size() - (index + 1)
+pub proof fn Source.keeps_all(self) {
+  require @withdrawn_count() == 0
+  claim every index in 0..@size() { not @is_withdrawn(index) }
 
-  @finds_lap(index, occurrence)
-  @withdrawals.counts_range(0, 0, index)
-  @withdrawals.counts_range(last_lap, index + 1, @size())
-  @laps.follow_on(0)
-  @has_settled(0)
   @counts_withdrawn(0)
-  @fills_lap(@changed_in)
   @withdrawals.counts_range(last_lap, 0, @size())
-  @withdrawals.counts_range(@changed_in, 0, @size())
-  if @changed_in > 0 {
-    @withdrawals.counts_item(1, 0)
-    @fills_lap(0)
-    @laps.are_apart(1, @changed_in)
-    @laps.has_from_debut(0, 0)
-  }
 }
 
 pub proof fn Source.counts_first_turns(self) {

@@ -50,23 +50,37 @@ proof fn Layout.counts_stock(self, source: Int) {
   }
 }
 
-// If nothing has been withdrawn from a list that hasn't repeated, it has a position for each item.
-pub proof fn Layout.has_whole_stock(self, source: Int) {
-  require 0 <= source < @source_count(), not @repeats_items(source), not @has_repeated(source)
-  require @withdrawn_count(source) == 0
-  claim @stock_of(source) == @size_of(source)
+// If nothing has been withdrawn from a list, each of its positions has a new item or is a repeat.
+pub proof fn Layout.has_whole_stock(self, source: Int, position: Int) {
+  require 0 <= source < @source_count(), 0 <= position <= @frozen(), @withdrawn_count(source) == 0
+  claim @places_before(position, source) + @unseen_at(position, source, @size_of(source))
+    == @size_of(source) + @repeats_before(position, source)
+  decreases position
 
-  own = @sources[source]
-  @counts_stock(source)
-  @counts_kept(source, 0)
-  own.counts_withdrawn(0)
-  @counts_turns(@frozen_size, source)
-  @history.counts_at_least_start(@frozen_size, source, @frozen_places(source))
-  @showed_last_turn(@frozen_size, source)
-  if @last_shown_before(@frozen_size, source) is some(last) {
-    own.has_turn_for_each(last.index, last.occurrence)
-    if own.has(0, 1) and own.turn_for(0, 1) < own.changed_after {
-      @froze_repeat(Origin { source, index: 0, occurrence: 1 })
+  @sources[source].keeps_all()
+  @sees_one_item(source, position, @size_of(source))
+  if position > 0 { @has_whole_stock(source, position - 1) }
+}
+
+proof fn Layout.sees_one_item(self, source: Int, position: Int, count: Int) {
+  require 0 <= position <= @end, 0 <= count <= @size_of(source), 0 <= source < @source_count()
+  require every index in 0..count { not @is_withdrawn(source, index) }
+  claim @unseen_at(position, source, count)
+    == if position > 0 and @locate(position - 1) is some(origin) {
+      @unseen_at(position - 1, source, count)
+        - if origin.source == source and origin.index < count and origin.occurrence == 0 {
+          1
+        } else {
+          0
+        }
+    } else {
+      count
     }
+
+  decreases count
+
+  if count > 0 { @sees_one_item(source, position, count - 1) }
+  if position > 0 and @locate(position - 1) is some(origin) {
+    @shows_next_appearance(position - 1, origin)
   }
 }

@@ -117,7 +117,7 @@ pub proof fn Layout.still_has_turns(self, before: Layout, source: Int) {
 
   @has_same_past(before, @frozen(), source)
   @keeps_no_fewer(before, source, 0)
-  @keeps_no_fewer(before, source, @next_index(@frozen(), source))
+  @has_no_fewer_unseen(before, source, @size_of(source))
 }
 
 proof fn Layout.has_same_past(self, before: Layout, position: Int, source: Int) {
@@ -140,6 +140,35 @@ proof fn Layout.keeps_no_fewer(self, before: Layout, source: Int, from: Int) {
   decreases before.size_of(source) - from
 
   if 0 <= from < before.size_of(source) { @keeps_no_fewer(before, source, from + 1) }
+}
+
+proof fn Layout.has_no_fewer_unseen(self, before: Layout, source: Int, count: Int) {
+  require 0 <= source < @source_count(),
+    0 <= count <= @size_of(source),
+    @frozen() == before.frozen()
+  require every position in 0..@frozen() { @locate(position) == before.locate(position) }
+  require every index: Int {
+    @is_withdrawn(source, index) == before.is_withdrawn(source, index)
+  }
+
+  claim @unseen_at(@frozen(), source, count)
+    >= before.unseen_at(@frozen(), source, min(count, before.size_of(source)))
+  decreases count
+
+  if count > 0 {
+    @has_no_fewer_unseen(before, source, count - 1)
+    @has_shown_alike(before, @frozen(), source, count - 1)
+  }
+}
+
+proof fn Layout.has_shown_alike(self, before: Layout, position: Int, source: Int, index: Int) {
+  require position <= Size.largest()
+  require every earlier in 0..position { @locate(earlier) == before.locate(earlier) }
+  claim @times_shown_before(position, source, index)
+    == before.times_shown_before(position, source, index)
+  decreases position
+
+  if position > 0 { @has_shown_alike(before, position - 1, source, index) }
 }
 
 // What `first` becomes after a change.

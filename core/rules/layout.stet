@@ -37,6 +37,20 @@ pub spec fn Layout.times_shown_before(self, position: Int, source: Int, index: I
   @times_shown_before(position - 1, source, index) + if is_own { 1 } else { 0 }
 }
 
+// Counts the positions at which a list has shown an item again.
+pub spec fn Layout.repeats_before(self, position: Int, source: Int) -> Int {
+  if not 0 < position <= Size.largest() { return 0 }
+  @repeats_before(position - 1, source) + if @shows_again(position - 1, source) { 1 } else { 0 }
+}
+
+// Whether a position has one of a list's items that has appeared before.
+pub spec fn Layout.shows_again(self, position: Int, source: Int) -> Bool {
+  0 <= position < Size.largest()
+    and @locate(position) is some(origin)
+    and origin.source == source
+    and origin.occurrence > 0
+}
+
 // The list's latest item, or none if it hasn't had a position yet.
 pub spec fn Layout.last_shown_before(self, position: Int, source: Int) -> Origin? {
   if not 0 < position <= Size.largest() { return none }
@@ -74,13 +88,24 @@ pub spec fn Layout.kept_from(self, source: Int, index: Int) -> Int {
   @kept_from(source, index + 1) + if @is_withdrawn(source, index) { 0 } else { 1 }
 }
 
-// The positions that a list can fill without starting again: its frozen ones, and one for each
-// later item that isn't withdrawn.
+// Counts those of a list's first `count` items that aren't withdrawn, and have no earlier position.
+pub spec fn Layout.unseen_at(self, position: Int, source: Int, count: Int) -> Int {
+  claim result >= 0
+  decreases count
+
+  if not 0 < count <= @size_of(source) { return 0 }
+  is_unseen =
+    not @is_withdrawn(source, count - 1) and @times_shown_before(position, source, count - 1) == 0
+  @unseen_at(position, source, count - 1) + if is_unseen { 1 } else { 0 }
+}
+
+// The positions that a list can fill without showing an item again: its frozen ones, and one for
+// each item that hasn't appeared in those and isn't withdrawn.
 pub spec fn Layout.stock_of(self, source: Int) -> Int {
   opaque
 
   if not 0 <= source < @source_count() { return 0 }
-  @frozen_places(source) + @kept_from(source, @next_index(@frozen(), source))
+  @frozen_places(source) + @unseen_at(@frozen(), source, @size_of(source))
 }
 
 // The same for all of the lists.
