@@ -61,14 +61,7 @@ pub fn Withdrawals.kept_after(self, lap: Int, count: Size) -> Size {
 // Has the items from `from` up to `to` skipped from a lap on. Any that's already withdrawn keeps
 // the lap that it has.
 pub fn Withdrawals.add(edit self, from: Size, to: Size, lap: Size) {
-  claim every other: Int {
-    every index: Int {
-      @skips(other, index)
-        == ((old self).skips(other, index)
-          or (from <= index < to and lap <= other and not (old self).skips(last_lap, index)))
-    }
-  }
-
+  claim @adds_to(old self, from, to, lap)
   claim from < to or identical(self, old self)
 
   if from >= to { return }

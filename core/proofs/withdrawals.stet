@@ -16,6 +16,17 @@ pub spec fn Withdrawals.kept(self, lap: Int, index: Int) -> Int {
   index - skipped_before(@gaps, lap, index)
 }
 
+// Whether a range has since been skipped from a lap on, apart from what was already withdrawn.
+pub spec fn Withdrawals.adds_to(self, before: Withdrawals, from: Int, to: Int, lap: Int) -> Bool {
+  every other: Int {
+    every index: Int {
+      @skips(other, index)
+        == (before.skips(other, index)
+          or (from <= index < to and lap <= other and not before.skips(last_lap, index)))
+    }
+  }
+}
+
 // Each item that isn't skipped adds one to the count.
 pub proof fn Withdrawals.counts_item(self, lap: Int, index: Int) {
   claim @kept(lap, 0) == 0
