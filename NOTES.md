@@ -4,8 +4,8 @@
 - **Does a list count toward the waits if its items are all withdrawn while it has dropped out, and it's then set to repeat?** It wasn't "going to repeat" them when they were withdrawn. But a later ratio "goes by the choice then in force", so here it counts, just as if it had been set to repeat first. Leaving it out would shift the other lists' turns a little at the next change of ratio.
 
 ## Rules that must always hold
-1. Each list's items appear in their own order, and none is skipped unless it's withdrawn.
-2. Each item appears exactly once, unless its list repeats or had started again in the frozen part, it was withdrawn before it was frozen, or the feed ends or is cut off at 2^56 positions before it.
+1. Each list's items appear in their own order, and none is skipped unless it's withdrawn, or has already appeared and its list has stopped repeating.
+2. Each item appears, unless it was withdrawn before it was frozen, or the feed ends or is cut off at 2^56 positions before it. Past the frozen part, an item that has already appeared comes again only if its list is now set to repeat.
 3. Translating a position to its source and back gives the same position, and so does the other way round.
 4. What has been frozen never changes, whatever is appended or withdrawn, and whichever pattern or choice of what a list does when it runs out is set.
 5. The feed follows its pattern. Past the frozen part, a list that runs out drops out, repeats or ends the feed, as its owner last chose.
@@ -18,7 +18,7 @@
 12. Withdrawing loses no other item and leaves no hole: each turn shows its list's next item that isn't withdrawn. No position moves before the first one that loses its item.
 13. Withdrawing renumbers nothing. A list's size and contents include its withdrawn items.
 14. Time and memory may grow with the number of withdrawals, but not with the length of a range or how far along a position is.
-15. A new choice for a list moves no position before that list next runs out, and leaves its size, indexes and withdrawals as they are.
+15. A new choice for a list moves no position before that list next runs out or would show an item again, and leaves its size, indexes and withdrawals as they are.
 
 ## Other rules
 - The feed's end wins over "exactly once": the other lists' remaining items have no position until the list that ended it gets more. The end comes at the first turn that its list can't fill, so items that arrive late continue the feed as if they had always been there.
@@ -31,7 +31,7 @@
 - A list neither makes up for a late turn nor pays back an early one, even though its rate can then be off.
 - A turn that was passed over counts for that too. But a list that has had nothing to show since the old ratio was set is left out of W, and its turns take nothing off any wait. For this, an item that was withdrawn before it was ever frozen counts as if it had never been there.
 - A new ratio goes by the choice then in force to decide whether a list has had nothing to show, whatever was chosen in between. A list that ends the feed always counts, and so does one that has a frozen position under the old ratio.
-- A repeating list whose items are all withdrawn before its first turn under a ratio still counts, if one that it was going to repeat had been frozen. So does a list that has stopped repeating, if that item was in the rest of its lap.
+- A repeating list whose items are all withdrawn before its first turn under a ratio still counts, if one that it was going to repeat had been frozen.
 - Waits count in 2^-62 of a gap. The time that the turns stand for is rounded up to 2^-62 of a round, so rounding never lengthens a wait.
 - If a list started the old ratio's round with no wait, and hasn't yet had its turn in it, then the turns take nothing off the waits. They're counted at the first change of ratio that finds no such list. That keeps other lists from becoming due and going first.
 - A list that's named twice in a ratio gets both shares. A run or a share has to be at least 1, and a period at least 2.
@@ -47,5 +47,5 @@
 - `with_every` counts places from the start of the feed, even if it's set later.
 - Freezing fewer positions than are already frozen does nothing, and freezing more than the feed has is refused.
 - A feed's lists are fixed when it's made. A list may start empty.
-- Any choice of what a list does when it runs out can replace any other. The list goes on from its last frozen item, so one that stops repeating finishes the lap that it's in, with any items that are appended later. One that had dropped out, and now repeats or ends the feed, does so at its next turn.
+- Any choice of what a list does when it runs out can replace any other. One that stops repeating skips to its items that have never appeared, and has run out if it has none. If it's set to repeat again, it goes on from its last frozen item, so it skips nothing unless one of those new items was frozen. One that had dropped out, and now repeats or ends the feed, does so at its next turn.
 - Giving a list the choice that it already has changes nothing. A choice is refused only for an unknown list.

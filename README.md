@@ -61,7 +61,9 @@ Each list gets about the number of positions that the shares in force give it. B
 
 You can change your mind at any time. After the last batch of pictures, say, `feed.set_when_exhausted(pictures, :drops_out)` lets the remaining articles through.
 
-- **The list goes on from its last frozen item,** and the new choice applies when it next runs out. No position moves before then. So a list that stops repeating finishes the lap that it's in, even if those items have appeared before.
+- **A list that stops repeating** shows only items that have never appeared, and has run out if it has none. Its frozen repeats stay.
+- **A list that's set to repeat** goes on from its last frozen item. An item that it skipped doesn't count that lap in its `occurrence`.
+- **No position moves** before the list next runs out, or would show an item again.
 - **A list that had dropped out** repeats or ends the feed at its next turn, and doesn't make up the ones that it missed.
 - **The pattern carries on** as it does after an append. Sizes, indexes and withdrawals stay as they are, and `size()` follows the new choice.
 
@@ -96,7 +98,7 @@ If your lists are in a database, or have different types, use a `Layout`, which 
 ## Costs and limits
 A translation goes through the lists once for each step of its searches, however far along the position is. In bench/main.stet, going there and back among a trillion items takes 0.5 to 4 µs with three lists, and 0.2 ms with a thousand. A change costs a few translations, and `set_when_exhausted` about as much as an append. `page` costs one for each item, so reading 100,000 items from a thousand lists takes 10 to 15 s. The first change after each new freeze also keeps a few words for each list, for good. A pattern that's set is kept too once any of it is frozen, at two words for each run of a cycle, unless it means the same as the last.
 
-A withdrawal keeps a few words for good, however long its range is. Neighboring ranges are joined if they take effect in the same lap. Translating one of a list's items, appending to the list, withdrawing from it or changing its choice goes through that list's ranges, so it takes time in proportion to their number. With 10,000 scattered ranges, going there and back takes about 6 µs, and any of those changes about 20 µs on average. With 100,000, those take ten times as long. `is_withdrawn` is a binary search, and `withdrawn_count` takes constant time. A list with nothing withdrawn has none of these costs.
+A withdrawal keeps a few words for good, however long its range is. Neighboring ranges are joined if they take effect in the same lap. Translating one of a list's items, appending to the list, withdrawing from it or changing its choice goes through that list's ranges, so it takes time in proportion to their number. With 10,000 scattered ranges, going there and back takes about 6 µs, and any of those changes about 20 µs on average. With 100,000, those take ten times as long. `is_withdrawn` is a binary search, and `withdrawn_count` takes constant time. A list with nothing withdrawn has none of these costs. A list also keeps a few words for each lap in which it stopped repeating and skipped to a new item, and translating one of its items goes through those in the same way.
 
 Positions, a list's size and the sum of a pattern's counts can go up to 2^56. A feed that would be longer is cut off there, and counts as endless. An item whose turn would come later has no position. `page` holds all that it returns in memory, so give it a modest `count` if the feed may be endless.
 
@@ -109,15 +111,15 @@ These hold for any number of lists and any pattern, after any series of changes.
 - `page` returns just what `get` does, and leaves out only the positions that the feed doesn't have.
 
 **Order**
-- A list starts from its first item, and each of its positions has the item after its last one, skipping only items that are withdrawn.
-- Past the frozen part, a list starts again only if it's now set to repeat, and only after its last item.
-- No item appears twice, unless its list repeats, or has repeated an item in the frozen part. So a list that's never set to repeat shows none twice, whatever else is done.
+- A list starts from its first item, and each of its positions has the item after its last one, skipping only items that are withdrawn, or on its way to a new one, items that have already appeared.
+- Past the frozen part, a list that's now set to repeat skips only withdrawn items, and starts again only after its last item.
+- Past the frozen part, an item that has already appeared comes again only if its list is now set to repeat. So a list that's never set to repeat shows none twice, whatever else is done.
 - `occurrence` is the number of times that an item has appeared before.
 
 **The pattern and the end**
 - Each position that isn't frozen goes to the list whose turn it is, by the cycle or ratio and each `with_every`. Only a list that has dropped out, or has nothing to repeat, is passed over.
 - The feed ends just where no list is left, or at the first turn that a list which ends it can't fill.
-- If no list ends the feed, its size is the frozen positions plus the items that are left. A list's items that are left are those after its last frozen one, unless they're withdrawn.
+- If no list ends the feed, its size is the frozen positions plus the items that are left. Those are the items that have no frozen position and aren't withdrawn, even in a list that once repeated.
 - Such a feed is endless only if a list repeats and has items that aren't withdrawn, or if that size would be 2^56 or more.
 
 **Nothing is lost**
@@ -132,7 +134,7 @@ These hold for any number of lists and any pattern, after any series of changes.
 
 **A new choice of what a list does when it runs out**
 - `set_when_exhausted` gives just that list the choice, and no other call changes one. So past the frozen part, the rules above go by what you last chose.
-- It moves no position before that list next runs out.
+- It moves no position before that list next runs out, or by either choice would show an item again.
 - It changes no list's size, contents or withdrawals. If the list already has that choice, it changes nothing.
 
 **Changes**

@@ -88,23 +88,30 @@ pub proof fn items_keep_their_order(layout: Layout, source: Int, earlier: Int, l
 }
 
 // A list starts from its first item, and each of its positions has the item after its last one. It
-// skips only those that are withdrawn, or goes back to show its first again. Past the frozen part,
-// only a list that repeats goes back, and only after its last item. (A frozen lap may be shorter,
-// from a time when the list was.)
+// skips only those that are withdrawn, or skips to a new item (and so, by the rule above, past no
+// other new one), or goes back to show its first again. Past the frozen part, only a list that
+// doesn't repeat skips to a new item. Only one that repeats goes back, and only after its last
+// item. (A frozen lap may be shorter, from a time when the list was.)
 pub proof fn laps_keep_their_order(layout: Layout, position: Int, origin: Origin, extent: Extent) {
   require layout.locate(position) == origin, layout.extent(origin.source) == extent
 
   spec next = layout.next_index(position, origin.source)
   spec goes_on = next <= origin.index and layout.has_withdrawn(origin.source, next, origin.index)
+  spec skips_to_new = next <= origin.index and origin.occurrence == 0
   spec starts_again = origin.occurrence > 0 and layout.has_withdrawn(origin.source, 0, origin.index)
-  claim goes_on or starts_again
+  claim goes_on or skips_to_new or starts_again
   claim if position >= layout.frozen() {
-    goes_on
-      or (extent.when_exhausted is :repeats
-        and layout.has_withdrawn(origin.source, next, extent.size))
+    if extent.when_exhausted is :repeats {
+      goes_on or (starts_again and layout.has_withdrawn(origin.source, next, extent.size))
+    } else {
+      skips_to_new
+    }
   }
 
   layout.shows_next_item(position, origin)
+  if position >= layout.frozen() and origin.occurrence > 0 {
+    layout.repeats_for_a_reason(position, origin)
+  }
 }
 
 // `occurrence` is the number of times that the item has appeared before.
@@ -431,8 +438,8 @@ proof fn has_no_repeats(layout: Layout, source: Int) {
   }
 }
 
-// A new choice moves no position before the list next runs out. That's at its first turn with no
-// item left in its lap, where by one choice or the other it starts again or ends the feed.
+// A new choice moves no position before the first at which, by one choice or the other, the list
+// shows an item again or ends the feed.
 pub fn choice_moves_nothing_early(
   edit layout: Layout,
   source: Int,

@@ -183,7 +183,7 @@ pub fn Feed.withdraw(edit self, source: Int, index: Int, count: Int) fails Probl
 }
 
 // Changes what a list does when it next runs out, and reweaves what isn't frozen. The list goes on
-// from its last frozen item, so one that stops repeating finishes its lap.
+// from its last frozen item, and unless it repeats, shows only items that have never appeared.
 pub fn Feed.set_when_exhausted(edit self, source: Int, when_exhausted: WhenExhausted)
     fails Problem {
   claim terminates

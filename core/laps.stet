@@ -34,11 +34,18 @@ pub fn Laps.steady_turns(self) -> Size {
 }
 
 pub fn Laps.start_of(self, lap: Int) -> i128 {
-  require 0 <= lap <= 2 * Size.largest()
+  require 0 <= lap <= 3 * Size.largest()
   claim result == @start(lap)
 
-  stretch = @stretches[@stretches.partition_point(stretch => stretch.first_lap <= lap) - 1]
+  stretch = @stretch_with(lap)
   stretch.first_turn + i128(lap - stretch.first_lap) * stretch.turns
+}
+
+// Returns the number of items that the list had in a lap.
+pub fn Laps.size_of(self, lap: Size) -> Size {
+  claim result == @size_in(lap)
+
+  @stretch_with(lap).size
 }
 
 pub fn Laps.lap_with(self, turn: Size) -> LapTurn {
@@ -63,7 +70,7 @@ pub fn Laps.first_with(self, index: Size) -> Size {
 
 // Gives the list a size from a lap on. That lap takes `turns`, and each later one `later_turns`.
 pub fn Laps.change(edit self, lap: Size, size: Size, turns: Size, later_turns: Size) {
-  proved require size >= @size() == @size_in(lap) and later_turns <= turns
+  proved require size >= @size() == @size_in(lap) and (turns > 0 or later_turns == 0)
   proved require lap == 0 or (@turns_in(lap) > 0 and @start(lap) < Size.largest())
   claim @size() == size and @steady_from() <= lap + 1
   claim @size_in(lap) == size and @turns_in(lap) == turns and @turns_in(lap + 1) == later_turns
@@ -72,8 +79,15 @@ pub fn Laps.change(edit self, lap: Size, size: Size, turns: Size, later_turns: S
   first_turn = Size(@start_of(lap))
   @stretches.truncate(@stretches.partition_point(stretch => stretch.first_lap < lap))
   @stretches.push(Stretch { first_turn, first_lap: lap, size, turns })
-  if later_turns < turns {
+  if later_turns != turns {
     later = Stretch { first_turn: first_turn + turns, first_lap: lap + 1, size, turns: later_turns }
     @stretches.push(later)
   }
+}
+
+fn Laps.stretch_with(self, lap: Int) -> Stretch {
+  require lap >= 0
+  claim result == @stretches[stretch_of_lap(@stretches, lap)]
+
+  @stretches[@stretches.partition_point(stretch => stretch.first_lap <= lap) - 1]
 }

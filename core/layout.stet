@@ -39,7 +39,7 @@ pub type Layout {
   end: Size,
   frozen_size: Size,
   // How many turns each list had taken when the cycle or ratio was set. One with a greater supply
-  // has had something to show since. It's 0 if a withdrawal could have hidden that.
+  // has had something to show since.
   shown_before_round: List<Size>,
   // Whether a withdrawal has found the list still without a turn since then, but with a frozen item
   // that it could repeat.
@@ -254,12 +254,10 @@ pub fn Layout.withdraw(edit self, source: Int, index: Int, count: Int) fails Pro
   proof @shown_adds_up(shown)
   proof @hands_over_round(missed)
 
-  // A list that has had no turn in this cycle or ratio may be losing all that it had to show, and
-  // only items that were never frozen count as if they had never been there. The rest of its lap
-  // counts whatever its choice, and a later lap only while it repeats.
-  if shown[source] == @shown_before_round[source] {
-    if @sources[source].is_partway_through_repeat(shown[source]) { @shown_before_round[source] = 0 }
-    if @sources[source].could_repeat(shown[source]) { @could_repeat[source] = true }
+  // A list that has had no turn in this cycle or ratio may be losing all that it had to repeat, and
+  // only items that were never frozen count as if they had never been there.
+  if shown[source] == @shown_before_round[source] and @sources[source].could_repeat(shown[source]) {
+    @could_repeat[source] = true
   }
 
   @sources[source].withdraw(index, index + count, shown[source])
@@ -271,7 +269,7 @@ pub fn Layout.withdraw(edit self, source: Int, index: Int, count: Int) fails Pro
 }
 
 // Changes what a list does when it next runs out, and reweaves what isn't frozen. The list goes on
-// from its last frozen item, so one that stops repeating finishes its lap.
+// from its last frozen item, and unless it repeats, shows only items that have never appeared.
 pub fn Layout.set_when_exhausted(edit self, source: Int, when_exhausted: WhenExhausted)
     fails Problem {
   claim succeeds == ((old self).extent(source) is not none)

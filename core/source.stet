@@ -3,6 +3,7 @@
 part proofs/source, proofs/change
 
 import ./laps { Laps }
+import ./skips { Skips }
 import ./withdrawals { Withdrawals, last_lap }
 
 // What happens when it's a list's turn, and all its items have been shown or withdrawn.
@@ -20,7 +21,7 @@ pub data Showing { index: Size, occurrence: Size }
 pub type Source {
   pub readonly when_exhausted: WhenExhausted,
   laps: Laps,
-  withdrawals: Withdrawals,
+  skips: Skips,
   // How many turns it had taken when it was last changed.
   pub readonly changed_after: Size = 0,
   // How many it has taken once it finishes the lap that the last of those was in, up to 2^56.
@@ -28,7 +29,8 @@ pub type Source {
   // Only the proofs need this: which lap that is.
   changed_in: ProofOnly<Size> = proof_only(0),
 }
-  claim is_settled(@laps, @withdrawals, @changed_in, @changed_after)
+  claim is_settled(@laps, @skips, @changed_in, @changed_after)
+  claim follows_choice(@laps, @skips, @changed_in, @changed_after, @when_exhausted)
   claim @lap_end == min(@laps.start(@changed_in) + @laps.turns_in(@changed_in), Size.largest())
   claim @laps.steady_turns() <= @laps.size() and @laps.turns_in(0) <= @laps.size()
 
@@ -36,12 +38,14 @@ pub fn Source.new(size: Size, when_exhausted: WhenExhausted) -> Source {
   claim result.size() == size and result.when_exhausted == when_exhausted
   claim result.changed_after == 0 and every index: Int { not result.is_withdrawn(index) }
 
-  Source { when_exhausted, laps: Laps.new(size), withdrawals: Withdrawals.new(), lap_end: size }
+  Source { when_exhausted, laps: Laps.new(size), skips: Skips.new(), lap_end: size }
 }
 
 pub fn Source.size(self) -> Size { @laps.size() }
 
-pub fn Source.is_withdrawn(self, index: Int) -> Bool { @withdrawals.is_skipped(last_lap, index) }
+pub fn Source.is_withdrawn(self, index: Int) -> Bool {
+  @skips.withdrawals.is_skipped(last_lap, index)
+}
 
 pub fn Source.withdrawn_count(self) -> Size { @size() - @laps.steady_turns() }
 
@@ -50,23 +54,15 @@ pub fn Source.keeps_any(self, from: Size, to: Size) -> Bool {
   proved require from <= to
   claim result == any index in from..to { not @is_withdrawn(index) }
 
-  proof @withdrawals.counts_range(last_lap, from, to)
-  @withdrawals.kept_before(last_lap, from) < @withdrawals.kept_before(last_lap, to)
+  proof @skips.counts_range(last_lap, from, to)
+  @skips.kept_before(last_lap, from) < @skips.kept_before(last_lap, to)
 }
 
 // Whether it has an item to repeat from its first `shown` turns, whatever it does when it runs out.
 pub fn Source.could_repeat(self, shown: Size) -> Bool {
-  proof @withdrawals.counts_range(last_lap, 0, Size.largest())
-  first = Showing { index: @withdrawals.kept_after(last_lap, 0), occurrence: 0 }
+  proof @skips.counts_range(last_lap, 0, Size.largest())
+  first = Showing { index: @skips.kept_after(last_lap, 0), occurrence: 0 }
   @turn_of(first) is some(turn) and turn < shown
-}
-
-// Whether its first `shown` turns end partway through a lap whose next item has appeared before.
-pub fn Source.is_partway_through_repeat(self, shown: Size) -> Bool {
-  if shown >= @item_turns() { return false }
-  proof @has_lap_for(shown)
-  next = @laps.lap_with(shown)
-  next.lap > 0 and next.earlier > 0 and @showing_at(shown).occurrence > 0
 }
 
 // Returns how many turns it has items for. Unless it repeats, those end with its lap.
@@ -90,7 +86,7 @@ pub fn Source.grow(edit self, count: Size, shown: Size) {
   claim @item_turns() >= (old self).item_turns()
 
   spec before = self
-  @change(@size() + count, from: 0, to: 0, shown)
+  @change(@size() + count, @when_exhausted, from: 0, to: 0, shown)
   proof growing_adds_turns(before, self)
 }
 
@@ -103,7 +99,7 @@ pub fn Source.withdraw(edit self, from: Size, to: Size, shown: Size) {
     @is_withdrawn(index) == ((old self).is_withdrawn(index) or from <= index < to)
   }
 
-  @change(@size(), from, to, shown)
+  @change(@size(), @when_exhausted, from, to, shown)
 }
 
 // Has the list do something else when it next runs out, after `shown` turns.
@@ -113,11 +109,7 @@ pub fn Source.set_when_exhausted(edit self, when_exhausted: WhenExhausted, shown
   claim @size() == (old self).size() and @goes_on_from(old self, shown)
   claim every index: Int { @is_withdrawn(index) == (old self).is_withdrawn(index) }
 
-  // This finds the lap that it's in by now.
-  @change(@size(), from: 0, to: 0, shown)
-  spec settled = self
-  @when_exhausted = when_exhausted
-  proof choice_keeps_turns(settled, self)
+  @change(@size(), when_exhausted, from: 0, to: 0, shown)
 }
 
 pub fn Source.showing_at(self, turn: Size) -> Showing {
@@ -126,8 +118,9 @@ pub fn Source.showing_at(self, turn: Size) -> Showing {
 
   (lap, index) = @lap_and_index(turn)
 
-  // An item is in every lap from the one that it joined until it's withdrawn.
-  Showing { index, occurrence: lap - @laps.first_with(index) }
+  // From the lap that it joined until it's withdrawn, an item is in each one that visits it.
+  proof @numbers_appearance(lap, index)
+  Showing { index, occurrence: @skips.visits_before(lap, index) - @laps.first_with(index) }
 }
 
 // Returns the turn on which a showing is due, or none if there's no such showing.
@@ -137,9 +130,9 @@ pub fn Source.turn_of(self, showing: Showing) -> Size? {
   claim if result is some(number) { number == due and number < @item_turns() }
 
   if showing.index >= @size() { return none }
-  lap = @laps.first_with(showing.index) + showing.occurrence
-  if @withdrawals.is_skipped(lap, showing.index) { return none }
-  turn = @laps.start_of(lap) + @withdrawals.kept_before(lap, showing.index)
+  lap = @skips.lap_after(@laps.first_with(showing.index) + showing.occurrence, showing.index)
+  if @skips.withdrawals.is_skipped(lap, showing.index) { return none }
+  turn = @laps.start_of(lap) + @skips.kept_before(lap, showing.index)
   proof @has_item_for(showing.index, showing.occurrence)
   proof if lap > @changed_in { @laps.are_apart(@changed_in, lap) }
   if turn < @item_turns() { Size(turn) } else { none }
@@ -155,27 +148,31 @@ fn Source.lap_and_index(self, turn: Size) -> (Size, Size) {
   found = @laps.lap_with(turn)
   proof @fills_lap(found.lap)
   proof if found.lap > @changed_in { @laps.are_apart(@changed_in, found.lap) }
-  proof @withdrawals.counts_range(found.lap, @laps.size_in(found.lap), Size.largest())
-  index = @withdrawals.kept_after(found.lap, found.earlier)
+  proof @skips.counts_range(found.lap, @laps.size_in(found.lap), Size.largest())
+  index = @skips.kept_after(found.lap, found.earlier)
   proof if index >= @laps.size_in(found.lap) {
-    @withdrawals.counts_range(found.lap, @laps.size_in(found.lap), index)
+    @skips.counts_range(found.lap, @laps.size_in(found.lap), index)
   }
 
   (found.lap, index)
 }
 
-// Gives the list a size and withdraws a range, leaving its first `shown` turns as they were.
-fn Source.change(edit self, size: Size, from: Size, to: Size, shown: Size) {
+// Gives the list a size and a choice and withdraws a range, leaving its first `shown` turns as they
+// were.
+fn Source.change(
+  edit self,
+  size: Size,
+  when_exhausted: WhenExhausted,
+  from: Size,
+  to: Size,
+  shown: Size,
+) {
   proved require to <= @size() <= size and @changed_after <= shown <= @item_turns()
-  claim @when_exhausted == old @when_exhausted
+  claim @when_exhausted == when_exhausted
   claim @size() == size and @goes_on_from(old self, shown)
   claim every index: Int {
     @is_withdrawn(index) == ((old self).is_withdrawn(index) or from <= index < to)
   }
-
-  claim from < to or identical(@withdrawals, old @withdrawals)
-  claim @changed_in >= old @changed_in
-    and @laps.start(@changed_in) == (old @laps).start(@changed_in)
 
   spec before = self
   var lap: Size = 0, next: Size = 0
@@ -188,14 +185,25 @@ fn Source.change(edit self, size: Size, from: Size, to: Size, shown: Size) {
   proof @has_settled_by(lap, next, shown)
 
   // An item that this lap has already shown keeps that turn, and is only skipped from the next.
-  @withdrawals.add(max(from, next), to, lap)
-  @withdrawals.add(from, min(to, next), lap + 1)
-  turns = @withdrawals.kept_before(lap, size)
-  later_turns = @withdrawals.kept_before(lap + 1, size)
+  @skips.withdraw(max(from, next), to, lap)
+  @skips.withdraw(from, min(to, next), lap + 1)
+
+  // A list that doesn't repeat goes straight on to the items that no earlier lap had. Until one of
+  // those is frozen, it can still be set to repeat, and go on from `next`.
+  first_new = if lap > 0 { @laps.size_of(lap - 1) } else { 0 }
+  if next < first_new {
+    @skips.set_shortcut(lap, next, to: if when_exhausted is :repeats { next } else { first_new })
+  }
+
+  turns = @skips.kept_before(lap, size)
+  later_turns = @skips.kept_before(lap + 1, size)
+  proof @skips.counts_range(lap, 0, size)
+  proof @skips.counts_range(lap + 1, 0, size)
   @laps.change(lap, size, turns, later_turns)
+  @when_exhausted = when_exhausted
   @changed_after = shown
   @lap_end = Size(min(@laps.start_of(lap) + turns, Size.largest()))
   @changed_in = proof_only(lap)
-  proof stays_settled(before, @laps, @withdrawals, lap, next, from, to, shown)
+  proof stays_settled(before, @laps, @skips, lap, next, from, to, shown, when_exhausted)
   proof change_keeps_turns(before, self, next, from, to)
 }

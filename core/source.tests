@@ -31,14 +31,14 @@ test "new items join the lap that the list was in, even if it had nothing left" 
   expect source.turns(5) == "0 1 0' 2 2'"
 }
 
-test "a list that stops repeating finishes the lap that it's in" {
+test "a list that stops repeating goes straight on to its new items" {
   var source = Source.new(3, :repeats)
   source.set_when_exhausted(:drops_out, shown: 4)
-  expect source.turns(9) == "0 1 2 0' 1' 2'"
+  expect source.turns(9) == "0 1 2 0'"
   expect source.turn_of(Showing { index: 0, occurrence: 2 }) is none
-  source.grow(1, shown: 6)
-  source.set_when_exhausted(:repeats, shown: 7)
-  expect source.turns(11) == "0 1 2 0' 1' 2' 3 0'' 1'' 2'' 3'"
+  source.grow(1, shown: 4)
+  source.set_when_exhausted(:repeats, shown: 5)
+  expect source.turns(10) == "0 1 2 0' 3 0'' 1' 2' 3' 0'''"
 }
 
 test "a list that has just finished a lap doesn't start another once it stops repeating" {

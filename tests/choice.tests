@@ -71,16 +71,18 @@ test "a list that's set to repeat skips what was withdrawn, and shows new items 
   expect position(layout, b, 0, 1) is none and layout.withdrawn_count(b) == 2
 }
 
-test "a list that stops repeating finishes its lap" {
+test "a list that stops repeating doesn't finish its lap" {
   var layout = Layout.new([dropping(9), repeating(3)], runs(1, 1))
   layout.freeze(8)
   layout.set_when_exhausted(b, :drops_out)
-  expect shown(layout, 6) == "a3 b0' a4 b1' a5 b2' a6 a7 a8" and layout.size() == 15
-  expect position(layout, b, 2, 1) == 11 and position(layout, b, 0, 2) is none
+  expect shown(layout, 6) == "a3 b0' a4 a5 a6 a7 a8" and layout.size() == 13
+  expect position(layout, b, 2, 1) is none and position(layout, b, 0, 2) is none
   layout.set_when_exhausted(b, :ends_feed)
   layout.withdraw(b, 1, 1)
   layout.grow(b, 1)
-  expect shown(layout, 6) == "a3 b0' a4 b2' a5 b3 a6" and layout.size() == 13
+  expect shown(layout, 6) == "a3 b0' a4 b3 a5" and layout.size() == 11
+  layout.set_when_exhausted(b, :repeats)
+  expect shown(layout, 6, 14) == "a3 b0' a4 b2' a5 b3 a6 b0''"
 }
 
 test "a new choice loses no list the wait that it has served" {
@@ -130,16 +132,15 @@ test "that holds for frozen items that are withdrawn, whatever the choice was at
   expect counts_c(layout) == (last is not :drops_out)
 }
 
-test "a list that drops out counts if the rest of its lap had an item that was once frozen" {
+test "a list that drops out doesn't count for the frozen items in the rest of its lap" {
   // The rest of the lap has c1', or else just the new c2.
-  (turns, counts) = each((3, true), (4, false))
-  var layout = ratio_after(repeating(2), turns)
+  var layout = ratio_after(repeating(2), each(3, 4))
   layout.grow(c, 1)
   is_withdrawn_first = each(false, true)
   if is_withdrawn_first { layout.withdraw(c, 0, 3) }
   layout.set_when_exhausted(c, :drops_out)
   layout.withdraw(c, 0, 3)
-  expect counts_c(layout) == counts
+  expect not counts_c(layout)
 }
 
 test "a choice can be changed far along in the feed" {
@@ -158,9 +159,11 @@ test "a choice can be changed far along in the feed" {
 test "a last lap may be cut off at the last position" {
   most = Size.largest()
   var layout = Layout.new([repeating(most - 2)], Pattern.cycle([(a, 1)]))
-  layout.freeze(each(most - 1, most))
+  (frozen, last, size): (Int, Text, Int?) =
+    each((most - 1, "a0'", most - 1), (most, "a0' a1'", none))
+  layout.freeze(frozen)
   layout.set_when_exhausted(a, each(WhenExhausted.drops_out, :ends_feed))
-  expect shown(layout, most - 2, most + 1) == "a0' a1'" and layout.size() is none
+  expect shown(layout, most - 2, most + 1) == last and layout.size() == size
   expect position(layout, a, 2, 1) is none
 }
 

@@ -112,13 +112,32 @@ test "a long session reads back as it was shown" {
   for position, item in shown { expect (item < 0) == (position % 7 == 6) }
 }
 
+test "a list can skip to a new item in each of ten thousand laps" {
+  var layout = Layout.new([Extent { size: 1_000_000 }], Pattern.cycle([(0, 1)]))
+  layout.freeze(1_000_000)
+  for _ in 0..10_000 {
+    layout.set_when_exhausted(0, :repeats)
+    layout.freeze(layout.frozen() + 1)
+    layout.set_when_exhausted(0, :drops_out)
+    layout.grow(0, 1)
+    layout.freeze(layout.frozen() + 1)
+  }
+
+  layout.set_when_exhausted(0, :repeats)
+  for index, occurrence in [10_001, 1] {
+    origin = Origin { source: 0, index, occurrence }
+    expect layout.locate(1_020_000 + index) == origin
+      and layout.position_of(origin) == 1_020_000 + index
+  }
+}
+
 test "a list can stop repeating in each of ten thousand laps" {
   var layout = Layout.new([Extent { size: 1_000_000 }], Pattern.cycle([(0, 1)]))
   for lap in 0..10_000 {
     layout.set_when_exhausted(0, :repeats)
     layout.freeze(lap * 1_000_000 + 1)
     layout.set_when_exhausted(0, :drops_out)
-    expect layout.size() == (lap + 1) * 1_000_000
+    expect layout.size() == max(lap * 1_000_000 + 1, 1_000_000)
   }
 
   expect layout.locate(5_000_000_007) == Origin { source: 0, index: 7, occurrence: 5000 }

@@ -50,53 +50,105 @@ spec fn are_withdrawn_from(
   }
 }
 
+// Whether the laps up to the item `next` of this one have kept their shortcuts.
+spec fn keeps_shortcuts(before: Skips, after: Skips, lap: Int, next: Int) -> Bool {
+  (every other in 0..last_lap {
+    other == lap or after.shortcut_in(other) == before.shortcut_in(other)
+  }) and every index in 0..next { after.passes(lap, index) == before.passes(lap, index) }
+}
+
 proof fn Source.has_settled_by(self, lap: Int, next: Int, shown: Int) {
   require @stands_at(lap, next, shown)
   claim lap >= @changed_in and @laps.size_in(lap) == @size() and @turn_in(lap, next) == shown
   claim 0 <= next <= @size() and @laps.start(0) == 0
+  claim every later in lap + 1..last_lap { @skips.shortcut_in(later) is none }
+  claim if @skips.shortcut_in(lap) is some(shortcut) {
+    lap > 0
+      and shortcut.to == @laps.size_in(lap - 1)
+      and (next <= shortcut.from or shortcut.to < next)
+  }
 
-  @withdrawals.counts_item(lap, next - 1)
+  @checks_shortcut(lap)
+  prove every later in lap + 1..last_lap {
+    lap < @changed_in or @skips.shortcut_in(later) is none
+  } by {
+    @checks_shortcut(later)
+  }
+
+  @skips.counts_item(lap, next - 1)
   if lap < @changed_in { @laps.are_apart(lap, @changed_in) }
 }
 
 proof fn stays_settled(
   before: Source,
   laps: Laps,
-  withdrawals: Withdrawals,
+  skips: Skips,
   lap: Int,
   next: Int,
   from: Int,
   to: Int,
   shown: Int,
+  when_exhausted: WhenExhausted,
 ) {
+  spec first_new = if lap > 0 { laps.size_in(lap - 1) } else { 0 }
+
   require before.stands_at(lap, next, shown), 0 <= from, to <= before.size() <= laps.size()
-  require are_withdrawn_from(before.withdrawals, withdrawals, lap, next, from, to)
+  require are_withdrawn_from(before.skips.withdrawals, skips.withdrawals, lap, next, from, to)
+  require keeps_shortcuts(before.skips, skips, lap, next)
+  require if next >= first_new {
+    skips.shortcut_in(lap) == before.skips.shortcut_in(lap)
+  } else if when_exhausted is :repeats {
+    skips.shortcut_in(lap) is none
+  } else {
+    skips.shortcut_in(lap) is some(shortcut) and shortcut.from == next and shortcut.to == first_new
+  }
+
   require laps.keeps_laps_of(before.laps, lap), laps.steady_from() <= lap + 1
-  require laps.size_in(lap) == laps.size(), laps.turns_in(lap) == withdrawals.kept(lap, laps.size())
-  require laps.turns_in(lap + 1) == withdrawals.kept(lap + 1, laps.size())
-  claim is_settled(laps, withdrawals, lap, shown)
+  require laps.size_in(lap) == laps.size(), laps.turns_in(lap) == skips.kept(lap, laps.size())
+  require laps.turns_in(lap + 1) == skips.kept(lap + 1, laps.size())
+
+  claim is_settled(laps, skips, lap, shown)
+    and follows_choice(laps, skips, lap, shown, when_exhausted)
   claim shown <= laps.start(lap) + laps.turns_in(lap)
   claim laps.steady_turns() <= laps.size() and laps.turns_in(0) <= laps.size()
 
   before.has_settled_by(lap, next, shown)
-  withdrawals.keeps_as(lap, before.withdrawals, lap, next)
-  withdrawals.counts_range(lap, next, laps.size())
+  skips.keeps_as(lap, before.skips, lap, next)
+  skips.counts_range(lap, next, laps.size())
   prove ends_in(laps, lap, shown)
   prove every other in 0..=lap + 1 {
-    laps.turns_in(other) == withdrawals.kept(other, laps.size_in(other))
+    laps.turns_in(other) == skips.kept(other, laps.size_in(other))
   } by {
     if other < lap {
       before.fills_lap(other)
-      withdrawals.keeps_as(other, before.withdrawals, other, laps.size_in(other))
+      skips.keeps_as(other, before.skips, other, laps.size_in(other))
     }
   }
 
-  prove every index: Int { is_out_by(laps, withdrawals, lap, shown, index) } by {
-    if withdrawals.skips(last_lap, index) and not withdrawals.skips(lap, index) {
-      if index < next {
-        withdrawals.counts_range(lap, index, next)
+  skips.counts_item(lap, next - 1)
+  prove every other in 0..last_lap { has_sound_shortcut(laps, skips, other, lap) } by {
+    before.checks_shortcut(other)
+    if skips.shortcut_in(other) is some(shortcut) {
+      if other == lap and next < first_new {
+        skips.counts_range(lap, 0, next - 1)
       } else {
-        before.withdrawals.counts_range(lap, next, index)
+        skips.keeps_as(other, before.skips, other, shortcut.from)
+      }
+    }
+  }
+
+  prove follows_choice(laps, skips, lap, shown, when_exhausted) by {
+    skips.counts_range(lap, min(next, first_new), max(next, first_new))
+    if first_new < next { skips.counts_range(lap, first_new, next - 1) }
+  }
+
+  prove every index: Int { is_out_by(laps, skips, lap, shown, index) } by {
+    before.has_settled(index)
+    if skips.withdrawals.skips(last_lap, index) and not skips.withdrawals.skips(lap, index) {
+      if index < next {
+        skips.counts_range(lap, index, next - 1)
+      } else {
+        before.skips.counts_range(lap, next, index)
       }
     }
   }
@@ -106,8 +158,8 @@ proof fn change_keeps_turns(before: Source, after: Source, next: Int, from: Int,
   spec lap = after.changed_in
   spec shown = after.changed_after
 
-  require before.stands_at(lap, next, shown), before.when_exhausted == after.when_exhausted
-  require are_withdrawn_from(before.withdrawals, after.withdrawals, lap, next, from, to)
+  require before.stands_at(lap, next, shown), keeps_shortcuts(before.skips, after.skips, lap, next)
+  require are_withdrawn_from(before.skips.withdrawals, after.skips.withdrawals, lap, next, from, to)
   require after.laps.keeps_laps_of(before.laps, lap), before.size() <= after.size()
 
   claim after.keeps_turns_of(before, shown)
@@ -122,47 +174,57 @@ proof fn change_keeps_turns(before: Source, after: Source, next: Int, from: Int,
     }
   } by {
     debut = before.laps.debut(index)
-    own = debut + occurrence
+    own = before.lap_of(index, occurrence)
+    before.finds_lap(index, occurrence)
     before.has_turn_in(own, index)
     if own > lap { before.laps.are_apart(lap, own) }
-    if own == lap and index >= next { before.withdrawals.counts_range(lap, next, index) }
+    if own == lap and index >= next { before.skips.counts_range(lap, next, index) }
     after.laps.has_from_debut(index, debut)
     before.laps.has_from_debut(index, after.laps.debut(index))
     after.laps.has_from_debut(index, after.laps.debut(index))
-    after.withdrawals.keeps_as(own, before.withdrawals, own, index)
+    after.skips.keeps_as(own, before.skips, own, index)
+    after.skips.visits_as(before.skips, own, index)
+    after.skips.visits_once(own, index)
   }
 }
 
 proof fn growing_adds_turns(before: Source, after: Source) {
-  require identical(after.withdrawals, before.withdrawals), after.size() >= before.size()
-  require after.when_exhausted == before.when_exhausted, after.changed_after >= before.changed_after
-  require after.changed_in >= before.changed_in
-  require after.laps.start(after.changed_in) == before.laps.start(after.changed_in)
+  spec shown = after.changed_after
+
+  require after.goes_on_from(before, shown), before.changed_after <= shown <= before.item_turns()
+  require after.when_exhausted == before.when_exhausted, after.size() >= before.size()
+  require every index: Int { after.is_withdrawn(index) == before.is_withdrawn(index) }
+
   claim after.item_turns() >= before.item_turns()
 
   before.counts_withdrawn(0)
   after.counts_withdrawn(0)
-  before.laps.are_apart(before.changed_in, after.changed_in)
-  after.withdrawals.counts_range(after.changed_in, before.size(), after.size())
+  if not after.repeats_items() {
+    before.counts_item_turns(shown)
+    after.counts_item_turns(shown)
+    leaves_unseen(before, after, after.size())
+  }
 }
 
-// The turns before a list's last change don't depend on what it does when it runs out.
-proof fn choice_keeps_turns(before: Source, after: Source) {
-  require identical(after.laps, before.laps), identical(after.withdrawals, before.withdrawals)
-  require after.changed_in == before.changed_in, after.changed_after == before.changed_after
-  claim after.goes_on_from(before, before.changed_after)
+// The first `shown` turns are as they were, so they don't have an item that was still to come.
+proof fn leaves_unseen(before: Source, after: Source, count: Int) {
+  spec shown = after.changed_after
 
-  prove every index in 0..before.size() {
-    every occurrence in 0..=Size.largest() {
-      if before.has(index, occurrence)
-          and before.turn_for(index, occurrence) < before.changed_after {
-        after.has(index, occurrence)
-          and after.turn_for(index, occurrence) == before.turn_for(index, occurrence)
-      }
+  require after.goes_on_from(before, shown), shown <= before.item_turns()
+  require 0 <= count <= after.size(), after.size() >= before.size()
+  require every index: Int { after.is_withdrawn(index) == before.is_withdrawn(index) }
+
+  claim after.unseen_after(shown, count) >= before.unseen_after(shown, min(count, before.size()))
+
+  decreases count
+
+  index = count - 1
+  if count > 0 {
+    leaves_unseen(before, after, index)
+    after.has_item_for(index, 0)
+    if after.has(index, 0) and after.turn_for(index, 0) < shown {
+      was = before.showing_at(after.turn_for(index, 0))
+      after.turns_are_apart(index, 0, was.index, was.occurrence)
     }
-  } by {
-    lap = before.laps.debut(index) + occurrence
-    before.has_turn_in(lap, index)
-    if lap > before.changed_in { before.laps.are_apart(before.changed_in, lap) }
   }
 }

@@ -1,4 +1,4 @@
-// Shows that a list's choice makes no difference until it runs out.
+// Shows that a list's choice makes no difference until it runs out or would show an item again.
 
 part of layout
 
@@ -44,6 +44,7 @@ spec fn Layout.is_level_with(self, other: Layout, source: Int, position: Int) ->
 
 proof fn Layout.fills_alike(self, other: Layout, source: Int, position: Int) {
   require @is_level_with(other, source, position), not @runs_out_at(position, source)
+  require other.is_level_with(self, source, position), not other.runs_out_at(position, source)
   require @takes_turns(position, source) or not other.takes_turns(position, source)
   claim @locate(position) == other.locate(position)
   claim @locate(position) is none or @cursor_at(position + 1) == other.cursor_at(position + 1)
@@ -131,7 +132,7 @@ proof fn Layout.stands_alike(self, other: Layout, source: Int, position: Int, li
   other.has_no_fewer_unseen(self, list, @size_of(list))
 }
 
-// Each shows the list's next item that isn't withdrawn.
+// Each shows the list's next item that isn't withdrawn, or else its first new one.
 proof fn Layout.shows_same_item(
   self,
   other: Layout,
@@ -141,7 +142,9 @@ proof fn Layout.shows_same_item(
   others: Origin,
 ) {
   require @is_level_with(other, source, position), own.source == others.source
-  require @shows(position, own), other.shows(position, others)
+  require @locate(position) == own, other.locate(position) == others
+  require other.is_level_with(self, source, position)
+  require own.source != source or (own.occurrence == 0 and others.occurrence == 0)
   claim own == others
 
   @has_same_past(other, position, own.source)
@@ -149,9 +152,45 @@ proof fn Layout.shows_same_item(
   other.shows_next_item(position, others)
   @shows_no_withdrawn_item(position, own)
   other.shows_no_withdrawn_item(position, others)
-  prove own.index == others.index
   @shows_next_appearance(position, own)
   other.shows_next_appearance(position, others)
+  if own.occurrence > 0 { @repeats_for_a_reason(position, own) }
+  if others.occurrence > 0 { other.repeats_for_a_reason(position, others) }
+  if own.occurrence == 0 and others.occurrence == 0 {
+    @shows_first_new_item(other, source, position, own, others)
+    other.shows_first_new_item(self, source, position, others, own)
+  }
+
+  prove own.index == others.index
+  @has_shown_alike(other, position, own.source, own.index)
+}
+
+// A list can't go past an item that has never appeared, and isn't withdrawn.
+proof fn Layout.shows_first_new_item(
+  self,
+  other: Layout,
+  source: Int,
+  position: Int,
+  own: Origin,
+  others: Origin,
+) {
+  require @is_level_with(other, source, position), own.source == others.source
+  require @shows(position, own),
+    other.shows(position, others),
+    own.occurrence == 0,
+    others.occurrence == 0
+  claim own.index <= others.index
+
+  if own.index > others.index {
+    other.shows_no_withdrawn_item(position, others)
+    @shows_earlier_item(position, own, others)
+    prove every earlier in 0..position { not @shows(earlier, others) } by {
+      if @shows(earlier, others) and @locate(earlier) is some(found) {
+        @shows_one_item(earlier, found, others)
+        prove other.shows(earlier, others)
+      }
+    }
+  }
 }
 
 // Passing over a list changes only the places that it would have had.

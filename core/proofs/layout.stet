@@ -69,6 +69,7 @@ pub proof fn Layout.shows_earlier_item(self, position: Int, later: Origin, earli
       and every other: Int { not @shows(other, earlier) })
 
   source = @sources[later.source]
+  source.has_item_for(earlier.index, 0)
   if source.has(earlier.index, 0) {
     source.turns_are_apart(earlier.index, 0, later.index, 0)
     turn = source.turn_for(earlier.index, 0)

@@ -53,6 +53,9 @@ pub proof fn Layout.shows_next_item(self, position: Int, origin: Origin) {
   spec own = @sources[origin.source]
   spec next = @next_index(position, origin.source)
   claim (next <= origin.index and @has_withdrawn(origin.source, next, origin.index))
+    or (next <= origin.index
+      and origin.occurrence == 0
+      and (position < @frozen() or own.when_exhausted is not :repeats))
     or (origin.occurrence > 0
       and @has_withdrawn(origin.source, 0, origin.index)
       and (position < @frozen()
@@ -141,30 +144,6 @@ pub proof fn Layout.repeats_for_a_reason(self, position: Int, origin: Origin) {
   claim @extent(origin.source)?.when_exhausted == :repeats
 
   own = @sources[origin.source]
-  if position >= @frozen_size and own.when_exhausted is not :repeats {
-    @counts_turns(@frozen_size, origin.source)
-    @history.counts_at_least_start(@frozen_size, origin.source, @frozen_places(origin.source))
-    @showed_last_turn(@frozen_size, origin.source)
-    if @last_shown_before(@frozen_size, origin.source) is some(last) {
-      own.finishes_lap(last.index, last.occurrence, origin.index, origin.occurrence)
-      @froze_repeat(Origin { ..last, source: origin.source })
-    }
-  }
-}
-
-proof fn Layout.froze_repeat(self, origin: Origin) {
-  require 0 <= origin.source < @sources.size, 0 < origin.occurrence <= Size.largest()
-
-  spec turn = @sources[origin.source].turn_for(origin.index, origin.occurrence)
-
-  require @sources[origin.source].has(origin.index, origin.occurrence)
-  require turn < @frozen_places(origin.source)
-
-  claim @has_repeated(origin.source)
-
-  @sources[origin.source].has_item_for(origin.index, origin.occurrence)
-  @counts_turns(@frozen_size, origin.source)
-  @history.place_is_inside(origin.source, turn)
-  position = @history.place(origin.source, turn)
-  if @locate(position) is some(found) { @shows_one_item(position, origin, found) }
+  @history.counts_at_start(origin.source)
+  if own.when_exhausted is not :repeats { own.shows_only_new(origin.index, origin.occurrence) }
 }

@@ -6,20 +6,29 @@ part of source
 pub spec fn Source.has(self, index: Int, occurrence: Int) -> Bool {
   0 <= index < @size()
     and occurrence >= 0
-    and (@laps.debut(index) + occurrence <= @changed_in or @when_exhausted is :repeats)
-    and not @withdrawals.skips(@laps.debut(index) + occurrence, index)
+    and (@lap_of(index, occurrence) <= @changed_in or @when_exhausted is :repeats)
+    and not @skips.withdrawals.skips(@lap_of(index, occurrence), index)
 }
 
 // The turn on which a showing is due.
 pub spec fn Source.turn_for(self, index: Int, occurrence: Int) -> Int {
   opaque
 
-  @turn_in(@laps.debut(index) + occurrence, index)
+  @turn_in(@lap_of(index, occurrence), index)
+}
+
+// Counts the first `count` items that aren't withdrawn, and aren't on the first `shown` turns.
+pub spec fn Source.unseen_after(self, shown: Int, count: Int) -> Int {
+  decreases count
+
+  if not 0 < count <= @size() { return 0 }
+  is_unseen = not @is_withdrawn(count - 1) and @turn_for(count - 1, 0) >= shown
+  @unseen_after(shown, count - 1) + if is_unseen { 1 } else { 0 }
 }
 
 // Counts the items from an index on that aren't withdrawn.
 pub spec fn Source.kept_from(self, index: Int) -> Int {
-  @withdrawals.kept(last_lap, @size()) - @withdrawals.kept(last_lap, index)
+  @skips.kept(last_lap, @size()) - @skips.kept(last_lap, index)
 }
 
 // Whether it starts again whenever it runs out.
@@ -29,29 +38,59 @@ pub spec fn Source.repeats_items(self) -> Bool {
 
 // Whether all the items from `from` up to `to` are withdrawn.
 pub spec fn Source.has_withdrawn(self, from: Int, to: Int) -> Bool {
-  every index in from..to { @withdrawals.skips(last_lap, index) }
+  every index in from..to { @skips.withdrawals.skips(last_lap, index) }
+}
+
+spec fn Source.lap_of(self, index: Int, occurrence: Int) -> Int {
+  @skips.lap_of_visit(@laps.debut(index) + occurrence, index)
 }
 
 spec fn Source.is_in_lap(self, lap: Int, index: Int) -> Bool {
-  lap >= 0 and 0 <= index < @laps.size_in(lap) and not @withdrawals.skips(lap, index)
+  lap >= 0 and 0 <= index < @laps.size_in(lap) and not @skips.skips(lap, index)
 }
 
 spec fn Source.turn_in(self, lap: Int, index: Int) -> Int {
-  @laps.start(lap) + @withdrawals.kept(lap, index)
+  @laps.start(lap) + @skips.kept(lap, index)
 }
 
 // Whether each lap has a turn for each item that it doesn't skip, and every change took effect
 // within the first `shown` turns, which end in `lap`.
-spec fn is_settled(laps: Laps, withdrawals: Withdrawals, lap: Int, shown: Int) -> Bool {
+spec fn is_settled(laps: Laps, skips: Skips, lap: Int, shown: Int) -> Bool {
   opaque
 
   ends_in(laps, lap, shown)
     and laps.steady_from() <= lap + 1
     and laps.size_in(lap) == laps.size()
     and (every other in 0..=lap + 1 {
-      laps.turns_in(other) == withdrawals.kept(other, laps.size_in(other))
+      laps.turns_in(other) == skips.kept(other, laps.size_in(other))
     })
-    and every index: Int { is_out_by(laps, withdrawals, lap, shown, index) }
+    and (every other in 0..last_lap { has_sound_shortcut(laps, skips, other, lap) })
+    and every index: Int { is_out_by(laps, skips, lap, shown, index) }
+}
+
+// A shortcut goes from just after an item that its lap has shown, to the first that's new in it.
+spec fn has_sound_shortcut(laps: Laps, skips: Skips, lap: Int, latest: Int) -> Bool {
+  shortcut = skips.shortcut_in(lap) else return true
+  0 < lap <= latest and shortcut.to == laps.size_in(lap - 1) and skips.kept(lap, shortcut.from) > 0
+}
+
+// Whether the rest of a lap, after the first `shown` turns, has no shortcut if the list repeats,
+// and otherwise has only new items.
+spec fn follows_choice(
+  laps: Laps,
+  skips: Skips,
+  lap: Int,
+  shown: Int,
+  when_exhausted: WhenExhausted,
+) -> Bool {
+  opaque
+
+  if when_exhausted is not :repeats {
+    return lap <= 0 or laps.start(lap) + skips.kept(lap, laps.size_in(lap - 1)) <= shown
+  }
+
+  shortcut = skips.shortcut_in(lap) else return true
+  laps.start(lap) + skips.kept(lap, shortcut.to) < shown
 }
 
 spec fn ends_in(laps: Laps, lap: Int, shown: Int) -> Bool {
@@ -61,24 +100,84 @@ spec fn ends_in(laps: Laps, lap: Int, shown: Int) -> Bool {
 }
 
 // Whether an item, if it's withdrawn, has no turn after the first `shown`.
-spec fn is_out_by(laps: Laps, withdrawals: Withdrawals, lap: Int, shown: Int, index: Int) -> Bool {
-  not withdrawals.skips(last_lap, index)
+spec fn is_out_by(laps: Laps, skips: Skips, lap: Int, shown: Int, index: Int) -> Bool {
+  not skips.withdrawals.skips(last_lap, index)
     or (0 <= index < laps.size()
-      and withdrawals.skips(lap + 1, index)
-      and (withdrawals.skips(lap, index) or laps.start(lap) + withdrawals.kept(lap, index) < shown))
+      and skips.withdrawals.skips(lap + 1, index)
+      and (skips.withdrawals.skips(lap, index) or laps.start(lap) + skips.kept(lap, index) < shown))
 }
 
 proof fn Source.has_settled(self, index: Int) {
   require Int.min_value() <= index <= Int.max_value()
   claim ends_in(@laps, @changed_in, @changed_after) and @laps.steady_from() <= @changed_in + 1
   claim @laps.size_in(@changed_in) == @size()
-  claim is_out_by(@laps, @withdrawals, @changed_in, @changed_after, index)
+  claim is_out_by(@laps, @skips, @changed_in, @changed_after, index)
+}
+
+proof fn Source.checks_shortcut(self, lap: Int) {
+  claim has_sound_shortcut(@laps, @skips, lap, @changed_in)
+}
+
+// No shortcut passes an item until after the lap that it joined.
+proof fn Source.visits_from_debut(self, index: Int) {
+  require 0 <= index < @size()
+  claim @skips.visits(@laps.debut(index), index) == @laps.debut(index)
+  claim not @skips.passes(@laps.debut(index), index) and @laps.debut(index) <= @changed_in
+
+  prove every lap in 0..=@laps.debut(index) { not @skips.passes(lap, index) } by {
+    @checks_shortcut(lap)
+    if lap > 0 { @laps.has_from_debut(index, lap - 1) }
+  }
+
+  @skips.counts_laps(0, @laps.debut(index), index)
+  @has_settled(index)
+  @laps.has_from_debut(index, @changed_in)
+}
+
+proof fn Source.finds_lap(self, index: Int, occurrence: Int) {
+  require 0 <= index < @size(), occurrence >= 0
+
+  spec lap = @lap_of(index, occurrence)
+  claim lap >= @laps.debut(index) + occurrence and (occurrence > 0 or lap == @laps.debut(index))
+  claim @skips.visits(lap, index) == @laps.debut(index) + occurrence
+    and not @skips.passes(lap, index)
+  claim @laps.debut(index) <= @changed_in and @turn_for(index, occurrence) == @turn_in(lap, index)
+  claim if @has(index, occurrence) { @is_in_lap(lap, index) }
+
+  @visits_from_debut(index)
+  @skips.finds_visit(@laps.debut(index) + occurrence, index)
+  @skips.visits_once(@laps.debut(index), index)
+  @laps.has_from_debut(index, lap)
+}
+
+proof fn Source.numbers_appearance(self, lap: Int, index: Int) {
+  require @is_in_lap(lap, index)
+
+  spec occurrence = @skips.visits(lap, index) - @laps.debut(index)
+  claim 0 <= occurrence <= lap and @lap_of(index, occurrence) == lap
+
+  @visits_from_debut(index)
+  @laps.has_from_debut(index, lap)
+  @skips.counts_laps(@laps.debut(index), lap, index)
+  @skips.visits_once(lap, index)
+}
+
+// An item's appearances come in one lap after another.
+proof fn Source.laps_rise(self, index: Int, m: Int, n: Int) {
+  require 0 <= index < @size(), 0 <= m < n
+  claim @lap_of(index, m) < @lap_of(index, n)
+
+  @finds_lap(index, m)
+  @finds_lap(index, n)
+  if @lap_of(index, n) <= @lap_of(index, m) {
+    @skips.counts_laps(@lap_of(index, n), @lap_of(index, m), index)
+  }
 }
 
 // The laps after the last change have just the items that aren't withdrawn.
 proof fn Source.fills_lap(self, lap: Int) {
   require lap >= 0
-  claim @laps.turns_in(lap) == @withdrawals.kept(lap, @laps.size_in(lap))
+  claim @laps.turns_in(lap) == @skips.kept(lap, @laps.size_in(lap))
   claim if lap >= @changed_in { @laps.size_in(lap) == @size() }
   claim if lap > @changed_in { @laps.turns_in(lap) == @laps.steady_turns() == @kept_from(0) }
 
@@ -87,19 +186,21 @@ proof fn Source.fills_lap(self, lap: Int) {
 
 proof fn Source.skips_withdrawn(self, lap: Int) {
   require lap > @changed_in
-  claim @withdrawals.kept(lap, @size()) == @withdrawals.kept(last_lap, @size())
+  claim @skips.kept(lap, @size()) == @skips.kept(last_lap, @size())
 
-  @withdrawals.keeps_as(lap, @withdrawals, last_lap, @size())
+  @checks_shortcut(lap)
+  @checks_shortcut(last_lap)
+  @skips.keeps_as(lap, @skips, last_lap, @size())
 }
 
 proof fn Source.has_turn_in(self, lap: Int, index: Int) {
   require @is_in_lap(lap, index)
   claim 0 <= @laps.start(lap) <= @turn_in(lap, index) < @laps.start(lap) + @laps.turns_in(lap)
-  claim @withdrawals.kept(lap, index) <= index
+  claim @skips.kept(lap, index) <= index
 
   @fills_lap(lap)
-  @withdrawals.counts_range(lap, 0, index)
-  @withdrawals.counts_range(lap, index, @laps.size_in(lap))
+  @skips.counts_range(lap, 0, index)
+  @skips.counts_range(lap, index, @laps.size_in(lap))
 }
 
 proof fn Source.comes_before(self, lap: Int, i: Int, later: Int, j: Int) {
@@ -108,7 +209,7 @@ proof fn Source.comes_before(self, lap: Int, i: Int, later: Int, j: Int) {
 
   @has_turn_in(lap, i)
   @has_turn_in(later, j)
-  if lap < later { @laps.are_apart(lap, later) } else { @withdrawals.counts_range(lap, i, j) }
+  if lap < later { @laps.are_apart(lap, later) } else { @skips.counts_range(lap, i, j) }
 }
 
 proof fn Source.has_lap_for(self, turn: Int) {
@@ -125,9 +226,9 @@ pub proof fn Source.counts_withdrawn(self, index: Int) {
     or @kept_from(index) == @kept_from(index + 1) + if @is_withdrawn(index) { 0 } else { 1 }
 
   @fills_lap(@changed_in + 1)
-  @withdrawals.counts_item(last_lap, index)
-  @withdrawals.counts_range(last_lap, 0, index)
-  @withdrawals.counts_range(last_lap, index, @size())
+  @skips.counts_item(last_lap, index)
+  @skips.counts_range(last_lap, 0, index)
+  @skips.counts_range(last_lap, index, @size())
 }
 
 // Only a withdrawn item stops appearing, and it has no turn after the last change.
@@ -140,7 +241,8 @@ pub proof fn Source.has_item_for(self, index: Int, occurrence: Int) {
       and (@turn_for(index, occurrence) < @changed_after or not @is_withdrawn(index))
   }
 
-  lap = @laps.debut(index) + occurrence
+  lap = @lap_of(index, occurrence)
+  @finds_lap(index, occurrence)
   @has_settled(index)
   if @has(index, occurrence) {
     @has_turn_in(lap, index)
@@ -156,9 +258,12 @@ pub proof fn Source.turns_are_apart(self, i: Int, m: Int, j: Int, n: Int) {
   claim if m == 0 and n == 0 and i < j { @turn_for(i, m) < @turn_for(j, n) }
   claim if i == j and m < n { @turn_for(i, m) < @turn_for(j, n) }
 
-  first = @laps.debut(i) + m
-  second = @laps.debut(j) + n
+  first = @lap_of(i, m)
+  second = @lap_of(j, n)
+  @finds_lap(i, m)
+  @finds_lap(j, n)
   @has_turn_in(first, i)
+  if i == j and m < n { @laps_rise(i, m, n) }
 
   // Whichever comes first, by its lap and then its index, has the earlier turn.
   if first < second or (first == second and i < j) { @comes_before(first, i, second, j) }
@@ -170,15 +275,31 @@ pub proof fn Source.debuts_in_time(self, index: Int) {
   require @has(index, 0)
   claim @turn_for(index, 0) < max(@changed_after, 1) + index
 
+  @finds_lap(index, 0)
+  @has_turn_in(@laps.debut(index), index)
   @laps.are_apart(@laps.debut(index), @changed_in)
 }
 
-// A range of a lap that takes no turn has only withdrawn items.
+// A range of a lap that takes no turn has only withdrawn items, unless a shortcut is in it.
 proof fn Source.skips_only_withdrawn(self, lap: Int, from: Int, to: Int) {
-  require from <= to, @withdrawals.kept(lap, from) == @withdrawals.kept(lap, to)
+  require from <= to, @skips.kept(lap, from) == @skips.kept(lap, to)
   claim @has_withdrawn(from, to)
+    or (@skips.shortcut_in(lap) is some(shortcut) and from < shortcut.to and shortcut.from < to)
 
-  @withdrawals.counts_range(lap, from, to)
+  @skips.counts_range(lap, from, to)
+}
+
+// A lap starts with its first item that isn't withdrawn.
+proof fn Source.starts_lap(self, lap: Int, index: Int) {
+  require index >= 0, @skips.kept(lap, index) == 0
+  claim @has_withdrawn(0, index)
+
+  @skips.counts_item(lap, 0)
+  @skips_only_withdrawn(lap, 0, index)
+  @checks_shortcut(lap)
+  if @skips.shortcut_in(lap) is some(shortcut) and shortcut.from < index {
+    @skips.counts_range(lap, shortcut.from, index)
+  }
 }
 
 // The first turn is for the first item that isn't withdrawn.
@@ -186,39 +307,78 @@ pub proof fn Source.starts_in_order(self, index: Int, occurrence: Int) {
   require @has(index, occurrence), @turn_for(index, occurrence) == 0
   claim @has_withdrawn(0, index)
 
-  lap = @laps.debut(index) + occurrence
+  lap = @lap_of(index, occurrence)
+  @finds_lap(index, occurrence)
   @has_turn_in(lap, index)
-  @skips_only_withdrawn(lap, 0, index)
+  @skips.counts_range(lap, 0, index)
+  @starts_lap(lap, index)
 }
 
-// The turn after a showing is for the next item that isn't withdrawn, or else starts a new lap.
+// The turn after a showing is for the next item that isn't withdrawn, or else takes a shortcut to a
+// new one, or starts a new lap.
 pub proof fn Source.goes_on_in_order(self, i: Int, m: Int, j: Int, n: Int) {
   require @has(i, m), @has(j, n), @turn_for(i, m) + 1 == @turn_for(j, n)
+
+  spec is_settled = @turn_for(j, n) < @changed_after
   claim (i < j and @has_withdrawn(i + 1, j))
+    or (i < j and n == 0 and (is_settled or @when_exhausted is not :repeats))
     or (n > 0
       and @has_withdrawn(0, j)
-      and (@turn_for(j, n) < @changed_after
-        or (@when_exhausted is :repeats and @has_withdrawn(i + 1, @size()))))
+      and (is_settled or (@when_exhausted is :repeats and @has_withdrawn(i + 1, @size()))))
 
-  first = @laps.debut(i) + m
-  second = @laps.debut(j) + n
+  first = @lap_of(i, m)
+  second = @lap_of(j, n)
+  @finds_lap(i, m)
+  @finds_lap(j, n)
   @has_turn_in(first, i)
   @has_turn_in(second, j)
-  @withdrawals.counts_item(first, i)
+  @has_settled(i)
+  @skips.counts_item(first, i)
   if second < first or (first == second and j < i) {
     @comes_before(second, j, first, i)
   } else if first == second {
-    @skips_only_withdrawn(first, i + 1, j)
+    @goes_on_in_lap(first, i, j)
+    if n > 0 and first > 0 { @laps.has_from_debut(j, first - 1) }
   } else {
     @laps.are_apart(first, second)
-    @withdrawals.counts_item(second, 0)
-    @skips_only_withdrawn(second, 0, j)
-    @fills_lap(first)
-    if first < @changed_in {
-      @laps.are_apart(first, @changed_in)
-    } else {
-      @skips_only_withdrawn(first, i + 1, @size())
-    }
+    @skips.counts_range(second, 0, j)
+    @starts_lap(second, j)
+    @laps.has_from_debut(j, first)
+    if first < @changed_in { @laps.are_apart(first, @changed_in) }
+    if first >= @changed_in { @ends_lap(first, i) }
+  }
+}
+
+proof fn Source.goes_on_in_lap(self, lap: Int, i: Int, j: Int) {
+  require @is_in_lap(lap, i), @is_in_lap(lap, j), i < j, @turn_in(lap, i) + 1 == @turn_in(lap, j)
+  claim @has_withdrawn(i + 1, j)
+    or (lap > 0
+      and j >= @laps.size_in(lap - 1)
+      and (@turn_in(lap, j) < @changed_after or @when_exhausted is not :repeats))
+
+  @skips.counts_item(lap, i)
+  @skips_only_withdrawn(lap, i + 1, j)
+  @checks_shortcut(lap)
+  @has_settled(j)
+  @has_turn_in(lap, j)
+  if lap < @changed_in { @laps.are_apart(lap, @changed_in) }
+  if @skips.shortcut_in(lap) is some(shortcut) and i < shortcut.to {
+    @skips.counts_range(lap, i + 1, shortcut.to)
+  }
+}
+
+// Since its last change, a list that repeats has no shortcut left to take.
+proof fn Source.ends_lap(self, lap: Int, index: Int) {
+  require @when_exhausted is :repeats, lap >= @changed_in, @is_in_lap(lap, index)
+  require @skips.kept(lap, index + 1) == @laps.turns_in(lap)
+  claim @has_withdrawn(index + 1, @size())
+
+  @fills_lap(lap)
+  @skips_only_withdrawn(lap, index + 1, @size())
+  @checks_shortcut(lap)
+  @has_settled(index)
+  if @skips.shortcut_in(lap) is some(shortcut) and index < shortcut.to {
+    @skips.counts_range(lap, index + 1, shortcut.to)
   }
 }
 
@@ -231,41 +391,72 @@ pub proof fn Source.is_next_appearance(self, index: Int, times: Int, occurrence:
   claim occurrence == times
 
   if occurrence < times { @turns_are_apart(index, occurrence, index, times - 1) }
-  if occurrence > times { @turns_are_apart(index, times, index, occurrence) }
+  if occurrence > times {
+    @laps_rise(index, times, occurrence)
+    @turns_are_apart(index, times, index, occurrence)
+  }
 }
 
-// After its last change, a list that doesn't repeat only shows an item again to finish its lap.
-pub proof fn Source.finishes_lap(self, i: Int, m: Int, j: Int, n: Int) {
-  require @when_exhausted is not :repeats, @has(i, m), @has(j, n)
-  require @changed_after - 1 <= @turn_for(i, m) <= @turn_for(j, n)
-  claim n <= m
+// After its last change, a list that doesn't go on repeating shows only items that are new.
+pub proof fn Source.shows_only_new(self, index: Int, occurrence: Int) {
+  require not @repeats_items(),
+    @has(index, occurrence),
+    @turn_for(index, occurrence) >= @changed_after
+  claim occurrence == 0
 
-  @is_in_last_lap(i, m)
-  @is_in_last_lap(j, n)
-  if j < i { @comes_before(@changed_in, j, @changed_in, i) }
-}
-
-proof fn Source.is_in_last_lap(self, index: Int, occurrence: Int) {
-  require not @repeats_items(), @has(index, occurrence)
-  require @turn_for(index, occurrence) + 1 >= @changed_after
-  claim @laps.debut(index) + occurrence == @changed_in and @is_in_lap(@changed_in, index)
-  claim @turn_for(index, occurrence) == @turn_in(@changed_in, index)
-
-  lap = @laps.debut(index) + occurrence
+  lap = @lap_of(index, occurrence)
+  @finds_lap(index, occurrence)
+  @has_item_for(index, occurrence)
+  @has_settled(index)
   @has_turn_in(lap, index)
+  @counts_withdrawn(0)
   if lap < @changed_in { @laps.are_apart(lap, @changed_in) }
+  if lap == @changed_in and lap > 0 {
+    @laps.has_from_debut(index, lap - 1)
+    if index < @laps.size_in(lap - 1) {
+      @skips.counts_item(lap, index)
+      @skips.counts_range(lap, index + 1, @laps.size_in(lap - 1))
+    }
+  }
 }
 
-// A list that doesn't go on repeating has a turn for each item that's left after its last change.
-pub proof fn Source.counts_item_turns(self, index: Int, occurrence: Int) {
-  require not @repeats_items(), @has(index, occurrence)
-  require @turn_for(index, occurrence) + 1 >= @changed_after
-  claim @item_turns()
-    == min(@turn_for(index, occurrence) + 1 + @kept_from(index + 1), Size.largest())
+// And it has a turn for each of those that isn't withdrawn.
+pub proof fn Source.counts_item_turns(self, shown: Int) {
+  require not @repeats_items(), @changed_after <= shown <= @item_turns()
+  claim @item_turns() == min(shown + @unseen_after(shown, @size()), Size.largest())
 
-  @is_in_last_lap(index, occurrence)
-  @withdrawals.counts_item(@changed_in, index)
-  @keeps_the_rest(index + 1, @size())
+  @counts_unseen(shown, @size())
+  @fills_lap(@changed_in)
+  @counts_withdrawn(0)
+}
+
+proof fn Source.counts_unseen(self, shown: Int, count: Int) {
+  require not @repeats_items(), shown >= @changed_after, 0 <= count <= @size()
+  claim @unseen_after(shown, count) == max(@turn_in(@changed_in, count) - shown, 0)
+  decreases count
+
+  lap = @changed_in
+  index = count - 1
+  @skips.counts_item(lap, index)
+  @has_settled(index)
+  @laps.follow_on(0)
+  if count > 0 {
+    @counts_unseen(shown, index)
+    @finds_lap(index, 0)
+    debut = @laps.debut(index)
+    if debut < lap and not @is_withdrawn(index) {
+      // It was in an earlier lap, so it isn't in the rest of this one.
+      @has_item_for(index, 0)
+      @has_turn_in(debut, index)
+      @laps.are_apart(debut, lap)
+      if @is_in_lap(lap, index) {
+        @numbers_appearance(lap, index)
+        occurrence = @skips.visits(lap, index) - debut
+        @finds_lap(index, occurrence)
+        if @turn_in(lap, index) >= shown { @shows_only_new(index, occurrence) }
+      }
+    }
+  }
 }
 
 pub proof fn Source.keeps_all(self) {
@@ -273,26 +464,5 @@ pub proof fn Source.keeps_all(self) {
   claim every index in 0..@size() { not @is_withdrawn(index) }
 
   @counts_withdrawn(0)
-  @withdrawals.counts_range(last_lap, 0, @size())
-}
-
-pub proof fn Source.counts_first_turns(self) {
-  require not @repeats_items(), @changed_after == 0
-  claim @item_turns() == @kept_from(0)
-
-  @withdrawals.counts_item(0, 0)
-  @keeps_the_rest(0, @size())
-}
-
-proof fn Source.keeps_the_rest(self, from: Int, to: Int) {
-  require 0 <= from <= to <= @size(), @turn_in(@changed_in, from) >= @changed_after
-  claim @withdrawals.kept(@changed_in, to) - @withdrawals.kept(@changed_in, from)
-    == @withdrawals.kept(last_lap, to) - @withdrawals.kept(last_lap, from)
-  decreases to - from
-
-  if from < to {
-    @withdrawals.counts_item(@changed_in, from)
-    @withdrawals.counts_item(last_lap, from)
-    @keeps_the_rest(from + 1, to)
-  }
+  @skips.withdrawals.counts_range(last_lap, 0, @size())
 }

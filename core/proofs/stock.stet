@@ -41,12 +41,27 @@ proof fn Layout.counts_stock(self, source: Int) {
   if not own.repeats_items() {
     @counts_turns(@frozen_size, source)
     @history.counts_at_least_start(@frozen_size, source, @frozen_places(source))
-    @showed_last_turn(@frozen_size, source)
-    if @last_shown_before(@frozen_size, source) is some(last) {
-      own.counts_item_turns(last.index, last.occurrence)
-    } else {
-      own.counts_first_turns()
-    }
+    @places_fit_items(@frozen_size, source)
+    @counts_unseen(source, own.size())
+    own.counts_item_turns(@frozen_places(source))
+  }
+}
+
+proof fn Layout.counts_unseen(self, source: Int, count: Int) {
+  require 0 <= source < @sources.size, 0 <= count <= @sources[source].size()
+
+  spec own = @sources[source]
+  claim @unseen_at(@frozen_size, source, count) == own.unseen_after(@frozen_places(source), count)
+
+  decreases count
+
+  if count > 0 {
+    index = count - 1
+    times = @times_shown_before(@frozen_size, source, index)
+    @counts_unseen(source, index)
+    @counts_appearances(@frozen_size, source, index)
+    own.has_item_for(index, 0)
+    if times > 0 and own.has(index, 0) { own.turns_are_apart(index, 0, index, times - 1) }
   }
 }
 

@@ -47,31 +47,6 @@ pub proof fn Withdrawals.counts_range(self, lap: Int, from: Int, to: Int) {
   if from < to { @counts_range(lap, from, to - 1) }
 }
 
-// A lap that skips all that another does keeps no more items.
-pub proof fn Withdrawals.keeps_no_more(
-  self,
-  lap: Int,
-  other: Withdrawals,
-  other_lap: Int,
-  to: Int,
-) {
-  require to >= 0, every index in 0..to { @skips(lap, index) or not other.skips(other_lap, index) }
-  claim @kept(lap, to) <= other.kept(other_lap, to)
-  decreases to
-
-  @counts_item(lap, to - 1)
-  other.counts_item(other_lap, to - 1)
-  if to > 0 { @keeps_no_more(lap, other, other_lap, to - 1) }
-}
-
-pub proof fn Withdrawals.keeps_as(self, lap: Int, other: Withdrawals, other_lap: Int, to: Int) {
-  require to >= 0, every index in 0..to { @skips(lap, index) == other.skips(other_lap, index) }
-  claim @kept(lap, to) == other.kept(other_lap, to)
-
-  @keeps_no_more(lap, other, other_lap, to)
-  other.keeps_no_more(other_lap, self, lap, to)
-}
-
 spec fn Gap.skips(self, lap: Int, index: Int) -> Bool { @from <= index < @to and @lap <= lap }
 
 spec fn skips_in(gaps: [Gap], lap: Int, index: Int) -> Bool {

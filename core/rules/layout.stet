@@ -275,9 +275,10 @@ pub spec fn Layout.whose_turn(self, position: Int) -> Int? {
     .whose_turn(position, @standings_at(position), @next_in_round(position)?.source)
 }
 
-// Whether a list that has run out has a turn at this position, to start again or to end the feed.
+// Whether a list shows an item again at this position, or has a turn there with no new item left.
 pub spec fn Layout.runs_out_at(self, position: Int, source: Int) -> Bool {
-  @whose_turn(position) == source and @places_before(position, source) >= @stock_of(source)
+  @shows_again(position, source)
+    or (@whose_turn(position) == source and @places_before(position, source) >= @stock_of(source))
 }
 
 // A position by which a list has had time to get past an index.
