@@ -335,3 +335,49 @@ test "more lists get within one position in a hundred of it, under random shares
   ratios = List.filled_by(2000 / page_size, _ => List.filled_by(count, _ => 1 + rng.below(most)))
   expect errors(List.filled(count, 2000), ratios, page_size).all(error => error <= 20.0)
 }
+
+// Freezes so many pages, with the share of the list `raised` up by 1 on each odd one. The lists in
+// `refilled` start empty, and get an item every `interval` pages. Returns each list's positions.
+fn under_tiny_changes(
+  shares: [Int],
+  raised: Int,
+  pages: Int,
+  page_size: Int,
+  refilled: [Int] = [],
+  interval: Int = 1,
+) -> List<Int> {
+  sizes =
+    List.filled_by(shares.size, source => if refilled.has(source) { 0 } else { pages * page_size })
+  var layout = dropping(sizes, ratio(shares)), other = copy shares
+  other[raised] += 1
+  ratios = [ratio(shares), ratio(other)]
+  for page in 0..pages {
+    layout.set_pattern(ratios[page % 2])
+    if page % interval == 0 {
+      for source in refilled { layout.grow(source, 1) }
+    }
+
+    layout.freeze((page + 1) * page_size)
+  }
+
+  var counts = List.filled(shares.size, 0)
+  for origin in origins(layout, layout.frozen()) { counts[origin.source] += 1 }
+  counts
+}
+
+fn times(count: Size, share: Int) -> List<Int> { List.filled(count, share) }
+
+fn is_near(count: Int, due: Int) -> Bool { (count - due).abs() <= 3 }
+
+test "a tiny change of ratio doesn't upset the mix, though many lists have equal shares" {
+  (shares, raised, pages, page_size, due): (List<Int>, Int, Int, Int, Int) = each(
+    (times(1, 1500) + times(40, 200) + times(18, 400), 0, 6000, 1, 539),
+    (times(1, 1500) + times(40, 200) + times(18, 400), 0, 60_000, 1, 5391),
+    (times(1, 1000) + times(20, 100) + times(1, 3000), 21, 6000, 1, 1000),
+    (times(2, 2500) + times(50, 100) + times(6, 2500), 0, 600, 10, 600),
+    (times(1, 10_000) + times(900, 100), 0, 50, 20, 100),
+  )
+
+  count = under_tiny_changes(shares, raised, pages, page_size)[0]
+  expect is_near(count, due)
+}
