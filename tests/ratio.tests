@@ -381,3 +381,39 @@ test "a tiny change of ratio doesn't upset the mix, though many lists have equal
   count = under_tiny_changes(shares, raised, pages, page_size)[0]
   expect is_near(count, due)
 }
+
+test "nor though another list keeps running out and being refilled" {
+  counts = under_tiny_changes(
+    [100, 175, 200],
+    raised: a,
+    pages: 3000,
+    page_size: 1,
+    refilled: [b],
+    interval: 3,
+  )
+  expect is_near(counts[a], 669) and is_near(counts[b], 1000) and is_near(counts[c], 1331)
+}
+
+test "nor though many lists do" {
+  eight = List.filled_by(8, at => at)
+  first = under_tiny_changes(
+    times(8, 1000) + [100, 500],
+    raised: 8,
+    pages: 1500,
+    page_size: 2,
+    refilled: eight,
+    interval: 5,
+  )
+  expect is_near(first[8], 100) and is_near(first[9], 500)
+
+  thirty = List.filled_by(30, at => 2 + at)
+  second = under_tiny_changes(
+    times(1, 200) + [1000] + times(30, 100),
+    raised: 0,
+    pages: 300,
+    page_size: 10,
+    refilled: thirty,
+    interval: 4,
+  )
+  expect is_near(second[0], 143) and is_near(second[1], 715)
+}
