@@ -530,6 +530,45 @@ spec fn Adjustment.may_empty(self, source: Int) -> Bool {
   }
 }
 
+// However often the ratio changes, and whatever the other lists do, two lists keep the proportion
+// that their shares give them. If no ratio gives `source` more than `most` turns to `per` of
+// `other`'s, then nor does the feed, give or take 3 positions of each. Swapping the two gives the
+// lower limit. The result says whether either list ran out on the way.
+pub fn lists_keep_their_proportion(
+  edit layout: Layout,
+  changes: [Adjustment],
+  most: Int,
+  source: Int,
+  per: Int,
+  other: Int,
+) -> ProofOnly<Bool> {
+  proved require layout.has_turns_left(source) and layout.has_turns_left(other)
+  proved require layout.pattern_in_force().gives_at_most(most, source, per, other)
+  proved require every change in changes {
+    if change is :set_pattern(pattern) { pattern.gives_at_most(most, source, per, other) }
+  }
+
+  claim result
+    or (layout.frozen_places(source) - (old layout).frozen_places(source) - 3) * per
+      <= (layout.frozen_places(other) - (old layout).frozen_places(other) + 3) * most
+
+  spec var has_run_out = false
+  for change in changes {
+    match change {
+      :freeze(count) => layout.freeze(count) catch _ {}
+      :grow(grown, count) => layout.grow(grown, count) catch _ {}
+      :withdraw(list, index, count) => layout.withdraw(list, index, count) catch _ {}
+      :choose(list, choice) => layout.set_when_exhausted(list, choice) catch _ {}
+      :set_pattern(pattern) => layout.set_pattern(pattern) catch _ {}
+    }
+
+    spec has_run_out =
+      has_run_out or not (layout.has_turns_left(source) and layout.has_turns_left(other))
+  }
+
+  proof_only(has_run_out)
+}
+
 // No number makes a call panic. `must not panic` can't show that alone: a parameter or a field with
 // a narrower type than Int is tested in the caller's code. So these callers pass any Int for each.
 pub fn feed_takes_any_numbers(edit feed: Feed<Text>, x: Int, y: Int, z: Int) {

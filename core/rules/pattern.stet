@@ -82,6 +82,15 @@ pub spec fn Pattern.gives_one_in(self, gap: Int, source: Int) -> Bool {
   @is_ratio() and @share(source) > 0 and @round_size() <= gap * @share(source)
 }
 
+// Whether this is a ratio of both sources, with at most `most` turns of one to `per` of the other.
+pub spec fn Pattern.gives_at_most(self, most: Int, source: Int, per: Int, other: Int) -> Bool {
+  @is_ratio()
+    and @share(source) > 0
+    and @share(other) > 0
+    and per > 0
+    and @share(source) * per <= @share(other) * most
+}
+
 // Whether the same lists have shares in both patterns.
 pub spec fn Pattern.mixes_same_lists(self, other: Pattern) -> Bool {
   every source: Int { (@share(source) > 0) == (other.share(source) > 0) }
