@@ -1,7 +1,7 @@
 # Notes
 
 ## Open questions about the spec
-- **Does a list count toward the waits if its items are all withdrawn while it has dropped out, and it's then set to repeat?** It wasn't "going to repeat" them when they were withdrawn. But a later ratio "goes by the choice then in force", so here it counts, just as if it had been set to repeat first. Leaving it out would shift the other lists' turns a little at the next change of ratio.
+None.
 
 ## Rules that must always hold
 1. Each list's items appear in their own order, and none is skipped unless it's withdrawn, or has already appeared and its list has stopped repeating.
@@ -13,7 +13,7 @@
 7. A valid call is accepted. Any other fails with a `Problem`, and changes nothing.
 8. A page has the same items as `get` gives, from the feed's start up to its end.
 9. Setting shares in the same proportion changes no position.
-10. However often one ratio replaces another, a list with items left keeps getting its turns, at about the rate that the shares in force give it.
+10. However often one ratio replaces another, a list with items left keeps getting its turns. Two lists that stay in it and don't run out keep a proportion between the lowest and the highest that the ratios give them, give or take 3 positions of each, whatever the other lists do.
 11. A withdrawn item never appears past what was frozen when it was withdrawn.
 12. Withdrawing loses no other item and leaves no hole: each turn shows its list's next item that isn't withdrawn. No position moves before the first one that loses its item.
 13. Withdrawing renumbers nothing. A list's size and contents include its withdrawn items.
@@ -26,14 +26,17 @@
 - A pattern that leaves a list out is refused, since that list's items would never appear.
 - Lists with equal shares have their turns together in a new ratio, so shares of 4, 1 and 1 give a a a b c a.
 - `page` leaves out positions before the start, and has no limit.
-- In a ratio whose shares add up to W, a list with share w has a gap of W / w places, and its turn n aims for place (n + its first wait) × its gap. In a new feed each first wait is ½. Aims are rounded down to a whole place if every first wait is ½, and otherwise to a sixteenth of one. Turns go in order of their aims, and a tie goes to the lower source number.
-- When one ratio replaces another, a list that's in both starts with what was left of its wait, as a fraction of its gap, and any other starts with ½. Each turn of the old ratio, up to the last frozen one, takes w / W of a gap off every list's wait, and a list's own turn adds a gap. What's left is kept between 0 and just under a gap.
-- A list neither makes up for a late turn nor pays back an early one, even though its rate can then be off.
-- A turn that was passed over counts for that too. But a list that has had nothing to show since the old ratio was set is left out of W, and its turns take nothing off any wait. For this, an item that was withdrawn before it was ever frozen counts as if it had never been there.
+- In a ratio whose shares add up to W, a list with share w has a gap of W / w places, and its turn n aims for place (n + its first wait) × its gap. In a new feed each first wait is ½. Turns go in order of their aims, and a tie goes to the lower source number.
+- Aims are rounded down to a whole place if every list starts as in a new feed, and otherwise to a sixteenth of one. An overdue list aims as if it had no wait, and then two sixteenths earlier, but not before its round begins. Any other list's turn in a round's first sixteenth moves to the second.
+- When one ratio replaces another, a list that's in both starts with what was left of its wait, as a fraction of its gap, and any other starts with ½. A list's own turn adds a gap to its wait, and a round's worth of time takes w gaps off it.
+- No early or late turn is forgotten. What's left of a wait is always under a gap, and any more is kept as the list's gain. A wait that would go below 0 uses up the gain first, and after that the list is overdue. Its balance is its wait plus its gain.
+- Each turn of the old ratio's round, up to the last frozen one, stands for 1 / W of a round. That time is then moved just far enough to keep every balance between -1 and just under 2 gaps, and is the same for all lists.
+- A turn that was passed over counts for that too. But a list that has had nothing to show since the old ratio was set is left out of W, its turns stand for no time, and it has no say in how far the time is moved. Its own balance is just cut to between 0 and just under 2 gaps. For this, an item that was withdrawn before it was ever frozen counts as if it had never been there.
 - A new ratio goes by the choice then in force to decide whether a list has had nothing to show, whatever was chosen in between. A list that ends the feed always counts, and so does one that has a frozen position under the old ratio.
 - A repeating list whose items are all withdrawn before its first turn under a ratio still counts, if one that it was going to repeat had been frozen.
-- Waits count in 2^-62 of a gap. The time that the turns stand for is rounded up to 2^-62 of a round, so rounding never lengthens a wait.
-- If a list started the old ratio's round with no wait, and hasn't yet had its turn in it, then the turns take nothing off the waits. They're counted at the first change of ratio that finds no such list. That keeps other lists from becoming due and going first.
+- A list whose items are all withdrawn while it has dropped out, and that's then set to repeat, counts just as if it had been set to repeat first.
+- Waits count in 2^-62 of a gap. The time that the turns stand for is rounded up to 2^-62 of a round.
+- A list that starts a round with no wait, or overdue, counts the turns that go by without its own, from one ratio to the next. Once those are as many as the feed has lists, a new ratio takes off the least time that the balances allow. That keeps other lists from becoming due and going first.
 - A list that's named twice in a ratio gets both shares. A run or a share has to be at least 1, and a period at least 2.
 - When all that flows around a `with_every` has dropped out, its list fills every place. So a repeating list fills the rest of a feed that nothing ends.
 - A list with only withdrawn items left has run out. One that repeats is passed over while it's empty or all its items are withdrawn.

@@ -20,6 +20,7 @@ pub type Slot = slot.Slot
 
 pub type Standing = pattern.Standing
 
+pub type Wait = wait.Wait
 pub type Waiting = wait.Waiting
 
 pub type Extent = layout.Extent

@@ -17,11 +17,10 @@ import ./plan { Plan }
 import ./problem { Problem }
 import ./rules/slot { Slot, round_start }
 import ./source { Showing, Source, WhenExhausted }
-import ./timetable { moment_of, tick_is_short, tick_reached }
+import ./timetable { instant_is_brief, instant_of }
 import ./wait {
-  Progress, Snapshot, Waiting, are_as_new, are_sound, as_waiting, carry_over, first_waits,
-  half_wait, has_moved_on, is_within_tick, leaves_few_uncounted, left_uncounted, moment_reached,
-  nearly_due, total_share, whole_wait,
+  Instant, Progress, Waiting, are_as_new, are_at, as_waiting, carry_over, earliest_moment,
+  has_moment, latest_moment, new_wait, total_share,
 }
 
 // What a layout needs to know about a list. Its size is checked when it's given to a layout.
@@ -44,8 +43,6 @@ pub type Layout {
   // Whether a withdrawal has found the list still without a turn since then, but with a frozen item
   // that it could repeat.
   could_repeat: List<Bool>,
-  // Turns from before then that haven't yet been counted toward the lists' waits.
-  uncounted: Size = 0,
   // Only the proofs need these: the pattern that was given last, the one that began its round, and
   // where that round stood when the latest plan began.
   pattern: ProofOnly<Pattern>,
@@ -61,8 +58,6 @@ pub type Layout {
 
   claim @shown_before_round.size == @could_repeat.size == @sources.size
     and every at, count in @shown_before_round { count <= @history.shown_at_start(at) }
-
-  claim @uncounted + nearly_due(@schedule.first_waits()) <= @sources.size
 
   // Only frozen turns came before a list's last change.
   claim every at, source in @sources { source.changed_after <= @history.shown_at_start(at) }
@@ -332,13 +327,8 @@ pub fn Layout.set_pattern(edit self, pattern: Pattern) fails Problem {
     proof @hands_over_round(missed)
   } else {
     if @schedule.is_ratio() and schedule.is_ratio() {
-      proof @leaves_few_uncounted(@waits().map(_ => half_wait))
-      carry = carry_over(@progress(), @uncounted)
-      schedule.set_waits(carry.waits, proof_only(pattern))
-      proof @leaves_few_uncounted(schedule.first_waits())
-      @uncounted = carry.uncounted
-    } else {
-      @uncounted = 0
+      proof @waits_fit()
+      schedule.set_waits(carry_over(@progress()), proof_only(pattern))
     }
 
     @shown_before_round = shown
@@ -369,7 +359,7 @@ fn Layout.progress(self) -> List<Progress> {
   missed = @history.missed_at(@frozen_size)
   List.filled_by(@sources.size, source => Progress {
     share: @schedule.timetables[source].turns,
-    first_wait: @schedule.timetables[source].first_wait() else half_wait,
+    first_wait: @schedule.timetables[source].first_wait() else new_wait,
     turns_over: missed[source],
     is_present: @sources[source].supply() > @shown_before_round[source]
       or (@could_repeat[source] and @sources[source].when_exhausted is :repeats),

@@ -7,7 +7,8 @@
 part proofs/merge, proofs/round
 
 import ./rules/slot { Slot }
-import ./timetable { Tick, Timetable, counts_earlier_turns, most_ticks }
+import ./timetable { Tick, Timetable, counts_earlier_turns, fine_ticks, most_ticks }
+import ./wait { new_wait }
 
 // One of a source's turns. They're numbered from 0.
 pub data Turn { source: Size, number: Size }

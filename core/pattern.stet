@@ -4,7 +4,7 @@ part rules/pattern, proofs/pattern
 
 import ./problem { Problem }
 import ./timetable { Timetable, fine_ticks, tick_in, ticks_rise }
-import ./wait { Wait, Waiting, are_as_new, half_wait, whole_wait }
+import ./wait { Wait, Waiting, are_as_new, new_wait, whole_wait }
 
 type Order = as_written | spread
 
@@ -124,17 +124,16 @@ internal fn Schedule.set_waits(edit self, left: [Wait], pattern: ProofOnly<Patte
   proved require @fits(left.size)
   claim @fits(left.size) and @is_made_from(pattern, round: pattern)
   claim every source, timetable in @timetables {
-    wait_in(timetable) == if timetable.turns > 0 { left[source] } else { half_wait }
+    wait_in(timetable) == if timetable.turns > 0 { left[source] } else { new_wait }
   }
 
   // A list that leaves the ratio for fixed places doesn't keep its wait.
   total = @total_share else return
   waits: List<Wait> =
-    List.filled_by(left.size, at => if @timetables[at].turns > 0 { left[at] } else { half_wait })
-  if waits.all(wait => wait == half_wait) { return }
+    List.filled_by(left.size, at => if @timetables[at].turns > 0 { left[at] } else { new_wait })
+  if waits.all(wait => wait == new_wait) { return }
 
-  // Turns at the same tick go by source number. With one tick to a place, a list that was due could
-  // lose that tie after every change.
+  // Turns at the same tick go by source number, so one tick to a place would be too coarse.
   @timetables = List.filled_by(waits.size, source => {
     Frozen.of(Timetable.spread(@timetables[source].turns, fine_ticks * total, waits[source]))
   })
@@ -150,7 +149,7 @@ fn Pattern.timetables(self, source_count: Size) -> List<Frozen<Timetable>> fails
 
   claim if succeeds {
     every source, timetable in result {
-      @gives(source, timetable, ticks_in_place: 1) and wait_in(timetable) == half_wait
+      @gives(source, timetable, ticks_in_place: 1) and wait_in(timetable) == new_wait
     }
   }
 

@@ -4,7 +4,7 @@
 part proofs/timetable
 
 import ./rules/slot { Slot }
-import ./wait { Wait, half_wait, whole_wait }
+import ./wait { Instant, Wait, Waiting, half_wait, new_wait, whole_wait }
 
 // A ratio may divide each of its places into this many ticks.
 pub const fine_ticks = 16
@@ -20,15 +20,15 @@ type Shape = runs(List<Run>) | spread(Wait)
 
 pub type Timetable { pub readonly ticks: Tick, pub readonly turns: Size, shape: Shape }
   claim match @shape {
-    :spread(_) => @turns <= @ticks
+    :spread(wait) => @turns <= @ticks and (wait == new_wait or fine_ticks <= @ticks)
     :runs(runs) => are_in_order(runs, @ticks) and @turns == total_of(runs)
   }
 
 Timetable is Equal
 
-// Spreads the turns evenly over a round: turn n is (n + wait) / turns of the way through it.
-pub fn Timetable.spread(turns: Size, ticks: Tick, wait: Wait = half_wait) -> Timetable {
-  require turns <= ticks
+// Spreads the turns evenly over a round: turn n aims for (n + wait) / turns of the way through it.
+pub fn Timetable.spread(turns: Size, ticks: Tick, wait: Wait = new_wait) -> Timetable {
+  require turns <= ticks and (wait == new_wait or fine_ticks <= ticks)
   claim result.ticks == ticks and result.turns == turns and result.first_wait() == wait
 
   Timetable { ticks, turns, shape: :spread(wait) }
@@ -60,7 +60,11 @@ pub fn Timetable.turns_before(self, tick: Tick) -> Size {
 
   if tick >= @ticks { return @turns }
   match @shape {
-    :spread(wait) => Size((i128(@turns) * tick + @ticks - 1 - @part_of_round(wait)) / @ticks)
+    :spread(wait) if tick <= first_tick(wait) => 0
+    :spread(wait) => {
+      aim = i128(tick) + head_start(wait)
+      Size(min((@turns * aim + @ticks - 1 - @part_of_round(wait)) / @ticks, @turns))
+    }
     :runs(runs) => {
       earlier = runs.partition_point(run => run.tick < tick)
       if earlier == 0 { 0 } else { runs[earlier - 1].through }
@@ -74,14 +78,29 @@ pub fn Timetable.tick_of(self, turn: Size) -> Tick {
   claim result == @due_at(turn) and result < @ticks
 
   match @shape {
-    :spread(wait) => Tick((i128(turn) * @ticks + @part_of_round(wait)) / @turns)
+    :spread(wait) => {
+      aim = Tick((i128(turn) * @ticks + @part_of_round(wait)) / @turns)
+      max(aim - head_start(wait), first_tick(wait))
+    }
     :runs(runs) => runs[runs.partition_point(run => run.through <= turn)].tick
   }
 }
 
-// Returns that fraction of a round's ticks, rounded down.
+// Returns the fraction of a round's ticks that's left of a wait, rounded down.
 fn Timetable.part_of_round(self, wait: Wait) -> Tick {
-  claim result == wait * @ticks / whole_wait and result < max(@ticks, 1)
+  claim result == max(wait.left, 0) * @ticks / whole_wait and result < max(@ticks, 1)
 
-  Tick(i128(wait) * @ticks / whole_wait)
+  Tick(i128(max(wait.left, 0)) * @ticks / whole_wait)
+}
+
+// Turns at the same tick go by source number, so a list could lose that tie after every change and
+// fall ever further behind. To stop that, one that's overdue has its turns this many ticks early.
+fn head_start(wait: Wait) -> Tick {
+  if wait.left < 0 { 2 } else { 0 }
+}
+
+// Its first turn can't be early, so the others keep clear of the first tick. That leaves out a new
+// feed's, whose waits are half a gap.
+fn first_tick(wait: Wait) -> Tick {
+  if 0 <= wait.left < half_wait { 1 } else { 0 }
 }

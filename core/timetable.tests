@@ -4,9 +4,12 @@ fn ticks_of(timetable: Timetable) -> List<Tick> {
 
 expect ticks_of(Timetable.spread(3, 5)) == [0, 2, 4]
 expect ticks_of(Timetable.spread(2, 5)) == [1, 3]
-expect ticks_of(Timetable.spread(2, 8, 0)) == [0, 4]
-expect ticks_of(Timetable.spread(2, 8, whole_wait / 4)) == [1, 5]
-expect ticks_of(Timetable.spread(2, 8, whole_wait - 1)) == [3, 7]
+expect ticks_of(Timetable.spread(2, 32, Wait { left: whole_wait / 4 })) == [4, 20]
+expect ticks_of(Timetable.spread(2, 32, Wait { left: whole_wait - 1 })) == [15, 31]
+
+// Only an overdue list has a turn at the first tick, and its later ones are early too.
+expect ticks_of(Timetable.spread(2, 32, Wait { left: 0 })) == [1, 16]
+expect ticks_of(Timetable.spread(2, 32, Wait { left: -1 })) == [0, 14]
 expect ticks_of(Timetable.of_runs([(0, 2), (3, 1)], 4)) == [0, 0, 3]
 
 fn check_counts(timetable: Timetable) {
@@ -18,8 +21,10 @@ fn check_counts(timetable: Timetable) {
 
 test "the turns before a tick are those that fall earlier" {
   ticks = each(0..12)
-  wait = each(0, whole_wait / 3, half_wait, whole_wait - 1)
-  check_counts(Timetable.spread(each(0..=ticks), ticks, wait))
+  turns = each(0..=ticks)
+  left = each(-whole_wait, -1, 0, whole_wait / 3, half_wait, whole_wait - 1)
+  check_counts(Timetable.spread(turns, ticks))
+  check_counts(Timetable.spread(turns, fine_ticks * max(ticks, 1), Wait { left }))
   check_counts(Timetable.of_runs([(1, 3), (2, 1), (5, 2)], 7))
 }
 
@@ -31,7 +36,7 @@ test "the longest round doesn't overflow" {
 }
 
 test "nor does the round with the most ticks" {
-  timetable = Timetable.spread(Size.largest(), most_ticks, whole_wait - 1)
+  timetable = Timetable.spread(Size.largest(), most_ticks, Wait { left: whole_wait - 1 })
   expect timetable.tick_of(Size.largest() - 1) == most_ticks - 1
   expect timetable.turns_before(most_ticks - 1) == Size.largest() - 1
 }

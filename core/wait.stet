@@ -1,15 +1,35 @@
 // How long a list in a ratio has to wait for its next turn.
+//
+// A new ratio takes the same time off every list's wait, and forgets no early or late turn. So two
+// lists get turns in the proportion of their shares, whatever that time is. It's chosen to match
+// the turns that were taken, as nearly as it can without putting any list far out of step.
 
-part rules/wait, proofs/wait, proofs/patience
+part rules/wait, proofs/wait
 
 // A wait is a fraction of the gap between a list's turns, and this is a whole gap. It's 64 times
 // the longest gap that there can be, so a single position always shortens a wait.
 pub const whole_wait = 1 << 62
 
-// Each list in a new feed waits half a gap for its first turn.
 pub const half_wait = whole_wait / 2
 
-pub type Wait = Int where 0 <= it < whole_wait
+// A list's balance is what's left of its wait, plus what its early turns have gained it. No list's
+// goes outside these limits.
+const least_balance = -whole_wait
+const most_balance = whole_wait - 1 + whole_wait
+
+// Where a list stands when a ratio is set.
+pub data Wait {
+  // What's left of the wait for its next turn. It's negative if the list is overdue.
+  left: Int,
+  // What its early turns have gained it. That can't be added to `left`, or it could wait for more
+  // than a gap, so it's set against later turns that are late.
+  gain: Int = 0,
+  // How many turns have gone by since it was due, up to the number of lists.
+  overtaken: Size = 0,
+} where -whole_wait <= left < whole_wait and 0 <= gain <= whole_wait and (left >= 0 or gain == 0)
+
+// Each list in a new feed waits half a gap for its first turn.
+pub const new_wait = Wait { left: half_wait }
 
 // How far one list has got through a ratio's round. It waited `first_wait` for the first of its
 // turns, and `turns_over` of them have been taken or passed over. It `is_present` unless it has had
@@ -17,49 +37,67 @@ pub type Wait = Int where 0 <= it < whole_wait
 pub data Progress { share: Size, first_wait: Wait, turns_over: Size, is_present: Bool }
   where turns_over <= share
 
-// What one ratio hands to the next: what's left of each list's wait, and any turns that haven't yet
-// been counted toward those.
-pub data Carry { waits: List<Wait>, uncounted: Size }
-
-// Each turn shortens the wait of every list by its share of a gap, as if the lists that aren't
-// present had no shares. `uncounted` is what the last ratio handed to this one.
-pub fn carry_over(lists: [Progress], uncounted: Size) -> Carry {
+// Returns the wait that each list takes into a new ratio.
+pub fn carry_over(lists: [Progress]) -> List<Wait> {
   spec all = as_waiting(lists)
 
-  proved require total_share(all) <= Size.largest() and uncounted <= lists.size
-  proved require left_uncounted(all, uncounted) <= lists.size
+  proved require total_share(all) <= Size.largest() and earliest_moment(all) <= latest_moment(all)
 
-  claim result.waits.size == lists.size and result.uncounted == left_uncounted(all, uncounted)
-  claim every at, wait in result.waits { wait == all[at].kept_at(moment_reached(all, uncounted)) }
+  claim result.size == lists.size
+  claim every at, wait in result { all[at].carries_over(wait, all) }
 
   proof sums_are_in_order(all)
-  var turns: i128 = uncounted, shares: i128 = 0, is_anyone_due = false
+  var turns: i128 = 0, shares: i128 = 0, earliest: i128 = 0, latest: i128 = whole_wait
   for at, list in lists {
-    invariant turns == uncounted + present_turns(all[..at]) and shares == present_share(all[..at])
-    invariant 0 <= turns - uncounted <= shares <= at * Size.largest()
-    invariant is_anyone_due == is_held_up(all[..at])
+    invariant turns == present_turns(all[..at]) and shares == present_share(all[..at])
+    invariant 0 <= turns <= shares <= at * Size.largest()
+    invariant earliest == earliest_moment(all[..at]) and latest == latest_moment(all[..at])
 
-    if not list.is_present { continue }
+    if not list.is_present or list.share == 0 { continue }
     turns += list.turns_over
     shares += list.share
-    if list.turns_over == 0 and list.first_wait == 0 { is_anyone_due = true }
+    earliest = max(earliest, (list.balance_at(0) - most_balance + list.share - 1) / list.share)
+    latest = min(latest, (list.balance_at(0) - least_balance) / list.share)
   }
 
-  // While a list that was already due hasn't had its turn, no other may become due and go first.
-  if is_anyone_due or shares == 0 {
-    return Carry { waits: lists.map(list => list.wait_at(0)), uncounted: Size(turns) }
+  // Other lists could keep becoming due and going first. So once a list has been overtaken by as
+  // many turns as there are lists, as little time goes by as can, until it has had its own.
+  overtaken = lists.map(list => list.overtaken_after(turns, most: lists.size))
+  moment = if shares == 0 or overtaken.has(lists.size) {
+    earliest
+  } else {
+    max(min((turns * whole_wait + shares - 1) / shares, latest), earliest)
   }
 
-  // Two rounds use up any wait. Rounding up means that no turn counts for less than it should.
-  moment = (min(turns, 2 * shares) * whole_wait + shares - 1) / shares
-  Carry { waits: lists.map(list => list.wait_at(moment)), uncounted: 0 }
+  proof keeps_balances(all, moment)
+  List.filled_by(lists.size, at => lists[at].wait_at(moment, overtaken[at]))
 }
 
-// Returns the wait for its next turn at a moment, where `whole_wait` is the end of the round. A
-// list that's overdue doesn't make up the time, and one whose last turn was early waits just a gap.
-fn Progress.wait_at(self, moment: i128) -> Wait {
-  require 0 <= moment <= 2 * i128(whole_wait)
+// `whole_wait` is the moment at which the round ends.
+fn Progress.balance_at(self, moment: i128) -> i128 {
+  require 0 <= moment <= whole_wait
 
-  left = i128(@turns_over) * whole_wait + @first_wait - @share * moment
-  Wait(left.clamp(0, whole_wait - 1))
+  i128(@turns_over) * whole_wait + @first_wait.left + @first_wait.gain - @share * moment
+}
+
+fn Progress.overtaken_after(self, turns: i128, most: Size) -> Size {
+  require 0 <= turns <= Size.largest()
+
+  is_due = @is_present and @turns_over == 0 and @first_wait.left <= 0
+  if is_due { Size(min(@first_wait.overtaken + turns, most)) } else { 0 }
+}
+
+fn Progress.wait_at(self, moment: i128, overtaken: Size) -> Wait {
+  proved require 0 <= moment <= whole_wait
+  proved require not @is_present or least_balance <= @balance_at(moment) <= most_balance
+
+  // A list that has had nothing to show had no say in the moment, and has no turns to make up.
+  balance = if @is_present {
+    @balance_at(moment)
+  } else {
+    @balance_at(moment).clamp(0, most_balance)
+  }
+
+  left = min((balance - @first_wait.gain).clamp(0, whole_wait - 1), balance)
+  Wait { left: Int(left), gain: Int(balance - left), overtaken }
 }

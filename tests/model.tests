@@ -12,7 +12,11 @@ const most_sources = 9
 // Waits count in these parts of a gap, and moments in these parts of a round.
 const whole: i128 = 1 << 62
 
-const new_waits = [whole / 2; most_sources]
+// What's left of a list's wait, what its early turns have gained it, and how many turns have gone
+// by since it was due.
+data Wait { left: i128 = whole / 2, gain: i128 = 0, overtaken: Int = 0 }
+
+const new_waits = [Wait {}; most_sources]
 
 type SourceCount = Int where 1 <= it <= most_sources
 type Few = Int where 0 <= it <= 7
@@ -56,18 +60,26 @@ fn Recipe.pattern(self) -> Pattern {
 }
 
 // Writes out whose turn it is at each place in one round.
-fn Recipe.round(self, waits: [i128]) -> List<Int> {
+fn Recipe.round(self, waits: [Wait]) -> List<Int> {
   if not @is_ratio {
     return @counts.flat_map(((source, count)) => List.filled(count, source))
   }
 
   total = @counts.sum(pair => pair.1)
-  parts_of_place = if waits == new_waits { 1 } else { 16 }
   var aims = List<(i128, Int)>()
   for source in 0..most_sources {
     share = @share(source)
     for turn in 0..share {
-      aims.push(((turn * whole + waits[source]) * total * parts_of_place / (share * whole), source))
+      sixteenths = (turn * whole + max(waits[source].left, 0)) * total * 16 / (share * whole)
+      aim = if waits == new_waits {
+        sixteenths / 16
+      } else if waits[source].left < 0 {
+        max(sixteenths - 2, 0)
+      } else {
+        max(sixteenths, 1)
+      }
+
+      aims.push((aim, source))
     }
   }
 
@@ -97,8 +109,7 @@ data Model {
   recipe: Recipe,
   shown: List<Origin> = [],
   cursor: Int = 0,
-  waits: [i128; most_sources] = new_waits,
-  uncounted: Int = 0,
+  waits: [Wait; most_sources] = new_waits,
   withdrawn: Set<Item> = Set(),
   round_began: Int = 0,
   gone: Set<Item> = Set(),
@@ -128,12 +139,7 @@ fn Model.set_recipe(edit self, recipe: Recipe) {
   if recipe.has_same_round(@recipe) {
     @recipe.pins = recipe.pins
   } else {
-    if @recipe.is_ratio and recipe.is_ratio {
-      @carry_waits(recipe)
-    } else {
-      @waits = new_waits
-      @uncounted = 0
-    }
+    if @recipe.is_ratio and recipe.is_ratio { @carry_waits(recipe) } else { @waits = new_waits }
 
     @recipe = recipe
     @start_round()
@@ -145,18 +151,46 @@ fn Model.carry_waits(edit self, next: Recipe) {
   round = @recipe.round(@waits)
   over = round[..@cursor]
   present = round.filter(source => @is_present(source))
-  @uncounted += over.count(source => present.has(source))
+  turns = over.count(source => present.has(source))
+  balances = List.filled_by(most_sources, source => {
+    @waits[source].left + @waits[source].gain + over.count(other => other == source) * whole
+  })
+
+  overtaken = List.filled_by(most_sources, source => {
+    is_due = present.has(source) and @waits[source].left <= 0 and not over.has(source)
+    if is_due { min(@waits[source].overtaken + turns, @extents.size) } else { 0 }
+  })
+
   var now: i128 = 0
-  if present.size > 0 and present.all(source => @waits[source] > 0 or over.has(source)) {
-    now = -(-@uncounted * whole).floor_div(present.size)
-    @uncounted = 0
+  if present.size > 0 and not overtaken.has(@extents.size) {
+    now = -(-turns * whole).floor_div(present.size)
+  }
+
+  // The moment moves just far enough to keep each balance from -1 to just under 2.
+  for source in present {
+    now = min(now, (balances[source] + whole).floor_div(@recipe.share(source)))
+  }
+
+  for source in present {
+    now = max(now, (balances[source] - 2 * whole).floor_div(@recipe.share(source)) + 1)
   }
 
   for source in 0..most_sources {
     share = @recipe.share(source)
-    left = @waits[source] + over.count(other => other == source) * whole - share * now
+    var balance = balances[source] - share * now
+    if present.has(source) {
+      expect -whole <= balance < 2 * whole
+    } else {
+      balance = balance.clamp(0, 2 * whole - 1)
+    }
+
+    left = if balance < 0 { balance } else { (balance - @waits[source].gain).clamp(0, whole - 1) }
     is_in_both = share > 0 and next.share(source) > 0
-    @waits[source] = if is_in_both { left.clamp(0, whole - 1) } else { whole / 2 }
+    @waits[source] = if is_in_both {
+      Wait { left, gain: balance - left, overtaken: overtaken[source] }
+    } else {
+      Wait {}
+    }
   }
 }
 

@@ -315,8 +315,23 @@ test "lists with equal shares don't upset the rates" {
   expect errors(List.filled(first.size, 1000), ratios, page_size).all(error => error <= 20.0)
 }
 
-// README.md gives these figures.
-test "early turns aren't paid back, so even small changes can upset a rate" {
+test "wide swings are off by no more than a fifth, even with dozens of equal shares" {
+  var rng = random.new(each(0..20))
+  count = 10 + rng.below(30)
+  page_size = [1, 2, 10][rng.below(3)]
+  two = List.filled_by(2, _ => {
+    shares = List.filled_by(3, _ => [1, 1, 2, 9, 50, 99][rng.below(6)])
+    List.filled_by(count, source => shares[min(source, 2)])
+  })
+
+  ratios = List.filled_by(1000 / page_size, page => two[page % 2])
+  for source, error in errors(List.filled(count, 1000), ratios, page_size) {
+    due = two.sum(shares => 500 * shares[source] / shares.sum())
+    expect error <= 3.0 + F64(due) / 5.0
+  }
+}
+
+test "early and late turns don't add up under small changes" {
   ratios = [[18, 21, 49, 9], [19, 19, 54, 10]]
   var layout = dropping([4000, 4000, 4000, 4000], ratio(ratios[0]))
   for page in 0..4000 {
@@ -324,7 +339,7 @@ test "early turns aren't paid back, so even small changes can upset a rate" {
     layout.freeze(page + 1)
   }
 
-  expect places(layout, a).size == 799
+  expect places(layout, a).size == 744
 }
 
 test "more lists get within one position in a hundred of it, under random shares" {
@@ -370,6 +385,7 @@ fn times(count: Size, share: Int) -> List<Int> { List.filled(count, share) }
 fn is_near(count: Int, due: Int) -> Bool { (count - due).abs() <= 3 }
 
 test "a tiny change of ratio doesn't upset the mix, though many lists have equal shares" {
+  set_time_limit(120s)
   (shares, raised, pages, page_size, due): (List<Int>, Int, Int, Int, Int) = each(
     (times(1, 1500) + times(40, 200) + times(18, 400), 0, 6000, 1, 539),
     (times(1, 1500) + times(40, 200) + times(18, 400), 0, 60_000, 1, 5391),

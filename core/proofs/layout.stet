@@ -22,7 +22,6 @@ pub spec fn Layout.is_frozen_from(self, before: Layout) -> Bool {
     and @end == before.end
     and @shown_before_round == before.shown_before_round
     and @could_repeat == before.could_repeat
-    and @uncounted == before.uncounted
     and @pattern == before.pattern
     and @round == before.round
     and @resumed_after == before.resumed_after

@@ -288,5 +288,7 @@ proof fn place_within_tick(merge: Merge, round: Int, tick: Int, source: Int, num
   claim merge.place(source, number)
     == filled_up_to(merge, round, tick, source) + number - merge.lanes[source].given(round, tick)
 
+  gives_earlier_turns(merge.lanes[source], number, round, tick)
+  gives_earlier_turns(merge.lanes[source], number, round, tick + 1)
   total_within_tick(merge, merge.lanes.size, round, tick, source, number)
 }

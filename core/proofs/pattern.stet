@@ -23,14 +23,10 @@ internal spec fn Schedule.has_round_of(self, pattern: Pattern) -> Bool {
 }
 
 // A list that isn't in a ratio counts as having the wait that it would start one with.
-internal spec fn wait_in(timetable: Timetable) -> Int { timetable.first_wait() else half_wait }
-
-internal spec fn Schedule.first_waits(self) -> [Int] {
-  @timetables.map(timetable => wait_in(timetable))
-}
+internal spec fn wait_in(timetable: Timetable) -> Wait { timetable.first_wait() else new_wait }
 
 internal spec fn Schedule.is_as_new(self) -> Bool {
-  every timetable in @timetables { wait_in(timetable) == half_wait }
+  every timetable in @timetables { wait_in(timetable) == new_wait }
 }
 
 internal spec fn Schedule.ticks_in_place(self) -> Int {
@@ -53,7 +49,7 @@ spec fn Pattern.gives(self, source: Int, timetable: Timetable, ticks_in_place: I
     :as_written => timetable.ticks == @counts.size and timetable.has_runs(runs_of(@counts, source))
     :spread => timetable.ticks == ticks_in_place * @round_size()
       and timetable.first_wait() is some(wait)
-      and (timetable.turns > 0 or wait == half_wait)
+      and (timetable.turns > 0 or wait == new_wait)
   }
 }
 
@@ -83,6 +79,7 @@ internal proof fn Schedule.keeps_ticks(
     finds_same_run(pattern.counts, source, turn)
   } else {
     prove are_as_new(lists) == @is_as_new()
+    prove pattern.share(source) <= pattern.round_size()
     @timetables[source].falls_at_aim(turn)
   }
 }
@@ -131,7 +128,8 @@ internal proof fn Schedule.has_period(self, pattern: Pattern, round: Pattern, mi
   spec period = @ticks_in_place() * pattern.round_size()
   claim period > 0 and pattern.share(mixed) > 0
   claim every source, timetable in @timetables {
-    timetable.first_wait() is not none
+    timetable.first_wait() is some(wait)
+      and (wait == new_wait or period >= fine_ticks)
       and pattern.share(source) >= 0
       and period * timetable.turns == pattern.share(source) * timetable.ticks
   }

@@ -241,7 +241,8 @@ proof fn is_within_round(merge: Merge, count: Int, source: Int, number: Int, rou
 // after `period` ticks, and a turn is no later than rounds of those shares would have it.
 pub spec fn Merge.repeats_with(self, shares: [Int], period: Int) -> Bool {
   period > 0 and shares.size == @lanes.size and every source, lane in @lanes {
-    lane.timetable.first_wait() is not none
+    lane.timetable.first_wait() is some(wait)
+      and (wait == new_wait or period >= fine_ticks)
       and shares[source] >= 0
       and period * lane.timetable.turns == shares[source] * lane.timetable.ticks
   }

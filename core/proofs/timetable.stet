@@ -29,7 +29,9 @@ pub spec fn Timetable.due_before(self, tick: Int) -> Int {
   if tick >= @ticks { return @turns }
   if tick <= 0 { return 0 }
   match @shape {
-    :spread(wait) => (@turns * tick + @ticks - 1 - @part_of_round(wait)) / @ticks
+    :spread(wait) if tick <= first_tick(wait) => 0
+    :spread(wait) =>
+      min((@turns * (tick + head_start(wait)) + @ticks - 1 - @part_of_round(wait)) / @ticks, @turns)
     :runs(runs) => total_of(runs[..runs.partition_point(run => run.tick < tick)])
   }
 }
@@ -42,7 +44,8 @@ pub spec fn Timetable.due_at(self, turn: Int) -> Int {
 
   if not 0 <= turn < @turns { return 0 }
   match @shape {
-    :spread(wait) => (turn * @ticks + @part_of_round(wait)) / @turns
+    :spread(wait) =>
+      max((turn * @ticks + @part_of_round(wait)) / @turns - head_start(wait), first_tick(wait))
     :runs(runs) => runs[runs.partition_point(run => run.through <= turn)].tick
   }
 }
@@ -99,9 +102,13 @@ pub proof fn Timetable.has_only_these_runs(self, counts: [(Int, Int)], others: [
 pub proof fn Timetable.falls_at_aim(self, turn: Int) {
   require @first_wait() is not none, 0 <= turn < @turns
 
-  spec wait = @first_wait() else 0
-  claim @due_at(turn) == (turn * whole_wait + wait) * @ticks / (whole_wait * @turns)
-  claim if wait == half_wait { @due_at(turn) == (2 * turn + 1) * @ticks / (2 * @turns) }
+  spec wait = @first_wait() else new_wait
+  spec aim = (turn * whole_wait + max(wait.left, 0)) * @ticks / (whole_wait * @turns)
+  claim if wait.left < 0 { @due_at(turn) == max(aim - 2, 0) }
+  claim if wait.left >= 0 and fine_ticks * @turns <= @ticks { @due_at(turn) == max(aim, 1) }
+  claim if wait == new_wait { @due_at(turn) == (2 * turn + 1) * @ticks / (2 * @turns) }
+
+  prove aim == (turn * @ticks + @part_of_round(wait)) / @turns
 }
 
 pub proof fn Timetable.keeps_order(self, turn: Int, later: Int) {
@@ -125,7 +132,7 @@ pub spec fn Timetable.time_of(self, turn: Int) -> Int {
 }
 
 // If a source has `share` turns in every `period` ticks, then it has that many in each period from
-// any point in the round.
+// any point in the round, give or take a few ticks if its wait isn't a new feed's.
 pub proof fn Timetable.keeps_pace(
   self,
   source: Int,
@@ -143,71 +150,192 @@ pub proof fn Timetable.keeps_pace(
   require period * @turns == share * @ticks, number >= 0, periods >= 0, period >= 0
 
   spec end = tick_reached(cursor, @ticks) + periods * period
+  spec slack = if @first_wait() == new_wait { 0 } else { 3 }
   claim if number < periods * share {
-    @time_of(count + number) <= end
+    @time_of(count + number) <= end + slack
   } else {
-    @time_of(count + number) >= end
+    @time_of(count + number) >= end - slack
   }
 
   tick = tick_reached(cursor, @ticks)
-  offset = @part_of_round(@first_wait() else 0)
+  wait = @first_wait() else new_wait
+  offset = @part_of_round(wait)
   @straddles_cursor(source, count, cursor)
   turn = count + number
-  prove @time_of(turn) == (turn * @ticks + offset) / @turns
+  aim = (turn * @ticks + offset) / @turns
+  prove aim == turn / @turns * @ticks + (turn % @turns * @ticks + offset) / @turns
+  prove aim - head_start(wait) <= @time_of(turn) <= aim + first_tick(wait)
   prove periods * period * @turns == periods * share * @ticks
   if number < periods * share {
-    prove turn * @ticks + offset < (end + 1) * @turns
+    prove turn * @ticks + offset < (end + 1 + head_start(wait)) * @turns
   } else {
-    prove turn * @ticks + offset >= end * @turns
+    prove turn * @ticks + offset >= (end - first_tick(wait)) * @turns
   }
 }
 
 // A source's last turn was no later than the cursor's tick, and its next is no earlier.
 proof fn Timetable.straddles_cursor(self, source: Int, count: Int, cursor: Slot) {
   require @first_wait() is not none,
-    @ticks > 0,
+    @turns > 0,
     0 <= count <= @turns,
     @has_had(source, count, cursor)
 
   spec tick = tick_reached(cursor, @ticks)
-  spec next = count * @ticks + @part_of_round(@first_wait() else 0)
-  claim tick * @turns <= next and next - @ticks < (tick + 1) * @turns
+  spec wait = @first_wait() else new_wait
+  spec next = count * @ticks + @part_of_round(wait)
+  claim tick <= first_tick(wait) or min(tick + head_start(wait), @ticks) * @turns <= next
+  claim next - @ticks < (tick + 1 + head_start(wait)) * @turns
+  claim count == 0 or tick >= first_tick(wait)
 
   if count < @turns { prove @due_at(count) >= tick }
   if count > 0 { prove @due_at(count - 1) <= tick }
 }
 
-// The moment at which a tick begins, rounded down.
-pub spec fn moment_of(tick: Int, ticks: Int) -> Int {
-  if ticks > 0 { tick * whole_wait / ticks } else { 0 }
+// The moments around a tick of a new feed's ratio, which has one for each place.
+spec fn coarse_instant(tick: Int, ticks: Int) -> Instant {
+  require ticks > 0
+
+  now = (tick + 1) * whole_wait / ticks
+  Instant { from: tick * whole_wait / ticks, now, to: now + 1 }
 }
 
-pub proof fn tick_is_short(tick: Int, ticks_in_place: Int, places: Int) {
-  require tick >= 0,
-    0 < places <= Size.largest(),
-    ticks_in_place == 1 or ticks_in_place == fine_ticks
+// The same for any other ratio. Its first tick is before the round's first moment is over.
+spec fn fine_instant(tick: Int, ticks: Int) -> Instant {
+  require ticks > 0
 
-  spec from = moment_of(tick, ticks_in_place * places)
-  spec to = moment_of(tick + 1, ticks_in_place * places) + 1
-  claim 0 <= from <= to and places * (to - from) <= whole_wait / ticks_in_place + 2 * places
+  Instant {
+    from: if tick <= 1 { 0 } else { tick * whole_wait / ticks },
+    now: if tick <= 0 { 0 } else { ((tick + 1) * whole_wait + ticks - 1) / ticks },
+    to: (tick + 3) * whole_wait / ticks + 1,
+  }
+}
+
+// Where a ratio's round of this many places stands, once `cursor` is over.
+pub spec fn instant_of(cursor: Slot, places: Int, is_as_new: Bool) -> Instant {
+  opaque
+
+  if places <= 0 { return Instant { from: 0, now: 0, to: 0 } }
+  ticks = if is_as_new { places } else { fine_ticks * places }
+  tick = tick_reached(cursor, ticks)
+  if is_as_new { coarse_instant(tick, ticks) } else { fine_instant(tick, ticks) }
+}
+
+pub proof fn instant_is_brief(cursor: Slot, places: Int, is_as_new: Bool) {
+  require 0 <= places <= Size.largest()
+  claim instant_of(cursor, places, is_as_new).is_brief(places)
+
+  if places > 0 {
+    if is_as_new {
+      prove coarse_instant(tick_reached(cursor, places), places).is_brief(places)
+    } else {
+      ticks = fine_ticks * places
+      prove fine_instant(tick_reached(cursor, ticks), ticks).is_brief(places)
+    }
+  }
 }
 
 // The same as straddles_cursor, in moments.
-pub proof fn Timetable.is_near_cursor(self, source: Int, count: Int, cursor: Slot) {
-  require @first_wait() is not none,
-    @ticks > 0,
-    0 <= count <= @turns,
-    @has_had(source, count, cursor)
+pub proof fn Timetable.is_near_cursor(
+  self,
+  source: Int,
+  list: Waiting,
+  cursor: Slot,
+  places: Int,
+  is_as_new: Bool,
+) {
+  require @first_wait() == list.first_wait,
+    list.share == @turns,
+    0 < @turns <= places <= Size.largest()
+  require 0 <= list.turns_over <= @turns, @has_had(source, list.turns_over, cursor)
+  require if is_as_new {
+    @ticks == places and list.first_wait == new_wait
+  } else {
+    @ticks == fine_ticks * places
+  }
 
-  spec tick = tick_reached(cursor, @ticks)
-  spec next = count * whole_wait + (@first_wait() else 0)
-  claim @turns * moment_of(tick, @ticks) <= next
-  claim next - whole_wait < @turns * (moment_of(tick + 1, @ticks) + 1)
+  spec instant = instant_of(cursor, places, is_as_new)
+  claim list.is_at(instant) and (instant.is_at_start(places) or not list.is_due())
 
-  @straddles_cursor(source, count, cursor)
-  from = moment_of(tick, @ticks)
-  to = moment_of(tick + 1, @ticks) + 1
-  prove tick * @turns * whole_wait <= next * @ticks
-  prove @turns * from * @ticks <= next * @ticks
-  prove (next - whole_wait) * @ticks < @turns * to * @ticks
+  tick = tick_reached(cursor, @ticks)
+  @straddles_cursor(source, list.turns_over, cursor)
+  aim = list.left_at(0) * @ticks
+  prove tick <= first_tick(list.first_wait)
+    or min(tick + head_start(list.first_wait), @ticks) * @turns * whole_wait <= aim
+  prove aim - whole_wait * @ticks < (tick + 1 + head_start(list.first_wait)) * @turns * whole_wait
+  if is_as_new {
+    prove instant == coarse_instant(tick, @ticks)
+    is_at_coarse_instant(list, tick, @ticks)
+  } else {
+    prove instant == fine_instant(tick, @ticks)
+    is_at_fine_instant(list, tick, places)
+  }
+}
+
+proof fn is_at_coarse_instant(list: Waiting, tick: Int, ticks: Int) {
+  spec aim = list.left_at(0) * ticks
+
+  require 0 < list.share <= ticks <= Size.largest(), 0 <= tick < ticks
+  require list.first_wait == new_wait, list.turns_over >= 0
+  require tick * list.share * whole_wait
+    <= aim
+    < (tick + 1) * list.share * whole_wait + whole_wait * ticks
+
+  claim list.is_at(coarse_instant(tick, ticks))
+
+  instant = coarse_instant(tick, ticks)
+  is_no_later(list, instant.from, tick, ticks, 0)
+  is_later(list, instant.to, tick + 1, ticks)
+  prove (tick + 1) * list.share * whole_wait <= (list.left_at(0) + whole_wait) * ticks
+  is_no_later(list, instant.now, tick + 1, ticks, whole_wait)
+}
+
+proof fn is_at_fine_instant(list: Waiting, tick: Int, places: Int) {
+  spec ticks = fine_ticks * places
+  spec aim = list.left_at(0) * ticks
+  spec wait = list.first_wait
+
+  require 0 < list.share <= places <= Size.largest(), 0 <= tick < ticks, list.turns_over >= 0
+  require tick <= first_tick(wait)
+    or min(tick + head_start(wait), ticks) * list.share * whole_wait <= aim
+  require aim - whole_wait * ticks < (tick + 1 + head_start(wait)) * list.share * whole_wait
+  require list.turns_over == 0 or tick >= first_tick(wait)
+
+  spec instant = fine_instant(tick, ticks)
+  claim list.is_at(instant) and (instant.is_at_start(places) or not list.is_due())
+
+  if tick > 1 { is_no_later(list, instant.from, tick, ticks, 0) }
+  is_later(list, instant.to, tick + 3, ticks)
+  prove 0 <= instant.now - instant.from and places * (instant.now - instant.from) <= whole_wait / 4
+  prove 0 <= instant.to - instant.now and places * (instant.to - instant.now) <= whole_wait / 4
+  prove list.share * (instant.now - instant.from) <= whole_wait / 4
+  prove list.share * (instant.to - instant.now) <= whole_wait / 4
+  if wait.left < 0 {
+    // Its head start means that it's no further overdue.
+    if tick > 0 {
+      is_no_later(list, instant.now, min(tick + 2, ticks), ticks, 0)
+    }
+  } else if tick > 0 {
+    // It has gained nothing more.
+    is_later(list, instant.now, tick + 1, ticks)
+  } else {
+    prove list.turns_over == 0
+  }
+
+  if list.is_due() { prove tick <= 1 }
+}
+
+proof fn is_no_later(list: Waiting, moment: Int, tick: Int, ticks: Int, slack: Int) {
+  require list.share > 0, ticks > 0, moment * ticks <= tick * whole_wait
+  require tick * list.share * whole_wait <= (list.left_at(0) + slack) * ticks
+  claim list.left_at(moment) + slack >= 0
+
+  prove list.share * moment * ticks <= (list.left_at(0) + slack) * ticks
+}
+
+proof fn is_later(list: Waiting, moment: Int, tick: Int, ticks: Int) {
+  require list.share > 0, ticks > 0, moment * ticks >= tick * whole_wait
+  require (list.left_at(0) - whole_wait) * ticks < tick * list.share * whole_wait
+  claim list.left_at(moment) < whole_wait
+
+  prove (list.left_at(0) - whole_wait) * ticks < list.share * moment * ticks
 }

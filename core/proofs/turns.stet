@@ -34,14 +34,11 @@ pub spec fn Layout.waits(self) -> [Waiting] {
 
   range_list(0, @sources.size).map(source => Waiting {
     share: @round.share(source),
-    first_wait: if @schedule.timetables.get(source) is some(own) { wait_in(own) } else { 0 },
+    first_wait: if @schedule.timetables.get(source) is some(own) { wait_in(own) } else { new_wait },
     turns_over: @turns_over(@frozen_size, source),
     is_present: @is_present(source),
   })
 }
-
-// The turns of earlier ratios that haven't yet been counted toward the lists' waits.
-pub spec fn Layout.uncounted_turns(self) -> Int { @uncounted }
 
 // A list with more frozen positions than this has had something to show in this cycle or ratio.
 pub spec fn Layout.places_before_round(self, source: Int) -> Int {

@@ -1,5 +1,4 @@
-// Shows that few turns are ever left uncounted. Each is the turn of a list that was nearly due, and
-// no list becomes so until they're counted.
+// Shows that there's always a moment at which every list's balance is within its limits.
 
 part of wait
 
@@ -14,69 +13,54 @@ pub spec fn as_waiting(lists: [Progress]) -> [Waiting] {
 
 pub spec fn total_share(lists: [Waiting]) -> Int { lists.sum(list => list.share) }
 
-pub spec fn first_waits(lists: [Waiting]) -> [Int] { lists.map(list => list.first_wait) }
-
-pub spec fn nearly_due(waits: [Int]) -> Int { waits.count(wait => wait < whole_wait / 8) }
-
 pub spec fn are_sound(lists: [Waiting]) -> Bool {
-  every list in lists {
-    0 <= list.turns_over <= list.share and 0 <= list.first_wait < whole_wait
+  every list in lists { 0 <= list.turns_over <= list.share }
+}
+
+// How long it is from a moment until the one that the list's next turn aims for.
+internal spec fn Waiting.left_at(self, moment: Int) -> Int {
+  @turns_over * whole_wait + max(@first_wait.left, 0) - @share * moment
+}
+
+internal spec fn Waiting.is_in_step_at(self, moment: Int) -> Bool {
+  least_balance <= @balance_at(moment) <= most_balance
+}
+
+// Three moments around the end of the frozen part. No turn that's to come aims for one before
+// `from`, and each that's over aimed for one before `to`.
+pub spec data Instant { from: Int, now: Int, to: Int }
+
+internal spec fn Waiting.is_at(self, instant: Instant) -> Bool {
+  @left_at(instant.from) >= 0 and @is_in_step_at(instant.now) and @left_at(instant.to) < whole_wait
+}
+
+// Whether they're within about a place of each other, in a round of this many.
+pub spec fn Instant.is_brief(self, places: Int) -> Bool {
+  0 <= @from <= @now <= min(@to, whole_wait)
+    and places * (@to - @from) <= whole_wait + whole_wait / 16
+}
+
+// Whether such a round has gone little more than an eighth of a place.
+pub spec fn Instant.is_at_start(self, places: Int) -> Bool { 64 * places * @now <= 9 * whole_wait }
+
+pub spec fn are_at(lists: [Waiting], instant: Instant) -> Bool {
+  are_sound(lists) and instant.is_brief(total_share(lists)) and every list in lists {
+    list.is_at(instant) and (instant.is_at_start(total_share(lists)) or not list.is_due())
   }
 }
 
-// Whether no list is overdue at `from`, and each turn that's over was before `to`, which is little
-// more than a tick later.
-pub spec fn is_within_tick(lists: [Waiting], from: Int, to: Int) -> Bool {
-  0 <= from <= to
-    and (every list in lists { list.left_at(from) >= 0 and list.left_at(to) < whole_wait })
-    and total_share(lists) * (to - from)
-      <= whole_wait / 16 + if are_as_new(lists) { whole_wait } else { whole_wait / 16 }
+pub proof fn has_moment(lists: [Waiting], moment: Int) {
+  require 0 <= moment <= whole_wait, every list in lists { list.is_in_step_at(moment) }
+  claim earliest_moment(lists) <= moment <= latest_moment(lists)
+
+  if lists.size > 0 { has_moment(lists[..lists.size - 1], moment) }
 }
 
-pub proof fn leaves_few_uncounted(
-  lists: [Waiting],
-  uncounted: Int,
-  waits: [Int],
-  from: Int,
-  to: Int,
-) {
-  require are_sound(lists), is_within_tick(lists, from, to), waits.size == lists.size
-  require every list in lists { list.share > 0 or list.first_wait == half_wait }
-  require uncounted >= 0, uncounted + nearly_due(first_waits(lists)) <= lists.size
-  require every at, wait in waits {
-    wait == half_wait or wait == lists[at].kept_at(moment_reached(lists, uncounted))
-  }
+proof fn keeps_balances(lists: [Waiting], moment: Int) {
+  require are_sound(lists), earliest_moment(lists) <= moment <= latest_moment(lists)
+  claim every list in lists { list.is_in_step_at(moment) or not list.is_present }
 
-  claim 0 <= left_uncounted(lists, uncounted) <= lists.size - nearly_due(waits)
-
-  if present_share(lists) <= 0 {
-    uses_nearly_due(lists, waits)
-  } else if is_held_up(lists) {
-    has_only_begun(lists, from, to)
-    uses_nearly_due(lists, waits)
-  }
-}
-
-// A round that's held up is still at its first tick.
-proof fn has_only_begun(lists: [Waiting], from: Int, to: Int) {
-  require are_sound(lists), is_within_tick(lists, from, to), is_held_up(lists)
-  require every list in lists { list.share > 0 or list.first_wait == half_wait }
-  claim every list in lists {
-    list.turns_over == 0 or list.left_at(0) < whole_wait + whole_wait / 8
-  }
-}
-
-proof fn uses_nearly_due(lists: [Waiting], waits: [Int]) {
-  require are_sound(lists), waits.size == lists.size
-  require every list in lists {
-    not list.is_present or list.turns_over == 0 or list.left_at(0) < whole_wait + whole_wait / 8
-  }
-
-  require every at, wait in waits { wait == half_wait or wait == lists[at].kept_at(0) }
-  claim present_turns(lists) + nearly_due(waits) <= nearly_due(first_waits(lists))
-
-  last = lists.size - 1
-  if last >= 0 { uses_nearly_due(lists[..last], waits[..last]) }
+  if lists.size > 0 { keeps_balances(lists[..lists.size - 1], moment) }
 }
 
 proof fn sums_are_in_order(lists: [Waiting]) {

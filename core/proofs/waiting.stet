@@ -2,96 +2,6 @@
 
 part of layout
 
-// Whether a list has had a frozen position since `start`, or else is on time. `first` is the layout
-// that its ratio began with, or `start` if that was earlier.
-pub spec fn Layout.is_fair_since(
-  self,
-  start: Layout,
-  first: Layout,
-  source: Int,
-  gap: Int,
-) -> Bool {
-  @source_count() == start.source_count()
-    and 0 <= source < @source_count()
-    and @pattern.gives_one_in(gap, source)
-    and first.pattern.gives_one_in(gap, source)
-    and @pattern.mixes_same_lists(start.pattern)
-    and first.pattern.mixes_same_lists(start.pattern)
-    and (@frozen_places(source) > start.frozen_places(source)
-      or (@frozen_places(source) == start.frozen_places(source)
-        and @has_turns_left(source)
-        and (every other, count in @shown_before_round { count <= first.frozen_places(other) })
-        and @snapshot().follows(first.snapshot(), source)
-        and first.snapshot().is_on_time(source, gap, first.frozen_turns() - start.frozen_turns())))
-}
-
-pub proof fn Layout.starts_fairly(self, source: Int, gap: Int) {
-  require @has_turns_left(source), @pattern_in_force().gives_one_in(gap, source)
-  claim @is_fair_since(self, self, source, gap)
-
-  @counts_as_present(source)
-}
-
-pub proof fn Layout.has_not_waited_long(self, start: Layout, first: Layout, source: Int, gap: Int) {
-  require @is_fair_since(start, first, source, gap)
-  claim @frozen_places(source) > start.frozen_places(source)
-    or @frozen_turns() - start.frozen_turns() <= gap + 4 * @source_count() + 2
-
-  if @frozen_places(source) == start.frozen_places(source) {
-    @has_gap(source, gap)
-    first.has_gap(source, gap)
-    @snapshot().has_not_waited_long(
-      first.snapshot(),
-      source,
-      gap,
-      first.frozen_turns() - start.frozen_turns(),
-    )
-  }
-}
-
-pub proof fn Layout.freezes_fairly(
-  self,
-  before: Layout,
-  start: Layout,
-  first: Layout,
-  source: Int,
-  gap: Int,
-) {
-  require before.is_fair_since(start, first, source, gap), @is_frozen_from(before)
-  claim @is_fair_since(start, first, source, gap)
-
-  plan = @history.latest_plan()
-  from = plan.merged_before(before.frozen_size - @history.latest_start())
-  to = plan.merged_before(@frozen_size - @history.latest_start())
-  rounds = plan.merge.round_before(to) - plan.merge.round_before(from)
-  was = before.snapshot()
-  now = @snapshot()
-  @has_gap(source, gap)
-  @goes_on_from(before, source, rounds)
-  prove every other, list in now.lists {
-    0
-        <= now.places[other] - was.places[other]
-        <= rounds * list.share + list.turns_over - was.lists[other].turns_over
-      and (list.is_present or now.places[other] == was.places[other])
-  } by {
-    @goes_on_from(before, other, rounds)
-    @counts_as_present(other)
-    before.counts_as_present(other)
-  }
-
-  if @frozen_places(source) == start.frozen_places(source) {
-    first.has_gap(source, gap)
-    @counts_stock(source)
-    before.counts_stock(source)
-    prove @has_turns_left(source)
-    prove was.lists[source].turns_over
-      == rounds * now.lists[source].share + now.lists[source].turns_over
-    prove every other, list in now.lists { list.is_present == was.lists[other].is_present }
-    prove has_moved_on(was.lists, now.lists, rounds, was.places, now.places)
-    now.still_follows(was, first.snapshot(), rounds, source)
-  }
-}
-
 // Whether this is what a layout has become by any change but a freeze.
 pub spec fn Layout.is_rewoven_from(self, before: Layout) -> Bool {
   @frozen() == before.frozen()
@@ -171,95 +81,6 @@ proof fn Layout.has_shown_alike(self, before: Layout, position: Int, source: Int
   if position > 0 { @has_shown_alike(before, position - 1, source, index) }
 }
 
-// What `first` becomes after a change.
-pub spec fn Layout.first_after(self, before: Layout, first: Layout) -> Layout {
-  if @pattern.has_same_round(before.pattern) { first } else { self }
-}
-
-pub proof fn Layout.reweaves_fairly(
-  self,
-  before: Layout,
-  start: Layout,
-  first: Layout,
-  source: Int,
-  gap: Int,
-) {
-  require before.is_fair_since(start, first, source, gap), @is_rewoven_from(before)
-  require @has_turns_left(source) or not before.has_turns_left(source)
-  require @pattern_in_force().gives_one_in(gap, source)
-  require @pattern_in_force().mixes_same_lists(start.pattern_in_force())
-  claim @is_fair_since(start, @first_after(before, first), source, gap)
-
-  prove every other in 0..@sources.size { @frozen_places(other) == before.frozen_places(other) }
-  prove @snapshot().places == before.snapshot().places
-
-  if @frozen_places(source) == start.frozen_places(source) {
-    @starts_fairly(source, gap)
-    if not @pattern.has_same_round(before.pattern) {
-      @has_gap(source, gap)
-      before.has_gap(source, gap)
-      first.has_gap(source, gap)
-      waited = first.frozen_turns() - start.frozen_turns()
-      before.snapshot().hands_on_in_time(first.snapshot(), @snapshot(), source, gap, waited)
-    } else {
-      @still_follows(before, first, source)
-    }
-  }
-}
-
-// A list that's left out of the waits, even by a withdrawal, has had no position in this ratio.
-proof fn Layout.still_follows(self, before: Layout, first: Layout, source: Int) {
-  require before.snapshot().follows(first.snapshot(), source), @keeps_place_of(before)
-  require @snapshot().places == before.snapshot().places, @has_turns_left(source)
-  require every other, count in before.shown_before_round { count <= first.frozen_places(other) }
-  require @pattern.mixes_same_lists(first.pattern)
-  claim @snapshot().follows(first.snapshot(), source)
-  claim every other, count in @shown_before_round { count <= first.frozen_places(other) }
-
-  now = @snapshot()
-  was = before.snapshot()
-  @counts_as_present(source)
-  prove every other, list in now.lists {
-    list.is_present or now.places[other] <= first.snapshot().places[other]
-  } by {
-    @counts_as_present(other)
-  }
-
-  prove now.rounds_since(first.snapshot(), source) == was.rounds_since(first.snapshot(), source)
-}
-
-spec fn Layout.snapshot(self) -> Snapshot {
-  Snapshot {
-    lists: @waits(),
-    uncounted: @uncounted,
-    places: range_list(0, @sources.size).map(source => @mixed_places(source)),
-    from: @tick_start(),
-    to: @tick_end(),
-  }
-}
-
-proof fn Layout.has_gap(self, source: Int, gap: Int) {
-  require 0 <= source < @sources.size, @pattern.gives_one_in(gap, source)
-  claim @snapshot().has_gap(source, gap) and @snapshot().places.sum() == @frozen_turns()
-  claim every other, list in @waits() { (list.share > 0) == (@pattern.share(other) > 0) }
-
-  @pattern.mixes_alike(@round, @sources.size, source, gap)
-  @waits_fit()
-}
-
-proof fn Layout.leaves_few_uncounted(self, waits: [Int]) {
-  require @schedule.is_ratio(), waits.size == @sources.size
-  require every at, wait in waits {
-    wait == half_wait or wait == @waits()[at].kept_at(moment_reached(@waits(), @uncounted))
-  }
-
-  claim left_uncounted(@waits(), @uncounted) + nearly_due(waits) <= @sources.size
-  claim total_share(@waits()) <= Size.largest()
-
-  @waits_fit()
-  leaves_few_uncounted(@waits(), @uncounted, waits, @tick_start(), @tick_end())
-}
-
 // A list is present if it has turns left, or has had a position since the round began.
 proof fn Layout.counts_as_present(self, source: Int) {
   require 0 <= source < @sources.size
@@ -276,38 +97,42 @@ proof fn Layout.counts_as_present(self, source: Int) {
   @history.counts_at_least_start(@frozen_size, source, count)
 }
 
-// The moments on either side of the tick that the frozen part ends in.
-spec fn Layout.tick_start(self) -> Int { moment_of(@last_tick(), @tick_count()) }
-spec fn Layout.tick_end(self) -> Int { moment_of(@last_tick() + 1, @tick_count()) + 1 }
-
-spec fn Layout.last_tick(self) -> Int { tick_reached(@cursor_at(@frozen_size), @tick_count()) }
-spec fn Layout.tick_count(self) -> Int { @schedule.ticks_in_place() * @round.round_size() }
+// The moments around the end of the frozen part.
+spec fn Layout.instant(self) -> Instant {
+  instant_of(@cursor_at(@frozen_size), @round.round_size(), @schedule.is_as_new())
+}
 
 proof fn Layout.waits_fit(self) {
   require @schedule.is_ratio()
 
   spec lists = @waits()
-  claim are_sound(lists) and is_within_tick(lists, @tick_start(), @tick_end())
-  claim total_share(lists) == @round.round_size() and first_waits(lists) == @schedule.first_waits()
-  claim every list in lists { list.share > 0 or list.first_wait == half_wait }
+  claim are_at(lists, @instant()) and earliest_moment(lists) <= latest_moment(lists)
+  claim total_share(lists) == @round.round_size() <= Size.largest()
+  claim every list in lists { list.share > 0 or list.first_wait == new_wait }
 
+  places = @round.round_size()
   @round.shares_add_up(@sources.size)
-  prove total_share(lists) == @round.round_size()
+  prove total_share(lists) == places
+  instant_is_brief(@cursor_at(@frozen_size), places, @schedule.is_as_new())
   prove every other, list in lists {
     0 <= list.turns_over <= list.share
-      and list.left_at(@tick_start()) >= 0
-      and list.left_at(@tick_end()) < whole_wait
+      and list.is_at(@instant())
+      and (@instant().is_at_start(places) or not list.is_due())
   } by {
     @has_had_turns_over(other)
     if list.share > 0 {
-      @schedule.timetables[other].is_near_cursor(other, list.turns_over, @cursor_at(@frozen_size))
+      prove list.share <= places
+      @schedule.timetables[other].is_near_cursor(
+        other,
+        list,
+        @cursor_at(@frozen_size),
+        places,
+        @schedule.is_as_new(),
+      )
     }
   }
 
-  prove are_as_new(lists) == @schedule.is_as_new()
-  if @round.round_size() > 0 {
-    tick_is_short(@last_tick(), @schedule.ticks_in_place(), @round.round_size())
-  }
+  has_moment(lists, @instant().now)
 }
 
 // What a list adds to frozen_turns.

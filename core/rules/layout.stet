@@ -190,27 +190,27 @@ pub spec fn Layout.has_started(self, pattern: Pattern) -> Bool {
 // Whether each list that's in both ratios starts with what was left of its wait. Any other starts
 // as it would in a new feed.
 pub spec fn Layout.keeps_waits_of(self, before: Layout) -> Bool {
-  now = moment_reached(before.waits(), before.uncounted_turns())
-  @uncounted_turns() == left_uncounted(before.waits(), before.uncounted_turns())
-    and @waits().size == before.waits().size
-    and every source, list in @waits() {
-      was = before.waits()[source]
-      list.first_wait == if list.share > 0 and was.share > 0 { was.kept_at(now) } else { half_wait }
+  @waits().size == before.waits().size and every source, list in @waits() {
+    was = before.waits()[source]
+    if list.share > 0 and was.share > 0 {
+      was.carries_over(list.first_wait, before.waits())
+    } else {
+      list.first_wait == new_wait
     }
+  }
 }
 
 // Whether each list waits as it would in a new feed.
-pub spec fn Layout.waits_afresh(self) -> Bool { are_as_new(@waits()) and @uncounted_turns() == 0 }
+pub spec fn Layout.waits_afresh(self) -> Bool { are_as_new(@waits()) }
 
 // Whether the same round goes on from its last frozen turn, and no list has lost its place.
 pub spec fn Layout.keeps_place_of(self, before: Layout) -> Bool {
   @round_in_force() == before.round_in_force()
     and @cursor_at(@frozen()) == before.cursor_at(@frozen())
-    and @uncounted_turns() == before.uncounted_turns()
     and @waits().size == before.waits().size
     and every source, list in @waits() {
       list == Waiting { ..before.waits()[source], is_present: list.is_present }
-        and @places_before_round(source) <= before.places_before_round(source)
+        and @places_before_round(source) == before.places_before_round(source)
     }
 }
 

@@ -42,15 +42,19 @@ spec fn share_in(counts: [(Int, Int)], source: Int) -> Int {
 
 // When in the round a source has one of its turns. In a cycle, that's the number of the run which
 // has the turn. In a ratio, it's the place that the turn aims for, in sixteenths if any list's
-// first wait isn't that of a new feed.
+// first wait isn't that of a new feed. An overdue list then goes two sixteenths early, and only
+// such a list has a turn in the first.
 pub spec fn Pattern.tick_of(self, source: Int, turn: Int, lists: [Waiting]) -> Int {
   list = lists.get(source) else return 0
   if not 0 <= turn < @share(source) { return 0 }
   match @order {
     :as_written => run_with(@counts, source, turn)
     :spread if are_as_new(lists) => (2 * turn + 1) * @round_size() / (2 * @share(source))
-    :spread =>
-      (turn * whole_wait + list.first_wait) * 16 * @round_size() / (whole_wait * @share(source))
+    :spread => {
+      left = list.first_wait.left
+      aim = (turn * whole_wait + max(left, 0)) * 16 * @round_size() / (whole_wait * @share(source))
+      if left < 0 { max(aim - 2, 0) } else { max(aim, 1) }
+    }
   }
 }
 
