@@ -486,8 +486,14 @@ pub fn no_list_is_held_back(
     or layout.frozen_places(source) > (old layout).frozen_places(source)
     or layout.frozen_turns() - (old layout).frozen_turns() <= gap + 8 * layout.source_count() + 2
 
+  spec start = layout
+  spec var since = layout.next_moment()
   spec var was_emptied = false
+  proof layout.starts_fairly(source, gap)
   for change in changes {
+    invariant was_emptied or layout.is_fair_since(start, since, source, gap)
+
+    spec before = layout
     match change {
       :freeze(count) => layout.freeze(count) catch _ {}
       :grow(grown, count) => layout.grow(grown, count) catch _ {}
@@ -498,8 +504,22 @@ pub fn no_list_is_held_back(
 
     spec loses_items = change.may_empty(source)
     spec was_emptied = was_emptied or (loses_items and not layout.has_turns_left(source))
+    proof if not was_emptied {
+      if layout.is_frozen_from(before) {
+        layout.freezes_fairly(before, start, since, source, gap)
+      } else {
+        if not loses_items and before.has_turns_left(source) {
+          layout.still_has_turns(before, source)
+        }
+
+        layout.reweaves_fairly(before, start, since, source, gap)
+      }
+    }
+
+    spec since = layout.moment_after(before, since)
   }
 
+  proof if not was_emptied { layout.has_not_waited_long(start, since, source, gap) }
   proof_only(was_emptied)
 }
 

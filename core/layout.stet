@@ -19,8 +19,9 @@ import ./rules/slot { Slot, round_start }
 import ./source { Showing, Source, WhenExhausted }
 import ./timetable { instant_is_brief, instant_of }
 import ./wait {
-  Instant, Progress, Waiting, are_as_new, are_at, as_waiting, carry_over, earliest_moment,
-  has_moment, latest_moment, new_wait, total_share,
+  Instant, Progress, Snapshot, Tally, Waiting, lists_of, total_places, turns_since, whole_wait,
+  are_as_new, are_at, as_waiting, carry_over, earliest_moment, has_moment, latest_moment, new_wait,
+  total_share,
 }
 
 // What a layout needs to know about a list. Its size is checked when it's given to a layout.
@@ -344,6 +345,8 @@ pub fn Layout.set_pattern(edit self, pattern: Pattern) fails Problem {
     proof_only(if carries_on { before.cursor_at(@frozen_size) } else { round_start() })
   proof @locates_as(before)
   proof @resumes_at_start()
+
+  proof if not carries_on { @begins_round() }
 
   // These steps keep the proof of has_switched_to quick.
   prove if carries_on { @carries_on_from(before) } else { @has_started(pattern) }

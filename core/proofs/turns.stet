@@ -173,6 +173,20 @@ proof fn Layout.resumes_at_start(self) {
   @history.latest_plan().reaches_merge(0)
 }
 
+proof fn Layout.begins_round(self) {
+  require @frozen_size == @history.latest_start(), @shown_before_round == @history.latest_shown()
+  claim every source in 0..@source_count() {
+    @places_before_round(source) == @frozen_places(source)
+  }
+
+  prove every source in 0..@source_count() {
+    @places_before_round(source) == @frozen_places(source)
+  } by {
+    @history.counts_at_start(source)
+    @is_only_count(@frozen_size, source, @history.shown_at_start(source))
+  }
+}
+
 // The turn of the cycle or ratio that's to be taken next, at a position or after it.
 pub spec fn Layout.next_in_round(self, position: Int) -> Slot? {
   opaque

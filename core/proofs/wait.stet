@@ -63,6 +63,18 @@ proof fn keeps_balances(lists: [Waiting], moment: Int) {
   if lists.size > 0 { keeps_balances(lists[..lists.size - 1], moment) }
 }
 
+// So the moment that a new ratio goes by is one of those.
+proof fn reaches_sound_moment(lists: [Waiting], instant: Instant) {
+  require are_at(lists, instant)
+  claim moment_reached(lists) >= 0
+  claim every list in lists {
+    list.is_in_step_at(moment_reached(lists)) or not list.is_present
+  }
+
+  has_moment(lists, instant.now)
+  keeps_balances(lists, moment_reached(lists))
+}
+
 proof fn sums_are_in_order(lists: [Waiting]) {
   require are_sound(lists)
   claim 0 <= present_turns(lists) <= present_share(lists) <= total_share(lists)

@@ -184,7 +184,9 @@ pub spec fn Layout.has_switched_to(self, pattern: Pattern, before: Layout) -> Bo
 pub spec fn Layout.has_started(self, pattern: Pattern) -> Bool {
   @round_in_force() == pattern
     and @cursor_at(@frozen()) == round_start()
-    and every list in @waits() { list.turns_over == 0 }
+    and every source, list in @waits() {
+      list.turns_over == 0 and @places_before_round(source) == @frozen_places(source)
+    }
 }
 
 // Whether each list that's in both ratios starts with what was left of its wait. Any other starts
