@@ -1,7 +1,7 @@
 // The package's rules, each stated by the calls that a user makes. This file is only here for its
 // proofs, and the package's users can't import it.
 
-import ./weave { Extent, Feed, Layout, Origin, Pattern, Slot, WhenExhausted }
+import ./weave { Extent, Feed, Layout, Origin, Pattern, Proportion, Slot, WhenExhausted }
 
 // A feed answers as its layout does, so each rule below about a Layout holds of a Feed too.
 pub proof fn feed_goes_by_its_layout(feed: Feed<Text>, position: Int, origin: Origin) {
@@ -552,8 +552,15 @@ pub fn lists_keep_their_proportion(
     or (layout.frozen_places(source) - (old layout).frozen_places(source) - 3) * per
       <= (layout.frozen_places(other) - (old layout).frozen_places(other) + 3) * most
 
+  spec start = layout
+  spec limit = Proportion { most, source, per, other }
+  spec var since = layout.last_moment()
   spec var has_run_out = false
+  proof layout.starts_within(limit)
   for change in changes {
+    invariant has_run_out or layout.keeps_within(limit, start, since)
+
+    spec before = layout
     match change {
       :freeze(count) => layout.freeze(count) catch _ {}
       :grow(grown, count) => layout.grow(grown, count) catch _ {}
@@ -564,8 +571,11 @@ pub fn lists_keep_their_proportion(
 
     spec has_run_out =
       has_run_out or not (layout.has_turns_left(source) and layout.has_turns_left(other))
+    proof if not has_run_out { layout.stays_within(before, limit, start, since) }
+    spec since = layout.moment_after(before, since)
   }
 
+  proof if not has_run_out { layout.ends_within(limit, start, since) }
   proof_only(has_run_out)
 }
 

@@ -16,6 +16,7 @@ import ./core/rules/slot
 import ./core/source
 import ./core/wait
 
+pub type Proportion = layout.Proportion
 pub type Slot = slot.Slot
 
 pub type Standing = pattern.Standing

@@ -8,6 +8,7 @@ part proofs/size
 part proofs/turns
 part proofs/reach
 part proofs/waiting
+part proofs/mix
 part proofs/choice
 
 import ./history { History }
@@ -19,9 +20,9 @@ import ./rules/slot { Slot, round_start }
 import ./source { Showing, Source, WhenExhausted }
 import ./timetable { instant_is_brief, instant_of }
 import ./wait {
-  Instant, Progress, Snapshot, Tally, Waiting, lists_of, total_places, turns_since, whole_wait,
-  are_as_new, are_at, as_waiting, carry_over, earliest_moment, has_moment, latest_moment, new_wait,
-  total_share,
+  Instant, Pair, Progress, Snapshot, Tally, Waiting, lists_of, total_places, turns_since,
+  whole_wait, are_as_new, are_at, as_waiting, carry_over, earliest_moment, has_moment,
+  latest_moment, new_wait, total_share,
 }
 
 // What a layout needs to know about a list. Its size is checked when it's given to a layout.

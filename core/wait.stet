@@ -4,7 +4,7 @@
 // lists get turns in the proportion of their shares, whatever that time is. It's chosen to match
 // the turns that were taken, as nearly as it can without putting any list far out of step.
 
-part rules/wait, proofs/wait, proofs/patience
+part rules/wait, proofs/wait, proofs/patience, proofs/proportion
 
 // A wait is a fraction of the gap between a list's turns, and this is a whole gap. It's 64 times
 // the longest gap that there can be, so a single position always shortens a wait.

@@ -152,6 +152,27 @@ internal proof fn Pattern.mixes_alike(
   prove @round_size() * other.share(source) <= gap * @share(source) * other.share(source)
 }
 
+internal proof fn Pattern.divides_alike(
+  self,
+  alike: Pattern,
+  source_count: Int,
+  most: Int,
+  source: Int,
+  per: Int,
+  other: Int,
+) {
+  require @has_same_round(alike), @is_valid_for(source_count), alike.is_valid_for(source_count)
+  require @gives_at_most(most, source, per, other)
+  claim alike.gives_at_most(most, source, per, other)
+  claim 0 <= source < source_count and 0 <= other < source_count
+
+  prove @round_size() > 0 and alike.round_size() > 0
+  prove @share(source) * alike.round_size() == alike.share(source) * @round_size()
+  prove @share(other) * alike.round_size() == alike.share(other) * @round_size()
+  prove @share(source) * per * alike.round_size() <= @share(other) * most * alike.round_size()
+  prove alike.share(source) * per * @round_size() <= alike.share(other) * most * @round_size()
+}
+
 proof fn lists_each_run(counts: [(Int, Int)], source: Int) {
   claim every run in runs_of(counts, source) {
     0 <= run.0 < counts.size and counts[run.0].0 == source and counts[run.0].1 == run.1
