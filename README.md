@@ -48,9 +48,11 @@ A pattern has to name every list. One that's given to `with_every` can't be name
 ### Changing the pattern
 You can set new shares as often as you like. When one ratio replaces another, each list keeps the part of its wait that it has served, and its turns are evenly spaced from its next one on. Shares in the same proportion as before move nothing, and appending, withdrawing, changing what a list does when it runs out or changing only a `with_every` loses no list its place. A list that comes from a `with_every` starts as it would in a new feed. A new cycle starts from its first turn, and so does a ratio that replaces a cycle.
 
-**How long a list can wait.** Its *gap* is the sum of the shares divided by its own, rounded up. Before a list with items left has its next turn, the other lists in the ratio get at most its longest gap under the ratios that were set, plus 4 for each list in the feed, plus 2. So with 24:1 and 25:1 by turns, the second list never waits more than 36 positions. With a few lists, the wait is usually within a position or two of the gap. The places that a `with_every` takes come on top of that.
+**How long a list can wait.** Its *gap* is the sum of the shares divided by its own, rounded up. Before a list with items left has its next turn, the other lists in the ratio get at most its longest gap under the ratios that were set, plus 8 for each list in the feed, plus 2. So with 24:1 and 25:1 by turns, the second list never waits more than 44 positions. With a few lists, the wait is usually within a position or two of the gap. The places that a `with_every` takes come on top of that.
 
-Each list gets about the number of positions that the shares in force give it. But it neither makes up for a late turn nor pays back an early one. So with three lists or more, and shares that change after every item or two, its number can be off even if the changes are small: 18:21:49:9 and 19:19:54:10 by turns, after every item, give the first list 799 of 4,000 positions, where 744 are due. With wide swings, it can be off by a fifth or so.
+**The mix.** Take two lists that stay in the ratio and don't run out. In any stretch of the feed, the proportion between their numbers of positions is between the lowest and the highest that the ratios give them, give or take 3 positions of each. That doesn't add up over time, and holds whatever the other lists do. So with 100:200 and 101:200 by turns, a stretch in which the second list has 997 positions has from 494 to 508 of the first's.
+
+Within that range, each list gets about the number of positions that the shares in force give it, usually to within one in a hundred. With wide swings after every item or two, and a dozen or more lists with equal shares, it can be off by a fifth or so, and very rarely by more.
 
 ## When a list runs out
 | `when_exhausted` | What happens on its next turn |
@@ -144,13 +146,14 @@ These hold for any number of lists and any pattern, after any series of changes.
 - So it does after a pattern with the same runs, or with shares in the same proportion. If its `with_every`s are the same too, no position changes.
 - When one ratio replaces another, each list that's in both starts with what was left of its wait. NOTES.md's arithmetic for that is proved, but which lists it leaves out is only tested. Any other list, and any other new cycle or ratio, starts as it would in a new feed.
 - While a list in a ratio has items left, it waits no longer than "How long a list can wait" says. That holds however often you freeze, append, withdraw, change a choice or set another ratio of the same lists.
+- Two lists that stay in a ratio and don't run out keep their proportion, as "The mix" says. That holds through the same changes, even if other lists run out, are refilled or move in and out of a `with_every`. It covers a stretch that leaves both lists with a turn to come.
 - Every valid pattern, freeze, append, withdrawal and choice is accepted. Any other fails, and changes nothing.
 - No call panics or loops for ever, whatever numbers it's given.
 
 ### Where the proofs stop
 - The positions are proved on `Layout`, and a `Feed` is proved to answer as its layout does. What involves a `Feed` is proved for feeds of Text.
 - The deadline is for the feed as it stands. The limit on a list's wait holds through changes, but only from one ratio to another with the same lists in it. You can hold a list back for ever if, before its turn comes, you keep setting new cycles, changing the period of its `with_every`, or moving it in and out of one.
-- Nothing is proved about how many positions each list gets while the ratio keeps changing, beyond that limit on its wait.
+- While the ratio keeps changing, nothing is proved about where a proportion falls between the lowest and the highest, or about how many positions a list gets if it runs out.
 - Running out of memory isn't covered.
 
 No rule relies on a check at run time.
@@ -158,9 +161,9 @@ No rule relies on a check at run time.
 ## What's only tested
 - Which `Problem` a refusal gives, and its message.
 - Feeds of items other than Text.
-- That each list gets about the number of positions that changing shares give it. tests/ratio.tests finds two lists within one position of it, and up to nine within one in a hundred of the feed's positions under random shares. No list in those tests runs out and is refilled. If some do, the others' numbers can be far off, as REVIEWS.md shows.
-- Which lists a new ratio finds to have had nothing to show, and leaves out when it works out the waits. That includes going by the choice then in force, and treating items that were withdrawn before they were frozen as if they had never been there. The limit on a wait doesn't depend on that.
+- That each list gets about the number of positions that changing shares give it. tests/ratio.tests finds two lists within one position of it, up to nine within one in a hundred of the feed's positions under random shares, and dozens with equal shares within a fifth of their own.
+- Which lists a new ratio finds to have had nothing to show, and leaves out when it works out the waits. That includes going by the choice then in force, and treating items that were withdrawn before they were frozen as if they had never been there. Neither the limit on a wait nor the proportions depend on that.
 - That a withdrawal moves no position before the first one that loses its item.
 - That with nothing frozen, setting a ratio gives the feed that would have been made with it.
-- That a position is found without generating the ones before it. Tests translate and freeze far along in feeds of up to 2^56 positions, and make each of `Layout`'s translations and changes on 100,000 lists. They also withdraw ranges of up to 2^56 items, and test/withdrawals.stet makes 10,000 withdrawals from a repeating list. The speed itself is only measured.
+- That a position is found without generating the ones before it. Tests translate and freeze far along in feeds of up to 2^56 positions, and make each of `Layout`'s translations and changes on 100,000 lists. They also withdraw ranges of up to 2^56 items and skip to a new item in each of 10,000 laps, and test/withdrawals.stet makes 10,000 withdrawals from a repeating list. The speed itself is only measured.
 - That core/rules/ says what this page and NOTES.md do. tests/model.tests has a second reading of them, which generates a feed one place at a time. Both `Layout` and `Feed` are compared with it, for one to nine lists, through changes, withdrawals, new choices and refusals.

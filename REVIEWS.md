@@ -1,4 +1,5 @@
 # Reviews
+Both of the bugs below have since been fixed, and tests/ratio.tests has inputs from each.
 
 ## 2027-01-09, of commit 3c6d898
 One bug was found.
