@@ -27,7 +27,6 @@ pub fn Skips.kept_before(self, lap: Int, index: Size) -> Size {
   kept = @withdrawals.kept_before(lap, index)
   shortcut = @find_shortcut(lap) else return kept
   if index <= shortcut.from { return kept }
-  proof @withdrawals.counts_range(lap, shortcut.from, min(index, shortcut.to))
   proof @withdrawals.counts_range(lap, min(index, shortcut.to), index)
   kept - @passed_before(shortcut, min(index, shortcut.to))
 }
@@ -39,7 +38,6 @@ pub fn Skips.kept_after(self, lap: Int, count: Size) -> Size {
 
   shortcut = @find_shortcut(lap) else return @withdrawals.kept_after(lap, count)
   proof @withdrawals.counts_range(lap, shortcut.from, shortcut.to)
-  proof @withdrawals.counts_range(lap, 0, Size.largest())
   is_past = count >= @withdrawals.kept_before(lap, shortcut.from)
   passed = if is_past { @passed_before(shortcut, shortcut.to) } else { 0 }
   index = @withdrawals.kept_after(lap, count + passed)
@@ -61,9 +59,7 @@ pub fn Skips.lap_after(self, visits: Int, index: Size) -> Int {
   claim result == @lap_of_visit(visits, index) and visits <= result <= visits + Size.largest()
 
   var lap = visits
-  for at, shortcut in @shortcuts {
-    invariant lap == lap_in(@shortcuts[..at], visits, index) and visits <= lap <= visits + at
-
+  for shortcut in @shortcuts {
     if shortcut.lap <= lap and shortcut.passes(index) { lap += 1 }
   }
 

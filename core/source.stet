@@ -144,10 +144,8 @@ fn Source.lap_and_index(self, turn: Size) -> (Size, Size) {
   claim result.0 <= @laps.start(result.0) <= turn < @laps.start(result.0) + @laps.turns_in(result.0)
   claim result.0 <= @changed_in or @when_exhausted is :repeats
 
-  proof @has_lap_for(turn)
   found = @laps.lap_with(turn)
   proof @fills_lap(found.lap)
-  proof if found.lap > @changed_in { @laps.are_apart(@changed_in, found.lap) }
   proof @skips.counts_range(found.lap, @laps.size_in(found.lap), Size.largest())
   index = @skips.kept_after(found.lap, found.earlier)
   proof if index >= @laps.size_in(found.lap) {
@@ -198,7 +196,6 @@ fn Source.change(
   turns = @skips.kept_before(lap, size)
   later_turns = @skips.kept_before(lap + 1, size)
   proof @skips.counts_range(lap, 0, size)
-  proof @skips.counts_range(lap + 1, 0, size)
   @laps.change(lap, size, turns, later_turns)
   @when_exhausted = when_exhausted
   @changed_after = shown

@@ -68,13 +68,6 @@ proof fn Source.has_settled_by(self, lap: Int, next: Int, shown: Int) {
       and (next <= shortcut.from or shortcut.to < next)
   }
 
-  @checks_shortcut(lap)
-  prove every later in lap + 1..last_lap {
-    lap < @changed_in or @skips.shortcut_in(later) is none
-  } by {
-    @checks_shortcut(later)
-  }
-
   @skips.counts_item(lap, next - 1)
   if lap < @changed_in { @laps.are_apart(lap, @changed_in) }
 }
@@ -127,23 +120,16 @@ proof fn stays_settled(
 
   skips.counts_item(lap, next - 1)
   prove every other in 0..last_lap { has_sound_shortcut(laps, skips, other, lap) } by {
-    before.checks_shortcut(other)
-    if skips.shortcut_in(other) is some(shortcut) {
-      if other == lap and next < first_new {
-        skips.counts_range(lap, 0, next - 1)
-      } else {
-        skips.keeps_as(other, before.skips, other, shortcut.from)
-      }
+    if skips.shortcut_in(other) is some(shortcut) and (other != lap or next >= first_new) {
+      skips.keeps_as(other, before.skips, other, shortcut.from)
     }
   }
 
   prove follows_choice(laps, skips, lap, shown, when_exhausted) by {
     skips.counts_range(lap, min(next, first_new), max(next, first_new))
-    if first_new < next { skips.counts_range(lap, first_new, next - 1) }
   }
 
   prove every index: Int { is_out_by(laps, skips, lap, shown, index) } by {
-    before.has_settled(index)
     if skips.withdrawals.skips(last_lap, index) and not skips.withdrawals.skips(lap, index) {
       if index < next {
         skips.counts_range(lap, index, next - 1)

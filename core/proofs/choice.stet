@@ -126,8 +126,6 @@ proof fn Layout.stands_alike(self, other: Layout, source: Int, position: Int, li
   claim list == source or @takes_turns(position, list) == other.takes_turns(position, list)
 
   @has_same_past(other, position, list)
-  @has_same_past(other, @frozen(), list)
-  @keeps_no_fewer(other, list, 0)
   @has_no_fewer_unseen(other, list, @size_of(list))
   other.has_no_fewer_unseen(self, list, @size_of(list))
 }
@@ -161,7 +159,6 @@ proof fn Layout.shows_same_item(
     other.shows_first_new_item(self, source, position, others, own)
   }
 
-  prove own.index == others.index
   @has_shown_alike(other, position, own.source, own.index)
 }
 
@@ -187,7 +184,6 @@ proof fn Layout.shows_first_new_item(
     prove every earlier in 0..position { not @shows(earlier, others) } by {
       if @shows(earlier, others) and @locate(earlier) is some(found) {
         @shows_one_item(earlier, found, others)
-        prove other.shows(earlier, others)
       }
     }
   }

@@ -25,7 +25,6 @@ pub proof fn Layout.starts_within(self, limit: Proportion) {
   claim @keeps_within(limit, self, @last_moment())
 
   @has_pair(limit, self)
-  @pair(limit, self).starts_in_proportion(limit.most, limit.per, @last_moment())
 }
 
 pub proof fn Layout.stays_within(
@@ -44,7 +43,6 @@ pub proof fn Layout.stays_within(
   if @has_round_of(before) {
     @goes_on_within(before, limit, start, since)
   } else {
-    prove @moment_after(before, since) == 0
     @takes_over(before, limit.source)
     @takes_over(before, limit.other)
     before.pair(limit, start).hands_on_proportion(

@@ -104,12 +104,8 @@ pub proof fn Snapshot.starts_on_time(self, source: Int, gap: Int) {
 
   lists = lists_of(@tallies)
   own = lists[source]
-  sums_are_in_order(lists)
   has_little_room(@tallies, @instant.now, @instant.to)
-  prove total_share(lists) * (@instant.to - @instant.now)
-    <= total_share(lists) * (@instant.to - @instant.from)
   prove gap > 0 and gap * max(own.left_at(@instant.to), 0) <= gap * whole_wait
-  prove is_coming(@tallies, own, gap, total_places(@tallies), @instant.to)
 }
 
 // It stays on time while it waits for the same turn.
@@ -178,7 +174,6 @@ pub proof fn Snapshot.has_not_waited_long(self, source: Int, gap: Int, start: In
     @is_not_due_late(source, gap, start, since)
   } else {
     prove lists_of(@tallies)[source].is_due()
-    has_limits(@tallies)
     turns_fit_room(@tallies, @instant.now)
   }
 }
@@ -210,21 +205,17 @@ proof fn Snapshot.comes_closer(self, next: [Tally], source: Int, gap: Int, start
   own = lists[source]
   moment = moment_reached(lists)
   left = next[source].list.first_wait.left
-  reaches_sound_moment(lists, @instant)
   sums_are_in_order(lists)
   hands_on_room(@tallies, next, lists)
   if left > 0 {
     time = max(moment - since, 0)
     reaches_steadily(@tallies, since, moment)
-    prove gap > 0 and left <= own.left_at(moment)
     prove total_share(lists) * time <= gap * own.share * time
     prove gap * (left + own.share * time)
       <= gap * if since > 0 { whole_wait } else { own.left_at(since) }
-    prove is_coming(next, next[source].list, gap, start, 0)
   } else {
     @is_not_due_late(source, gap, start, since)
     has_limits(next)
-    prove is_next(next, next[source].list, due_by(next.size, gap, start))
   }
 }
 
@@ -237,14 +228,11 @@ proof fn Snapshot.stays_next(self, next: [Tally], source: Int, gap: Int, due: In
   lists = lists_of(@tallies)
   own = lists[source]
   moment = moment_reached(lists)
-  reaches_sound_moment(lists, @instant)
   sums_are_in_order(lists)
   hands_on_room(@tallies, next, lists)
   turns_fit_room(@tallies, @instant.now)
   has_limits(next)
-  prove next[source].list.is_due()
   if own.overtaken_among(lists) == lists.size {
-    prove is_held_up(lists)
     prove moment == earliest_moment(lists)
     has_moment(lists, @instant.now)
     prove 64 * total_share(lists) * moment
@@ -258,10 +246,7 @@ proof fn needs_no_time(lists: [Waiting]) {
   require are_sound(lists), present_turns(lists) == 0
   claim earliest_moment(lists) == 0
 
-  if lists.size > 0 {
-    sums_are_in_order(lists[..lists.size - 1])
-    needs_no_time(lists[..lists.size - 1])
-  }
+  if lists.size > 0 { needs_no_time(lists[..lists.size - 1]) }
 }
 
 // Each of the lemmas below adds up something that holds of every list.

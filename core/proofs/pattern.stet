@@ -79,7 +79,6 @@ internal proof fn Schedule.keeps_ticks(
     finds_same_run(pattern.counts, source, turn)
   } else {
     prove are_as_new(lists) == @is_as_new()
-    prove pattern.share(source) <= pattern.round_size()
     @timetables[source].falls_at_aim(turn)
   }
 }
@@ -165,12 +164,6 @@ internal proof fn Pattern.divides_alike(
   require @gives_at_most(most, source, per, other)
   claim alike.gives_at_most(most, source, per, other)
   claim 0 <= source < source_count and 0 <= other < source_count
-
-  prove @round_size() > 0 and alike.round_size() > 0
-  prove @share(source) * alike.round_size() == alike.share(source) * @round_size()
-  prove @share(other) * alike.round_size() == alike.share(other) * @round_size()
-  prove @share(source) * per * alike.round_size() <= @share(other) * most * alike.round_size()
-  prove alike.share(source) * per * @round_size() <= alike.share(other) * most * @round_size()
 }
 
 proof fn lists_each_run(counts: [(Int, Int)], source: Int) {

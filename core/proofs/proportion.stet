@@ -34,14 +34,6 @@ pub spec fn Pair.is_in_proportion(self, most: Int, per: Int, since: Int) -> Bool
     and (since <= 0 or @own_at(since) >= 0)
 }
 
-pub proof fn Pair.starts_in_proportion(self, most: Int, per: Int, now: Int) {
-  require @has_shares(most, per), @own.is_in_step_at(now), @other.is_in_step_at(now)
-  require @own_places == 0, @other_places == 0
-  claim @is_in_proportion(most, per, now)
-
-  prove most > 0 and @other_at(now) * most <= 0 <= @own_at(now) * per
-}
-
 // Under one ratio, their positions are their turns.
 pub proof fn Pair.stays_in_proportion(
   self,
@@ -88,10 +80,10 @@ pub proof fn Pair.hands_on_proportion(
   require next.own_places == @own_places, next.other_places == @other_places
   claim next.is_in_proportion(most, per, 0)
 
-  moment = moment_reached(lists)
+  // That moment leaves both balances within their limits.
   reaches_sound_moment(lists, instant)
+  moment = moment_reached(lists)
   @is_in_proportion_at(moment, most, per, since)
-  prove next.own_at(0) == @own_at(moment) and next.other_at(0) == @other_at(moment)
 }
 
 pub proof fn Pair.ends_in_proportion(self, now: Int, most: Int, per: Int, since: Int) {
@@ -100,7 +92,6 @@ pub proof fn Pair.ends_in_proportion(self, now: Int, most: Int, per: Int, since:
   claim (@own_places - 3) * per <= (@other_places + 3) * most
 
   @is_in_proportion_at(now, most, per, since)
-  prove most > 0
   prove @own_at(now) * per <= (3 - @own_places) * whole_wait * per
   prove @other_at(now) * most >= (-3 - @other_places) * whole_wait * most
 }
@@ -114,6 +105,5 @@ proof fn Pair.is_in_proportion_at(self, moment: Int, most: Int, per: Int, since:
     prove @own.share * per * (moment - since) <= @other.share * most * (moment - since)
   } else {
     prove most > 0 and @other_at(moment) <= 0 <= @own_at(moment)
-    prove @other_at(moment) * most <= 0 <= @own_at(moment) * per
   }
 }

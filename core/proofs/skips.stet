@@ -79,8 +79,6 @@ pub proof fn Skips.keeps_as(self, lap: Int, other: Skips, other_lap: Int, to: In
 pub proof fn Skips.counts_lap(self, lap: Int, index: Int) {
   claim @visits(0, index) == 0
   claim @visits(lap + 1, index) == @visits(lap, index) + if @passes(lap, index) { 0 } else { 1 }
-
-  counts_pass(@shortcuts, lap, index)
 }
 
 pub proof fn Skips.counts_laps(self, from: Int, to: Int, index: Int) {
@@ -103,7 +101,6 @@ pub proof fn Skips.visits_as(self, other: Skips, to: Int, index: Int) {
   decreases to
 
   @counts_lap(to - 1, index)
-  other.counts_lap(to - 1, index)
   if to > 0 { @visits_as(other, to - 1, index) }
 }
 
@@ -124,17 +121,6 @@ pub proof fn Skips.visits_once(self, lap: Int, index: Int) {
   @counts_laps(min(lap, found), max(lap, found), index)
 }
 
-proof fn counts_pass(shortcuts: [Shortcut], lap: Int, index: Int) {
-  require are_in_order(shortcuts)
-
-  spec is_passed = shortcut_of(shortcuts, lap) is some(own) and own.from <= index < own.to
-  claim passes_in(shortcuts, 0, index) == 0
-  claim passes_in(shortcuts, lap + 1, index)
-    == passes_in(shortcuts, lap, index) + if is_passed { 1 } else { 0 }
-
-  if shortcuts.size > 0 { counts_pass(shortcuts[..shortcuts.size - 1], lap, index) }
-}
-
 proof fn finds_lap(shortcuts: [Shortcut], visits: Int, index: Int) {
   require are_in_order(shortcuts)
 
@@ -145,7 +131,6 @@ proof fn finds_lap(shortcuts: [Shortcut], visits: Int, index: Int) {
   if shortcuts.size > 0 {
     earlier = shortcuts[..shortcuts.size - 1]
     finds_lap(earlier, visits, index)
-    counts_pass(earlier, lap_in(earlier, visits, index), index)
   }
 }
 

@@ -126,12 +126,9 @@ proof fn Source.visits_from_debut(self, index: Int) {
 
   prove every lap in 0..=@laps.debut(index) { not @skips.passes(lap, index) } by {
     @checks_shortcut(lap)
-    if lap > 0 { @laps.has_from_debut(index, lap - 1) }
   }
 
   @skips.counts_laps(0, @laps.debut(index), index)
-  @has_settled(index)
-  @laps.has_from_debut(index, @changed_in)
 }
 
 proof fn Source.finds_lap(self, index: Int, occurrence: Int) {
@@ -147,7 +144,6 @@ proof fn Source.finds_lap(self, index: Int, occurrence: Int) {
   @visits_from_debut(index)
   @skips.finds_visit(@laps.debut(index) + occurrence, index)
   @skips.visits_once(@laps.debut(index), index)
-  @laps.has_from_debut(index, lap)
 }
 
 proof fn Source.numbers_appearance(self, lap: Int, index: Int) {
@@ -157,21 +153,7 @@ proof fn Source.numbers_appearance(self, lap: Int, index: Int) {
   claim 0 <= occurrence <= lap and @lap_of(index, occurrence) == lap
 
   @visits_from_debut(index)
-  @laps.has_from_debut(index, lap)
-  @skips.counts_laps(@laps.debut(index), lap, index)
   @skips.visits_once(lap, index)
-}
-
-// An item's appearances come in one lap after another.
-proof fn Source.laps_rise(self, index: Int, m: Int, n: Int) {
-  require 0 <= index < @size(), 0 <= m < n
-  claim @lap_of(index, m) < @lap_of(index, n)
-
-  @finds_lap(index, m)
-  @finds_lap(index, n)
-  if @lap_of(index, n) <= @lap_of(index, m) {
-    @skips.counts_laps(@lap_of(index, n), @lap_of(index, m), index)
-  }
 }
 
 // The laps after the last change have just the items that aren't withdrawn.
@@ -188,8 +170,6 @@ proof fn Source.skips_withdrawn(self, lap: Int) {
   require lap > @changed_in
   claim @skips.kept(lap, @size()) == @skips.kept(last_lap, @size())
 
-  @checks_shortcut(lap)
-  @checks_shortcut(last_lap)
   @skips.keeps_as(lap, @skips, last_lap, @size())
 }
 
@@ -210,11 +190,6 @@ proof fn Source.comes_before(self, lap: Int, i: Int, later: Int, j: Int) {
   @has_turn_in(lap, i)
   @has_turn_in(later, j)
   if lap < later { @laps.are_apart(lap, later) } else { @skips.counts_range(lap, i, j) }
-}
-
-proof fn Source.has_lap_for(self, turn: Int) {
-  require 0 <= turn < @item_turns()
-  claim @laps.steady_turns() > 0 or turn < @laps.start(@laps.steady_from())
 }
 
 pub proof fn Source.counts_withdrawn(self, index: Int) {
@@ -261,9 +236,7 @@ pub proof fn Source.turns_are_apart(self, i: Int, m: Int, j: Int, n: Int) {
   first = @lap_of(i, m)
   second = @lap_of(j, n)
   @finds_lap(i, m)
-  @finds_lap(j, n)
   @has_turn_in(first, i)
-  if i == j and m < n { @laps_rise(i, m, n) }
 
   // Whichever comes first, by its lap and then its index, has the earlier turn.
   if first < second or (first == second and i < j) { @comes_before(first, i, second, j) }
@@ -294,9 +267,7 @@ proof fn Source.starts_lap(self, lap: Int, index: Int) {
   require index >= 0, @skips.kept(lap, index) == 0
   claim @has_withdrawn(0, index)
 
-  @skips.counts_item(lap, 0)
   @skips_only_withdrawn(lap, 0, index)
-  @checks_shortcut(lap)
   if @skips.shortcut_in(lap) is some(shortcut) and shortcut.from < index {
     @skips.counts_range(lap, shortcut.from, index)
   }
@@ -308,10 +279,7 @@ pub proof fn Source.starts_in_order(self, index: Int, occurrence: Int) {
   claim @has_withdrawn(0, index)
 
   lap = @lap_of(index, occurrence)
-  @finds_lap(index, occurrence)
-  @has_turn_in(lap, index)
   @skips.counts_range(lap, 0, index)
-  @starts_lap(lap, index)
 }
 
 // The turn after a showing is for the next item that isn't withdrawn, or else takes a shortcut to a
@@ -328,22 +296,17 @@ pub proof fn Source.goes_on_in_order(self, i: Int, m: Int, j: Int, n: Int) {
 
   first = @lap_of(i, m)
   second = @lap_of(j, n)
-  @finds_lap(i, m)
   @finds_lap(j, n)
   @has_turn_in(first, i)
   @has_turn_in(second, j)
-  @has_settled(i)
   @skips.counts_item(first, i)
   if second < first or (first == second and j < i) {
     @comes_before(second, j, first, i)
   } else if first == second {
     @goes_on_in_lap(first, i, j)
-    if n > 0 and first > 0 { @laps.has_from_debut(j, first - 1) }
   } else {
     @laps.are_apart(first, second)
-    @skips.counts_range(second, 0, j)
     @starts_lap(second, j)
-    @laps.has_from_debut(j, first)
     if first < @changed_in { @laps.are_apart(first, @changed_in) }
     if first >= @changed_in { @ends_lap(first, i) }
   }
@@ -356,10 +319,7 @@ proof fn Source.goes_on_in_lap(self, lap: Int, i: Int, j: Int) {
       and j >= @laps.size_in(lap - 1)
       and (@turn_in(lap, j) < @changed_after or @when_exhausted is not :repeats))
 
-  @skips.counts_item(lap, i)
   @skips_only_withdrawn(lap, i + 1, j)
-  @checks_shortcut(lap)
-  @has_settled(j)
   @has_turn_in(lap, j)
   if lap < @changed_in { @laps.are_apart(lap, @changed_in) }
   if @skips.shortcut_in(lap) is some(shortcut) and i < shortcut.to {
@@ -375,8 +335,6 @@ proof fn Source.ends_lap(self, lap: Int, index: Int) {
 
   @fills_lap(lap)
   @skips_only_withdrawn(lap, index + 1, @size())
-  @checks_shortcut(lap)
-  @has_settled(index)
   if @skips.shortcut_in(lap) is some(shortcut) and index < shortcut.to {
     @skips.counts_range(lap, index + 1, shortcut.to)
   }
@@ -391,10 +349,7 @@ pub proof fn Source.is_next_appearance(self, index: Int, times: Int, occurrence:
   claim occurrence == times
 
   if occurrence < times { @turns_are_apart(index, occurrence, index, times - 1) }
-  if occurrence > times {
-    @laps_rise(index, times, occurrence)
-    @turns_are_apart(index, times, index, occurrence)
-  }
+  if occurrence > times { @turns_are_apart(index, times, index, occurrence) }
 }
 
 // After its last change, a list that doesn't go on repeating shows only items that are new.
@@ -406,17 +361,12 @@ pub proof fn Source.shows_only_new(self, index: Int, occurrence: Int) {
 
   lap = @lap_of(index, occurrence)
   @finds_lap(index, occurrence)
-  @has_item_for(index, occurrence)
-  @has_settled(index)
   @has_turn_in(lap, index)
   @counts_withdrawn(0)
   if lap < @changed_in { @laps.are_apart(lap, @changed_in) }
-  if lap == @changed_in and lap > 0 {
-    @laps.has_from_debut(index, lap - 1)
-    if index < @laps.size_in(lap - 1) {
-      @skips.counts_item(lap, index)
-      @skips.counts_range(lap, index + 1, @laps.size_in(lap - 1))
-    }
+  if lap == @changed_in and lap > 0 and index < @laps.size_in(lap - 1) {
+    @skips.counts_item(lap, index)
+    @skips.counts_range(lap, index + 1, @laps.size_in(lap - 1))
   }
 }
 
@@ -426,8 +376,6 @@ pub proof fn Source.counts_item_turns(self, shown: Int) {
   claim @item_turns() == min(shown + @unseen_after(shown, @size()), Size.largest())
 
   @counts_unseen(shown, @size())
-  @fills_lap(@changed_in)
-  @counts_withdrawn(0)
 }
 
 proof fn Source.counts_unseen(self, shown: Int, count: Int) {
@@ -439,7 +387,6 @@ proof fn Source.counts_unseen(self, shown: Int, count: Int) {
   index = count - 1
   @skips.counts_item(lap, index)
   @has_settled(index)
-  @laps.follow_on(0)
   if count > 0 {
     @counts_unseen(shown, index)
     @finds_lap(index, 0)
@@ -452,7 +399,6 @@ proof fn Source.counts_unseen(self, shown: Int, count: Int) {
       if @is_in_lap(lap, index) {
         @numbers_appearance(lap, index)
         occurrence = @skips.visits(lap, index) - debut
-        @finds_lap(index, occurrence)
         if @turn_in(lap, index) >= shown { @shows_only_new(index, occurrence) }
       }
     }

@@ -41,7 +41,6 @@ proof fn Layout.counts_stock(self, source: Int) {
   if not own.repeats_items() {
     @counts_turns(@frozen_size, source)
     @history.counts_at_least_start(@frozen_size, source, @frozen_places(source))
-    @places_fit_items(@frozen_size, source)
     @counts_unseen(source, own.size())
     own.counts_item_turns(@frozen_places(source))
   }

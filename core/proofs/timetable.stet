@@ -224,13 +224,9 @@ pub proof fn instant_is_brief(cursor: Slot, places: Int, is_as_new: Bool) {
   require 0 <= places <= Size.largest()
   claim instant_of(cursor, places, is_as_new).is_brief(places)
 
-  if places > 0 {
-    if is_as_new {
-      prove coarse_instant(tick_reached(cursor, places), places).is_brief(places)
-    } else {
-      ticks = fine_ticks * places
-      prove fine_instant(tick_reached(cursor, ticks), ticks).is_brief(places)
-    }
+  if places > 0 and not is_as_new {
+    ticks = fine_ticks * places
+    prove fine_instant(tick_reached(cursor, ticks), ticks).is_brief(places)
   }
 }
 
@@ -258,15 +254,9 @@ pub proof fn Timetable.is_near_cursor(
 
   tick = tick_reached(cursor, @ticks)
   @straddles_cursor(source, list.turns_over, cursor)
-  aim = list.left_at(0) * @ticks
-  prove tick <= first_tick(list.first_wait)
-    or min(tick + head_start(list.first_wait), @ticks) * @turns * whole_wait <= aim
-  prove aim - whole_wait * @ticks < (tick + 1 + head_start(list.first_wait)) * @turns * whole_wait
   if is_as_new {
-    prove instant == coarse_instant(tick, @ticks)
     is_at_coarse_instant(list, tick, @ticks)
   } else {
-    prove instant == fine_instant(tick, @ticks)
     is_at_fine_instant(list, tick, places)
   }
 }
@@ -285,7 +275,6 @@ proof fn is_at_coarse_instant(list: Waiting, tick: Int, ticks: Int) {
   instant = coarse_instant(tick, ticks)
   is_no_later(list, instant.from, tick, ticks, 0)
   is_later(list, instant.to, tick + 1, ticks)
-  prove (tick + 1) * list.share * whole_wait <= (list.left_at(0) + whole_wait) * ticks
   is_no_later(list, instant.now, tick + 1, ticks, whole_wait)
 }
 
@@ -317,19 +306,13 @@ proof fn is_at_fine_instant(list: Waiting, tick: Int, places: Int) {
   } else if tick > 0 {
     // It has gained nothing more.
     is_later(list, instant.now, tick + 1, ticks)
-  } else {
-    prove list.turns_over == 0
   }
-
-  if list.is_due() { prove tick <= 1 }
 }
 
 proof fn is_no_later(list: Waiting, moment: Int, tick: Int, ticks: Int, slack: Int) {
   require list.share > 0, ticks > 0, moment * ticks <= tick * whole_wait
   require tick * list.share * whole_wait <= (list.left_at(0) + slack) * ticks
   claim list.left_at(moment) + slack >= 0
-
-  prove list.share * moment * ticks <= (list.left_at(0) + slack) * ticks
 }
 
 proof fn is_later(list: Waiting, moment: Int, tick: Int, ticks: Int) {

@@ -127,10 +127,7 @@ proof fn Layout.has_no_fewer_unseen(self, before: Layout, source: Int, count: In
     >= before.unseen_at(@frozen(), source, min(count, before.size_of(source)))
   decreases count
 
-  if count > 0 {
-    @has_no_fewer_unseen(before, source, count - 1)
-    @has_shown_alike(before, @frozen(), source, count - 1)
-  }
+  if count > 0 { @has_no_fewer_unseen(before, source, count - 1) }
 }
 
 proof fn Layout.has_shown_alike(self, before: Layout, position: Int, source: Int, index: Int) {
@@ -194,7 +191,6 @@ proof fn Layout.waits_on_time(self, before: Layout, start: Int, since: Int, sour
     @follows(before, other)
   }
 
-  prove @moment_after(before, since) == since - rounds * whole_wait
   @snapshot().stays_on_time(
     before.snapshot(),
     rounds,
@@ -224,11 +220,7 @@ proof fn Layout.follows(self, before: Layout, source: Int) {
   }
 
   before.counts_as_present(source)
-  if @is_frozen_from(before) {
-    @goes_on_from(before, source)
-  } else {
-    @has_same_past(before, @frozen(), source)
-  }
+  if @is_frozen_from(before) { @goes_on_from(before, source) }
 }
 
 proof fn Layout.takes_over(self, before: Layout, source: Int) {
