@@ -60,10 +60,10 @@ pub fn Timetable.turns_before(self, tick: Tick) -> Size {
 
   if tick >= @ticks { return @turns }
   match @shape {
-    :spread(wait) if tick <= first_tick(wait) => 0
     :spread(wait) => {
-      aim = i128(tick) + head_start(wait)
-      Size(min((@turns * aim + @ticks - 1 - @part_of_round(wait)) / @ticks, @turns))
+      if tick <= first_tick(wait) { return 0 }
+      aim = min(tick + head_start(wait), @ticks)
+      Size((i128(@turns) * aim + (@ticks - 1 - @part_of_round(wait))) / @ticks)
     }
     :runs(runs) => {
       earlier = runs.partition_point(run => run.tick < tick)

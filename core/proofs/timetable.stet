@@ -31,7 +31,7 @@ pub spec fn Timetable.due_before(self, tick: Int) -> Int {
   match @shape {
     :spread(wait) if tick <= first_tick(wait) => 0
     :spread(wait) =>
-      min((@turns * (tick + head_start(wait)) + @ticks - 1 - @part_of_round(wait)) / @ticks, @turns)
+      (@turns * min(tick + head_start(wait), @ticks) + @ticks - 1 - @part_of_round(wait)) / @ticks
     :runs(runs) => total_of(runs[..runs.partition_point(run => run.tick < tick)])
   }
 }
