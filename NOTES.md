@@ -1,7 +1,7 @@
 # Notes
 
 ## Open questions about the spec
-None.
+- **Is "a fifth or so" a hard limit for wide swings?** It's read here as what to expect. With dozens of equal shares that swing widely after every item or two, about one random feed in a thousand is further off, by up to a half, since the proportions and the limit on a wait come first. Wider limits on the balances would make that rarer, but the proportions would then allow more than 3 positions.
 
 ## Rules that must always hold
 1. Each list's items appear in their own order, and none is skipped unless it's withdrawn, or has already appeared and its list has stopped repeating.
