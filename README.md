@@ -52,13 +52,13 @@ You can set new shares as often as you like. When one ratio replaces another, ea
 
 **The mix.** Take two lists that stay in the ratio and don't run out. In any stretch of the feed, the proportion between their numbers of positions is between the lowest and the highest that the ratios give them, give or take 3 positions of each. That doesn't add up over time, and holds whatever the other lists do. So with 100:200 and 101:200 by turns, a stretch in which the second list has 997 positions has from 494 to 508 of the first's.
 
-Within that range, each list gets about the number of positions that the shares in force give it, usually to within one in a hundred. With wide swings after every item or two, and a dozen or more lists with equal shares, it can be off by a fifth or so, and very rarely by more.
+Within that range, each list gets about the number of positions that the shares in force give it, usually to within one in a hundred. With wide swings after every item or two, and a dozen or more lists with equal shares, expect it to be off by a fifth or so. That isn't a hard limit. With dozens of equal shares, about one random feed in a thousand is further off, by up to a half, since the proportions and the limit on a wait come first.
 
 ## When a list runs out
 | `when_exhausted` | What happens on its next turn |
 |-|-|
 | `:drops_out` (the default) | The turn is passed over, and the other lists carry on. |
-| `:repeats` | It starts again from its first item. The feed then never ends, unless another list ends it. |
+| `:repeats` | It starts again from its first item, or is passed over while it's empty. The feed then never ends, unless another list ends it. |
 | `:ends_feed` | The feed ends there, and the other lists' remaining items wait. Appending to this list continues it. |
 
 You can change your mind at any time. After the last batch of pictures, say, `feed.set_when_exhausted(pictures, :drops_out)` lets the remaining articles through.
@@ -87,7 +87,7 @@ Positions and indexes count from 0. A call that's refused fails with a `Problem`
 | `locate(position)` | Returns an `Origin { source, index, occurrence }`, or none. `occurrence` counts that item's earlier appearances. |
 | `position_of(origin)` | Returns where an item appears, or none. Leave out `occurrence` for its first appearance. |
 | `freeze(count)`, `frozen()` | Fixes the first `count` positions for good, and says how many are fixed. |
-| `append(source, items)` | Adds to a list, and reweaves what isn't frozen. |
+| `append(source, items)` | Adds to a list, and reweaves what isn't frozen. A list that had dropped out rejoins at its next turn, and doesn't make up the ones that it missed. |
 | `withdraw(source, index, count)` | Withdraws `count` items from `index` on, and reweaves what isn't frozen. The range has to be within the list. It may be empty, or have items that are already withdrawn. |
 | `is_withdrawn(source, index)` | Says whether an item is withdrawn. One that doesn't exist isn't. |
 | `withdrawn_count(source)` | Returns how many of a list's items are withdrawn, or none if there's no such list. |
@@ -102,7 +102,7 @@ A translation goes through the lists once for each step of its searches, however
 
 A withdrawal keeps a few words for good, however long its range is. Neighboring ranges are joined if they take effect in the same lap. Translating one of a list's items, appending to the list, withdrawing from it or changing its choice goes through that list's ranges, so it takes time in proportion to their number. With 10,000 scattered ranges, going there and back takes about 6 µs, and any of those changes about 20 µs on average. With 100,000, those take ten times as long. `is_withdrawn` is a binary search, and `withdrawn_count` takes constant time. A list with nothing withdrawn has none of these costs. A list also keeps a few words for each lap in which it stopped repeating and skipped to a new item, and translating one of its items goes through those in the same way.
 
-Positions, a list's size and the sum of a pattern's counts can go up to 2^56. A feed that would be longer is cut off there, and counts as endless. An item whose turn would come later has no position. `page` holds all that it returns in memory, so give it a modest `count` if the feed may be endless.
+Positions, a list's size and the sum of a pattern's counts can go up to 2^56. A feed that would be longer is cut off there, and counts as endless. An item whose turn would come later has no position. `page` has no limit, and holds all that it returns in memory, so give it a modest `count` if the feed may be endless.
 
 ## What's proved
 These hold for any number of lists and any pattern, after any series of changes. proved.stet states most of them, and the claims in weave.stet say what each change does. The terms that they use, such as what a pattern means, are defined in core/rules/.
