@@ -2,7 +2,7 @@
 
 import weave { Extent, Feed, Layout, Origin, Pattern, Source, WhenExhausted }
 
-import ./helpers { a, b, c, dropping, ending, position, repeating, shown }
+import ./helpers { a, b, c, debut, dropping, ending, position, repeating, shown }
 
 fn runs(first: Int, second: Int) -> Pattern { Pattern.cycle([(a, first), (b, second)]) }
 
@@ -110,7 +110,7 @@ fn counts_c(take start: Layout) -> Bool {
   turns = layout.frozen()
   layout.freeze(turns + 1)
   layout.set_pattern(Pattern.ratio([(a, 99), (b, 1), (c, 1)]))
-  waited = (position(layout, b, 0) else panic("an item was lost")) - turns
+  waited = debut(layout, b, 0) - turns
   expect waited == 30 or waited == 26
   waited == 30
 }

@@ -1,6 +1,6 @@
 // Short ways to make a layout and to read it.
 
-import weave { Extent, Layout, Origin }
+import weave { Extent, Layout, Origin, Pattern }
 
 pub const a = 0
 pub const b = 1
@@ -10,7 +10,18 @@ pub fn dropping(size: Size) -> Extent { Extent { size } }
 pub fn repeating(size: Size) -> Extent { Extent { size, when_exhausted: :repeats } }
 pub fn ending(size: Size) -> Extent { Extent { size, when_exhausted: :ends_feed } }
 
-// Writes each item as its list's letter and its index, with a ' for each earlier appearance.
+// Lays out lists of these sizes, which all drop out when they're exhausted.
+pub fn layout_of(sizes: [Int], pattern: Pattern) -> Layout {
+  Layout.new(sizes.map(size => Extent { size }), pattern)
+}
+
+// Gives the first share to a, the second to b, and so on.
+pub fn ratio(shares: [Int]) -> Pattern {
+  Pattern.ratio(List.filled_by(shares.size, source => (source, shares[source])))
+}
+
+// Writes each item as its list's letter and its index, with a ' for each earlier appearance. It
+// also checks that each position translates back.
 pub fn shown(layout: Layout, from: Int = 0, to: Int = 100) -> Text {
   var words = List<Text>()
   for position in from..to {
@@ -24,4 +35,9 @@ pub fn shown(layout: Layout, from: Int = 0, to: Int = 100) -> Text {
 
 pub fn position(layout: Layout, source: Int, index: Int, occurrence: Int = 0) -> Size? {
   layout.position_of(Origin { source, index, occurrence })
+}
+
+// Returns where an item first appears, and fails the test if it never does.
+pub fn debut(layout: Layout, source: Int, index: Int) -> Int {
+  position(layout, source, index) else panic("an item was lost")
 }

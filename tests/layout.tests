@@ -1,139 +1,115 @@
-import weave { Extent, Layout, Origin, Pattern, Problem }
+import weave { Layout, Origin, Pattern, Problem }
 
-const a = 0
-const b = 1
-const c = 2
-
-// Lays out lists that drop out when they're exhausted.
-fn dropping(sizes: [Int], pattern: Pattern) -> Layout {
-  Layout.new(sizes.map(size => Extent { size }), pattern)
-}
-
-fn repeating(size: Size) -> Extent { Extent { size, when_exhausted: :repeats } }
-fn ending(size: Size) -> Extent { Extent { size, when_exhausted: :ends_feed } }
-
-// Writes each item as its list's letter and its index.
-fn shown(layout: Layout, most: Size = 100) -> Text {
-  var words = List<Text>()
-  for position in 0..most {
-    origin = layout.locate(position) else break
-    expect layout.position_of(origin) == position
-    words.push("{["a", "b", "c"][origin.source]}{origin.index}")
-  }
-
-  words.join(" ")
-}
+import ./helpers { a, b, c, dropping, ending, layout_of, position, repeating, shown }
 
 test "a cycle repeats its runs" {
-  layout = dropping([6, 2], Pattern.cycle([(a, 3), (b, 1)]))
+  layout = layout_of([6, 2], Pattern.cycle([(a, 3), (b, 1)]))
   expect shown(layout) == "a0 a1 a2 b0 a3 a4 a5 b1"
   expect layout.size() == 8
 }
 
 test "a source may have several runs in a cycle" {
-  layout = dropping([6, 2, 2], Pattern.cycle([(a, 2), (c, 1), (a, 1), (b, 1)]))
+  layout = layout_of([6, 2, 2], Pattern.cycle([(a, 2), (c, 1), (a, 1), (b, 1)]))
   expect shown(layout) == "a0 a1 c0 a2 b0 a3 a4 c1 a5 b1"
 }
 
 test "a ratio spreads the turns evenly, whatever its scale" {
   scale = each(1, 2, 1_000_000_000_000)
-  layout = dropping([6, 4], Pattern.ratio([(a, 3 * scale), (b, 2 * scale)]))
+  layout = layout_of([6, 4], Pattern.ratio([(a, 3 * scale), (b, 2 * scale)]))
   expect shown(layout) == "a0 b0 a1 b1 a2 a3 b2 a4 b3 a5"
 }
 
 test "lists with equal shares have their turns together" {
-  layout = dropping([4, 1, 1], Pattern.ratio([(a, 4), (b, 1), (c, 1)]))
+  layout = layout_of([4, 1, 1], Pattern.ratio([(a, 4), (b, 1), (c, 1)]))
   expect shown(layout) == "a0 a1 a2 b0 c0 a3"
 }
 
 test "a list that drops out leaves the others in their pattern" {
-  layout = dropping([4, 1, 5], Pattern.cycle([(a, 1), (b, 2), (c, 2)]))
+  layout = layout_of([4, 1, 5], Pattern.cycle([(a, 1), (b, 2), (c, 2)]))
   expect shown(layout) == "a0 b0 c0 c1 a1 c2 c3 a2 c4 a3"
 }
 
 test "a feed may be empty" {
-  expect dropping([], Pattern.cycle([])).size() == 0
-  expect dropping([0, 0], Pattern.ratio([(a, 1), (b, 1)])).locate(0) is none
+  expect layout_of([], Pattern.cycle([])).size() == 0
+  expect layout_of([0, 0], Pattern.ratio([(a, 1), (b, 1)])).locate(0) is none
 }
 
 test "what isn't in the feed has no translation" {
-  layout = dropping([2, 1], Pattern.cycle([(a, 1), (b, 1)]))
+  layout = layout_of([2, 1], Pattern.cycle([(a, 1), (b, 1)]))
   outside = each(Int.min_value(), -1, 3, Int.max_value())
   expect layout.locate(outside) is none
-  expect layout.position_of(Origin { source: a, index: outside }) is none
-  expect layout.position_of(Origin { source: outside, index: 0 }) is none
+  expect position(layout, a, outside) is none
+  expect position(layout, outside, 0) is none
 }
 
 test "a pattern that doesn't fit the lists is refused" {
-  expect dropping([1], Pattern.cycle([(a, 1), (b, 1)])) fails :unknown_source(1)
-  expect dropping([1], Pattern.cycle([(-1, 1)])) fails :unknown_source(-1)
-  expect dropping([1, 1], Pattern.ratio([(a, 1)])) fails :left_out(1)
-  expect dropping([1], Pattern.ratio([(a, 0)])) fails :bad_count(0)
-  expect dropping([1], Pattern.cycle([(a, 1), (a, Size.largest())])) fails :round_too_long
+  expect layout_of([1], Pattern.cycle([(a, 1), (b, 1)])) fails :unknown_source(1)
+  expect layout_of([1], Pattern.cycle([(-1, 1)])) fails :unknown_source(-1)
+  expect layout_of([1, 1], Pattern.ratio([(a, 1)])) fails :left_out(1)
+  expect layout_of([1], Pattern.ratio([(a, 0)])) fails :bad_count(0)
+  expect layout_of([1], Pattern.cycle([(a, 1), (a, Size.largest())])) fails :round_too_long
 }
 
 test "the rest of the pattern flows around a list's fixed places" {
-  layout = dropping([6, 3, 3], Pattern.cycle([(a, 2), (b, 1)]).with_every(4, c))
+  layout = layout_of([6, 3, 3], Pattern.cycle([(a, 2), (b, 1)]).with_every(4, c))
   expect shown(layout) == "a0 a1 b0 c0 a2 a3 b1 c1 a4 a5 b2 c2"
 }
 
 test "fixed places stay put when another list drops out" {
-  layout = dropping([1000, 7, 50], Pattern.cycle([(a, 3), (b, 1)]).with_every(20, c))
-  for index in 0..50 {
-    expect layout.position_of(Origin { source: c, index }) == 20 * index + 19
-  }
+  layout = layout_of([1000, 7, 50], Pattern.cycle([(a, 3), (b, 1)]).with_every(20, c))
+  for index in 0..50 { expect position(layout, c, index) == 20 * index + 19 }
 }
 
 test "when either side of a with_every runs out, the other fills every place" {
   pattern = Pattern.cycle([(a, 1)]).with_every(3, b)
-  expect shown(dropping([6, 1], pattern)) == "a0 a1 b0 a2 a3 a4 a5"
-  expect shown(dropping([3, 4], pattern)) == "a0 a1 b0 a2 b1 b2 b3"
+  expect shown(layout_of([6, 1], pattern)) == "a0 a1 b0 a2 a3 a4 a5"
+  expect shown(layout_of([3, 4], pattern)) == "a0 a1 b0 a2 b1 b2 b3"
 }
 
 test "an earlier with_every counts the places that a later one leaves" {
-  layout = dropping([4, 4, 2], Pattern.cycle([(a, 1)]).with_every(2, b).with_every(4, c))
+  layout = layout_of([4, 4, 2], Pattern.cycle([(a, 1)]).with_every(2, b).with_every(4, c))
   expect shown(layout) == "a0 b0 a1 c0 b1 a2 b2 c1 a3 b3"
 }
 
 test "a with_every that doesn't fit is refused" {
   base = Pattern.cycle([(a, 1)])
   period = each(Int.min_value(), 0, 1, Int.max_value())
-  expect dropping([1, 1], base.with_every(period, b)) fails :bad_period(_)
-  expect dropping([1, 1], base.with_every(5, c)) fails :unknown_source(2)
-  expect dropping([1, 1], base.with_every(5, a)) fails :named_twice(0)
-  expect dropping([1, 1], base.with_every(5, b).with_every(7, b)) fails :named_twice(1)
+  expect layout_of([1, 1], base.with_every(period, b)) fails :bad_period(_)
+  expect layout_of([1, 1], base.with_every(5, c)) fails :unknown_source(2)
+  expect layout_of([1, 1], base.with_every(5, a)) fails :named_twice(0)
+  expect layout_of([1, 1], base.with_every(5, b).with_every(7, b)) fails :named_twice(1)
 }
 
 test "a list that repeats starts again, and the feed has no end" {
-  layout = Layout.new([Extent { size: 3 }, repeating(2)], Pattern.cycle([(a, 1), (b, 1)]))
-  expect shown(layout, 9) == "a0 b0 a1 b1 a2 b0 b1 b0 b1"
+  layout = Layout.new([dropping(3), repeating(2)], Pattern.cycle([(a, 1), (b, 1)]))
+  expect shown(layout, 0, 9) == "a0 b0 a1 b1 a2 b0' b1' b0'' b1''"
   expect layout.size() is none
   expect layout.locate(7) == Origin { source: b, index: 0, occurrence: 2 }
-  expect layout.position_of(Origin { source: a, index: 0, occurrence: 1 }) is none
+  expect position(layout, a, 0, 1) is none
 }
 
 test "an empty list has nothing to repeat" {
-  layout = Layout.new([Extent { size: 2 }, repeating(0)], Pattern.cycle([(a, 1), (b, 1)]))
+  layout = Layout.new([dropping(2), repeating(0)], Pattern.cycle([(a, 1), (b, 1)]))
   expect shown(layout) == "a0 a1"
 }
 
 test "a list ends the feed at the first turn that it can't fill" {
   pattern = Pattern.cycle([(a, 2), (b, 1)])
-  layout = Layout.new([ending(4), Extent { size: 9 }], pattern)
+  layout = Layout.new([ending(4), dropping(9)], pattern)
   expect shown(layout) == "a0 a1 b0 a2 a3 b1"
-  expect layout.position_of(Origin { source: b, index: 2 }) is none
+  expect position(layout, b, 2) is none
   expect shown(Layout.new([ending(9), ending(1)], pattern)) == "a0 a1 b0 a2 a3"
   expect shown(Layout.new([ending(0), repeating(1)], pattern)) == ""
 }
 
 test "a list with fixed places can end the feed" {
   layout = Layout.new([repeating(1), ending(1)], Pattern.cycle([(a, 1)]).with_every(3, b))
-  expect shown(layout) == "a0 a0 b0 a0 a0"
+  expect shown(layout) == "a0 a0' b0 a0'' a0'''"
 }
 
 test "the largest sizes and counts translate up to the last position" {
   most = Size.largest()
-  extent = each(Extent { size: most }, repeating(1), repeating(most), ending(most))
+  extent = each(dropping(most), repeating(1), repeating(most), ending(most))
   counts = each([(a, 1), (b, 1)], [(a, most - 1), (b, 1)], [(a, most / 2 + 1), (b, most / 2 - 1)])
   pattern = each(Pattern.cycle(counts), Pattern.ratio(counts)).with_every(each(2, most), c)
   layout = Layout.new([extent, extent, extent], pattern)
@@ -142,25 +118,25 @@ test "the largest sizes and counts translate up to the last position" {
   }
 
   expect layout.size() is none and layout.locate(most) is none
-  expect layout.position_of(Origin { source: a, index: 0, occurrence: Int.max_value() }) is none
+  expect position(layout, a, 0, Int.max_value()) is none
 }
 
 test "a feed has a size up to one short of 2^56" {
   most = Size.largest()
   pattern = Pattern.cycle([(a, 1), (b, 1)])
-  expect dropping([most - 2, 1], pattern).size() == most - 1
-  expect dropping([most - 1, 1], pattern).size() is none
+  expect layout_of([most - 2, 1], pattern).size() == most - 1
+  expect layout_of([most - 1, 1], pattern).size() is none
 }
 
 test "an item whose turn is past the last position doesn't appear" {
   most = Size.largest()
-  layout = Layout.new([repeating(1), Extent { size: 2 }], Pattern.cycle([(a, most - 1), (b, 1)]))
-  expect layout.position_of(Origin { source: b, index: 0 }) == most - 1
-  expect layout.position_of(Origin { source: b, index: 1 }) is none
+  layout = Layout.new([repeating(1), dropping(2)], Pattern.cycle([(a, most - 1), (b, 1)]))
+  expect position(layout, b, 0) == most - 1
+  expect position(layout, b, 1) is none
 }
 
 test "new items are woven in after what's frozen" {
-  var layout = dropping([6, 1], Pattern.cycle([(a, 1), (b, 1)]))
+  var layout = layout_of([6, 1], Pattern.cycle([(a, 1), (b, 1)]))
   layout.freeze(5)
   expect shown(layout) == "a0 b0 a1 a2 a3 a4 a5"
   layout.grow(b, 2)
@@ -178,13 +154,13 @@ test "a repeating list shows its new items before it starts again" {
   var layout = Layout.new([repeating(2)], Pattern.cycle([(a, 1)]))
   layout.freeze(each(3, 4))
   layout.grow(a, 1)
-  expect shown(layout, 8) == "a0 a1 a0 a1 a2 a0 a1 a2"
-  expect layout.position_of(Origin { source: a, index: 2 }) == 4
+  expect shown(layout, 0, 8) == "a0 a1 a0' a1' a2 a0'' a1'' a2'"
+  expect position(layout, a, 2) == 4
   expect layout.locate(5) == Origin { source: a, index: 0, occurrence: 2 }
 }
 
 test "a new cycle starts from its first turn, and fixed places don't move" {
-  var layout = dropping([5, 5, 3], Pattern.cycle([(a, 2), (b, 1)]).with_every(4, c))
+  var layout = layout_of([5, 5, 3], Pattern.cycle([(a, 2), (b, 1)]).with_every(4, c))
   layout.freeze(2)
   layout.set_pattern(Pattern.cycle([(a, 1), (b, 2)]).with_every(4, c))
   expect shown(layout) == "a0 a1 a2 c0 b0 b1 a3 c1 b2 b3 a4 c2 b4"
@@ -192,7 +168,7 @@ test "a new cycle starts from its first turn, and fixed places don't move" {
 
 test "new shares on every page don't hold back a list with a small share" {
   has_new_shares = each(false, true)
-  var layout = dropping([1000, 10], Pattern.ratio([(a, 1000), (b, 10)]))
+  var layout = layout_of([1000, 10], Pattern.ratio([(a, 1000), (b, 10)]))
   for pages in 1..=100 {
     layout.freeze(20 * pages)
     layout.grow(a, 20)
@@ -202,13 +178,13 @@ test "new shares on every page don't hold back a list with a small share" {
   }
 
   // The gap between b's turns starts at 101, and new shares add 2 to it for each page.
-  expect layout.position_of(Origin { source: b, index: 0 }) == if has_new_shares { 51 } else { 50 }
-  expect layout.position_of(Origin { source: b, index: 9 }) is some(last) and last < 2000
+  expect position(layout, b, 0) == if has_new_shares { 51 } else { 50 }
+  expect position(layout, b, 9) is some(last) and last < 2000
 }
 
 test "setting the same pattern again changes nothing" {
   pattern = Pattern.cycle([(a, 3), (b, 1)])
-  var layout = dropping([6, 2], pattern)
+  var layout = layout_of([6, 2], pattern)
   for count in 0..=8 {
     layout.freeze(count)
     layout.set_pattern(pattern)
@@ -217,14 +193,14 @@ test "setting the same pattern again changes nothing" {
 }
 
 test "nothing is ever thawed" {
-  var layout = dropping([5], Pattern.cycle([(a, 1)]))
+  var layout = layout_of([5], Pattern.cycle([(a, 1)]))
   layout.freeze(4)
   layout.freeze(2)
   expect layout.frozen() == 4
 }
 
 test "a change that's refused leaves the feed as it was" {
-  var layout = dropping([2, 1], Pattern.cycle([(a, 1), (b, 1)]))
+  var layout = layout_of([2, 1], Pattern.cycle([(a, 1), (b, 1)]))
   expect layout.freeze(4) fails :cannot_freeze(4)
   expect layout.freeze(-1) fails :cannot_freeze(-1)
   expect layout.grow(c, 1) fails :unknown_source(2)
@@ -234,7 +210,7 @@ test "a change that's refused leaves the feed as it was" {
 }
 
 test "a list can't grow by a negative number, or by more than a list can have" {
-  var layout = dropping([2, 1], Pattern.cycle([(a, 1), (b, 1)]))
+  var layout = layout_of([2, 1], Pattern.cycle([(a, 1), (b, 1)]))
   expect layout.grow(b, each(Int.min_value(), -1)) fails :negative_size(1)
   expect layout.grow(b, each(Size.largest() + 1, Int.max_value())) fails :list_too_long(1)
   expect shown(layout) == "a0 b0 a1"
@@ -242,8 +218,8 @@ test "a list can't grow by a negative number, or by more than a list can have" {
 
 test "a list can't start with a negative size, or with more than a list can have" {
   pattern = Pattern.cycle([(a, 1), (b, 1)])
-  expect dropping([2, each(Int.min_value(), -1)], pattern) fails :negative_size(1)
-  expect dropping([2, each(Size.largest() + 1, Int.max_value())], pattern) fails :list_too_long(1)
+  expect layout_of([2, each(Int.min_value(), -1)], pattern) fails :negative_size(1)
+  expect layout_of([2, each(Size.largest() + 1, Int.max_value())], pattern) fails :list_too_long(1)
 }
 
 fn message(problem: Problem) -> Text { "{problem}" }

@@ -1,7 +1,9 @@
 // However the ratio changes, two lists that don't run out keep the proportion that it gives them.
 
 import random
-import weave { Extent, Layout, Pattern }
+import weave { Layout }
+
+import ./helpers { layout_of, ratio }
 
 // How many positions each list's count may be off by.
 const few = 3
@@ -21,10 +23,6 @@ fn random_shares(edit rng: random.Rng, count: Size, scale: Int) -> List<Int> {
   }
 
   shares
-}
-
-fn ratio(shares: [Int]) -> Pattern {
-  Pattern.ratio(List.filled_by(shares.size, source => (source, shares[source])))
 }
 
 // Checks each stretch of these positions, going by the ratio that favors `own` most over `other`.
@@ -71,11 +69,9 @@ test "two lists that don't run out keep their proportion, whatever the others do
     }
   })
 
-  extents = List.filled_by(count, source => Extent {
-    size: if source < steady_count or not are_refilled { 10_000 } else { 0 },
-  })
-
-  var layout = Layout.new(extents, ratio(ratios[0]))
+  others_size = if are_refilled { 0 } else { 10_000 }
+  sizes = List.filled(steady_count, 10_000) + List.filled(count - steady_count, others_size)
+  var layout = layout_of(sizes, ratio(ratios[0]))
   page_size = [1, 1, 2, 10][rng.below(4)]
   interval = 1 + rng.below(20)
   for page in 0..1200 / page_size {
@@ -96,10 +92,7 @@ test "rounding doesn't add up, though two lists' turns keep falling together" {
   scale = each(1, Size.largest() / 5000)
   shares = [share, share + 1, 1, 1, 1].map(own => own * scale)
   ratios = List.filled_by(2, page => shares[..] + [(7 + page) * scale])
-  var layout = Layout.new(
-    List.filled(steady_count, Extent { size: 10_000 }) + [Extent { size: 0 }],
-    ratio(ratios[0]),
-  )
+  var layout = layout_of(List.filled(steady_count, 10_000) + [0], ratio(ratios[0]))
   for page in 0..4000 {
     layout.set_pattern(ratio(ratios[page % 2]))
     layout.freeze(2 * (page + 1))

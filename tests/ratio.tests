@@ -3,35 +3,15 @@
 import random
 import weave { Extent, Feed, Layout, Origin, Pattern, Source, WhenExhausted }
 
-const a = 0
-const b = 1
-const c = 2
+import ./helpers { a, b, c, debut, dropping, layout_of, position, ratio, repeating, shown }
 
 type Share = Int where 1 <= it <= 50
 type Scale = Int where 1 <= it <= 1_000_000_000_000
 type Few = Int where 0 <= it <= 12
 type PageSize = Int where 1 <= it <= 4
 
-fn ratio(shares: [Int]) -> Pattern {
-  Pattern.ratio(List.filled_by(shares.size, source => (source, shares[source])))
-}
-
-// Lays out lists that drop out when they're exhausted.
-fn dropping(sizes: [Int], pattern: Pattern) -> Layout {
-  Layout.new(sizes.map(size => Extent { size }), pattern)
-}
-
 fn origins(layout: Layout, count: Int) -> List<Origin> {
   List.filled_by(count, at => layout.locate(at) else panic("the feed is too short"))
-}
-
-// Writes each of the first items as its list's letter and its index.
-fn shown(layout: Layout, count: Int) -> Text {
-  origins(layout, count).map(origin => "{["a", "b", "c"][origin.source]}{origin.index}").join(" ")
-}
-
-fn position(layout: Layout, source: Int, index: Int) -> Int {
-  layout.position_of(Origin { source, index }) else panic("an item was lost")
 }
 
 // Returns the frozen positions that a list has.
@@ -46,7 +26,7 @@ fn gaps(positions: [Int]) -> List<Int> {
 
 // Freezes a thousand positions a page at a time, with each of two ratios in turn.
 fn by_turns(sizes: [Int], first: [Int], second: [Int], page_size: Int) -> Layout {
-  var layout = dropping(sizes, ratio(first))
+  var layout = layout_of(sizes, ratio(first))
   for page in 0..1000 / page_size {
     layout.set_pattern(ratio(if page % 2 == 0 { first } else { second }))
     layout.freeze((page + 1) * page_size)
@@ -73,7 +53,7 @@ test "an empty list's share doesn't slow the others" {
 test "items that were withdrawn before they were frozen count as if they had never been there" {
   when_exhausted = each(WhenExhausted.all)
   layouts = [0, 5].map(size => {
-    extents = [Extent { size: 200 }, Extent { size: 20 }, Extent { size, when_exhausted }]
+    extents = [dropping(200), dropping(20), Extent { size, when_exhausted }]
     var layout = Layout.new(extents, ratio([90, 9, 1]))
     layout.freeze(40)
     layout.withdraw(c, 0, size)
@@ -86,11 +66,7 @@ test "items that were withdrawn before they were frozen count as if they had nev
 
 test "a repeating list that had a frozen item to show again counts as one that ran out" {
   is_withdrawn_first = each(false, true)
-  extents = [
-    Extent { size: 200 },
-    Extent { size: 20 },
-    Extent { size: 1, when_exhausted: :repeats },
-  ]
+  extents = [dropping(200), dropping(20), repeating(1)]
   var layout = Layout.new(extents, Pattern.cycle([(c, 1), (a, 1), (b, 1)]))
   layout.freeze(1)
   if is_withdrawn_first { layout.withdraw(c, 0, 1) }
@@ -120,16 +96,16 @@ test "a feed's shares can follow its lists' sizes" {
 }
 
 test "a list keeps the part of its wait that it has served" {
-  var layout = dropping([200, 20], ratio([99, 1]))
-  expect layout.position_of(Origin { source: b, index: 0 }) == 50
+  var layout = layout_of([200, 20], ratio([99, 1]))
+  expect position(layout, b, 0) == 50
   layout.freeze(25)
   layout.set_pattern(ratio([39, 1]))
-  expect 34 <= position(layout, b, 0) <= 36
-  expect position(layout, b, 1) == position(layout, b, 0) + 40
+  expect 34 <= debut(layout, b, 0) <= 36
+  expect debut(layout, b, 1) == debut(layout, b, 0) + 40
 }
 
 test "appending, or setting other patterns on the way, loses no list its place" {
-  var layout = dropping([200, 20, 0], ratio([99, 1]).with_every(5, c))
+  var layout = layout_of([200, 20, 0], ratio([99, 1]).with_every(5, c))
   layout.freeze(25)
   layout.set_pattern(ratio([1, 7]).with_every(5, c))
   layout.set_pattern(ratio([39, 1]).with_every(5, c))
@@ -142,7 +118,7 @@ test "appending, or setting other patterns on the way, loses no list its place" 
 }
 
 test "a list that comes from a with_every waits half a gap, and the others keep their place" {
-  var layout = dropping([200, 20, 20], ratio([99, 1]).with_every(1000, c))
+  var layout = layout_of([200, 20, 20], ratio([99, 1]).with_every(1000, c))
   layout.freeze(25)
   layout.set_pattern(ratio([38, 1, 1]))
 
@@ -153,22 +129,22 @@ test "a list that comes from a with_every waits half a gap, and the others keep 
   layout.freeze(44)
   layout.set_pattern(ratio([38, 1]).with_every(1000, c))
   layout.set_pattern(ratio([38, 1, 1]))
-  expect 63 <= position(layout, c, 0) <= 65
+  expect 63 <= debut(layout, c, 0) <= 65
 }
 
 test "a list that had dropped out doesn't make up the turns that it missed" {
   var layout = by_turns([2000, 1], [8, 1], [9, 1], each(10, 1))
   layout.grow(b, 5)
   layout.set_pattern(ratio([19, 1]))
-  expect 1000 <= position(layout, b, 1) <= 1020
-  expect gaps(List.filled_by(5, at => position(layout, b, 1 + at))) == [20, 20, 20, 20]
+  expect 1000 <= debut(layout, b, 1) <= 1020
+  expect gaps(List.filled_by(5, at => debut(layout, b, 1 + at))) == [20, 20, 20, 20]
 }
 
 test "a list that runs out at the end of each page doesn't hurry the others" {
-  var layout = dropping([0, 100, 100], ratio([98, 1, 1]))
+  var layout = layout_of([0, 100, 100], ratio([98, 1, 1]))
   for page in 0..100 {
     layout.grow(a, 10)
-    layout.freeze(position(layout, a, 10 * page + 9) + 1)
+    layout.freeze(debut(layout, a, 10 * page + 9) + 1)
     layout.set_pattern(ratio([99 - page % 2, 1, 1]))
   }
 
@@ -176,24 +152,24 @@ test "a list that runs out at the end of each page doesn't hurry the others" {
 }
 
 test "lists that are due aren't kept waiting by one that's always nearly due" {
-  var layout = dropping([1000, 1, 1, 1], ratio([1000, 1, 1, 1]))
+  var layout = layout_of([1000, 1, 1, 1], ratio([1000, 1, 1, 1]))
   for count in 1..=510 {
     layout.freeze(count)
     layout.set_pattern(ratio([1000 + count % 2, 1, 1, 1]))
   }
 
-  for source in 1..=3 { expect 499 <= position(layout, source, 0) <= 505 }
+  for source in 1..=3 { expect 499 <= debut(layout, source, 0) <= 505 }
 }
 
 test "single positions add up, even in the longest round" {
   most = Size.largest()
-  var layout = dropping([most, 1], ratio([most - 1, 1]))
+  var layout = layout_of([most, 1], ratio([most - 1, 1]))
   for count in most / 2 - 100..=most / 2 + 2 {
     layout.freeze(count)
     layout.set_pattern(ratio([most - 2 + count % 2, 1]))
   }
 
-  expect most / 2 - 2 <= position(layout, b, 0) < layout.frozen()
+  expect most / 2 - 2 <= debut(layout, b, 0) < layout.frozen()
 }
 
 test "with nothing frozen, any ratio gives the feed that would have been made with it" (
@@ -201,33 +177,33 @@ test "with nothing frozen, any ratio gives the feed that would have been made wi
   earlier: List<[Share; 3]>,
   last: [Share; 3],
 ) {
-  var layout = dropping(sizes, ratio([1, 1, 1]))
+  var layout = layout_of(sizes, ratio([1, 1, 1]))
   for shares in earlier { layout.set_pattern(ratio(shares)) }
   layout.set_pattern(ratio(last))
-  expect origins(layout, sizes.sum()) == origins(dropping(sizes, ratio(last)), sizes.sum())
+  expect origins(layout, sizes.sum()) == origins(layout_of(sizes, ratio(last)), sizes.sum())
 }
 
 test "the same ratio in bigger numbers moves nothing" {
-  var layout = dropping([20, 20], ratio([3, 1]))
+  var layout = layout_of([20, 20], ratio([3, 1]))
   layout.freeze(2)
   layout.set_pattern(ratio([6, 2]))
-  expect shown(layout, 12) == "a0 a1 b0 a2 a3 a4 b1 a5 a6 a7 b2 a8"
+  expect shown(layout, 0, 12) == "a0 a1 b0 a2 a3 a4 b1 a5 a6 a7 b2 a8"
 }
 
 test "a ratio that's set with nothing frozen starts as in a new feed" {
-  var layout = dropping([20, 20], ratio([3, 1]))
+  var layout = layout_of([20, 20], ratio([3, 1]))
   layout.set_pattern(ratio([3, 2]))
-  expect shown(layout, 10) == "a0 b0 a1 b1 a2 a3 b2 a4 b3 a5"
+  expect shown(layout, 0, 10) == "a0 b0 a1 b1 a2 a3 b2 a4 b3 a5"
 }
 
 test "a new cycle starts from its first turn, and so does a ratio that replaces it" {
-  var layout = dropping([20, 20], ratio([3, 1]))
+  var layout = layout_of([20, 20], ratio([3, 1]))
   layout.freeze(2)
   layout.set_pattern(Pattern.cycle([(b, 1), (a, 2)]))
-  expect shown(layout, 8) == "a0 a1 b0 a2 a3 b1 a4 a5"
+  expect shown(layout, 0, 8) == "a0 a1 b0 a2 a3 b1 a4 a5"
   layout.freeze(4)
   layout.set_pattern(ratio([3, 1]))
-  expect shown(layout, 12) == "a0 a1 b0 a2 a3 a4 b1 a5 a6 a7 b2 a8"
+  expect shown(layout, 0, 12) == "a0 a1 b0 a2 a3 a4 b1 a5 a6 a7 b2 a8"
 }
 
 // A list with fixed places is added, to show that their period can change at the same time.
@@ -237,7 +213,7 @@ test "shares in the same proportion move nothing" (
   first_scale: Scale,
   steps: List<(Few, Scale, Bool)>,
 ) {
-  extents = lists.map(((size, _)) => Extent { size }) + [Extent { size: 0 }]
+  extents = lists.map(((size, _)) => Extent { size }) + [dropping(0)]
   total = extents.sum(extent => extent.size)
   var layout = Layout.new(extents, ratio(earlier).with_every(2, 3))
   layout.freeze(total / 4)
@@ -260,7 +236,7 @@ test "however the shares change, no list waits much more than its longest gap" (
 ) {
   // The last list soon drops out.
   ratios = steps.map(((shares, _)) => shares.map(share => (share - 1) * scale / 50 + share))
-  var layout = dropping([1000, 1000, 1000, last_size], ratio(ratios[0]))
+  var layout = layout_of([1000, 1000, 1000, last_size], ratio(ratios[0]))
   for page in 0..240 {
     layout.set_pattern(ratio(ratios[page % 3]))
     layout.freeze(layout.frozen() + steps[page % 3].1)
@@ -276,7 +252,7 @@ test "however the shares change, no list waits much more than its longest gap" (
 // Freezes a page under each ratio, and returns how far each list is from the number of positions
 // that the shares in force gave it. Lists that are empty have no part in that.
 fn errors(sizes: [Int], ratios: [List<Int>], page_size: Int) -> List<F64> {
-  var layout = dropping(sizes, ratio(ratios[0])), due = List.filled(sizes.size, 0.0)
+  var layout = layout_of(sizes, ratio(ratios[0])), due = List.filled(sizes.size, 0.0)
   for shares in ratios {
     layout.set_pattern(ratio(shares))
     layout.freeze(layout.frozen() + page_size)
@@ -333,7 +309,7 @@ test "wide swings are off by no more than a fifth, even with dozens of equal sha
 
 test "early and late turns don't add up under small changes" {
   ratios = [[18, 21, 49, 9], [19, 19, 54, 10]]
-  var layout = dropping([4000, 4000, 4000, 4000], ratio(ratios[0]))
+  var layout = layout_of([4000, 4000, 4000, 4000], ratio(ratios[0]))
   for page in 0..4000 {
     layout.set_pattern(ratio(ratios[page % 2]))
     layout.freeze(page + 1)
@@ -363,7 +339,7 @@ fn under_tiny_changes(
 ) -> List<Int> {
   sizes =
     List.filled_by(shares.size, source => if refilled.has(source) { 0 } else { pages * page_size })
-  var layout = dropping(sizes, ratio(shares)), other = copy shares
+  var layout = layout_of(sizes, ratio(shares)), other = copy shares
   other[raised] += 1
   ratios = [ratio(shares), ratio(other)]
   for page in 0..pages {

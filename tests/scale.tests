@@ -2,21 +2,23 @@
 
 import weave { Extent, Feed, Layout, Origin, Pattern, Source, WhenExhausted }
 
+import ./helpers { debut, layout_of, ratio }
+
 type Share = Int where 1 <= it <= 1_000_000_000_000
 
 test "lists that are mixed by their own sizes are spread over the whole feed" (
   sizes: [Share; 3],
   pick: Size,
 ) {
-  pattern = Pattern.ratio(List.filled_by(3, source => (source, sizes[source])))
-  layout = Layout.new(sizes.map(size => Extent { size }), pattern)
+  shares = sizes.map(size => Int(size))
+  layout = layout_of(shares, ratio(shares))
   total = sizes.sum()
   expect layout.size() == total
 
   // An item is no further from its ideal place than there are lists.
   for source, size in sizes {
     index = pick % size
-    position = layout.position_of(Origin { source, index }) else panic("an item was lost")
+    position = debut(layout, source, index)
     ideal = (2 * i128(index) + 1) * total / (2 * size)
     expect (position - ideal).abs() <= sizes.size
   }
