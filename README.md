@@ -161,7 +161,7 @@ No rule relies on a check at run time.
 ## What's only tested
 - Which `Problem` a refusal gives, and its message.
 - Feeds of items other than Text.
-- That each list gets about the number of positions that changing shares give it. tests/ratio.tests finds two lists within one position of it, up to nine within one in a hundred of the feed's positions under random shares, and dozens with equal shares within a fifth of their own.
+- That each list gets about the number of positions that changing shares give it. tests/mix.tests finds two lists within one position of it, up to nine within one in a hundred of the feed's positions under random shares, and dozens with equal shares within a fifth of their own.
 - Which lists a new ratio finds to have had nothing to show, and leaves out when it works out the waits. That includes going by the choice then in force, and treating items that were withdrawn before they were frozen as if they had never been there. Neither the limit on a wait nor the proportions depend on that.
 - That a withdrawal moves no position before the first one that loses its item.
 - That with nothing frozen, setting a ratio gives the feed that would have been made with it.

@@ -35,7 +35,7 @@ test "the longest round doesn't overflow" {
   expect timetable.turns_before(most - 1) == most - 2
 }
 
-test "nor does the round with the most ticks" {
+test "the round with the most ticks doesn't overflow" {
   timetable = Timetable.spread(Size.largest(), most_ticks, Wait { left: whole_wait - 1 })
   expect timetable.tick_of(Size.largest() - 1) == most_ticks - 1
   expect timetable.turns_before(most_ticks - 1) == Size.largest() - 1

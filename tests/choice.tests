@@ -123,7 +123,7 @@ test "a later ratio goes by the choice then in force" {
   expect counts_c(layout) == (last is not :drops_out)
 }
 
-test "that holds for frozen items that are withdrawn, whatever the choice was at the time" {
+test "a later ratio goes by the choice then in force, whatever it was at a withdrawal" {
   var layout = ratio_after(Extent { size: 1, when_exhausted: each(WhenExhausted.all) }, 1)
   last = each(WhenExhausted.all)
   layout.withdraw(c, 0, 1)
@@ -214,7 +214,7 @@ test "a list that stops repeating has run out if all its items have appeared" {
   expect shown(layout, 8, 14) == "a4 b1' a5 b2' a6 b0''"
 }
 
-test "it skips to its new items, and those that it skipped don't count as having appeared" {
+test "a list that stops repeating skips to its new items, and counts no skip as an appearance" {
   var layout = in_second_lap()
   is_grown_first = each(false, true)
   if is_grown_first { layout.grow(b, 1) }
@@ -226,7 +226,7 @@ test "it skips to its new items, and those that it skipped don't count as having
   expect shown(layout, 10, 19) == "a5 b0'' a6 b1' a7 b2' b3' b0''' b1''"
 }
 
-test "it ends the feed after its new items that aren't withdrawn" {
+test "a list that stops repeating can end the feed after its new items that aren't withdrawn" {
   var layout = in_second_lap()
   layout.set_when_exhausted(b, :ends_feed)
   layout.grow(b, 2)
@@ -234,7 +234,7 @@ test "it ends the feed after its new items that aren't withdrawn" {
   expect shown(layout, 8) == "a4 b4 a5" and layout.size() == 11
 }
 
-test "if it's set to repeat again, it goes on from its last frozen item" {
+test "a list that's set to repeat again goes on from its last frozen item" {
   var layout = in_second_lap()
   layout.set_when_exhausted(b, :drops_out)
   layout.freeze(10)

@@ -6,6 +6,9 @@ pub const a = 0
 pub const b = 1
 pub const c = 2
 
+pub type Share = Int where 1 <= it <= 50
+pub type PageSize = Int where 1 <= it <= 4
+
 pub fn dropping(size: Size) -> Extent { Extent { size } }
 pub fn repeating(size: Size) -> Extent { Extent { size, when_exhausted: :repeats } }
 pub fn ending(size: Size) -> Extent { Extent { size, when_exhausted: :ends_feed } }
@@ -40,4 +43,26 @@ pub fn position(layout: Layout, source: Int, index: Int, occurrence: Int = 0) ->
 // Returns where an item first appears, and fails the test if it never does.
 pub fn debut(layout: Layout, source: Int, index: Int) -> Int {
   position(layout, source, index) else panic("an item was lost")
+}
+
+// Returns where each of the first positions comes from.
+pub fn origins(layout: Layout, count: Int) -> List<Origin> {
+  List.filled_by(count, at => layout.locate(at) else panic("the feed is too short"))
+}
+
+// Returns the frozen positions that a list has.
+pub fn places(layout: Layout, source: Int) -> List<Int> {
+  frozen = origins(layout, layout.frozen())
+  List.filled_by(frozen.size, at => at).filter(at => frozen[at].source == source)
+}
+
+// Freezes a thousand positions a page at a time, with each of two ratios in turn.
+pub fn by_turns(sizes: [Int], first: [Int], second: [Int], page_size: Int) -> Layout {
+  var layout = layout_of(sizes, ratio(first))
+  for page in 0..1000 / page_size {
+    layout.set_pattern(ratio(if page % 2 == 0 { first } else { second }))
+    layout.freeze((page + 1) * page_size)
+  }
+
+  layout
 }
