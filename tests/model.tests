@@ -447,88 +447,97 @@ test "a layout and a feed agree with the model" (
   check_steps(extents[..source_count], draft, steps)
 }
 
-// Generated steps seldom run for long, and a list that ends the feed often stops them early.
-test "a layout and a feed agree with the model through long sessions" {
-  source_count = each(2, 4, most_sources)
-  var rng = random.new(each(0..60))
+// Generated steps seldom run for long, and a list that ends the feed often stops them early. So
+// these sessions have odds of their own. Each list starts with fewer than `size_below` items and
+// one of the `choices`, and a step grows or shows fewer than `grow_below` or `show_below`.
+data Session {
+  steps: Size,
+  odds: Odds,
+  is_always_ratio: Bool = false,
+  choices: List<WhenExhausted> = usual_choices,
+  size_below: Int = 5,
+  grow_below: Int = 5,
+  show_below: Int = 8,
+}
+
+// How likely each kind of step is, compared with the others.
+data Odds { set_pattern: Int, grow: Int, withdraw: Int = 0, choose: Int = 0, show: Int }
+
+const usual_choices: List<WhenExhausted> = [:drops_out, :drops_out, :repeats, :repeats, :ends_feed]
+
+fn Session.check(self, source_count: Size, seed: Int) {
+  var rng = random.new(seed)
   extents = List.filled_by(source_count, _ => Extent {
-    size: rng.below(5),
-    when_exhausted: [
-      WhenExhausted.drops_out,
-      :drops_out,
-      :drops_out,
-      :repeats,
-      :repeats,
-      :ends_feed,
-    ][rng.below(6)],
+    size: rng.below(@size_below),
+    when_exhausted: random_choice(edit rng, @choices),
   })
 
-  steps = List.filled_by(50, _ => match rng.below(10) {
-    0 => Step.set_pattern(random_draft(edit rng))
-    1..=4 => Step.grow(rng.below(source_count), rng.below(5))
-    else => Step.show(rng.below(8))
-  })
-
+  steps = List.filled_by(@steps, _ => @random_step(edit rng, source_count))
   check_steps(extents, random_draft(edit rng), steps)
+}
+
+fn Session.random_step(self, edit rng: random.Rng, source_count: Size) -> Step {
+  Odds { set_pattern, grow, withdraw, choose, show } = @odds
+  roll = rng.below(set_pattern + grow + withdraw + choose + show)
+  if roll < set_pattern {
+    draft = random_draft(edit rng)
+    :set_pattern(Draft { ..draft, is_ratio: draft.is_ratio or @is_always_ratio })
+  } else if roll < set_pattern + grow {
+    :grow(rng.below(source_count), rng.below(@grow_below))
+  } else if roll < set_pattern + grow + withdraw {
+    :withdraw(rng.below(source_count), rng.below(10), rng.below(8))
+  } else if roll < set_pattern + grow + withdraw + choose {
+    :choose(rng.below(source_count), random_choice(edit rng, @choices))
+  } else {
+    :show(rng.below(@show_below))
+  }
+}
+
+test "a layout and a feed agree with the model through long sessions" {
+  session = Session {
+    steps: 50,
+    odds: Odds { set_pattern: 1, grow: 4, show: 5 },
+    choices: [:drops_out, :drops_out, :drops_out, :repeats, :repeats, :ends_feed],
+  }
+
+  session.check(source_count: each(2, 4, most_sources), seed: each(0..60))
 }
 
 test "a layout and a feed agree with the model while the ratio keeps changing" {
-  source_count = each(2, 3, 5)
-  var rng = random.new(each(0..30))
-  extents = List.filled_by(source_count, _ => Extent { size: rng.below(12) })
-  steps = List.filled_by(60, _ => match rng.below(5) {
-    0 | 1 => Step.set_pattern(Draft { ..random_draft(edit rng), is_ratio: true })
-    2 => Step.grow(rng.below(source_count), rng.below(5))
-    else => Step.show(rng.below(4))
-  })
+  session = Session {
+    steps: 60,
+    odds: Odds { set_pattern: 2, grow: 1, show: 2 },
+    is_always_ratio: true,
+    choices: [:drops_out],
+    size_below: 12,
+    show_below: 4,
+  }
 
-  check_steps(extents, random_draft(edit rng), steps)
+  session.check(source_count: each(2, 3, 5), seed: each(0..30))
 }
 
 test "a layout and a feed agree with the model while items keep being withdrawn" {
-  source_count = each(1, 2, 3, 5)
-  is_always_ratio = each(false, true)
-  var rng = random.new(each(0..30))
-  extents = List.filled_by(source_count, _ => Extent {
-    size: rng.below(8),
-    when_exhausted: random_choice(edit rng),
-  })
+  session = Session {
+    steps: 60,
+    odds: Odds { set_pattern: 2, grow: 2, withdraw: 3, show: 3 },
+    is_always_ratio: each(false, true),
+    size_below: 8,
+    grow_below: 4,
+  }
 
-  steps = List.filled_by(60, _ => match rng.below(10) {
-    0 | 1 => {
-      draft = random_draft(edit rng)
-      Step.set_pattern(Draft { ..draft, is_ratio: draft.is_ratio or is_always_ratio })
-    }
-    2 | 3 => Step.grow(rng.below(source_count), rng.below(4))
-    4..=6 => Step.withdraw(rng.below(source_count), rng.below(10), rng.below(8))
-    else => Step.show(rng.below(8))
-  })
-
-  check_steps(extents, random_draft(edit rng), steps)
+  session.check(source_count: each(1, 2, 3, 5), seed: each(0..30))
 }
 
 // The lists are short, and little is frozen at a time, so many have no turn under a ratio.
 test "a layout and a feed agree with the model while the choices keep changing" {
-  source_count = each(1, 2, 3, 5)
-  is_always_ratio = each(false, true)
-  var rng = random.new(each(0..30))
-  extents = List.filled_by(source_count, _ => Extent {
-    size: rng.below(5),
-    when_exhausted: random_choice(edit rng),
-  })
+  session = Session {
+    steps: 100,
+    odds: Odds { set_pattern: 2, grow: 1, withdraw: 2, choose: 3, show: 4 },
+    is_always_ratio: each(false, true),
+    show_below: 5,
+  }
 
-  steps = List.filled_by(100, _ => match rng.below(12) {
-    0 | 1 => {
-      draft = random_draft(edit rng)
-      Step.set_pattern(Draft { ..draft, is_ratio: draft.is_ratio or is_always_ratio })
-    }
-    2 => Step.grow(rng.below(source_count), rng.below(5))
-    3 | 4 => Step.withdraw(rng.below(source_count), rng.below(10), rng.below(8))
-    5..=7 => Step.choose(rng.below(source_count), random_choice(edit rng))
-    else => Step.show(rng.below(5))
-  })
-
-  check_steps(extents, random_draft(edit rng), steps)
+  session.check(source_count: each(1, 2, 3, 5), seed: each(0..30))
 }
 
 // Random steps seldom withdraw the last of a list's items before its first turn under a ratio.
@@ -559,8 +568,8 @@ fn random_shares(edit rng: random.Rng) -> [Role; most_sources] {
   roles
 }
 
-fn random_choice(edit rng: random.Rng) -> WhenExhausted {
-  [WhenExhausted.drops_out, :drops_out, :repeats, :repeats, :ends_feed][rng.below(5)]
+fn random_choice(edit rng: random.Rng, choices: [WhenExhausted] = usual_choices) -> WhenExhausted {
+  if choices is [only] { only } else { choices[rng.below(choices.size)] }
 }
 
 fn random_draft(edit rng: random.Rng) -> Draft {
