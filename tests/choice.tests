@@ -242,6 +242,23 @@ test "a list that's set to repeat again goes on from its last frozen item" {
   expect shown(layout, 8, 16) == "a4 a5 b1' a6 b2' a7 b0'' b1''"
 }
 
+test "a list can stop and start repeating several times, as it gains and loses items" {
+  var layout = Layout.new([dropping(20), repeating(3)], runs(1, 1))
+  layout.freeze(8)
+  layout.set_when_exhausted(b, :drops_out)
+  layout.grow(b, 1)
+  layout.freeze(10)
+  layout.set_when_exhausted(b, :repeats)
+  layout.freeze(14)
+  layout.withdraw(b, 0, 1)
+  layout.set_when_exhausted(b, :ends_feed)
+  layout.grow(b, 1)
+  expect shown(layout, 8) == "a4 b3 a5 b0'' a6 b1' a7 b4 a8" and layout.size() == 17
+  layout.freeze(16)
+  layout.set_when_exhausted(b, :repeats)
+  expect shown(layout, 16, 26) == "a8 b1'' a9 b2' a10 b3' a11 b4' a12 b1'''"
+}
+
 test "a list can skip any number of items that have appeared" {
   var layout = Layout.new([dropping(1_000_000_000_000), repeating(100_000_000_000)], runs(1, 1))
   layout.freeze(300_000_000_000)

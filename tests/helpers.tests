@@ -30,7 +30,7 @@ pub fn shown(layout: Layout, from: Int = 0, to: Int = 100) -> Text {
   for position in from..to {
     origin = layout.locate(position) else break
     expect layout.position_of(origin) == position
-    words.push("{["a", "b", "c"][origin.source]}{origin.index}{"'".repeat(origin.occurrence)}")
+    words.push("{["a", "b", "c", "d"][origin.source]}{origin.index}{"'".repeat(origin.occurrence)}")
   }
 
   words.join(" ")

@@ -71,6 +71,19 @@ test "an earlier with_every counts the places that a later one leaves" {
   expect shown(layout) == "a0 b0 a1 c0 b1 a2 b2 c1 a3 b3"
 }
 
+test "an earlier with_every's places move when a later one's list drops out or comes back" {
+  var layout = layout_of([8, 4, 1], Pattern.cycle([(a, 1)]).with_every(3, b).with_every(4, c))
+  expect shown(layout) == "a0 a1 b0 c0 a2 a3 b1 a4 a5 b2 a6 a7 b3"
+  layout.freeze(8)
+  layout.grow(c, 1)
+  expect shown(layout, 8) == "a5 b2 a6 c1 a7 b3"
+}
+
+test "a cycle needs no runs if every list has fixed places" {
+  layout = layout_of([2, 4], Pattern.cycle([]).with_every(5, a).with_every(3, b))
+  expect shown(layout) == "a0 a1 b0 b1 b2 b3"
+}
+
 test "a with_every that doesn't fit is refused" {
   base = Pattern.cycle([(a, 1)])
   period = each(Int.min_value(), 0, 1, Int.max_value())
@@ -150,6 +163,15 @@ test "a run that was frozen partway through is finished" {
   expect shown(layout) == "a0 a1 a2 b0 a3 a4"
 }
 
+test "appending to the list that ended the feed continues it until another list ends it" {
+  pattern = Pattern.ratio([(a, 2), (b, 1)]).with_every(4, c)
+  var layout = Layout.new([ending(3), ending(2), repeating(1)], pattern)
+  expect shown(layout) == "a0 b0 a1 c0 a2 b1"
+  layout.freeze(6)
+  layout.grow(a, 9)
+  expect shown(layout, 6) == "a3 c0' a4" and layout.size() == 9
+}
+
 test "a repeating list shows its new items before it starts again" {
   var layout = Layout.new([repeating(2)], Pattern.cycle([(a, 1)]))
   layout.freeze(each(3, 4))
@@ -164,6 +186,13 @@ test "a new cycle starts from its first turn, and fixed places don't move" {
   layout.freeze(2)
   layout.set_pattern(Pattern.cycle([(a, 1), (b, 2)]).with_every(4, c))
   expect shown(layout) == "a0 a1 a2 c0 b0 b1 a3 c1 b2 b3 a4 c2 b4"
+}
+
+test "a cycle whose runs are written differently is a new cycle" {
+  var layout = layout_of([9, 3], Pattern.cycle([(a, 3), (b, 1)]))
+  layout.freeze(2)
+  layout.set_pattern(Pattern.cycle([(a, 2), (a, 1), (b, 1)]))
+  expect shown(layout) == "a0 a1 a2 a3 a4 b0 a5 a6 a7 b1 a8 b2"
 }
 
 test "new shares on every page don't hold back a list with a small share" {
@@ -207,6 +236,15 @@ test "a change that's refused leaves the feed as it was" {
   expect layout.grow(a, Size.largest()) fails :list_too_long(0)
   expect layout.set_pattern(Pattern.cycle([(b, 1)])) fails :left_out(0)
   expect shown(layout) == "a0 b0 a1" and layout.frozen() == 0
+}
+
+test "a call that's wrong in two ways is refused for the first" {
+  var layout = layout_of([4, 4], Pattern.cycle([(a, 1), (b, 1)]))
+  expect layout.withdraw(c, -1, 9) fails :unknown_source(c)
+  expect layout.withdraw(a, -1, 9) fails :negative_range(a)
+  expect layout.set_pattern(Pattern.cycle([(a, 0), (5, 1)])) fails :bad_count(0)
+  expect layout.set_pattern(Pattern.cycle([(5, 1), (a, 0)])) fails :unknown_source(5)
+  expect layout.set_pattern(Pattern.cycle([(a, 1)]).with_every(1, a)) fails :bad_period(1)
 }
 
 test "a list can't grow by a negative number, or by more than a list can have" {

@@ -132,6 +132,24 @@ test "the same ratio in bigger numbers moves nothing" {
   expect shown(layout, 0, 12) == "a0 a1 b0 a2 a3 a4 b1 a5 a6 a7 b2 a8"
 }
 
+test "the same ratio with a share in two parts moves nothing" {
+  var layout = layout_of([9, 3], ratio([3, 1]))
+  layout.freeze(2)
+  layout.set_pattern(Pattern.ratio([(a, 2), (b, 1), (a, 1)]))
+  expect shown(layout) == "a0 a1 b0 a2 a3 a4 b1 a5 a6 a7 b2 a8"
+}
+
+test "waits are carried through ratios that swing after every item" {
+  var layout = layout_of([30, 30, 30, 30], ratio([1, 2, 2, 2]))
+  for page in 0..18 {
+    layout.set_pattern(if page % 2 == 0 { ratio([1, 2, 2, 2]) } else { ratio([9, 1, 1, 1]) })
+    layout.freeze(page + 1)
+  }
+
+  expect shown(layout, 0, 24)
+    == "b0 a0 c0 d0 a1 a2 b1 a3 c1 d1 a4 a5 b2 c2 d2 a6 b3 a7 a8 a9 c3 d3 a10 a11"
+}
+
 test "a ratio that's set with nothing frozen starts as in a new feed" {
   var layout = layout_of([20, 20], ratio([3, 1]))
   layout.set_pattern(ratio([3, 2]))
