@@ -13,7 +13,7 @@ import ./core/layout
 import ./core/pattern
 import ./core/problem
 import ./core/rules/slot
-import ./core/source
+import ./core/playlist
 import ./core/wait
 
 pub type Proportion = layout.Proportion
@@ -29,7 +29,7 @@ pub type Layout = layout.Layout
 pub type Origin = layout.Origin
 pub type Pattern = pattern.Pattern
 pub type Problem = problem.Problem
-pub type WhenExhausted = source.WhenExhausted
+pub type WhenExhausted = playlist.WhenExhausted
 
 // One of a feed's lists, and what happens when it runs out.
 pub data Source<T: Owned> { items: List<T>, when_exhausted: WhenExhausted = :drops_out }

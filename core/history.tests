@@ -10,7 +10,7 @@ fn plan(tick: Size) -> Plan {
     Lane { timetable: Frozen.of(Timetable.of_runs([], 2)), supply: 0 },
   ]))
 
-  made.add_pin(2, 1, gap: 2, lead: 2)
+  made.add_pin(2, 1, between: 2, lead: 2)
   made
 }
 

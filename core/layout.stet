@@ -15,9 +15,9 @@ import ./history { History }
 import ./merge { Lane, Merge, Turn }
 import ./pattern { Every, Pattern, Schedule, Standing, is_pinned, wait_in, whose_turn_under }
 import ./plan { Plan }
+import ./playlist { Playlist, Showing, WhenExhausted }
 import ./problem { Problem }
 import ./rules/slot { Slot, round_start }
-import ./source { Showing, Source, WhenExhausted }
 import ./timetable { instant_is_brief, instant_of }
 import ./wait {
   Instant, Pair, Progress, Snapshot, Tally, Waiting, lists_of, total_places, turns_since,
@@ -34,7 +34,7 @@ pub data Origin { source: Int, index: Int, occurrence: Int = 0 }
 
 // The positions of a feed without its items, for lists that are kept elsewhere.
 pub type Layout {
-  sources: List<Source>,
+  sources: List<Playlist>,
   schedule: Schedule,
   history: History,
   end: Size,
@@ -85,7 +85,7 @@ pub fn Layout.new(extents: [Extent], pattern: Pattern) -> Layout fails Problem {
   }
 
   schedule = pattern.schedule(extents.size)
-  sources = extents.map(extent => Source.new(extent.size, extent.when_exhausted))
+  sources = extents.map(extent => Playlist.new(extent.size, extent.when_exhausted))
   zeros = List.filled(sources.size, Size(0))
   history = History.new(sources.size, plan_for(schedule, sources, shown: zeros, missed: zeros))
   layout = Layout {
@@ -371,7 +371,7 @@ fn Layout.progress(self) -> List<Progress> {
 }
 
 // Plans the rest of a feed in which each source has had `shown` turns.
-fn plan_for(schedule: Schedule, sources: [Source], shown: [Size], missed: [Size]) -> Plan {
+fn plan_for(schedule: Schedule, sources: [Playlist], shown: [Size], missed: [Size]) -> Plan {
   proved require schedule.fits(sources.size)
   proved require shown.size == sources.size and missed.size == sources.size
   proved require every at, source in sources {
@@ -420,8 +420,8 @@ fn plan_for(schedule: Schedule, sources: [Source], shown: [Size], missed: [Size]
     proof counts_next_pin(schedule, shown, at, shown.size)
     counted += shown[pin.source]
     supply = sources[pin.source].supply() - shown[pin.source]
-    gap = pin.period - 1
-    plan.add_pin(pin.source, supply, gap, lead: Size(gap - counted % pin.period))
+    between = pin.period - 1
+    plan.add_pin(pin.source, supply, between, lead: Size(between - counted % pin.period))
   }
 
   proof counts_all_pins(schedule, shown, shown.size)
@@ -430,7 +430,7 @@ fn plan_for(schedule: Schedule, sources: [Source], shown: [Size], missed: [Size]
 
 // The feed stops at the first turn that a list which ends it can't fill. That's the extra turn at
 // the end of such a list's supply.
-fn end_of(history: History, sources: [Source]) -> Size {
+fn end_of(history: History, sources: [Playlist]) -> Size {
   proved require supplies_match(history, sources)
   proved require every at, source in sources {
     if has_end_marker(source) { history.shown_at_start(at) <= source.item_turns() }

@@ -20,15 +20,15 @@ pub fn Plan.new(take merge: Merge) -> Plan {
 }
 
 // Pins a source that so far has no part in the plan.
-pub fn Plan.add_pin(edit self, source: Size, supply: Size, gap: Size, lead: Size) {
-  require gap > 0 and lead <= gap
+pub fn Plan.add_pin(edit self, source: Size, supply: Size, between: Size, lead: Size) {
+  require between > 0 and lead <= between
   proved require source < @source_count() and @supply(source) == 0
   claim identical(@merge, old @merge)
   claim every other in 0..@source_count() {
     @supply(other) == if other == source { supply } else { (old self).supply(other) }
   }
 
-  @pins.push(Pin { source, supply, inner_size: @size, gap, lead })
+  @pins.push(Pin { source, supply, inner_size: @size, between, lead })
   @size += supply
 }
 

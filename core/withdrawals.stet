@@ -3,13 +3,13 @@
 part proofs/withdrawals
 
 // The items from `from` up to `to`, which are skipped in `lap` and in every later one.
-type Gap { from: Size, to: Size, lap: Size } where from < to
+type Range { from: Size, to: Size, lap: Size } where from < to
 
 // A lap by which every withdrawn item is skipped.
 pub const last_lap = Size.largest()
 
-pub type Withdrawals { gaps: List<Gap> = [] }
-  claim are_in_order(@gaps)
+pub type Withdrawals { ranges: List<Range> = [] }
+  claim are_in_order(@ranges)
 
 pub fn Withdrawals.new() -> Withdrawals {
   claim every index: Int {
@@ -23,8 +23,8 @@ pub fn Withdrawals.new() -> Withdrawals {
 pub fn Withdrawals.is_skipped(self, lap: Int, index: Int) -> Bool {
   claim result == @skips(lap, index)
 
-  gap = @gaps.get(@gaps.partition_point(gap => gap.to <= index)) else return false
-  gap.from <= index and gap.lap <= lap
+  range = @ranges.get(@ranges.partition_point(range => range.to <= index)) else return false
+  range.from <= index and range.lap <= lap
 }
 
 // Counts the items before an index that a lap doesn't skip.
@@ -32,11 +32,11 @@ pub fn Withdrawals.kept_before(self, lap: Int, index: Size) -> Size {
   claim result == @kept(lap, index)
 
   var kept = index
-  for at, gap in @gaps {
-    invariant kept >= if at == 0 { index } else { max(index - @gaps[at - 1].to, 0) }
+  for at, range in @ranges {
+    invariant kept >= if at == 0 { index } else { max(index - @ranges[at - 1].to, 0) }
 
-    if gap.from >= index { break }
-    if gap.lap <= lap { kept -= min(gap.to, index) - gap.from }
+    if range.from >= index { break }
+    if range.lap <= lap { kept -= min(range.to, index) - range.from }
   }
 
   kept
@@ -48,11 +48,11 @@ pub fn Withdrawals.kept_after(self, lap: Int, count: Size) -> Size {
   claim @kept(lap, result) == count and not @skips(lap, result)
 
   var index = count
-  for at, gap in @gaps {
-    invariant index == count + skipped_before(@gaps[..at], lap, Size.largest())
+  for at, range in @ranges {
+    invariant index == count + skipped_before(@ranges[..at], lap, Size.largest())
 
-    if gap.from > index { return index }
-    if gap.lap <= lap { index += gap.to - gap.from }
+    if range.from > index { return index }
+    if range.lap <= lap { index += range.to - range.from }
   }
 
   index
@@ -66,44 +66,46 @@ pub fn Withdrawals.add(edit self, from: Size, to: Size, lap: Size) {
 
   if from >= to { return }
 
-  var gaps = List<Gap>(), next = from
-  gaps.reserve(@gaps.size + 1)
-  for at, gap in @gaps {
-    spec done = if at == 0 { 0 } else { @gaps[at - 1].to }
+  var ranges = List<Range>(), next = from
+  ranges.reserve(@ranges.size + 1)
+  for at, range in @ranges {
+    spec done = if at == 0 { 0 } else { @ranges[at - 1].to }
 
-    invariant next == max(from, done) and are_in_order(gaps) and (gaps.last()?.to else 0) == done
+    invariant next == max(from, done)
+      and are_in_order(ranges)
+      and (ranges.last()?.to else 0) == done
     invariant every other: Int {
       every index: Int {
-        skips_in(gaps, other, index)
-          == (index < done and skips_with(@gaps, Gap { from, to, lap }, other, index))
+        skips_in(ranges, other, index)
+          == (index < done and skips_with(@ranges, Range { from, to, lap }, other, index))
       }
     }
 
-    if next < min(gap.from, to) {
-      join(edit gaps, Gap { from: next, to: min(gap.from, to), lap })
+    if next < min(range.from, to) {
+      join(edit ranges, Range { from: next, to: min(range.from, to), lap })
     }
 
-    join(edit gaps, gap)
-    next = max(next, gap.to)
+    join(edit ranges, range)
+    next = max(next, range.to)
   }
 
-  if next < to { join(edit gaps, Gap { from: next, to, lap }) }
-  @gaps = gaps
+  if next < to { join(edit ranges, Range { from: next, to, lap }) }
+  @ranges = ranges
 }
 
-// Items that are withdrawn one after another share a gap, so that they're no slower to read past.
-fn join(edit gaps: List<Gap>, gap: Gap) {
-  proved require are_in_order(gaps) and (gaps.last()?.to else 0) <= gap.from
-  claim are_in_order(gaps) and gaps.last()?.to == gap.to
+// Items that are withdrawn one after another share a range, so that they're no slower to read past.
+fn join(edit ranges: List<Range>, range: Range) {
+  proved require are_in_order(ranges) and (ranges.last()?.to else 0) <= range.from
+  claim are_in_order(ranges) and ranges.last()?.to == range.to
   claim every lap: Int {
     every index: Int {
-      skips_in(gaps, lap, index) == (skips_in(old gaps, lap, index) or gap.skips(lap, index))
+      skips_in(ranges, lap, index) == (skips_in(old ranges, lap, index) or range.skips(lap, index))
     }
   }
 
-  if gaps.last() is some(last) and last.to == gap.from and last.lap == gap.lap {
-    gaps[gaps.size - 1] = Gap { ..gap, from: last.from }
+  if ranges.last() is some(last) and last.to == range.from and last.lap == range.lap {
+    ranges[ranges.size - 1] = Range { ..range, from: last.from }
   } else {
-    gaps.push(gap)
+    ranges.push(range)
   }
 }

@@ -25,8 +25,8 @@ test "each item is skipped from the lap that it was first withdrawn in" (
   }
 }
 
-test "items that are withdrawn one after another share a gap" {
+test "items that are withdrawn one after another share a range" {
   var withdrawals = Withdrawals.new()
   for index in [5, 6, 4, 8, 7] { withdrawals.add(index, index + 1, 0) }
-  expect withdrawals.gaps == [Gap { from: 4, to: 9, lap: 0 }]
+  expect withdrawals.ranges == [Range { from: 4, to: 9, lap: 0 }]
 }

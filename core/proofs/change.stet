@@ -1,14 +1,14 @@
 // Shows that no change to a list alters its earlier turns.
 
-part of source
+part of playlist
 
 // Whether this is what a list has become by a change after `shown` turns.
-pub spec fn Source.goes_on_from(self, before: Source, shown: Int) -> Bool {
+pub spec fn Playlist.goes_on_from(self, before: Playlist, shown: Int) -> Bool {
   @changed_after == shown <= @item_turns() and @keeps_turns_of(before, shown)
 }
 
 // Whether each showing that was due on the first `shown` turns still is.
-pub spec fn Source.keeps_turns_of(self, before: Source, shown: Int) -> Bool {
+pub spec fn Playlist.keeps_turns_of(self, before: Playlist, shown: Int) -> Bool {
   every index in 0..before.size() {
     every occurrence in 0..=Size.largest() {
       if before.has(index, occurrence) and before.turn_for(index, occurrence) < shown {
@@ -20,7 +20,7 @@ pub spec fn Source.keeps_turns_of(self, before: Source, shown: Int) -> Bool {
 }
 
 // Whether the first `shown` turns end in a lap, just before the item `next`.
-spec fn Source.stands_at(self, lap: Int, next: Int, shown: Int) -> Bool {
+spec fn Playlist.stands_at(self, lap: Int, next: Int, shown: Int) -> Bool {
   @changed_after <= shown
     and ends_in(@laps, lap, shown)
     and if shown == 0 {
@@ -57,7 +57,7 @@ spec fn keeps_shortcuts(before: Skips, after: Skips, lap: Int, next: Int) -> Boo
   }) and every index in 0..next { after.passes(lap, index) == before.passes(lap, index) }
 }
 
-proof fn Source.has_settled_by(self, lap: Int, next: Int, shown: Int) {
+proof fn Playlist.has_settled_by(self, lap: Int, next: Int, shown: Int) {
   require @stands_at(lap, next, shown)
   claim lap >= @changed_in and @laps.size_in(lap) == @size() and @turn_in(lap, next) == shown
   claim 0 <= next <= @size() and @laps.start(0) == 0
@@ -73,7 +73,7 @@ proof fn Source.has_settled_by(self, lap: Int, next: Int, shown: Int) {
 }
 
 proof fn stays_settled(
-  before: Source,
+  before: Playlist,
   laps: Laps,
   skips: Skips,
   lap: Int,
@@ -140,7 +140,7 @@ proof fn stays_settled(
   }
 }
 
-proof fn change_keeps_turns(before: Source, after: Source, next: Int, from: Int, to: Int) {
+proof fn change_keeps_turns(before: Playlist, after: Playlist, next: Int, from: Int, to: Int) {
   spec lap = after.changed_in
   spec shown = after.changed_after
 
@@ -174,7 +174,7 @@ proof fn change_keeps_turns(before: Source, after: Source, next: Int, from: Int,
   }
 }
 
-proof fn growing_adds_turns(before: Source, after: Source) {
+proof fn growing_adds_turns(before: Playlist, after: Playlist) {
   spec shown = after.changed_after
 
   require after.goes_on_from(before, shown), before.changed_after <= shown <= before.item_turns()
@@ -193,7 +193,7 @@ proof fn growing_adds_turns(before: Source, after: Source) {
 }
 
 // The first `shown` turns are as they were, so they don't have an item that was still to come.
-proof fn leaves_unseen(before: Source, after: Source, count: Int) {
+proof fn leaves_unseen(before: Playlist, after: Playlist, count: Int) {
   spec shown = after.changed_after
 
   require after.goes_on_from(before, shown), shown <= before.item_turns()

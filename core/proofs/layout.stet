@@ -97,18 +97,18 @@ pub proof fn Layout.shows_every_item(self, origin: Origin) {
   prove @shows(@history.place(origin.source, turn), origin)
 }
 
-spec fn supplies_match(history: History, sources: [Source]) -> Bool {
+spec fn supplies_match(history: History, sources: [Playlist]) -> Bool {
   history.source_count() == sources.size
     and every at, source in sources { history.supply(at) == source.supply() }
 }
 
 // Whether a source has a turn that it can't fill, at which the feed has to end.
-spec fn has_end_marker(source: Source) -> Bool {
+spec fn has_end_marker(source: Playlist) -> Bool {
   source.when_exhausted is :ends_feed and source.item_turns() < Size.largest()
 }
 
 // Whether this is the first position that the feed can't have.
-spec fn is_end(history: History, sources: [Source], end: Int) -> Bool {
+spec fn is_end(history: History, sources: [Playlist], end: Int) -> Bool {
   limit = min(history.limit(), Size.largest())
   end <= limit
     and (every at, source in sources {

@@ -6,14 +6,14 @@ part of pin
 pub spec fn Pin.own_place(self, number: Int) -> Int {
   opaque
 
-  number + min(@lead + number * @gap, @inner_size)
+  number + min(@lead + number * @between, @inner_size)
 }
 
 // What position_of_inner returns.
 pub spec fn Pin.inner_place(self, inner: Int) -> Int {
   opaque
 
-  inner + min((inner + @gap - @lead) / @gap, @supply)
+  inner + min((inner + @between - @lead) / @between, @supply)
 }
 
 // What count_before returns.
@@ -24,7 +24,7 @@ pub spec fn Pin.own_before(self, position: Int) -> Int {
     0 <= result <= @supply and 0 <= position - result <= @inner_size
   }
 
-  max(min((position + @gap - @lead) / (@gap + 1), @supply), position - @inner_size)
+  max(min((position + @between - @lead) / (@between + 1), @supply), position - @inner_size)
 }
 
 pub proof fn Pin.counts_own(self, number: Int, position: Int) {
@@ -69,15 +69,17 @@ pub proof fn Pin.fills(self, position: Int) {
 // If `counted` places came before the pin's first, it takes each that makes a multiple of its
 // period, and each that the inner side can't fill.
 pub proof fn Pin.keeps_period(self, counted: Int, position: Int) {
-  require counted >= 0, @lead == @gap - counted % (@gap + 1), 0 <= position <= @inner_size + @supply
+  require counted >= 0,
+    @lead == @between - counted % (@between + 1),
+    0 <= position <= @inner_size + @supply
 
   spec pinned = @own_before(position)
-  spec is_due = (counted + position + 1) % (@gap + 1) == 0 or position - pinned == @inner_size
+  spec is_due = (counted + position + 1) % (@between + 1) == 0 or position - pinned == @inner_size
   claim if position < @inner_size + @supply {
     @own_before(position + 1) == pinned + if pinned < @supply and is_due { 1 } else { 0 }
   }
 
-  period = @gap + 1
+  period = @between + 1
   steps_at_multiples(counted, position, period)
 }
 
@@ -90,10 +92,10 @@ proof fn steps_at_multiples(counted: Int, position: Int, period: Int) {
 
 pub proof fn Pin.own_is_not_late(self, number: Int, turns: Int) {
   require 0 <= number < turns
-  claim @own_place(number) < turns * (@gap + 1)
+  claim @own_place(number) < turns * (@between + 1)
 }
 
 pub proof fn Pin.inner_is_not_late(self, inner: Int, reach: Int) {
   require 0 <= inner < reach
-  claim @inner_place(inner) < reach + reach / @gap + 1
+  claim @inner_place(inner) < reach + reach / @between + 1
 }

@@ -95,9 +95,9 @@ spec fn are_laid(pins: [Pin], wanted: [Every], start: Int, shown: [Size]) -> Boo
   pin.source == last.source
     and pin.source < shown.size
     and not is_pinned(earlier, pin.source)
-    and pin.gap + 1 == last.period
+    and pin.between + 1 == last.period
     and start >= 0
-    and pin.lead == pin.gap - start % last.period
+    and pin.lead == pin.between - start % last.period
     and are_laid(pins[..pins.size - 1], earlier, start - shown[pin.source], shown)
 }
 

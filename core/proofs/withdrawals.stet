@@ -1,4 +1,4 @@
-// Shows that the gaps count the items that each lap shows.
+// Shows that the ranges count the items that each lap shows.
 
 part of withdrawals
 
@@ -6,14 +6,14 @@ part of withdrawals
 pub spec fn Withdrawals.skips(self, lap: Int, index: Int) -> Bool {
   opaque
 
-  skips_in(@gaps, lap, index)
+  skips_in(@ranges, lap, index)
 }
 
 // Counts the items before an index that a lap doesn't skip.
 pub spec fn Withdrawals.kept(self, lap: Int, index: Int) -> Int {
   opaque
 
-  index - skipped_before(@gaps, lap, index)
+  index - skipped_before(@ranges, lap, index)
 }
 
 // Whether a range has since been skipped from a lap on, apart from what was already withdrawn.
@@ -47,25 +47,25 @@ pub proof fn Withdrawals.counts_range(self, lap: Int, from: Int, to: Int) {
   if from < to { @counts_range(lap, from, to - 1) }
 }
 
-spec fn Gap.skips(self, lap: Int, index: Int) -> Bool { @from <= index < @to and @lap <= lap }
+spec fn Range.skips(self, lap: Int, index: Int) -> Bool { @from <= index < @to and @lap <= lap }
 
-spec fn skips_in(gaps: [Gap], lap: Int, index: Int) -> Bool {
-  any gap in gaps { gap.skips(lap, index) }
+spec fn skips_in(ranges: [Range], lap: Int, index: Int) -> Bool {
+  any range in ranges { range.skips(lap, index) }
 }
 
-// Whether an item is skipped once a new gap has been given the items that were in none.
-spec fn skips_with(gaps: [Gap], new: Gap, lap: Int, index: Int) -> Bool {
-  skips_in(gaps, lap, index) or (new.skips(lap, index) and not skips_in(gaps, last_lap, index))
+// Whether an item is skipped once a new range has been given the items that were in none.
+spec fn skips_with(ranges: [Range], new: Range, lap: Int, index: Int) -> Bool {
+  skips_in(ranges, lap, index) or (new.skips(lap, index) and not skips_in(ranges, last_lap, index))
 }
 
-spec fn skipped_before(gaps: [Gap], lap: Int, index: Int) -> Int {
-  gap = gaps.last() else return 0
-  own = if gap.lap <= lap { max(min(gap.to, index) - gap.from, 0) } else { 0 }
-  skipped_before(gaps[..gaps.size - 1], lap, index) + own
+spec fn skipped_before(ranges: [Range], lap: Int, index: Int) -> Int {
+  range = ranges.last() else return 0
+  own = if range.lap <= lap { max(min(range.to, index) - range.from, 0) } else { 0 }
+  skipped_before(ranges[..ranges.size - 1], lap, index) + own
 }
 
-spec fn are_in_order(gaps: [Gap]) -> Bool {
-  every j in 0..gaps.size {
-    every i in 0..j { gaps[i].to <= gaps[j].from }
+spec fn are_in_order(ranges: [Range]) -> Bool {
+  every j in 0..ranges.size {
+    every i in 0..j { ranges[i].to <= ranges[j].from }
   }
 }

@@ -1,9 +1,10 @@
-// Shows that each turn of a source is for one showing, and that only withdrawn items are skipped.
+// Shows that each turn of a playlist is for one showing. It skips only items that are withdrawn, or
+// that have already appeared, on its way to a new one once it has stopped repeating.
 
-part of source
+part of playlist
 
 // Whether the list has an item at this index, and may show it this many times over.
-pub spec fn Source.has(self, index: Int, occurrence: Int) -> Bool {
+pub spec fn Playlist.has(self, index: Int, occurrence: Int) -> Bool {
   0 <= index < @size()
     and occurrence >= 0
     and (@lap_of(index, occurrence) <= @changed_in or @when_exhausted is :repeats)
@@ -11,14 +12,14 @@ pub spec fn Source.has(self, index: Int, occurrence: Int) -> Bool {
 }
 
 // The turn on which a showing is due.
-pub spec fn Source.turn_for(self, index: Int, occurrence: Int) -> Int {
+pub spec fn Playlist.turn_for(self, index: Int, occurrence: Int) -> Int {
   opaque
 
   @turn_in(@lap_of(index, occurrence), index)
 }
 
 // Counts the first `count` items that aren't withdrawn, and aren't on the first `shown` turns.
-pub spec fn Source.unseen_after(self, shown: Int, count: Int) -> Int {
+pub spec fn Playlist.unseen_after(self, shown: Int, count: Int) -> Int {
   decreases count
 
   if not 0 < count <= @size() { return 0 }
@@ -27,29 +28,29 @@ pub spec fn Source.unseen_after(self, shown: Int, count: Int) -> Int {
 }
 
 // Counts the items from an index on that aren't withdrawn.
-pub spec fn Source.kept_from(self, index: Int) -> Int {
+pub spec fn Playlist.kept_from(self, index: Int) -> Int {
   @skips.kept(last_lap, @size()) - @skips.kept(last_lap, index)
 }
 
 // Whether it starts again whenever it runs out.
-pub spec fn Source.repeats_items(self) -> Bool {
+pub spec fn Playlist.repeats_items(self) -> Bool {
   @when_exhausted is :repeats and @withdrawn_count() < @size()
 }
 
 // Whether all the items from `from` up to `to` are withdrawn.
-pub spec fn Source.has_withdrawn(self, from: Int, to: Int) -> Bool {
+pub spec fn Playlist.has_withdrawn(self, from: Int, to: Int) -> Bool {
   every index in from..to { @skips.withdrawals.skips(last_lap, index) }
 }
 
-spec fn Source.lap_of(self, index: Int, occurrence: Int) -> Int {
+spec fn Playlist.lap_of(self, index: Int, occurrence: Int) -> Int {
   @skips.lap_of_visit(@laps.debut(index) + occurrence, index)
 }
 
-spec fn Source.is_in_lap(self, lap: Int, index: Int) -> Bool {
+spec fn Playlist.is_in_lap(self, lap: Int, index: Int) -> Bool {
   lap >= 0 and 0 <= index < @laps.size_in(lap) and not @skips.skips(lap, index)
 }
 
-spec fn Source.turn_in(self, lap: Int, index: Int) -> Int {
+spec fn Playlist.turn_in(self, lap: Int, index: Int) -> Int {
   @laps.start(lap) + @skips.kept(lap, index)
 }
 
@@ -107,19 +108,19 @@ spec fn is_out_by(laps: Laps, skips: Skips, lap: Int, shown: Int, index: Int) ->
       and (skips.withdrawals.skips(lap, index) or laps.start(lap) + skips.kept(lap, index) < shown))
 }
 
-proof fn Source.has_settled(self, index: Int) {
+proof fn Playlist.has_settled(self, index: Int) {
   require Int.min_value() <= index <= Int.max_value()
   claim ends_in(@laps, @changed_in, @changed_after) and @laps.steady_from() <= @changed_in + 1
   claim @laps.size_in(@changed_in) == @size()
   claim is_out_by(@laps, @skips, @changed_in, @changed_after, index)
 }
 
-proof fn Source.checks_shortcut(self, lap: Int) {
+proof fn Playlist.checks_shortcut(self, lap: Int) {
   claim has_sound_shortcut(@laps, @skips, lap, @changed_in)
 }
 
 // No shortcut passes an item until after the lap that it joined.
-proof fn Source.visits_from_debut(self, index: Int) {
+proof fn Playlist.visits_from_debut(self, index: Int) {
   require 0 <= index < @size()
   claim @skips.visits(@laps.debut(index), index) == @laps.debut(index)
   claim not @skips.passes(@laps.debut(index), index) and @laps.debut(index) <= @changed_in
@@ -131,7 +132,7 @@ proof fn Source.visits_from_debut(self, index: Int) {
   @skips.counts_laps(0, @laps.debut(index), index)
 }
 
-proof fn Source.finds_lap(self, index: Int, occurrence: Int) {
+proof fn Playlist.finds_lap(self, index: Int, occurrence: Int) {
   require 0 <= index < @size(), occurrence >= 0
 
   spec lap = @lap_of(index, occurrence)
@@ -146,7 +147,7 @@ proof fn Source.finds_lap(self, index: Int, occurrence: Int) {
   @skips.visits_once(@laps.debut(index), index)
 }
 
-proof fn Source.numbers_appearance(self, lap: Int, index: Int) {
+proof fn Playlist.numbers_appearance(self, lap: Int, index: Int) {
   require @is_in_lap(lap, index)
 
   spec occurrence = @skips.visits(lap, index) - @laps.debut(index)
@@ -157,7 +158,7 @@ proof fn Source.numbers_appearance(self, lap: Int, index: Int) {
 }
 
 // The laps after the last change have just the items that aren't withdrawn.
-proof fn Source.fills_lap(self, lap: Int) {
+proof fn Playlist.fills_lap(self, lap: Int) {
   require lap >= 0
   claim @laps.turns_in(lap) == @skips.kept(lap, @laps.size_in(lap))
   claim if lap >= @changed_in { @laps.size_in(lap) == @size() }
@@ -166,14 +167,14 @@ proof fn Source.fills_lap(self, lap: Int) {
   if lap > @changed_in { @skips_withdrawn(@changed_in + 1) }
 }
 
-proof fn Source.skips_withdrawn(self, lap: Int) {
+proof fn Playlist.skips_withdrawn(self, lap: Int) {
   require lap > @changed_in
   claim @skips.kept(lap, @size()) == @skips.kept(last_lap, @size())
 
   @skips.keeps_as(lap, @skips, last_lap, @size())
 }
 
-proof fn Source.has_turn_in(self, lap: Int, index: Int) {
+proof fn Playlist.has_turn_in(self, lap: Int, index: Int) {
   require @is_in_lap(lap, index)
   claim 0 <= @laps.start(lap) <= @turn_in(lap, index) < @laps.start(lap) + @laps.turns_in(lap)
   claim @skips.kept(lap, index) <= index
@@ -183,7 +184,7 @@ proof fn Source.has_turn_in(self, lap: Int, index: Int) {
   @skips.counts_range(lap, index, @laps.size_in(lap))
 }
 
-proof fn Source.comes_before(self, lap: Int, i: Int, later: Int, j: Int) {
+proof fn Playlist.comes_before(self, lap: Int, i: Int, later: Int, j: Int) {
   require @is_in_lap(lap, i), @is_in_lap(later, j), lap < later or (lap == later and i < j)
   claim @turn_in(lap, i) < @turn_in(later, j)
 
@@ -192,7 +193,7 @@ proof fn Source.comes_before(self, lap: Int, i: Int, later: Int, j: Int) {
   if lap < later { @laps.are_apart(lap, later) } else { @skips.counts_range(lap, i, j) }
 }
 
-pub proof fn Source.counts_withdrawn(self, index: Int) {
+pub proof fn Playlist.counts_withdrawn(self, index: Int) {
   require 0 <= index <= @size()
   claim @kept_from(0) == @size() - @withdrawn_count()
   claim 0 <= @kept_from(index) <= @kept_from(0)
@@ -207,7 +208,7 @@ pub proof fn Source.counts_withdrawn(self, index: Int) {
 }
 
 // Only a withdrawn item stops appearing, and it has no turn after the last change.
-pub proof fn Source.has_item_for(self, index: Int, occurrence: Int) {
+pub proof fn Playlist.has_item_for(self, index: Int, occurrence: Int) {
   require 0 <= index < @size(), occurrence >= 0
   claim if occurrence == 0 and not @is_withdrawn(index) { @has(index, occurrence) }
   claim if @has(index, occurrence) {
@@ -226,7 +227,7 @@ pub proof fn Source.has_item_for(self, index: Int, occurrence: Int) {
 }
 
 // No two showings share a turn, and the items first appear in the list's own order.
-pub proof fn Source.turns_are_apart(self, i: Int, m: Int, j: Int, n: Int) {
+pub proof fn Playlist.turns_are_apart(self, i: Int, m: Int, j: Int, n: Int) {
   require @has(i, m), @has(j, n)
   claim @turn_for(i, m) >= 0
   claim if @turn_for(i, m) == @turn_for(j, n) { i == j and m == n }
@@ -244,7 +245,7 @@ pub proof fn Source.turns_are_apart(self, i: Int, m: Int, j: Int, n: Int) {
 }
 
 // An item first appears no later than in the lap of the last change.
-pub proof fn Source.debuts_in_time(self, index: Int) {
+pub proof fn Playlist.debuts_in_time(self, index: Int) {
   require @has(index, 0)
   claim @turn_for(index, 0) < max(@changed_after, 1) + index
 
@@ -254,7 +255,7 @@ pub proof fn Source.debuts_in_time(self, index: Int) {
 }
 
 // A range of a lap that takes no turn has only withdrawn items, unless a shortcut is in it.
-proof fn Source.skips_only_withdrawn(self, lap: Int, from: Int, to: Int) {
+proof fn Playlist.skips_only_withdrawn(self, lap: Int, from: Int, to: Int) {
   require from <= to, @skips.kept(lap, from) == @skips.kept(lap, to)
   claim @has_withdrawn(from, to)
     or (@skips.shortcut_in(lap) is some(shortcut) and from < shortcut.to and shortcut.from < to)
@@ -263,7 +264,7 @@ proof fn Source.skips_only_withdrawn(self, lap: Int, from: Int, to: Int) {
 }
 
 // A lap starts with its first item that isn't withdrawn.
-proof fn Source.starts_lap(self, lap: Int, index: Int) {
+proof fn Playlist.starts_lap(self, lap: Int, index: Int) {
   require index >= 0, @skips.kept(lap, index) == 0
   claim @has_withdrawn(0, index)
 
@@ -274,7 +275,7 @@ proof fn Source.starts_lap(self, lap: Int, index: Int) {
 }
 
 // The first turn is for the first item that isn't withdrawn.
-pub proof fn Source.starts_in_order(self, index: Int, occurrence: Int) {
+pub proof fn Playlist.starts_in_order(self, index: Int, occurrence: Int) {
   require @has(index, occurrence), @turn_for(index, occurrence) == 0
   claim @has_withdrawn(0, index)
 
@@ -284,7 +285,7 @@ pub proof fn Source.starts_in_order(self, index: Int, occurrence: Int) {
 
 // The turn after a showing is for the next item that isn't withdrawn, or else takes a shortcut to a
 // new one, or starts a new lap.
-pub proof fn Source.goes_on_in_order(self, i: Int, m: Int, j: Int, n: Int) {
+pub proof fn Playlist.goes_on_in_order(self, i: Int, m: Int, j: Int, n: Int) {
   require @has(i, m), @has(j, n), @turn_for(i, m) + 1 == @turn_for(j, n)
 
   spec is_settled = @turn_for(j, n) < @changed_after
@@ -312,7 +313,7 @@ pub proof fn Source.goes_on_in_order(self, i: Int, m: Int, j: Int, n: Int) {
   }
 }
 
-proof fn Source.goes_on_in_lap(self, lap: Int, i: Int, j: Int) {
+proof fn Playlist.goes_on_in_lap(self, lap: Int, i: Int, j: Int) {
   require @is_in_lap(lap, i), @is_in_lap(lap, j), i < j, @turn_in(lap, i) + 1 == @turn_in(lap, j)
   claim @has_withdrawn(i + 1, j)
     or (lap > 0
@@ -328,7 +329,7 @@ proof fn Source.goes_on_in_lap(self, lap: Int, i: Int, j: Int) {
 }
 
 // Since its last change, a list that repeats has no shortcut left to take.
-proof fn Source.ends_lap(self, lap: Int, index: Int) {
+proof fn Playlist.ends_lap(self, lap: Int, index: Int) {
   require @when_exhausted is :repeats, lap >= @changed_in, @is_in_lap(lap, index)
   require @skips.kept(lap, index + 1) == @laps.turns_in(lap)
   claim @has_withdrawn(index + 1, @size())
@@ -341,7 +342,7 @@ proof fn Source.ends_lap(self, lap: Int, index: Int) {
 }
 
 // If just `times` of an item's appearances are due before one of them, then that's its number.
-pub proof fn Source.is_next_appearance(self, index: Int, times: Int, occurrence: Int) {
+pub proof fn Playlist.is_next_appearance(self, index: Int, times: Int, occurrence: Int) {
   require @has(index, occurrence), times >= 0
   require times == 0
     or (@has(index, times - 1) and @turn_for(index, times - 1) < @turn_for(index, occurrence))
@@ -353,7 +354,7 @@ pub proof fn Source.is_next_appearance(self, index: Int, times: Int, occurrence:
 }
 
 // After its last change, a list that doesn't go on repeating shows only items that are new.
-pub proof fn Source.shows_only_new(self, index: Int, occurrence: Int) {
+pub proof fn Playlist.shows_only_new(self, index: Int, occurrence: Int) {
   require not @repeats_items(),
     @has(index, occurrence),
     @turn_for(index, occurrence) >= @changed_after
@@ -371,14 +372,14 @@ pub proof fn Source.shows_only_new(self, index: Int, occurrence: Int) {
 }
 
 // And it has a turn for each of those that isn't withdrawn.
-pub proof fn Source.counts_item_turns(self, shown: Int) {
+pub proof fn Playlist.counts_item_turns(self, shown: Int) {
   require not @repeats_items(), @changed_after <= shown <= @item_turns()
   claim @item_turns() == min(shown + @unseen_after(shown, @size()), Size.largest())
 
   @counts_unseen(shown, @size())
 }
 
-proof fn Source.counts_unseen(self, shown: Int, count: Int) {
+proof fn Playlist.counts_unseen(self, shown: Int, count: Int) {
   require not @repeats_items(), shown >= @changed_after, 0 <= count <= @size()
   claim @unseen_after(shown, count) == max(@turn_in(@changed_in, count) - shown, 0)
   decreases count
@@ -405,7 +406,7 @@ proof fn Source.counts_unseen(self, shown: Int, count: Int) {
   }
 }
 
-pub proof fn Source.keeps_all(self) {
+pub proof fn Playlist.keeps_all(self) {
   require @withdrawn_count() == 0
   claim every index in 0..@size() { not @is_withdrawn(index) }
 

@@ -1,6 +1,7 @@
-// One of a feed's lists, known by its size. It says which item each of its turns shows.
+// A playlist is one of a feed's lists, known by its size. It says which item each of the list's
+// turns shows.
 
-part proofs/source, proofs/change
+part proofs/playlist, proofs/change
 
 import ./laps { Laps }
 import ./skips { Skips }
@@ -18,7 +19,7 @@ pub type WhenExhausted =
 // One appearance of an item. `occurrence` counts its earlier ones.
 pub data Showing { index: Size, occurrence: Size }
 
-pub type Source {
+pub type Playlist {
   pub readonly when_exhausted: WhenExhausted,
   laps: Laps,
   skips: Skips,
@@ -34,23 +35,23 @@ pub type Source {
   claim @lap_end == min(@laps.start(@changed_in) + @laps.turns_in(@changed_in), Size.largest())
   claim @laps.steady_turns() <= @laps.size() and @laps.turns_in(0) <= @laps.size()
 
-pub fn Source.new(size: Size, when_exhausted: WhenExhausted) -> Source {
+pub fn Playlist.new(size: Size, when_exhausted: WhenExhausted) -> Playlist {
   claim result.size() == size and result.when_exhausted == when_exhausted
   claim result.changed_after == 0 and every index: Int { not result.is_withdrawn(index) }
 
-  Source { when_exhausted, laps: Laps.new(size), skips: Skips.new(), lap_end: size }
+  Playlist { when_exhausted, laps: Laps.new(size), skips: Skips.new(), lap_end: size }
 }
 
-pub fn Source.size(self) -> Size { @laps.size() }
+pub fn Playlist.size(self) -> Size { @laps.size() }
 
-pub fn Source.is_withdrawn(self, index: Int) -> Bool {
+pub fn Playlist.is_withdrawn(self, index: Int) -> Bool {
   @skips.withdrawals.is_skipped(last_lap, index)
 }
 
-pub fn Source.withdrawn_count(self) -> Size { @size() - @laps.steady_turns() }
+pub fn Playlist.withdrawn_count(self) -> Size { @size() - @laps.steady_turns() }
 
 // Whether any of the items from `from` up to `to` isn't withdrawn.
-pub fn Source.keeps_any(self, from: Size, to: Size) -> Bool {
+pub fn Playlist.keeps_any(self, from: Size, to: Size) -> Bool {
   proved require from <= to
   claim result == any index in from..to { not @is_withdrawn(index) }
 
@@ -59,25 +60,25 @@ pub fn Source.keeps_any(self, from: Size, to: Size) -> Bool {
 }
 
 // Whether it has an item to repeat from its first `shown` turns, whatever it does when it runs out.
-pub fn Source.could_repeat(self, shown: Size) -> Bool {
+pub fn Playlist.could_repeat(self, shown: Size) -> Bool {
   proof @skips.counts_range(last_lap, 0, Size.largest())
   first = Showing { index: @skips.kept_after(last_lap, 0), occurrence: 0 }
   @turn_of(first) is some(turn) and turn < shown
 }
 
 // Returns how many turns it has items for. Unless it repeats, those end with its lap.
-pub fn Source.item_turns(self) -> Size {
+pub fn Playlist.item_turns(self) -> Size {
   if @when_exhausted is :repeats and @laps.steady_turns() > 0 { Size.largest() } else { @lap_end }
 }
 
 // Returns how many turns it takes. One that ends the feed takes an extra one, which marks the end.
-pub fn Source.supply(self) -> Size {
+pub fn Playlist.supply(self) -> Size {
   if @when_exhausted is :ends_feed { min(@item_turns() + 1, Size.largest()) } else { @item_turns() }
 }
 
 // Adds items after `shown` turns. They join the lap that the last of those turns was in, so new
 // items come before the list starts again.
-pub fn Source.grow(edit self, count: Size, shown: Size) {
+pub fn Playlist.grow(edit self, count: Size, shown: Size) {
   require count <= Size.largest() - @size()
   proved require @changed_after <= shown <= @item_turns()
   claim @when_exhausted == old @when_exhausted
@@ -91,7 +92,7 @@ pub fn Source.grow(edit self, count: Size, shown: Size) {
 }
 
 // Withdraws the items from `from` up to `to`, after `shown` turns.
-pub fn Source.withdraw(edit self, from: Size, to: Size, shown: Size) {
+pub fn Playlist.withdraw(edit self, from: Size, to: Size, shown: Size) {
   proved require to <= @size() and @changed_after <= shown <= @item_turns()
   claim @when_exhausted == old @when_exhausted
   claim @size() == (old self).size() and @goes_on_from(old self, shown)
@@ -103,7 +104,7 @@ pub fn Source.withdraw(edit self, from: Size, to: Size, shown: Size) {
 }
 
 // Has the list do something else when it next runs out, after `shown` turns.
-pub fn Source.set_when_exhausted(edit self, when_exhausted: WhenExhausted, shown: Size) {
+pub fn Playlist.set_when_exhausted(edit self, when_exhausted: WhenExhausted, shown: Size) {
   proved require @changed_after <= shown <= @item_turns()
   claim @when_exhausted == when_exhausted
   claim @size() == (old self).size() and @goes_on_from(old self, shown)
@@ -112,7 +113,7 @@ pub fn Source.set_when_exhausted(edit self, when_exhausted: WhenExhausted, shown
   @change(@size(), when_exhausted, from: 0, to: 0, shown)
 }
 
-pub fn Source.showing_at(self, turn: Size) -> Showing {
+pub fn Playlist.showing_at(self, turn: Size) -> Showing {
   proved require turn < @item_turns()
   claim @has(result.index, result.occurrence) and @turn_for(result.index, result.occurrence) == turn
 
@@ -124,7 +125,7 @@ pub fn Source.showing_at(self, turn: Size) -> Showing {
 }
 
 // Returns the turn on which a showing is due, or none if there's no such showing.
-pub fn Source.turn_of(self, showing: Showing) -> Size? {
+pub fn Playlist.turn_of(self, showing: Showing) -> Size? {
   spec due = @turn_for(showing.index, showing.occurrence)
   claim (result is not none) == (@has(showing.index, showing.occurrence) and due < Size.largest())
   claim if result is some(number) { number == due and number < @item_turns() }
@@ -138,7 +139,7 @@ pub fn Source.turn_of(self, showing: Showing) -> Size? {
   if turn < @item_turns() { Size(turn) } else { none }
 }
 
-fn Source.lap_and_index(self, turn: Size) -> (Size, Size) {
+fn Playlist.lap_and_index(self, turn: Size) -> (Size, Size) {
   proved require turn < @item_turns()
   claim @is_in_lap(result.0, result.1) and @turn_in(result.0, result.1) == turn
   claim result.0 <= @laps.start(result.0) <= turn < @laps.start(result.0) + @laps.turns_in(result.0)
@@ -157,7 +158,7 @@ fn Source.lap_and_index(self, turn: Size) -> (Size, Size) {
 
 // Gives the list a size and a choice and withdraws a range, leaving its first `shown` turns as they
 // were.
-fn Source.change(
+fn Playlist.change(
   edit self,
   size: Size,
   when_exhausted: WhenExhausted,
