@@ -62,7 +62,7 @@ pub type Layout {
     and every at, count in @shown_before_round { count <= @history.shown_at_start(at) }
 
   // Only frozen turns came before a list's last change.
-  claim every at, source in @sources { source.changed_after <= @history.shown_at_start(at) }
+  claim every at, source in @sources { source.last_change.shown <= @history.shown_at_start(at) }
 
 pub fn Layout.new(extents: [Extent], pattern: Pattern) -> Layout fails Problem {
   claim succeeds

@@ -4,7 +4,7 @@ part of playlist
 
 // Whether this is what a list has become by a change after `shown` turns.
 pub spec fn Playlist.goes_on_from(self, before: Playlist, shown: Int) -> Bool {
-  @changed_after == shown <= @item_turns() and @keeps_turns_of(before, shown)
+  @last_change.shown == shown <= @item_turns() and @keeps_turns_of(before, shown)
 }
 
 // Whether each showing that was due on the first `shown` turns still is.
@@ -19,33 +19,28 @@ pub spec fn Playlist.keeps_turns_of(self, before: Playlist, shown: Int) -> Bool 
   }
 }
 
-// Whether the first `shown` turns end in a lap, just before the item `next`.
-spec fn Playlist.stands_at(self, lap: Int, next: Int, shown: Int) -> Bool {
-  @changed_after <= shown
-    and ends_in(@laps, lap, shown)
-    and if shown == 0 {
-      next == 0
+// Whether this is where the list has got to after the bookmark's turns.
+spec fn Playlist.stands_at(self, mark: Bookmark) -> Bool {
+  @last_change.shown <= mark.shown <= @item_turns()
+    and (mark.lap <= @last_change.lap or @when_exhausted is :repeats)
+    and ends_in(@laps, mark.lap, mark.shown)
+    and if mark.shown == 0 {
+      mark.next == 0
     } else {
-      @is_in_lap(lap, next - 1) and @turn_in(lap, next - 1) + 1 == shown
+      @is_in_lap(mark.lap, mark.next - 1) and @turn_in(mark.lap, mark.next - 1) + 1 == mark.shown
     }
 }
 
-// Whether a range has been withdrawn in a lap that had got as far as the item `next`.
-spec fn are_withdrawn_from(
-  before: Withdrawals,
-  after: Withdrawals,
-  lap: Int,
-  next: Int,
-  from: Int,
-  to: Int,
-) -> Bool {
-  every other: Int {
+// Whether any item that has been withdrawn since is skipped just from the bookmark on.
+spec fn withdraws_from(before: Playlist, after: Withdrawals, mark: Bookmark) -> Bool {
+  every lap: Int {
     every index: Int {
-      after.skips(other, index)
-        == (before.skips(other, index)
-          or (from <= index < to
-            and not before.skips(last_lap, index)
-            and (other > lap or (other == lap and index >= next))))
+      after.skips(lap, index)
+        == (before.skips.withdrawals.skips(lap, index)
+          or (0 <= index < before.size()
+            and after.skips(last_lap, index)
+            and not before.skips.withdrawals.skips(last_lap, index)
+            and (lap > mark.lap or (lap == mark.lap and index >= mark.next))))
     }
   }
 }
@@ -57,39 +52,49 @@ spec fn keeps_shortcuts(before: Skips, after: Skips, lap: Int, next: Int) -> Boo
   }) and every index in 0..next { after.passes(lap, index) == before.passes(lap, index) }
 }
 
-proof fn Playlist.has_settled_by(self, lap: Int, next: Int, shown: Int) {
-  require @stands_at(lap, next, shown)
-  claim lap >= @changed_in and @laps.size_in(lap) == @size() and @turn_in(lap, next) == shown
-  claim 0 <= next <= @size() and @laps.start(0) == 0
-  claim every later in lap + 1..last_lap { @skips.shortcut_in(later) is none }
-  claim if @skips.shortcut_in(lap) is some(shortcut) {
-    lap > 0
-      and shortcut.to == @laps.size_in(lap - 1)
-      and (next <= shortcut.from or shortcut.to < next)
-  }
+// Whether the list's earlier changes all took effect by the bookmark.
+spec fn Playlist.has_settled_by(self, mark: Bookmark) -> Bool {
+  Bookmark { shown, lap, next } = mark
+  lap >= @last_change.lap
+    and @laps.size_in(lap) == @size()
+    and @turn_in(lap, next) == shown
+    and next <= @size()
+    and @laps.start(0) == 0
+    and (every later in lap + 1..last_lap { @skips.shortcut_in(later) is none })
+    and if @skips.shortcut_in(lap) is some(shortcut) {
+      lap > 0
+        and shortcut.to == @laps.size_in(lap - 1)
+        and (next <= shortcut.from or shortcut.to < next)
+    }
+}
 
-  @skips.counts_item(lap, next - 1)
-  if lap < @changed_in { @laps.are_apart(lap, @changed_in) }
+proof fn Playlist.settles_by(self, mark: Bookmark) {
+  require @stands_at(mark)
+  claim @has_settled_by(mark)
+
+  @skips.counts_item(mark.lap, mark.next - 1)
+  if mark.lap < @last_change.lap { @laps.are_apart(mark.lap, @last_change.lap) }
 }
 
 proof fn stays_settled(
   before: Playlist,
   laps: Laps,
   skips: Skips,
-  lap: Int,
-  next: Int,
-  from: Int,
-  to: Int,
-  shown: Int,
   when_exhausted: WhenExhausted,
+  mark: Bookmark,
 ) {
+  spec shown = mark.shown
+  spec lap = mark.lap
+  spec next = mark.next
   spec first_new = if lap > 0 { laps.size_in(lap - 1) } else { 0 }
+  spec is_same_choice = when_exhausted == before.when_exhausted
+  spec has_same_shortcut = skips.shortcut_in(lap) == before.skips.shortcut_in(lap)
 
-  require before.stands_at(lap, next, shown), 0 <= from, to <= before.size() <= laps.size()
-  require are_withdrawn_from(before.skips.withdrawals, skips.withdrawals, lap, next, from, to)
+  require before.stands_at(mark), before.size() <= laps.size()
+  require withdraws_from(before, skips.withdrawals, mark)
   require keeps_shortcuts(before.skips, skips, lap, next)
-  require if next >= first_new {
-    skips.shortcut_in(lap) == before.skips.shortcut_in(lap)
+  require if next >= first_new or (is_same_choice and has_same_shortcut) {
+    has_same_shortcut
   } else if when_exhausted is :repeats {
     skips.shortcut_in(lap) is none
   } else {
@@ -105,7 +110,7 @@ proof fn stays_settled(
   claim shown <= laps.start(lap) + laps.turns_in(lap)
   claim laps.steady_turns() <= laps.size() and laps.turns_in(0) <= laps.size()
 
-  before.has_settled_by(lap, next, shown)
+  before.settles_by(mark)
   skips.keeps_as(lap, before.skips, lap, next)
   skips.counts_range(lap, next, laps.size())
   prove ends_in(laps, lap, shown)
@@ -123,10 +128,15 @@ proof fn stays_settled(
     if skips.shortcut_in(other) is some(shortcut) and (other != lap or next >= first_new) {
       skips.keeps_as(other, before.skips, other, shortcut.from)
     }
+
+    if other == lap and skips.shortcut_in(lap) is some(shortcut) and next <= shortcut.from {
+      skips.counts_range(lap, next, shortcut.from)
+    }
   }
 
   prove follows_choice(laps, skips, lap, shown, when_exhausted) by {
     skips.counts_range(lap, min(next, first_new), max(next, first_new))
+    if has_same_shortcut { skips.keeps_no_more_than(before.skips, lap, first_new) }
   }
 
   prove every index: Int { is_out_by(laps, skips, lap, shown, index) } by {
@@ -140,17 +150,19 @@ proof fn stays_settled(
   }
 }
 
-proof fn change_keeps_turns(before: Playlist, after: Playlist, next: Int, from: Int, to: Int) {
-  spec lap = after.changed_in
-  spec shown = after.changed_after
+proof fn change_keeps_turns(before: Playlist, after: Playlist, mark: Bookmark) {
+  spec shown = mark.shown
+  spec lap = mark.lap
+  spec next = mark.next
 
-  require before.stands_at(lap, next, shown), keeps_shortcuts(before.skips, after.skips, lap, next)
-  require are_withdrawn_from(before.skips.withdrawals, after.skips.withdrawals, lap, next, from, to)
+  require after.last_change.shown == shown, after.last_change.lap == lap
+  require before.stands_at(mark), keeps_shortcuts(before.skips, after.skips, lap, next)
+  require withdraws_from(before, after.skips.withdrawals, mark)
   require after.laps.keeps_laps_of(before.laps, lap), before.size() <= after.size()
 
   claim after.keeps_turns_of(before, shown)
 
-  before.has_settled_by(lap, next, shown)
+  before.settles_by(mark)
   prove every index in 0..before.size() {
     every occurrence in 0..=Size.largest() {
       if before.has(index, occurrence) and before.turn_for(index, occurrence) < shown {
@@ -175,9 +187,10 @@ proof fn change_keeps_turns(before: Playlist, after: Playlist, next: Int, from: 
 }
 
 proof fn growing_adds_turns(before: Playlist, after: Playlist) {
-  spec shown = after.changed_after
+  spec shown = after.last_change.shown
 
-  require after.goes_on_from(before, shown), before.changed_after <= shown <= before.item_turns()
+  require after.goes_on_from(before, shown),
+    before.last_change.shown <= shown <= before.item_turns()
   require after.when_exhausted == before.when_exhausted, after.size() >= before.size()
   require every index: Int { after.is_withdrawn(index) == before.is_withdrawn(index) }
 
@@ -194,7 +207,7 @@ proof fn growing_adds_turns(before: Playlist, after: Playlist) {
 
 // The first `shown` turns are as they were, so they don't have an item that was still to come.
 proof fn leaves_unseen(before: Playlist, after: Playlist, count: Int) {
-  spec shown = after.changed_after
+  spec shown = after.last_change.shown
 
   require after.goes_on_from(before, shown), shown <= before.item_turns()
   require 0 <= count <= after.size(), after.size() >= before.size()

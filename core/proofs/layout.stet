@@ -125,12 +125,12 @@ proof fn shown_items_exist(layout: Layout, shown: [Size]) {
   claim shown.size == layout.sources.size
   claim every at, source in layout.sources {
     layout.history.is_count_before(layout.frozen_size, at, shown[at])
-      and source.changed_after <= shown[at] <= source.item_turns()
+      and source.last_change.shown <= shown[at] <= source.item_turns()
   }
 
   prove every at, source in layout.sources {
     layout.history.is_count_before(layout.frozen_size, at, shown[at])
-      and source.changed_after <= shown[at] <= source.item_turns()
+      and source.last_change.shown <= shown[at] <= source.item_turns()
   } by {
     layout.history.counts_at_hand_over(layout.frozen_size, shown, at)
   }

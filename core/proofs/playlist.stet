@@ -7,7 +7,7 @@ part of playlist
 pub spec fn Playlist.has(self, index: Int, occurrence: Int) -> Bool {
   0 <= index < @size()
     and occurrence >= 0
-    and (@lap_of(index, occurrence) <= @changed_in or @when_exhausted is :repeats)
+    and (@lap_of(index, occurrence) <= @last_change.lap or @when_exhausted is :repeats)
     and not @skips.withdrawals.skips(@lap_of(index, occurrence), index)
 }
 
@@ -110,20 +110,21 @@ spec fn is_out_by(laps: Laps, skips: Skips, lap: Int, shown: Int, index: Int) ->
 
 proof fn Playlist.has_settled(self, index: Int) {
   require Int.min_value() <= index <= Int.max_value()
-  claim ends_in(@laps, @changed_in, @changed_after) and @laps.steady_from() <= @changed_in + 1
-  claim @laps.size_in(@changed_in) == @size()
-  claim is_out_by(@laps, @skips, @changed_in, @changed_after, index)
+  claim ends_in(@laps, @last_change.lap, @last_change.shown)
+    and @laps.steady_from() <= @last_change.lap + 1
+  claim @laps.size_in(@last_change.lap) == @size()
+  claim is_out_by(@laps, @skips, @last_change.lap, @last_change.shown, index)
 }
 
 proof fn Playlist.checks_shortcut(self, lap: Int) {
-  claim has_sound_shortcut(@laps, @skips, lap, @changed_in)
+  claim has_sound_shortcut(@laps, @skips, lap, @last_change.lap)
 }
 
 // No shortcut passes an item until after the lap that it joined.
 proof fn Playlist.visits_from_debut(self, index: Int) {
   require 0 <= index < @size()
   claim @skips.visits(@laps.debut(index), index) == @laps.debut(index)
-  claim not @skips.passes(@laps.debut(index), index) and @laps.debut(index) <= @changed_in
+  claim not @skips.passes(@laps.debut(index), index) and @laps.debut(index) <= @last_change.lap
 
   prove every lap in 0..=@laps.debut(index) { not @skips.passes(lap, index) } by {
     @checks_shortcut(lap)
@@ -139,7 +140,8 @@ proof fn Playlist.finds_lap(self, index: Int, occurrence: Int) {
   claim lap >= @laps.debut(index) + occurrence and (occurrence > 0 or lap == @laps.debut(index))
   claim @skips.visits(lap, index) == @laps.debut(index) + occurrence
     and not @skips.passes(lap, index)
-  claim @laps.debut(index) <= @changed_in and @turn_for(index, occurrence) == @turn_in(lap, index)
+  claim @laps.debut(index) <= @last_change.lap
+    and @turn_for(index, occurrence) == @turn_in(lap, index)
   claim if @has(index, occurrence) { @is_in_lap(lap, index) }
 
   @visits_from_debut(index)
@@ -161,14 +163,14 @@ proof fn Playlist.numbers_appearance(self, lap: Int, index: Int) {
 proof fn Playlist.fills_lap(self, lap: Int) {
   require lap >= 0
   claim @laps.turns_in(lap) == @skips.kept(lap, @laps.size_in(lap))
-  claim if lap >= @changed_in { @laps.size_in(lap) == @size() }
-  claim if lap > @changed_in { @laps.turns_in(lap) == @laps.steady_turns() == @kept_from(0) }
+  claim if lap >= @last_change.lap { @laps.size_in(lap) == @size() }
+  claim if lap > @last_change.lap { @laps.turns_in(lap) == @laps.steady_turns() == @kept_from(0) }
 
-  if lap > @changed_in { @skips_withdrawn(@changed_in + 1) }
+  if lap > @last_change.lap { @skips_withdrawn(@last_change.lap + 1) }
 }
 
 proof fn Playlist.skips_withdrawn(self, lap: Int) {
-  require lap > @changed_in
+  require lap > @last_change.lap
   claim @skips.kept(lap, @size()) == @skips.kept(last_lap, @size())
 
   @skips.keeps_as(lap, @skips, last_lap, @size())
@@ -201,7 +203,7 @@ pub proof fn Playlist.counts_withdrawn(self, index: Int) {
   claim index == @size()
     or @kept_from(index) == @kept_from(index + 1) + if @is_withdrawn(index) { 0 } else { 1 }
 
-  @fills_lap(@changed_in + 1)
+  @fills_lap(@last_change.lap + 1)
   @skips.counts_item(last_lap, index)
   @skips.counts_range(last_lap, 0, index)
   @skips.counts_range(last_lap, index, @size())
@@ -214,7 +216,7 @@ pub proof fn Playlist.has_item_for(self, index: Int, occurrence: Int) {
   claim if @has(index, occurrence) {
     0 <= @turn_for(index, occurrence)
       and (@turn_for(index, occurrence) < @item_turns() or @item_turns() == Size.largest())
-      and (@turn_for(index, occurrence) < @changed_after or not @is_withdrawn(index))
+      and (@turn_for(index, occurrence) < @last_change.shown or not @is_withdrawn(index))
   }
 
   lap = @lap_of(index, occurrence)
@@ -222,7 +224,7 @@ pub proof fn Playlist.has_item_for(self, index: Int, occurrence: Int) {
   @has_settled(index)
   if @has(index, occurrence) {
     @has_turn_in(lap, index)
-    if lap <= @changed_in { @laps.are_apart(lap, @changed_in) }
+    if lap <= @last_change.lap { @laps.are_apart(lap, @last_change.lap) }
   }
 }
 
@@ -247,11 +249,11 @@ pub proof fn Playlist.turns_are_apart(self, i: Int, m: Int, j: Int, n: Int) {
 // An item first appears no later than in the lap of the last change.
 pub proof fn Playlist.debuts_in_time(self, index: Int) {
   require @has(index, 0)
-  claim @turn_for(index, 0) < max(@changed_after, 1) + index
+  claim @turn_for(index, 0) < max(@last_change.shown, 1) + index
 
   @finds_lap(index, 0)
   @has_turn_in(@laps.debut(index), index)
-  @laps.are_apart(@laps.debut(index), @changed_in)
+  @laps.are_apart(@laps.debut(index), @last_change.lap)
 }
 
 // A range of a lap that takes no turn has only withdrawn items, unless a shortcut is in it.
@@ -288,7 +290,7 @@ pub proof fn Playlist.starts_in_order(self, index: Int, occurrence: Int) {
 pub proof fn Playlist.goes_on_in_order(self, i: Int, m: Int, j: Int, n: Int) {
   require @has(i, m), @has(j, n), @turn_for(i, m) + 1 == @turn_for(j, n)
 
-  spec is_settled = @turn_for(j, n) < @changed_after
+  spec is_settled = @turn_for(j, n) < @last_change.shown
   claim (i < j and @has_withdrawn(i + 1, j))
     or (i < j and n == 0 and (is_settled or @when_exhausted is not :repeats))
     or (n > 0
@@ -308,8 +310,8 @@ pub proof fn Playlist.goes_on_in_order(self, i: Int, m: Int, j: Int, n: Int) {
   } else {
     @laps.are_apart(first, second)
     @starts_lap(second, j)
-    if first < @changed_in { @laps.are_apart(first, @changed_in) }
-    if first >= @changed_in { @ends_lap(first, i) }
+    if first < @last_change.lap { @laps.are_apart(first, @last_change.lap) }
+    if first >= @last_change.lap { @ends_lap(first, i) }
   }
 }
 
@@ -318,11 +320,11 @@ proof fn Playlist.goes_on_in_lap(self, lap: Int, i: Int, j: Int) {
   claim @has_withdrawn(i + 1, j)
     or (lap > 0
       and j >= @laps.size_in(lap - 1)
-      and (@turn_in(lap, j) < @changed_after or @when_exhausted is not :repeats))
+      and (@turn_in(lap, j) < @last_change.shown or @when_exhausted is not :repeats))
 
   @skips_only_withdrawn(lap, i + 1, j)
   @has_turn_in(lap, j)
-  if lap < @changed_in { @laps.are_apart(lap, @changed_in) }
+  if lap < @last_change.lap { @laps.are_apart(lap, @last_change.lap) }
   if @skips.shortcut_in(lap) is some(shortcut) and i < shortcut.to {
     @skips.counts_range(lap, i + 1, shortcut.to)
   }
@@ -330,7 +332,7 @@ proof fn Playlist.goes_on_in_lap(self, lap: Int, i: Int, j: Int) {
 
 // Since its last change, a list that repeats has no shortcut left to take.
 proof fn Playlist.ends_lap(self, lap: Int, index: Int) {
-  require @when_exhausted is :repeats, lap >= @changed_in, @is_in_lap(lap, index)
+  require @when_exhausted is :repeats, lap >= @last_change.lap, @is_in_lap(lap, index)
   require @skips.kept(lap, index + 1) == @laps.turns_in(lap)
   claim @has_withdrawn(index + 1, @size())
 
@@ -357,15 +359,15 @@ pub proof fn Playlist.is_next_appearance(self, index: Int, times: Int, occurrenc
 pub proof fn Playlist.shows_only_new(self, index: Int, occurrence: Int) {
   require not @repeats_items(),
     @has(index, occurrence),
-    @turn_for(index, occurrence) >= @changed_after
+    @turn_for(index, occurrence) >= @last_change.shown
   claim occurrence == 0
 
   lap = @lap_of(index, occurrence)
   @finds_lap(index, occurrence)
   @has_turn_in(lap, index)
   @counts_withdrawn(0)
-  if lap < @changed_in { @laps.are_apart(lap, @changed_in) }
-  if lap == @changed_in and lap > 0 and index < @laps.size_in(lap - 1) {
+  if lap < @last_change.lap { @laps.are_apart(lap, @last_change.lap) }
+  if lap == @last_change.lap and lap > 0 and index < @laps.size_in(lap - 1) {
     @skips.counts_item(lap, index)
     @skips.counts_range(lap, index + 1, @laps.size_in(lap - 1))
   }
@@ -373,18 +375,18 @@ pub proof fn Playlist.shows_only_new(self, index: Int, occurrence: Int) {
 
 // And it has a turn for each of those that isn't withdrawn.
 pub proof fn Playlist.counts_item_turns(self, shown: Int) {
-  require not @repeats_items(), @changed_after <= shown <= @item_turns()
+  require not @repeats_items(), @last_change.shown <= shown <= @item_turns()
   claim @item_turns() == min(shown + @unseen_after(shown, @size()), Size.largest())
 
   @counts_unseen(shown, @size())
 }
 
 proof fn Playlist.counts_unseen(self, shown: Int, count: Int) {
-  require not @repeats_items(), shown >= @changed_after, 0 <= count <= @size()
-  claim @unseen_after(shown, count) == max(@turn_in(@changed_in, count) - shown, 0)
+  require not @repeats_items(), shown >= @last_change.shown, 0 <= count <= @size()
+  claim @unseen_after(shown, count) == max(@turn_in(@last_change.lap, count) - shown, 0)
   decreases count
 
-  lap = @changed_in
+  lap = @last_change.lap
   index = count - 1
   @skips.counts_item(lap, index)
   @has_settled(index)

@@ -75,6 +75,16 @@ pub proof fn Skips.keeps_as(self, lap: Int, other: Skips, other_lap: Int, to: In
   if to > 0 { @keeps_as(lap, other, other_lap, to - 1) }
 }
 
+pub proof fn Skips.keeps_no_more_than(self, other: Skips, lap: Int, to: Int) {
+  require to >= 0, every index in 0..to { @skips(lap, index) or not other.skips(lap, index) }
+  claim @kept(lap, to) <= other.kept(lap, to)
+  decreases to
+
+  @counts_item(lap, to - 1)
+  other.counts_item(lap, to - 1)
+  if to > 0 { @keeps_no_more_than(other, lap, to - 1) }
+}
+
 // Each lap that doesn't pass an item adds one to its visits.
 pub proof fn Skips.counts_lap(self, lap: Int, index: Int) {
   claim @visits(0, index) == 0
