@@ -16,6 +16,7 @@ import ./merge { Lane, Merge, Turn }
 import ./pattern { Every, Pattern, Schedule, Standing, is_pinned, wait_in, whose_turn_under }
 import ./plan { Plan }
 import ./playlist { Playlist, Showing, WhenExhausted }
+import ./presence { Presence }
 import ./problem { Problem }
 import ./rules/slot { Slot, round_start }
 import ./timetable { instant_is_brief, instant_of }
@@ -39,12 +40,7 @@ pub type Layout {
   history: History,
   end: Size,
   frozen_size: Size,
-  // How many turns each list had taken when the cycle or ratio was set. One with a greater supply
-  // has had something to show since.
-  shown_before_round: List<Size>,
-  // Whether a withdrawal has found the list still without a turn since then, but with a frozen item
-  // that it could repeat.
-  could_repeat: List<Bool>,
+  presences: List<Presence>,
   // Only the proofs need these: the pattern that was given last, the one that began its round, and
   // where that round stood when the latest plan began.
   pattern: ProofOnly<Pattern>,
@@ -58,8 +54,8 @@ pub type Layout {
     @history.turns_in_round(at) == timetable.turns
   }
 
-  claim @shown_before_round.size == @could_repeat.size == @sources.size
-    and every at, count in @shown_before_round { count <= @history.shown_at_start(at) }
+  claim @presences.size == @sources.size
+    and every at, presence in @presences { presence.shown_before <= @history.shown_at_start(at) }
 
   // Only frozen turns came before a list's last change.
   claim every at, source in @sources { source.last_change.shown <= @history.shown_at_start(at) }
@@ -94,8 +90,7 @@ pub fn Layout.new(extents: [Extent], pattern: Pattern) -> Layout fails Problem {
     schedule,
     history,
     frozen_size: 0,
-    shown_before_round: zeros,
-    could_repeat: List.filled(zeros.size, false),
+    presences: List.filled(sources.size, Presence { shown_before: 0 }),
     pattern: proof_only(pattern),
     round: proof_only(pattern),
     resumed_after: proof_only(round_start()),
@@ -250,13 +245,7 @@ pub fn Layout.withdraw(edit self, source: Int, index: Int, count: Int) fails Pro
   proof shown_items_exist(self, shown)
   proof @shown_adds_up(shown)
   proof @hands_over_round(missed)
-
-  // A list that has had no turn in this cycle or ratio may be losing all that it had to repeat, and
-  // only items that were never frozen count as if they had never been there.
-  if shown[source] == @shown_before_round[source] and @sources[source].could_repeat(shown[source]) {
-    @could_repeat[source] = true
-  }
-
+  @presences[source].before_withdrawal(@sources[source], shown[source])
   @sources[source].withdraw(index, index + count, shown[source])
   @history.hand_over(@frozen_size, shown, plan_for(@schedule, @sources, shown, missed))
   @end = end_of(@history, @sources)
@@ -333,8 +322,7 @@ pub fn Layout.set_pattern(edit self, pattern: Pattern) fails Problem {
       schedule.set_waits(carry_over(@progress()), proof_only(pattern))
     }
 
-    @shown_before_round = shown
-    @could_repeat = List.filled(shown.size, false)
+    @presences = shown.map(count => Presence { shown_before: count })
   }
 
   @history.hand_over(@frozen_size, shown, plan_for(schedule, @sources, shown, missed))
@@ -365,8 +353,7 @@ fn Layout.progress(self) -> List<Progress> {
     share: @schedule.timetables[source].turns,
     first_wait: @schedule.timetables[source].first_wait() else new_wait,
     turns_over: missed[source],
-    is_present: @sources[source].supply() > @shown_before_round[source]
-      or (@could_repeat[source] and @sources[source].when_exhausted is :repeats),
+    is_present: @presences[source].is_present(@sources[source]),
   })
 }
 

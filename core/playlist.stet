@@ -70,7 +70,7 @@ pub fn Playlist.keeps_any(self, from: Size, to: Size) -> Bool {
 }
 
 // Whether it has an item to repeat from its first `shown` turns, whatever it does when it runs out.
-pub fn Playlist.could_repeat(self, shown: Size) -> Bool {
+pub fn Playlist.has_item_to_repeat(self, shown: Size) -> Bool {
   proof @skips.counts_range(last_lap, 0, Size.largest())
   first = Showing { index: @skips.kept_after(last_lap, 0), occurrence: 0 }
   @turn_of(first) is some(turn) and turn < shown

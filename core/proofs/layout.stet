@@ -20,8 +20,7 @@ pub spec fn Layout.is_frozen_from(self, before: Layout) -> Bool {
     and identical(@schedule, before.schedule)
     and identical(@history, before.history)
     and @end == before.end
-    and @shown_before_round == before.shown_before_round
-    and @could_repeat == before.could_repeat
+    and @presences == before.presences
     and @pattern == before.pattern
     and @round == before.round
     and @resumed_after == before.resumed_after

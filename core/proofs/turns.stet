@@ -42,15 +42,18 @@ pub spec fn Layout.waits(self) -> [Waiting] {
 
 // A list with more frozen positions than this has had something to show in this cycle or ratio.
 pub spec fn Layout.places_before_round(self, source: Int) -> Int {
-  @shown_before_round.get(source) else 0
+  @presences.get(source)?.shown_before else 0
 }
 
 spec fn Layout.is_present(self, source: Int) -> Bool {
-  (@sources.get(source)?.supply() else 0) > @places_before_round(source) or @had_repeats(source)
+  (@sources.get(source)?.supply() else 0) > @places_before_round(source)
+    or @had_item_to_repeat(source)
 }
 
-spec fn Layout.had_repeats(self, source: Int) -> Bool {
-  (@could_repeat.get(source) else false) and @sources.get(source)?.when_exhausted == :repeats
+// Whether a list that now repeats had a frozen item to repeat, before a withdrawal.
+spec fn Layout.had_item_to_repeat(self, source: Int) -> Bool {
+  (@presences.get(source)?.had_item_to_repeat else false)
+    and @sources.get(source)?.when_exhausted == :repeats
 }
 
 spec fn Layout.turns_over(self, position: Int, source: Int) -> Int {
@@ -174,7 +177,8 @@ proof fn Layout.resumes_at_start(self) {
 }
 
 proof fn Layout.begins_round(self) {
-  require @frozen_size == @history.latest_start(), @shown_before_round == @history.latest_shown()
+  require @frozen_size == @history.latest_start()
+  require every at, presence in @presences { presence.shown_before == @history.shown_at_start(at) }
   claim every source in 0..@source_count() {
     @places_before_round(source) == @frozen_places(source)
   }

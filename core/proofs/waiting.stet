@@ -273,11 +273,11 @@ proof fn Layout.has_gap(self, source: Int, gap: Int) {
 // A list is present if it has turns left, or has had a position since the round began.
 proof fn Layout.counts_as_present(self, source: Int) {
   require 0 <= source < @sources.size
-  claim @frozen_places(source) >= @shown_before_round[source]
+  claim @frozen_places(source) >= @places_before_round(source)
   claim @is_present(source)
     == (@has_turns_left(source)
-      or @frozen_places(source) > @shown_before_round[source]
-      or @had_repeats(source))
+      or @frozen_places(source) > @places_before_round(source)
+      or @had_item_to_repeat(source))
 
   @counts_stock(source)
   @history.counts_by_latest(@frozen_size, source)
