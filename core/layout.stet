@@ -2,6 +2,7 @@
 
 part rules/layout
 part proofs/layout
+part proofs/reweave
 part proofs/order
 part proofs/stock
 part proofs/size
@@ -200,20 +201,7 @@ pub fn Layout.grow(edit self, source: Int, count: Int) fails Problem {
   if not 0 <= source < @sources.size { fail :unknown_source(source) }
   if count < 0 { fail :negative_size(source) }
   if count > Size.largest() - @sources[source].size() { fail :list_too_long(source) }
-  if count == 0 { return }
-
-  spec before = self
-  shown = @history.shown_before(@frozen_size)
-  missed = @history.missed_at(@frozen_size)
-  proof shown_items_exist(self, shown)
-  proof @shown_adds_up(shown)
-  proof @hands_over_round(missed)
-  @sources[source].grow(count, shown[source])
-  @history.hand_over(@frozen_size, shown, plan_for(@schedule, @sources, shown, missed))
-  @end = end_of(@history, @sources)
-  @resumed_after = proof_only(before.cursor_at(@frozen_size))
-  proof @locates_as(before)
-  proof @resumes_at_start()
+  if count > 0 { @reweave(:grow(source, count)) }
 }
 
 // Withdraws `count` of a list's items from `index` on, and reweaves what isn't frozen. They keep
@@ -237,21 +225,9 @@ pub fn Layout.withdraw(edit self, source: Int, index: Int, count: Int) fails Pro
   if not 0 <= source < @sources.size { fail :unknown_source(source) }
   if index < 0 or count < 0 { fail :negative_range(source) }
   if count > @sources[source].size() - index { fail :range_past_end(source) }
-  if not @sources[source].keeps_any(index, index + count) { return }
-
-  spec before = self
-  shown = @history.shown_before(@frozen_size)
-  missed = @history.missed_at(@frozen_size)
-  proof shown_items_exist(self, shown)
-  proof @shown_adds_up(shown)
-  proof @hands_over_round(missed)
-  @presences[source].before_withdrawal(@sources[source], shown[source])
-  @sources[source].withdraw(index, index + count, shown[source])
-  @history.hand_over(@frozen_size, shown, plan_for(@schedule, @sources, shown, missed))
-  @end = end_of(@history, @sources)
-  @resumed_after = proof_only(before.cursor_at(@frozen_size))
-  proof @locates_as(before)
-  proof @resumes_at_start()
+  if @sources[source].keeps_any(index, index + count) {
+    @reweave(:withdraw(source, index, index + count))
+  }
 }
 
 // Changes what a list does when it next runs out, and reweaves what isn't frozen. The list goes on
@@ -267,20 +243,7 @@ pub fn Layout.set_when_exhausted(edit self, source: Int, when_exhausted: WhenExh
   claim @differs_in_choice_from(old self, source)
 
   if not 0 <= source < @sources.size { fail :unknown_source(source) }
-  if when_exhausted == @sources[source].when_exhausted { return }
-
-  spec before = self
-  shown = @history.shown_before(@frozen_size)
-  missed = @history.missed_at(@frozen_size)
-  proof shown_items_exist(self, shown)
-  proof @shown_adds_up(shown)
-  proof @hands_over_round(missed)
-  @sources[source].set_when_exhausted(when_exhausted, shown[source])
-  @history.hand_over(@frozen_size, shown, plan_for(@schedule, @sources, shown, missed))
-  @end = end_of(@history, @sources)
-  @resumed_after = proof_only(before.cursor_at(@frozen_size))
-  proof @locates_as(before)
-  proof @resumes_at_start()
+  if when_exhausted != @sources[source].when_exhausted { @reweave(:choose(source, when_exhausted)) }
 }
 
 // Reweaves what isn't frozen by another pattern. The same runs, or shares in the same proportion,
@@ -298,50 +261,82 @@ pub fn Layout.set_pattern(edit self, pattern: Pattern) fails Problem {
     every position: Int { @locate(position) == (old self).locate(position) }
   }
 
-  spec before = self
   var schedule = pattern.schedule(@sources.size)
-  carries_on = schedule.has_same_round(@schedule)
   proof schedule.compares_rounds(pattern, @schedule, @round)
   proof pattern.compares_alike(@pattern, @round)
-  if carries_on and schedule.pins == @schedule.pins {
-    @pattern = proof_only(pattern)
-    return
-  }
-
-  shown = @history.shown_before(@frozen_size)
-  proof shown_items_exist(self, shown)
-  proof @shown_adds_up(shown)
-  var missed = List.filled(@sources.size, Size(0))
-  if carries_on {
-    schedule = Schedule { ..@schedule, pins: schedule.pins }
-    missed = @history.missed_at(@frozen_size)
-    proof @hands_over_round(missed)
-  } else {
+  if not schedule.has_same_round(@schedule) {
     if @schedule.is_ratio() and schedule.is_ratio() {
       proof @waits_fit()
       schedule.set_waits(carry_over(@progress()), proof_only(pattern))
     }
 
-    @presences = shown.map(count => Presence { shown_before: count })
+    @reweave(:start_round(schedule, proof_only(pattern)))
+  } else if schedule.pins != @schedule.pins {
+    @reweave(:set_pins(schedule.pins, proof_only(pattern)))
+  } else {
+    @pattern = proof_only(pattern)
+  }
+}
+
+// A change that has been checked, and that makes a difference.
+type Change =
+  | grow(source: Size, count: Size)
+  | withdraw(source: Size, from: Size, to: Size)
+  | choose(source: Size, when_exhausted: WhenExhausted)
+  // The pattern has other `with_every`s, but its round carries on.
+  | set_pins(pins: List<Every>, pattern: ProofOnly<Pattern>)
+  // It has another cycle or ratio.
+  | start_round(schedule: Schedule, pattern: ProofOnly<Pattern>)
+
+// Makes a change at the end of the frozen part, and plans the rest of the feed again.
+fn Layout.reweave(edit self, take change: Change) {
+  proved require @allows(change)
+  claim @frozen() == (old self).frozen()
+  claim every position in 0..@frozen() { @locate(position) == (old self).locate(position) }
+  claim @has_made(old change, old self)
+
+  spec before = self
+  shown = @history.shown_before(@frozen_size)
+
+  // A round that carries on has already had some of each list's turns.
+  starts_round = change is :start_round(_, _)
+  missed = if starts_round {
+    List.filled(shown.size, Size(0))
+  } else {
+    @history.missed_at(@frozen_size)
   }
 
-  @history.hand_over(@frozen_size, shown, plan_for(schedule, @sources, shown, missed))
+  proof shown_items_exist(self, shown)
+  proof @shown_adds_up(shown)
+  proof if not starts_round { @hands_over_round(missed) }
+
+  match take change {
+    :grow(source, count) => @sources[source].grow(count, shown[source])
+    :withdraw(source, from, to) => {
+      @presences[source].before_withdrawal(@sources[source], shown[source])
+      @sources[source].withdraw(from, to, shown[source])
+    }
+    :choose(source, choice) => @sources[source].set_when_exhausted(choice, shown[source])
+    :set_pins(pins, pattern) => {
+      @schedule.pins = pins
+      @pattern = pattern
+    }
+    :start_round(schedule, pattern) => {
+      @schedule = schedule
+      @presences = shown.map(count => Presence { shown_before: count })
+      @pattern = pattern
+      @round = pattern
+    }
+  }
+
+  plan = plan_for(@schedule, @sources, shown, missed)
+  @history.hand_over(@frozen_size, shown, plan)
   @end = end_of(@history, @sources)
-  @schedule = schedule
-  @pattern = proof_only(pattern)
-  @round = proof_only(if carries_on { before.round_in_force() } else { pattern })
   @resumed_after =
-    proof_only(if carries_on { before.cursor_at(@frozen_size) } else { round_start() })
+    proof_only(if starts_round { round_start() } else { before.cursor_at(@frozen_size) })
   proof @locates_as(before)
   proof @resumes_at_start()
-
-  proof if not carries_on { @begins_round() }
-
-  // These steps keep the proof of has_switched_to quick.
-  prove if carries_on { @carries_on_from(before) } else { @has_started(pattern) }
-  prove if not carries_on and @schedule.is_ratio() and before.schedule.is_ratio() {
-    @keeps_waits_of(before)
-  }
+  proof if starts_round { @begins_round() }
 }
 
 // Returns how far each list has got through the round, at the end of the frozen part.
