@@ -23,7 +23,7 @@ import ./rules/slot { Slot, round_start }
 import ./timetable { instant_is_brief, instant_of }
 import ./wait {
   Instant, Pair, Progress, Snapshot, Tally, Waiting, lists_of, total_places, turns_since,
-  whole_wait, are_as_new, are_at, as_waiting, carry_over, earliest_moment, has_moment,
+  whole_round, are_as_new, are_at, as_waiting, carry_over, earliest_moment, has_moment,
   latest_moment, new_wait, total_share,
 }
 

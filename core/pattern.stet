@@ -4,7 +4,7 @@ part rules/pattern, proofs/pattern
 
 import ./problem { Problem }
 import ./timetable { Timetable, fine_ticks, tick_in, ticks_rise }
-import ./wait { Wait, Waiting, are_as_new, new_wait, whole_wait }
+import ./wait { Wait, Waiting, are_as_new, new_wait, whole_gap }
 
 type Order = as_written | spread
 

@@ -4,7 +4,7 @@
 part proofs/timetable
 
 import ./rules/slot { Slot }
-import ./wait { Instant, Wait, Waiting, half_wait, new_wait, whole_wait }
+import ./wait { Instant, Wait, Waiting, half_gap, new_wait, whole_gap, whole_round }
 
 // A ratio may divide each of its places into this many ticks.
 pub const fine_ticks = 16
@@ -27,6 +27,8 @@ pub type Timetable { pub readonly ticks: Tick, pub readonly turns: Size, shape: 
 Timetable is Equal
 
 // Spreads the turns evenly over a round: turn n aims for (n + wait) / turns of the way through it.
+// An overdue list aims as if it had no wait, and then has each turn a little earlier, by its
+// `head_start`. No list has a turn before its `first_tick`.
 pub fn Timetable.spread(turns: Size, ticks: Tick, wait: Wait = new_wait) -> Timetable {
   require turns <= ticks and (wait == new_wait or fine_ticks <= ticks)
   claim result.ticks == ticks and result.turns == turns and result.first_wait() == wait
@@ -88,19 +90,27 @@ pub fn Timetable.tick_of(self, turn: Size) -> Tick {
 
 // Returns the fraction of a round's ticks that's left of a wait, rounded down.
 fn Timetable.part_of_round(self, wait: Wait) -> Tick {
-  claim result == max(wait.left, 0) * @ticks / whole_wait and result < max(@ticks, 1)
+  claim result == max(wait.left, 0) * @ticks / whole_gap and result < max(@ticks, 1)
 
-  Tick(i128(max(wait.left, 0)) * @ticks / whole_wait)
+  Tick(i128(max(wait.left, 0)) * @ticks / whole_gap)
 }
 
+// Returns how many ticks early a list has its turns.
+//
 // Turns at the same tick go by source number, so a list could lose that tie after every change and
-// fall ever further behind. To stop that, one that's overdue has its turns this many ticks early.
+// fall ever further behind. One tick is enough for an overdue list to win the tie. It needs a
+// second because the end of the last frozen tick is rounded up to a moment, which can be just past
+// the list's aim, and would then leave it further overdue.
 fn head_start(wait: Wait) -> Tick {
   if wait.left < 0 { 2 } else { 0 }
 }
 
-// Its first turn can't be early, so the others keep clear of the first tick. That leaves out a new
-// feed's, whose waits are half a gap.
+// Returns the earliest tick at which a list may have a turn.
+//
+// An overdue list's first turn can't have a head start, since that would be before the round
+// begins. It goes first all the same, because tick 0 is kept for overdue lists. A wait of half a
+// gap or more is left alone: it's already past tick 0 if the ticks are fine, and otherwise it's a
+// new feed's, in which no list is overdue.
 fn first_tick(wait: Wait) -> Tick {
-  if 0 <= wait.left < half_wait { 1 } else { 0 }
+  if 0 <= wait.left < half_gap { 1 } else { 0 }
 }

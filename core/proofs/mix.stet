@@ -74,7 +74,7 @@ proof fn Layout.goes_on_within(self, before: Layout, limit: Proportion, start: L
   @has_pair(limit, start)
   @follows(before, limit.source)
   @follows(before, limit.other)
-  prove @moment_after(before, since) == since - rounds * whole_wait
+  prove @moment_after(before, since) == since - rounds * whole_round
   @pair(limit, start).stays_in_proportion(
     before.pair(limit, start),
     rounds,

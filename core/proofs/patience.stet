@@ -3,6 +3,7 @@
 // Each turn adds a gap to a balance, and only time takes that off again. Until the list is due,
 // there's time for `gap` turns, and room in the balances for 3 from each list. Then it can be
 // overtaken once for each list, and after that time all but stops, which leaves only that room.
+// So each list accounts for 3, then 1, then 3 × 64/55 turns, which is less than 8 in all.
 
 part of wait
 
@@ -58,31 +59,34 @@ pub spec fn Snapshot.is_on_time(self, source: Int, gap: Int, start: Int, since: 
 
 // The most positions that the lists can have by the time it's due, in parts of a gap.
 spec fn due_by(count: Int, gap: Int, start: Int) -> Int {
-  (start + gap + 3 * count) * whole_wait + 2 * (whole_wait + whole_wait / 16)
+  (start + gap + 3 * count) * whole_gap + 2 * (whole_gap + whole_gap / 16)
 }
 
 spec fn is_coming(tallies: [Tally], own: Waiting, gap: Int, start: Int, since: Int) -> Bool {
-  left = if since > 0 { whole_wait } else { max(own.left_at(since), 0) }
-  own.left_at(since) < whole_wait
-    and total_reach(tallies, since) + gap * left + whole_wait + whole_wait / 16
+  left = if since > 0 { whole_gap } else { max(own.left_at(since), 0) }
+  own.left_at(since) < whole_gap
+    and total_reach(tallies, since) + gap * left + whole_gap + whole_gap / 16
       <= due_by(tallies.size, gap, start)
 }
 
-// While time all but stops, each turn uses up at least 55/64 of a gap's room.
+// The least room that a turn uses up while time all but stops, in 64ths of a gap. It uses a whole
+// gap, but a new ratio may then give back the time that the round has had.
+const room_in_64ths = 64 - start_in_64ths
+
+// Whether it's due, and the other lists have had no more turns since than that allows.
 spec fn is_next(tallies: [Tally], own: Waiting, due: Int) -> Bool {
   count = tallies.size
-  earlier = total_earlier(tallies) * whole_wait
+  earlier = total_earlier(tallies) * whole_gap
   own.is_due()
-    and (own.first_wait.overtaken >= count
-      or earlier <= due + own.first_wait.overtaken * whole_wait)
-    and 55 * earlier + 64 * total_room(tallies)
-      <= 55 * (due + count * whole_wait) + 64 * 3 * count * whole_wait
+    and (own.first_wait.overtaken >= count or earlier <= due + own.first_wait.overtaken * whole_gap)
+    and room_in_64ths * earlier + 64 * total_room(tallies)
+      <= room_in_64ths * (due + count * whole_gap) + 64 * 3 * count * whole_gap
 }
 
 // The positions that a list has, and those that its balance has room for at a moment.
 spec fn Tally.reach_at(self, moment: Int) -> Int {
   room = most_balance - @list.balance_at(moment)
-  @places * whole_wait + if @has_shown { room } else { max(room, 0) }
+  @places * whole_gap + if @has_shown { room } else { max(room, 0) }
 }
 
 spec fn total_reach(tallies: [Tally], moment: Int) -> Int {
@@ -105,7 +109,7 @@ pub proof fn Snapshot.starts_on_time(self, source: Int, gap: Int) {
   lists = lists_of(@tallies)
   own = lists[source]
   has_little_room(@tallies, @instant.now, @instant.to)
-  prove gap > 0 and gap * max(own.left_at(@instant.to), 0) <= gap * whole_wait
+  prove gap > 0 and gap * max(own.left_at(@instant.to), 0) <= gap * whole_gap
 }
 
 // It stays on time while it waits for the same turn.
@@ -122,7 +126,7 @@ pub proof fn Snapshot.stays_on_time(
   require before.has_gap(source, gap),
     before.is_on_time(source, gap, start, since),
     @has_gap(source, gap)
-  require same_moment == since - rounds * whole_wait,
+  require same_moment == since - rounds * whole_round,
     rounds >= 0,
     @tallies.size == before.tallies.size
   require every at, tally in @tallies { tally.follows(before.tallies[at], rounds) }
@@ -135,7 +139,7 @@ pub proof fn Snapshot.stays_on_time(
   uses_room(before.tallies, @tallies, rounds, since)
   if is_coming(before.tallies, was, gap, start, since) {
     prove own.left_at(same_moment) == was.left_at(since)
-    prove gap > 0 and gap * max(was.left_at(since), 0) <= gap * whole_wait
+    prove gap > 0 and gap * max(was.left_at(since), 0) <= gap * whole_gap
     prove is_coming(@tallies, own, gap, start, same_moment)
   } else {
     prove rounds == 0 and own.is_due()
@@ -180,7 +184,7 @@ pub proof fn Snapshot.has_not_waited_long(self, source: Int, gap: Int, start: In
 
 proof fn Snapshot.is_not_due_late(self, source: Int, gap: Int, start: Int, since: Int) {
   require @has_gap(source, gap), is_coming(@tallies, @tallies[source].list, gap, start, since)
-  claim total_places(@tallies) * whole_wait <= due_by(@tallies.size, gap, start)
+  claim total_places(@tallies) * whole_gap <= due_by(@tallies.size, gap, start)
 
   lists = lists_of(@tallies)
   own = lists[source]
@@ -189,8 +193,8 @@ proof fn Snapshot.is_not_due_late(self, source: Int, gap: Int, start: Int, since
   reaches_steadily(@tallies, since, @instant.now)
   time = max(@instant.from - since, 0)
   left = max(own.left_at(since), 0)
-  prove gap > 0 and own.share * time <= left <= whole_wait
-  prove shares * time <= gap * own.share * time <= gap * left <= gap * whole_wait
+  prove gap > 0 and own.share * time <= left <= whole_gap
+  prove shares * time <= gap * own.share * time <= gap * left <= gap * whole_gap
   prove shares * max(@instant.now - since, 0) <= shares * (time + @instant.to - @instant.from)
 }
 
@@ -212,7 +216,7 @@ proof fn Snapshot.comes_closer(self, next: [Tally], source: Int, gap: Int, start
     reaches_steadily(@tallies, since, moment)
     prove total_share(lists) * time <= gap * own.share * time
     prove gap * (left + own.share * time)
-      <= gap * if since > 0 { whole_wait } else { own.left_at(since) }
+      <= gap * if since > 0 { whole_gap } else { own.left_at(since) }
   } else {
     @is_not_due_late(source, gap, start, since)
     has_limits(next)
@@ -237,7 +241,7 @@ proof fn Snapshot.stays_next(self, next: [Tally], source: Int, gap: Int, due: In
     has_moment(lists, @instant.now)
     prove 64 * total_share(lists) * moment
       <= 64 * total_share(lists) * @instant.now
-      <= 9 * whole_wait
+      <= start_in_64ths * whole_round
     if present_turns(lists) == 0 { needs_no_time(lists) }
   }
 }
@@ -252,7 +256,7 @@ proof fn needs_no_time(lists: [Waiting]) {
 // Each of the lemmas below adds up something that holds of every list.
 
 proof fn has_limits(tallies: [Tally]) {
-  claim 0 <= total_room(tallies) <= 3 * tallies.size * whole_wait
+  claim 0 <= total_room(tallies) <= 3 * tallies.size * whole_gap
 
   if tallies.size > 0 { has_limits(tallies[..tallies.size - 1]) }
 }
@@ -261,7 +265,7 @@ proof fn has_little_room(tallies: [Tally], now: Int, later: Int) {
   require now <= later,
     every tally in tallies { tally.list.share >= 0 and tally.list.is_in_step_at(now) }
   claim total_reach(tallies, later)
-    <= (total_places(tallies) + 3 * tallies.size) * whole_wait
+    <= (total_places(tallies) + 3 * tallies.size) * whole_gap
       + total_share(lists_of(tallies)) * (later - now)
 
   if tallies.size > 0 { has_little_room(tallies[..tallies.size - 1], now, later) }
@@ -272,7 +276,7 @@ proof fn reaches_steadily(tallies: [Tally], since: Int, moment: Int) {
     tally.list.share >= 0 and (tally.list.is_in_step_at(moment) or not tally.has_shown)
   }
 
-  claim total_places(tallies) * whole_wait
+  claim total_places(tallies) * whole_gap
     <= total_reach(tallies, moment)
     <= total_reach(tallies, since) + total_share(lists_of(tallies)) * max(moment - since, 0)
 
@@ -282,7 +286,7 @@ proof fn reaches_steadily(tallies: [Tally], since: Int, moment: Int) {
 proof fn uses_room(before: [Tally], after: [Tally], rounds: Int, since: Int) {
   require before.size == after.size, every at, tally in after { tally.follows(before[at], rounds) }
   require every tally in before { tally.list.turns_over >= 0 }
-  claim total_reach(after, since - rounds * whole_wait) <= total_reach(before, since)
+  claim total_reach(after, since - rounds * whole_round) <= total_reach(before, since)
   claim total_room(after) == total_room(before)
   claim if rounds == 0 { total_earlier(after) <= total_earlier(before) }
 
@@ -299,7 +303,7 @@ proof fn turns_fit_room(tallies: [Tally], now: Int) {
 
   spec lists = lists_of(tallies)
   claim total_places(tallies) <= total_earlier(tallies) + present_turns(lists)
-  claim present_turns(lists) * whole_wait <= total_room(tallies) + total_share(lists) * now
+  claim present_turns(lists) * whole_gap <= total_room(tallies) + total_share(lists) * now
 
   if tallies.size > 0 { turns_fit_room(tallies[..tallies.size - 1], now) }
 }
@@ -318,7 +322,7 @@ proof fn hands_on_room(before: [Tally], after: [Tally], lists: [Waiting]) {
 
   claim total_earlier(after) == total_places(before)
     and total_reach(after, 0) <= total_reach(before, moment)
-  claim total_room(after) + present_turns(lists_of(before)) * whole_wait
+  claim total_room(after) + present_turns(lists_of(before)) * whole_gap
     <= total_room(before) + total_share(lists_of(before)) * moment
 
   last = before.size - 1

@@ -18,11 +18,11 @@ pub spec fn Pair.has_shares(self, most: Int, per: Int) -> Bool {
 // when the count began. That's taken to be the least for the first list, and the most for the
 // other.
 pub spec fn Pair.own_at(self, moment: Int) -> Int {
-  @own.balance_at(moment) - @own_places * whole_wait - least_balance
+  @own.balance_at(moment) - @own_places * whole_gap - least_balance
 }
 
 pub spec fn Pair.other_at(self, moment: Int) -> Int {
-  @other.balance_at(moment) - @other_places * whole_wait - most_balance
+  @other.balance_at(moment) - @other_places * whole_gap - most_balance
 }
 
 // `since` is the moment at which the count began, or 0 if that was under an earlier ratio.
@@ -46,7 +46,7 @@ pub proof fn Pair.stays_in_proportion(
 ) {
   require before.is_in_proportion(most, per, since),
     rounds >= 0,
-    same_moment == since - rounds * whole_wait
+    same_moment == since - rounds * whole_round
   require @own.share == before.own.share, @own.first_wait == before.own.first_wait
   require @other.share == before.other.share, @other.first_wait == before.other.first_wait
   require @own_places - before.own_places == turns_since(before.own, @own, rounds)
@@ -92,8 +92,8 @@ pub proof fn Pair.ends_in_proportion(self, now: Int, most: Int, per: Int, since:
   claim (@own_places - 3) * per <= (@other_places + 3) * most
 
   @is_in_proportion_at(now, most, per, since)
-  prove @own_at(now) * per <= (3 - @own_places) * whole_wait * per
-  prove @other_at(now) * most >= (-3 - @other_places) * whole_wait * most
+  prove @own_at(now) * per <= (3 - @own_places) * whole_gap * per
+  prove @other_at(now) * most >= (-3 - @other_places) * whole_gap * most
 }
 
 proof fn Pair.is_in_proportion_at(self, moment: Int, most: Int, per: Int, since: Int) {

@@ -1,3 +1,5 @@
+// Shows when a timetable's turns fall, and how near that is to where they aim.
+
 part of timetable
 
 pub spec fn ticks_rise(counts: [(Size, Size)], ticks: Int) -> Bool {
@@ -103,7 +105,7 @@ pub proof fn Timetable.falls_at_aim(self, turn: Int) {
   require @first_wait() is not none, 0 <= turn < @turns
 
   spec wait = @first_wait() else new_wait
-  spec aim = (turn * whole_wait + max(wait.left, 0)) * @ticks / (whole_wait * @turns)
+  spec aim = (turn * whole_gap + max(wait.left, 0)) * @ticks / (whole_gap * @turns)
   claim if wait.left < 0 { @due_at(turn) == max(aim - 2, 0) }
   claim if wait.left >= 0 and fine_ticks * @turns <= @ticks { @due_at(turn) == max(aim, 1) }
   claim if wait == new_wait { @due_at(turn) == (2 * turn + 1) * @ticks / (2 * @turns) }
@@ -195,8 +197,8 @@ proof fn Timetable.straddles_cursor(self, source: Int, count: Int, cursor: Slot)
 spec fn coarse_instant(tick: Int, ticks: Int) -> Instant {
   require ticks > 0
 
-  now = (tick + 1) * whole_wait / ticks
-  Instant { from: tick * whole_wait / ticks, now, to: now + 1 }
+  now = (tick + 1) * whole_round / ticks
+  Instant { from: tick * whole_round / ticks, now, to: now + 1 }
 }
 
 // The same for any other ratio. Its first tick is before the round's first moment is over.
@@ -204,9 +206,9 @@ spec fn fine_instant(tick: Int, ticks: Int) -> Instant {
   require ticks > 0
 
   Instant {
-    from: if tick <= 1 { 0 } else { tick * whole_wait / ticks },
-    now: if tick <= 0 { 0 } else { ((tick + 1) * whole_wait + ticks - 1) / ticks },
-    to: (tick + 3) * whole_wait / ticks + 1,
+    from: if tick <= 1 { 0 } else { tick * whole_round / ticks },
+    now: if tick <= 0 { 0 } else { ((tick + 1) * whole_round + ticks - 1) / ticks },
+    to: (tick + 3) * whole_round / ticks + 1,
   }
 }
 
@@ -266,16 +268,16 @@ proof fn is_at_coarse_instant(list: Waiting, tick: Int, ticks: Int) {
 
   require 0 < list.share <= ticks <= Size.largest(), 0 <= tick < ticks
   require list.first_wait == new_wait, list.turns_over >= 0
-  require tick * list.share * whole_wait
+  require tick * list.share * whole_gap
     <= aim
-    < (tick + 1) * list.share * whole_wait + whole_wait * ticks
+    < (tick + 1) * list.share * whole_gap + whole_gap * ticks
 
   claim list.is_at(coarse_instant(tick, ticks))
 
   instant = coarse_instant(tick, ticks)
   is_no_later(list, instant.from, tick, ticks, 0)
   is_later(list, instant.to, tick + 1, ticks)
-  is_no_later(list, instant.now, tick + 1, ticks, whole_wait)
+  is_no_later(list, instant.now, tick + 1, ticks, whole_gap)
 }
 
 proof fn is_at_fine_instant(list: Waiting, tick: Int, places: Int) {
@@ -285,8 +287,8 @@ proof fn is_at_fine_instant(list: Waiting, tick: Int, places: Int) {
 
   require 0 < list.share <= places <= Size.largest(), 0 <= tick < ticks, list.turns_over >= 0
   require tick <= first_tick(wait)
-    or min(tick + head_start(wait), ticks) * list.share * whole_wait <= aim
-  require aim - whole_wait * ticks < (tick + 1 + head_start(wait)) * list.share * whole_wait
+    or min(tick + head_start(wait), ticks) * list.share * whole_gap <= aim
+  require aim - whole_gap * ticks < (tick + 1 + head_start(wait)) * list.share * whole_gap
   require list.turns_over == 0 or tick >= first_tick(wait)
 
   spec instant = fine_instant(tick, ticks)
@@ -294,10 +296,10 @@ proof fn is_at_fine_instant(list: Waiting, tick: Int, places: Int) {
 
   if tick > 1 { is_no_later(list, instant.from, tick, ticks, 0) }
   is_later(list, instant.to, tick + 3, ticks)
-  prove 0 <= instant.now - instant.from and places * (instant.now - instant.from) <= whole_wait / 4
-  prove 0 <= instant.to - instant.now and places * (instant.to - instant.now) <= whole_wait / 4
-  prove list.share * (instant.now - instant.from) <= whole_wait / 4
-  prove list.share * (instant.to - instant.now) <= whole_wait / 4
+  prove 0 <= instant.now - instant.from and places * (instant.now - instant.from) <= whole_round / 4
+  prove 0 <= instant.to - instant.now and places * (instant.to - instant.now) <= whole_round / 4
+  prove list.share * (instant.now - instant.from) <= whole_gap / 4
+  prove list.share * (instant.to - instant.now) <= whole_gap / 4
   if wait.left < 0 {
     // Its head start means that it's no further overdue.
     if tick > 0 {
@@ -310,15 +312,15 @@ proof fn is_at_fine_instant(list: Waiting, tick: Int, places: Int) {
 }
 
 proof fn is_no_later(list: Waiting, moment: Int, tick: Int, ticks: Int, slack: Int) {
-  require list.share > 0, ticks > 0, moment * ticks <= tick * whole_wait
-  require tick * list.share * whole_wait <= (list.left_at(0) + slack) * ticks
+  require list.share > 0, ticks > 0, moment * ticks <= tick * whole_round
+  require tick * list.share * whole_gap <= (list.left_at(0) + slack) * ticks
   claim list.left_at(moment) + slack >= 0
 }
 
 proof fn is_later(list: Waiting, moment: Int, tick: Int, ticks: Int) {
-  require list.share > 0, ticks > 0, moment * ticks >= tick * whole_wait
-  require (list.left_at(0) - whole_wait) * ticks < tick * list.share * whole_wait
-  claim list.left_at(moment) < whole_wait
+  require list.share > 0, ticks > 0, moment * ticks >= tick * whole_round
+  require (list.left_at(0) - whole_gap) * ticks < tick * list.share * whole_gap
+  claim list.left_at(moment) < whole_gap
 
-  prove (list.left_at(0) - whole_wait) * ticks < list.share * moment * ticks
+  prove (list.left_at(0) - whole_gap) * ticks < list.share * moment * ticks
 }

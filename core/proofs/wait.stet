@@ -19,7 +19,7 @@ pub spec fn are_sound(lists: [Waiting]) -> Bool {
 
 // How long it is from a moment until the one that the list's next turn aims for.
 internal spec fn Waiting.left_at(self, moment: Int) -> Int {
-  @turns_over * whole_wait + max(@first_wait.left, 0) - @share * moment
+  @turns_over * whole_gap + max(@first_wait.left, 0) - @share * moment
 }
 
 internal spec fn Waiting.is_in_step_at(self, moment: Int) -> Bool {
@@ -31,17 +31,25 @@ internal spec fn Waiting.is_in_step_at(self, moment: Int) -> Bool {
 pub spec data Instant { from: Int, now: Int, to: Int }
 
 internal spec fn Waiting.is_at(self, instant: Instant) -> Bool {
-  @left_at(instant.from) >= 0 and @is_in_step_at(instant.now) and @left_at(instant.to) < whole_wait
+  @left_at(instant.from) >= 0 and @is_in_step_at(instant.now) and @left_at(instant.to) < whole_gap
 }
 
-// Whether they're within about a place of each other, in a round of this many.
+// Whether they're within about a place of each other, in a round of this many. The extra sixteenth
+// of a place covers rounding them to moments.
 pub spec fn Instant.is_brief(self, places: Int) -> Bool {
-  0 <= @from <= @now <= min(@to, whole_wait)
-    and places * (@to - @from) <= whole_wait + whole_wait / 16
+  0 <= @from <= @now <= min(@to, whole_round)
+    and places * (@to - @from) <= whole_round + whole_round / 16
 }
 
-// Whether such a round has gone little more than an eighth of a place.
-pub spec fn Instant.is_at_start(self, places: Int) -> Bool { 64 * places * @now <= 9 * whole_wait }
+// How far a round can get while a list is due, in 64ths of a place. That list's turn is in one of
+// the first two ticks, which are a sixteenth of a place each, and so make 8. Rounding their end up
+// to a moment adds at most 1, since even in the longest round a place has 64 moments.
+const start_in_64ths = 9
+
+// Whether a round of this many places has got no further than that.
+pub spec fn Instant.is_at_start(self, places: Int) -> Bool {
+  64 * places * @now <= start_in_64ths * whole_round
+}
 
 pub spec fn are_at(lists: [Waiting], instant: Instant) -> Bool {
   are_sound(lists) and instant.is_brief(total_share(lists)) and every list in lists {
@@ -50,7 +58,7 @@ pub spec fn are_at(lists: [Waiting], instant: Instant) -> Bool {
 }
 
 pub proof fn has_moment(lists: [Waiting], moment: Int) {
-  require 0 <= moment <= whole_wait, every list in lists { list.is_in_step_at(moment) }
+  require 0 <= moment <= whole_round, every list in lists { list.is_in_step_at(moment) }
   claim earliest_moment(lists) <= moment <= latest_moment(lists)
 
   if lists.size > 0 { has_moment(lists[..lists.size - 1], moment) }

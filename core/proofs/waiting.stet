@@ -21,7 +21,7 @@ pub spec fn Layout.next_moment(self) -> Int { @instant().to }
 pub spec fn Layout.moment_after(self, before: Layout, moment: Int) -> Int {
   opaque
 
-  if @has_round_of(before) { moment - @rounds_since(before) * whole_wait } else { 0 }
+  if @has_round_of(before) { moment - @rounds_since(before) * whole_round } else { 0 }
 }
 
 pub proof fn Layout.starts_fairly(self, source: Int, gap: Int) {

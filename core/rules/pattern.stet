@@ -52,7 +52,7 @@ pub spec fn Pattern.tick_of(self, source: Int, turn: Int, lists: [Waiting]) -> I
     :spread if are_as_new(lists) => (2 * turn + 1) * @round_size() / (2 * @share(source))
     :spread => {
       left = list.first_wait.left
-      aim = (turn * whole_wait + max(left, 0)) * 16 * @round_size() / (whole_wait * @share(source))
+      aim = (turn * whole_gap + max(left, 0)) * 16 * @round_size() / (whole_gap * @share(source))
       if left < 0 { max(aim - 2, 0) } else { max(aim, 1) }
     }
   }

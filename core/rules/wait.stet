@@ -7,9 +7,9 @@ part of wait
 pub spec data Waiting { share: Int, first_wait: Wait, turns_over: Int, is_present: Bool }
 
 // What's left of the wait for its next turn at a moment, plus its gain. A round has a gap for each
-// of the list's shares, and ends at the moment `whole_wait`.
+// of the list's shares, and ends at the moment `whole_round`.
 pub spec fn Waiting.balance_at(self, moment: Int) -> Int {
-  @turns_over * whole_wait + @first_wait.left + @first_wait.gain - @share * moment
+  @turns_over * whole_gap + @first_wait.left + @first_wait.gain - @share * moment
 }
 
 // Whether this is the wait that one of these lists takes into a new ratio.
@@ -17,7 +17,7 @@ pub spec fn Waiting.carries_over(self, wait: Wait, lists: [Waiting]) -> Bool {
   reached = @balance_at(moment_reached(lists))
   balance = if @is_present { reached } else { max(min(reached, most_balance), 0) }
   wait.left + wait.gain == balance
-    and wait.left == min(max(min(balance - @first_wait.gain, whole_wait - 1), 0), balance)
+    and wait.left == min(max(min(balance - @first_wait.gain, whole_gap - 1), 0), balance)
     and wait.overtaken == @overtaken_among(lists)
 }
 
@@ -27,7 +27,7 @@ pub spec fn moment_reached(lists: [Waiting]) -> Int {
 
   shares = present_share(lists)
   if shares <= 0 or is_held_up(lists) { return earliest_moment(lists) }
-  by_turns = (present_turns(lists) * whole_wait + shares - 1) / shares
+  by_turns = (present_turns(lists) * whole_round + shares - 1) / shares
   max(min(by_turns, latest_moment(lists)), earliest_moment(lists))
 }
 
@@ -43,9 +43,9 @@ pub spec fn earliest_moment(lists: [Waiting]) -> Int {
 
 // The last at which none has too low a one.
 pub spec fn latest_moment(lists: [Waiting]) -> Int {
-  claim result <= whole_wait
+  claim result <= whole_round
 
-  list = lists.last() else return whole_wait
+  list = lists.last() else return whole_round
   others = latest_moment(lists[..lists.size - 1])
   if not list.is_present or list.share <= 0 { return others }
   min(others, (list.balance_at(0) - least_balance) / list.share)
