@@ -8,8 +8,8 @@ part proofs/stock
 part proofs/size
 part proofs/turns
 part proofs/reach
-part proofs/waiting
-part proofs/mix
+part proofs/longest_wait_in_layout
+part proofs/proportion_in_layout
 part proofs/choice
 
 import ./history { History }

@@ -5,7 +5,7 @@
 // the turns that were taken, as nearly as it can without putting any list far out of step.
 // NOTES.md goes through the arithmetic in order.
 
-part rules/wait, proofs/wait, proofs/patience, proofs/proportion
+part rules/wait, proofs/balance_limits, proofs/longest_wait, proofs/proportion
 
 // A wait is a fraction of the gap between a list's turns, and this is a whole gap. It's 64 times
 // the longest gap that there can be, so a single position always shortens a wait.

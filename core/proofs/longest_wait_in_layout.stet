@@ -1,4 +1,5 @@
-// Shows that no series of changes holds back a list in a ratio, by following a layout's snapshots.
+// Shows that no series of changes holds back a list in a ratio. longest_wait.stet has the
+// arithmetic, and this shows that a layout's snapshots follow it.
 
 part of layout
 

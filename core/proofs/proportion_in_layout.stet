@@ -1,4 +1,5 @@
 // Shows that no series of changes upsets the proportion between two lists in a ratio.
+// proportion.stet has the arithmetic, and this shows that a layout follows it.
 
 part of layout
 
