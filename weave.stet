@@ -11,18 +11,10 @@ must not panic
 
 import ./core/layout
 import ./core/pattern
+import ./core/playlist
 import ./core/problem
 import ./core/rules/slot
-import ./core/playlist
 import ./core/wait
-
-pub type Proportion = layout.Proportion
-pub type Slot = slot.Slot
-
-pub type Standing = pattern.Standing
-
-pub type Wait = wait.Wait
-pub type Waiting = wait.Waiting
 
 pub type Extent = layout.Extent
 pub type Layout = layout.Layout
@@ -218,3 +210,11 @@ pub fn Feed.set_pattern(edit self, pattern: Pattern) fails Problem {
 
   @layout.set_pattern(pattern)
 }
+
+// No caller needs these types. They're in the terms and lemmas that proved.stet uses, which are
+// `pub` methods of Layout and Pattern, and a package has to export each type that those mention.
+pub type Proportion = layout.Proportion
+pub type Slot = slot.Slot
+pub type Standing = pattern.Standing
+pub type Wait = wait.Wait
+pub type Waiting = wait.Waiting

@@ -1,5 +1,10 @@
-// The terms that the rules are stated in, worked out from `locate`, `extent` and `is_withdrawn`
-// alone. Only claims use these.
+// The terms that the rules are stated in. Only claims use these.
+//
+// Those about items and positions are worked out from what a caller can read: `locate`, `extent`,
+// `is_withdrawn` and `frozen`. Those about the pattern also rest on what a caller can't, which
+// proofs/turns.stet takes from a layout's insides: `pattern_in_force`, `round_in_force`,
+// `cursor_at`, `next_in_round`, `waits` and `places_before_round`. The claims on each change say
+// what it does to those, and proved.stet ties them to the positions.
 
 part of layout
 
