@@ -300,16 +300,29 @@ pub proof fn withdrawn_items_are_counted(layout: Layout, source: Int, index: Int
   if layout.extent(source) is not none { layout.counts_withdrawn(source, index) }
 }
 
-pub type Change =
+// A call that changes a feed. `Items` is what an append is given: a Feed takes the items, and a
+// Layout their number.
+pub type Change<Items: Owned> =
   | freeze(Int)
-  | append(Int, List<Text>)
+  | append(Int, Items)
   | withdraw(Int, Int, Int)
   | choose(Int, WhenExhausted)
   | set_pattern(Pattern)
 
+// Makes the call, whether or not it's refused.
+fn apply(edit layout: Layout, change: Change<Int>) {
+  match change {
+    :freeze(count) => layout.freeze(count) catch _ {}
+    :append(source, count) => layout.grow(source, count) catch _ {}
+    :withdraw(source, index, count) => layout.withdraw(source, index, count) catch _ {}
+    :choose(source, choice) => layout.set_when_exhausted(source, choice) catch _ {}
+    :set_pattern(pattern) => layout.set_pattern(pattern) catch _ {}
+  }
+}
+
 // Whatever is done to a feed, and whether or not it's refused, a frozen position stays frozen, and
 // keeps its item and its origin.
-pub fn frozen_part_stays(edit feed: Feed<Text>, changes: [Change]) {
+pub fn frozen_part_stays(edit feed: Feed<Text>, changes: [Change<List<Text>>]) {
   claim every position in 0..(old feed).frozen() {
     position < feed.frozen()
       and feed.locate(position) == (old feed).locate(position)
@@ -336,18 +349,11 @@ pub fn frozen_part_stays(edit feed: Feed<Text>, changes: [Change]) {
   }
 }
 
-pub type Adjustment =
-  | freeze(Int)
-  | grow(Int, Int)
-  | withdraw(Int, Int, Int)
-  | choose(Int, WhenExhausted)
-  | set_pattern(Pattern)
-
 // Whatever is done afterward, a withdrawn item stays withdrawn, and never appears past what was
 // frozen at the time.
 pub fn withdrawn_item_stays_out(
   edit layout: Layout,
-  changes: [Adjustment],
+  changes: [Change<Int>],
   source: Int,
   index: Int,
 ) {
@@ -359,14 +365,7 @@ pub fn withdrawn_item_stays_out(
     // Each change keeps what's frozen by then, and leaves the item out of the rest.
     invariant is_absent_from(layout, (old layout).frozen(), source, index)
 
-    match change {
-      :freeze(count) => layout.freeze(count) catch _ {}
-      :grow(grown, count) => layout.grow(grown, count) catch _ {}
-      :withdraw(other, first, count) => layout.withdraw(other, first, count) catch _ {}
-      :choose(other, choice) => layout.set_when_exhausted(other, choice) catch _ {}
-      :set_pattern(pattern) => layout.set_pattern(pattern) catch _ {}
-    }
-
+    apply(edit layout, change)
     proof is_left_out(layout, source, index)
   }
 }
@@ -393,7 +392,7 @@ proof fn is_left_out(layout: Layout, source: Int, index: Int) {
 }
 
 // Whatever else is done, a list that's never set to repeat shows no item a second time.
-pub fn list_repeats_only_if_chosen(edit layout: Layout, changes: [Adjustment], source: Int) {
+pub fn list_repeats_only_if_chosen(edit layout: Layout, changes: [Change<Int>], source: Int) {
   proved require layout.extent(source)?.when_exhausted != :repeats
     and not layout.has_repeated(source)
   proved require every change in changes {
@@ -405,14 +404,7 @@ pub fn list_repeats_only_if_chosen(edit layout: Layout, changes: [Adjustment], s
   for change in changes {
     invariant layout.extent(source)?.when_exhausted != :repeats and shows_each_once(layout, source)
 
-    match change {
-      :freeze(count) => layout.freeze(count) catch _ {}
-      :grow(grown, count) => layout.grow(grown, count) catch _ {}
-      :withdraw(other, first, count) => layout.withdraw(other, first, count) catch _ {}
-      :choose(other, choice) => layout.set_when_exhausted(other, choice) catch _ {}
-      :set_pattern(pattern) => layout.set_pattern(pattern) catch _ {}
-    }
-
+    apply(edit layout, change)
     proof has_no_repeats(layout, source)
   }
 }
@@ -466,7 +458,7 @@ pub fn choice_moves_nothing_early(
 // own. The result says whether a withdrawal or a new choice left it with no turns on the way.
 pub fn no_list_is_held_back(
   edit layout: Layout,
-  changes: [Adjustment],
+  changes: [Change<Int>],
   source: Int,
   gap: Int,
 ) -> ProofOnly<Bool> {
@@ -479,7 +471,7 @@ pub fn no_list_is_held_back(
   }
 
   claim if result {
-    any change in changes { change.may_empty(source) }
+    any change in changes { may_empty(change, source) }
   }
 
   claim result
@@ -494,15 +486,8 @@ pub fn no_list_is_held_back(
     invariant was_emptied or layout.is_fair_since(start, since, source, gap)
 
     spec before = layout
-    match change {
-      :freeze(count) => layout.freeze(count) catch _ {}
-      :grow(grown, count) => layout.grow(grown, count) catch _ {}
-      :withdraw(other, index, count) => layout.withdraw(other, index, count) catch _ {}
-      :choose(other, choice) => layout.set_when_exhausted(other, choice) catch _ {}
-      :set_pattern(pattern) => layout.set_pattern(pattern) catch _ {}
-    }
-
-    spec loses_items = change.may_empty(source)
+    apply(edit layout, change)
+    spec loses_items = may_empty(change, source)
     spec was_emptied = was_emptied or (loses_items and not layout.has_turns_left(source))
     proof if not was_emptied {
       if layout.is_frozen_from(before) {
@@ -523,8 +508,8 @@ pub fn no_list_is_held_back(
   proof_only(was_emptied)
 }
 
-spec fn Adjustment.may_empty(self, source: Int) -> Bool {
-  match self {
+spec fn may_empty(change: Change<Int>, source: Int) -> Bool {
+  match change {
     :withdraw(other, _, _) | :choose(other, _) => other == source
     else => false
   }
@@ -536,7 +521,7 @@ spec fn Adjustment.may_empty(self, source: Int) -> Bool {
 // lower limit. The result says whether either list ran out on the way.
 pub fn lists_keep_their_proportion(
   edit layout: Layout,
-  changes: [Adjustment],
+  changes: [Change<Int>],
   most: Int,
   source: Int,
   per: Int,
@@ -561,14 +546,7 @@ pub fn lists_keep_their_proportion(
     invariant has_run_out or layout.keeps_within(limit, start, since)
 
     spec before = layout
-    match change {
-      :freeze(count) => layout.freeze(count) catch _ {}
-      :grow(grown, count) => layout.grow(grown, count) catch _ {}
-      :withdraw(list, index, count) => layout.withdraw(list, index, count) catch _ {}
-      :choose(list, choice) => layout.set_when_exhausted(list, choice) catch _ {}
-      :set_pattern(pattern) => layout.set_pattern(pattern) catch _ {}
-    }
-
+    apply(edit layout, change)
     spec has_run_out =
       has_run_out or not (layout.has_turns_left(source) and layout.has_turns_left(other))
     proof if not has_run_out { layout.stays_within(before, limit, start, since) }
