@@ -1,5 +1,8 @@
 // The package's rules, each stated by the calls that a user makes. This file is only here for its
-// proofs, and the package's users can't import it.
+// proofs, and the package's users can't import it. A law's `require` lines say when it applies, and
+// its claims say what then holds. The rest of its body is the proof.
+
+part core/proofs/laws
 
 import ./weave { Extent, Feed, Layout, Origin, Pattern, Proportion, Slot, WhenExhausted }
 
@@ -376,21 +379,6 @@ spec fn is_absent_from(layout: Layout, from: Int, source: Int, index: Int) -> Bo
   }
 }
 
-proof fn is_left_out(layout: Layout, source: Int, index: Int) {
-  require layout.is_withdrawn(source, index)
-  claim is_absent_from(layout, layout.frozen(), source, index)
-
-  prove every position in layout.frozen()..=Int.max_value() {
-    if layout.locate(position) is some(origin) {
-      not layout.is_withdrawn(origin.source, origin.index)
-    }
-  } by {
-    if layout.locate(position) is some(origin) {
-      withdrawn_items_are_left_out(layout, position, origin)
-    }
-  }
-}
-
 // Whatever else is done, a list that's never set to repeat shows no item a second time.
 pub fn list_repeats_only_if_chosen(edit layout: Layout, changes: [Change<Int>], source: Int) {
   proved require layout.extent(source)?.when_exhausted != :repeats
@@ -412,21 +400,6 @@ pub fn list_repeats_only_if_chosen(edit layout: Layout, changes: [Change<Int>], 
 spec fn shows_each_once(layout: Layout, source: Int) -> Bool {
   every position in 0..Size.largest() {
     if layout.locate(position) is some(origin) { origin.source != source or origin.occurrence == 0 }
-  }
-}
-
-proof fn has_no_repeats(layout: Layout, source: Int) {
-  require layout.extent(source)?.when_exhausted != :repeats, not layout.has_repeated(source)
-  claim shows_each_once(layout, source)
-
-  prove every position in 0..Size.largest() {
-    if layout.locate(position) is some(origin) { origin.source != source or origin.occurrence == 0 }
-  } by {
-    if layout.locate(position) is some(origin)
-        and origin.occurrence > 0
-        and position >= layout.frozen() {
-      layout.repeats_for_a_reason(position, origin)
-    }
   }
 }
 
@@ -453,59 +426,79 @@ pub fn choice_moves_nothing_early(
   }
 }
 
+fn changed(layout: Layout, change: Change<Int>) -> Layout {
+  claim never panics
+  claim terminates
+
+  var next = copy layout
+  apply(edit next, change)
+  next
+}
+
+// Whether these are the layouts that a series of changes goes through: the one before the first
+// change, and then the one after each.
+spec fn is_session(layouts: [Layout], changes: [Change<Int>]) -> Bool {
+  layouts.size == changes.size + 1
+    and every at, change in changes { leads_to(layouts[at], change, layouts[at + 1]) }
+}
+
+spec fn leads_to(before: Layout, change: Change<Int>, after: Layout) -> Bool {
+  opaque
+
+  changed(before, change) returns _ and identical(changed(before, change), after)
+}
+
+// Any series of changes makes one, so the two laws below are about all of them.
+pub fn session_of(first: Layout, changes: [Change<Int>]) -> List<Layout> {
+  claim is_session(result, changes) and identical(result[0], first)
+
+  var layouts: List<Layout> = [first]
+  for at, change in changes {
+    invariant is_session(layouts, changes[..at]) and identical(layouts[0], first)
+
+    layouts.push(changed(layouts[at], change))
+  }
+
+  layouts
+}
+
 // However often the ratio changes, a list with items left isn't held back. If each ratio gives it
 // at least one turn in `gap`, then little more than `gap` turns can be frozen without one of its
-// own. The result says whether a withdrawal or a new choice left it with no turns on the way.
-pub fn no_list_is_held_back(
-  edit layout: Layout,
+// own.
+pub proof fn no_list_is_held_back(
+  layouts: [Layout],
   changes: [Change<Int>],
   source: Int,
   gap: Int,
-) -> ProofOnly<Bool> {
-  proved require layout.has_turns_left(source)
-  proved require layout.pattern_in_force().gives_one_in(gap, source)
-  proved require every change in changes {
+) {
+  require is_session(layouts, changes)
+
+  spec first = layouts[0]
+  spec last = layouts[changes.size]
+
+  // It has turns left at first, and no withdrawal from it or choice for it leaves it with none.
+  require first.has_turns_left(source)
+  require every at, change in changes {
+    if may_empty(change, source) { layouts[at + 1].has_turns_left(source) }
+  }
+
+  require first.pattern_in_force().gives_one_in(gap, source)
+  require every change in changes {
     if change is :set_pattern(pattern) {
-      pattern.gives_one_in(gap, source) and pattern.mixes_same_lists(layout.pattern_in_force())
+      pattern.gives_one_in(gap, source) and pattern.mixes_same_lists(first.pattern_in_force())
     }
   }
 
-  claim if result {
-    any change in changes { may_empty(change, source) }
-  }
+  claim last.frozen_places(source) > first.frozen_places(source)
+    or last.frozen_turns() - first.frozen_turns() <= gap + 8 * last.source_count() + 2
 
-  claim result
-    or layout.frozen_places(source) > (old layout).frozen_places(source)
-    or layout.frozen_turns() - (old layout).frozen_turns() <= gap + 8 * layout.source_count() + 2
-
-  spec start = layout
-  spec var since = layout.next_moment()
-  spec var was_emptied = false
-  proof layout.starts_fairly(source, gap)
-  for change in changes {
-    invariant was_emptied or layout.is_fair_since(start, since, source, gap)
-
-    spec before = layout
-    apply(edit layout, change)
-    spec loses_items = may_empty(change, source)
-    spec was_emptied = was_emptied or (loses_items and not layout.has_turns_left(source))
-    proof if not was_emptied {
-      if layout.is_frozen_from(before) {
-        layout.freezes_fairly(before, start, since, source, gap)
-      } else {
-        if not loses_items and before.has_turns_left(source) {
-          layout.still_has_turns(before, source)
-        }
-
-        layout.reweaves_fairly(before, start, since, source, gap)
-      }
-    }
-
-    spec since = layout.moment_after(before, since)
-  }
-
-  proof if not was_emptied { layout.has_not_waited_long(start, since, source, gap) }
-  proof_only(was_emptied)
+  stays_fair(layouts, changes, changes.size, source, gap)
+  last.has_not_waited_long(
+    first,
+    moment_in(layouts, changes.size, first.next_moment()),
+    source,
+    gap,
+  )
 }
 
 spec fn may_empty(change: Change<Int>, source: Int) -> Bool {
@@ -518,43 +511,36 @@ spec fn may_empty(change: Change<Int>, source: Int) -> Bool {
 // However often the ratio changes, and whatever the other lists do, two lists keep the proportion
 // that their shares give them. If no ratio gives `source` more than `most` turns to `per` of
 // `other`'s, then nor does the feed, give or take 3 positions of each. Swapping the two gives the
-// lower limit. The result says whether either list ran out on the way.
-pub fn lists_keep_their_proportion(
-  edit layout: Layout,
+// lower limit.
+pub proof fn lists_keep_their_proportion(
+  layouts: [Layout],
   changes: [Change<Int>],
   most: Int,
   source: Int,
   per: Int,
   other: Int,
-) -> ProofOnly<Bool> {
-  proved require layout.has_turns_left(source) and layout.has_turns_left(other)
-  proved require layout.pattern_in_force().gives_at_most(most, source, per, other)
-  proved require every change in changes {
+) {
+  require is_session(layouts, changes)
+
+  spec first = layouts[0]
+  spec last = layouts[changes.size]
+
+  // Neither list runs out on the way.
+  require every layout in layouts {
+    layout.has_turns_left(source) and layout.has_turns_left(other)
+  }
+
+  require first.pattern_in_force().gives_at_most(most, source, per, other)
+  require every change in changes {
     if change is :set_pattern(pattern) { pattern.gives_at_most(most, source, per, other) }
   }
 
-  claim result
-    or (layout.frozen_places(source) - (old layout).frozen_places(source) - 3) * per
-      <= (layout.frozen_places(other) - (old layout).frozen_places(other) + 3) * most
+  claim (last.frozen_places(source) - first.frozen_places(source) - 3) * per
+    <= (last.frozen_places(other) - first.frozen_places(other) + 3) * most
 
-  spec start = layout
-  spec limit = Proportion { most, source, per, other }
-  spec var since = layout.last_moment()
-  spec var has_run_out = false
-  proof layout.starts_within(limit)
-  for change in changes {
-    invariant has_run_out or layout.keeps_within(limit, start, since)
-
-    spec before = layout
-    apply(edit layout, change)
-    spec has_run_out =
-      has_run_out or not (layout.has_turns_left(source) and layout.has_turns_left(other))
-    proof if not has_run_out { layout.stays_within(before, limit, start, since) }
-    spec since = layout.moment_after(before, since)
-  }
-
-  proof if not has_run_out { layout.ends_within(limit, start, since) }
-  proof_only(has_run_out)
+  limit = Proportion { most, source, per, other }
+  stays_in_proportion(layouts, changes, changes.size, limit)
+  last.ends_within(limit, first, moment_in(layouts, changes.size, first.last_moment()))
 }
 
 // No number makes a call panic. `must not panic` can't show that alone: a parameter or a field with
