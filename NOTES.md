@@ -45,6 +45,6 @@ This says exactly where a ratio puts each turn, and what one ratio hands to the 
 
 7. *Find which lists count.* A list counts if it has had something to show since the old ratio was set. That goes by the choice now in force, whatever was chosen in between, and an item that was withdrawn before it was ever frozen is treated as if it had never been there. So a list counts if it ends the feed, has a frozen position under the old ratio, or has an item still to show. One that now repeats also counts if it had a frozen item to repeat when the old ratio was set, even if all its items have been withdrawn since, under whatever choice.
 8. *Find the time that has gone by.* Take the turns of the old ratio's round up to the last frozen one, including those that were passed over. Each turn of a list that counts stands for 1 / W of a round, where W now leaves out the lists that don't count. The total is rounded up.
-9. *Keep the balances within their limits.* Each of those turns adds a gap to its own list's balance, and a round's worth of time takes w gaps off it. The time is the same for all lists, and is moved just far enough to keep the balance of every list that counts between -1 and just under 2 gaps. Any other list has no say in that, and its balance is just cut to between 0 and just under 2 gaps.
-10. *Don't let a list that's due be overtaken for ever.* A list that counts, and that started the round with no wait or overdue, adds up the turns from step 8 that go by without its own, from one ratio to the next. Once those are as many as the feed has lists, the time is instead the least that step 9 allows. That keeps other lists from becoming due and going first.
+9. *Keep the balances within their limits.* Each of the round's turns so far adds a gap to its own list's balance, whether or not that list counts, and a round's worth of time takes w gaps off it. The time is the same for all lists, and is moved just far enough to keep the balance of every list that counts between -1 and just under 2 gaps. Any other list has no say in that, and its balance is just cut to between 0 and just under 2 gaps.
+10. *Don't let a list that's due be overtaken for ever.* A list that counts, and that started the round with no wait or overdue, adds up the turns of the lists that count, from one ratio to the next, until it has its own. Once those are as many as the feed has lists, the time is instead the least that step 9 allows. That keeps other lists from becoming due and going first.
 11. *Split each balance into a wait and a gain,* so that no early or late turn is forgotten. A list keeps the gain that it had, and the rest is its wait. Whatever would make that a gap or more is added to the gain. A wait that would go below 0 uses up the gain first, and after that the list is overdue. A list that's in both ratios starts the new one with this wait and gain.
