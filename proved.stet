@@ -454,6 +454,7 @@ pub fn session_of(first: Layout, changes: [Change<Int>]) -> List<Layout> {
 
   var layouts: List<Layout> = [first]
   for at, change in changes {
+    // The layouts so far are a session of the changes so far.
     invariant is_session(layouts, changes[..at]) and identical(layouts[0], first)
 
     layouts.push(changed(layouts[at], change))

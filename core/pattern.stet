@@ -156,7 +156,6 @@ fn Pattern.timetables(self, source_count: Size) -> List<Frozen<Timetable>> fails
   var runs = List.filled(source_count, List<(Size, Size)>()), total: Size = 0
   for tick, (source, count) in @counts {
     invariant total == @counts[..tick].sum(pair => pair.1)
-    invariant every pair in @counts[..tick] { 0 <= pair.0 < source_count and pair.1 >= 1 }
     invariant every at, own in runs {
       ticks_rise(own, tick)
         and 0 <= own.sum(run => run.1) <= total

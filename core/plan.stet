@@ -133,6 +133,7 @@ pub fn Plan.first_last_turn(self, marked: [Bool]) -> i128? {
 
   // A pin keeps what's under it in order, so only the first of those has to be followed up.
   for at, pin in @pins {
+    // It's the earliest among the merge and the pins so far.
     invariant is_first_in(@merge, @pins[..at], first, marked)
     invariant if first is some(position) {
       0 <= position <= (@source_count() + at) * Size.largest()

@@ -209,7 +209,6 @@ proof fn Snapshot.comes_closer(self, next: [Tally], source: Int, gap: Int, start
   own = lists[source]
   moment = moment_reached(lists)
   left = next[source].list.first_wait.left
-  sums_are_in_order(lists)
   hands_on_room(@tallies, next, lists)
   if left > 0 {
     time = max(moment - since, 0)
@@ -237,6 +236,7 @@ proof fn Snapshot.stays_next(self, next: [Tally], source: Int, gap: Int, due: In
   turns_fit_room(@tallies, @instant.now)
   has_limits(next)
   if own.overtaken_among(lists) == lists.size {
+    // It has been overtaken enough, so as little time goes by as can.
     prove moment == earliest_moment(lists)
     has_moment(lists, @instant.now)
     prove 64 * total_share(lists) * moment

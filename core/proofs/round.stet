@@ -200,12 +200,6 @@ pub proof fn Merge.moves_on(self, start: Slot, from: Int, to: Int, source: Int) 
     if first.source == last.source {
       own_turns_rise(@lanes[first.source], first.number, last.number)
     }
-
-    if rounds == 0 and @missed_before(from, source) > 0 {
-      later = @lanes[last.source].slot_of(last.source, last.number)
-      turn = @missed_before(from, source) - 1
-      prove not later.is_before(Slot { tick: @lanes[source].timetable.due_at(turn), source, turn })
-    }
   }
 }
 
@@ -286,7 +280,6 @@ pub proof fn Merge.is_within_periods(
         == own.round_of(turn.number) * @ticks + own.tick_of(turn.number)
       prove lane.timetable.time_of(lane.missed + most)
         == lane.round_of(most) * @ticks + lane.tick_of(most)
-      prove 0 <= own.tick_of(turn.number) < @ticks and 0 <= lane.tick_of(most) < @ticks
       tick = own.tick_of(turn.number) + if other < turn.source { 1 } else { 0 }
       gives_earlier_turns(lane, most, own.round_of(turn.number), tick)
     }
